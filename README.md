@@ -1,0 +1,3 @@
+# narrator
+
+Cuts, combines and publishes oral histories, and takes back what a narrator withdraws.
