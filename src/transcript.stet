@@ -1,0 +1,37 @@
+// Timed transcripts. Every cue remembers where in an interview it was said, so its origin is one
+// step away however many excerpts it has been through.
+import json { Json }
+import ./timing { Span }
+
+// A name becomes part of a file's name, and Linux gives that 255 bytes.
+const max_name_size = 200
+
+pub type Name = Text where is_name(it), "has to be up to 200 letters, digits, - and _"
+
+fn is_name(text: Str) -> Bool {
+  1 <= text.size <= max_name_size
+    and text.bytes.all(byte => byte is 'a'..='z' | 'A'..='Z' | '0'..='9' | '-' | '_')
+}
+
+// A stretch of an interview, by the interview's own clock.
+pub data Passage { interview: Name, span: Span }
+
+pub Passage is Shown {
+  fn text(self) -> Text { "{@interview}@{@span}" }
+}
+
+pub Passage is FromText {
+  misfit = "must be INTERVIEW@FROM-TO, such as ann@12:00-15:30"
+
+  fn read(text: Str) -> Passage? {
+    (interview, span) = text.cut('@')
+    Passage { interview: try Name.of(interview), span: try timing.parse_span(try span) }
+  }
+}
+
+// Words that are shown together. Nothing says when each was spoken, so a cue is never split.
+pub data Cue is Json {
+  at: Span,  // its place in this transcript
+  origin: Passage,
+  words: Text,
+}

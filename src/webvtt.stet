@@ -1,0 +1,108 @@
+// Reads and writes WebVTT. Only cues' times and words are kept. Notes, headers and cue names are
+// dropped, since they may quote the narrator and have no time by which to withdraw them.
+import ./timing { Span }
+import ./transcript { Cue, Name, Passage }
+
+pub table Problem   | message: Str {
+  no_header         | "a WebVTT file has to begin with WEBVTT"
+  no_times          | "these words have no times"
+  bad_times         | "expected START --> END, with the end after the start"
+  no_blank_line     | "a cue needs a blank line before it"
+  control_character | "there's a control character here"
+}
+
+pub data Invalid { line_number: Int, problem: Problem }
+
+// Reads the cues of a new interview, in order of their starts.
+pub fn parse(interview: Name, text: Str) -> List<Cue> {
+  normalized = text.replace("\r\n", "\n").replace("\r", "\n")
+  lines = normalized.lines()
+  if not begins_with_word(lines.first() else "", "WEBVTT") {
+    fail Invalid { line_number: 1, problem: :no_header }
+  }
+
+  var cues = List<Cue>(), line_number = 1
+  for block in lines.split_where(line => line.is_blank()) {
+    if parse_block(block, line_number) is some((at, words)) and not words.is_empty() {
+      cues.push(Cue { at, origin: Passage { interview, span: at }, words })
+    }
+
+    line_number += block.size + 1
+  }
+
+  cues.sort_by(cue => cue.at.start)
+  cues
+}
+
+// Returns a cue's times and words, or none for another kind of block.
+fn parse_block(block: [Str], line_number: Int) -> (Span, Text)? {
+  first = try block.first()
+  is_header = line_number == 1
+  times_at = block.find_where(line => line.contains("-->")) else {
+    if is_header or ["NOTE", "STYLE", "REGION"].any(word => begins_with_word(first, word)) {
+      return none
+    }
+
+    fail Invalid { line_number, problem: :no_times }
+  }
+
+  times_line = line_number + times_at
+  if is_header or times_at > 1 {
+    fail Invalid { line_number: times_line, problem: :no_blank_line }
+  }
+
+  at = parse_times(block[times_at])
+    else fail Invalid { line_number: times_line, problem: :bad_times }
+  (at, parse_words(block[times_at + 1..], times_line + 1))
+}
+
+fn begins_with_word(line: Str, word: Str) -> Bool { line.words().first() == word }
+
+// Any settings after the end, such as align:start, are dropped.
+fn parse_times(line: Str) -> Span? {
+  (start, rest) = line.cut_text("-->")
+  end = try (try rest).words().first()
+  timing.span_between(try timing.parse_time(start.trim()), try timing.parse_time(end))
+}
+
+fn parse_words(lines: [Str], first_line_number: Int) -> Text {
+  var kept = List<Text>()
+  for offset, line in lines {
+    line_number = first_line_number + offset
+    words = without_timestamps(line)
+    if words.contains("-->") { fail Invalid { line_number, problem: :no_blank_line } }
+    if words.bytes.any(byte => (byte < ' ' and byte != '\t') or byte == 0x7f) {
+      fail Invalid { line_number, problem: :control_character }
+    }
+
+    if not words.is_blank() { kept.push(words) }
+  }
+
+  kept.join("\n")
+}
+
+// Drops tags such as <00:01:02.000>, which would be wrong once their cue has moved.
+fn without_timestamps(line: Str) -> Text {
+  var kept = ""
+  for position, part in line.split('<').list() {
+    if position == 0 {
+      kept.add(part)
+    } else if part.cut('>') is (tag, some(rest)) and timing.parse_time(tag) is not none {
+      kept.add(rest)
+    } else {
+      kept.add("<{part}")
+    }
+  }
+
+  kept
+}
+
+pub fn write(cues: [Cue]) -> Text {
+  var text = "WEBVTT\n"
+  for cue in cues {
+    times = "{timing.format_time(cue.at.start)} --> {timing.format_time(cue.at.end)}"
+    text.add("\n{times}\n{cue.words}\n")
+  }
+
+  text
+}

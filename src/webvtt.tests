@@ -1,0 +1,79 @@
+const busy_file = """
+  WEBVTT - Ann, on the harbor
+  Kind: captions
+
+  NOTE She asked us not to
+  mention her brother.
+
+  STYLE
+  ::cue \{ color: white }
+
+
+  the-second
+  00:05.000 --> 00:09.500 align:start
+  <v Ann>We <00:06.000>sailed
+  <00:07.000>
+  at <i>dawn</i>.
+
+  00:01.000-->00:04.000
+  Where did you go?
+
+  00:10.000 --> 00:11.000
+  """
+
+test "only times and words are kept, in order" {
+  ending = each("\n", "\r\n", "\r")
+  mark = each("", "\u{feff}")
+  expect write(parse("ann", mark + busy_file.replace("\n", ending))) == """
+    WEBVTT
+
+    00:00:01.000 --> 00:00:04.000
+    Where did you go?
+
+    00:00:05.000 --> 00:00:09.500
+    <v Ann>We sailed
+    at <i>dawn</i>.
+
+    """
+}
+
+test "an interview's cues are their own origins" {
+  expect parse("ann", busy_file).map(cue => "{cue.origin}")
+    == ["ann@00:00:01.000-00:00:04.000", "ann@00:00:05.000-00:00:09.500"]
+}
+
+expect parse("a", "") fails Invalid { line_number: 1, problem: :no_header }
+expect parse("a", "WEBVTTX\n") fails Invalid { line_number: 1, problem: :no_header }
+expect parse("a", "WEBVTT\n\n\nstray words") fails Invalid { line_number: 4, problem: :no_times }
+
+expect parse("a", "WEBVTT\n\n0:02 --> 0:02\nx") fails Invalid {
+  line_number: 3,
+  problem: :bad_times,
+}
+
+expect parse("a", "WEBVTT\n0:01 --> 0:02\nx") fails Invalid {
+  line_number: 2,
+  problem: :no_blank_line,
+}
+
+expect parse("a", "WEBVTT\n\n0:01 --> 0:02\n\u{1b}[2J") fails Invalid {
+  line_number: 4,
+  problem: :control_character,
+}
+
+// Otherwise the second cue's words would be filed under the first one's times.
+expect parse("a", "WEBVTT\n\n0:01 --> 0:02\nx\n0:03 --> 0:04\ny") fails Invalid {
+  line_number: 5,
+  problem: :no_blank_line,
+}
+
+test "a damaged file is refused, or its cues can be written and read back" (
+  position: u16,
+  new_byte: u8?,
+) {
+  var damaged = copy busy_file.bytes
+  index = Int(position) % damaged.size
+  if new_byte is some(byte) { damaged[index] = byte } else { damaged.truncate(index) }
+  cues = parse("ann", damaged.utf8_lossy()) catch _ { return }
+  expect parse("ann", write(cues)) == cues
+}
