@@ -1,8 +1,14 @@
 // Where an archive keeps its files.
 //
-//   public/     what readers may see
-//   private/    everything else
+//   public/                  what readers may see
+//   private/
+//     transcripts/NAME.json  interviews and excerpts, which never change
 import io
+import json { Json }
+import ./refusal { Refusal }
+import ./transcript { Name, Transcript }
+
+pub type Archive { root: Path }
 
 // The group may get in, so that editors with accounts of their own can share an archive.
 const private_mode = 0o770
@@ -12,4 +18,32 @@ pub fn create(root: Path) {
   folder = io.Folder.open_or_create(root)
   folder.make_folders("public")
   folder.make_folders("private", mode: private_mode)
+  folder.make_folders("private/transcripts")
+}
+
+pub fn open(root: Path) -> Archive {
+  archive = Archive { root }
+  if not io.exists(archive.transcripts_folder()) { fail Refusal.no_archive }
+  archive
+}
+
+pub fn Archive.transcripts_folder(self) -> Path { "{@root}/private/transcripts" }
+pub fn Archive.transcript_file(self, name: Name) -> Path { "{@transcripts_folder()}/{name}.json" }
+
+pub fn Archive.transcript(self, name: Name) -> Transcript {
+  read_record<Transcript>(@transcript_file(name)) catch io.Error { reason: :missing, .. } {
+    fail Refusal.no_transcript(name)
+  }
+}
+
+pub fn read_record<T: Json + Owned>(file: Path) -> T {
+  contents = io.read(file)
+  json.decode_saved<T>(contents) catch e { fail Refusal.damaged("{file}", "{e}") }
+}
+
+// For a file whose name turned out to be taken. If it has these very contents, an earlier run did
+// the work, though it may have been killed before its last sync.
+pub fn accept_repeat(file: Path, contents: Str, name: Str) {
+  if io.read(file) != contents.bytes { fail Refusal.name_taken(name) }
+  io.sync_parent(file)
 }

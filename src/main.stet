@@ -2,19 +2,30 @@
 import cli
 import io
 import system
-import ./archive
+import ./archive as archives
+import ./interviews
+import ./refusal { Refusal }
+import ./reports
+import ./transcript { Name }
+import ./webvtt
 
 // Cuts, combines and publishes oral histories, and takes back what a narrator withdraws.
 data Options { archive: cli.File, command: Command }
 
 type Command =
-  | init  // make the archive
+  | init                             // make the archive
+  | add(name: Name, file: cli.File)  // add an interview from a WebVTT file
+  | show(name: Name)                 // print a transcript, with each cue's origin
 
 Options is cli.Cli { archive as "ARCHIVE", command as "COMMAND" }
 
-fn run(root: Path, command: Command) {
+fn run_in(root: Path, command: Command) {
+  if command is :init { archives.create(root) }
+  archive = archives.open(root)
   match command {
-    :init => archive.create(root)
+    :init => {}
+    :add(name, file) => interviews.add(archive, name, io.read_text(file.path()))
+    :show(name) => io.write_stdout(reports.listing(archive.transcript(name).cues))
   }
 }
 
@@ -24,7 +35,13 @@ fn report(exit_code: u8, message: Str) -> u8 {
 
 fn main() -> u8 {
   options = cli.read<Options>("narrator") catch e { return cli.report(e) }
-  run(options.archive.path(), options.command) catch e { return report(1, e.unquoted()) }
+  run_in(options.archive.path(), options.command) catch e {
+    return match e {
+      Refusal(refusal) => report(1, refusal.message())
+      webvtt.Invalid(invalid) => report(1, "line {invalid.line_number}: {invalid.problem.message}")
+      io.Error(failure) => report(1, failure.unquoted())
+    }
+  }
 
   0
 }

@@ -35,3 +35,8 @@ pub data Cue is Json {
   origin: Passage,
   words: Text,
 }
+
+// An interview, or an excerpt. Once it's saved it never changes.
+pub data Transcript { cues: List<Cue> }
+
+pub Transcript is Json { is_saved = true }

@@ -1,0 +1,35 @@
+// An archive named a, on a simulated machine, for the tests that run the real main.
+import server/scenarios { CommandResult, run_command }
+
+// An interview of six cues, ten seconds each. The words of Ann's third are "ann says 2".
+pub fn interview(narrator: Str) -> Text {
+  var text = "WEBVTT\n"
+  for cue in 0..6 {
+    end = if cue == 5 { "01:00" } else { "00:{cue + 1}0" }
+    text.add("\n00:{cue}0.000 --> {end}.000\n{narrator} says {cue}\n")
+  }
+
+  text
+}
+
+pub fn run(arguments: Str) -> CommandResult { run_command("a {arguments}") }
+
+// Runs a command that has to succeed quietly, and returns what it printed.
+pub fn succeed(arguments: Str) -> Text {
+  outcome = run(arguments)
+  expect (outcome.exit_code, outcome.stderr) == (0, "")
+  outcome.stdout
+}
+
+pub fn refused(message: Str, exit_code: Int = 1) -> CommandResult {
+  CommandResult { exit_code, stderr: "narrator: {message}\n" }
+}
+
+// Makes the archive, with interviews of Ann and Bob.
+pub fn set_up() {
+  _ = succeed("init")
+  for narrator in ["ann", "bob"] {
+    scenarios.write_file("{narrator}.vtt", interview(narrator))
+    _ = succeed("add {narrator} {narrator}.vtt")
+  }
+}
