@@ -6,6 +6,7 @@ pub type Refusal =
   | no_transcript(Name)
   | name_taken(Text)
   | no_words(Text)
+  | too_long
   | damaged(file: Text, reason: Text)
 
 pub fn Refusal.message(self) -> Text {
@@ -14,6 +15,7 @@ pub fn Refusal.message(self) -> Text {
     :no_transcript(name) => "there's no transcript named {name}"
     :name_taken(name) => "{name} already exists, with other contents"
     :no_words(place) => "there are no words in {place}"
+    :too_long => "that excerpt would last over two million years"
     :damaged(file, reason) => "{file} is damaged: {reason}"
   }
 }
