@@ -3,12 +3,18 @@
 //   public/                  what readers may see
 //   private/
 //     transcripts/NAME.json  interviews and excerpts, which never change
+//     jobs/ID/               a job's registration and draft
+//     locks/NAME/            empty folders to lock
 import io
 import json { Json }
 import ./refusal { Refusal }
 import ./transcript { Name, Transcript }
 
 pub type Archive { root: Path }
+
+// Locks are on folders, which several users can share, and the kernel drops a dead process's.
+pub type LockName =
+  | gate  // Jobs share it while they register, and again while they hand in their work.
 
 // The group may get in, so that editors with accounts of their own can share an archive.
 const private_mode = 0o770
@@ -18,6 +24,8 @@ pub fn create(root: Path) {
   folder = io.Folder.open_or_create(root)
   folder.make_folders("public")
   folder.make_folders("private", mode: private_mode)
+  for lock in LockName.all { folder.make_folders("private/locks/{lock.name}") }
+  folder.make_folders("private/jobs")
   folder.make_folders("private/transcripts")
 }
 
@@ -29,6 +37,14 @@ pub fn open(root: Path) -> Archive {
 
 pub fn Archive.transcripts_folder(self) -> Path { "{@root}/private/transcripts" }
 pub fn Archive.transcript_file(self, name: Name) -> Path { "{@transcripts_folder()}/{name}.json" }
+
+pub fn Archive.jobs_folder(self) -> Path { "{@root}/private/jobs" }
+
+pub fn Archive.lock(self, lock: LockName, shared: Bool = false) -> io.Lock {
+  io.lock("{@root}/private/locks/{lock.name}/", shared: shared)
+}
+
+pub fn Archive.share_gate(self) -> io.Lock { @lock(:gate, shared: true) }
 
 pub fn Archive.transcript(self, name: Name) -> Transcript {
   read_record<Transcript>(@transcript_file(name)) catch io.Error { reason: :missing, .. } {

@@ -1,4 +1,6 @@
 // An archive named a, on a simulated machine, for the tests that run the real main.
+import io
+import system
 import server/scenarios { CommandResult, run_command }
 
 // An interview of six cues, ten seconds each. The words of Ann's third are "ann says 2".
@@ -32,4 +34,11 @@ pub fn set_up() {
     scenarios.write_file("{narrator}.vtt", interview(narrator))
     _ = succeed("add {narrator} {narrator}.vtt")
   }
+}
+
+// Lists a folder of the archive, hidden files and all.
+pub fn names_in(folder: Str) -> List<Text> {
+  scenarios.main_host().run_function(() => {
+    io.list_names(system.any_path("a/{folder}")) catch e { panic("can't list {folder}: {e}") }
+  })
 }

@@ -4,18 +4,25 @@ import io
 import system
 import ./archive as archives
 import ./interviews
+import ./jobs
 import ./refusal { Refusal }
+import ./registry { Task }
 import ./reports
-import ./transcript { Name }
+import ./transcript { Name, Piece }
 import ./webvtt
 
 // Cuts, combines and publishes oral histories, and takes back what a narrator withdraws.
 data Options { archive: cli.File, command: Command }
 
 type Command =
-  | init                             // make the archive
-  | add(name: Name, file: cli.File)  // add an interview from a WebVTT file
-  | show(name: Name)                 // print a transcript, with each cue's origin
+  | init                                 // make the archive
+  | add(name: Name, file: cli.File)      // add an interview from a WebVTT file
+  | cut(name: Name, piece: Stretch)      // make an excerpt of SOURCE@FROM-TO
+  | combine(name: Name, pieces: Pieces)  // make one of several, each SOURCE or SOURCE@FROM-TO
+  | show(name: Name)                     // print a transcript, with each cue's origin
+
+type Stretch = Piece where it.span is not none, "needs times, as in ann@12:00-15:30"
+type Pieces = List<Piece> where it.size > 0
 
 Options is cli.Cli { archive as "ARCHIVE", command as "COMMAND" }
 
@@ -25,6 +32,8 @@ fn run_in(root: Path, command: Command) {
   match command {
     :init => {}
     :add(name, file) => interviews.add(archive, name, io.read_text(file.path()))
+    :cut(name, piece) => jobs.run(archive, Task.cut, name, [piece])
+    :combine(name, pieces) => jobs.run(archive, Task.combine, name, pieces)
     :show(name) => io.write_stdout(reports.listing(archive.transcript(name).cues))
   }
 }

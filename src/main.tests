@@ -1,6 +1,6 @@
 // These tests run the real main on a simulated machine.
-import server/scenarios { check_all_or_nothing, check_concurrent, write_file }
-import ./helpers { interview, refused, run, set_up, succeed }
+import server/scenarios { CommandResult, check_all_or_nothing, check_concurrent, write_file }
+import ./helpers { interview, names_in, refused, run, set_up, succeed }
 
 fn with_archive(scene: fn()) {
   scenarios.run(main, autostart: false, () => {
@@ -57,5 +57,53 @@ test "of two interviews that are added under one name, only one gets it" with sc
   with_archive(() => {
     for narrator in ["cy", "di"] { write_file("{narrator}.vtt", interview(narrator)) }
     check_concurrent("a add new cy.vtt", "a add new di.vtt", reads: ["a show new"])
+  })
+}
+
+test "an excerpt of excerpts knows where each cue was said" with scenarios {
+  with_archive(() => {
+    _ = succeed("cut harbor ann@0:20-0:50")
+    _ = succeed("combine voices bob@0:00-0:10 harbor")
+    _ = succeed("cut short voices@0:20-0:30")
+    expect succeed("show short")
+      == "00:00:00.000-00:00:10.000 from ann@00:00:30.000-00:00:40.000\n  ann says 3\n"
+    expect names_in("private/jobs").is_empty()
+  })
+}
+
+test "a cut says which cues it left out at its edges" with scenarios {
+  with_archive(() => {
+    expect run("cut harbor ann@0:15-0:30") == CommandResult {
+      stderr: "narrator: ann@00:00:15.000-00:00:30.000 leaves out the cue at "
+        + "00:00:10.000-00:00:20.000, which crosses its edge\n",
+    }
+
+    expect not succeed("show harbor").contains("ann says 1")
+  })
+}
+
+test "a job may be repeated, but replaces nothing and makes nothing empty" with scenarios {
+  with_archive(() => {
+    _ = succeed("cut harbor ann@0:20-0:50")
+    _ = succeed("cut harbor ann@0:20-0:50")
+    expect run("cut harbor bob@0:20-0:50") == refused("harbor already exists, with other contents")
+    expect run("combine x ann bob@2:00-3:00")
+      == refused("there are no words in bob@00:02:00.000-00:03:00.000")
+    expect run("combine x ann cy") == refused("there's no transcript named cy")
+    expect run(each("cut x ann", "cut x ann@0:20", "combine x")).exit_code == 2
+    expect names_in("private/jobs").is_empty()
+  })
+}
+
+test "whatever fails, an excerpt is made whole or not at all" with scenarios {
+  with_archive(() => {
+    check_all_or_nothing("a cut harbor ann@0:20-0:50", reads: ["a show harbor"])
+  })
+}
+
+test "editors who work at once never overwrite each other" with scenarios {
+  with_archive(() => {
+    other = each("a cut x bob@0:00-0:10", "a cut y bob@0:00-0:10", "a combine y x bob")
+    check_concurrent("a cut x ann@0:00-0:10", other, reads: ["a show x", "a show y"])
   })
 }

@@ -36,7 +36,27 @@ pub data Cue is Json {
   words: Text,
 }
 
-// An interview, or an excerpt. Once it's saved it never changes.
-pub data Transcript { cues: List<Cue> }
+// Part of any transcript, by that transcript's clock. With no span, it's the whole of it.
+pub data Piece { source: Name, span: Span? }
+
+pub Piece is Shown {
+  fn text(self) -> Text {
+    if @span is some(span) { "{@source}@{span}" } else { "{@source}" }
+  }
+}
+
+pub Piece is FromText {
+  misfit = "must be NAME or NAME@FROM-TO, such as ann@12:00-15:30"
+
+  fn read(text: Str) -> Piece? {
+    (name, times) = text.cut('@')
+    source = try Name.of(name)
+    span = times else return Piece { source, span: none }
+    Piece { source, span: try timing.parse_span(span) }
+  }
+}
+
+// An excerpt, or an interview, which has no pieces. Once it's saved it never changes.
+pub data Transcript { pieces: List<Piece> = [], cues: List<Cue> }
 
 pub Transcript is Json { is_saved = true }

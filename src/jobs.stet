@@ -1,0 +1,85 @@
+// A job's life: it registers its sources, writes a private draft, and moves that into place. It
+// holds no lock in between but its own, so it may take as long as it likes.
+import io
+import json
+import ./archive { Archive, accept_repeat }
+import ./refusal { Refusal }
+import ./registry { Job, Registration, Task }
+import ./splicing
+import ./transcript { Cue, Name, Piece, Transcript }
+
+// The file that a job makes. `label` is what messages call it.
+data Output { file: Path, label: Text, contents: Text }
+
+pub fn run(archive: Archive, task: Task, name: Name, pieces: [Piece]) {
+  job = registry.new_job(task, name, pieces)
+  cues = assemble(archive, pieces, (piece, cue) => {
+    io.print_error("narrator: {piece} leaves out the cue at {cue.at}, which crosses its edge")
+  })
+
+  registration = start(archive, job)
+  output = output_of(archive, job, cues)
+  prepare(registration, output) catch e {
+    abandon(archive, registration)
+    fail e
+  }
+
+  commit(archive, registration, output)
+}
+
+// Works out the cues that these pieces make. Sources never change, so neither does the answer.
+pub fn assemble(archive: Archive, pieces: [Piece], on_left_out: fn(Piece, Cue)) -> List<Cue> {
+  var cues = List<Cue>()
+  for piece in pieces {
+    source = archive.transcript(piece.source).cues
+    if piece.span is some(span) {
+      for cue in splicing.cues_across_edges(source, span) { on_left_out(piece, cue) }
+    }
+
+    size_before = cues.size
+    splicing.append(edit cues, source, piece.span)
+    if cues.size == size_before { fail Refusal.no_words("{piece}") }
+  }
+
+  cues
+}
+
+fn output_of(archive: Archive, job: Job, cues: [Cue]) -> Output {
+  contents = json.encode(Transcript { pieces: job.pieces, cues })
+  Output { file: archive.transcript_file(job.name), label: job.name, contents }
+}
+
+fn start(archive: Archive, job: Job) -> Registration {
+  // A source's maker may have been killed before its last sync. Without this, a power cut could
+  // keep this job's work and lose the source that it's traced by.
+  io.sync(archive.transcripts_folder())
+
+  _gate = archive.share_gate()
+  registry.register(archive, job)
+}
+
+fn prepare(registration: Registration, output: Output) {
+  io.save(registration.draft_file(), output.contents)
+}
+
+fn abandon(archive: Archive, take registration: Registration) {
+  _gate = archive.share_gate()
+  registration.end()
+}
+
+// The job ends inside the gate, so whoever has the gate alone never sees one that's half done.
+fn commit(archive: Archive, take registration: Registration, output: Output) {
+  _gate = archive.share_gate()
+  hand_in(registration, output) catch e {
+    registration.end()
+    fail e
+  }
+
+  registration.end()
+}
+
+fn hand_in(registration: Registration, output: Output) {
+  io.rename_new(registration.draft_file(), output.file) catch io.Error { reason: :exists, .. } {
+    accept_repeat(output.file, output.contents, output.label)
+  }
+}
