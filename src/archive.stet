@@ -1,6 +1,6 @@
 // Where an archive keeps its files.
 //
-//   public/                  what readers may see
+//   public/NAME.vtt, .txt    what readers may see
 //   private/
 //     transcripts/NAME.json  interviews and excerpts, which never change
 //     jobs/ID/               a job's registration and draft
@@ -35,6 +35,8 @@ pub fn open(root: Path) -> Archive {
   archive
 }
 
+pub fn Archive.public_folder(self) -> Path { "{@root}/public" }
+pub fn Archive.public_file(self, file_name: Str) -> Path { "{@public_folder()}/{file_name}" }
 pub fn Archive.transcripts_folder(self) -> Path { "{@root}/private/transcripts" }
 pub fn Archive.transcript_file(self, name: Name) -> Path { "{@transcripts_folder()}/{name}.json" }
 

@@ -45,8 +45,17 @@ pub fn assemble(archive: Archive, pieces: [Piece], on_left_out: fn(Piece, Cue)) 
 }
 
 fn output_of(archive: Archive, job: Job, cues: [Cue]) -> Output {
-  contents = json.encode(Transcript { pieces: job.pieces, cues })
-  Output { file: archive.transcript_file(job.name), label: job.name, contents }
+  match job.task {
+    :cut | :combine => {
+      contents = json.encode(Transcript { pieces: job.pieces, cues })
+      Output { file: archive.transcript_file(job.name), label: job.name, contents }
+    }
+    :export(format) => {
+      file_name = format.file_name(job.name)
+      contents = format.write(cues)
+      Output { file: archive.public_file(file_name), label: "public/{file_name}", contents }
+    }
+  }
 }
 
 fn start(archive: Archive, job: Job) -> Registration {
@@ -78,6 +87,7 @@ fn commit(archive: Archive, take registration: Registration, output: Output) {
   registration.end()
 }
 
+// It's a rename and not a save, whose temporary file a kill could leave in the public folder.
 fn hand_in(registration: Registration, output: Output) {
   io.rename_new(registration.draft_file(), output.file) catch io.Error { reason: :exists, .. } {
     accept_repeat(output.file, output.contents, output.label)

@@ -3,6 +3,7 @@ import cli
 import io
 import system
 import ./archive as archives
+import ./formats { Format }
 import ./interviews
 import ./jobs
 import ./refusal { Refusal }
@@ -19,12 +20,16 @@ type Command =
   | add(name: Name, file: cli.File)      // add an interview from a WebVTT file
   | cut(name: Name, piece: Stretch)      // make an excerpt of SOURCE@FROM-TO
   | combine(name: Name, pieces: Pieces)  // make one of several, each SOURCE or SOURCE@FROM-TO
+  | export(name: Name, Export)           // put a transcript in the public folder
   | show(name: Name)                     // print a transcript, with each cue's origin
+
+data Export { format: Format = :vtt }
 
 type Stretch = Piece where it.span is not none, "needs times, as in ann@12:00-15:30"
 type Pieces = List<Piece> where it.size > 0
 
 Options is cli.Cli { archive as "ARCHIVE", command as "COMMAND" }
+Export is cli.Cli { format as "--format" }
 
 fn run_in(root: Path, command: Command) {
   if command is :init { archives.create(root) }
@@ -34,6 +39,9 @@ fn run_in(root: Path, command: Command) {
     :add(name, file) => interviews.add(archive, name, io.read_text(file.path()))
     :cut(name, piece) => jobs.run(archive, Task.cut, name, [piece])
     :combine(name, pieces) => jobs.run(archive, Task.combine, name, pieces)
+    :export(name, options) => {
+      jobs.run(archive, Task.export(options.format), name, [Piece { source: name, span: none }])
+    }
     :show(name) => io.write_stdout(reports.listing(archive.transcript(name).cues))
   }
 }

@@ -1,5 +1,7 @@
 // These tests run the real main on a simulated machine.
-import server/scenarios { CommandResult, check_all_or_nothing, check_concurrent, write_file }
+import server/scenarios {
+  CommandResult, check_all_or_nothing, check_concurrent, read_file, write_file,
+}
 import ./helpers { interview, names_in, refused, run, set_up, succeed }
 
 fn with_archive(scene: fn()) {
@@ -105,5 +107,41 @@ test "editors who work at once never overwrite each other" with scenarios {
   with_archive(() => {
     other = each("a cut x bob@0:00-0:10", "a cut y bob@0:00-0:10", "a combine y x bob")
     check_concurrent("a cut x ann@0:00-0:10", other, reads: ["a show x", "a show y"])
+  })
+}
+
+test "an export is the only way into the public folder" with scenarios {
+  with_archive(() => {
+    _ = succeed("combine voices ann@0:20-0:30 bob@0:00-0:10")
+    expect names_in("public").is_empty()
+
+    _ = succeed("export voices")
+    _ = succeed("export voices --format txt")
+    expect names_in("public") == ["voices.txt", "voices.vtt"]
+    expect read_file("a/public/voices.txt") == "ann says 2\n\nbob says 0\n"
+    expect (read_file("a/public/voices.vtt") else "").ends_with(
+      "\n00:00:10.000 --> 00:00:20.000\nbob says 0\n"
+    )
+  })
+}
+
+test "an export may be repeated, but doesn't replace someone else's file" with scenarios {
+  with_archive(() => {
+    _ = succeed("export ann")
+    _ = succeed("export ann")
+    write_file("a/public/bob.vtt", "mine")
+    expect run("export bob") == refused("public/bob.vtt already exists, with other contents")
+    expect read_file("a/public/bob.vtt") == "mine"
+  })
+}
+
+test "whatever fails, an export leaves no part of a file in public" with scenarios {
+  with_archive(() => {
+    whole = webvtt.write(webvtt.parse("ann", interview("ann")))
+    outcome = simulate(() => run("export ann"))
+    if outcome.exit_code == 0 or not names_in("public").is_empty() {
+      expect names_in("public") == ["ann.vtt"]
+      expect read_file("a/public/ann.vtt") == whole
+    }
   })
 }

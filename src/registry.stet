@@ -6,9 +6,10 @@ import io
 import json { Json }
 import unix { Process }
 import ./archive { Archive }
+import ./formats { Format }
 import ./transcript { Name, Piece }
 
-pub type Task = cut | combine
+pub type Task = cut | combine | export(Format)
 
 pub data Job { task: Task, name: Name, pieces: List<Piece>, process: Int }
 
