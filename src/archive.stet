@@ -3,10 +3,12 @@
 //   public/NAME.vtt, .txt    what readers may see
 //   private/
 //     transcripts/NAME.json  interviews and excerpts, which never change
+//     withdrawals.json       the passages that are closed
 //     jobs/ID/               a job's registration and draft
 //     locks/NAME/            empty folders to lock
 import io
 import json { Json }
+import ./ledger
 import ./refusal { Refusal }
 import ./transcript { Name, Transcript }
 
@@ -26,7 +28,14 @@ pub fn create(root: Path) {
   folder.make_folders("private", mode: private_mode)
   for lock in LockName.all { folder.make_folders("private/locks/{lock.name}") }
   folder.make_folders("private/jobs")
-  folder.make_folders("private/transcripts")
+
+  // Once an archive is in use, an empty ledger mustn't take the place of a lost one.
+  archive = Archive { root }
+  if not io.exists(archive.transcripts_folder()) {
+    io.save_new(archive.ledger_file(), ledger.empty()) catch io.Error { reason: :exists, .. } {}
+  }
+
+  folder.make_folders("private/transcripts")  // This is last, since `open` looks for it.
 }
 
 pub fn open(root: Path) -> Archive {
@@ -40,6 +49,7 @@ pub fn Archive.public_file(self, file_name: Str) -> Path { "{@public_folder()}/{
 pub fn Archive.transcripts_folder(self) -> Path { "{@root}/private/transcripts" }
 pub fn Archive.transcript_file(self, name: Name) -> Path { "{@transcripts_folder()}/{name}.json" }
 
+pub fn Archive.ledger_file(self) -> Path { "{@root}/private/withdrawals.json" }
 pub fn Archive.jobs_folder(self) -> Path { "{@root}/private/jobs" }
 
 pub fn Archive.lock(self, lock: LockName, shared: Bool = false) -> io.Lock {
@@ -54,8 +64,9 @@ pub fn Archive.transcript(self, name: Name) -> Transcript {
   }
 }
 
-pub fn read_record<T: Json + Owned>(file: Path) -> T {
-  contents = io.read(file)
+pub fn read_record<T: Json + Owned>(file: Path) -> T { decode_record<T>(file, io.read(file)) }
+
+pub fn decode_record<T: Json + Owned>(file: Path, contents: [u8]) -> T {
   json.decode_saved<T>(contents) catch e { fail Refusal.damaged("{file}", "{e}") }
 }
 

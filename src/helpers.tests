@@ -2,6 +2,7 @@
 import io
 import system
 import server/scenarios { CommandResult, run_command }
+import ./main as program
 
 // An interview of six cues, ten seconds each. The words of Ann's third are "ann says 2".
 pub fn interview(narrator: Str) -> Text {
@@ -27,8 +28,15 @@ pub fn refused(message: Str, exit_code: Int = 1) -> CommandResult {
   CommandResult { exit_code, stderr: "narrator: {message}\n" }
 }
 
-// Makes the archive, with interviews of Ann and Bob.
-pub fn set_up() {
+// Runs a scene on an archive that has interviews of Ann and Bob.
+pub fn with_archive(scene: fn()) {
+  scenarios.run(program.main, autostart: false, () => {
+    set_up()
+    scene()
+  })
+}
+
+fn set_up() {
   _ = succeed("init")
   for narrator in ["ann", "bob"] {
     scenarios.write_file("{narrator}.vtt", interview(narrator))

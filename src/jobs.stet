@@ -3,6 +3,7 @@
 import io
 import json
 import ./archive { Archive, accept_repeat }
+import ./ledger
 import ./refusal { Refusal }
 import ./registry { Job, Registration, Task }
 import ./splicing
@@ -17,14 +18,14 @@ pub fn run(archive: Archive, task: Task, name: Name, pieces: [Piece]) {
     io.print_error("narrator: {piece} leaves out the cue at {cue.at}, which crosses its edge")
   })
 
-  registration = start(archive, job)
+  registration = start(archive, job, cues)
   output = output_of(archive, job, cues)
   prepare(registration, output) catch e {
     abandon(archive, registration)
     fail e
   }
 
-  commit(archive, registration, output)
+  commit(archive, registration, cues, output)
 }
 
 // Works out the cues that these pieces make. Sources never change, so neither does the answer.
@@ -58,12 +59,16 @@ fn output_of(archive: Archive, job: Job, cues: [Cue]) -> Output {
   }
 }
 
-fn start(archive: Archive, job: Job) -> Registration {
+fn start(archive: Archive, job: Job, cues: [Cue]) -> Registration {
   // A source's maker may have been killed before its last sync. Without this, a power cut could
   // keep this job's work and lose the source that it's traced by.
   io.sync(archive.transcripts_folder())
 
   _gate = archive.share_gate()
+  if ledger.forbidding(cues, ledger.withdrawals(archive)) is some(withdrawal) {
+    fail Refusal.closed(withdrawal)
+  }
+
   registry.register(archive, job)
 }
 
@@ -77,9 +82,9 @@ fn abandon(archive: Archive, take registration: Registration) {
 }
 
 // The job ends inside the gate, so whoever has the gate alone never sees one that's half done.
-fn commit(archive: Archive, take registration: Registration, output: Output) {
+fn commit(archive: Archive, take registration: Registration, cues: [Cue], output: Output) {
   _gate = archive.share_gate()
-  hand_in(registration, output) catch e {
+  hand_in(archive, registration, cues, output) catch e {
     registration.end()
     fail e
   }
@@ -87,8 +92,13 @@ fn commit(archive: Archive, take registration: Registration, output: Output) {
   registration.end()
 }
 
-// It's a rename and not a save, whose temporary file a kill could leave in the public folder.
-fn hand_in(registration: Registration, output: Output) {
+fn hand_in(archive: Archive, registration: Registration, cues: [Cue], output: Output) {
+  // A passage may have been closed since the job started.
+  if ledger.forbidding(cues, ledger.withdrawals(archive)) is some(withdrawal) {
+    fail Refusal.closed(withdrawal)
+  }
+
+  // It's a rename and not a save, whose temporary file a kill could leave in the public folder.
   io.rename_new(registration.draft_file(), output.file) catch io.Error { reason: :exists, .. } {
     accept_repeat(output.file, output.contents, output.label)
   }

@@ -6,11 +6,13 @@ import ./archive as archives
 import ./formats { Format }
 import ./interviews
 import ./jobs
+import ./ledger
 import ./refusal { Refusal }
 import ./registry { Task }
 import ./reports
-import ./transcript { Name, Piece }
+import ./transcript { Name, Passage, Piece }
 import ./webvtt
+import ./withdrawing
 
 // Cuts, combines and publishes oral histories, and takes back what a narrator withdraws.
 data Options { archive: cli.File, command: Command }
@@ -21,6 +23,7 @@ type Command =
   | cut(name: Name, piece: Stretch)      // make an excerpt of SOURCE@FROM-TO
   | combine(name: Name, pieces: Pieces)  // make one of several, each SOURCE or SOURCE@FROM-TO
   | export(name: Name, Export)           // put a transcript in the public folder
+  | withdraw(passage: Passage)           // take back INTERVIEW@FROM-TO
   | show(name: Name)                     // print a transcript, with each cue's origin
 
 data Export { format: Format = :vtt }
@@ -42,7 +45,10 @@ fn run_in(root: Path, command: Command) {
     :export(name, options) => {
       jobs.run(archive, Task.export(options.format), name, [Piece { source: name, span: none }])
     }
-    :show(name) => io.write_stdout(reports.listing(archive.transcript(name).cues))
+    :withdraw(passage) => withdrawing.withdraw(archive, passage)
+    :show(name) => {
+      io.write_stdout(reports.listing(archive.transcript(name).cues, ledger.withdrawals(archive)))
+    }
   }
 }
 
@@ -50,11 +56,11 @@ fn report(exit_code: u8, message: Str) -> u8 {
   io.report(exit_code, "narrator: {system.unquoted_line(message)}")
 }
 
-fn main() -> u8 {
+pub fn main() -> u8 {
   options = cli.read<Options>("narrator") catch e { return cli.report(e) }
   run_in(options.archive.path(), options.command) catch e {
     return match e {
-      Refusal(refusal) => report(1, refusal.message())
+      Refusal(refusal) => report(refusal.exit_code(), refusal.message())
       webvtt.Invalid(invalid) => report(1, "line {invalid.line_number}: {invalid.problem.message}")
       io.Error(failure) => report(1, failure.unquoted())
     }

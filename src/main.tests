@@ -2,14 +2,7 @@
 import server/scenarios {
   CommandResult, check_all_or_nothing, check_concurrent, read_file, write_file,
 }
-import ./helpers { interview, names_in, refused, run, set_up, succeed }
-
-fn with_archive(scene: fn()) {
-  scenarios.run(main, autostart: false, () => {
-    set_up()
-    scene()
-  })
-}
+import ./helpers { interview, names_in, refused, run, succeed, with_archive }
 
 test "only init works outside an archive" with scenarios {
   scenarios.run(main, autostart: false, () => {

@@ -1,21 +1,31 @@
 // The reasons for which a command refuses to go on, in the user's words.
+import ./ledger { Withdrawal }
 import ./transcript { Name }
 
 pub type Refusal =
   | no_archive
   | no_transcript(Name)
+  | not_an_interview(Name)
   | name_taken(Text)
   | no_words(Text)
   | too_long
+  | closed(Withdrawal)
   | damaged(file: Text, reason: Text)
 
 pub fn Refusal.message(self) -> Text {
   match self {
     :no_archive => "that folder isn't an archive. Make one with init"
     :no_transcript(name) => "there's no transcript named {name}"
+    :not_an_interview(name) => "{name} is an excerpt. Use show to see where its words were said"
     :name_taken(name) => "{name} already exists, with other contents"
     :no_words(place) => "there are no words in {place}"
     :too_long => "that excerpt would last over two million years"
+    :closed(withdrawal) => "this uses {withdrawal.passage}, which the narrator has withdrawn"
     :damaged(file, reason) => "{file} is damaged: {reason}"
   }
+}
+
+// A script can tell a narrator's wish, which no retry will change, from anything else.
+pub fn Refusal.exit_code(self) -> u8 {
+  if self is :closed(_) { 3 } else { 1 }
 }

@@ -1,0 +1,45 @@
+// The list of withdrawals. A passage is closed from the moment that it's in the list, and nothing
+// is ever taken out, so no interruption can open it again.
+import io
+import json { Json }
+import ./archive { Archive, decode_record, read_record }
+import ./refusal { Refusal }
+import ./tracing { carries }
+import ./transcript { Cue, Passage }
+
+pub data Withdrawal { number: Int, passage: Passage, closed: Moment }
+
+data Ledger { withdrawals: List<Withdrawal> }
+
+Ledger is Json { is_saved = true }
+
+pub fn empty() -> Text { json.encode(Ledger { withdrawals: [] }) }
+
+// A missing ledger is a failure, since to take it for an empty one would open every passage.
+pub fn withdrawals(archive: Archive) -> List<Withdrawal> {
+  read_record<Ledger>(archive.ledger_file()).withdrawals
+}
+
+// Closes the passage, durably. If it was closed before, this returns that withdrawal.
+pub fn close(archive: Archive, passage: Passage) -> Withdrawal {
+  file = archive.ledger_file()
+  now = Clock.now()
+  io.update(file, contents => {
+    var ledger = decode_record<Ledger>(file, contents else fail io.error(file, :missing))
+    ledger.add(passage, now)
+    json.encode(ledger).into_bytes()
+  })
+
+  withdrawals(archive).first_where(withdrawal => withdrawal.passage == passage)
+    else fail Refusal.damaged("{file}", "it was replaced during the withdrawal")
+}
+
+fn Ledger.add(edit self, passage: Passage, now: Moment) {
+  if @withdrawals.any(withdrawal => withdrawal.passage == passage) { return }
+  @withdrawals.push(Withdrawal { number: @withdrawals.size + 1, passage, closed: now })
+}
+
+// Returns the first withdrawal that forbids these cues.
+pub fn forbidding(cues: [Cue], withdrawals: [Withdrawal]) -> Withdrawal? {
+  withdrawals.first_where(withdrawal => cues.any(cue => carries(cue, withdrawal.passage)))
+}
