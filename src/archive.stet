@@ -4,11 +4,12 @@
 //   private/
 //     transcripts/NAME.json  interviews and excerpts, which never change
 //     withdrawals.json       the passages that are closed
+//     withdrawals/N/         one withdrawal's receipt.txt, and the files that it pulled/
 //     jobs/ID/               a job's registration and draft
 //     locks/NAME/            empty folders to lock
 import io
 import json { Json }
-import ./ledger
+import ./ledger { Withdrawal }
 import ./refusal { Refusal }
 import ./transcript { Name, Transcript }
 
@@ -17,6 +18,8 @@ pub type Archive { root: Path }
 // Locks are on folders, which several users can share, and the kernel drops a dead process's.
 pub type LockName =
   | gate  // Jobs share it while they register, and again while they hand in their work.
+  | queue  // A withdrawal holds it while it waits for the gate, so that jobs can't keep that busy.
+  | finishing  // Withdrawals take turns, since two may want the same file.
 
 // The group may get in, so that editors with accounts of their own can share an archive.
 const private_mode = 0o770
@@ -28,6 +31,7 @@ pub fn create(root: Path) {
   folder.make_folders("private", mode: private_mode)
   for lock in LockName.all { folder.make_folders("private/locks/{lock.name}") }
   folder.make_folders("private/jobs")
+  folder.make_folders("private/withdrawals")
 
   // Once an archive is in use, an empty ledger mustn't take the place of a lost one.
   archive = Archive { root }
@@ -52,11 +56,42 @@ pub fn Archive.transcript_file(self, name: Name) -> Path { "{@transcripts_folder
 pub fn Archive.ledger_file(self) -> Path { "{@root}/private/withdrawals.json" }
 pub fn Archive.jobs_folder(self) -> Path { "{@root}/private/jobs" }
 
+fn Archive.withdrawal_folder(self, withdrawal: Withdrawal) -> Path {
+  "{@root}/private/withdrawals/{withdrawal.number}"
+}
+
+pub fn Archive.pulled_folder(self, withdrawal: Withdrawal) -> Path {
+  "{@withdrawal_folder(withdrawal)}/pulled"
+}
+
+pub fn Archive.receipt_file(self, withdrawal: Withdrawal) -> Path {
+  "{@withdrawal_folder(withdrawal)}/receipt.txt"
+}
+
+pub fn Archive.make_withdrawal_folders(self, withdrawal: Withdrawal) {
+  io.make_folders(@withdrawal_folder(withdrawal))  // A call only syncs the deepest that it finds.
+  io.make_folders(@pulled_folder(withdrawal))
+}
+
 pub fn Archive.lock(self, lock: LockName, shared: Bool = false) -> io.Lock {
   io.lock("{@root}/private/locks/{lock.name}/", shared: shared)
 }
 
-pub fn Archive.share_gate(self) -> io.Lock { @lock(:gate, shared: true) }
+pub fn Archive.share_gate(self) -> io.Lock {
+  turn = @lock(:queue, shared: true)
+  _ = take turn
+  @lock(:gate, shared: true)
+}
+
+// Waits for the jobs in the gate to leave, and keeps the others out until the result is dropped.
+pub fn Archive.clear_gate(self) -> io.Lock {
+  _queue = @lock(:queue)
+  @lock(:gate)
+}
+
+pub fn Archive.transcript_names(self) -> List<Name> {
+  io.list_names(@transcripts_folder()).filter_map(file => Name.of(try file.strip_suffix(".json")))
+}
 
 pub fn Archive.transcript(self, name: Name) -> Transcript {
   read_record<Transcript>(@transcript_file(name)) catch io.Error { reason: :missing, .. } {

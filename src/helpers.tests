@@ -50,3 +50,10 @@ pub fn names_in(folder: Str) -> List<Text> {
     io.list_names(system.any_path("a/{folder}")) catch e { panic("can't list {folder}: {e}") }
   })
 }
+
+// Returns what one section of a report lists, without the details.
+pub fn listed(report: Str, title: Str) -> List<Text> {
+  section = report.split_text("\n\n").first_where(part => part.starts_with(title))
+    else panic("there's no section {title} in {report}")
+  section.lines()[1..].map(line => copy line.trim().cut_text(" at ").0.cut_text(" (").0)
+}

@@ -24,6 +24,7 @@ type Command =
   | combine(name: Name, pieces: Pieces)  // make one of several, each SOURCE or SOURCE@FROM-TO
   | export(name: Name, Export)           // put a transcript in the public folder
   | withdraw(passage: Passage)           // take back INTERVIEW@FROM-TO
+  | resume                               // finish any withdrawals that were interrupted
   | show(name: Name)                     // print a transcript, with each cue's origin
 
 data Export { format: Format = :vtt }
@@ -34,7 +35,18 @@ type Pieces = List<Piece> where it.size > 0
 Options is cli.Cli { archive as "ARCHIVE", command as "COMMAND" }
 Export is cli.Cli { format as "--format" }
 
-fn run_in(root: Path, command: Command) {
+// Runs a command, reports any failure, and returns the exit code.
+fn run_in(root: Path, command: Command) -> u8 {
+  dispatch(root, command) catch e {
+    match e {
+      Refusal(refusal) => report(refusal.exit_code(), refusal.message())
+      webvtt.Invalid(invalid) => report(1, "line {invalid.line_number}: {invalid.problem.message}")
+      io.Error(failure) => report(1, failure.unquoted())
+    }
+  }
+}
+
+fn dispatch(root: Path, command: Command) -> u8 {
   if command is :init { archives.create(root) }
   archive = archives.open(root)
   match command {
@@ -45,11 +57,24 @@ fn run_in(root: Path, command: Command) {
     :export(name, options) => {
       jobs.run(archive, Task.export(options.format), name, [Piece { source: name, span: none }])
     }
-    :withdraw(passage) => withdrawing.withdraw(archive, passage)
+    :withdraw(passage) => io.write_stdout(withdrawing.withdraw(archive, passage))
+    :resume => return resume(root, withdrawing.unfinished(archive))
     :show(name) => {
       io.write_stdout(reports.listing(archive.transcript(name).cues, ledger.withdrawals(archive)))
     }
   }
+
+  0
+}
+
+// One withdrawal that can't be finished doesn't hold up the others.
+fn resume(root: Path, unfinished: [ledger.Withdrawal]) -> u8 {
+  var exit_code: u8 = 0
+  for withdrawal in unfinished {
+    exit_code = max(exit_code, run_in(root, :withdraw(withdrawal.passage)))
+  }
+
+  exit_code
 }
 
 fn report(exit_code: u8, message: Str) -> u8 {
@@ -58,13 +83,5 @@ fn report(exit_code: u8, message: Str) -> u8 {
 
 pub fn main() -> u8 {
   options = cli.read<Options>("narrator") catch e { return cli.report(e) }
-  run_in(options.archive.path(), options.command) catch e {
-    return match e {
-      Refusal(refusal) => report(refusal.exit_code(), refusal.message())
-      webvtt.Invalid(invalid) => report(1, "line {invalid.line_number}: {invalid.problem.message}")
-      io.Error(failure) => report(1, failure.unquoted())
-    }
-  }
-
-  0
+  run_in(options.archive.path(), options.command)
 }

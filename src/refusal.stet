@@ -10,6 +10,7 @@ pub type Refusal =
   | no_words(Text)
   | too_long
   | closed(Withdrawal)
+  | not_traced(Text)
   | damaged(file: Text, reason: Text)
 
 pub fn Refusal.message(self) -> Text {
@@ -21,6 +22,7 @@ pub fn Refusal.message(self) -> Text {
     :no_words(place) => "there are no words in {place}"
     :too_long => "that excerpt would last over two million years"
     :closed(withdrawal) => "this uses {withdrawal.passage}, which the narrator has withdrawn"
+    :not_traced(problem) => "can't tell whether a transcript has the passage: {problem}"
     :damaged(file, reason) => "{file} is damaged: {reason}"
   }
 }

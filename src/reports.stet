@@ -1,5 +1,9 @@
 // The wording of what the commands print.
+import printf
+import time
 import ./ledger { Withdrawal }
+import ./survey { Appearance, Copy }
+import ./timing { Span }
 import ./transcript { Cue }
 
 // Each cue's place and origin, and then its words, unless they've been withdrawn.
@@ -16,3 +20,44 @@ pub fn listing(cues: [Cue], withdrawals: [Withdrawal]) -> Text {
 
   text
 }
+
+// Where a passage was found.
+pub data Findings { files: List<Copy>, transcripts: List<Appearance>, unmanaged: List<Text> }
+
+// A receipt may be handed to others, so it has none of the narrator's words.
+pub fn receipt(withdrawal: Withdrawal, findings: Findings, now: Moment) -> Text {
+  heading = """
+    Receipt for withdrawal {withdrawal.number}
+    Passage:  {withdrawal.passage}
+    Closed:   {time.format(withdrawal.closed)}
+    Finished: {time.format(now)}
+
+    """
+  heading
+    + section("Pulled from the public folder", findings.files.map(describe_copy))
+    + section("Kept private from now on", findings.transcripts.map(describe_appearance))
+    + unmanaged_section(findings.unmanaged)
+}
+
+fn section(title: Str, lines: [Text]) -> Text {
+  if lines.is_empty() { return "\n{title}: none\n" }
+  "\n{title}:\n" + lines.map(line => "  {line}\n").join("")
+}
+
+fn unmanaged_section(file_names: [Text]) -> Text {
+  if file_names.is_empty() { return "" }
+  section(
+    "In the public folder, but not managed and not checked",
+    file_names.map(name => printf.replace_control_chars(name)),
+  )
+}
+
+fn describe_copy(file: Copy) -> Text { "{file.file_name} {at(file.positions)}" }
+
+fn describe_appearance(appearance: Appearance) -> Text {
+  place = "{appearance.name} {at(appearance.positions)}"
+  if appearance.pieces.is_empty() { return place }
+  "{place} (made from {appearance.pieces.map(piece => "{piece}").join(" ")})"
+}
+
+fn at(positions: [Span]) -> Text { "at " + positions.map(span => "{span}").join(", ") }

@@ -1,13 +1,33 @@
-// Carries out a withdrawal.
+// Carries out a withdrawal: it closes the passage, pulls the files, and issues the receipt.
+//
+// After the closing, each change is one rename into the withdrawal's own folder, and the receipt is
+// read off that folder. So a second run can take up wherever the first one ended, and still account
+// for all that both did.
+import io
 import ./archive { Archive }
-import ./ledger
+import ./ledger { Withdrawal }
 import ./refusal { Refusal }
+import ./reports { Findings }
+import ./survey { Survey }
 import ./tracing
 import ./transcript { Passage }
 
-pub fn withdraw(archive: Archive, passage: Passage) {
+// Returns the receipt. To finish a withdrawal that was interrupted, call it again.
+pub fn withdraw(archive: Archive, passage: Passage) -> Text {
   check_passage(archive, passage)
-  _ = ledger.close(archive, passage)
+  withdrawal = ledger.close(archive, passage)
+  finish(archive, withdrawal) catch e {
+    io.print_error("narrator: {passage} is closed, but may still be public until you run resume")
+    fail e
+  }
+}
+
+pub fn unfinished(archive: Archive) -> List<Withdrawal> {
+  ledger.withdrawals(archive).filter(withdrawal => not is_finished(archive, withdrawal))
+}
+
+pub fn is_finished(archive: Archive, withdrawal: Withdrawal) -> Bool {
+  io.exists(archive.receipt_file(withdrawal))
 }
 
 // A mistyped passage would get a receipt that says all is well, while the real one stayed public.
@@ -15,4 +35,48 @@ fn check_passage(archive: Archive, passage: Passage) {
   interview = archive.transcript(passage.interview)
   if not interview.pieces.is_empty() { fail Refusal.not_an_interview(passage.interview) }
   if tracing.positions(interview.cues, passage).is_empty() { fail Refusal.no_words("{passage}") }
+}
+
+fn finish(archive: Archive, withdrawal: Withdrawal) -> Text {
+  _turn = archive.lock(:finishing)
+  archive.make_withdrawal_folders(withdrawal)
+
+  // Once the gate has been empty, every job that gets in will see that the passage is closed. So no
+  // more files can come to have it, and the search can go on while other jobs do.
+  gate = archive.clear_gate()
+  _ = take gate
+
+  found = survey.search(archive, withdrawal.passage)
+  pull_files(archive, withdrawal, found)  // One damaged transcript mustn't keep the rest public.
+  found.require_complete()
+  issue_receipt(archive, withdrawal, found)
+}
+
+fn pull_files(archive: Archive, withdrawal: Withdrawal, found: Survey) {
+  pulled = archive.pulled_folder(withdrawal)
+  for file in found.copies_in(archive.public_folder()) {
+    public_file = archive.public_file(file.file_name)
+    io.rename(public_file, "{pulled}/{file.file_name}")
+
+    // A power cut in a rename can leave the file with both names, and then another does nothing.
+    io.remove(public_file, durable: false)
+  }
+
+  // An earlier run may have moved a file, and been killed before its syncs.
+  io.sync(pulled)
+  io.sync(archive.public_folder())
+}
+
+// A withdrawal has only one receipt, so if it was finished before, this returns that one.
+fn issue_receipt(archive: Archive, withdrawal: Withdrawal, found: Survey) -> Text {
+  findings = Findings {
+    files: found.copies_in(archive.pulled_folder(withdrawal)),
+    transcripts: found.appearances,
+    unmanaged: survey.unmanaged_files(archive),
+  }
+
+  file = archive.receipt_file(withdrawal)
+  receipt = reports.receipt(withdrawal, findings, Clock.now())
+  io.save_new(file, receipt) catch io.Error { reason: :exists, .. } { io.sync_parent(file) }
+  io.read_text(file)
 }

@@ -1,6 +1,6 @@
 import io
-import server/scenarios { main_host, write_file }
-import ./helpers { names_in, refused, run, succeed, with_archive }
+import server/scenarios { main_host, read_file, write_file }
+import ./helpers { listed, names_in, refused, run, succeed, with_archive }
 
 const withdraw_passage = "withdraw ann@0:25-0:35"  // This touches Ann's cues 2 and 3.
 const closed = "this uses ann@00:00:25.000-00:00:35.000, which the narrator has withdrawn"
@@ -68,5 +68,92 @@ test "nothing is published while the ledger is lost or damaged" with scenarios {
     expect run("withdraw bob@0:00-0:10").exit_code == 1
     expect run("export ann").exit_code == 1
     expect names_in("public").is_empty()
+  })
+}
+
+// Publishes the passage at three depths, beside two excerpts that don't have it.
+fn publish_excerpts() {
+  for command in [
+    "cut harbor ann@0:20-0:50",
+    "combine voices bob@0:20-0:30 harbor",
+    "cut short voices@0:20-0:40",
+    "cut ending voices@0:30-0:40",
+    "export harbor",
+    "export short",
+    "export short --format txt",
+    "export ending",
+    "export bob",
+  ] {
+    _ = succeed(command)
+  }
+}
+
+test "the receipt lists what was pulled, and where the passage was in it" with scenarios {
+  with_archive(() => {
+    publish_excerpts()
+    write_file("a/public/index.html", "")
+    was_public = read_file("a/public/short.txt")
+    receipt = succeed(withdraw_passage)
+
+    expect receipt.starts_with(
+      "Receipt for withdrawal 1\nPassage:  ann@00:00:25.000-00:00:35.000\nClosed:   20"
+    )
+    expect receipt.cut_text("\n\n").1 == """
+      Pulled from the public folder:
+        harbor.vtt at 00:00:00.000-00:00:20.000
+        short.vtt at 00:00:00.000-00:00:10.000
+        short.txt at 00:00:00.000-00:00:10.000
+
+      Kept private from now on:
+        ann at 00:00:20.000-00:00:40.000
+        harbor at 00:00:00.000-00:00:20.000 (made from ann@00:00:20.000-00:00:50.000)
+        short at 00:00:00.000-00:00:10.000 (made from voices@00:00:20.000-00:00:40.000)
+        voices at 00:00:10.000-00:00:30.000 (made from bob@00:00:20.000-00:00:30.000 harbor)
+
+      In the public folder, but not managed and not checked:
+        index.html
+
+      """
+    expect names_in("public") == ["bob.vtt", "ending.vtt", "index.html"]
+    expect read_file("a/private/withdrawals/1/pulled/short.txt") == was_public
+    expect read_file("a/private/withdrawals/1/receipt.txt") == receipt
+  })
+}
+
+test "a repeat gets the same receipt, and pulls a file that was put back by hand" with scenarios {
+  with_archive(() => {
+    publish_excerpts()
+    receipt = succeed(withdraw_passage)
+    write_file("a/public/harbor.vtt", "from a backup")
+    scenarios.wait(1h)
+    expect succeed(withdraw_passage) == receipt
+    expect names_in("public") == ["bob.vtt", "ending.vtt"]
+    expect succeed("resume") == ""
+  })
+}
+
+test "a second withdrawal lists only the files that it pulled itself" with scenarios {
+  with_archive(() => {
+    publish_excerpts()
+    _ = succeed(withdraw_passage)
+    expect listed(succeed("withdraw ann@0:30-9:00"), "Pulled") == ["ending.vtt"]
+  })
+}
+
+test "a damaged transcript holds up the receipt, but not the other files" with scenarios {
+  with_archive(() => {
+    publish_excerpts()
+    record = "a/private/transcripts/harbor.json"
+    intact = read_file(record) else panic("harbor was made")
+    write_file(record, "")
+
+    outcome = run(withdraw_passage)
+    expect (outcome.exit_code, outcome.stdout) == (1, "")
+    expect outcome.stderr.contains("until you run resume") and outcome.stderr.contains(record)
+    expect names_in("public") == ["bob.vtt", "ending.vtt", "harbor.vtt"]
+    expect run("export short") == refused(closed, exit_code: 3)
+
+    write_file(record, intact)
+    expect listed(succeed("resume"), "Pulled") == ["harbor.vtt", "short.vtt", "short.txt"]
   })
 }

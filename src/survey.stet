@@ -1,0 +1,70 @@
+// Looks for a passage in an archive's files, and changes nothing.
+import io
+import ./archive { Archive }
+import ./formats { Format }
+import ./refusal { Refusal }
+import ./timing { Span }
+import ./tracing
+import ./transcript { Name, Passage, Piece }
+
+// A transcript that has the passage, and where.
+pub data Appearance { name: Name, pieces: List<Piece>, positions: List<Span> }
+
+// A file that was exported from one.
+pub data Copy { file_name: Text, positions: List<Span> }
+
+// `unreadable` says what was wrong with each transcript that couldn't be searched.
+pub data Survey { appearances: List<Appearance>, unreadable: List<Text> }
+
+pub fn search(archive: Archive, passage: Passage) -> Survey {
+  var survey = Survey { appearances: [], unreadable: [] }
+  for name in archive.transcript_names() {
+    transcript = archive.transcript(name) catch e {
+      survey.unreadable.push(match e {
+        Refusal(refusal) => refusal.message()
+        io.Error(failure) => failure.unquoted()
+      })
+
+      continue
+    }
+
+    positions = tracing.positions(transcript.cues, passage)
+    if not positions.is_empty() {
+      survey.appearances.push(Appearance { name, pieces: transcript.pieces, positions })
+    }
+  }
+
+  survey
+}
+
+pub fn Survey.require_complete(self) {
+  if @unreadable.first() is some(problem) { fail Refusal.not_traced(problem) }
+}
+
+// Returns the files in `folder` that have the passage.
+pub fn Survey.copies_in(self, folder: Path) -> List<Copy> {
+  present = Set.of(io.list_names(folder))
+  var copies = List<Copy>()
+  for appearance in @appearances {
+    for format in Format.all {
+      file_name = format.file_name(appearance.name)
+      if present.has(file_name) {
+        copies.push(Copy { file_name, positions: appearance.positions })
+      }
+    }
+  }
+
+  copies
+}
+
+// Returns the public files that aren't named for any transcript, so nothing says what's in them.
+pub fn unmanaged_files(archive: Archive) -> List<Text> {
+  // These are listed first, or a transcript that's made and exported meanwhile would be among them.
+  present = io.list_names(archive.public_folder())
+  var managed = Set<Text>()
+  for name in archive.transcript_names() {
+    for format in Format.all { managed.add(format.file_name(name)) }
+  }
+
+  present.filter(file_name => not managed.has(file_name))
+}
