@@ -4,7 +4,7 @@
 //   private/
 //     transcripts/NAME.json  interviews and excerpts, which never change
 //     withdrawals.json       the passages that are closed
-//     withdrawals/N/         one withdrawal's receipt.txt, and the files that it pulled/
+//     withdrawals/N/         a withdrawal's receipt.txt, pulled/ files and stopped/ jobs
 //     jobs/ID/               a job's registration and draft
 //     locks/NAME/            empty folders to lock
 import io
@@ -64,6 +64,10 @@ pub fn Archive.pulled_folder(self, withdrawal: Withdrawal) -> Path {
   "{@withdrawal_folder(withdrawal)}/pulled"
 }
 
+pub fn Archive.stopped_folder(self, withdrawal: Withdrawal) -> Path {
+  "{@withdrawal_folder(withdrawal)}/stopped"
+}
+
 pub fn Archive.receipt_file(self, withdrawal: Withdrawal) -> Path {
   "{@withdrawal_folder(withdrawal)}/receipt.txt"
 }
@@ -71,6 +75,7 @@ pub fn Archive.receipt_file(self, withdrawal: Withdrawal) -> Path {
 pub fn Archive.make_withdrawal_folders(self, withdrawal: Withdrawal) {
   io.make_folders(@withdrawal_folder(withdrawal))  // A call only syncs the deepest that it finds.
   io.make_folders(@pulled_folder(withdrawal))
+  io.make_folders(@stopped_folder(withdrawal))
 }
 
 pub fn Archive.lock(self, lock: LockName, shared: Bool = false) -> io.Lock {

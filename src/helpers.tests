@@ -1,7 +1,7 @@
 // An archive named a, on a simulated machine, for the tests that run the real main.
 import io
 import system
-import server/scenarios { CommandResult, run_command }
+import server/scenarios { CommandResult, HostProcess, becomes_true, run_command, start_command }
 import ./main as program
 
 // An interview of six cues, ten seconds each. The words of Ann's third are "ann says 2".
@@ -56,4 +56,17 @@ pub fn listed(report: Str, title: Str) -> List<Text> {
   section = report.split_text("\n\n").first_where(part => part.starts_with(title))
     else panic("there's no section {title} in {report}")
   section.lines()[1..].map(line => copy line.trim().cut_text(" at ").0.cut_text(" (").0)
+}
+
+// Starts a job, and returns once it's waiting for its reviewer.
+pub fn start_review(arguments: Str) -> HostProcess {
+  job = start_command("a {arguments} --review")
+  expect becomes_true(1m, () => job.stderr().contains("[y/N]"))
+  job
+}
+
+// Answers a review, and returns the job's exit code.
+pub fn answer(job: HostProcess, line: Str) -> Int? {
+  job.type_text("{line}\n")
+  job.wait_for_exit(1m)
 }

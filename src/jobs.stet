@@ -6,13 +6,15 @@ import ./archive { Archive, accept_repeat }
 import ./ledger
 import ./refusal { Refusal }
 import ./registry { Job, Registration, Task }
+import ./reports
+import ./review
 import ./splicing
 import ./transcript { Cue, Name, Piece, Transcript }
 
 // The file that a job makes. `label` is what messages call it.
 data Output { file: Path, label: Text, contents: Text }
 
-pub fn run(archive: Archive, task: Task, name: Name, pieces: [Piece]) {
+pub fn run(archive: Archive, task: Task, name: Name, pieces: [Piece], wants_review: Bool) {
   job = registry.new_job(task, name, pieces)
   cues = assemble(archive, pieces, (piece, cue) => {
     io.print_error("narrator: {piece} leaves out the cue at {cue.at}, which crosses its edge")
@@ -20,7 +22,7 @@ pub fn run(archive: Archive, task: Task, name: Name, pieces: [Piece]) {
 
   registration = start(archive, job, cues)
   output = output_of(archive, job, cues)
-  prepare(registration, output) catch e {
+  prepare(registration, cues, output, wants_review) catch e {
     abandon(archive, registration)
     fail e
   }
@@ -72,8 +74,11 @@ fn start(archive: Archive, job: Job, cues: [Cue]) -> Registration {
   registry.register(archive, job)
 }
 
-fn prepare(registration: Registration, output: Output) {
+fn prepare(registration: Registration, cues: [Cue], output: Output, wants_review: Bool) {
   io.save(registration.draft_file(), output.contents)
+  if wants_review {
+    review.ask(registration, reports.listing(cues, []), output.label)
+  }
 }
 
 fn abandon(archive: Archive, take registration: Registration) {
@@ -93,8 +98,10 @@ fn commit(archive: Archive, take registration: Registration, cues: [Cue], output
 }
 
 fn hand_in(archive: Archive, registration: Registration, cues: [Cue], output: Output) {
-  // A passage may have been closed since the job started.
+  // A passage may have been closed since the job started. If that withdrawal hasn't got as far as
+  // the jobs, this one will be gone by then, so it puts itself on the receipt.
   if ledger.forbidding(cues, ledger.withdrawals(archive)) is some(withdrawal) {
+    registry.stop(archive, registration.id, withdrawal)
     fail Refusal.closed(withdrawal)
   }
 

@@ -18,16 +18,23 @@ import ./withdrawing
 data Options { archive: cli.File, command: Command }
 
 type Command =
-  | init                                 // make the archive
-  | add(name: Name, file: cli.File)      // add an interview from a WebVTT file
-  | cut(name: Name, piece: Stretch)      // make an excerpt of SOURCE@FROM-TO
-  | combine(name: Name, pieces: Pieces)  // make one of several, each SOURCE or SOURCE@FROM-TO
-  | export(name: Name, Export)           // put a transcript in the public folder
-  | withdraw(passage: Passage)           // take back INTERVIEW@FROM-TO
-  | resume                               // finish any withdrawals that were interrupted
-  | show(name: Name)                     // print a transcript, with each cue's origin
+  | init                                       // make the archive
+  | add(name: Name, file: cli.File)            // add an interview from a WebVTT file
+  | cut(name: Name, piece: Stretch, Edit)      // make an excerpt of SOURCE@FROM-TO
+  | combine(name: Name, pieces: Pieces, Edit)  // make one of several, each SOURCE or SOURCE@FROM-TO
+  | export(name: Name, Export)                 // put a transcript in the public folder
+  | withdraw(passage: Passage)                 // take back INTERVIEW@FROM-TO
+  | resume                                     // finish any withdrawals that were interrupted
+  | show(name: Name)                           // print a transcript, with each cue's origin
 
-data Export { format: Format = :vtt }
+data Edit {
+  review: Bool,  // show the draft, and ask before saving it
+}
+
+data Export {
+  format: Format = :vtt,
+  review: Bool,  // show the draft, and ask before publishing it
+}
 
 type Stretch = Piece where it.span is not none, "needs times, as in ann@12:00-15:30"
 type Pieces = List<Piece> where it.size > 0
@@ -52,10 +59,11 @@ fn dispatch(root: Path, command: Command) -> u8 {
   match command {
     :init => {}
     :add(name, file) => interviews.add(archive, name, io.read_text(file.path()))
-    :cut(name, piece) => jobs.run(archive, Task.cut, name, [piece])
-    :combine(name, pieces) => jobs.run(archive, Task.combine, name, pieces)
+    :cut(name, piece, options) => jobs.run(archive, Task.cut, name, [piece], options.review)
+    :combine(name, pieces, options) => jobs.run(archive, Task.combine, name, pieces, options.review)
     :export(name, options) => {
-      jobs.run(archive, Task.export(options.format), name, [Piece { source: name, span: none }])
+      whole = Piece { source: name, span: none }
+      jobs.run(archive, Task.export(options.format), name, [whole], options.review)
     }
     :withdraw(passage) => io.write_stdout(withdrawing.withdraw(archive, passage))
     :resume => return resume(root, withdrawing.unfinished(archive))

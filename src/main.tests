@@ -2,7 +2,7 @@
 import server/scenarios {
   CommandResult, check_all_or_nothing, check_concurrent, read_file, write_file,
 }
-import ./helpers { interview, names_in, refused, run, succeed, with_archive }
+import ./helpers { answer, interview, names_in, refused, run, start_review, succeed, with_archive }
 
 test "only init works outside an archive" with scenarios {
   scenarios.run(main, autostart: false, () => {
@@ -136,5 +136,23 @@ test "whatever fails, an export leaves no part of a file in public" with scenari
       expect names_in("public") == ["ann.vtt"]
       expect read_file("a/public/ann.vtt") == whole
     }
+  })
+}
+
+test "a review holds up nobody else, and only a yes lets it go ahead" with scenarios {
+  with_archive(() => {
+    approved = start_review("export ann")
+    declined = start_review("export bob")
+    unanswered = start_review("export bob --format txt")
+    expect approved.stdout() == succeed("show ann")
+    _ = succeed("cut harbor ann@0:20-0:50")
+    expect names_in("public").is_empty()
+
+    unanswered.close_input()
+    expect unanswered.wait_for_exit(1m) == 1
+    expect answer(declined, each("n", "", "yesterday")) == 1
+    expect answer(approved, "Y") == 0
+    expect names_in("public") == ["ann.vtt"]
+    expect names_in("private/jobs").is_empty()
   })
 }

@@ -10,6 +10,8 @@ pub type Refusal =
   | no_words(Text)
   | too_long
   | closed(Withdrawal)
+  | stopped
+  | declined
   | not_traced(Text)
   | damaged(file: Text, reason: Text)
 
@@ -22,6 +24,8 @@ pub fn Refusal.message(self) -> Text {
     :no_words(place) => "there are no words in {place}"
     :too_long => "that excerpt would last over two million years"
     :closed(withdrawal) => "this uses {withdrawal.passage}, which the narrator has withdrawn"
+    :stopped => "a withdrawal has stopped this job"
+    :declined => "the draft wasn't approved, and is discarded"
     :not_traced(problem) => "can't tell whether a transcript has the passage: {problem}"
     :damaged(file, reason) => "{file} is damaged: {reason}"
   }
@@ -29,5 +33,5 @@ pub fn Refusal.message(self) -> Text {
 
 // A script can tell a narrator's wish, which no retry will change, from anything else.
 pub fn Refusal.exit_code(self) -> u8 {
-  if self is :closed(_) { 3 } else { 1 }
+  if self is :closed(_) | :stopped { 3 } else { 1 }
 }

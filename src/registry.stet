@@ -5,8 +5,9 @@ import file_details
 import io
 import json { Json }
 import unix { Process }
-import ./archive { Archive }
+import ./archive { Archive, read_record }
 import ./formats { Format }
+import ./ledger { Withdrawal }
 import ./transcript { Name, Piece }
 
 pub type Task = cut | combine | export(Format)
@@ -15,7 +16,7 @@ pub data Job { task: Task, name: Name, pieces: List<Piece>, process: Int }
 
 pub Job is Json { is_saved = true }
 
-pub type Registration { id: Text, folder: Path, _lock: io.Lock }
+pub type Registration { pub readonly id: Text, folder: Path, _lock: io.Lock }
 
 pub fn new_job(task: Task, name: Name, pieces: [Piece]) -> Job {
   Job { task, name, pieces, process: Process.pid() }
@@ -24,16 +25,64 @@ pub fn new_job(task: Task, name: Name, pieces: [Piece]) -> Job {
 // The caller shares the gate. Nothing is synced, since no job outlives a power cut.
 pub fn register(archive: Archive, job: Job) -> Registration {
   id = "{job.process}-{codec.hex(Random.bytes(8))}"
-  folder: Path = "{archive.jobs_folder()}/{id}"
+  folder = folder_of(archive, id)
   file_details.make_folder(folder, 0o777, durable: false)
   lock = io.lock("{folder}/")
   io.save(record_in(folder), json.encode(job), durable: false)
   Registration { id, folder, _lock: lock }
 }
 
+fn folder_of(archive: Archive, id: Str) -> Path { "{archive.jobs_folder()}/{id}" }
 fn record_in(folder: Path) -> Path { "{folder}/job.json" }
 
 pub fn Registration.draft_file(self) -> Path { "{@folder}/draft" }
 
+pub fn Registration.is_stopped(self) -> Bool { not io.exists(record_in(@folder)) }
+
 // The caller shares the gate.
 pub fn Registration.end(take self) { io.remove_tree(@folder, durable: false) }
+
+// Returns the jobs that are alive and haven't been stopped, by their ids.
+pub fn running(archive: Archive) -> List<(Text, Job)> {
+  var jobs = List<(Text, Job)>()
+  for id in io.list_names(archive.jobs_folder()) {
+    folder = folder_of(archive, id)
+    if not is_alive(folder) { continue }
+    job = read_record<Job>(record_in(folder)) catch io.Error { reason: :missing, .. } { continue }
+    jobs.push((id, job))
+  }
+
+  jobs
+}
+
+fn is_alive(folder: Path) -> Bool {
+  _probe = io.lock("{folder}/", wait: 0s, shared: true) catch e {
+    if e.reason is :busy | :missing | :not_folder { return e.reason is :busy }
+    fail e
+  }
+
+  false
+}
+
+// Removes what dead jobs left, drafts included. The caller has the gate alone, since a job that's
+// registering looks dead for a moment.
+pub fn clear_dead(archive: Archive) {
+  for id in io.list_names(archive.jobs_folder()) {
+    folder = folder_of(archive, id)
+    if not is_alive(folder) { io.remove_tree(folder, durable: false) }
+  }
+}
+
+// Moves a job's record to the withdrawal. That one step tells the job, and puts it on the receipt.
+// It does nothing if the job has been stopped already. The caller is in the gate.
+pub fn stop(archive: Archive, id: Str, withdrawal: Withdrawal) {
+  record = record_in(folder_of(archive, id))
+  if not io.exists(record) { return }
+  archive.make_withdrawal_folders(withdrawal)
+  io.rename(record, "{archive.stopped_folder(withdrawal)}/{id}.json")
+}
+
+pub fn stopped_by(archive: Archive, withdrawal: Withdrawal) -> List<Job> {
+  folder = archive.stopped_folder(withdrawal)
+  io.list_names(folder).map(name => read_record<Job>("{folder}/{name}"))
+}

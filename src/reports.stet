@@ -2,7 +2,8 @@
 import printf
 import time
 import ./ledger { Withdrawal }
-import ./survey { Appearance, Copy }
+import ./registry { Job }
+import ./survey { Appearance, Copy, Draft }
 import ./timing { Span }
 import ./transcript { Cue }
 
@@ -22,7 +23,12 @@ pub fn listing(cues: [Cue], withdrawals: [Withdrawal]) -> Text {
 }
 
 // Where a passage was found.
-pub data Findings { files: List<Copy>, transcripts: List<Appearance>, unmanaged: List<Text> }
+pub data Findings {
+  files: List<Copy>,
+  drafts: List<Draft>,
+  transcripts: List<Appearance>,
+  unmanaged: List<Text>,
+}
 
 // A receipt may be handed to others, so it has none of the narrator's words.
 pub fn receipt(withdrawal: Withdrawal, findings: Findings, now: Moment) -> Text {
@@ -35,6 +41,7 @@ pub fn receipt(withdrawal: Withdrawal, findings: Findings, now: Moment) -> Text 
     """
   heading
     + section("Pulled from the public folder", findings.files.map(describe_copy))
+    + section("Jobs stopped", findings.drafts.map(describe_draft))
     + section("Kept private from now on", findings.transcripts.map(describe_appearance))
     + unmanaged_section(findings.unmanaged)
 }
@@ -53,6 +60,18 @@ fn unmanaged_section(file_names: [Text]) -> Text {
 }
 
 fn describe_copy(file: Copy) -> Text { "{file.file_name} {at(file.positions)}" }
+
+fn describe_draft(draft: Draft) -> Text {
+  "{command_of(draft.job)} {at(draft.positions)} (process {draft.job.process})"
+}
+
+fn command_of(job: Job) -> Text {
+  match job.task {
+    :cut => "cut {job.name}"
+    :combine => "combine {job.name}"
+    :export(format) => "export {format.file_name(job.name)}"
+  }
+}
 
 fn describe_appearance(appearance: Appearance) -> Text {
   place = "{appearance.name} {at(appearance.positions)}"

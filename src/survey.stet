@@ -2,7 +2,9 @@
 import io
 import ./archive { Archive }
 import ./formats { Format }
+import ./jobs
 import ./refusal { Refusal }
+import ./registry { Job }
 import ./timing { Span }
 import ./tracing
 import ./transcript { Name, Passage, Piece }
@@ -12,6 +14,9 @@ pub data Appearance { name: Name, pieces: List<Piece>, positions: List<Span> }
 
 // A file that was exported from one.
 pub data Copy { file_name: Text, positions: List<Span> }
+
+// A job, and where the passage would have been in its work.
+pub data Draft { job: Job, positions: List<Span> }
 
 // `unreadable` says what was wrong with each transcript that couldn't be searched.
 pub data Survey { appearances: List<Appearance>, unreadable: List<Text> }
@@ -35,6 +40,11 @@ pub fn search(archive: Archive, passage: Passage) -> Survey {
   }
 
   survey
+}
+
+pub fn draft_of(archive: Archive, job: Job, passage: Passage) -> Draft {
+  cues = jobs.assemble(archive, job.pieces, (_, _) => {})
+  Draft { job, positions: tracing.positions(cues, passage) }
 }
 
 pub fn Survey.require_complete(self) {

@@ -1,4 +1,4 @@
-// Carries out a withdrawal: it closes the passage, pulls the files, and issues the receipt.
+// Carries out a withdrawal: it closes the passage, stops jobs, pulls files and issues the receipt.
 //
 // After the closing, each change is one rename into the withdrawal's own folder, and the receipt is
 // read off that folder. So a second run can take up wherever the first one ended, and still account
@@ -7,6 +7,7 @@ import io
 import ./archive { Archive }
 import ./ledger { Withdrawal }
 import ./refusal { Refusal }
+import ./registry
 import ./reports { Findings }
 import ./survey { Survey }
 import ./tracing
@@ -40,16 +41,26 @@ fn check_passage(archive: Archive, passage: Passage) {
 fn finish(archive: Archive, withdrawal: Withdrawal) -> Text {
   _turn = archive.lock(:finishing)
   archive.make_withdrawal_folders(withdrawal)
-
-  // Once the gate has been empty, every job that gets in will see that the passage is closed. So no
-  // more files can come to have it, and the search can go on while other jobs do.
-  gate = archive.clear_gate()
-  _ = take gate
-
+  stop_jobs(archive, withdrawal)
   found = survey.search(archive, withdrawal.passage)
   pull_files(archive, withdrawal, found)  // One damaged transcript mustn't keep the rest public.
   found.require_complete()
   issue_receipt(archive, withdrawal, found)
+}
+
+// Once the gate has been empty, every job that gets in will see that the passage is closed. So
+// after this no more files can come to have it, and the search for them can go on while other jobs
+// do.
+fn stop_jobs(archive: Archive, withdrawal: Withdrawal) {
+  _gate = archive.clear_gate()
+  registry.clear_dead(archive)
+  for (id, job) in registry.running(archive) {
+    if not survey.draft_of(archive, job, withdrawal.passage).positions.is_empty() {
+      registry.stop(archive, id, withdrawal)
+    }
+  }
+
+  io.sync(archive.stopped_folder(withdrawal))  // An earlier run may have been killed before this.
 }
 
 fn pull_files(archive: Archive, withdrawal: Withdrawal, found: Survey) {
@@ -69,8 +80,10 @@ fn pull_files(archive: Archive, withdrawal: Withdrawal, found: Survey) {
 
 // A withdrawal has only one receipt, so if it was finished before, this returns that one.
 fn issue_receipt(archive: Archive, withdrawal: Withdrawal, found: Survey) -> Text {
+  stopped = registry.stopped_by(archive, withdrawal)
   findings = Findings {
     files: found.copies_in(archive.pulled_folder(withdrawal)),
+    drafts: stopped.map(job => survey.draft_of(archive, job, withdrawal.passage)),
     transcripts: found.appearances,
     unmanaged: survey.unmanaged_files(archive),
   }

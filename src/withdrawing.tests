@@ -1,6 +1,6 @@
 import io
 import server/scenarios { main_host, read_file, write_file }
-import ./helpers { listed, names_in, refused, run, succeed, with_archive }
+import ./helpers { answer, listed, names_in, refused, run, start_review, succeed, with_archive }
 
 const withdraw_passage = "withdraw ann@0:25-0:35"  // This touches Ann's cues 2 and 3.
 const closed = "this uses ann@00:00:25.000-00:00:35.000, which the narrator has withdrawn"
@@ -104,6 +104,8 @@ test "the receipt lists what was pulled, and where the passage was in it" with s
         short.vtt at 00:00:00.000-00:00:10.000
         short.txt at 00:00:00.000-00:00:10.000
 
+      Jobs stopped: none
+
       Kept private from now on:
         ann at 00:00:20.000-00:00:40.000
         harbor at 00:00:00.000-00:00:20.000 (made from ann@00:00:20.000-00:00:50.000)
@@ -155,5 +157,46 @@ test "a damaged transcript holds up the receipt, but not the other files" with s
 
     write_file(record, intact)
     expect listed(succeed("resume"), "Pulled") == ["harbor.vtt", "short.vtt", "short.txt"]
+  })
+}
+
+test "jobs that use the passage are stopped, and the others go on" with scenarios {
+  with_archive(() => {
+    publish_excerpts()
+    exporter = start_review("export voices")
+    editor = start_review("combine reel bob@0:00-0:10 short")
+    bystander = start_review("cut late voices@0:30-0:40")
+
+    receipt = succeed(withdraw_passage)
+    expect listed(receipt, "Jobs stopped").sorted() == ["combine reel", "export voices.vtt"]
+    expect receipt.contains("  combine reel at 00:00:10.000-00:00:20.000 (process ")
+    for job in [exporter, editor] {
+      expect job.wait_for_exit(1s) == 3
+      expect job.stderr().ends_with("narrator: a withdrawal has stopped this job\n")
+    }
+
+    expect answer(bystander, "y") == 0
+    expect names_in("public") == ["bob.vtt", "ending.vtt"]
+    expect run("show reel") == refused("there's no transcript named reel")
+    expect names_in("private/jobs").is_empty()
+  })
+}
+
+test "a job that's approved just after the receipt doesn't publish" with scenarios {
+  with_archive(() => {
+    exporter = start_review("export ann")
+    expect listed(succeed(withdraw_passage), "Jobs stopped") == ["export ann.vtt"]
+    expect answer(exporter, "y") == 3
+    expect names_in("public").is_empty()
+  })
+}
+
+test "a job that died earlier is cleared away, and isn't said to have been stopped" with scenarios {
+  with_archive(() => {
+    exporter = start_review("export ann")
+    exporter.signal(:kill)
+    expect exporter.wait_for_exit(1s) == 137
+    expect listed(succeed(withdraw_passage), "Jobs stopped").is_empty()
+    expect names_in("private/jobs").is_empty()
   })
 }
