@@ -82,7 +82,7 @@ fn prepare(registration: Registration, cues: [Cue], output: Output, wants_review
 }
 
 fn abandon(archive: Archive, take registration: Registration) {
-  _gate = archive.share_gate()
+  _gate = archive.share_gate() catch e { return registry.warn_of_leftovers(e) }
   registration.end()
 }
 

@@ -17,7 +17,12 @@ pub fn empty() -> Text { json.encode(Ledger { withdrawals: [] }) }
 
 // A missing ledger is a failure, since to take it for an empty one would open every passage.
 pub fn withdrawals(archive: Archive) -> List<Withdrawal> {
-  read_record<Ledger>(archive.ledger_file()).withdrawals
+  ledger = read_record<Ledger>(archive.ledger_file())
+
+  // A withdrawal may have been killed before its sync. Once anyone has seen that its passage is
+  // closed, a power cut mustn't open it.
+  io.sync_parent(archive.ledger_file())
+  ledger.withdrawals
 }
 
 // Closes the passage, durably. If it was closed before, this returns that withdrawal.

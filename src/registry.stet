@@ -2,6 +2,7 @@
 // keeps its folder locked, which tells it from one that has died, with no guess at process ids.
 import codec
 import file_details
+import file_trees
 import io
 import json { Json }
 import unix { Process }
@@ -39,8 +40,16 @@ pub fn Registration.draft_file(self) -> Path { "{@folder}/draft" }
 
 pub fn Registration.is_stopped(self) -> Bool { not io.exists(record_in(@folder)) }
 
-// The caller shares the gate.
-pub fn Registration.end(take self) { io.remove_tree(@folder, durable: false) }
+// The caller shares the gate. A failure to tidy up mustn't hide how the job itself ended.
+pub fn Registration.end(take self) {
+  io.remove_tree(@folder, durable: false) catch e { warn_of_leftovers(e) }
+}
+
+pub fn warn_of_leftovers(failure: io.Error) {
+  io.print_error(
+    "narrator: the job's folder is left for a withdrawal to clear: {failure.unquoted()}"
+  )
+}
 
 // Returns the jobs that are alive and haven't been stopped, by their ids.
 pub fn running(archive: Archive) -> List<(Text, Job)> {
@@ -73,16 +82,19 @@ pub fn clear_dead(archive: Archive) {
   }
 }
 
-// Moves a job's record to the withdrawal. That one step tells the job, and puts it on the receipt.
-// It does nothing if the job has been stopped already. The caller is in the gate.
+// Moves a job's record to the withdrawal, for its receipt, unless the job has been stopped already.
+// The job may end as soon as its record is gone, so the copy is made durable first. The caller is
+// in the gate.
 pub fn stop(archive: Archive, id: Str, withdrawal: Withdrawal) {
   record = record_in(folder_of(archive, id))
   if not io.exists(record) { return }
   archive.make_withdrawal_folders(withdrawal)
-  io.rename(record, "{archive.stopped_folder(withdrawal)}/{id}.json")
+  io.save("{archive.stopped_folder(withdrawal)}/{id}.json", io.read(record))
+  io.remove(record, durable: false)
 }
 
 pub fn stopped_by(archive: Archive, withdrawal: Withdrawal) -> List<Job> {
   folder = archive.stopped_folder(withdrawal)
-  io.list_names(folder).map(name => read_record<Job>("{folder}/{name}"))
+  names = io.list_names(folder).filter(name => not file_trees.is_unfinished(name))
+  names.map(name => read_record<Job>("{folder}/{name}"))
 }

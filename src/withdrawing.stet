@@ -1,6 +1,6 @@
 // Carries out a withdrawal: it closes the passage, stops jobs, pulls files and issues the receipt.
 //
-// After the closing, each change is one rename into the withdrawal's own folder, and the receipt is
+// After the closing, each step moves something into the withdrawal's own folder, and the receipt is
 // read off that folder. So a second run can take up wherever the first one ended, and still account
 // for all that both did.
 import io

@@ -1,0 +1,168 @@
+// A withdrawal under kills, power cuts and failing disks, and in races with other commands.
+import sim
+import tasks
+import server/scenarios { power_loss, read_file, start_command }
+import ./helpers { answer, listed, names_in, run, start_review, succeed, with_archive }
+
+const withdraw_passage = "withdraw ann@0:20-0:30"
+const withdrawn_words = "ann says 2"
+const receipt_file = "a/private/withdrawals/1/receipt.txt"
+
+// No command here makes this many file operations, as each test that uses it checks.
+const last_operation = 200
+
+fn publish_excerpts() {
+  for command in [
+    "cut harbor ann@0:20-0:50",
+    "cut short harbor@0:00-0:10",
+    "cut ending harbor@0:10-0:30",
+    "export harbor",
+    "export short",
+    "export ending",
+  ] {
+    _ = succeed(command)
+  }
+}
+
+// This reads the files as a visitor would, and asks nothing of the program's own tracing.
+fn is_public(words: Str) -> Bool {
+  names_in("public").any(name => (read_file("a/public/{name}") else "").contains(words))
+}
+
+fn is_closed() -> Bool { not succeed("show ann").contains(withdrawn_words) }
+
+test "whatever interrupts a withdrawal, the passage stays closed and it can be finished"
+    with scenarios {
+  set_time_limit(120s)
+  with_archive(() => {
+    publish_excerpts()
+    exporter = start_review("export ann")
+    outcome = simulate(() => run(withdraw_passage))
+    if outcome.exit_code == 0 { expect read_file(receipt_file) == outcome.stdout }
+    if read_file(receipt_file) is not none { expect not is_public(withdrawn_words) }
+
+    if not is_closed() {
+      // It ended before it had done anything, so there's nothing to resume.
+      expect outcome.exit_code != 0 and names_in("public").size == 3
+      _ = succeed(withdraw_passage)
+    }
+
+    expect run("export ann").exit_code == 3
+    _ = succeed("resume")
+
+    receipt = succeed(withdraw_passage)
+    if exporter.wait_for_exit(1m) is not some(137 | 143) {  // The fault may have ended it too.
+      expect exporter.exit_code() == 3 and listed(receipt, "Jobs stopped") == ["export ann.vtt"]
+    }
+
+    power_loss()
+    expect read_file(receipt_file) == receipt
+    expect listed(receipt, "Pulled") == ["harbor.vtt", "short.vtt"]
+    expect names_in("public") == ["ending.vtt"]
+    expect run("export short").exit_code == 3
+  })
+}
+
+test "a job can't publish after an interrupted withdrawal, and is still on its receipt"
+    with scenarios {
+  set_time_limit(120s)
+  with_archive(() => {
+    exporter = start_review("export ann")
+    operation = each(1..=last_operation)
+    withdrawal = start_command("a {withdraw_passage}")
+    (_, killed) = sim.pause_at_file_operation(
+      operation,
+      1m,
+      () => withdrawal.wait_for_exit(2m),
+      _ => withdrawal.signal(:kill),
+    )
+
+    if operation == last_operation { expect killed is none }  // So no operation was left out.
+    was_closed = is_closed()
+    expect answer(exporter, "y") == if was_closed { 3 } else { 0 }
+    expect is_public(withdrawn_words) == not was_closed
+
+    receipt = succeed(withdraw_passage)
+    expect listed(receipt, if was_closed { "Jobs stopped" } else { "Pulled" }).size == 1
+    expect listed(receipt, if was_closed { "Pulled" } else { "Jobs stopped" }).is_empty()
+    expect not is_public(withdrawn_words)
+  })
+}
+
+// An export that races with a withdrawal is either published and pulled, or it never publishes.
+fn expect_accounted_for(exit_code: Int, receipt: Str, file_name: Text) {
+  expect exit_code is 0 | 3
+  expect listed(receipt, "Pulled").has(file_name) == (exit_code == 0)
+  if exit_code == 0 {
+    expect not listed(receipt, "Jobs stopped").has("export {file_name}")
+  }
+}
+
+test "a withdrawal may come at any point in an export" with scenarios {
+  set_time_limit(120s)
+  with_archive(() => {
+    operation = each(1..=last_operation)
+    (export, receipt) = sim.pause_at_file_operation(
+      operation,
+      2s,
+      () => run("export ann"),
+      _ => {
+        printed = succeed(withdraw_passage)
+        expect not is_public(withdrawn_words)
+        printed
+      },
+    )
+
+    if operation == last_operation { expect receipt is none }
+    expect_accounted_for(export.exit_code, receipt else succeed(withdraw_passage), "ann.vtt")
+    expect names_in("public").is_empty()
+  })
+}
+
+test "an export may come at any point in a withdrawal" with scenarios {
+  set_time_limit(120s)
+  with_archive(() => {
+    operation = each(1..=last_operation)
+    (withdrawal, exports) = sim.pause_at_file_operation(
+      operation,
+      2s,
+      () => run(withdraw_passage),
+      _ => { (run("export ann").exit_code, run("export bob").exit_code) },
+    )
+
+    if operation == last_operation { expect exports is none }
+    (ann_code, bob_code) = exports else return
+    expect_accounted_for(ann_code, withdrawal.stdout, "ann.vtt")
+    expect bob_code == 0 and names_in("public") == ["bob.vtt"]
+  })
+}
+
+test "editors, exporters and two withdrawals all work at once" with scenarios {
+  set_time_limit(120s)
+  with_archive(() => {
+    publish_excerpts()
+    commands: List<Text> = [
+      withdraw_passage,
+      "withdraw ann@0:00-0:25",
+      "export ann",
+      "export short --format txt",
+      "combine reel bob short",
+      "export ending --format txt",
+    ]
+    outcomes = simulate(only: [], () => {
+      sim.set_max_delay(50ms)
+      tasks.map(commands, command => run(command))
+    })
+
+    expect outcomes[0].exit_code == 0 and outcomes[1].exit_code == 0 and outcomes[5].exit_code == 0
+    expect names_in("public") == ["ending.txt", "ending.vtt"]
+    expect run("export reel").exit_code == if outcomes[4].exit_code == 0 { 3 } else { 1 }
+
+    // Each file that was ever public is on just one of the receipts.
+    var published: List<Text> = ["harbor.vtt", "short.vtt"]
+    if outcomes[2].exit_code == 0 { published.push("ann.vtt") }
+    if outcomes[3].exit_code == 0 { published.push("short.txt") }
+    pulled = listed(outcomes[0].stdout, "Pulled") + listed(outcomes[1].stdout, "Pulled")
+    expect pulled.sorted() == published.sorted()
+  })
+}
