@@ -13,7 +13,7 @@ import ./ledger { Withdrawal }
 import ./refusal { Refusal }
 import ./transcript { Name, Transcript }
 
-pub type Archive { root: Path }
+pub type Archive { pub readonly root: Path }
 
 // Locks are on folders, which several users can share, and the kernel drops a dead process's.
 pub type LockName =
@@ -70,6 +70,10 @@ pub fn Archive.stopped_folder(self, withdrawal: Withdrawal) -> Path {
 
 pub fn Archive.receipt_file(self, withdrawal: Withdrawal) -> Path {
   "{@withdrawal_folder(withdrawal)}/receipt.txt"
+}
+
+pub fn Archive.has_receipt(self, withdrawal: Withdrawal) -> Bool {
+  io.exists(@receipt_file(withdrawal))
 }
 
 pub fn Archive.make_withdrawal_folders(self, withdrawal: Withdrawal) {

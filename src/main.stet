@@ -18,14 +18,16 @@ import ./withdrawing
 data Options { archive: cli.File, command: Command }
 
 type Command =
-  | init                                       // make the archive
-  | add(name: Name, file: cli.File)            // add an interview from a WebVTT file
-  | cut(name: Name, piece: Stretch, Edit)      // make an excerpt of SOURCE@FROM-TO
+  | init  // make the archive
+  | add(name: Name, file: cli.File)  // add an interview from a WebVTT file
+  | cut(name: Name, piece: Stretch, Edit)  // make an excerpt of SOURCE@FROM-TO
   | combine(name: Name, pieces: Pieces, Edit)  // make one of several, each SOURCE or SOURCE@FROM-TO
-  | export(name: Name, Export)                 // put a transcript in the public folder
-  | withdraw(passage: Passage)                 // take back INTERVIEW@FROM-TO
-  | resume                                     // finish any withdrawals that were interrupted
-  | show(name: Name)                           // print a transcript, with each cue's origin
+  | export(name: Name, Export)  // put a transcript in the public folder
+  | trace(passage: Passage)  // find INTERVIEW@FROM-TO everywhere, and change nothing
+  | withdraw(passage: Passage)  // take back INTERVIEW@FROM-TO
+  | resume  // finish any withdrawals that were interrupted
+  | status  // list the transcripts, running jobs and withdrawals
+  | show(name: Name)  // print a transcript, with each cue's origin
 
 data Edit {
   review: Bool,  // show the draft, and ask before saving it
@@ -65,8 +67,11 @@ fn dispatch(root: Path, command: Command) -> u8 {
       whole = Piece { source: name, span: none }
       jobs.run(archive, Task.export(options.format), name, [whole], options.review)
     }
+    :trace(passage) =>
+      io.write_stdout(reports.preview(passage, withdrawing.preview(archive, passage)))
     :withdraw(passage) => io.write_stdout(withdrawing.withdraw(archive, passage))
     :resume => return resume(root, withdrawing.unfinished(archive))
+    :status => io.write_stdout(reports.status(archive))
     :show(name) => {
       io.write_stdout(reports.listing(archive.transcript(name).cues, ledger.withdrawals(archive)))
     }

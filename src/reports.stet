@@ -1,11 +1,12 @@
 // The wording of what the commands print.
 import printf
 import time
+import ./archive { Archive }
 import ./ledger { Withdrawal }
 import ./registry { Job }
 import ./survey { Appearance, Copy, Draft }
 import ./timing { Span }
-import ./transcript { Cue }
+import ./transcript { Cue, Passage, Piece }
 
 // Each cue's place and origin, and then its words, unless they've been withdrawn.
 pub fn listing(cues: [Cue], withdrawals: [Withdrawal]) -> Text {
@@ -46,6 +47,32 @@ pub fn receipt(withdrawal: Withdrawal, findings: Findings, now: Moment) -> Text 
     + unmanaged_section(findings.unmanaged)
 }
 
+pub fn preview(passage: Passage, findings: Findings) -> Text {
+  "Passage: {passage}\n"
+    + section("Public files that have it", findings.files.map(describe_copy))
+    + section("Jobs that use it", findings.drafts.map(describe_draft))
+    + section("Transcripts that have it", findings.transcripts.map(describe_appearance))
+    + unmanaged_section(findings.unmanaged)
+}
+
+pub fn status(archive: Archive) -> Text {
+  transcripts = archive.transcript_names()
+  jobs = registry.running(archive).map(((_, job)) => {
+    "{command_of(job)} (process {job.process}, from {list_pieces(job.pieces)})"
+  })
+
+  withdrawals = ledger.withdrawals(archive).map(withdrawal => {
+    is_finished = archive.has_receipt(withdrawal)
+    state = if is_finished { "finished" } else { "closed, but not finished: run resume" }
+    "{withdrawal.number} {withdrawal.passage} ({state})"
+  })
+
+  "Archive: {archive.root}\n"
+    + section("Transcripts", transcripts.map(name => "{name}"))
+    + section("Running jobs", jobs)
+    + section("Withdrawals", withdrawals)
+}
+
 fn section(title: Str, lines: [Text]) -> Text {
   if lines.is_empty() { return "\n{title}: none\n" }
   "\n{title}:\n" + lines.map(line => "  {line}\n").join("")
@@ -76,7 +103,9 @@ fn command_of(job: Job) -> Text {
 fn describe_appearance(appearance: Appearance) -> Text {
   place = "{appearance.name} {at(appearance.positions)}"
   if appearance.pieces.is_empty() { return place }
-  "{place} (made from {appearance.pieces.map(piece => "{piece}").join(" ")})"
+  "{place} (made from {list_pieces(appearance.pieces)})"
 }
+
+fn list_pieces(pieces: [Piece]) -> Text { pieces.map(piece => "{piece}").join(" ") }
 
 fn at(positions: [Span]) -> Text { "at " + positions.map(span => "{span}").join(", ") }

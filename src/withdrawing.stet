@@ -23,12 +23,22 @@ pub fn withdraw(archive: Archive, passage: Passage) -> Text {
   }
 }
 
-pub fn unfinished(archive: Archive) -> List<Withdrawal> {
-  ledger.withdrawals(archive).filter(withdrawal => not is_finished(archive, withdrawal))
+// Says what a withdrawal would find, and changes nothing.
+pub fn preview(archive: Archive, passage: Passage) -> Findings {
+  check_passage(archive, passage)
+  drafts = registry.running(archive).map(((_, job)) => survey.draft_of(archive, job, passage))
+  found = survey.search(archive, passage)
+  found.require_complete()
+  Findings {
+    files: found.copies_in(archive.public_folder()),
+    drafts: drafts.filter(draft => not draft.positions.is_empty()),
+    transcripts: found.appearances,
+    unmanaged: survey.unmanaged_files(archive),
+  }
 }
 
-pub fn is_finished(archive: Archive, withdrawal: Withdrawal) -> Bool {
-  io.exists(archive.receipt_file(withdrawal))
+pub fn unfinished(archive: Archive) -> List<Withdrawal> {
+  ledger.withdrawals(archive).filter(withdrawal => not archive.has_receipt(withdrawal))
 }
 
 // A mistyped passage would get a receipt that says all is well, while the real one stayed public.

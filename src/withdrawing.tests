@@ -154,6 +154,7 @@ test "a damaged transcript holds up the receipt, but not the other files" with s
     expect outcome.stderr.contains("until you run resume") and outcome.stderr.contains(record)
     expect names_in("public") == ["bob.vtt", "ending.vtt", "harbor.vtt"]
     expect run("export short") == refused(closed, exit_code: 3)
+    expect succeed("status").ends_with("(closed, but not finished: run resume)\n")
 
     write_file(record, intact)
     expect listed(succeed("resume"), "Pulled") == ["harbor.vtt", "short.vtt", "short.txt"]
@@ -198,5 +199,33 @@ test "a job that died earlier is cleared away, and isn't said to have been stopp
     expect exporter.wait_for_exit(1s) == 137
     expect listed(succeed(withdraw_passage), "Jobs stopped").is_empty()
     expect names_in("private/jobs").is_empty()
+  })
+}
+
+test "trace finds what a withdrawal would, and closes nothing" with scenarios {
+  with_archive(() => {
+    publish_excerpts()
+    exporter = start_review("export voices")
+    _ = start_review("export ending --format txt")
+
+    preview = succeed("trace ann@0:25-0:35")
+    expect listed(preview, "Public files") == ["harbor.vtt", "short.vtt", "short.txt"]
+    expect listed(preview, "Jobs") == ["export voices.vtt"]
+    expect listed(preview, "Transcripts") == ["ann", "harbor", "short", "voices"]
+    expect answer(exporter, "y") == 0
+    expect names_in("public").size == 6
+  })
+}
+
+test "status lists the transcripts, running jobs and withdrawals" with scenarios {
+  with_archive(() => {
+    _ = succeed(withdraw_passage)
+    _ = start_review("combine reel bob ann@0:00-0:10")
+
+    status = succeed("status")
+    expect listed(status, "Transcripts") == ["ann", "bob"]
+    expect listed(status, "Running jobs") == ["combine reel"]
+    expect status.contains(", from bob ann@00:00:00.000-00:00:10.000)\n")
+    expect status.ends_with("Withdrawals:\n  1 ann@00:00:25.000-00:00:35.000 (finished)\n")
   })
 }
