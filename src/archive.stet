@@ -3,6 +3,7 @@
 //   public/NAME.vtt, .txt    what readers may see
 //   private/
 //     transcripts/NAME.json  interviews and excerpts, which never change
+//     fingerprints/HASH      the name of the interview that has these cues
 //     withdrawals.json       the passages that are closed
 //     withdrawals/N/         a withdrawal's receipt.txt, pulled/ files and stopped/ jobs
 //     jobs/ID/               a job's registration and draft
@@ -20,6 +21,7 @@ pub type LockName =
   | gate  // Jobs share it while they register, and again while they hand in their work.
   | queue  // A withdrawal holds it while it waits for the gate, so that jobs can't keep that busy.
   | finishing  // Withdrawals take turns, since two may want the same file.
+  | adding  // Interviews are added in turn, since two may be the same.
 
 // The group may get in, so that editors with accounts of their own can share an archive.
 const private_mode = 0o770
@@ -30,8 +32,7 @@ pub fn create(root: Path) {
   folder.make_folders("public")
   folder.make_folders("private", mode: private_mode)
   for lock in LockName.all { folder.make_folders("private/locks/{lock.name}") }
-  folder.make_folders("private/jobs")
-  folder.make_folders("private/withdrawals")
+  for name in ["fingerprints", "jobs", "withdrawals"] { folder.make_folders("private/{name}") }
 
   // Once an archive is in use, an empty ledger mustn't take the place of a lost one.
   archive = Archive { root }
@@ -53,6 +54,7 @@ pub fn Archive.public_file(self, file_name: Str) -> Path { "{@public_folder()}/{
 pub fn Archive.transcripts_folder(self) -> Path { "{@root}/private/transcripts" }
 pub fn Archive.transcript_file(self, name: Name) -> Path { "{@transcripts_folder()}/{name}.json" }
 
+pub fn Archive.fingerprint_file(self, hash: Str) -> Path { "{@root}/private/fingerprints/{hash}" }
 pub fn Archive.ledger_file(self) -> Path { "{@root}/private/withdrawals.json" }
 pub fn Archive.jobs_folder(self) -> Path { "{@root}/private/jobs" }
 

@@ -24,6 +24,7 @@ test "add may be repeated, but replaces nothing" with scenarios {
     _ = succeed("add ann ann.vtt")
     write_file("cy.vtt", interview("cy"))
     expect run("add ann cy.vtt") == refused("ann already exists, with other contents")
+    _ = succeed("add cy cy.vtt")
   })
 }
 
@@ -154,5 +155,20 @@ test "a review holds up nobody else, and only a yes lets it go ahead" with scena
     expect answer(approved, "Y") == 0
     expect names_in("public") == ["ann.vtt"]
     expect names_in("private/jobs").is_empty()
+  })
+}
+
+test "the same words can't come in again under another name" with scenarios {
+  with_archive(() => {
+    write_file("again.vtt", interview("ann").replace("\n", "\r\n") + "\r\nNOTE a second copy")
+    expect run("add again again.vtt") == refused("that interview is here already, as ann")
+
+    _ = succeed("cut harbor ann@0:20-0:50")
+    _ = succeed("export harbor")
+    expect run("add again a/public/harbor.vtt")
+      == refused("that file was exported from an archive, so a withdrawal couldn't follow it here")
+
+    write_file("cy.vtt", interview("cy"))
+    check_concurrent("a add one cy.vtt", "a add two cy.vtt", reads: ["a show one", "a show two"])
   })
 }

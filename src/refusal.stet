@@ -7,6 +7,8 @@ pub type Refusal =
   | no_transcript(Name)
   | not_an_interview(Name)
   | name_taken(Text)
+  | was_exported
+  | already_added(Name)
   | no_words(Text)
   | too_long
   | closed(Withdrawal)
@@ -21,6 +23,9 @@ pub fn Refusal.message(self) -> Text {
     :no_transcript(name) => "there's no transcript named {name}"
     :not_an_interview(name) => "{name} is an excerpt. Use show to see where its words were said"
     :name_taken(name) => "{name} already exists, with other contents"
+    :was_exported =>
+      "that file was exported from an archive, so a withdrawal couldn't follow it here"
+    :already_added(name) => "that interview is here already, as {name}"
     :no_words(place) => "there are no words in {place}"
     :too_long => "that excerpt would last over two million years"
     :closed(withdrawal) => "this uses {withdrawal.passage}, which the narrator has withdrawn"

@@ -27,6 +27,8 @@ test "only times and words are kept, in order" {
   expect write(parse("ann", mark + busy_file.replace("\n", ending))) == """
     WEBVTT
 
+    NOTE Exported by narrator
+
     00:00:01.000 --> 00:00:04.000
     Where did you go?
 
