@@ -1,0 +1,73 @@
+#!/bin/sh
+# Withdraws a passage from a large archive, while editors and exporters keep its gate busy.
+set -eu
+
+narrator() { "$PROGRAM" archive "$@"; }
+fail() { echo "$*"; exit 1; }
+
+# Writes an interview of this many three-second cues, which each have words of their own.
+interview() {
+  awk -v who="$1" -v cues="$2" 'BEGIN {
+    print "WEBVTT"
+    for (cue = 0; cue < cues; cue++) {
+      start = cue * 3; end = start + 3
+      printf "\n%d:%02d.000 --> %d:%02d.000\n", start / 60, start % 60, end / 60, end % 60
+      printf "%s says %d, and then goes on for about as long as a line of speech does.\n", who, cue
+    }
+  }'
+}
+
+narrator init
+interview ann 2400 > ann.vtt  # two hours
+interview long 120000 > long.vtt  # a hundred hours
+narrator add ann ann.vtt
+narrator add long long.vtt
+narrator combine everything long ann
+narrator export everything
+narrator export long
+
+# Each of these is cut from the one before, and starts three seconds later.
+previous=ann
+for depth in $(seq 50); do
+  narrator cut "deep$depth" "$previous@0:03-120:00"
+  previous="deep$depth"
+done
+narrator export deep50
+
+# Notes each export that succeeds. Only a withdrawal may keep one from it.
+work() {
+  for round in $(seq 25); do
+    name="$1-$round"
+    code=0
+    { narrator cut "$name" "deep50@$2" && narrator export "$name"; } 2> "$1.err" || code=$?
+    case $code in
+      0) echo "$name.vtt" >> "$1.published" ;;
+      3) ;;
+      *) fail "$(cat "$1.err")" ;;
+    esac
+  done
+}
+
+workers=""
+for worker in 1 2 3; do
+  work "secret$worker" 7:00-8:00 &
+  workers="$workers $!"
+  work "open$worker" 20:00-21:00 &
+  workers="$workers $!"
+done
+
+for _ in $(seq 600); do
+  if [ -s secret1.published ]; then break; fi
+  sleep 0.05
+done
+
+narrator withdraw ann@10:00-10:03 > receipt
+if grep -qF 'ann says 200,' archive/public/*; then fail "the passage is public at the receipt"; fi
+for worker in $workers; do wait "$worker"; done
+if grep -qF 'ann says 200,' archive/public/*; then fail "the passage was published afterward"; fi
+
+grep -qF '  deep50.vtt at 00:07:30.000-00:07:33.000' receipt || fail "deep50 wasn't traced"
+grep -qF '  everything.vtt at 100:10:00.000-100:10:03.000' receipt || fail "everything wasn't traced"
+sed -n '/^Pulled/,/^$/s/^  \(secret[^ ]*\) .*/\1/p' receipt | sort > pulled
+sort secret*.published | diff - pulled
+[ "$(ls -A archive/public | wc -l)" = 76 ] || fail "expected long.vtt and 75 other excerpts"
