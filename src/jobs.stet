@@ -15,6 +15,13 @@ import ./transcript { Cue, Name, Piece, Transcript }
 data Output { file: Path, label: Text, contents: Text }
 
 pub fn run(archive: Archive, task: Task, name: Name, pieces: [Piece], wants_review: Bool) {
+  // The cues that are checked are the ones that are written, and no draft precedes registration.
+  claim before commit(_, _, checked, written) {
+    start(cues: checked) returned _ and output_of(cues: checked) returned written
+  }
+
+  claim before prepare(_, _, _, _) { start returned _ }
+
   job = registry.new_job(task, name, pieces)
   cues = assemble(archive, pieces, (piece, cue) => {
     io.print_error("narrator: {piece} leaves out the cue at {cue.at}, which crosses its edge")
@@ -62,6 +69,11 @@ fn output_of(archive: Archive, job: Job, cues: [Cue]) -> Output {
 }
 
 fn start(archive: Archive, job: Job, cues: [Cue]) -> Registration {
+  claim before ledger.withdrawals(_) { Archive.share_gate returned _ }
+  claim before registry.register(_, _) {
+    last ledger.withdrawals returned withdrawals and ledger.is_open(cues, withdrawals)
+  }
+
   // A source's maker may have been killed before its last sync. Without this, a power cut could
   // keep this job's work and lose the source that it's traced by.
   io.sync(archive.transcripts_folder())
@@ -88,6 +100,12 @@ fn abandon(archive: Archive, take registration: Registration) {
 
 // The job ends inside the gate, so whoever has the gate alone never sees one that's half done.
 fn commit(archive: Archive, take registration: Registration, cues: [Cue], output: Output) {
+  // The ledger that counts is one that was read inside the gate.
+  claim before ledger.withdrawals(_) { Archive.share_gate returned _ }
+  claim before io.rename_new(_, _, _) {
+    last ledger.withdrawals returned withdrawals and ledger.is_open(cues, withdrawals)
+  }
+
   _gate = archive.share_gate()
   hand_in(archive, registration, cues, output) catch e {
     registration.end()

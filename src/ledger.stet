@@ -4,7 +4,7 @@ import io
 import json { Json }
 import ./archive { Archive, decode_record, read_record }
 import ./refusal { Refusal }
-import ./tracing { carries }
+import ./tracing { carries, has_passage }
 import ./transcript { Cue, Passage }
 
 pub data Withdrawal { number: Int, passage: Passage, closed: Moment }
@@ -40,11 +40,22 @@ pub fn close(archive: Archive, passage: Passage) -> Withdrawal {
 }
 
 fn Ledger.add(edit self, passage: Passage, now: Moment) {
+  // The passage ends up closed, and no other is opened or renumbered.
+  claim any withdrawal in @withdrawals { withdrawal.passage == passage }
+  claim every withdrawal in old @withdrawals { @withdrawals.has(withdrawal) }
+
   if @withdrawals.any(withdrawal => withdrawal.passage == passage) { return }
   @withdrawals.push(Withdrawal { number: @withdrawals.size + 1, passage, closed: now })
 }
 
+pub spec fn is_open(cues: [Cue], withdrawals: [Withdrawal]) -> Bool {
+  every withdrawal in withdrawals { not has_passage(cues, withdrawal.passage) }
+}
+
 // Returns the first withdrawal that forbids these cues.
 pub fn forbidding(cues: [Cue], withdrawals: [Withdrawal]) -> Withdrawal? {
+  claim (result is none) == is_open(cues, withdrawals)
+  claim if result is some(found) { withdrawals.has(found) and has_passage(cues, found.passage) }
+
   withdrawals.first_where(withdrawal => cues.any(cue => carries(cue, withdrawal.passage)))
 }

@@ -14,6 +14,9 @@ import ./transcript { Name, Passage, Piece }
 import ./webvtt
 import ./withdrawing
 
+// The only way to hand in a job's work is past the check at the gate.
+claim never uses io.rename_new except [jobs.commit]
+
 // Cuts, combines and publishes oral histories, and takes back what a narrator withdraws.
 data Options { archive: cli.File, command: Command }
 

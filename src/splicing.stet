@@ -1,7 +1,8 @@
 // Builds an excerpt from pieces of other transcripts.
 import ./refusal { Refusal }
 import ./timing { Span, Time }
-import ./transcript { Cue }
+import ./tracing { has_passage, was_said_in }
+import ./transcript { Cue, Passage }
 
 // A piece takes only the cues that are wholly inside its span, so it never has words that its
 // editor didn't ask for. With no span, it takes them all.
@@ -14,8 +15,38 @@ pub fn cues_across_edges(source: [Cue], span: Span) -> List<Cue> {
   source.filter(cue => span.overlaps(cue.at) and not span.covers(cue.at))
 }
 
+spec fn lies_in(cue: Cue, span: Span?) -> Bool {
+  if span is some(wanted) {
+    wanted.start <= cue.at.start and cue.at.end <= wanted.end
+  } else {
+    true
+  }
+}
+
+spec fn said(cue: Cue) -> (Passage, Text) { (cue.origin, cue.words) }
+
 // Adds a piece of `source`, which starts where the cues so far end.
 pub fn append(edit cues: List<Cue>, source: [Cue], span: Span?) {
+  // Words never part from their origin, and the cues that were there stay as they were.
+  claim if succeeds {
+    cues.size >= (old cues).size and cues[..(old cues).size] == old cues
+  }
+
+  claim if succeeds {
+    cues.map(cue => said(cue))
+      == (old cues).map(cue => said(cue))
+        + source.filter(cue => lies_in(cue, span)).map(cue => said(cue))
+  }
+
+  // So an excerpt can neither hide a passage, nor be blamed for one that it left out.
+  claim if succeeds {
+    every passage: Passage {
+      has_passage(cues, passage)
+        == (has_passage(old cues, passage)
+          or any cue in source { lies_in(cue, span) and was_said_in(cue, passage) })
+    }
+  }
+
   end = cues.max_by(cue => cue.at.end)?.at.end else 0
   shift = end - (span?.start else 0)
   for cue in source {

@@ -22,6 +22,30 @@ pub data Draft { job: Job, positions: List<Span> }
 pub data Survey { appearances: List<Appearance>, unreadable: List<Text> }
 
 pub fn search(archive: Archive, passage: Passage) -> Survey {
+  // A transcript that was read is reported if it has the passage, and only then.
+  claim if succeeds {
+    every Archive.transcript(_, name) returned transcript {
+      if tracing.has_passage(transcript.cues, passage) {
+        any appearance in result.appearances { appearance.name == name }
+      }
+    }
+  }
+
+  claim if succeeds {
+    every appearance in result.appearances {
+      any Archive.transcript(_, name) returned transcript {
+        name == appearance.name and tracing.has_passage(transcript.cues, passage)
+      }
+    }
+  }
+
+  // None is passed over in silence.
+  claim if succeeds and result.unreadable.is_empty() {
+    after Archive.transcript_names(_) returned names {
+      every name in names { Archive.transcript(name: name) returned _ }
+    }
+  }
+
   var survey = Survey { appearances: [], unreadable: [] }
   for name in archive.transcript_names() {
     transcript = archive.transcript(name) catch e {
@@ -53,6 +77,24 @@ pub fn Survey.require_complete(self) {
 
 // Returns the files in `folder` that have the passage.
 pub fn Survey.copies_in(self, folder: Path) -> List<Copy> {
+  claim if succeeds {
+    last io.list_names returned names and every appearance in @appearances {
+      every format: Format {
+        if names.has(format.file_name(appearance.name)) {
+          any file in result { file.file_name == format.file_name(appearance.name) }
+        }
+      }
+    }
+  }
+
+  claim if succeeds {
+    every file in result {
+      any appearance in @appearances {
+        any format in Format.all { file.file_name == format.file_name(appearance.name) }
+      }
+    }
+  }
+
   present = Set.of(io.list_names(folder))
   var copies = List<Copy>()
   for appearance in @appearances {

@@ -15,6 +15,9 @@ import ./transcript { Passage }
 
 // Returns the receipt. To finish a withdrawal that was interrupted, call it again.
 pub fn withdraw(archive: Archive, passage: Passage) -> Text {
+  // Nothing is stopped or pulled until the passage is closed.
+  claim before finish(_, closed) { ledger.close(passage: passage) returned closed }
+
   check_passage(archive, passage)
   withdrawal = ledger.close(archive, passage)
   finish(archive, withdrawal) catch e {
@@ -49,6 +52,18 @@ fn check_passage(archive: Archive, passage: Passage) {
 }
 
 fn finish(archive: Archive, withdrawal: Withdrawal) -> Text {
+  // The search comes after the last job that could have added to it.
+  claim before survey.search(_, sought) {
+    sought == withdrawal.passage and stop_jobs(withdrawal: withdrawal) returned _
+  }
+
+  // There's no receipt until every transcript has been searched, and what was found is pulled.
+  claim before issue_receipt(_, _, searched) {
+    survey.search returned searched
+      and searched.unreadable.is_empty()
+      and pull_files(found: searched) returned _
+  }
+
   _turn = archive.lock(:finishing)
   archive.make_withdrawal_folders(withdrawal)
   stop_jobs(archive, withdrawal)
