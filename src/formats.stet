@@ -22,7 +22,7 @@ fn plain_words(words: Str) -> Text {
   for position, part in words.split('<').list() {
     if position == 0 {
       plain.add(part)
-    } else if part.cut('>') is (tag, some(rest)) {
+    } else if part.cut('>') is (tag, some(rest)) and is_tag(tag) {
       if speaker_in(tag) is some(speaker) { plain.add("{speaker}: ") }
       plain.add(rest)
     } else {
@@ -33,6 +33,11 @@ fn plain_words(words: Str) -> Text {
   html.unescape(plain)
 }
 
+// People forget to escape a < of their own, and the words after it mustn't be lost.
+fn is_tag(text: Str) -> Bool {
+  text.get(0) is some(first) and (first.is_letter() or first == '/')
+}
+
 fn speaker_in(tag: Str) -> Str? {
   (name_and_classes, speaker) = tag.cut(' ')
   if name_and_classes.cut('.').0 == "v" { speaker } else { none }
@@ -40,3 +45,4 @@ fn speaker_in(tag: Str) -> Str? {
 
 expect plain_words("<v.loud Ann Lee>Salt &amp; <i>rope</i></v>") == "Ann Lee: Salt & rope"
 expect plain_words("3 < 4, &lt;b&gt;") == "3 < 4, <b>"
+expect plain_words("<5 of us, and >9 of them") == "<5 of us, and >9 of them"

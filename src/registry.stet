@@ -47,7 +47,7 @@ pub fn Registration.end(take self) {
 
 pub fn warn_of_leftovers(failure: io.Error) {
   io.print_error(
-    "narrator: the job's folder is left for a withdrawal to clear: {failure.unquoted()}"
+    "narrator: a job's folder is left for a later withdrawal to clear: {failure.unquoted()}"
   )
 }
 
@@ -78,7 +78,10 @@ fn is_alive(folder: Path) -> Bool {
 pub fn clear_dead(archive: Archive) {
   for id in io.list_names(archive.jobs_folder()) {
     folder = folder_of(archive, id)
-    if not is_alive(folder) { io.remove_tree(folder, durable: false) }
+    if is_alive(folder) { continue }
+
+    // A dead job can't publish, so leftovers that won't go are no reason to hold up a withdrawal.
+    io.remove_tree(folder, durable: false) catch e { warn_of_leftovers(e) }
   }
 }
 

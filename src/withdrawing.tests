@@ -1,3 +1,4 @@
+import file_details
 import io
 import server/scenarios { main_host, read_file, write_file }
 import ./helpers { answer, listed, names_in, refused, run, start_review, succeed, with_archive }
@@ -227,5 +228,17 @@ test "status lists the transcripts, running jobs and withdrawals" with scenarios
     expect listed(status, "Running jobs") == ["combine reel"]
     expect status.contains(", from bob ann@00:00:00.000-00:00:10.000)\n")
     expect status.ends_with("Withdrawals:\n  1 ann@00:00:25.000-00:00:35.000 (finished)\n")
+  })
+}
+
+test "a dead job's folder that can't be removed doesn't hold up a withdrawal" with scenarios {
+  with_archive(() => {
+    publish_excerpts()
+    write_file("a/private/jobs/dead/draft", "")
+    main_host().run_function(() => file_details.chmod("a/private/jobs/dead", 0o555))
+
+    outcome = run(withdraw_passage)
+    expect outcome.exit_code == 0 and outcome.stderr.contains("a job's folder is left")
+    expect names_in("public") == ["bob.vtt", "ending.vtt"]
   })
 }
