@@ -16,3 +16,29 @@
 4. If my withdrawal is interrupted, the passage stays closed, and the withdrawal can be finished.
 5. My receipt lists every file that was pulled and every job that was stopped, and no others.
 6. Editors and exporters don't wait for each other's work, and never overwrite it.
+
+## Other rules
+- A cue is never split. A withdrawal takes every cue that it overlaps, however briefly.
+- A piece takes only the cues that are wholly inside it, and names those that cross its edges. It
+  starts where the cues before it end, and one with no cues is refused.
+- A span includes its start and not its end, and may run past the end of its transcript.
+- A passage is named by its interview's times. One that names an excerpt, or has no words, is
+  refused as a likely mistake.
+- A public file is managed if it's NAME.vtt or NAME.txt for a transcript NAME. Anything else, such
+  as a copy made by hand, is left alone, and the receipt lists it as not checked.
+- An affected file is pulled whole. The rest of a closed transcript can still be cut and exported.
+- A transcript or a public file is never replaced. A command that would make the very same one
+  succeeds.
+- Repeating a withdrawal searches again, and prints its first receipt. Where two withdrawals want
+  the same file, only the one that pulled it lists it.
+- A job that had died isn't listed as stopped. The next withdrawal removes its draft.
+- A job that's suspended inside the gate holds up a withdrawal's receipt, and other jobs wait behind
+  that withdrawal. One that's suspended anywhere else holds up nobody.
+- If a transcript can't be read, a withdrawal pulls what it can, and issues no receipt until that's
+  mended. If the closed list can't be read, no job runs.
+- `show` hides withdrawn words, and a receipt has none of the narrator's words.
+- `add` keeps only cues' times and words, sorted by start. It refuses a file that an archive
+  exported as WebVTT, and one with the same cues as another interview.
+- A name is up to 200 ASCII letters, digits, - and _.
+- private/ is closed to all but its owner and group. To share an archive between accounts, give
+  them one group and a umask of 002.
