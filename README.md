@@ -86,8 +86,7 @@ the program.
 
 Proved, for every input:
 - Adding a piece to an excerpt takes exactly the cues inside it, and keeps their words with their
-  origins. So the excerpt has a passage only if it had it before or one of those cues does, and
-  then it always does.
+  origins. So it can neither hide a passage nor bring in one that it left out.
 - Tracing finds a passage in a transcript exactly when one of its cues shares an instant with it,
   and the positions cover every such cue.
 - A job registers, and later moves its draft into place, only if its cues have none of the passages
