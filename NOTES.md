@@ -34,8 +34,10 @@
 - A job that had died isn't listed as stopped. The next withdrawal removes its draft.
 - A job that's suspended inside the gate holds up a withdrawal's receipt, and other jobs wait behind
   that withdrawal. One that's suspended anywhere else holds up nobody.
-- If a transcript can't be read, a withdrawal pulls what it can, and issues no receipt until that's
-  mended. If the closed list can't be read, no job runs.
+- If a transcript or a running job's record can't be read, a withdrawal stops and pulls what it can,
+  and issues no receipt until that's mended. A job that it can't trace goes on, but can't publish
+  the passage.
+- If the closed list can't be read, no job runs.
 - `show` hides withdrawn words, and a receipt has none of the narrator's words.
 - `add` keeps only cues' times and words, sorted by start. It refuses a file that an archive
   exported as WebVTT, and one with the same cues as another interview.

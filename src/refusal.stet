@@ -15,6 +15,7 @@ pub type Refusal =
   | stopped
   | declined
   | not_traced(Text)
+  | not_stopped(Text)
   | damaged(file: Text, reason: Text)
 
 pub fn Refusal.message(self) -> Text {
@@ -32,6 +33,7 @@ pub fn Refusal.message(self) -> Text {
     :stopped => "a withdrawal has stopped this job"
     :declined => "the draft wasn't approved, and is discarded"
     :not_traced(problem) => "can't tell whether a transcript has the passage: {problem}"
+    :not_stopped(problem) => "a running job couldn't be traced or stopped: {problem}"
     :damaged(file, reason) => "{file} is damaged: {reason}"
   }
 }

@@ -51,17 +51,19 @@ pub fn warn_of_leftovers(failure: io.Error) {
   )
 }
 
-// Returns the jobs that are alive and haven't been stopped, by their ids.
-pub fn running(archive: Archive) -> List<(Text, Job)> {
-  var jobs = List<(Text, Job)>()
-  for id in io.list_names(archive.jobs_folder()) {
-    folder = folder_of(archive, id)
-    if not is_alive(folder) { continue }
-    job = read_record<Job>(record_in(folder)) catch io.Error { reason: :missing, .. } { continue }
-    jobs.push((id, job))
-  }
+// Returns the jobs that are alive and haven't been stopped.
+pub fn running(archive: Archive) -> List<Job> {
+  ids(archive).filter_map(id => running_job(archive, id))
+}
 
-  jobs
+// Returns the ids of all the jobs that have a folder, running or not.
+pub fn ids(archive: Archive) -> List<Text> { io.list_names(archive.jobs_folder()) }
+
+// Returns none if the job has died or been stopped.
+pub fn running_job(archive: Archive, id: Str) -> Job? {
+  folder = folder_of(archive, id)
+  if not is_alive(folder) { return none }
+  read_record<Job>(record_in(folder)) catch io.Error { reason: :missing, .. } { return none }
 }
 
 fn is_alive(folder: Path) -> Bool {
@@ -76,7 +78,7 @@ fn is_alive(folder: Path) -> Bool {
 // Removes what dead jobs left, drafts included. The caller has the gate alone, since a job that's
 // registering looks dead for a moment.
 pub fn clear_dead(archive: Archive) {
-  for id in io.list_names(archive.jobs_folder()) {
+  for id in ids(archive) {
     folder = folder_of(archive, id)
     if is_alive(folder) { continue }
 

@@ -57,7 +57,7 @@ pub fn preview(passage: Passage, findings: Findings) -> Text {
 
 pub fn status(archive: Archive) -> Text {
   transcripts = archive.transcript_names()
-  jobs = registry.running(archive).map(((_, job)) => {
+  jobs = registry.running(archive).map(job => {
     "{command_of(job)} (process {job.process}, from {list_pieces(job.pieces)})"
   })
 

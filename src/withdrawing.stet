@@ -29,7 +29,7 @@ pub fn withdraw(archive: Archive, passage: Passage) -> Text {
 // Says what a withdrawal would find, and changes nothing.
 pub fn preview(archive: Archive, passage: Passage) -> Findings {
   check_passage(archive, passage)
-  drafts = registry.running(archive).map(((_, job)) => survey.draft_of(archive, job, passage))
+  drafts = registry.running(archive).map(job => survey.draft_of(archive, job, passage))
   found = survey.search(archive, passage)
   found.require_complete()
   Findings {
@@ -66,26 +66,42 @@ fn finish(archive: Archive, withdrawal: Withdrawal) -> Text {
 
   _turn = archive.lock(:finishing)
   archive.make_withdrawal_folders(withdrawal)
-  stop_jobs(archive, withdrawal)
+  job_problems = stop_jobs(archive, withdrawal)
   found = survey.search(archive, withdrawal.passage)
-  pull_files(archive, withdrawal, found)  // One damaged transcript mustn't keep the rest public.
+  pull_files(archive, withdrawal, found)  // One damaged file mustn't keep the rest public.
   found.require_complete()
+  if job_problems.first() is some(problem) { fail Refusal.not_stopped(problem) }
   issue_receipt(archive, withdrawal, found)
 }
 
 // Once the gate has been empty, every job that gets in will see that the passage is closed. So
 // after this no more files can come to have it, and the search for them can go on while other jobs
 // do.
-fn stop_jobs(archive: Archive, withdrawal: Withdrawal) {
+//
+// Returns what was wrong with each job that couldn't be traced or stopped. Such a job can't publish
+// the passage either, but a receipt might leave it out.
+fn stop_jobs(archive: Archive, withdrawal: Withdrawal) -> List<Text> {
   _gate = archive.clear_gate()
   registry.clear_dead(archive)
-  for (id, job) in registry.running(archive) {
-    if not survey.draft_of(archive, job, withdrawal.passage).positions.is_empty() {
-      registry.stop(archive, id, withdrawal)
+  var problems = List<Text>()
+  for id in registry.ids(archive) {
+    stop_if_affected(archive, id, withdrawal) catch e {
+      problems.push(match e {
+        Refusal(refusal) => refusal.message()
+        io.Error(failure) => failure.unquoted()
+      })
     }
   }
 
   io.sync(archive.stopped_folder(withdrawal))  // An earlier run may have been killed before this.
+  problems
+}
+
+fn stop_if_affected(archive: Archive, id: Str, withdrawal: Withdrawal) {
+  job = registry.running_job(archive, id) else return
+  if not survey.draft_of(archive, job, withdrawal.passage).positions.is_empty() {
+    registry.stop(archive, id, withdrawal)
+  }
 }
 
 fn pull_files(archive: Archive, withdrawal: Withdrawal, found: Survey) {

@@ -143,22 +143,76 @@ test "a second withdrawal lists only the files that it pulled itself" with scena
   })
 }
 
+// Empties a file, and returns what it held.
+fn damage(file: Str) -> Text {
+  intact = read_file(file) else panic("there's no {file}")
+  write_file(file, "")
+  intact
+}
+
+// Runs a command that has to leave the first withdrawal unfinished, and blame `file` for it.
+fn expect_held_up(command: Str, file: Str) {
+  outcome = run(command)
+  expect (outcome.exit_code, outcome.stdout) == (1, "")
+  expect outcome.stderr.contains("until you run resume") and outcome.stderr.contains(file)
+  expect read_file("a/private/withdrawals/1/receipt.txt") is none
+}
+
 test "a damaged transcript holds up the receipt, but not the other files" with scenarios {
   with_archive(() => {
     publish_excerpts()
     record = "a/private/transcripts/harbor.json"
-    intact = read_file(record) else panic("harbor was made")
-    write_file(record, "")
+    intact = damage(record)
 
-    outcome = run(withdraw_passage)
-    expect (outcome.exit_code, outcome.stdout) == (1, "")
-    expect outcome.stderr.contains("until you run resume") and outcome.stderr.contains(record)
+    expect_held_up(withdraw_passage, record)
     expect names_in("public") == ["bob.vtt", "ending.vtt", "harbor.vtt"]
     expect run("export short") == refused(closed, exit_code: 3)
     expect succeed("status").ends_with("(closed, but not finished: run resume)\n")
 
     write_file(record, intact)
     expect listed(succeed("resume"), "Pulled") == ["harbor.vtt", "short.vtt", "short.txt"]
+  })
+}
+
+test "a job whose source is damaged holds up the receipt, and nothing else" with scenarios {
+  with_archive(() => {
+    publish_excerpts()
+    approved = start_review("export voices")
+    unanswered = start_review("cut reel voices@0:10-0:20")
+    bystander = start_review("cut late voices@0:30-0:40")
+    traceable = start_review("export ann")
+    record = "a/private/transcripts/voices.json"
+    intact = damage(record)
+
+    expect_held_up(withdraw_passage, record)
+    expect names_in("public") == ["bob.vtt", "ending.vtt"]
+    expect traceable.wait_for_exit(1s) == 3
+    expect answer(approved, "y") == 3
+
+    write_file(record, intact)
+    receipt = succeed("resume")
+    expect listed(receipt, "Pulled") == ["harbor.vtt", "short.vtt", "short.txt"]
+    expect listed(receipt, "Jobs stopped").sorted()
+      == ["cut reel", "export ann.vtt", "export voices.vtt"]
+    expect unanswered.wait_for_exit(1s) == 3
+    expect answer(bystander, "y") == 0
+    expect names_in("public") == ["bob.vtt", "ending.vtt"]
+  })
+}
+
+test "a job whose own record is damaged holds up the receipt, and nothing else" with scenarios {
+  with_archive(() => {
+    publish_excerpts()
+    exporter = start_review("export voices")
+    record = "a/private/jobs/{names_in("private/jobs")[0]}/job.json"
+    intact = damage(record)
+
+    expect_held_up(withdraw_passage, record)
+    expect names_in("public") == ["bob.vtt", "ending.vtt"]
+
+    write_file(record, intact)
+    expect listed(succeed("resume"), "Jobs stopped") == ["export voices.vtt"]
+    expect exporter.wait_for_exit(1s) == 3
   })
 }
 
