@@ -37,6 +37,9 @@
 - If a transcript or a running job's record can't be read, a withdrawal stops and pulls what it can,
   and issues no receipt until that's mended. A job that it can't trace goes on, but can't publish
   the passage.
+- That goes for the withdrawn interview too, and for one that's lost while an excerpt still has the
+  passage. The passage is closed unchecked. If it then turns out to be a likely mistake, `resume`
+  refuses it once, and `status` lists it as refused.
 - If the closed list can't be read, no job runs.
 - `show` hides withdrawn words, and a receipt has none of the narrator's words.
 - `add` keeps only cues' times and words, sorted by start. It refuses a file that an archive

@@ -5,7 +5,7 @@
 //     transcripts/NAME.json  interviews and excerpts, which never change
 //     fingerprints/HASH      the name of the interview that has these cues
 //     withdrawals.json       the passages that are closed
-//     withdrawals/N/         a withdrawal's receipt.txt, pulled/ files and stopped/ jobs
+//     withdrawals/N/         a withdrawal's pulled/ files, stopped/ jobs, and receipt or refusal
 //     jobs/ID/               a job's registration and draft
 //     locks/NAME/            empty folders to lock
 import io
@@ -74,8 +74,15 @@ pub fn Archive.receipt_file(self, withdrawal: Withdrawal) -> Path {
   "{@withdrawal_folder(withdrawal)}/receipt.txt"
 }
 
-pub fn Archive.has_receipt(self, withdrawal: Withdrawal) -> Bool {
-  io.exists(@receipt_file(withdrawal))
+pub fn Archive.refusal_file(self, withdrawal: Withdrawal) -> Path {
+  "{@withdrawal_folder(withdrawal)}/refused.txt"
+}
+
+pub type Progress = unfinished | finished | refused
+
+pub fn Archive.progress(self, withdrawal: Withdrawal) -> Progress {
+  if io.exists(@receipt_file(withdrawal)) { return :finished }
+  if io.exists(@refusal_file(withdrawal)) { :refused } else { :unfinished }
 }
 
 pub fn Archive.make_withdrawal_folders(self, withdrawal: Withdrawal) {

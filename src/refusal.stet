@@ -1,6 +1,6 @@
 // The reasons for which a command refuses to go on, in the user's words.
 import ./ledger { Withdrawal }
-import ./transcript { Name }
+import ./transcript { Name, Passage }
 
 pub type Refusal =
   | no_archive
@@ -16,6 +16,7 @@ pub type Refusal =
   | declined
   | not_traced(Text)
   | not_stopped(Text)
+  | not_in_interview(Passage)
   | damaged(file: Text, reason: Text)
 
 pub fn Refusal.message(self) -> Text {
@@ -34,6 +35,7 @@ pub fn Refusal.message(self) -> Text {
     :declined => "the draft wasn't approved, and is discarded"
     :not_traced(problem) => "can't tell whether a transcript has the passage: {problem}"
     :not_stopped(problem) => "a running job couldn't be traced or stopped: {problem}"
+    :not_in_interview(passage) => "{passage} wasn't found in its own interview, which may be lost"
     :damaged(file, reason) => "{file} is damaged: {reason}"
   }
 }

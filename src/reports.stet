@@ -62,8 +62,12 @@ pub fn status(archive: Archive) -> Text {
   })
 
   withdrawals = ledger.withdrawals(archive).map(withdrawal => {
-    is_finished = archive.has_receipt(withdrawal)
-    state = if is_finished { "finished" } else { "closed, but not finished: run resume" }
+    state = match archive.progress(withdrawal) {
+      :unfinished => "closed, but not finished: run resume"
+      :finished => "finished"
+      :refused => "refused as a likely mistake"
+    }
+
     "{withdrawal.number} {withdrawal.passage} ({state})"
   })
 

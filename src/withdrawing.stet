@@ -11,14 +11,14 @@ import ./registry
 import ./reports { Findings }
 import ./survey { Survey }
 import ./tracing
-import ./transcript { Passage }
+import ./transcript { Passage, Transcript }
 
 // Returns the receipt. To finish a withdrawal that was interrupted, call it again.
 pub fn withdraw(archive: Archive, passage: Passage) -> Text {
   // Nothing is stopped or pulled until the passage is closed.
   claim before finish(_, closed) { ledger.close(passage: passage) returned closed }
 
-  check_passage(archive, passage)
+  refuse_mistake(archive, passage)
   withdrawal = ledger.close(archive, passage)
   finish(archive, withdrawal) catch e {
     io.print_error("narrator: {passage} is closed, but may still be public until you run resume")
@@ -28,7 +28,7 @@ pub fn withdraw(archive: Archive, passage: Passage) -> Text {
 
 // Says what a withdrawal would find, and changes nothing.
 pub fn preview(archive: Archive, passage: Passage) -> Findings {
-  check_passage(archive, passage)
+  check_passage(archive.transcript(passage.interview), passage)
   drafts = registry.running(archive).map(job => survey.draft_of(archive, job, passage))
   found = survey.search(archive, passage)
   found.require_complete()
@@ -41,14 +41,36 @@ pub fn preview(archive: Archive, passage: Passage) -> Findings {
 }
 
 pub fn unfinished(archive: Archive) -> List<Withdrawal> {
-  ledger.withdrawals(archive).filter(withdrawal => not archive.has_receipt(withdrawal))
+  ledger.withdrawals(archive).filter(withdrawal => archive.progress(withdrawal) is :unfinished)
 }
 
 // A mistyped passage would get a receipt that says all is well, while the real one stayed public.
-fn check_passage(archive: Archive, passage: Passage) {
-  interview = archive.transcript(passage.interview)
+fn check_passage(interview: Transcript, passage: Passage) {
   if not interview.pieces.is_empty() { fail Refusal.not_an_interview(passage.interview) }
   if tracing.positions(interview.cues, passage).is_empty() { fail Refusal.no_words("{passage}") }
+}
+
+// A passage whose interview can't be read gets the benefit of the doubt. If it was a mistake,
+// closing it does no harm, since no cue has it.
+fn refuse_mistake(archive: Archive, passage: Passage) {
+  interview = archive.transcript(passage.interview) catch e {
+    is_missing = e is Refusal(:no_transcript(_))
+    if is_missing and survey.search(archive, passage).appearances.is_empty() { fail e }
+    return
+  }
+
+  check_passage(interview, passage) catch e {
+    set_aside(archive, passage, e)
+    fail e
+  }
+}
+
+// A mistake that was closed while its interview couldn't be read can never be finished.
+fn set_aside(archive: Archive, passage: Passage, mistake: Refusal) {
+  withdrawal =
+    ledger.withdrawals(archive).first_where(known => known.passage == passage) else return
+  archive.make_withdrawal_folders(withdrawal)
+  io.save(archive.refusal_file(withdrawal), "{mistake.message()}\n")
 }
 
 fn finish(archive: Archive, withdrawal: Withdrawal) -> Text {
@@ -71,6 +93,10 @@ fn finish(archive: Archive, withdrawal: Withdrawal) -> Text {
   pull_files(archive, withdrawal, found)  // One damaged file mustn't keep the rest public.
   found.require_complete()
   if job_problems.first() is some(problem) { fail Refusal.not_stopped(problem) }
+  if not found.appearances.any(appearance => appearance.name == withdrawal.passage.interview) {
+    fail Refusal.not_in_interview(withdrawal.passage)
+  }
+
   issue_receipt(archive, withdrawal, found)
 }
 

@@ -52,6 +52,7 @@ test "a passage that must be a mistake isn't withdrawn" with scenarios {
     expect run("withdraw harbor@0:00-0:10")
       == refused("harbor is an excerpt. Use show to see where its words were said")
     expect run(each("withdraw ann", "withdraw ann@0:30-0:20")).exit_code == 2
+    expect succeed("status").ends_with("Withdrawals: none\n")
     _ = succeed("export ann")
   })
 }
@@ -150,11 +151,11 @@ fn damage(file: Str) -> Text {
   intact
 }
 
-// Runs a command that has to leave the first withdrawal unfinished, and blame `file` for it.
-fn expect_held_up(command: Str, file: Str) {
+// Runs a command that has to leave the first withdrawal unfinished, and name the cause.
+fn expect_held_up(command: Str, cause: Str) {
   outcome = run(command)
   expect (outcome.exit_code, outcome.stdout) == (1, "")
-  expect outcome.stderr.contains("until you run resume") and outcome.stderr.contains(file)
+  expect outcome.stderr.contains("until you run resume") and outcome.stderr.contains(cause)
   expect read_file("a/private/withdrawals/1/receipt.txt") is none
 }
 
@@ -213,6 +214,63 @@ test "a job whose own record is damaged holds up the receipt, and nothing else" 
     write_file(record, intact)
     expect listed(succeed("resume"), "Jobs stopped") == ["export voices.vtt"]
     expect exporter.wait_for_exit(1s) == 3
+  })
+}
+
+test "a damaged or lost interview holds up the receipt, but not its excerpts" with scenarios {
+  with_archive(() => {
+    publish_excerpts()
+    _ = succeed("export ann")
+    exporter = start_review("export voices")
+    record = "a/private/transcripts/ann.json"
+    intact = damage(record)
+    is_lost = each(false, true)
+    if is_lost {
+      main_host().run_function(() => io.remove("a/private/transcripts/ann.json"))
+    }
+
+    for command in [withdraw_passage, "resume"] {
+      expect_held_up(command, if is_lost { "wasn't found in its own interview" } else { record })
+      expect names_in("public") == ["ann.vtt", "bob.vtt", "ending.vtt"]
+    }
+
+    expect exporter.wait_for_exit(1s) == 3
+    expect run("export short") == refused(closed, exit_code: 3)
+
+    write_file(record, intact)
+    receipt = succeed("resume")
+    expect listed(receipt, "Pulled") == ["ann.vtt", "harbor.vtt", "short.vtt", "short.txt"]
+    expect listed(receipt, "Jobs stopped") == ["export voices.vtt"]
+  })
+}
+
+test "a passage is closed even if only its damaged interview has it" with scenarios {
+  with_archive(() => {
+    exporter = start_review("export ann")
+    _ = damage("a/private/transcripts/ann.json")
+    expect_held_up(withdraw_passage, "ann.json")
+    expect answer(exporter, "y") == 3
+    expect names_in("public").is_empty()
+  })
+}
+
+test "a mistake that damage hid is refused once that's mended, and set aside" with scenarios {
+  with_archive(() => {
+    _ = succeed("cut harbor ann@0:20-0:50")
+    (name, mistake) = each(
+      ("ann", "there are no words in ann@00:02:00.000-00:03:00.000"),
+      ("harbor", "harbor is an excerpt. Use show to see where its words were said"),
+    )
+    record = "a/private/transcripts/{name}.json"
+    intact = damage(record)
+    expect_held_up("withdraw {name}@2:00-3:00", record)
+
+    write_file(record, intact)
+    expect run("resume") == refused(mistake)
+    expect succeed("resume") == ""
+    expect succeed("status").ends_with("(refused as a likely mistake)\n")
+    expect run("withdraw {name}@2:00-3:00") == refused(mistake)
+    _ = succeed("export {name}")
   })
 }
 
