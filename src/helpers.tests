@@ -51,11 +51,16 @@ pub fn names_in(folder: Str) -> List<Text> {
   })
 }
 
-// Returns what one section of a report lists, without the details.
-pub fn listed(report: Str, title: Str) -> List<Text> {
+// Returns the lines of one section of a report.
+pub fn entries(report: Str, title: Str) -> List<Text> {
   section = report.split_text("\n\n").first_where(part => part.starts_with(title))
     else panic("there's no section {title} in {report}")
-  section.lines()[1..].map(line => copy line.trim().cut_text(" at ").0.cut_text(" (").0)
+  section.lines()[1..].map(line => copy line.trim())
+}
+
+// Returns what one section of a report lists, without the details.
+pub fn listed(report: Str, title: Str) -> List<Text> {
+  entries(report, title).map(entry => copy entry.cut_text(" at ").0.cut_text(" (").0)
 }
 
 // Starts a job, and returns once it's waiting for its reviewer.

@@ -1,130 +1,322 @@
 // Runs random histories through the real main, beside a model that knows cues only by their words.
-import server/scenarios { HostProcess, read_file }
-import ./helpers { answer, listed, names_in, run, start_review, succeed, with_archive }
+// The model calls none of the program's code.
+import server/scenarios { HostProcess, read_file, write_file }
+import ./helpers { answer, entries, names_in, run, start_review, succeed, with_archive }
 
-// Times are multiples of five seconds, so they fall both on cues' edges and inside them.
-type Tick = Int where 0 <= it <= 11
-data Range { first: Tick, last: Tick }
+// Times are in milliseconds.
+data Stretch { start: Int, end: Int }
 
-// A u8 picks one of the transcripts so far.
+// A u8 picks one of whatever there is so far. A range runs from one of a transcript's cues to
+// another, and each of its edges may be moved off the cue's, a little or a long way.
+data Range { first: u8, last: u8, start: Nudge = :exact, end: Nudge = :exact }
+
+table Nudge   | ms: Int {
+  exact       | 0
+  just_before | -1
+  just_after  | 1
+  before      | -5000
+  after       | 5000
+  long_after  | 70_000
+}
+
+data Part { source: u8, range: Range? }
+type Parts = List<Part> where 1 <= it.size <= 6
+
+type Ending = approve | decline | kill
+
 type Step =
-  | combine(first: (u8, Range), second: (u8, Range)?)
-  | export(u8)
-  | begin_export(u8)
-  | approve_exports
-  | withdraw(is_ann: Bool, range: Range)
+  | cut(source: u8, range: Range, waits: Bool)
+  | combine(parts: Parts, waits: Bool)
+  | export(source: u8, is_text: Bool, waits: Bool)
+  | end_review(job: u8, ending: Ending)
+  | withdraw(interview: u8, range: Range)
 
 type Steps = List<Step> where it.size <= 16
 
-data Line { second: Int, words: Text }  // Each lasts for ten seconds.
+// With so few values, cues often overlap, touch or start together.
+type Tick = Int where 0 <= it <= 11
+type Timings = List<(Tick, Tick)> where it.size <= 4
+
+// Cy's cues always have a late start, a pause, a tie, an overlap, one inside another and one of a
+// millisecond, and aren't in order.
+const awkward_times: List<(Int, Int)> = [
+  (30_000, 50_000),
+  (2000, 8000),
+  (15_000, 25_000),
+  (15_000, 15_001),
+  (20_000, 31_000),
+  (35_000, 40_000),
+]
+
+// A combine stops taking parts at this size, or each step could multiply it.
+const enough_lines = 40
+
+data Line { at: Stretch, said: Text, words: Text }
+data Script { lines: List<Line>, made_from: Text = "" }
+
+// What a job makes: a public file if `is_export`, and otherwise a transcript.
+data Work { verb: Text, name: Text, is_export: Bool, script: Script }
 
 data Model {
-  transcripts: Map<Text, List<Line>> = Map(),
-  withdrawn: Set<Text> = Set(),
-  public: Set<Text> = Set(),
-  waiting: List<(Text, HostProcess)> = [],
+  transcripts: Map<Text, Script> = Map(),
+  public: Map<Text, Script> = Map(),
+  waiting: List<(Work, HostProcess)> = [],
+  withdrawn: Map<Text, Int> = Map(),  // The first withdrawal to take each cue's words.
+  receipts: Map<Text, Text> = Map(),
+  names_used: Int = 0,
 }
 
-fn Range.start(self) -> Int { min(@first, @last) * 5 }
-fn Range.end(self) -> Int { max(@first, @last) * 5 + 5 }
-fn Range.text(self) -> Text { "{clock(@start())}-{clock(@end())}" }
-fn clock(seconds: Int) -> Text { "{seconds / 60}:{(seconds % 60).zero_pad(2)}" }
+fn clock(ms: Int) -> Text {
+  fields = [ms / 3_600_000, ms / 60_000 % 60, ms / 1000 % 60]
+  "{fields.map(field => field.zero_pad(2)).join(":")}.{(ms % 1000).zero_pad(3)}"
+}
+
+fn Stretch.text(self, between: Str = "-") -> Text { "{clock(@start)}{between}{clock(@end)}" }
+
+fn Range.within(self, lines: [Line]) -> Stretch {
+  (first, last) = (lines[Int(@first) % lines.size].at, lines[Int(@last) % lines.size].at)
+  start = max(min(first.start, last.start) + @start.ms, 0)
+  Stretch { start, end: max(max(first.end, last.end) + @end.ms, start + 1) }
+}
 
 fn Model.pick(self, choice: u8) -> Text { @transcripts.keys()[Int(choice) % @transcripts.size] }
-fn Model.is_closed(self, lines: [Line]) -> Bool { lines.any(line => @withdrawn.has(line.words)) }
 
-fn Model.combine(edit self, pieces: [(u8, Range)]) {
-  name = "excerpt{@transcripts.size}"
-  var command = "combine {name}", lines = List<Line>(), has_empty_piece = false
-  for (choice, range) in pieces {
-    source = @pick(choice)
-    command.add(" {source}@{range.text()}")
-    shift = (lines.last()?.second else -10) + 10 - range.start()
-    inside = @transcripts[source].filter(line => range.start() <= line.second <= range.end() - 10)
+// `add` has been run already.
+fn Model.note_interview(edit self, name: Text, times: [(Int, Int)]) {
+  var lines = List<Line>()
+  for number, (start, end) in times {
+    at = Stretch { start, end }
+    lines.push(Line { at, said: "{name}@{at.text()}", words: "{name} says {number}" })
+  }
+
+  @transcripts[name] = Script { lines: lines.sorted_by(line => line.at.start) }
+}
+
+fn Model.add_interview(edit self, name: Text, times: [(Int, Int)]) {
+  var text = "WEBVTT\n"
+  for number, (start, end) in times {
+    text.add("\n{clock(start)} --> {clock(end)}\n{name} says {number}\n")
+  }
+
+  write_file("{name}.vtt", text)
+  _ = succeed("add {name} {name}.vtt")
+  @note_interview(name, times)
+}
+
+fn Model.splice(edit self, verb: Text, parts: [Part], waits: Bool) {
+  var pieces = List<Text>(), lines = List<Line>(), has_empty_piece = false
+  for part in parts {
+    if lines.size >= enough_lines { break }
+    source = @pick(part.source)
+    all = @transcripts[source].lines
+    wanted = part.range.map(range => range.within(all))
+    pieces.push(if wanted is some(stretch) { "{source}@{stretch.text()}" } else { source })
+
+    (from, to) = (wanted?.start else 0, wanted?.end else Int.max_value())
+    inside = all.filter(line => from <= line.at.start and line.at.end <= to)
     if inside.is_empty() { has_empty_piece = true }
-    for line in inside { lines.push(Line { ..line, second: line.second + shift }) }
+    shift = (lines.map(line => line.at.end).max() else 0) - from
+    for line in inside {
+      at = Stretch { start: line.at.start + shift, end: line.at.end + shift }
+      lines.push(Line { ..line, at })
+    }
   }
 
-  exit_code = if has_empty_piece { 1 } else if @is_closed(lines) { 3 } else { 0 }
-  expect run(command).exit_code == exit_code
-  if exit_code == 0 { @transcripts[name] = lines }
-}
-
-fn Model.export(edit self, name: Text, waits: Bool) {
-  if @is_closed(@transcripts[name]) {
-    expect run("export {name}").exit_code == 3
-  } else if waits {
-    @waiting.push((name, start_review("export {name}")))
+  @names_used += 1
+  name = "excerpt{@names_used}"
+  script = Script { lines, made_from: pieces.join(" ") }
+  command = "{verb} {name} {script.made_from}"
+  if has_empty_piece {
+    expect run(command).exit_code == 1
   } else {
-    _ = succeed("export {name}")
-    @public.add(name)
+    @run_job(command, Work { verb, name, is_export: false, script }, waits)
   }
 }
 
-fn Model.approve_exports(edit self) {
-  for (name, job) in replace(edit @waiting, []) {
-    expect answer(job, "y") == 0
-    @public.add(name)
+fn Model.export(edit self, source: u8, is_text: Bool, waits: Bool) {
+  name = @pick(source)
+  format = if is_text { "txt" } else { "vtt" }
+  script = Script { lines: @transcripts[name].lines }
+  work = Work { verb: "export", name: "{name}.{format}", is_export: true, script }
+  @run_job("export {name} --format {format}", work, waits)
+}
+
+fn Model.run_job(edit self, command: Str, take work: Work, waits: Bool) {
+  if work.script.lines.any(line => @withdrawn.has(line.words)) {
+    expect run(if waits { "{command} --review" } else { "{command}" }).exit_code == 3
+  } else if waits {
+    @waiting.push((work, start_review(command)))
+  } else {
+    outcome = run(command)
+    expect outcome.exit_code == 0 and (outcome.stderr.is_empty() or not work.is_export)
+    @keep(work)
   }
 }
 
-fn Model.withdraw(edit self, narrator: Str, range: Range, edit receipts: Set<Text>) {
-  for second in range.start()..range.end() { @withdrawn.add("{narrator} says {second / 10}") }
-  closed = Set.of(@transcripts.keys().filter(name => @is_closed(@transcripts[name])))
-  pulled = @public.intersection(closed).map(name => "{name}.vtt")
-  stopped = @waiting.filter(((name, _)) => closed.has(name))
+fn Model.keep(edit self, work: Work) {
+  edit made = if work.is_export { @public } else { @transcripts }
+  made[work.name] = work.script
+}
 
-  receipt = succeed("withdraw {narrator}@{range.text()}")
-  if receipts.add(receipt) {  // A repeat gets the receipt that it got before.
-    expect listed(receipt, "Pulled").sorted() == pulled.sorted()
-    expect listed(receipt, "Jobs stopped").sorted()
-      == stopped.map(((name, _)) => "export {name}.vtt").sorted()
+fn Model.end_review(edit self, choice: u8, ending: Ending) {
+  if @waiting.is_empty() { return }
+  (work, job) = @waiting.remove(Int(choice) % @waiting.size)
+  match ending {
+    :approve => {
+      expect answer(job, "y") == 0
+      @keep(work)
+    }
+    :decline => expect answer(job, "n") == 1
+    :kill => {
+      job.signal(:kill)
+      expect job.wait_for_exit(1s) == 137
+    }
+  }
+}
+
+fn Script.has_any(self, words: Set<Text>) -> Bool { @lines.any(line => words.has(line.words)) }
+
+// Says where each run of these words is, as a receipt does.
+fn Script.places(self, words: Set<Text>) -> Text {
+  runs = @lines.split_where(line => not words.has(line.words)).filter(run => not run.is_empty())
+  stretches = runs.map(run => {
+    start = run.map(line => line.at.start).min() else panic("a run isn't empty")
+    end = run.map(line => line.at.end).max() else panic("a run isn't empty")
+    Stretch { start, end }.text()
+  })
+
+  "at {stretches.join(", ")}"
+}
+
+// Returns a report's entry for each of these scripts that has the words, sorted.
+fn entries_for(scripts: Map<Text, Script>, words: Set<Text>) -> List<Text> {
+  scripts
+    .filter_map((name, script) => {
+      if not script.has_any(words) { return none }
+      source = if script.made_from.is_empty() { "" } else { " (made from {script.made_from})" }
+      "{name} {script.places(words)}{source}"
+    })
+    .sorted()
+}
+
+// `titles` are those of the report's sections on files, jobs and transcripts.
+fn Model.check_report(self, report: Str, titles: [Str], words: Set<Text>) {
+  stopped = @waiting.filter(((work, _)) => work.script.has_any(words))
+  expect entries(report, titles[0]).sorted() == entries_for(@public, words)
+  expect entries(report, titles[1]).map(entry => copy entry.cut_text(" (process ").0).sorted()
+    == stopped.map(((work, _)) => "{work.verb} {work.name} {work.script.places(words)}").sorted()
+  expect entries(report, titles[2]).sorted() == entries_for(@transcripts, words)
+  expect not report.contains(" says ") and not report.contains("not managed")
+}
+
+fn Model.withdraw(edit self, choice: u8, range: Range) {
+  interview = @pick(choice % 3)
+  lines = copy @transcripts[interview].lines
+  taken = range.within(lines)
+  passage = "{interview}@{taken.text()}"
+  touched = lines.filter(line => max(line.at.start, taken.start) < min(line.at.end, taken.end))
+  if touched.is_empty() {
+    expect run("withdraw {passage}").exit_code == 1
+    return
   }
 
-  for (_, job) in stopped { expect job.wait_for_exit(1s) == 3 }
-  @public = @public.difference(closed)
-  @waiting.retain(((name, _)) => not closed.has(name))
+  words = Set.of(touched.map(line => copy line.words))
+  @check_report(succeed("trace {passage}"), ["Public files", "Jobs", "Transcripts"], words)
+  receipt = succeed("withdraw {passage}")
+  if @receipts.get(passage) is some(first_receipt) {
+    expect receipt == first_receipt
+    return
+  }
+
+  @receipts[passage] = receipt
+  expect receipt.starts_with("Receipt for withdrawal {@receipts.size}\nPassage:  {passage}\n")
+  @check_report(receipt, ["Pulled", "Jobs stopped", "Kept private"], words)
+
+  for line in touched { _ = @withdrawn.get_or_insert(line.words, @receipts.size) }
+  for (work, job) in @waiting {
+    if work.script.has_any(words) { expect job.wait_for_exit(1s) == 3 }
+  }
+
+  @public.retain((_, script) => not script.has_any(words))
+  @waiting.retain(((work, _)) => not work.script.has_any(words))
 }
 
 fn Model.check_public_folder(self) {
-  expect names_in("public") == @public.map(name => "{name}.vtt").sorted()
-  for name in @public {
-    var expected = "WEBVTT\n\nNOTE Exported by narrator\n"
-    for line in @transcripts[name] {
-      expect not @withdrawn.has(line.words)
-      times = "00:0{clock(line.second)}.000 --> 00:0{clock(line.second + 10)}.000"
-      expected.add("\n{times}\n{line.words}\n")
-    }
-
-    expect read_file("a/public/{name}.vtt") == expected
+  expect names_in("public") == @public.keys().sorted()
+  for name, script in @public {
+    expect not script.lines.any(line => @withdrawn.has(line.words))
+    cues = script.lines.map(line => "\n{line.at.text(" --> ")}\n{line.words}\n")
+    expect read_file("a/public/{name}")
+      == if name.ends_with(".txt") {
+        script.lines.map(line => "{line.words}\n").join("\n")
+      } else {
+        "WEBVTT\n\nNOTE Exported by narrator\n" + cues.join("")
+      }
   }
 }
 
-test "any history ends as the model says" (steps: Steps) with scenarios {
+fn Model.check_transcripts(self) {
+  expect names_in("private/transcripts") == @transcripts.map((name, _) => "{name}.json").sorted()
+  for name, script in @transcripts {
+    shown = script.lines.map(line => {
+      closed = @withdrawn.get(line.words).map(number => "[closed by withdrawal {number}]")
+      "{line.at.text()} from {line.said}\n  {closed else copy line.words}\n"
+    })
+
+    expect succeed("show {name}") == shown.join("")
+  }
+}
+
+fn Model.take_step(edit self, step: Step) {
+  match step {
+    :cut(source, range, waits) => @splice("cut", [Part { source, range }], waits)
+    :combine(parts, waits) => @splice("combine", parts, waits)
+    :export(source, is_text, waits) => @export(source, is_text, waits)
+    :end_review(job, ending) => @end_review(job, ending)
+    :withdraw(interview, range) => @withdraw(interview, range)
+  }
+
+  @check_public_folder()
+}
+
+// Short histories seldom get far, so each starts with an excerpt of an excerpt, one that uses the
+// same words many times, public files in both formats, and a waiting job of each kind. Transcripts
+// 0, 1 and 2 are Cy, Ann and Bob.
+fn opening() -> List<Step> {
+  part = Part { source: 0, range: Range { first: 0, last: 3 } }
+  of_ann = Part { source: 1, range: Range { first: 2, last: 4 } }
+  of_bob = Part { source: 2, range: Range { first: 0, last: 1 } }
+  [
+    :combine([of_ann, of_bob, part], false),
+    :cut(3, Range { first: 1, last: 7 }, false),
+    :combine([part, of_ann, Part { source: 0, range: none }, of_bob, part, of_ann], false),
+    :export(4, false, false),
+    :export(5, true, false),
+    :cut(4, Range { first: 0, last: 4 }, true),
+    :combine([of_bob, Part { source: 4, range: none }], true),
+    :export(3, true, true),
+  ]
+}
+
+test "any history ends as the model says" (
+  timings: Timings,
+  steps: Steps,
+  last_passage: (u8, Range),
+) with scenarios {
   set_time_limit(120s)
   with_archive(() => {
-    var model = Model {}, receipts = Set<Text>()
-    for narrator in ["ann", "bob"] {
-      model.transcripts[narrator] =
-        List.filled_by(6, cue => { Line { second: cue * 10, words: "{narrator} says {cue}" } })
+    var model = Model {}
+    drawn = timings.map(((one, other)) => (min(one, other) * 5000, max(one, other) * 5000 + 5000))
+    model.add_interview("cy", awkward_times + drawn)
+    for name in ["ann", "bob"] {
+      model.note_interview(name, List.filled_by(6, cue => (cue * 10_000, cue * 10_000 + 10_000)))
     }
 
-    // Short histories seldom get as far as an excerpt of an excerpt, so each starts with one.
-    model.combine([(0, Range { first: 4, last: 9 }), (1, Range { first: 0, last: 3 })])
-    model.combine([(2, Range { first: 2, last: 7 })])
-    for step in steps {
-      match step {
-        :combine(first, none) => model.combine([first])
-        :combine(first, some(second)) => model.combine([first, second])
-        :export(choice) => model.export(model.pick(choice), waits: false)
-        :begin_export(choice) => model.export(model.pick(choice), waits: true)
-        :approve_exports => model.approve_exports()
-        :withdraw(is_ann, range) => {
-          model.withdraw(if is_ann { "ann" } else { "bob" }, range, edit receipts)
-        }
-      }
+    for step in opening() + steps { model.take_step(step) }
 
-      model.check_public_folder()
-    }
+    // Whatever the history left public or waiting meets one more withdrawal.
+    model.take_step(:withdraw(last_passage.0, last_passage.1))
+    while not model.waiting.is_empty() { model.take_step(:end_review(0, :approve)) }
+    model.check_transcripts()
   })
 }
