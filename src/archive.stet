@@ -92,19 +92,35 @@ pub fn Archive.make_withdrawal_folders(self, withdrawal: Withdrawal) {
 }
 
 pub fn Archive.lock(self, lock: LockName, shared: Bool = false) -> io.Lock {
+  claim before io.lock(_, _, is_shared) { is_shared == shared }
+
   io.lock("{@root}/private/locks/{lock.name}/", shared: shared)
 }
 
-pub fn Archive.share_gate(self) -> io.Lock {
+// The gate is held until this is dropped. So a function that borrows one is in the gate from its
+// start to its end, and can't let go of it.
+pub type Gate { lock: io.Lock, pub readonly is_clear: Bool }
+
+pub fn Archive.share_gate(self) -> Gate {
+  claim if succeeds { not result.is_clear and holds_gate(result) }
+
   turn = @lock(:queue, shared: true)
   _ = take turn
-  @lock(:gate, shared: true)
+  Gate { lock: @lock(:gate, shared: true), is_clear: false }
 }
 
 // Waits for the jobs in the gate to leave, and keeps the others out until the result is dropped.
-pub fn Archive.clear_gate(self) -> io.Lock {
+pub fn Archive.clear_gate(self) -> Gate {
+  claim if succeeds { result.is_clear and holds_gate(result) }
+
   _queue = @lock(:queue)
-  @lock(:gate)
+  Gate { lock: @lock(:gate), is_clear: true }
+}
+
+spec fn holds_gate(gate: Gate) -> Bool {
+  any Archive.lock(_, name, shared) returned lock {
+    name is :gate and shared == not gate.is_clear and lock.file == gate.lock.file
+  }
 }
 
 pub fn Archive.transcript_names(self) -> List<Name> {

@@ -2,7 +2,7 @@
 // holds no lock in between but its own, so it may take as long as it likes.
 import io
 import json
-import ./archive { Archive, accept_repeat }
+import ./archive { Archive, Gate, accept_repeat }
 import ./ledger
 import ./refusal { Refusal }
 import ./registry { Job, Registration, Task }
@@ -16,11 +16,11 @@ data Output { file: Path, label: Text, contents: Text }
 
 pub fn run(archive: Archive, task: Task, name: Name, pieces: [Piece], wants_review: Bool) {
   // The cues that are checked are the ones that are written, and no draft precedes registration.
-  claim before commit(_, _, checked, written) {
-    start(cues: checked) returned _ and output_of(cues: checked) returned written
+  claim before hand_in(_, _, _, checked, written) {
+    admit(cues: checked) returned _ and output_of(cues: checked) returned written
   }
 
-  claim before prepare(_, _, _, _) { start returned _ }
+  claim before prepare(_, _, _, _) { admit returned _ }
 
   job = registry.new_job(task, name, pieces)
   cues = assemble(archive, pieces, (piece, cue) => {
@@ -69,21 +69,26 @@ fn output_of(archive: Archive, job: Job, cues: [Cue]) -> Output {
 }
 
 fn start(archive: Archive, job: Job, cues: [Cue]) -> Registration {
-  claim before ledger.withdrawals(_) { Archive.share_gate returned _ }
-  claim before registry.register(_, _) {
-    last ledger.withdrawals returned withdrawals and ledger.is_open(cues, withdrawals)
-  }
-
   // A source's maker may have been killed before its last sync. Without this, a power cut could
   // keep this job's work and lose the source that it's traced by.
   io.sync(archive.transcripts_folder())
+  admit(archive, archive.share_gate(), job, cues)
+}
 
-  _gate = archive.share_gate()
+// It borrows the gate, so no withdrawal can clear that between the check and the registration.
+fn admit(archive: Archive, gate: Gate, job: Job, cues: [Cue]) -> Registration {
+  claim before registry.register(_, _, registered) { registered == job and was_found_open(cues) }
+
   if ledger.forbidding(cues, ledger.withdrawals(archive)) is some(withdrawal) {
     fail Refusal.closed(withdrawal)
   }
 
-  registry.register(archive, job)
+  registry.register(archive, gate, job)
+}
+
+// Whether this call has read the closed list, and the cues have none of its passages.
+spec fn was_found_open(cues: [Cue]) -> Bool {
+  last ledger.withdrawals returned withdrawals and ledger.is_open(cues, withdrawals)
 }
 
 fn prepare(registration: Registration, cues: [Cue], output: Output, wants_review: Bool) {
@@ -94,32 +99,36 @@ fn prepare(registration: Registration, cues: [Cue], output: Output, wants_review
 }
 
 fn abandon(archive: Archive, take registration: Registration) {
-  _gate = archive.share_gate() catch e { return registry.warn_of_leftovers(e) }
-  registration.end()
+  gate = archive.share_gate() catch e { return registry.warn_of_leftovers(e) }
+  registration.end(gate)
 }
 
 // The job ends inside the gate, so whoever has the gate alone never sees one that's half done.
 fn commit(archive: Archive, take registration: Registration, cues: [Cue], output: Output) {
-  // The ledger that counts is one that was read inside the gate.
-  claim before ledger.withdrawals(_) { Archive.share_gate returned _ }
-  claim before io.rename_new(_, _, _) {
-    last ledger.withdrawals returned withdrawals and ledger.is_open(cues, withdrawals)
-  }
+  claim Archive.share_gate.calls.size <= 1
 
-  _gate = archive.share_gate()
-  hand_in(archive, registration, cues, output) catch e {
-    registration.end()
+  gate = archive.share_gate()
+  hand_in(archive, gate, registration, cues, output) catch e {
+    registration.end(gate)
     fail e
   }
 
-  registration.end()
+  registration.end(gate)
 }
 
-fn hand_in(archive: Archive, registration: Registration, cues: [Cue], output: Output) {
+// It borrows the gate, so no withdrawal can clear that between the check and the rename.
+fn hand_in(archive: Archive, gate: Gate, registration: Registration, cues: [Cue], output: Output) {
+  claim before io.rename_new(from, to, durable) {
+    was_found_open(cues) and from == registration.draft_file() and to == output.file and durable
+  }
+
+  // Only a withdrawal of something that the job has is a reason to refuse it.
+  claim if fails Refusal.closed(_) { not was_found_open(cues) }
+
   // A passage may have been closed since the job started. If that withdrawal hasn't got as far as
   // the jobs, this one will be gone by then, so it puts itself on the receipt.
   if ledger.forbidding(cues, ledger.withdrawals(archive)) is some(withdrawal) {
-    registry.stop(archive, registration.id, withdrawal)
+    registry.stop(archive, gate, registration.id, withdrawal)
     fail Refusal.closed(withdrawal)
   }
 

@@ -14,8 +14,12 @@ import ./transcript { Name, Passage, Piece }
 import ./webvtt
 import ./withdrawing
 
-// The only way to hand in a job's work is past the check at the gate.
-claim never uses io.rename_new except [jobs.commit]
+// The only ways to register a job and to hand in its work are past the checks in the gate.
+claim never uses registry.register except [jobs.admit]
+claim never uses io.rename_new except [jobs.hand_in]
+
+// Jobs only ever share the gate, so they don't wait for each other.
+claim never uses archives.Archive.clear_gate except [withdrawing.stop_jobs]
 
 // Cuts, combines and publishes oral histories, and takes back what a narrator withdraws.
 data Options { archive: cli.File, command: Command }

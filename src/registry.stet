@@ -6,7 +6,7 @@ import file_trees
 import io
 import json { Json }
 import unix { Process }
-import ./archive { Archive, read_record }
+import ./archive { Archive, Gate, read_record }
 import ./formats { Format }
 import ./ledger { Withdrawal }
 import ./transcript { Name, Piece }
@@ -23,8 +23,8 @@ pub fn new_job(task: Task, name: Name, pieces: [Piece]) -> Job {
   Job { task, name, pieces, process: Process.pid() }
 }
 
-// The caller shares the gate. Nothing is synced, since no job outlives a power cut.
-pub fn register(archive: Archive, job: Job) -> Registration {
+// Nothing is synced, since no job outlives a power cut.
+pub fn register(archive: Archive, _gate: Gate, job: Job) -> Registration {
   id = "{job.process}-{codec.hex(Random.bytes(8))}"
   folder = folder_of(archive, id)
   file_details.make_folder(folder, 0o777, durable: false)
@@ -40,8 +40,8 @@ pub fn Registration.draft_file(self) -> Path { "{@folder}/draft" }
 
 pub fn Registration.is_stopped(self) -> Bool { not io.exists(record_in(@folder)) }
 
-// The caller shares the gate. A failure to tidy up mustn't hide how the job itself ended.
-pub fn Registration.end(take self) {
+// A failure to tidy up mustn't hide how the job itself ended.
+pub fn Registration.end(take self, _gate: Gate) {
   io.remove_tree(@folder, durable: false) catch e { warn_of_leftovers(e) }
 }
 
@@ -75,9 +75,10 @@ fn is_alive(folder: Path) -> Bool {
   false
 }
 
-// Removes what dead jobs left, drafts included. The caller has the gate alone, since a job that's
-// registering looks dead for a moment.
-pub fn clear_dead(archive: Archive) {
+// Removes what dead jobs left, drafts included.
+pub fn clear_dead(archive: Archive, gate: Gate) {
+  proved require gate.is_clear  // A job that's registering looks dead for a moment.
+
   for id in ids(archive) {
     folder = folder_of(archive, id)
     if is_alive(folder) { continue }
@@ -88,9 +89,8 @@ pub fn clear_dead(archive: Archive) {
 }
 
 // Moves a job's record to the withdrawal, for its receipt, unless the job has been stopped already.
-// The job may end as soon as its record is gone, so the copy is made durable first. The caller is
-// in the gate.
-pub fn stop(archive: Archive, id: Str, withdrawal: Withdrawal) {
+// The job may end as soon as its record is gone, so the copy is made durable first.
+pub fn stop(archive: Archive, _gate: Gate, id: Str, withdrawal: Withdrawal) {
   record = record_in(folder_of(archive, id))
   if not io.exists(record) { return }
   archive.make_withdrawal_folders(withdrawal)

@@ -4,7 +4,7 @@
 // read off that folder. So a second run can take up wherever the first one ended, and still account
 // for all that both did.
 import io
-import ./archive { Archive }
+import ./archive { Archive, Gate }
 import ./ledger { Withdrawal }
 import ./refusal { Refusal }
 import ./registry
@@ -107,11 +107,14 @@ fn finish(archive: Archive, withdrawal: Withdrawal) -> Text {
 // Returns what was wrong with each job that couldn't be traced or stopped. Such a job can't publish
 // the passage either, but a receipt might leave it out.
 fn stop_jobs(archive: Archive, withdrawal: Withdrawal) -> List<Text> {
-  _gate = archive.clear_gate()
-  registry.clear_dead(archive)
+  claim before registry.ids(_) { Archive.clear_gate returned _ }
+  claim if succeeds { Archive.clear_gate returned _ }
+
+  gate = archive.clear_gate()
+  registry.clear_dead(archive, gate)
   var problems = List<Text>()
   for id in registry.ids(archive) {
-    stop_if_affected(archive, id, withdrawal) catch e {
+    stop_if_affected(archive, gate, id, withdrawal) catch e {
       problems.push(match e {
         Refusal(refusal) => refusal.message()
         io.Error(failure) => failure.unquoted()
@@ -123,10 +126,10 @@ fn stop_jobs(archive: Archive, withdrawal: Withdrawal) -> List<Text> {
   problems
 }
 
-fn stop_if_affected(archive: Archive, id: Str, withdrawal: Withdrawal) {
+fn stop_if_affected(archive: Archive, gate: Gate, id: Str, withdrawal: Withdrawal) {
   job = registry.running_job(archive, id) else return
   if not survey.draft_of(archive, job, withdrawal.passage).positions.is_empty() {
-    registry.stop(archive, id, withdrawal)
+    registry.stop(archive, gate, id, withdrawal)
   }
 }
 
