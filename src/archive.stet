@@ -66,6 +66,10 @@ pub fn Archive.pulled_folder(self, withdrawal: Withdrawal) -> Path {
   "{@withdrawal_folder(withdrawal)}/pulled"
 }
 
+pub fn Archive.pulled_file(self, withdrawal: Withdrawal, file_name: Str) -> Path {
+  "{@pulled_folder(withdrawal)}/{file_name}"
+}
+
 pub fn Archive.stopped_folder(self, withdrawal: Withdrawal) -> Path {
   "{@withdrawal_folder(withdrawal)}/stopped"
 }
@@ -124,6 +128,16 @@ spec fn holds_gate(gate: Gate) -> Bool {
 }
 
 pub fn Archive.transcript_names(self) -> List<Name> {
+  claim if succeeds {
+    last io.list_names(folder) returned files
+      and folder == @transcripts_folder()
+      and every file in files {
+        if file.strip_suffix(".json") is some(stem) and Name.of(stem) is some(name) {
+          result.has(name)
+        }
+      }
+  }
+
   io.list_names(@transcripts_folder()).filter_map(file => Name.of(try file.strip_suffix(".json")))
 }
 

@@ -18,6 +18,11 @@ import ./withdrawing
 claim never uses registry.register except [jobs.admit]
 claim never uses io.rename_new except [jobs.hand_in]
 
+// The only way to a receipt is through all of a withdrawal's steps.
+claim never uses withdrawing.issue_receipt except [withdrawing.finish]
+claim never uses withdrawing.finish except [withdrawing.withdraw]
+claim never uses reports.receipt except [withdrawing.issue_receipt]
+
 // Jobs only ever share the gate, so they don't wait for each other.
 claim never uses archives.Archive.clear_gate except [withdrawing.stop_jobs]
 

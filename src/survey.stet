@@ -41,9 +41,8 @@ pub fn search(archive: Archive, passage: Passage) -> Survey {
 
   // None is passed over in silence.
   claim if succeeds and result.unreadable.is_empty() {
-    after Archive.transcript_names(_) returned names {
-      every name in names { Archive.transcript(name: name) returned _ }
-    }
+    last Archive.transcript_names returned names
+      and every name in names { Archive.transcript(name: name) returned _ }
   }
 
   var survey = Survey { appearances: [], unreadable: [] }
@@ -78,13 +77,15 @@ pub fn Survey.require_complete(self) {
 // Returns the files in `folder` that have the passage.
 pub fn Survey.copies_in(self, folder: Path) -> List<Copy> {
   claim if succeeds {
-    last io.list_names returned names and every appearance in @appearances {
-      every format: Format {
-        if names.has(format.file_name(appearance.name)) {
-          any file in result { file.file_name == format.file_name(appearance.name) }
+    last io.list_names(listed) returned names
+      and listed == folder
+      and every appearance in @appearances {
+        every format: Format {
+          if names.has(format.file_name(appearance.name)) {
+            any file in result { file.file_name == format.file_name(appearance.name) }
+          }
         }
       }
-    }
   }
 
   claim if succeeds {

@@ -5,6 +5,7 @@
 // for all that both did.
 import io
 import ./archive { Archive, Gate }
+import ./formats { Format }
 import ./ledger { Withdrawal }
 import ./refusal { Refusal }
 import ./registry
@@ -16,7 +17,9 @@ import ./transcript { Passage, Transcript }
 // Returns the receipt. To finish a withdrawal that was interrupted, call it again.
 pub fn withdraw(archive: Archive, passage: Passage) -> Text {
   // Nothing is stopped or pulled until the passage is closed.
-  claim before finish(_, closed) { ledger.close(passage: passage) returned closed }
+  claim before finish(_, closed) {
+    ledger.close(passage: passage) returned closed and closed.passage == passage
+  }
 
   refuse_mistake(archive, passage)
   withdrawal = ledger.close(archive, passage)
@@ -80,11 +83,15 @@ fn finish(archive: Archive, withdrawal: Withdrawal) -> Text {
   }
 
   // There's no receipt until every transcript has been searched, and what was found is pulled.
-  claim before issue_receipt(_, _, searched) {
-    survey.search returned searched
+  claim before issue_receipt(_, issued, searched) {
+    issued == withdrawal
+      and survey.search returned searched
       and searched.unreadable.is_empty()
-      and pull_files(found: searched) returned _
+      and pull_files(withdrawal: withdrawal, found: searched) returned _
   }
+
+  // Nothing that the search couldn't read keeps the rest from being pulled.
+  claim after survey.search(_, _) returned searched { pull_files(found: searched) called }
 
   _turn = archive.lock(:finishing)
   archive.make_withdrawal_folders(withdrawal)
@@ -134,18 +141,58 @@ fn stop_if_affected(archive: Archive, gate: Gate, id: Str, withdrawal: Withdrawa
 }
 
 fn pull_files(archive: Archive, withdrawal: Withdrawal, found: Survey) {
-  pulled = archive.pulled_folder(withdrawal)
-  for file in found.copies_in(archive.public_folder()) {
+  // Each public file of each transcript that was found is moved, and no other is touched.
+  claim if succeeds {
+    any io.list_names(folder) returned names {
+      folder == archive.public_folder() and every appearance in found.appearances {
+        every format: Format {
+          if names.has(format.file_name(appearance.name)) {
+            was_pulled(archive, withdrawal, format.file_name(appearance.name))
+          }
+        }
+      }
+    }
+  }
+
+  claim before io.rename(from, _, _) {
+    any appearance in found.appearances {
+      any format in Format.all {
+        from == archive.public_file(format.file_name(appearance.name))
+      }
+    }
+  }
+
+  claim before io.remove(removed, _) { io.rename(from: removed) returned _ }
+  claim never uses files except [files.read, io.rename, io.remove, io.sync]
+
+  // The moves are synced, even those of an earlier run.
+  claim if succeeds {
+    io.sync(archive.pulled_folder(withdrawal)) returned _
+      and io.sync(archive.public_folder()) returned _
+  }
+
+  copies = found.copies_in(archive.public_folder())
+  for done, file in copies {
+    invariant every earlier in copies[..done] { was_pulled(archive, withdrawal, earlier.file_name) }
+
     public_file = archive.public_file(file.file_name)
-    io.rename(public_file, "{pulled}/{file.file_name}")
+    io.rename(public_file, archive.pulled_file(withdrawal, file.file_name))
 
     // A power cut in a rename can leave the file with both names, and then another does nothing.
     io.remove(public_file, durable: false)
   }
 
   // An earlier run may have moved a file, and been killed before its syncs.
-  io.sync(pulled)
+  io.sync(archive.pulled_folder(withdrawal))
   io.sync(archive.public_folder())
+}
+
+spec fn was_pulled(archive: Archive, withdrawal: Withdrawal, file_name: Str) -> Bool {
+  any io.rename(from, to, durable) returned _ {
+    from == archive.public_file(file_name)
+      and to == archive.pulled_file(withdrawal, file_name)
+      and durable
+  }
 }
 
 // A withdrawal has only one receipt, so if it was finished before, this returns that one.
