@@ -23,6 +23,9 @@ claim never uses withdrawing.issue_receipt except [withdrawing.finish]
 claim never uses withdrawing.finish except [withdrawing.withdraw]
 claim never uses reports.receipt except [withdrawing.issue_receipt]
 
+// A job is only stopped by a withdrawal that has traced it, or by its own check.
+claim never uses registry.stop except [withdrawing.stop_if_affected, jobs.hand_in]
+
 // Jobs only ever share the gate, so they don't wait for each other.
 claim never uses archives.Archive.clear_gate except [withdrawing.stop_jobs]
 

@@ -91,6 +91,18 @@ pub fn clear_dead(archive: Archive, gate: Gate) {
 // Moves a job's record to the withdrawal, for its receipt, unless the job has been stopped already.
 // The job may end as soon as its record is gone, so the copy is made durable first.
 pub fn stop(archive: Archive, _gate: Gate, id: Str, withdrawal: Withdrawal) {
+  claim before io.remove(removed, _) {
+    any io.read(from, _) returned contents {
+      from == removed
+        and any io.save(_, saved, durable) returned _ { saved == contents and durable }
+    }
+  }
+
+  claim if succeeds {
+    io.exists(record_in(folder_of(archive, id))) returned false
+      or io.remove(record_in(folder_of(archive, id))) returned _
+  }
+
   record = record_in(folder_of(archive, id))
   if not io.exists(record) { return }
   archive.make_withdrawal_folders(withdrawal)

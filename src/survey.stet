@@ -34,7 +34,9 @@ pub fn search(archive: Archive, passage: Passage) -> Survey {
   claim if succeeds {
     every appearance in result.appearances {
       any Archive.transcript(_, name) returned transcript {
-        name == appearance.name and tracing.has_passage(transcript.cues, passage)
+        name == appearance.name
+          and tracing.has_passage(transcript.cues, passage)
+          and appearance.positions == tracing.positions(transcript.cues, passage)
       }
     }
   }
@@ -89,9 +91,10 @@ pub fn Survey.copies_in(self, folder: Path) -> List<Copy> {
   }
 
   claim if succeeds {
-    every file in result {
-      any appearance in @appearances {
-        any format in Format.all { file.file_name == format.file_name(appearance.name) }
+    last io.list_names returned names and every file in result {
+      names.has(file.file_name) and any appearance in @appearances {
+        file.positions == appearance.positions
+          and any format in Format.all { file.file_name == format.file_name(appearance.name) }
       }
     }
   }

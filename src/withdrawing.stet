@@ -6,6 +6,7 @@
 import io
 import ./archive { Archive, Gate }
 import ./formats { Format }
+import ./jobs
 import ./ledger { Withdrawal }
 import ./refusal { Refusal }
 import ./registry
@@ -90,6 +91,9 @@ fn finish(archive: Archive, withdrawal: Withdrawal) -> Text {
       and pull_files(withdrawal: withdrawal, found: searched) returned _
   }
 
+  // Nor is there one while a job is unaccounted for.
+  claim before issue_receipt(_, _, _) { last stop_jobs returned problems and problems.is_empty() }
+
   // Nothing that the search couldn't read keeps the rest from being pulled.
   claim after survey.search(_, _) returned searched { pull_files(found: searched) called }
 
@@ -117,6 +121,17 @@ fn stop_jobs(archive: Archive, withdrawal: Withdrawal) -> List<Text> {
   claim before registry.ids(_) { Archive.clear_gate returned _ }
   claim if succeeds { Archive.clear_gate returned _ }
 
+  // No job is passed over in silence.
+  claim if succeeds and result.is_empty() {
+    last registry.ids returned ids
+      and every id in ids { stop_if_affected(id: id, withdrawal: withdrawal) returned _ }
+  }
+
+  // One job's trouble doesn't keep the withdrawal from going on.
+  claim if fails {
+    Archive.clear_gate failed or registry.clear_dead failed or registry.ids failed or io.sync failed
+  }
+
   gate = archive.clear_gate()
   registry.clear_dead(archive, gate)
   var problems = List<Text>()
@@ -134,6 +149,25 @@ fn stop_jobs(archive: Archive, withdrawal: Withdrawal) -> List<Text> {
 }
 
 fn stop_if_affected(archive: Archive, gate: Gate, id: Str, withdrawal: Withdrawal) {
+  // A running job is stopped if its work has the passage, whatever kind it is, and only then.
+  claim if succeeds {
+    last registry.running_job(_, asked) returned found
+      and asked == id
+      and if found is some(job) {
+        last jobs.assemble(_, pieces, _) returned cues
+          and pieces == job.pieces
+          and (not tracing.has_passage(cues, withdrawal.passage)
+            or registry.stop(id: id, withdrawal: withdrawal) returned _)
+      }
+  }
+
+  claim before registry.stop(_, _, stopped, stopper) {
+    stopped == id
+      and stopper == withdrawal
+      and last jobs.assemble returned cues
+      and tracing.has_passage(cues, withdrawal.passage)
+  }
+
   job = registry.running_job(archive, id) else return
   if not survey.draft_of(archive, job, withdrawal.passage).positions.is_empty() {
     registry.stop(archive, gate, id, withdrawal)
@@ -197,6 +231,19 @@ spec fn was_pulled(archive: Archive, withdrawal: Withdrawal, file_name: Str) -> 
 
 // A withdrawal has only one receipt, so if it was finished before, this returns that one.
 fn issue_receipt(archive: Archive, withdrawal: Withdrawal, found: Survey) -> Text {
+  // It lists the files that are in this withdrawal's folder, and the jobs that are.
+  claim before reports.receipt(subject, findings, _) {
+    subject == withdrawal
+      and Survey.copies_in(found, archive.pulled_folder(withdrawal)) returned findings.files
+      and findings.transcripts == found.appearances
+  }
+
+  claim before reports.receipt(_, findings, _) {
+    any registry.stopped_by(_, stopper) returned stopped {
+      stopper == withdrawal and findings.drafts.map(draft => draft.job) == stopped
+    }
+  }
+
   stopped = registry.stopped_by(archive, withdrawal)
   findings = Findings {
     files: found.copies_in(archive.pulled_folder(withdrawal)),
