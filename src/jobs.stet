@@ -8,7 +8,7 @@ import ./refusal { Refusal }
 import ./registry { Job, Registration, Task }
 import ./reports
 import ./review
-import ./splicing
+import ./splicing { lies_in, said }
 import ./transcript { Cue, Name, Piece, Transcript }
 
 // The file that a job makes. `label` is what messages call it.
@@ -39,8 +39,26 @@ pub fn run(archive: Archive, task: Task, name: Name, pieces: [Piece], wants_revi
 
 // Works out the cues that these pieces make. Sources never change, so neither does the answer.
 pub fn assemble(archive: Archive, pieces: [Piece], on_left_out: fn(Piece, Cue)) -> List<Cue> {
+  // It has every cue that any piece asks for, with its words and origin, and no other.
+  claim if succeeds {
+    every piece in pieces { has_piece(result, piece) }
+  }
+
+  claim if succeeds {
+    every kept in result {
+      any piece in pieces {
+        any Archive.transcript(_, name) returned source {
+          name == piece.source
+            and any cue in source.cues { lies_in(cue, piece.span) and said(kept) == said(cue) }
+        }
+      }
+    }
+  }
+
   var cues = List<Cue>()
-  for piece in pieces {
+  for done, piece in pieces {
+    invariant every earlier in pieces[..done] { has_piece(cues, earlier) }
+
     source = archive.transcript(piece.source).cues
     if piece.span is some(span) {
       for cue in splicing.cues_across_edges(source, span) { on_left_out(piece, cue) }
@@ -52,6 +70,17 @@ pub fn assemble(archive: Archive, pieces: [Piece], on_left_out: fn(Piece, Cue)) 
   }
 
   cues
+}
+
+// Whether this call has read the piece's source, and `cues` has all that the piece takes from it.
+spec fn has_piece(cues: [Cue], piece: Piece) -> Bool {
+  any Archive.transcript(_, name) returned source {
+    name == piece.source and every cue in source.cues {
+      if lies_in(cue, piece.span) {
+        any kept in cues { said(kept) == said(cue) }
+      }
+    }
+  }
 }
 
 fn output_of(archive: Archive, job: Job, cues: [Cue]) -> Output {

@@ -15,7 +15,7 @@ pub fn cues_across_edges(source: [Cue], span: Span) -> List<Cue> {
   source.filter(cue => span.overlaps(cue.at) and not span.covers(cue.at))
 }
 
-spec fn lies_in(cue: Cue, span: Span?) -> Bool {
+pub spec fn lies_in(cue: Cue, span: Span?) -> Bool {
   if span is some(wanted) {
     wanted.start <= cue.at.start and cue.at.end <= wanted.end
   } else {
@@ -23,7 +23,7 @@ spec fn lies_in(cue: Cue, span: Span?) -> Bool {
   }
 }
 
-spec fn said(cue: Cue) -> (Passage, Text) { (cue.origin, cue.words) }
+pub spec fn said(cue: Cue) -> (Passage, Text) { (cue.origin, cue.words) }
 
 // Adds a piece of `source`, which starts where the cues so far end.
 pub fn append(edit cues: List<Cue>, source: [Cue], span: Span?) {
