@@ -15,10 +15,34 @@ import ./transcript { Cue, Name, Piece, Transcript }
 data Output { file: Path, label: Text, contents: Text }
 
 pub fn run(archive: Archive, task: Task, name: Name, pieces: [Piece], wants_review: Bool) {
-  // The cues that are checked are the ones that are written, and no draft precedes registration.
-  claim before hand_in(_, _, _, checked, written) {
-    admit(cues: checked) returned _ and output_of(cues: checked) returned written
+  // A withdrawal goes by a public file's name, so an export has to be the transcript of that name.
+  proved require if task is :export(_) { pieces == [Piece { source: name, span: none }] }
+
+  // A job registers as what it is, with the cues that its pieces make.
+  claim before admit(_, _, registered, checked) {
+    registered.task == task
+      and registered.name == name
+      and registered.pieces == pieces
+      and assemble(pieces: pieces) returned checked
   }
+
+  // The cues that are checked are the ones that are written, and no draft precedes registration.
+  claim before hand_in(_, _, registration, checked, written) {
+    any admit(_, _, registered, admitted) returned _ {
+      admitted == checked and output_of(job: registered, cues: checked) returned written
+    } and io.save(registration.draft_file(), written.contents.bytes) returned _
+  }
+
+  // The draft is the only file that it writes outside the gate.
+  claim never uses files except [
+    files.read,
+    io.sync,
+    Archive.share_gate,
+    admit,
+    save_draft,
+    hand_in,
+    Registration.end,
+  ]
 
   claim before prepare(_, _, _, _) { admit returned _ }
 
@@ -84,6 +108,13 @@ spec fn has_piece(cues: [Cue], piece: Piece) -> Bool {
 }
 
 fn output_of(archive: Archive, job: Job, cues: [Cue]) -> Output {
+  claim match job.task {
+    :cut | :combine => result.file == archive.transcript_file(job.name)
+      and json.spells(result.contents, Transcript { pieces: job.pieces, cues })
+    :export(format) => result.file == archive.public_file(format.file_name(job.name))
+      and result.contents == format.write(cues)
+  }
+
   match job.task {
     :cut | :combine => {
       contents = json.encode(Transcript { pieces: job.pieces, cues })
@@ -98,6 +129,8 @@ fn output_of(archive: Archive, job: Job, cues: [Cue]) -> Output {
 }
 
 fn start(archive: Archive, job: Job, cues: [Cue]) -> Registration {
+  claim before admit(_, _, _, _) { io.sync(archive.transcripts_folder()) returned _ }
+
   // A source's maker may have been killed before its last sync. Without this, a power cut could
   // keep this job's work and lose the source that it's traced by.
   io.sync(archive.transcripts_folder())
@@ -107,6 +140,8 @@ fn start(archive: Archive, job: Job, cues: [Cue]) -> Registration {
 // It borrows the gate, so no withdrawal can clear that between the check and the registration.
 fn admit(archive: Archive, gate: Gate, job: Job, cues: [Cue]) -> Registration {
   claim before registry.register(_, _, registered) { registered == job and was_found_open(cues) }
+  claim if fails Refusal.closed(_) { not was_found_open(cues) }
+  claim never uses files except [files.read, io.sync_parent, registry.register]
 
   if ledger.forbidding(cues, ledger.withdrawals(archive)) is some(withdrawal) {
     fail Refusal.closed(withdrawal)
@@ -121,10 +156,17 @@ spec fn was_found_open(cues: [Cue]) -> Bool {
 }
 
 fn prepare(registration: Registration, cues: [Cue], output: Output, wants_review: Bool) {
-  io.save(registration.draft_file(), output.contents)
+  save_draft(registration, output)
   if wants_review {
     review.ask(registration, reports.listing(cues, []), output.label)
   }
+}
+
+fn save_draft(registration: Registration, output: Output) {
+  claim before io.save(file, _, _) { file == registration.draft_file() }
+  claim never uses files except [io.save]
+
+  io.save(registration.draft_file(), output.contents)
 }
 
 fn abandon(archive: Archive, take registration: Registration) {
@@ -153,6 +195,7 @@ fn hand_in(archive: Archive, gate: Gate, registration: Registration, cues: [Cue]
 
   // Only a withdrawal of something that the job has is a reason to refuse it.
   claim if fails Refusal.closed(_) { not was_found_open(cues) }
+  claim never uses files except [files.read, io.sync_parent, registry.stop, io.rename_new]
 
   // A passage may have been closed since the job started. If that withdrawal hasn't got as far as
   // the jobs, this one will be gone by then, so it puts itself on the receipt.

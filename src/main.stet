@@ -13,6 +13,17 @@ import ./reports
 import ./transcript { Name, Passage, Piece }
 import ./webvtt
 import ./withdrawing
+import ./survey
+
+// Only a job can put a file in the public folder, and only a withdrawal can take one out.
+claim never uses archives.Archive.public_file except [jobs.output_of, withdrawing.pull_files]
+
+claim never uses archives.Archive.public_folder except [
+  archives.Archive.public_file,
+  withdrawing.pull_files,
+  withdrawing.preview,
+  survey.unmanaged_files,
+]
 
 // The only ways to register a job and to hand in its work are past the checks in the gate.
 claim never uses registry.register except [jobs.admit]
