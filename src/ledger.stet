@@ -17,6 +17,13 @@ pub fn empty() -> Text { json.encode(Ledger { withdrawals: [] }) }
 
 // A missing ledger is a failure, since to take it for an empty one would open every passage.
 pub fn withdrawals(archive: Archive) -> List<Withdrawal> {
+  claim if succeeds {
+    last read_record<Ledger>(file) returned saved
+      and file == archive.ledger_file()
+      and result == saved.withdrawals
+      and io.sync_parent(archive.ledger_file()) returned _
+  }
+
   ledger = read_record<Ledger>(archive.ledger_file())
 
   // A withdrawal may have been killed before its sync. Once anyone has seen that its passage is
@@ -27,9 +34,25 @@ pub fn withdrawals(archive: Archive) -> List<Withdrawal> {
 
 // Closes the passage, durably. If it was closed before, this returns that withdrawal.
 pub fn close(archive: Archive, passage: Passage) -> Withdrawal {
+  claim if succeeds {
+    result.passage == passage and last withdrawals returned saved and saved.has(result)
+  }
+
+  claim never uses files except [withdrawals, io.update]
+
   file = archive.ledger_file()
   now = Clock.now()
   io.update(file, contents => {
+    // What's saved has every withdrawal that was read.
+    claim if succeeds {
+      any decode_record<Ledger>(_, _) returned had {
+        any json.encode<Ledger>(saved) returned text {
+          result == text.bytes
+            and every withdrawal in had.withdrawals { saved.withdrawals.has(withdrawal) }
+        }
+      }
+    }
+
     var ledger = decode_record<Ledger>(file, contents else fail io.error(file, :missing))
     ledger.add(passage, now)
     json.encode(ledger).into_bytes()

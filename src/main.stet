@@ -29,6 +29,13 @@ claim never uses archives.Archive.public_folder except [
 claim never uses registry.register except [jobs.admit]
 claim never uses io.rename_new except [jobs.hand_in]
 
+// Nothing else gets at the closed list, so no other code can open a passage again.
+claim never uses archives.Archive.ledger_file except [
+  archives.create,
+  ledger.withdrawals,
+  ledger.close,
+]
+
 // The only way to a receipt is through all of a withdrawal's steps.
 claim never uses withdrawing.issue_receipt except [withdrawing.finish]
 claim never uses withdrawing.finish except [withdrawing.withdraw]

@@ -47,6 +47,18 @@ pub fn append(edit cues: List<Cue>, source: [Cue], span: Span?) {
     }
   }
 
+  // Each cue lasts as long as it did, and none of the new ones starts before an old one has ended.
+  claim if succeeds {
+    cues[(old cues).size..].map(cue => cue.at.end - cue.at.start)
+      == source.filter(cue => lies_in(cue, span)).map(cue => cue.at.end - cue.at.start)
+  }
+
+  claim if succeeds {
+    every added in cues[(old cues).size..] {
+      every earlier in old cues { earlier.at.end <= added.at.start }
+    }
+  }
+
   end = cues.max_by(cue => cue.at.end)?.at.end else 0
   shift = end - (span?.start else 0)
   for cue in source {

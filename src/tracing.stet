@@ -29,6 +29,12 @@ pub fn positions(cues: [Cue], passage: Passage) -> List<Span> {
     }
   }
 
+  // A position is no wider than its cues.
+  claim every span in result {
+    any cue in cues { was_said_in(cue, passage) and cue.at.start == span.start }
+      and any cue in cues { was_said_in(cue, passage) and cue.at.end == span.end }
+  }
+
   var found = List<Span>(), is_in_run = false
   for cue in cues {
     if not carries(cue, passage) {
