@@ -1,7 +1,8 @@
 // A withdrawal under kills, power cuts and failing disks, and in races with other commands.
+import io
 import sim
 import tasks
-import server/scenarios { power_loss, read_file, start_command }
+import server/scenarios { main_host, power_loss, read_file, start_command }
 import ./helpers { answer, listed, names_in, run, start_review, succeed, with_archive }
 
 const withdraw_passage = "withdraw ann@0:20-0:30"
@@ -134,6 +135,54 @@ test "an export may come at any point in a withdrawal" with scenarios {
     (ann_code, bob_code) = exports else return
     expect_accounted_for(ann_code, withdrawal.stdout, "ann.vtt")
     expect bob_code == 0 and names_in("public") == ["bob.vtt"]
+  })
+}
+
+test "a job that's suspended at any point holds up no other job" with scenarios {
+  set_time_limit(120s)
+  with_archive(() => {
+    suspended = each("export ann", "cut harbor ann@0:20-0:50")
+    operation = each(1..=last_operation)
+    (outcome, time_taken) = sim.pause_at_file_operation(
+      operation,
+      1h,
+      () => run(suspended),
+      _ => {
+        began = Clock.monotonic()
+        _ = succeed("combine reel ann bob")
+        _ = succeed("export ann --format txt")
+        Clock.monotonic() - began
+      },
+    )
+
+    if operation == last_operation { expect time_taken is none }
+    if time_taken is some(duration) { expect duration < 1s }
+    expect outcome.exit_code == 0
+  })
+}
+
+// Plays a job that's suspended in the gate.
+fn sit_in_gate(duration: Duration) {
+  main_host().run_function(() => {
+    _gate = io.lock("a/private/locks/gate/", shared: true)
+    _ = tasks.sleep(duration)
+  })
+}
+
+test "a withdrawal waits for a job in the gate, and later jobs can't get ahead of it"
+    with scenarios {
+  with_archive(() => {
+    _ = tasks.all(
+      () => sit_in_gate(5s),
+      () => {
+        scenarios.wait(1s)
+        withdrawal = start_command("a {withdraw_passage}")
+        expect withdrawal.wait_for_exit(1s) is none and is_closed()
+        latecomer = start_command("a export bob")
+        expect latecomer.wait_for_exit(1s) is none and read_file(receipt_file) is none
+        expect withdrawal.wait_for_exit(5s) == 0 and latecomer.wait_for_exit(1s) == 0
+      },
+    )
   })
 }
 

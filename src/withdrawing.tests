@@ -60,6 +60,7 @@ test "a passage that must be a mistake isn't withdrawn" with scenarios {
 test "nothing is published while the ledger is lost or damaged" with scenarios {
   with_archive(() => {
     _ = succeed(withdraw_passage)
+    exporter = start_review("export bob")
     if each(true, false) {
       write_file("a/private/withdrawals.json", "\{}")
     } else {
@@ -69,6 +70,7 @@ test "nothing is published while the ledger is lost or damaged" with scenarios {
     _ = succeed("init")
     expect run("withdraw bob@0:00-0:10").exit_code == 1
     expect run("export ann").exit_code == 1
+    expect answer(exporter, "y") == 1
     expect names_in("public").is_empty()
   })
 }
@@ -312,6 +314,31 @@ test "a job that died earlier is cleared away, and isn't said to have been stopp
     expect exporter.wait_for_exit(1s) == 137
     expect listed(succeed(withdraw_passage), "Jobs stopped").is_empty()
     expect names_in("private/jobs").is_empty()
+  })
+}
+
+test "a withdrawal that can't be finished doesn't keep resume from the next" with scenarios {
+  with_archive(() => {
+    publish_excerpts()
+    record = "a/private/transcripts/ending.json"
+    intact = damage(record)
+    for command in [withdraw_passage, "withdraw bob@0:00-0:10"] { expect_held_up(command, record) }
+    write_file(record, intact)
+    main_host().run_function(() => io.remove("a/private/transcripts/ann.json"))
+
+    outcome = run("resume")
+    expect outcome.exit_code == 1 and outcome.stdout.starts_with("Receipt for withdrawal 2\n")
+    expect listed(outcome.stdout, "Pulled") == ["bob.vtt"]
+  })
+}
+
+test "the longest name can be published and pulled" with scenarios {
+  with_archive(() => {
+    name = "n".repeat(200)
+    expect run("cut {name}n ann@0:20-0:50").exit_code == 2
+    _ = succeed("cut {name} ann@0:20-0:50")
+    _ = succeed("export {name}")
+    expect listed(succeed(withdraw_passage), "Pulled") == ["{name}.vtt"]
   })
 }
 
