@@ -90,7 +90,10 @@ pub fn Archive.progress(self, withdrawal: Withdrawal) -> Progress {
 }
 
 pub fn Archive.make_withdrawal_folders(self, withdrawal: Withdrawal) {
-  io.make_folders(@withdrawal_folder(withdrawal))  // A call only syncs the deepest that it finds.
+  // A call only syncs the deepest folder that it finds, so the parent needs one of its own.
+  claim if succeeds { io.make_folders(@withdrawal_folder(withdrawal)) returned _ }
+
+  io.make_folders(@withdrawal_folder(withdrawal))
   io.make_folders(@pulled_folder(withdrawal))
   io.make_folders(@stopped_folder(withdrawal))
 }

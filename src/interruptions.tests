@@ -2,8 +2,8 @@
 import io
 import sim
 import tasks
-import server/scenarios { main_host, power_loss, read_file, start_command }
-import ./helpers { answer, listed, names_in, run, start_review, succeed, with_archive }
+import server/scenarios { main_host, power_loss, read_file, start_command, write_file }
+import ./helpers { answer, interview, listed, names_in, run, start_review, succeed, with_archive }
 
 const withdraw_passage = "withdraw ann@0:20-0:30"
 const withdrawn_words = "ann says 2"
@@ -87,6 +87,9 @@ test "a job can't publish after an interrupted withdrawal, and is still on its r
     expect listed(receipt, if was_closed { "Jobs stopped" } else { "Pulled" }).size == 1
     expect listed(receipt, if was_closed { "Pulled" } else { "Jobs stopped" }).is_empty()
     expect not is_public(withdrawn_words)
+
+    power_loss()
+    expect read_file(receipt_file) == receipt and is_closed() and not is_public(withdrawn_words)
   })
 }
 
@@ -135,6 +138,42 @@ test "an export may come at any point in a withdrawal" with scenarios {
     (ann_code, bob_code) = exports else return
     expect_accounted_for(ann_code, withdrawal.stdout, "ann.vtt")
     expect bob_code == 0 and names_in("public") == ["bob.vtt"]
+  })
+}
+
+test "an excerpt that's made and published during a withdrawal isn't called unmanaged"
+    with scenarios {
+  set_time_limit(120s)
+  with_archive(() => {
+    operation = each(1..=last_operation)
+    (withdrawal, published) = sim.pause_at_file_operation(
+      operation,
+      2s,
+      () => run(withdraw_passage),
+      _ => succeed("cut opening ann@0:00-0:20") + succeed("export opening"),
+    )
+
+    if operation == last_operation { expect published is none }
+    expect withdrawal.exit_code == 0 and not withdrawal.stdout.contains("opening")
+  })
+}
+
+test "wherever an add is killed, its words can't come in twice" with scenarios {
+  set_time_limit(120s)
+  with_archive(() => {
+    write_file("cy.vtt", interview("cy"))
+    operation = each(1..=last_operation)
+    adder = start_command("a add one cy.vtt")
+    (_, killed) = sim.pause_at_file_operation(
+      operation,
+      1m,
+      () => adder.wait_for_exit(2m),
+      _ => adder.signal(:kill),
+    )
+
+    if operation == last_operation { expect killed is none }
+    was_added = run("show one").exit_code == 0
+    expect run("add two cy.vtt").exit_code == if was_added { 1 } else { 0 }
   })
 }
 

@@ -57,7 +57,11 @@ pub fn running(archive: Archive) -> List<Job> {
 }
 
 // Returns the ids of all the jobs that have a folder, running or not.
-pub fn ids(archive: Archive) -> List<Text> { io.list_names(archive.jobs_folder()) }
+pub fn ids(archive: Archive) -> List<Text> {
+  claim if succeeds { io.list_names(archive.jobs_folder()) returned result }
+
+  io.list_names(archive.jobs_folder())
+}
 
 // Returns none if the job has died or been stopped.
 pub fn running_job(archive: Archive, id: Str) -> Job? {
@@ -111,6 +115,14 @@ pub fn stop(archive: Archive, _gate: Gate, id: Str, withdrawal: Withdrawal) {
 }
 
 pub fn stopped_by(archive: Archive, withdrawal: Withdrawal) -> List<Job> {
+  // There's a job for each record that was saved whole.
+  claim if succeeds {
+    any io.list_names(folder) returned names {
+      folder == archive.stopped_folder(withdrawal)
+        and result.size == names.count(name => not file_trees.is_unfinished(name))
+    }
+  }
+
   folder = archive.stopped_folder(withdrawal)
   names = io.list_names(folder).filter(name => not file_trees.is_unfinished(name))
   names.map(name => read_record<Job>("{folder}/{name}"))

@@ -29,6 +29,8 @@ test "a piece starts after a long cue, even if that isn't the last" {
 test "the cues across a piece's edges are named" {
   span = Span { start: 15_000, end: 40_000 }
   expect outline(cues_across_edges(ann(), span)) == ["10 ann says 1"]
+  expect outline(cues_across_edges(ann(), Span { start: 10_000, end: 45_000 })) == ["40 ann says 4"]
+  expect outline(cues_across_edges(ann(), Span { start: 12_000, end: 13_000 })) == ["10 ann says 1"]
 }
 
 test "an excerpt whose times don't fit is refused" {

@@ -68,6 +68,8 @@ pub fn search(archive: Archive, passage: Passage) -> Survey {
 }
 
 pub fn draft_of(archive: Archive, job: Job, passage: Passage) -> Draft {
+  claim if succeeds { result.job == job }
+
   cues = jobs.assemble(archive, job.pieces, (_, _) => {})
   Draft { job, positions: tracing.positions(cues, passage) }
 }

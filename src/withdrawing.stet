@@ -119,7 +119,9 @@ fn finish(archive: Archive, withdrawal: Withdrawal) -> Text {
 // the passage either, but a receipt might leave it out.
 fn stop_jobs(archive: Archive, withdrawal: Withdrawal) -> List<Text> {
   claim before registry.ids(_) { Archive.clear_gate returned _ }
-  claim if succeeds { Archive.clear_gate returned _ }
+  claim if succeeds {
+    Archive.clear_gate returned _ and io.sync(archive.stopped_folder(withdrawal)) returned _
+  }
 
   // No job is passed over in silence.
   claim if succeeds and result.is_empty() {
@@ -244,10 +246,21 @@ fn issue_receipt(archive: Archive, withdrawal: Withdrawal, found: Survey) -> Tex
     }
   }
 
+  // Nobody is given a receipt that a power cut could take back.
+  claim before io.read_text(file, _) {
+    file == archive.receipt_file(withdrawal)
+      and (io.save_new(file) returned _ or io.sync_parent(file) returned _)
+  }
+
+  claim if succeeds { io.read_text returned result }
+
   stopped = registry.stopped_by(archive, withdrawal)
+  drafts = stopped.map(job => survey.draft_of(archive, job, withdrawal.passage))
+  prove drafts.map(draft => draft.job) == stopped
+
   findings = Findings {
     files: found.copies_in(archive.pulled_folder(withdrawal)),
-    drafts: stopped.map(job => survey.draft_of(archive, job, withdrawal.passage)),
+    drafts,
     transcripts: found.appearances,
     unmanaged: survey.unmanaged_files(archive),
   }

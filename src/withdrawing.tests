@@ -126,6 +126,13 @@ test "the receipt lists what was pulled, and where the passage was in it" with s
   })
 }
 
+test "the name of a file that isn't managed can't add a line to a receipt" with scenarios {
+  with_archive(() => {
+    write_file("a/public/notes\n  ann.vtt", "")
+    expect listed(succeed(withdraw_passage), "In the public folder").size == 1
+  })
+}
+
 test "a repeat gets the same receipt, and pulls a file that was put back by hand" with scenarios {
   with_archive(() => {
     publish_excerpts()
