@@ -45,6 +45,7 @@ pub fn run(archive: Archive, task: Task, name: Name, pieces: [Piece], wants_revi
   ]
 
   claim before prepare(_, _, _, _) { admit returned _ }
+  claim if succeeds { hand_in returned _ }
 
   job = registry.new_job(task, name, pieces)
   cues = assemble(archive, pieces, (piece, cue) => {
@@ -140,6 +141,7 @@ fn start(archive: Archive, job: Job, cues: [Cue]) -> Registration {
 // It borrows the gate, so no withdrawal can clear that between the check and the registration.
 fn admit(archive: Archive, gate: Gate, job: Job, cues: [Cue]) -> Registration {
   claim before registry.register(_, _, registered) { registered == job and was_found_open(cues) }
+  claim if succeeds { registry.register returned _ }
   claim if fails Refusal.closed(_) { not was_found_open(cues) }
   claim never uses files except [files.read, io.sync_parent, registry.register]
 
@@ -177,6 +179,7 @@ fn abandon(archive: Archive, take registration: Registration) {
 // The job ends inside the gate, so whoever has the gate alone never sees one that's half done.
 fn commit(archive: Archive, take registration: Registration, cues: [Cue], output: Output) {
   claim Archive.share_gate.calls.size <= 1
+  claim if succeeds { hand_in returned _ }
 
   gate = archive.share_gate()
   hand_in(archive, gate, registration, cues, output) catch e {
@@ -192,6 +195,8 @@ fn hand_in(archive: Archive, gate: Gate, registration: Registration, cues: [Cue]
   claim before io.rename_new(from, to, durable) {
     was_found_open(cues) and from == registration.draft_file() and to == output.file and durable
   }
+
+  claim if succeeds { io.rename_new returned _ or accept_repeat returned _ }
 
   // Only a withdrawal of something that the job has is a reason to refuse it.
   claim if fails Refusal.closed(_) { not was_found_open(cues) }

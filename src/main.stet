@@ -10,12 +10,12 @@ import ./ledger
 import ./refusal { Refusal }
 import ./registry { Task }
 import ./reports
+import ./survey
 import ./transcript { Name, Passage, Piece }
 import ./webvtt
 import ./withdrawing
-import ./survey
 
-// Only a job can put a file in the public folder, and only a withdrawal can take one out.
+// Only a job's output and a withdrawal's moves name a public file. The rest just list the folder.
 claim never uses archives.Archive.public_file except [jobs.output_of, withdrawing.pull_files]
 
 claim never uses archives.Archive.public_folder except [
@@ -29,7 +29,7 @@ claim never uses archives.Archive.public_folder except [
 claim never uses registry.register except [jobs.admit]
 claim never uses io.rename_new except [jobs.hand_in]
 
-// Nothing else gets at the closed list, so no other code can open a passage again.
+// Nothing else names the closed list, which has to keep every passage.
 claim never uses archives.Archive.ledger_file except [
   archives.create,
   ledger.withdrawals,

@@ -22,6 +22,8 @@ pub fn withdraw(archive: Archive, passage: Passage) -> Text {
     ledger.close(passage: passage) returned closed and closed.passage == passage
   }
 
+  claim if succeeds { finish returned result }
+
   refuse_mistake(archive, passage)
   withdrawal = ledger.close(archive, passage)
   finish(archive, withdrawal) catch e {
@@ -78,6 +80,8 @@ fn set_aside(archive: Archive, passage: Passage, mistake: Refusal) {
 }
 
 fn finish(archive: Archive, withdrawal: Withdrawal) -> Text {
+  claim if succeeds { issue_receipt returned result }
+
   // The search comes after the last job that could have added to it.
   claim before survey.search(_, sought) {
     sought == withdrawal.passage and stop_jobs(withdrawal: withdrawal) returned _
