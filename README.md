@@ -84,21 +84,47 @@ the program.
 
 ## What's proved, and what's tested
 
+The proofs are about what one command does, given what its reads returned. They don't say what
+another process does meanwhile, or what a disk keeps. The rules' numbers are those in NOTES.md.
+
 Proved, for every input:
-- Adding a piece to an excerpt takes exactly the cues inside it, and keeps their words with their
-  origins. So it can neither hide a passage nor bring in one that it left out.
-- Tracing finds a passage in a transcript exactly when one of its cues shares an instant with it,
-  and the positions cover every such cue.
-- A job registers, and later moves its draft into place, only if its cues have none of the passages
-  in the closed list, as read after it took the gate. Cues that have none of them pass that check.
-- Adding a passage to the closed list drops none of the others.
-- A withdrawal's steps come in the order above. There's no receipt until every listed transcript
-  has been read, and each that has the passage is in the search's result.
+- **Excerpts (rules 1 and 3).** An excerpt has every cue that's inside any of its pieces, and no
+  other, each with its words and origin. A piece that's added keeps its cues' order and lengths, and
+  starts no earlier than the cues before it end.
+- **Tracing (1 and 3).** A passage is found in a transcript exactly when one of its cues shares an
+  instant with it. The positions cover every such cue, and start and end at such cues' edges.
+- **Jobs (2 and 3).** A job registers, and later moves its draft into place, only if its cues have
+  none of the passages in the closed list. It holds the gate from reading that list until it has
+  done each, and those checks refuse no other cues. The draft is made from the cues that were
+  checked, and an export is named for the transcript that it's made from.
+- **Closing (4).** A withdrawal stops and pulls nothing until its passage is in the closed list.
+  The list that it saves has every withdrawal that it read there.
+- **Stopping (2 and 5).** A withdrawal then takes the gate alone. It stops each job that it finds
+  running with the passage in its work, and no other.
+- **Pulling (1 and 3).** It then searches, and moves each file in the public folder that's named
+  for a transcript with the passage, in either format. It moves no other.
+- **The receipt (1 and 5).** There's none until every listed job and transcript has been read, and
+  those stops and moves have succeeded and been synced. It's made from the affected files and the
+  jobs that are in that withdrawal's own folder.
+
+The compiler also checks that no other code registers or stops a job, hands in a draft, takes the
+gate alone or issues a receipt.
 
 Only tested:
 - That the locks keep processes apart, and that the moves and saves survive failures. These are
   what join the proved parts into "nothing is public after the receipt". Simulations try kills,
   power cuts, failing disks and races at each file operation, and scripts use real processes.
-- Stopping jobs, moving the files, and what a receipt says. Random histories are compared with a
-  simple model.
-- Reading and writing files and times, and the times that cues get in an excerpt.
+- That jobs don't wait for each other or overwrite each other's work (rule 6), and that a job or a
+  withdrawal that ought to succeed does.
+- Telling a running job from a dead one, and a job's putting itself on a receipt at the gate.
+- That a withdrawal stops and pulls what it can when a transcript or a job's record is damaged.
+- The wording of receipts, `trace` and `show`, the exact positions, and the exact times that cues
+  get in an excerpt. Random histories compare these, and each public file, with a simple model.
+  They have overlapping cues, pauses, both formats, and waiting jobs of every kind.
+- Reading and writing WebVTT, text and times, giving a new interview's cues their origins, and
+  refusing the same words a second time.
+- The names of the archive's files, and reading the right one. The claims use the same names as the
+  code.
+
+Checked at run time: a name, a span or a saved record that isn't valid is refused as it's read.
+Damage that leaves a valid record isn't noticed, and nor is a public file that's edited by hand.
