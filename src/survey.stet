@@ -74,6 +74,19 @@ pub fn draft_of(archive: Archive, job: Job, passage: Passage) -> Draft {
   Draft { job, positions: tracing.positions(cues, passage) }
 }
 
+pub fn drafts_of(archive: Archive, wanted: [Job], passage: Passage) -> List<Draft> {
+  claim if succeeds { result.map(draft => draft.job) == wanted }
+
+  var drafts = List<Draft>()
+  for done, job in wanted {
+    invariant drafts.map(draft => draft.job) == wanted[..done]
+
+    drafts.push(draft_of(archive, job, passage))
+  }
+
+  drafts
+}
+
 pub fn Survey.require_complete(self) {
   if @unreadable.first() is some(problem) { fail Refusal.not_traced(problem) }
 }

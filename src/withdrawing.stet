@@ -35,7 +35,7 @@ pub fn withdraw(archive: Archive, passage: Passage) -> Text {
 // Says what a withdrawal would find, and changes nothing.
 pub fn preview(archive: Archive, passage: Passage) -> Findings {
   check_passage(archive.transcript(passage.interview), passage)
-  drafts = registry.running(archive).map(job => survey.draft_of(archive, job, passage))
+  drafts = survey.drafts_of(archive, registry.running(archive), passage)
   found = survey.search(archive, passage)
   found.require_complete()
   Findings {
@@ -259,12 +259,9 @@ fn issue_receipt(archive: Archive, withdrawal: Withdrawal, found: Survey) -> Tex
   claim if succeeds { io.read_text returned result }
 
   stopped = registry.stopped_by(archive, withdrawal)
-  drafts = stopped.map(job => survey.draft_of(archive, job, withdrawal.passage))
-  prove drafts.map(draft => draft.job) == stopped
-
   findings = Findings {
     files: found.copies_in(archive.pulled_folder(withdrawal)),
-    drafts,
+    drafts: survey.drafts_of(archive, stopped, withdrawal.passage),
     transcripts: found.appearances,
     unmanaged: survey.unmanaged_files(archive),
   }
