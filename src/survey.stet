@@ -78,11 +78,7 @@ pub fn drafts_of(archive: Archive, wanted: [Job], passage: Passage) -> List<Draf
   claim if succeeds { result.map(draft => draft.job) == wanted }
 
   var drafts = List<Draft>()
-  for done, job in wanted {
-    invariant drafts.map(draft => draft.job) == wanted[..done]
-
-    drafts.push(draft_of(archive, job, passage))
-  }
+  for job in wanted { drafts.push(draft_of(archive, job, passage)) }
 
   drafts
 }
