@@ -160,6 +160,11 @@ fn damage(file: Str) -> Text {
   intact
 }
 
+// Keeps every command from these files and folders, and from no others.
+fn deny(paths: [Text]) {
+  main_host().edit_disk(disk => { disk.denied = copy paths })
+}
+
 // Runs a command that has to leave the first withdrawal unfinished, and name the cause.
 fn expect_held_up(command: Str, cause: Str) {
   outcome = run(command)
@@ -223,6 +228,38 @@ test "a job whose own record is damaged holds up the receipt, and nothing else" 
     write_file(record, intact)
     expect listed(succeed("resume"), "Jobs stopped") == ["export voices.vtt"]
     expect exporter.wait_for_exit(1s) == 3
+  })
+}
+
+test "a job whose folder can't be opened holds up the receipt, and nothing else" with scenarios {
+  with_archive(() => {
+    publish_excerpts()
+    hidden = start_review("export voices")
+    folder = "a/private/jobs/{names_in("private/jobs")[0]}"
+    traceable = start_review("export ann")
+    deny([folder])  // So it is to other accounts, if its editor's umask is 077.
+
+    expect_held_up(withdraw_passage, folder)
+    expect names_in("public") == ["bob.vtt", "ending.vtt"]
+    expect traceable.wait_for_exit(1s) == 3
+
+    deny([])
+    expect listed(succeed("resume"), "Jobs stopped").sorted()
+      == ["export ann.vtt", "export voices.vtt"]
+    expect hidden.wait_for_exit(1s) == 3
+  })
+}
+
+test "a file that can't be moved holds up the receipt, but not the other files" with scenarios {
+  with_archive(() => {
+    publish_excerpts()
+    deny(["a/public/harbor.vtt"])
+
+    expect_held_up(withdraw_passage, "a/public/harbor.vtt")
+    expect names_in("public") == ["bob.vtt", "ending.vtt", "harbor.vtt"]
+
+    deny([])
+    expect listed(succeed("resume"), "Pulled") == ["harbor.vtt", "short.vtt", "short.txt"]
   })
 }
 
