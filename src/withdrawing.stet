@@ -98,6 +98,9 @@ fn finish(archive: Archive, withdrawal: Withdrawal) -> Text {
   // Nor is there one while a job is unaccounted for.
   claim before issue_receipt(_, _, _) { last stop_jobs returned problems and problems.is_empty() }
 
+  // No trouble with the gate or the jobs keeps the files from being sought.
+  claim after Archive.make_withdrawal_folders returned _ { survey.search called }
+
   // Nothing that the search couldn't read keeps the rest from being pulled.
   claim after survey.search(_, _) returned searched { pull_files(found: searched) called }
 
@@ -200,6 +203,11 @@ fn pull_files(archive: Archive, withdrawal: Withdrawal, found: Survey) {
         from == archive.public_file(format.file_name(appearance.name))
       }
     }
+  }
+
+  // One file that won't move doesn't keep the others public.
+  claim after Survey.copies_in returned wanted {
+    every file in wanted { io.rename(from: archive.public_file(file.file_name)) called }
   }
 
   claim before io.remove(removed, _) { io.rename(from: removed) returned _ }

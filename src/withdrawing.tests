@@ -263,6 +263,37 @@ test "a file that can't be moved holds up the receipt, but not the other files" 
   })
 }
 
+// Without one of these, a withdrawal can't close its passage, take its turn or find any file.
+const essentials: List<Text> = [
+  "private",
+  "private/locks",
+  "private/locks/finishing",
+  "private/transcripts",
+  "private/withdrawals",
+  "private/withdrawals.json",
+  "public",
+]
+
+test "whatever else is out of reach, each file that can be traced and moved is pulled"
+    with scenarios {
+  set_time_limit(120s)
+  with_archive(() => {
+    publish_excerpts()
+    _ = start_review("export voices")
+    paths = main_host().run_function(() => io.walk("a", _ => true).map(entry => copy entry.name))
+    path = each(paths.filter(path => not essentials.has(path)))
+    deny(["a/{path}"])
+    outcome = run(withdraw_passage)
+
+    stuck = ["harbor.vtt", "short.txt", "short.vtt"].filter(file => {
+      path == "public/{file}" or path == "private/transcripts/{file.cut('.').0}.json"
+    })
+
+    expect names_in("public") == ["bob.vtt", "ending.vtt"] + stuck.map(file => "{file}")
+    if not stuck.is_empty() { expect (outcome.exit_code, outcome.stdout) == (1, "") }
+  })
+}
+
 test "a damaged or lost interview holds up the receipt, but not its excerpts" with scenarios {
   with_archive(() => {
     publish_excerpts()
