@@ -34,9 +34,9 @@
 - A job that had died isn't listed as stopped. The next withdrawal removes its draft.
 - A job that's suspended inside the gate holds up a withdrawal's receipt, and other jobs wait behind
   that withdrawal. One that's suspended anywhere else holds up nobody.
-- If a transcript or a running job's record can't be read, a withdrawal stops and pulls what it can,
-  and issues no receipt until that's mended. A job that it can't trace goes on, but can't publish
-  the passage.
+- If a transcript or a job's folder or record can't be read, or a public file can't be moved, a
+  withdrawal stops and pulls what it can, and issues no receipt until that's mended. A job that it
+  can't trace goes on, but can't publish the passage.
 - That goes for the withdrawn interview too, and for one that's lost while an excerpt still has the
   passage. The passage is closed unchecked. If it then turns out to be a likely mistake, `resume`
   refuses it once, and `status` lists it as refused.

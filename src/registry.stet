@@ -82,10 +82,12 @@ fn is_alive(folder: Path) -> Bool {
 // Removes what dead jobs left, drafts included.
 pub fn clear_dead(archive: Archive, gate: Gate) {
   proved require gate.is_clear  // A job that's registering looks dead for a moment.
+  claim if fails { ids failed }
 
   for id in ids(archive) {
+    // A folder that can't be opened may be a running job's. `running_job` will report it.
     folder = folder_of(archive, id)
-    if is_alive(folder) { continue }
+    if is_alive(folder) catch _ { true } { continue }
 
     // A dead job can't publish, so leftovers that won't go are no reason to hold up a withdrawal.
     io.remove_tree(folder, durable: false) catch e { warn_of_leftovers(e) }

@@ -84,8 +84,11 @@ fn finish(archive: Archive, withdrawal: Withdrawal) -> Text {
 
   // The search comes after the last job that could have added to it.
   claim before survey.search(_, sought) {
-    sought == withdrawal.passage and stop_jobs(withdrawal: withdrawal) returned _
+    sought == withdrawal.passage
+      and (stop_jobs(withdrawal: withdrawal) returned _ or stop_jobs(withdrawal: withdrawal) failed)
   }
+
+  claim stop_jobs.calls.size <= 1
 
   // There's no receipt until every transcript has been searched, and what was found is pulled.
   claim before issue_receipt(_, issued, searched) {
@@ -106,7 +109,7 @@ fn finish(archive: Archive, withdrawal: Withdrawal) -> Text {
 
   _turn = archive.lock(:finishing)
   archive.make_withdrawal_folders(withdrawal)
-  job_problems = stop_jobs(archive, withdrawal)
+  job_problems: List<Text> = stop_jobs(archive, withdrawal) catch e { [e.unquoted()] }
   found = survey.search(archive, withdrawal.passage)
   pull_files(archive, withdrawal, found)  // One damaged file mustn't keep the rest public.
   found.require_complete()
@@ -220,19 +223,29 @@ fn pull_files(archive: Archive, withdrawal: Withdrawal, found: Survey) {
   }
 
   copies = found.copies_in(archive.public_folder())
+  var failures = List<io.Error>()
   for done, file in copies {
-    invariant every earlier in copies[..done] { was_pulled(archive, withdrawal, earlier.file_name) }
+    invariant every earlier in copies[..done] {
+      io.rename(from: archive.public_file(earlier.file_name)) called
+        and (was_pulled(archive, withdrawal, earlier.file_name) or not failures.is_empty())
+    }
 
-    public_file = archive.public_file(file.file_name)
-    io.rename(public_file, archive.pulled_file(withdrawal, file.file_name))
-
-    // A power cut in a rename can leave the file with both names, and then another does nothing.
-    io.remove(public_file, durable: false)
+    pull_file(archive, withdrawal, file.file_name) catch e { failures.push(e) }
   }
+
+  if failures.first() is some(failure) { fail failure }
 
   // An earlier run may have moved a file, and been killed before its syncs.
   io.sync(archive.pulled_folder(withdrawal))
   io.sync(archive.public_folder())
+}
+
+fn pull_file(archive: Archive, withdrawal: Withdrawal, file_name: Str) {
+  public_file = archive.public_file(file_name)
+  io.rename(public_file, archive.pulled_file(withdrawal, file_name))
+
+  // A power cut in a rename can leave the file with both names, and then another does nothing.
+  io.remove(public_file, durable: false)
 }
 
 spec fn was_pulled(archive: Archive, withdrawal: Withdrawal, file_name: Str) -> Bool {
