@@ -133,6 +133,16 @@ test "the name of a file that isn't managed can't add a line to a receipt" with 
   })
 }
 
+test "a copy made by hand is listed as not checked, even once a transcript has its name"
+    with scenarios {
+  with_archive(() => {
+    publish_excerpts()
+    write_file("a/public/clip.vtt", read_file("a/public/harbor.vtt") else panic("it was exported"))
+    _ = succeed("cut clip bob@0:00-0:10")
+    expect listed(succeed(withdraw_passage), "In the public folder") == ["clip.vtt"]
+  })
+}
+
 test "a repeat gets the same receipt, and pulls a file that was put back by hand" with scenarios {
   with_archive(() => {
     publish_excerpts()
