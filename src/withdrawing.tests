@@ -143,6 +143,55 @@ test "a copy made by hand is listed as not checked, even once a transcript has i
   })
 }
 
+// What people do to an archive without the program. Each u8 picks one of `file_names`.
+type Meddling =
+  | copy_file(from: u8, to: u8)
+  | quote_passage(u8)
+  | redo_excerpt(is_replaced: Bool)  // Harbor's transcript is deleted, and perhaps cut anew.
+
+type Meddlings = List<Meddling> where it.size <= 4
+
+const file_names: List<Text> = [
+  "harbor.vtt", "short.txt", "ending.vtt", "ending.txt", "bob.vtt", "voices.vtt", "other.vtt",
+]
+
+fn pick_file(choice: u8) -> Text { "a/public/{file_names[Int(choice) % file_names.size]}" }
+fn text_of(choice: u8) -> Text { read_file(pick_file(choice)) else "" }
+
+fn meddle(meddling: Meddling) {
+  match meddling {
+    :copy_file(from, to) => write_file(pick_file(to), text_of(from))
+    :quote_passage(to) => write_file(pick_file(to), "{text_of(to)}ann says 2")
+    :redo_excerpt(is_replaced) => {
+      main_host().run_function(() => io.remove("a/private/transcripts/harbor.json"))
+      if is_replaced { _ = succeed("cut harbor bob@0:00-0:10") }
+    }
+  }
+}
+
+test "whatever was done by hand, a receipt warns of each file left that isn't a true export" (
+  meddlings: Meddlings,
+) with scenarios {
+  set_time_limit(120s)
+  with_archive(() => {
+    publish_excerpts()
+    write_file("a/public/index.html", "")
+    clean = ["bob.vtt", "ending.vtt"].map(name => (name, read_file("a/public/{name}")))
+    for meddling in meddlings { meddle(meddling) }
+
+    preview = succeed("trace ann@0:25-0:35")
+    receipt = succeed(withdraw_passage)
+    doubtful = names_in("public").filter(name => {
+      not clean.any(((exported, contents)) => {
+        name == exported and read_file("a/public/{name}") == contents
+      })
+    })
+
+    expect listed(receipt, "In the public folder") == doubtful
+    expect listed(preview, "In the public folder") == doubtful
+  })
+}
+
 test "a repeat gets the same receipt, and pulls a file that was put back by hand" with scenarios {
   with_archive(() => {
     publish_excerpts()
