@@ -24,8 +24,10 @@
 - A span includes its start and not its end, and may run past the end of its transcript.
 - A passage is named by its interview's times. One that names an excerpt, or has no words, is
   refused as a likely mistake.
-- A public file is managed if it's NAME.vtt or NAME.txt for a transcript NAME. Anything else, such
-  as a copy made by hand, is left alone, and the receipt lists it as not checked.
+- A withdrawal pulls NAME.vtt and NAME.txt for each transcript NAME that has the passage, whatever
+  is in them. Any other public file is managed only if it's exactly what `export` makes under that
+  name. The rest, such as a file that was copied or edited by hand, or one whose excerpt has been
+  lost, are left alone, and the receipt lists them as not checked.
 - An affected file is pulled whole. The rest of a closed transcript can still be cut and exported.
 - A transcript or a public file is never replaced. A command that would make the very same one
   succeeds.

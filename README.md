@@ -127,4 +127,4 @@ Only tested:
   code.
 
 Checked at run time: a name, a span or a saved record that isn't valid is refused as it's read.
-Damage that leaves a valid record isn't noticed, and nor is a public file that's edited by hand.
+Damage that leaves a valid record isn't noticed.

@@ -6,8 +6,13 @@ import ./webvtt
 // Each case's name is its files' extension.
 pub type Format = vtt | txt
 
-// A public file is managed if it has this name for some transcript and format.
 pub fn Format.file_name(self, name: Name) -> Text { "{name}.{@name}" }
+
+// Returns the transcript and the format whose export would have this name.
+pub fn parse_file_name(file_name: Str) -> (Name, Format)? {
+  (name, extension) = file_name.cut('.')
+  (try Name.of(name), try Format.from_name(try extension))
+}
 
 pub fn Format.write(self, cues: [Cue]) -> Text {
   match self {

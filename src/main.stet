@@ -15,8 +15,12 @@ import ./transcript { Name, Passage, Piece }
 import ./webvtt
 import ./withdrawing
 
-// Only a job's output and a withdrawal's moves name a public file. The rest just list the folder.
-claim never uses archives.Archive.public_file except [jobs.output_of, withdrawing.pull_files]
+// Only a job's output and a withdrawal's moves change a public file. The rest just read.
+claim never uses archives.Archive.public_file except [
+  jobs.output_of,
+  withdrawing.pull_files,
+  survey.is_export,
+]
 
 claim never uses archives.Archive.public_folder except [
   archives.Archive.public_file,

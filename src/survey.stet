@@ -124,14 +124,25 @@ pub fn Survey.copies_in(self, folder: Path) -> List<Copy> {
   copies
 }
 
-// Returns the public files that aren't named for any transcript, so nothing says what's in them.
+// Returns the public files that nothing is known about, since no transcript's export is like them.
 pub fn unmanaged_files(archive: Archive) -> List<Text> {
-  // These are listed first, or a transcript that's made and exported meanwhile would be among them.
-  present = io.list_names(archive.public_folder())
-  var managed = Set<Text>()
-  for name in archive.transcript_names() {
-    for format in Format.all { managed.add(format.file_name(name)) }
+  io.list_names(archive.public_folder()).filter(file_name => not is_export(archive, file_name))
+}
+
+// A name isn't enough to go by, since anyone can copy or edit a public file.
+fn is_export(archive: Archive, file_name: Str) -> Bool {
+  claim never uses files except [files.read]
+
+  (name, format) = formats.parse_file_name(file_name) else return false
+  transcript = archive.transcript(name) catch Refusal(:no_transcript(_)) { return false }
+  exported = format.write(transcript.cues)
+  contents = io.read(archive.public_file(file_name), max_bytes: exported.size) catch e {
+    if e.reason is :too_large | :changed | :missing | :denied | :link | :is_folder | :not_file {
+      return false
+    }
+
+    fail e
   }
 
-  present.filter(file_name => not managed.has(file_name))
+  contents == exported.bytes
 }

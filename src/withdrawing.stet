@@ -38,11 +38,13 @@ pub fn preview(archive: Archive, passage: Passage) -> Findings {
   drafts = survey.drafts_of(archive, registry.running(archive), passage)
   found = survey.search(archive, passage)
   found.require_complete()
+  files = found.copies_in(archive.public_folder())
+  wanted = Set.of(files.map(file => copy file.file_name))
   Findings {
-    files: found.copies_in(archive.public_folder()),
+    files,
     drafts: drafts.filter(draft => not draft.positions.is_empty()),
     transcripts: found.appearances,
-    unmanaged: survey.unmanaged_files(archive),
+    unmanaged: survey.unmanaged_files(archive).filter(file_name => not wanted.has(file_name)),
   }
 }
 
