@@ -75,6 +75,20 @@ test "nothing is published while the ledger is lost or damaged" with scenarios {
   })
 }
 
+test "an old copy of the ledger opens no passage, and hands nobody another's receipt"
+    with scenarios {
+  with_archive(() => {
+    ledger_file = "a/private/withdrawals.json"
+    backup = read_file(ledger_file) else panic("init made it")
+    _ = succeed(withdraw_passage)
+    write_file(ledger_file, backup)
+
+    expect run(each("export ann", "withdraw bob@0:00-0:10"))
+      == refused("{ledger_file} is damaged: it lacks withdrawal 1, so it may be an old copy")
+    expect names_in("public").is_empty() and read_file(ledger_file) == backup
+  })
+}
+
 // Publishes the passage at three depths, beside two excerpts that don't have it.
 fn publish_excerpts() {
   for command in [
