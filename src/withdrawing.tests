@@ -89,6 +89,34 @@ test "an old copy of the ledger opens no passage, and hands nobody another's rec
   })
 }
 
+test "whichever ledger is put back, receipts stay true and each goes to its own passage"
+    with scenarios {
+  with_archive(() => {
+    ledger_file = "a/private/withdrawals.json"
+    passages = ["ann@00:00:00.000-00:00:10.000", "bob@00:00:00.000-00:00:10.000"]
+    var versions = List<Text?>()
+    for passage in passages {
+      versions.push(read_file(ledger_file))
+      _ = succeed("withdraw {passage}")
+    }
+
+    latest = read_file(ledger_file) else panic("init made it")
+    write_file(ledger_file, each(versions) else panic("init made it"))
+    for name in ["ann", "bob"] {
+      expect not run("show {name}").stdout.contains("says 0")
+      expect run("export {name}").exit_code != 0 and names_in("public").is_empty()
+    }
+
+    for passage in ["ann@00:00:50.000-00:01:00.000", passages[1], passages[0]] {
+      outcome = run("withdraw {passage}")
+      expect outcome.exit_code != 0 or outcome.stdout.contains("Passage:  {passage}\n")
+    }
+
+    write_file(ledger_file, latest)
+    expect succeed("withdraw bob@0:50-1:00").starts_with("Receipt for withdrawal 3\nPassage:  bob@")
+  })
+}
+
 // Publishes the passage at three depths, beside two excerpts that don't have it.
 fn publish_excerpts() {
   for command in [
