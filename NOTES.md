@@ -42,7 +42,9 @@
 - That goes for the withdrawn interview too, and for one that's lost while an excerpt still has the
   passage. The passage is closed unchecked. If it then turns out to be a likely mistake, `resume`
   refuses it once, and `status` lists it as refused.
-- If the closed list can't be read, no job runs.
+- If the closed list can't be read, no job or withdrawal runs. That goes for an old copy too, which
+  lacks a withdrawal that has a folder in private/withdrawals/. If there's no newer copy, have the
+  editors pause, move those folders elsewhere in private/, and withdraw their passages again.
 - `show` hides withdrawn words, and a receipt has none of the narrator's words.
 - `add` keeps only cues' times and words, sorted by start. It refuses a file that an archive
   exported as WebVTT, and one with the same cues as another interview.

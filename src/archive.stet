@@ -58,8 +58,16 @@ pub fn Archive.fingerprint_file(self, hash: Str) -> Path { "{@root}/private/fing
 pub fn Archive.ledger_file(self) -> Path { "{@root}/private/withdrawals.json" }
 pub fn Archive.jobs_folder(self) -> Path { "{@root}/private/jobs" }
 
+fn Archive.withdrawals_folder(self) -> Path { "{@root}/private/withdrawals" }
+
 fn Archive.withdrawal_folder(self, withdrawal: Withdrawal) -> Path {
-  "{@root}/private/withdrawals/{withdrawal.number}"
+  "{@withdrawals_folder()}/{withdrawal.number}"
+}
+
+// Returns the numbers of the withdrawals that have a folder.
+pub fn Archive.withdrawal_numbers(self) -> List<Int> {
+  names = io.list_names(@withdrawals_folder()) catch io.Error { reason: :missing, .. } { return [] }
+  names.filter_map(name => name.to_int())
 }
 
 pub fn Archive.pulled_folder(self, withdrawal: Withdrawal) -> Path {

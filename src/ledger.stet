@@ -15,7 +15,7 @@ Ledger is Json { is_saved = true }
 
 pub fn empty() -> Text { json.encode(Ledger { withdrawals: [] }) }
 
-// A missing ledger is a failure, since to take it for an empty one would open every passage.
+// A ledger that's missing or out of date is a failure, since to trust it would open passages.
 pub fn withdrawals(archive: Archive) -> List<Withdrawal> {
   claim if succeeds {
     last read_record<Ledger>(file) returned saved
@@ -24,7 +24,14 @@ pub fn withdrawals(archive: Archive) -> List<Withdrawal> {
       and io.sync_parent(archive.ledger_file()) returned _
   }
 
+  // A withdrawal gets its folder once it's in the ledger, so these have to be listed first.
+  begun = archive.withdrawal_numbers()
   ledger = read_record<Ledger>(archive.ledger_file())
+  known = Set.of(ledger.withdrawals.map(withdrawal => withdrawal.number))
+  if begun.first_where(number => not known.has(number)) is some(lacking) {
+    reason = "it lacks withdrawal {lacking}, so it may be an old copy"
+    fail Refusal.damaged("{archive.ledger_file()}", reason)
+  }
 
   // A withdrawal may have been killed before its sync. Once anyone has seen that its passage is
   // closed, a power cut mustn't open it.
@@ -40,6 +47,7 @@ pub fn close(archive: Archive, passage: Passage) -> Withdrawal {
 
   claim never uses files except [withdrawals, io.update]
 
+  _ = withdrawals(archive)  // An old copy would give out a number that's taken.
   file = archive.ledger_file()
   now = Clock.now()
   io.update(file, contents => {
