@@ -246,6 +246,23 @@ test "a repeat gets the same receipt, and pulls a file that was put back by hand
   })
 }
 
+test "a file that's pulled again doesn't erase the one that was pulled before" with scenarios {
+  with_archive(() => {
+    publish_excerpts()
+    versions = ["corrected by hand", "shortened by hand", "from a backup"]
+    for version in versions {
+      write_file("a/public/harbor.vtt", version)
+      _ = succeed(withdraw_passage)
+    }
+
+    kept = ["harbor.vtt", "harbor.vtt.2", "harbor.vtt.3"].map(name => {
+      read_file("a/private/withdrawals/1/pulled/{name}") else "nothing"
+    })
+
+    expect kept == versions.map(version => "{version}")
+  })
+}
+
 test "a second withdrawal lists only the files that it pulled itself" with scenarios {
   with_archive(() => {
     publish_excerpts()
