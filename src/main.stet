@@ -33,6 +33,9 @@ claim never uses archives.Archive.public_folder except [
 claim never uses registry.register except [jobs.admit]
 claim never uses io.rename_new except [jobs.hand_in]
 
+// No move replaces a file, so none can erase anyone's work.
+claim never uses io.rename
+
 // Nothing else names the closed list, which has to keep every passage.
 claim never uses archives.Archive.ledger_file except [
   archives.create,
