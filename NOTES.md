@@ -31,8 +31,9 @@
 - An affected file is pulled whole. The rest of a closed transcript can still be cut and exported.
 - A transcript or a public file is never replaced. A command that would make the very same one
   succeeds.
-- Repeating a withdrawal searches again, and prints its first receipt. Where two withdrawals want
-  the same file, only the one that pulled it lists it.
+- Repeating a withdrawal searches again, and prints its first receipt. A file that it pulls a second
+  time is kept beside the first, as NAME.vtt.2 and so on.
+- Where two withdrawals want the same file, only the one that pulled it lists it.
 - A job that had died isn't listed as stopped. The next withdrawal removes its draft.
 - A job that's suspended inside the gate holds up a withdrawal's receipt, and other jobs wait behind
   that withdrawal. One that's suspended anywhere else holds up nobody.

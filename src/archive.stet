@@ -74,8 +74,9 @@ pub fn Archive.pulled_folder(self, withdrawal: Withdrawal) -> Path {
   "{@withdrawal_folder(withdrawal)}/pulled"
 }
 
-pub fn Archive.pulled_file(self, withdrawal: Withdrawal, file_name: Str) -> Path {
-  "{@pulled_folder(withdrawal)}/{file_name}"
+pub fn Archive.pulled_file(self, withdrawal: Withdrawal, file_name: Str, version: Int) -> Path {
+  name: Text = if version == 1 { file_name } else { "{file_name}.{version}" }
+  "{@pulled_folder(withdrawal)}/{name}"
 }
 
 pub fn Archive.stopped_folder(self, withdrawal: Withdrawal) -> Path {

@@ -31,7 +31,7 @@ claim never uses archives.Archive.public_folder except [
 
 // The only ways to register a job and to hand in its work are past the checks in the gate.
 claim never uses registry.register except [jobs.admit]
-claim never uses io.rename_new except [jobs.hand_in]
+claim never uses io.rename_new except [jobs.hand_in, withdrawing.pull_file]
 
 // No move replaces a file, so none can erase anyone's work.
 claim never uses io.rename

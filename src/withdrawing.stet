@@ -195,14 +195,14 @@ fn pull_files(archive: Archive, withdrawal: Withdrawal, found: Survey) {
       folder == archive.public_folder() and every appearance in found.appearances {
         every format: Format {
           if names.has(format.file_name(appearance.name)) {
-            was_pulled(archive, withdrawal, format.file_name(appearance.name))
+            was_pulled(withdrawal, format.file_name(appearance.name))
           }
         }
       }
     }
   }
 
-  claim before io.rename(from, _, _) {
+  claim before io.rename_new(from, _, _) {
     any appearance in found.appearances {
       any format in Format.all {
         from == archive.public_file(format.file_name(appearance.name))
@@ -212,11 +212,12 @@ fn pull_files(archive: Archive, withdrawal: Withdrawal, found: Survey) {
 
   // One file that won't move doesn't keep the others public.
   claim after Survey.copies_in returned wanted {
-    every file in wanted { io.rename(from: archive.public_file(file.file_name)) called }
+    every file in wanted {
+      io.rename_new(from: archive.public_file(file.file_name)) called
+    }
   }
 
-  claim before io.remove(removed, _) { io.rename(from: removed) returned _ }
-  claim never uses files except [files.read, io.rename, io.remove, io.sync]
+  claim never uses files except [files.read, io.rename_new, io.sync]
 
   // The moves are synced, even those of an earlier run.
   claim if succeeds {
@@ -228,8 +229,8 @@ fn pull_files(archive: Archive, withdrawal: Withdrawal, found: Survey) {
   var failures = List<io.Error>()
   for done, file in copies {
     invariant every earlier in copies[..done] {
-      io.rename(from: archive.public_file(earlier.file_name)) called
-        and (was_pulled(archive, withdrawal, earlier.file_name) or not failures.is_empty())
+      io.rename_new(from: archive.public_file(earlier.file_name)) called
+        and (was_pulled(withdrawal, earlier.file_name) or not failures.is_empty())
     }
 
     pull_file(archive, withdrawal, file.file_name) catch e { failures.push(e) }
@@ -242,20 +243,33 @@ fn pull_files(archive: Archive, withdrawal: Withdrawal, found: Survey) {
   io.sync(archive.public_folder())
 }
 
+// The name may be taken, by a file that came back or by a move that a power cut left with both
+// names. Later ones become NAME.vtt.2 and so on.
 fn pull_file(archive: Archive, withdrawal: Withdrawal, file_name: Str) {
-  public_file = archive.public_file(file_name)
-  io.rename(public_file, archive.pulled_file(withdrawal, file_name))
+  claim if succeeds { io.rename_new returned _ }
+  claim io.rename_new(from: archive.public_file(file_name)) called
 
-  // A power cut in a rename can leave the file with both names, and then another does nothing.
-  io.remove(public_file, durable: false)
-}
-
-spec fn was_pulled(archive: Archive, withdrawal: Withdrawal, file_name: Str) -> Bool {
-  any io.rename(from, to, durable) returned _ {
+  claim before io.rename_new(from, to, durable) {
     from == archive.public_file(file_name)
-      and to == archive.pulled_file(withdrawal, file_name)
+      and any version: Int { to == archive.pulled_file(withdrawal, file_name, version) }
       and durable
   }
+
+  public_file = archive.public_file(file_name)
+  var version = 1
+  loop {
+    pulled_file = archive.pulled_file(withdrawal, file_name, version)
+    io.rename_new(public_file, pulled_file) catch io.Error { reason: :exists, .. } {
+      version += 1
+      continue
+    }
+
+    return
+  }
+}
+
+spec fn was_pulled(withdrawal: Withdrawal, file_name: Str) -> Bool {
+  pull_file(withdrawal: withdrawal, file_name: file_name) returned _
 }
 
 // A withdrawal has only one receipt, so if it was finished before, this returns that one.
