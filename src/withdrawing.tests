@@ -1,6 +1,6 @@
 import file_details
 import io
-import server/scenarios { main_host, read_file, write_file }
+import server/scenarios { CommandResult, main_host, read_file, write_file }
 import ./helpers { answer, listed, names_in, refused, run, start_review, succeed, with_archive }
 
 const withdraw_passage = "withdraw ann@0:25-0:35"  // This touches Ann's cues 2 and 3.
@@ -409,6 +409,30 @@ test "whatever else is out of reach, each file that can be traced and moved is p
 
     expect names_in("public") == ["bob.vtt", "ending.vtt"] + stuck.map(file => "{file}")
     if not stuck.is_empty() { expect (outcome.exit_code, outcome.stdout) == (1, "") }
+  })
+}
+
+// Does what a failed withdrawal's message says will finish it.
+fn follow_advice(failed: CommandResult) {
+  advice = failed.stderr.lines()[0].cut_text("may still be public until you ").1
+  _ = succeed(match advice {
+    some("run resume") => "resume"
+    some("withdraw it again") => withdraw_passage
+    else => panic("there's no advice in {failed.stderr}")
+  })
+}
+
+test "the advice of a repeat that failed gets its file pulled" with scenarios {
+  with_archive(() => {
+    publish_excerpts()
+    _ = succeed(withdraw_passage)
+    write_file("a/public/harbor.vtt", "from a backup")
+    deny(["a/public/harbor.vtt"])
+    failed = run(withdraw_passage)
+
+    deny([])
+    follow_advice(failed)
+    expect names_in("public") == ["bob.vtt", "ending.vtt"]
   })
 }
 
