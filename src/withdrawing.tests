@@ -436,6 +436,31 @@ test "the advice of a repeat that failed gets its file pulled" with scenarios {
   })
 }
 
+test "whatever holds up a withdrawal, first or repeated, its advice finishes it" with scenarios {
+  with_archive(() => {
+    publish_excerpts()
+    if each(false, true) {
+      _ = succeed(withdraw_passage)
+      write_file("a/public/harbor.vtt", "from a backup")
+    }
+
+    obstacle = each(
+      "public",
+      "private/jobs",
+      "private/locks/finishing",
+      "private/transcripts/harbor.json",
+      "private/withdrawals/1",
+    )
+
+    deny(["a/{obstacle}"])
+    failed = run(withdraw_passage)
+    deny([])
+    follow_advice(failed)
+    expect names_in("public") == ["bob.vtt", "ending.vtt"]
+    expect succeed("status").ends_with("(finished)\n")
+  })
+}
+
 test "a damaged or lost interview holds up the receipt, but not its excerpts" with scenarios {
   with_archive(() => {
     publish_excerpts()
