@@ -27,9 +27,16 @@ pub fn withdraw(archive: Archive, passage: Passage) -> Text {
   refuse_mistake(archive, passage)
   withdrawal = ledger.close(archive, passage)
   finish(archive, withdrawal) catch e {
-    io.print_error("narrator: {passage} is closed, but may still be public until you run resume")
+    advice = way_to_finish(archive, withdrawal)
+    io.print_error("narrator: {passage} is closed, but may still be public until you {advice}")
     fail e
   }
+}
+
+// A repeat always works, but `resume` passes over a withdrawal that has ended before.
+fn way_to_finish(archive: Archive, withdrawal: Withdrawal) -> Text {
+  is_resumable = (archive.progress(withdrawal) is :unfinished) catch _ { false }
+  if is_resumable { "run resume" } else { "withdraw it again" }
 }
 
 // Says what a withdrawal would find, and changes nothing.
