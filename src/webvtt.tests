@@ -79,3 +79,16 @@ test "a damaged file is refused, or its cues can be written and read back" (
   cues = parse("ann", damaged.utf8_lossy()) catch _ { return }
   expect parse("ann", write(cues)) == cues
 }
+
+// YouTube's captions are like this.
+test "a line of spaces doesn't end a cue" {
+  text =
+    "WEBVTT\nKind: captions\n\n00:00.160 --> 00:02.869 align:start\n \nwe<00:00.400> sailed\n\n"
+  expect parse("ann", text).map(cue => copy cue.words) == ["we sailed"]
+}
+
+// By the standard these are words, but they may be a private note after a stray space.
+test "what could be either words or a note is refused" {
+  text = "WEBVTT\n\n0:01 --> 0:02\nThe paper said:\n \nNOTE TO SELF, buy rope\n"
+  expect parse("ann", text) fails Invalid { line_number: 6, .. }
+}
