@@ -92,3 +92,44 @@ test "what could be either words or a note is refused" {
   text = "WEBVTT\n\n0:01 --> 0:02\nThe paper said:\n \nNOTE TO SELF, buy rope\n"
   expect parse("ann", text) fails Invalid { line_number: 6, .. }
 }
+
+table Spacing | text: Str {
+  nothing     | ""
+  space       | " \n"
+  several     | "\t\n\u{a0}\n"
+}
+
+// Each of `lines` is a line of words, with this spacing before it. A note comes before the cue.
+data Written { note: List<Spacing>, has_name: Bool, lines: List<Spacing>, gap: Spacing }
+
+test "each cue keeps all its words and no others, however it's spaced" (cues: List<Written>) {
+  var text = "WEBVTT\n\n", expected = List<Text>()
+  for number, cue in cues {
+    if not cue.note.is_empty() {
+      text.add("\nNOTE\n" + cue.note.map(spacing => "{spacing.text}private\n").join("") + "\n")
+    }
+
+    if cue.has_name { text.add("cue {number}\n") }
+    text.add("{number}:00 --> {number}:30\n")
+    words = List.filled_by(cue.lines.size, line => "words {number}.{line}")
+    for line, spacing in cue.lines { text.add("{spacing.text}{words[line]}\n") }
+    if not words.is_empty() { expected.push(words.join("\n")) }
+
+    text.add(if cue.gap is :nothing { "\n" } else { cue.gap.text })
+  }
+
+  // Spaces between cues aren't WebVTT. They're forgiven, unless there are some inside cues too.
+  parsed = parse("ann", text) catch _ {
+    expect cues.any(cue => cue.gap is not :nothing)
+    expect cues.any(cue => cue.lines.any(spacing => spacing is not :nothing))
+    return
+  }
+
+  expect parsed.map(cue => copy cue.words) == expected
+}
+
+// Otherwise the second cue's words would be filed under the first one's times.
+test "where spaces part the cues, words with bad times don't join the cue before" {
+  text = "WEBVTT\n\n0:01 --> 0:02\nx\n \n0:03 -> 0:04\ny\n \n0:05 --> 0:06\nz"
+  expect parse("ann", text) fails Invalid { line_number: 6, problem: :no_times }
+}
