@@ -49,6 +49,8 @@
 - `show` hides withdrawn words, and a receipt has none of the narrator's words.
 - `add` keeps only cues' times and words, sorted by start. It refuses a file that an archive
   exported as WebVTT, and one with the same cues as another interview.
+- In WebVTT, a line of spaces doesn't end a cue, unless another cue follows with no empty line. If
+  only a note follows it, the file is refused, since that could be the narrator's words.
 - A name is up to 200 ASCII letters, digits, - and _.
 - private/ is closed to all but its owner and group. To share an archive between accounts, give
   them one group and a umask of 002.

@@ -8,6 +8,7 @@ pub table Problem   | message: Str {
   no_times          | "these words have no times"
   bad_times         | "expected START --> END, with the end after the start"
   no_blank_line     | "a cue needs a blank line before it"
+  unclear_note      | "a note needs an empty line before it, with no spaces"
   control_character | "there's a control character here"
 }
 
@@ -22,27 +23,41 @@ pub fn parse(interview: Name, text: Str) -> List<Cue> {
   }
 
   var cues = List<Cue>(), line_number = 1
-  for block in lines.split_where(line => line.is_blank()) {
-    if parse_block(block, line_number) is some((at, words)) and not words.is_empty() {
-      cues.push(Cue { at, origin: Passage { interview, span: at }, words })
+  for paragraph in lines.split_where(line => line.is_empty()) {
+    for (start, end) in blocks_in(paragraph) {
+      block = parse_block(paragraph[start..end], line_number + start)
+      if block is some((at, words)) and not words.is_empty() {
+        cues.push(Cue { at, origin: Passage { interview, span: at }, words })
+      }
     }
 
-    line_number += block.size + 1
+    line_number += paragraph.size + 1
   }
 
   cues.sort_by(cue => cue.at.start)
   cues
 }
 
+// Returns the ranges of lines that are blocks. Only an empty line ends one, unless a line of spaces
+// has a cue after it. Then the writer must have meant such lines to be empty.
+fn blocks_in(paragraph: [Str]) -> List<(Int, Int)> {
+  var runs = List<(Int, Int)>(), start = 0
+  for run in paragraph.split_where(line => line.is_blank()) {
+    if not run.is_empty() { runs.push((start, start + run.size)) }
+    start += run.size + 1
+  }
+
+  (first_start, first_end) = runs.first() else return []
+  if paragraph[first_end..].any(line => has_times(line)) { return runs }
+  [(first_start, paragraph.size)]
+}
+
 // Returns a cue's times and words, or none for another kind of block.
 fn parse_block(block: [Str], line_number: Int) -> (Span, Text)? {
   first = try block.first()
   is_header = line_number == 1
-  times_at = block.find_where(line => line.contains("-->")) else {
-    if is_header or ["NOTE", "STYLE", "REGION"].any(word => begins_with_word(first, word)) {
-      return none
-    }
-
+  times_at = block.find_where(line => has_times(line)) else {
+    if is_header or begins_note(first) { return none }
     fail Invalid { line_number, problem: :no_times }
   }
 
@@ -54,6 +69,12 @@ fn parse_block(block: [Str], line_number: Int) -> (Span, Text)? {
   at = parse_times(block[times_at])
     else fail Invalid { line_number: times_line, problem: :bad_times }
   (at, parse_words(block[times_at + 1..], times_line + 1))
+}
+
+fn has_times(line: Str) -> Bool { line.contains("-->") }
+
+fn begins_note(line: Str) -> Bool {
+  ["NOTE", "STYLE", "REGION"].any(word => begins_with_word(line, word))
 }
 
 fn begins_with_word(line: Str, word: Str) -> Bool { line.words().first() == word }
@@ -69,8 +90,14 @@ fn parse_words(lines: [Str], first_line_number: Int) -> Text {
   var kept = List<Text>()
   for offset, line in lines {
     line_number = first_line_number + offset
+
+    // To guess would either lose the narrator's words or publish a private note.
+    if offset > 0 and lines[offset - 1].is_blank() and begins_note(line) {
+      fail Invalid { line_number, problem: :unclear_note }
+    }
+
     words = without_timestamps(line)
-    if words.contains("-->") { fail Invalid { line_number, problem: :no_blank_line } }
+    if has_times(words) { fail Invalid { line_number, problem: :no_blank_line } }
     if words.bytes.any(byte => (byte < ' ' and byte != '\t') or byte == 0x7f) {
       fail Invalid { line_number, problem: :control_character }
     }
