@@ -51,3 +51,4 @@ fn speaker_in(tag: Str) -> Str? {
 expect plain_words("<v.loud Ann Lee>Salt &amp; <i>rope</i></v>") == "Ann Lee: Salt & rope"
 expect plain_words("3 < 4, &lt;b&gt;") == "3 < 4, <b>"
 expect plain_words("<5 of us, and >9 of them") == "<5 of us, and >9 of them"
+expect plain_words("<v\tAnn>Salt</v> <v.loud \t Bob Lee >Rope") == "Ann: Salt Bob Lee: Rope"
