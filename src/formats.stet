@@ -44,8 +44,9 @@ fn is_tag(text: Str) -> Bool {
 }
 
 fn speaker_in(tag: Str) -> Str? {
-  (name_and_classes, speaker) = tag.cut(' ')
-  if name_and_classes.cut('.').0 == "v" { speaker } else { none }
+  name_and_classes = try tag.words().first()
+  speaker = tag.trim_prefix(name_and_classes).trim()
+  if name_and_classes.cut('.').0 == "v" and not speaker.is_empty() { speaker } else { none }
 }
 
 expect plain_words("<v.loud Ann Lee>Salt &amp; <i>rope</i></v>") == "Ann Lee: Salt & rope"
