@@ -1,4 +1,6 @@
 // These tests run the real main on a simulated machine.
+import file_details
+import io
 import server/scenarios {
   CommandResult, check_all_or_nothing, check_concurrent, read_file, write_file,
 }
@@ -17,6 +19,22 @@ test "an interview is kept, even through a second init" with scenarios {
     expect succeed("show ann")
       .starts_with("00:00:00.000-00:00:10.000 from ann@00:00:00.000-00:00:10.000\n  ann says 0\n")
   })
+}
+
+// Runs init where there's already a private folder with this mode, and returns its mode afterward.
+fn private_mode_after_init(mode: Int) -> Int? {
+  host = scenarios.main_host()
+  host.run_function(() => {
+    io.make_folders("a/private")
+    file_details.chmod("a/private", mode)
+  })
+
+  _ = succeed("init")
+  host.run_function(() => file_details.metadata("a/private", follow: true)?.mode)
+}
+
+test "init closes a private folder that was there before" with scenarios {
+  scenarios.run(main, autostart: false, () => { expect private_mode_after_init(0o755) == 0o750 })
 }
 
 test "add may be repeated, but replaces nothing" with scenarios {
