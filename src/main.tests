@@ -37,6 +37,14 @@ test "init closes a private folder that was there before" with scenarios {
   scenarios.run(main, autostart: false, () => { expect private_mode_after_init(0o755) == 0o750 })
 }
 
+test "whatever its mode, init leaves others no way into it, and changes no other right"
+    with scenarios {
+  scenarios.run(main, autostart: false, () => {
+    kept = each(0o700, 0o750, 0o2770)
+    expect private_mode_after_init(kept + each(0..8)) == kept
+  })
+}
+
 test "add may be repeated, but replaces nothing" with scenarios {
   with_archive(() => {
     _ = succeed("add ann ann.vtt")
