@@ -8,6 +8,7 @@
 //     withdrawals/N/         a withdrawal's pulled/ files, stopped/ jobs, and receipt or refusal
 //     jobs/ID/               a job's registration and draft
 //     locks/NAME/            empty folders to lock
+import file_details
 import io
 import json { Json }
 import ./ledger { Withdrawal }
@@ -31,6 +32,7 @@ pub fn create(root: Path) {
   folder = io.Folder.open_or_create(root)
   folder.make_folders("public")
   folder.make_folders("private", mode: private_mode)
+  shut_out_others("{root}/private")
   for lock in LockName.all { folder.make_folders("private/locks/{lock.name}") }
   for name in ["fingerprints", "jobs", "withdrawals"] { folder.make_folders("private/{name}") }
 
@@ -41,6 +43,12 @@ pub fn create(root: Path) {
   }
 
   folder.make_folders("private/transcripts")  // This is last, since `open` looks for it.
+}
+
+// For a folder that was there already, since that keeps its mode.
+fn shut_out_others(folder: Path) {
+  details = file_details.metadata(folder, follow: false) else fail io.error(folder, :missing)
+  if details.mode & 0o007 != 0 { file_details.chmod(folder, details.mode & 0o7770) }
 }
 
 pub fn open(root: Path) -> Archive {
