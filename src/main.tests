@@ -166,6 +166,16 @@ test "whatever fails, an export leaves no part of a file in public" with scenari
   })
 }
 
+test "a job whose draft can't be saved leaves nothing behind" with scenarios {
+  with_archive(() => {
+    // A job's record fits in this, and its draft doesn't.
+    scenarios.main_host().edit_disk(disk => { disk.max_file_size = 200 })
+    outcome = run(each("export ann", "combine reel ann bob"))
+    expect outcome.exit_code == 1 and outcome.stderr.contains("/draft")
+    expect names_in("private/jobs").is_empty() and names_in("public").is_empty()
+  })
+}
+
 test "a review holds up nobody else, and only a yes lets it go ahead" with scenarios {
   with_archive(() => {
     approved = start_review("export ann")
