@@ -136,13 +136,9 @@ fn is_export(archive: Archive, file_name: Str) -> Bool {
   (name, format) = formats.parse_file_name(file_name) else return false
   transcript = archive.transcript(name) catch Refusal(:no_transcript(_)) { return false }
   exported = format.write(transcript.cues)
-  contents = io.read(archive.public_file(file_name), max_bytes: exported.size) catch e {
-    if e.reason is :too_large | :changed | :missing | :denied | :link | :is_folder | :not_file {
-      return false
-    }
 
-    fail e
-  }
-
+  // Whatever keeps it from being read, it's true that it wasn't checked.
+  file = archive.public_file(file_name)
+  contents = io.read(file, max_bytes: exported.size) catch _ { return false }
   contents == exported.bytes
 }

@@ -185,6 +185,15 @@ test "a copy made by hand is listed as not checked, even once a transcript has i
   })
 }
 
+test "what can't be read under an export's name is listed, and holds up no receipt" with scenarios {
+  with_archive(() => {
+    target: Path = each("bob.vtt", "nowhere", ".", "/tmp")
+    main_host().run_function(() => file_details.make_symlink(target, "a/public/bob.vtt"))
+    outcome = run(withdraw_passage)
+    expect outcome.exit_code == 0 and listed(outcome.stdout, "In the public folder") == ["bob.vtt"]
+  })
+}
+
 // What people do to an archive without the program. Each u8 picks one of `file_names`.
 type Meddling =
   | copy_file(from: u8, to: u8)
