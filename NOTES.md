@@ -6,7 +6,17 @@
 - **Can a narrator take a withdrawal back?** The spec doesn't say so, so a passage stays closed for
   good, even after its receipt.
 - **Is a corrected transcript the same interview?** It's added under a new name and counts as
-  another one, since its times may differ. A passage has to be withdrawn from each.
+  another one, since its times may differ. A passage has to be withdrawn from each. Today a copy
+  with one word changed can be added after a receipt, and published with the withdrawn words.
+- **Should a public file that can't be checked hold up the receipt?** Today the receipt is issued
+  and lists it, though it may have the passage. That includes an export whose excerpt was deleted
+  from private/. The alternative is to wait until a person has removed or approved each one.
+- **Should a public file be pulled while its transcript is damaged or lost?** Today it stays, since
+  it may be innocent, even if it's named for the withdrawn interview.
+- **Should files be pulled before the wait at the gate?** Today they stay public while a job is
+  suspended there. To pull them first would take a second search in every withdrawal.
+- **Should a repeat that pulls more files get a new receipt?** Today it prints the first one, so
+  those files are on none, against rule 5.
 
 ## Rules that must always hold
 1. Once I have my receipt, no managed public file has my withdrawn words, however many excerpts
@@ -35,8 +45,11 @@
   time is kept beside the first, as NAME.vtt.2 and so on.
 - Where two withdrawals want the same file, only the one that pulled it lists it.
 - A job that had died isn't listed as stopped. The next withdrawal removes its draft.
-- A job that's suspended inside the gate holds up a withdrawal's receipt, and other jobs wait behind
-  that withdrawal. One that's suspended anywhere else holds up nobody.
+- A job that's suspended in the gate, or just as it enters, holds up a withdrawal before it has
+  pulled anything. Other jobs may wait behind that withdrawal. A job that's suspended anywhere else
+  holds up nobody.
+- Withdrawals close their passages at once, but take turns at the rest, so one that's suspended
+  holds up the others.
 - If a transcript or a job's folder or record can't be read, or a public file can't be moved, a
   withdrawal stops and pulls what it can, and issues no receipt until that's mended. A job that it
   can't trace goes on, but can't publish the passage.
@@ -51,6 +64,7 @@
   exported as WebVTT, and one with the same cues as another interview.
 - In WebVTT, a line of spaces doesn't end a cue, unless another cue follows with no empty line. If
   only a note follows it, the file is refused, since that could be the narrator's words.
+- A text export turns <v Ann> into "Ann: ", and drops whatever else looks like a tag, even <laughs>.
 - A name is up to 200 ASCII letters, digits, - and _.
 - private/ is closed to all but its owner and group. To share an archive between accounts, give
   them one group and a umask of 002.

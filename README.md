@@ -79,8 +79,8 @@ released, and takes it again to repeat the check and rename its draft into place
 4. Saves private/withdrawals/N/receipt.txt.
 
 If it's interrupted after step 1, the passage stays closed, but its files may be public until you
-run `resume`. Keep the archive on one local file system, serve only public/, and leave private/ to
-the program.
+run `resume`. Keep the archive on one local file system, and don't make public/ a link to somewhere
+else. Serve only public/, and leave private/ to the program.
 
 ## What's proved, and what's tested
 
@@ -102,13 +102,14 @@ Proved, for every input:
 - **Stopping (2 and 5).** A withdrawal then takes the gate alone. It stops each job that it finds
   running with the passage in its work, and no other.
 - **Pulling (1 and 3).** It then searches, and moves each file in the public folder that's named
-  for a transcript with the passage, in either format. It moves no other.
+  for a transcript with the passage, in either format. It moves no other. Once it has found them it
+  tries every one, even if another move, or the stopping of jobs, has failed.
 - **The receipt (1 and 5).** There's none until every listed job and transcript has been read, and
   those stops and moves have succeeded and been synced. It's made from the affected files and the
   jobs that are in that withdrawal's own folder.
 
 The compiler also checks that no other code registers or stops a job, hands in a draft, takes the
-gate alone or issues a receipt.
+gate alone or issues a receipt, and that no move replaces a file.
 
 Only tested:
 - That the locks keep processes apart, and that the moves and saves survive failures. These are
@@ -117,7 +118,10 @@ Only tested:
 - That jobs don't wait for each other or overwrite each other's work (rule 6), and that a job or a
   withdrawal that ought to succeed does.
 - Telling a running job from a dead one, and a job's putting itself on a receipt at the gate.
-- That a withdrawal stops and pulls what it can when a transcript or a job's record is damaged.
+- That a withdrawal finds and stops what it can when a transcript or a job is damaged or out of
+  reach, and that its advice after a failure works.
+- That a receipt lists each public file that isn't exactly an export, that an old copy of the closed
+  list is refused, and that `init` closes private/.
 - The wording of receipts, `trace` and `show`, the exact positions, and the exact times that cues
   get in an excerpt. Random histories compare these, and each public file, with a simple model.
   They have overlapping cues, pauses, both formats, and waiting jobs of every kind.
@@ -127,4 +131,5 @@ Only tested:
   code.
 
 Checked at run time: a name, a span or a saved record that isn't valid is refused as it's read.
-Damage that leaves a valid record isn't noticed.
+Other damage that leaves a valid record isn't noticed. Nor is an old copy of all of private/, so
+after you restore one, repeat every later withdrawal.
