@@ -51,6 +51,17 @@ pub fn names_in(folder: Str) -> List<Text> {
   })
 }
 
+// These do what a person might, without the program. Their paths start in the archive.
+pub fn contents_of(file: Str) -> Text {
+  scenarios.read_file("a/{file}") else panic("there's no {file}")
+}
+
+pub fn put(file: Str, contents: Str) { scenarios.write_file("a/{file}", contents) }
+
+pub fn delete(file: Str) {
+  scenarios.main_host().run_function(() => io.remove_tree(system.any_path("a/{file}")))
+}
+
 // Returns the lines of one section of a report.
 pub fn entries(report: Str, title: Str) -> List<Text> {
   section = report.split_text("\n\n").first_where(part => part.starts_with(title))
