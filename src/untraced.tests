@@ -69,3 +69,120 @@ test "so does one whose excerpt is damaged, or has other cues, until it's put ba
     }
   })
 }
+
+// What people do to one excerpt and its files. A u8 picks one of whatever there is.
+type Event =
+  | export(is_text: Bool)
+  | take_out(is_text: Bool)
+  | edit_by_hand(is_text: Bool)
+  | write_own(is_text: Bool)  // under a name that was never exported
+  | restore_backup(u8)
+  | damage
+  | lose
+  | recut(u8)
+
+type Events = List<Event> where it.size <= 10
+
+// Only the first two have the passage. The last two make the same text file.
+const cuts: List<Text> = [
+  "ann@0:10-0:30", "ann@0:00-0:20", "bob@0:10-0:30", "ann@0:30-0:50", "ann@0:25-0:50",
+]
+
+// `cut` is the one that it was exported from, or none if it's someone's own.
+data Published { cut: Int?, is_edited: Bool = false, is_backup: Bool = false }
+
+// `cut` is none while the record is lost or damaged.
+data Excerpt {
+  cut: Int? = none,
+  is_damaged: Bool = false,
+  public: Map<Text, Published> = Map(),
+  backups: List<(Text, Text, Int)> = [],
+}
+
+fn file_named(is_text: Bool) -> Text {
+  if is_text { "middle.txt" } else { "middle.vtt" }
+}
+
+fn Excerpt.export(edit self, file_name: Text) {
+  outcome = run("export middle --format {file_name.trim_prefix("middle.")}")
+  if @public.has(file_name) { return }  // Whether it's refused or a repeat, the file is as it was.
+  expect (outcome.exit_code == 0) == (@cut is not none)
+  cut = @cut else return
+  @public[file_name] = Published { cut }
+
+  // Nothing could tell apart two backups with the same contents.
+  contents = contents_of("public/{file_name}")
+  @backups.retain(((_, earlier, _)) => earlier != contents)
+  @backups.push((file_name, contents, cut))
+}
+
+fn Excerpt.undergo(edit self, event: Event) {
+  match event {
+    :export(is_text) => @export(file_named(is_text))
+    :take_out(is_text) => {
+      delete("public/{file_named(is_text)}")
+      _ = @public.swap_remove(file_named(is_text))
+    }
+    :edit_by_hand(is_text) => {
+      edit file = @public.get(file_named(is_text)) else return
+      if file.is_backup { return }  // That couldn't be told from an edit of the latest export.
+      put("public/{file_named(is_text)}", contents_of("public/{file_named(is_text)}") + "edited")
+      file.is_edited = true
+    }
+    :write_own(is_text) => {
+      if @backups.any(((name, _, _)) => name == file_named(is_text)) { return }
+      put("public/{file_named(is_text)}", "WEBVTT\n\nNOTE Exported by narrator\n")
+      @public[file_named(is_text)] = Published { cut: none }
+    }
+    :restore_backup(choice) => {
+      if @backups.is_empty() { return }
+      (file_name, contents, cut) = @backups[Int(choice) % @backups.size]
+      put("public/{file_name}", contents)
+      @public[file_name] = Published { cut, is_backup: true }
+    }
+    :damage | :lose => {
+      if event is :damage { put(middle_record, "") } else { delete(middle_record) }
+      @cut = none
+      @is_damaged = event is :damage
+    }
+    :recut(choice) => {
+      cut = Int(choice) % cuts.size
+      delete(middle_record)
+      expect run("cut middle {cuts[cut]}").exit_code == 0
+      @cut = cut
+      @is_damaged = false
+    }
+  }
+}
+
+test "whatever became of an excerpt, a receipt waits for just the exports that lost their source" (
+  first_cut: u8,
+  is_text: Bool,
+  events: Events,
+) with scenarios {
+  set_time_limit(120s)
+  with_archive(() => {
+    var excerpt = Excerpt {}
+    opening: List<Event> = [:recut(first_cut), :export(is_text)]
+    for event in opening + events { excerpt.undergo(event) }
+
+    has_passage = excerpt.cut is some(0 | 1)
+    left = if has_passage { List<Text>() } else { excerpt.public.keys().sorted() }
+    untraced = left.filter(name => excerpt.public[name].cut is some(cut) and excerpt.cut != cut)
+    if not untraced.is_empty() or excerpt.is_damaged {
+      for command in [trace_passage, withdraw_passage] { expect_untraced(command, untraced) }
+      expect names_in("public") == left
+      for name in untraced { delete("public/{name}") }
+      if excerpt.is_damaged { delete(middle_record) }
+    }
+
+    put("public/robots.txt", "")
+    unchecked = left.filter(name => {
+      file = excerpt.public[name]
+      not untraced.has(name) and (file.cut is none or file.is_edited)
+    })
+
+    expect listed(succeed(withdraw_passage), "In the public folder") == unchecked + ["robots.txt"]
+    expect names_in("public") == left.filter(name => not untraced.has(name)) + ["robots.txt"]
+  })
+}
