@@ -8,11 +8,6 @@
 - **Is a corrected transcript the same interview?** It's added under a new name and counts as
   another one, since its times may differ. A passage has to be withdrawn from each. Today a copy
   with one word changed can be added after a receipt, and published with the withdrawn words.
-- **Should a public file that can't be checked hold up the receipt?** Today the receipt is issued
-  and lists it, though it may have the passage. That includes an export whose excerpt was deleted
-  from private/. The alternative is to wait until a person has removed or approved each one.
-- **Should a public file be pulled while its transcript is damaged or lost?** Today it stays, since
-  it may be innocent, even if it's named for the withdrawn interview.
 - **Should files be pulled before the wait at the gate?** Today they stay public while a job is
   suspended there. To pull them first would take a second search in every withdrawal.
 - **Should a repeat that pulls more files get a new receipt?** Today it prints the first one, so
@@ -26,6 +21,7 @@
 4. If my withdrawal is interrupted, the passage stays closed, and the withdrawal can be finished.
 5. My receipt lists every file that was pulled and every job that was stopped, and no others.
 6. Editors and exporters don't wait for each other's work, and never overwrite it.
+7. I get no receipt while a file that the program published, and can't trace, is still public.
 
 ## Other rules
 - A cue is never split. A withdrawal takes every cue that it overlaps, however briefly.
@@ -35,9 +31,14 @@
 - A passage is named by its interview's times. One that names an excerpt, or has no words, is
   refused as a likely mistake.
 - A withdrawal pulls NAME.vtt and NAME.txt for each transcript NAME that has the passage, whatever
-  is in them. Any other public file is managed only if it's exactly what `export` makes under that
-  name. The rest, such as a file that was copied or edited by hand, or one whose excerpt has been
-  lost, are left alone, and the receipt lists them as not checked.
+  is in them.
+- A file that `export` published is managed for as long as it's public. If its transcript is damaged
+  or lost, or has been made again with other cues and without the passage, it can't be traced. It
+  stays, and a withdrawal or `trace` names it and exits with 1.
+- Files that people put in public/ hold up nothing, and nor does a hand edit to an export whose
+  transcript is sound. The receipt lists them as not checked.
+- A file under a name that was exported before counts as the earlier export that it equals, or else
+  as a hand edit of the latest. Repeating an export doesn't change where its file came from.
 - An affected file is pulled whole. The rest of a closed transcript can still be cut and exported.
 - A transcript or a public file is never replaced. A command that would make the very same one
   succeeds.

@@ -4,6 +4,7 @@
 //   private/
 //     transcripts/NAME.json  interviews and excerpts, which never change
 //     fingerprints/HASH      the name of the interview that has these cues
+//     exports/               what each public file was exported from
 //     withdrawals.json       the passages that are closed
 //     withdrawals/N/         a withdrawal's pulled/ files, stopped/ jobs, and receipt or refusal
 //     jobs/ID/               a job's registration and draft
@@ -34,7 +35,9 @@ pub fn create(root: Path) {
   folder.make_folders("private", mode: private_mode)
   shut_out_others("{root}/private")
   for lock in LockName.all { folder.make_folders("private/locks/{lock.name}") }
-  for name in ["fingerprints", "jobs", "withdrawals"] { folder.make_folders("private/{name}") }
+  for name in ["exports", "fingerprints", "jobs", "withdrawals"] {
+    folder.make_folders("private/{name}")
+  }
 
   // Once an archive is in use, an empty ledger mustn't take the place of a lost one.
   archive = Archive { root }
@@ -63,6 +66,8 @@ pub fn Archive.transcripts_folder(self) -> Path { "{@root}/private/transcripts" 
 pub fn Archive.transcript_file(self, name: Name) -> Path { "{@transcripts_folder()}/{name}.json" }
 
 pub fn Archive.fingerprint_file(self, hash: Str) -> Path { "{@root}/private/fingerprints/{hash}" }
+pub fn Archive.exports_folder(self) -> Path { "{@root}/private/exports" }
+pub fn Archive.export_record(self, key: Str) -> Path { "{@exports_folder()}/{key}.json" }
 pub fn Archive.ledger_file(self) -> Path { "{@root}/private/withdrawals.json" }
 pub fn Archive.jobs_folder(self) -> Path { "{@root}/private/jobs" }
 

@@ -3,6 +3,7 @@
 import io
 import json
 import ./archive { Archive, Gate, accept_repeat }
+import ./exports
 import ./ledger
 import ./refusal { Refusal }
 import ./registry { Job, Registration, Task }
@@ -11,8 +12,9 @@ import ./review
 import ./splicing { lies_in, said }
 import ./transcript { Cue, Name, Piece, Transcript }
 
-// The file that a job makes. `label` is what messages call it.
-data Output { file: Path, label: Text, contents: Text }
+// The file that a job makes. `label` is what messages call it, and only an export has a public
+// name.
+data Output { file: Path, label: Text, contents: Text, public_name: Text? = none }
 
 pub fn run(archive: Archive, task: Task, name: Name, pieces: [Piece], wants_review: Bool) {
   // A withdrawal goes by a public file's name, so an export has to be the transcript of that name.
@@ -114,6 +116,7 @@ fn output_of(archive: Archive, job: Job, cues: [Cue]) -> Output {
       and json.spells(result.contents, Transcript { pieces: job.pieces, cues })
     :export(format) => result.file == archive.public_file(format.file_name(job.name))
       and result.contents == format.write(cues)
+      and result.public_name == format.file_name(job.name)
   }
 
   match job.task {
@@ -124,7 +127,8 @@ fn output_of(archive: Archive, job: Job, cues: [Cue]) -> Output {
     :export(format) => {
       file_name = format.file_name(job.name)
       contents = format.write(cues)
-      Output { file: archive.public_file(file_name), label: "public/{file_name}", contents }
+      file = archive.public_file(file_name)
+      Output { file, label: "public/{file_name}", contents, public_name: file_name }
     }
   }
 }
@@ -196,17 +200,41 @@ fn hand_in(archive: Archive, gate: Gate, registration: Registration, cues: [Cue]
     was_found_open(cues) and from == registration.draft_file() and to == output.file and durable
   }
 
+  // Nothing is published until its source is on disk.
+  claim before io.rename_new(_, _, _) {
+    if output.public_name is some(file_name) {
+      exports.record(archive, file_name, output.contents, cues) returned _
+    }
+  }
+
   claim if succeeds { io.rename_new returned _ or accept_repeat returned _ }
 
   // Only a withdrawal of something that the job has is a reason to refuse it.
   claim if fails Refusal.closed(_) { not was_found_open(cues) }
-  claim never uses files except [files.read, io.sync_parent, registry.stop, io.rename_new]
+  claim never uses files except [
+    files.read,
+    io.sync_parent,
+    registry.stop,
+    exports.record,
+    exports.record_repeat,
+    io.rename_new,
+  ]
 
   // A passage may have been closed since the job started. If that withdrawal hasn't got as far as
   // the jobs, this one will be gone by then, so it puts itself on the receipt.
   if ledger.forbidding(cues, ledger.withdrawals(archive)) is some(withdrawal) {
     registry.stop(archive, gate, registration.id, withdrawal)
     fail Refusal.closed(withdrawal)
+  }
+
+  if output.public_name is some(file_name) {
+    // A file that's there already mustn't be given this job's source, unless it's the same.
+    if io.exists(output.file) {
+      accept_repeat(output.file, output.contents, output.label)
+      return exports.record_repeat(archive, file_name, output.contents, cues)
+    }
+
+    exports.record(archive, file_name, output.contents, cues)
   }
 
   // It's a rename and not a save, whose temporary file a kill could leave in the public folder.

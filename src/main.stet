@@ -4,13 +4,13 @@ import io
 import system
 import ./archive as archives
 import ./formats { Format }
+import ./inspection
 import ./interviews
 import ./jobs
 import ./ledger
 import ./refusal { Refusal }
 import ./registry { Task }
 import ./reports
-import ./survey
 import ./transcript { Name, Passage, Piece }
 import ./webvtt
 import ./withdrawing
@@ -19,14 +19,14 @@ import ./withdrawing
 claim never uses archives.Archive.public_file except [
   jobs.output_of,
   withdrawing.pull_files,
-  survey.is_export,
+  inspection.inspect,
 ]
 
 claim never uses archives.Archive.public_folder except [
   archives.Archive.public_file,
   withdrawing.pull_files,
   withdrawing.preview,
-  survey.unmanaged_files,
+  inspection.inspect,
 ]
 
 // The only ways to register a job and to hand in its work are past the checks in the gate.

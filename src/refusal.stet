@@ -15,6 +15,8 @@ pub type Refusal =
   | stopped
   | declined
   | not_traced(Text)
+  | untraced_files
+  | not_pulled(Text)
   | not_stopped(Text)
   | not_in_interview(Passage)
   | damaged(file: Text, reason: Text)
@@ -34,6 +36,8 @@ pub fn Refusal.message(self) -> Text {
     :stopped => "a withdrawal has stopped this job"
     :declined => "the draft wasn't approved, and is discarded"
     :not_traced(problem) => "can't tell whether a transcript has the passage: {problem}"
+    :untraced_files => "a public file that can't be traced may have the passage"
+    :not_pulled(file_name) => "public/{file_name} or its transcript came back after the search"
     :not_stopped(problem) => "a running job couldn't be traced or stopped: {problem}"
     :not_in_interview(passage) => "{passage} wasn't found in its own interview, which may be lost"
     :damaged(file, reason) => "{file} is damaged: {reason}"

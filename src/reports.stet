@@ -2,6 +2,7 @@
 import printf
 import time
 import ./archive { Archive }
+import ./inspection { Untraced }
 import ./ledger { Withdrawal }
 import ./registry { Job }
 import ./survey { Appearance, Copy, Draft }
@@ -53,6 +54,11 @@ pub fn preview(passage: Passage, findings: Findings) -> Text {
     + section("Jobs that use it", findings.drafts.map(describe_draft))
     + section("Transcripts that have it", findings.transcripts.map(describe_appearance))
     + unmanaged_section(findings.unmanaged)
+}
+
+pub fn untraced(file: Untraced) -> Text {
+  "can't trace public/{file.file_name}: {printf.replace_control_chars(file.problem)}. "
+    + "Put the record back, or take the file out of public/"
 }
 
 pub fn status(archive: Archive) -> Text {

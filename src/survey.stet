@@ -123,22 +123,3 @@ pub fn Survey.copies_in(self, folder: Path) -> List<Copy> {
 
   copies
 }
-
-// Returns the public files that nothing is known about, since no transcript's export is like them.
-pub fn unmanaged_files(archive: Archive) -> List<Text> {
-  io.list_names(archive.public_folder()).filter(file_name => not is_export(archive, file_name))
-}
-
-// A name isn't enough to go by, since anyone can copy or edit a public file.
-fn is_export(archive: Archive, file_name: Str) -> Bool {
-  claim never uses files except [files.read]
-
-  (name, format) = formats.parse_file_name(file_name) else return false
-  transcript = archive.transcript(name) catch Refusal(:no_transcript(_)) { return false }
-  exported = format.write(transcript.cues)
-
-  // Whatever keeps it from being read, it's true that it wasn't checked.
-  file = archive.public_file(file_name)
-  contents = io.read(file, max_bytes: exported.size) catch _ { return false }
-  contents == exported.bytes
-}

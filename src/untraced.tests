@@ -1,6 +1,10 @@
 // Exports whose transcripts have been damaged, lost or made again.
+import sim
 import server/scenarios { read_file }
-import ./helpers { contents_of, delete, entries, listed, names_in, put, run, succeed, with_archive }
+import ./helpers {
+  contents_of, delete, entries, interview, listed, names_in, put, run, start_review, succeed,
+  with_archive,
+}
 
 const withdraw_passage = "withdraw ann@0:12-0:15"
 const trace_passage = "trace ann@0:12-0:15"
@@ -184,5 +188,115 @@ test "whatever became of an excerpt, a receipt waits for just the exports that l
 
     expect listed(succeed(withdraw_passage), "In the public folder") == unchecked + ["robots.txt"]
     expect names_in("public") == left.filter(name => not untraced.has(name)) + ["robots.txt"]
+  })
+}
+
+test "the same words from another place don't trace an export, even if it's repeated"
+    with scenarios {
+  with_archive(() => {
+    _ = publish_middle("txt")
+    scenarios.write_file("fixed.vtt", interview("ann").replace("says 5", "says five"))
+    _ = succeed("add fixed fixed.vtt")
+    delete(middle_record)
+    _ = succeed("cut middle fixed@0:10-0:30")
+    if each(false, true) { _ = succeed("export middle --format txt") }
+    expect_untraced(withdraw_passage, ["middle.txt"])
+  })
+}
+
+test "every such file is named, and all else is stopped and pulled" with scenarios {
+  with_archive(() => {
+    _ = publish_middle("vtt")
+    for arguments in ["middle --format txt", "bob", "ann", "ann --format txt"] {
+      _ = succeed("export {arguments}")
+    }
+
+    exporter = start_review("export ann")
+    delete(middle_record)
+    put("private/transcripts/bob.json", "")
+    is_stuck = each(false, true)
+    if is_stuck {
+      scenarios.main_host().edit_disk(disk => { disk.denied = ["a/public/ann.txt"] })
+    }
+
+    untraced: List<Text> = ["bob.vtt", "middle.txt", "middle.vtt"]
+    expect_untraced(withdraw_passage, untraced)
+    expect names_in("public").filter(name => not is_stuck or name != "ann.txt") == untraced
+    expect exporter.wait_for_exit(1s) == 3
+  })
+}
+
+test "whatever interrupts an export, a file that it published is known" with scenarios {
+  set_time_limit(120s)
+  with_archive(() => {
+    _ = succeed("cut middle ann@0:10-0:30")
+    _ = simulate(() => run("export middle --format txt"))
+    scenarios.power_loss()
+    delete(middle_record)
+    if names_in("public").is_empty() {
+      _ = succeed(withdraw_passage)
+    } else {
+      expect_untraced(withdraw_passage, ["middle.txt"])
+    }
+  })
+}
+
+test "of two cuts that race to one public name, the file is traced to the winner" with scenarios {
+  set_time_limit(120s)
+  with_archive(() => {
+    _ = succeed("cut middle ann@0:10-0:30")
+    operation = each(1..=200)
+    (_, rival) = sim.pause_at_file_operation(
+      operation,
+      1h,
+      () => run("export middle --format txt"),
+      _ => {
+        delete(middle_record)
+        _ = succeed("cut middle bob@0:10-0:30")
+        began = Clock.monotonic()
+        _ = run("export middle --format txt")
+        Clock.monotonic() - began
+      },
+    )
+
+    if operation == 200 { expect rival is none }
+    time_taken = rival else return
+    expect time_taken < 1s
+    if contents_of("public/middle.txt").contains("ann says") {
+      expect_untraced(withdraw_passage, ["middle.txt"])
+    } else {
+      expect not succeed(withdraw_passage).contains("middle.txt")
+    }
+  })
+}
+
+test "a record that's put back during a withdrawal lets no receipt past its file" with scenarios {
+  set_time_limit(120s)
+  with_archive(() => {
+    intact = publish_middle("txt")
+    delete(middle_record)
+    operation = each(1..=200)
+    (outcome, restored) = sim.pause_at_file_operation(
+      operation,
+      1m,
+      () => run(withdraw_passage),
+      _ => {
+        put(middle_record, intact)
+        true
+      },
+    )
+
+    if operation == 200 { expect restored is none }
+    expect (outcome.exit_code == 0) == names_in("public").is_empty()
+  })
+}
+
+test "an export whose own record is damaged can't be traced until it's repeated" with scenarios {
+  with_archive(() => {
+    _ = succeed("export bob")
+    put("private/exports/{each(names_in("private/exports"))}", "")
+    expect_untraced(withdraw_passage, ["bob.vtt"])
+    _ = succeed("export bob")
+    expect not succeed("resume").contains("bob.vtt")
   })
 }

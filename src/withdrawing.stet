@@ -6,6 +6,7 @@
 import io
 import ./archive { Archive, Gate }
 import ./formats { Format }
+import ./inspection { Inspection, inspect }
 import ./jobs
 import ./ledger { Withdrawal }
 import ./refusal { Refusal }
@@ -41,18 +42,23 @@ fn way_to_finish(archive: Archive, withdrawal: Withdrawal) -> Text {
 
 // Says what a withdrawal would find, and changes nothing.
 pub fn preview(archive: Archive, passage: Passage) -> Findings {
+  public = inspect(archive, passage)
+  name_untraced(public)
   check_passage(archive.transcript(passage.interview), passage)
   drafts = survey.drafts_of(archive, registry.running(archive), passage)
   found = survey.search(archive, passage)
   found.require_complete()
-  files = found.copies_in(archive.public_folder())
-  wanted = Set.of(files.map(file => copy file.file_name))
+  public.require_traced()
   Findings {
-    files,
+    files: found.copies_in(archive.public_folder()),
     drafts: drafts.filter(draft => not draft.positions.is_empty()),
     transcripts: found.appearances,
-    unmanaged: survey.unmanaged_files(archive).filter(file_name => not wanted.has(file_name)),
+    unmanaged: public.unchecked,
   }
+}
+
+fn name_untraced(public: Inspection) {
+  for file in public.untraced { io.print_error("narrator: {reports.untraced(file)}") }
 }
 
 pub fn unfinished(archive: Archive) -> List<Withdrawal> {
@@ -100,7 +106,7 @@ fn finish(archive: Archive, withdrawal: Withdrawal) -> Text {
   claim stop_jobs.calls.size <= 1
 
   // There's no receipt until every transcript has been searched, and what was found is pulled.
-  claim before issue_receipt(_, issued, searched) {
+  claim before issue_receipt(_, issued, searched, _) {
     issued == withdrawal
       and survey.search returned searched
       and searched.unreadable.is_empty()
@@ -108,7 +114,18 @@ fn finish(archive: Archive, withdrawal: Withdrawal) -> Text {
   }
 
   // Nor is there one while a job is unaccounted for.
-  claim before issue_receipt(_, _, _) { last stop_jobs returned problems and problems.is_empty() }
+  claim before issue_receipt(_, _, _, _) {
+    last stop_jobs returned problems and problems.is_empty()
+  }
+
+  // Nor while a file that has the passage, or that can't be traced, is still public.
+  claim before issue_receipt(_, _, _, unchecked) {
+    last inspect(_, sought) returned public
+      and sought == withdrawal.passage
+      and public.affected.is_empty()
+      and public.untraced.is_empty()
+      and unchecked == public.unchecked
+  }
 
   // No trouble with the gate or the jobs keeps the files from being sought.
   claim after Archive.make_withdrawal_folders returned _ { survey.search called }
@@ -120,14 +137,24 @@ fn finish(archive: Archive, withdrawal: Withdrawal) -> Text {
   archive.make_withdrawal_folders(withdrawal)
   job_problems: List<Text> = stop_jobs(archive, withdrawal) catch e { [e.unquoted()] }
   found = survey.search(archive, withdrawal.passage)
-  pull_files(archive, withdrawal, found)  // One damaged file mustn't keep the rest public.
+
+  // One damaged file mustn't keep the rest public, so this comes before the checks.
+  pull_files(archive, withdrawal, found) catch e {
+    name_untraced(inspect(archive, withdrawal.passage))
+    fail e
+  }
+
+  public = inspect(archive, withdrawal.passage)
+  name_untraced(public)
   found.require_complete()
   if job_problems.first() is some(problem) { fail Refusal.not_stopped(problem) }
   if not found.appearances.any(appearance => appearance.name == withdrawal.passage.interview) {
     fail Refusal.not_in_interview(withdrawal.passage)
   }
 
-  issue_receipt(archive, withdrawal, found)
+  public.require_traced()
+  if public.affected.first() is some(file_name) { fail Refusal.not_pulled(file_name) }
+  issue_receipt(archive, withdrawal, found, public.unchecked)
 }
 
 // Once the gate has been empty, every job that gets in will see that the passage is closed. So
@@ -280,7 +307,12 @@ spec fn was_pulled(withdrawal: Withdrawal, file_name: Str) -> Bool {
 }
 
 // A withdrawal has only one receipt, so if it was finished before, this returns that one.
-fn issue_receipt(archive: Archive, withdrawal: Withdrawal, found: Survey) -> Text {
+fn issue_receipt(
+  archive: Archive,
+  withdrawal: Withdrawal,
+  found: Survey,
+  unchecked: [Text],
+) -> Text {
   // It lists the files that are in this withdrawal's folder, and the jobs that are.
   claim before reports.receipt(subject, findings, _) {
     subject == withdrawal
@@ -307,7 +339,7 @@ fn issue_receipt(archive: Archive, withdrawal: Withdrawal, found: Survey) -> Tex
     files: found.copies_in(archive.pulled_folder(withdrawal)),
     drafts: survey.drafts_of(archive, stopped, withdrawal.passage),
     transcripts: found.appearances,
-    unmanaged: survey.unmanaged_files(archive),
+    unmanaged: unchecked,
   }
 
   file = archive.receipt_file(withdrawal)

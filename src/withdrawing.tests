@@ -230,6 +230,11 @@ test "whatever was done by hand, a receipt warns of each file left that isn't a 
     clean = ["bob.vtt", "ending.vtt"].map(name => (name, read_file("a/public/{name}")))
     for meddling in meddlings { meddle(meddling) }
 
+    if meddlings.any(meddling => meddling is :redo_excerpt(_)) {
+      expect_held_up(withdraw_passage, "public/harbor.vtt")
+      main_host().run_function(() => io.remove("a/public/harbor.vtt"))
+    }
+
     preview = succeed("trace ann@0:25-0:35")
     receipt = succeed(withdraw_passage)
     doubtful = names_in("public").filter(name => {
@@ -423,7 +428,7 @@ test "whatever else is out of reach, each file that can be traced and moved is p
 
 // Does what a failed withdrawal's message says will finish it.
 fn follow_advice(failed: CommandResult) {
-  advice = failed.stderr.lines()[0].cut_text("may still be public until you ").1
+  advice = failed.stderr.cut_text("may still be public until you ").1.map(rest => rest.cut('\n').0)
   _ = succeed(match advice {
     some("run resume") => "resume"
     some("withdraw it again") => withdraw_passage

@@ -1,0 +1,76 @@
+// Remembers what each public file was exported from. Its name isn't enough to go by, since people
+// delete transcripts and make them again.
+//
+// A source is saved twice. One record goes by the file's contents, and so outlasts later exports
+// under that name. The other is the name's latest, for a file that has been edited by hand.
+import codec
+import file_details
+import io
+import json { Json }
+import sha256 { Sha256 }
+import ./archive { Archive, read_record }
+import ./refusal { Refusal }
+import ./transcript { Cue }
+
+pub data Source { fingerprint: Text }
+
+pub Source is Json { is_saved = true }
+
+// Two transcripts may have the same words from different places, so this covers the origins too.
+pub fn fingerprint(cues: [Cue]) -> Text {
+  codec.hex(sha256.sha256(json.encode(cues.map(cue => (cue.at, copy cue.origin, copy cue.words)))))
+}
+
+// For a file that's about to be published.
+pub fn record(archive: Archive, file_name: Str, contents: Str, cues: [Cue]) {
+  save(archive, file_name, contents, Source { fingerprint: fingerprint(cues) })
+}
+
+// For a file that was public already, with just these contents. It keeps the source that it had.
+pub fn record_repeat(archive: Archive, file_name: Str, contents: Str, cues: [Cue]) {
+  known = read_source(version_file(archive, file_name, contents)) catch Refusal(_) { none }
+  save(archive, file_name, contents, known else Source { fingerprint: fingerprint(cues) })
+}
+
+fn save(archive: Archive, file_name: Str, contents: Str, source: Source) {
+  claim if succeeds {
+    io.save(archive.export_record(file_name), _, true) returned _
+  }
+
+  io.make_folders(archive.exports_folder())  // An older archive has none.
+  encoded = json.encode(source)
+  io.save(archive.export_record(file_name), encoded)
+  io.save(version_file(archive, file_name, contents), encoded)
+}
+
+// Returns none if nothing was ever exported under this name.
+pub fn source_of(archive: Archive, file_name: Str) -> Source? {
+  claim never uses files except [files.read]
+
+  latest = try read_source(archive.export_record(file_name))
+
+  // Whatever keeps the file from being read, it's in the place of the latest export.
+  key = key_of_public_file(archive, file_name) catch _ { return latest }
+  read_source(archive.export_record(key)) else latest
+}
+
+fn key_of_public_file(archive: Archive, file_name: Str) -> Text {
+  var hash = start_hash(file_name)
+  file = file_details.open_regular_file(archive.public_file(file_name))
+  file.read_with(f: part => hash.add(part))
+  codec.hex(hash.digest())
+}
+
+fn read_source(file: Path) -> Source? {
+  read_record<Source>(file) catch io.Error { reason: :missing, .. } { return none }
+}
+
+fn version_file(archive: Archive, file_name: Str, contents: Str) -> Path {
+  archive.export_record(codec.hex(start_hash(file_name).digest_with(contents)))
+}
+
+fn start_hash(file_name: Str) -> Sha256 {
+  var hash = Sha256.new()
+  hash.add("{file_name}\n")
+  hash
+}

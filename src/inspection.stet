@@ -1,0 +1,74 @@
+// Accounts for each file in the public folder, and changes nothing.
+import io
+import ./archive { Archive }
+import ./exports
+import ./formats
+import ./refusal { Refusal }
+import ./tracing
+import ./transcript { Passage }
+
+// An export whose transcript is damaged, lost or made again. It may or may not have the passage.
+pub data Untraced { file_name: Text, problem: Text }
+
+// The files that are in none of these lists are exact exports that don't have the passage.
+pub data Inspection {
+  affected: List<Text> = [],
+  untraced: List<Untraced> = [],
+  unchecked: List<Text> = [],  // People made or edited these.
+}
+
+type Standing = innocent | affected | untraced(Untraced) | unchecked
+
+pub fn inspect(archive: Archive, passage: Passage) -> Inspection {
+  claim never uses files except [files.read]
+
+  var inspection = Inspection {}
+  for file_name in io.list_names(archive.public_folder()) {
+    match standing_of(archive, file_name, passage) {
+      :innocent => {}
+      :affected => inspection.affected.push(file_name)
+      :untraced(file) => inspection.untraced.push(file)
+      :unchecked => inspection.unchecked.push(file_name)
+    }
+  }
+
+  inspection
+}
+
+fn standing_of(archive: Archive, file_name: Str, passage: Passage) -> Standing {
+  (name, format) = formats.parse_file_name(file_name) else return :unchecked
+  transcript = archive.transcript(name) catch e {
+    problem = match e {
+      Refusal(refusal) => refusal.message()
+      io.Error(failure) => failure.unquoted()
+    }
+
+    was_exported = (exports.source_of(archive, file_name) is not none) catch Refusal(_) { true }
+    return if was_exported { :untraced(Untraced { file_name, problem }) } else { :unchecked }
+  }
+
+  if transcript.cues.any(cue => tracing.carries(cue, passage)) { return :affected }
+
+  source = exports.source_of(archive, file_name) catch Refusal(damage) {
+    return :untraced(Untraced { file_name, problem: damage.message() })
+  }
+
+  if source is some(known) and known.fingerprint != exports.fingerprint(transcript.cues) {
+    return :untraced(Untraced { file_name, problem: "{name} has been made again with other cues" })
+  }
+
+  if holds(archive, file_name, format.write(transcript.cues)) { :innocent } else { :unchecked }
+}
+
+// Whatever keeps a file from being read, it's true that it wasn't checked.
+fn holds(archive: Archive, file_name: Str, exported: Str) -> Bool {
+  file = archive.public_file(file_name)
+  contents = io.read(file, max_bytes: exported.size) catch _ { return false }
+  contents == exported.bytes
+}
+
+pub fn Inspection.require_traced(self) {
+  claim succeeds == @untraced.is_empty()
+
+  if not @untraced.is_empty() { fail Refusal.untraced_files }
+}
