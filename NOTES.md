@@ -34,7 +34,8 @@
   is in them.
 - A file that `export` published is managed for as long as it's public. If its transcript is damaged
   or lost, or has been made again with other cues and without the passage, it can't be traced. It
-  stays, and a withdrawal or `trace` names it and exits with 1.
+  stays, and a withdrawal or `trace` names it and exits with 1. Once the record is put back, or the
+  file is taken out of public/, `resume` finishes.
 - Files that people put in public/ hold up nothing, and nor does a hand edit to an export whose
   transcript is sound. The receipt lists them as not checked.
 - A file under a name that was exported before counts as the earlier export that it equals, or else
@@ -53,7 +54,8 @@
   holds up the others.
 - If a transcript or a job's folder or record can't be read, or a public file can't be moved, a
   withdrawal stops and pulls what it can, and issues no receipt until that's mended. A job that it
-  can't trace goes on, but can't publish the passage.
+  can't trace goes on, but can't publish the passage. A damaged transcript is passed over only by a
+  withdrawal that named its export as untraced, once that has been taken out.
 - That goes for the withdrawn interview too, and for one that's lost while an excerpt still has the
   passage. The passage is closed unchecked. If it then turns out to be a likely mistake, `resume`
   refuses it once, and `status` lists it as refused.

@@ -6,7 +6,8 @@
 //     fingerprints/HASH      the name of the interview that has these cues
 //     exports/               what each public file was exported from
 //     withdrawals.json       the passages that are closed
-//     withdrawals/N/         a withdrawal's pulled/ files, stopped/ jobs, and receipt or refusal
+//     withdrawals/N/         a withdrawal's pulled/ files, stopped/ jobs, notes of untraced/ files,
+//                            and receipt or refusal
 //     jobs/ID/               a job's registration and draft
 //     locks/NAME/            empty folders to lock
 import file_details
@@ -94,6 +95,10 @@ pub fn Archive.pulled_file(self, withdrawal: Withdrawal, file_name: Str, version
 
 pub fn Archive.stopped_folder(self, withdrawal: Withdrawal) -> Path {
   "{@withdrawal_folder(withdrawal)}/stopped"
+}
+
+pub fn Archive.untraced_folder(self, withdrawal: Withdrawal) -> Path {
+  "{@withdrawal_folder(withdrawal)}/untraced"
 }
 
 pub fn Archive.receipt_file(self, withdrawal: Withdrawal) -> Path {

@@ -16,8 +16,10 @@ pub data Source { fingerprint: Text }
 
 pub Source is Json { is_saved = true }
 
+pub fn Source.is_of(self, cues: [Cue]) -> Bool { @fingerprint == fingerprint(cues) }
+
 // Two transcripts may have the same words from different places, so this covers the origins too.
-pub fn fingerprint(cues: [Cue]) -> Text {
+fn fingerprint(cues: [Cue]) -> Text {
   codec.hex(sha256.sha256(json.encode(cues.map(cue => (cue.at, copy cue.origin, copy cue.words)))))
 }
 

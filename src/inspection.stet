@@ -1,14 +1,17 @@
 // Accounts for each file in the public folder, and changes nothing.
 import io
+import json { Json }
 import ./archive { Archive }
-import ./exports
+import ./exports { Source }
 import ./formats
 import ./refusal { Refusal }
 import ./tracing
-import ./transcript { Passage }
+import ./transcript { Name, Passage }
 
 // An export whose transcript is damaged, lost or made again. It may or may not have the passage.
-pub data Untraced { file_name: Text, problem: Text }
+pub data Untraced { file_name: Text, transcript: Name, source: Source?, problem: Text }
+
+pub Untraced is Json { is_saved = true }
 
 // The files that are in none of these lists are exact exports that don't have the passage.
 pub data Inspection {
@@ -43,21 +46,37 @@ fn standing_of(archive: Archive, file_name: Str, passage: Passage) -> Standing {
       io.Error(failure) => failure.unquoted()
     }
 
-    was_exported = (exports.source_of(archive, file_name) is not none) catch Refusal(_) { true }
-    return if was_exported { :untraced(Untraced { file_name, problem }) } else { :unchecked }
+    return standing_without_transcript(archive, file_name, name, problem)
   }
 
   if transcript.cues.any(cue => tracing.carries(cue, passage)) { return :affected }
 
   source = exports.source_of(archive, file_name) catch Refusal(damage) {
-    return :untraced(Untraced { file_name, problem: damage.message() })
+    return untraced(file_name, name, none, damage.message())
   }
 
-  if source is some(known) and known.fingerprint != exports.fingerprint(transcript.cues) {
-    return :untraced(Untraced { file_name, problem: "{name} has been made again with other cues" })
+  if source is some(known) and not known.is_of(transcript.cues) {
+    return untraced(file_name, name, known, "{name} has been made again with other cues")
   }
 
   if holds(archive, file_name, format.write(transcript.cues)) { :innocent } else { :unchecked }
+}
+
+fn standing_without_transcript(
+  archive: Archive,
+  file_name: Str,
+  name: Name,
+  problem: Str,
+) -> Standing {
+  source = exports.source_of(archive, file_name) catch Refusal(_) {
+    return untraced(file_name, name, none, problem)
+  }
+
+  if source is none { :unchecked } else { untraced(file_name, name, source, problem) }
+}
+
+fn untraced(file_name: Str, transcript: Name, take source: Source?, problem: Str) -> Standing {
+  :untraced(Untraced { file_name, transcript, source, problem })
 }
 
 // Whatever keeps a file from being read, it's true that it wasn't checked.

@@ -18,8 +18,10 @@ pub data Copy { file_name: Text, positions: List<Span> }
 // A job, and where the passage would have been in its work.
 pub data Draft { job: Job, positions: List<Span> }
 
-// `unreadable` says what was wrong with each transcript that couldn't be searched.
-pub data Survey { appearances: List<Appearance>, unreadable: List<Text> }
+// A transcript that couldn't be searched.
+pub data Unreadable { name: Name, problem: Text }
+
+pub data Survey { appearances: List<Appearance>, unreadable: List<Unreadable> }
 
 pub fn search(archive: Archive, passage: Passage) -> Survey {
   // A transcript that was read is reported if it has the passage, and only then.
@@ -42,19 +44,22 @@ pub fn search(archive: Archive, passage: Passage) -> Survey {
   }
 
   // None is passed over in silence.
-  claim if succeeds and result.unreadable.is_empty() {
-    last Archive.transcript_names returned names
-      and every name in names { Archive.transcript(name: name) returned _ }
+  claim if succeeds {
+    last Archive.transcript_names returned names and every name in names {
+      Archive.transcript(name: name) returned _
+        or any skipped in result.unreadable { skipped.name == name }
+    }
   }
 
   var survey = Survey { appearances: [], unreadable: [] }
   for name in archive.transcript_names() {
     transcript = archive.transcript(name) catch e {
-      survey.unreadable.push(match e {
+      problem = match e {
         Refusal(refusal) => refusal.message()
         io.Error(failure) => failure.unquoted()
-      })
+      }
 
+      survey.unreadable.push(Unreadable { name, problem })
       continue
     }
 
@@ -83,8 +88,12 @@ pub fn drafts_of(archive: Archive, wanted: [Job], passage: Passage) -> List<Draf
   drafts
 }
 
-pub fn Survey.require_complete(self) {
-  if @unreadable.first() is some(problem) { fail Refusal.not_traced(problem) }
+pub fn Survey.require_complete(self, excused: [Name] = []) {
+  claim succeeds == every skipped in @unreadable { excused.has(skipped.name) }
+
+  if @unreadable.first_where(skipped => not excused.has(skipped.name)) is some(skipped) {
+    fail Refusal.not_traced(skipped.problem)
+  }
 }
 
 // Returns the files in `folder` that have the passage.

@@ -177,7 +177,7 @@ test "whatever became of an excerpt, a receipt waits for just the exports that l
       for command in [trace_passage, withdraw_passage] { expect_untraced(command, untraced) }
       expect names_in("public") == left
       for name in untraced { delete("public/{name}") }
-      if excerpt.is_damaged { delete(middle_record) }
+      if untraced.is_empty() { delete(middle_record) }  // Damage alone still has to be mended.
     }
 
     put("public/robots.txt", "")
@@ -298,5 +298,25 @@ test "an export whose own record is damaged can't be traced until it's repeated"
     expect_untraced(withdraw_passage, ["bob.vtt"])
     _ = succeed("export bob")
     expect not succeed("resume").contains("bob.vtt")
+  })
+}
+
+test "taking out a damaged excerpt's files is enough, but only for that excerpt" with scenarios {
+  with_archive(() => {
+    _ = publish_middle("txt")
+    _ = succeed("export middle")
+    bob = contents_of("private/transcripts/bob.json")
+    for record in [middle_record, "private/transcripts/bob.json"] { put(record, "") }
+    expect_untraced(withdraw_passage, ["middle.txt", "middle.vtt"])
+
+    delete("public/middle.txt")
+    expect_untraced("resume", ["middle.vtt"])
+    delete("public/middle.vtt")
+    expect run("resume").stderr.contains("bob.json is damaged")
+
+    put("private/transcripts/bob.json", bob)
+    receipt = succeed("resume")
+    expect listed(receipt, "Pulled").is_empty() and succeed(withdraw_passage) == receipt
+    expect run("withdraw bob@0:00-0:10").stderr.contains("middle.json is damaged")
   })
 }

@@ -6,6 +6,7 @@
 import io
 import ./archive { Archive, Gate }
 import ./formats { Format }
+import ./holds
 import ./inspection { Inspection, inspect }
 import ./jobs
 import ./ledger { Withdrawal }
@@ -14,7 +15,7 @@ import ./registry
 import ./reports { Findings }
 import ./survey { Survey }
 import ./tracing
-import ./transcript { Passage, Transcript }
+import ./transcript { Name, Passage, Transcript }
 
 // Returns the receipt. To finish a withdrawal that was interrupted, call it again.
 pub fn withdraw(archive: Archive, passage: Passage) -> Text {
@@ -105,12 +106,20 @@ fn finish(archive: Archive, withdrawal: Withdrawal) -> Text {
 
   claim stop_jobs.calls.size <= 1
 
-  // There's no receipt until every transcript has been searched, and what was found is pulled.
+  // There's no receipt until the transcripts have been searched, and what was found is pulled.
   claim before issue_receipt(_, issued, searched, _) {
     issued == withdrawal
       and survey.search returned searched
-      and searched.unreadable.is_empty()
       and pull_files(withdrawal: withdrawal, found: searched) returned _
+  }
+
+  // A transcript may only go unread if its export has held up this withdrawal.
+  claim before issue_receipt(_, _, searched, _) {
+    last holds.all(_, holder) returned held
+      and holder == withdrawal
+      and every skipped in searched.unreadable {
+        any file in held { file.transcript == skipped.name }
+      }
   }
 
   // Nor is there one while a job is unaccounted for.
@@ -140,13 +149,16 @@ fn finish(archive: Archive, withdrawal: Withdrawal) -> Text {
 
   // One damaged file mustn't keep the rest public, so this comes before the checks.
   pull_files(archive, withdrawal, found) catch e {
-    name_untraced(inspect(archive, withdrawal.passage))
+    _ = inspect_and_hold(archive, withdrawal)
     fail e
   }
 
-  public = inspect(archive, withdrawal.passage)
-  name_untraced(public)
-  found.require_complete()
+  public = inspect_and_hold(archive, withdrawal)
+
+  // Once the untraced files have been taken out, their transcripts no longer matter.
+  held = holds.all(archive, withdrawal).map(file => copy file.transcript)
+  excused = if public.untraced.is_empty() { held } else { List<Name>() }
+  found.require_complete(excused)
   if job_problems.first() is some(problem) { fail Refusal.not_stopped(problem) }
   if not found.appearances.any(appearance => appearance.name == withdrawal.passage.interview) {
     fail Refusal.not_in_interview(withdrawal.passage)
@@ -155,6 +167,13 @@ fn finish(archive: Archive, withdrawal: Withdrawal) -> Text {
   public.require_traced()
   if public.affected.first() is some(file_name) { fail Refusal.not_pulled(file_name) }
   issue_receipt(archive, withdrawal, found, public.unchecked)
+}
+
+fn inspect_and_hold(archive: Archive, withdrawal: Withdrawal) -> Inspection {
+  public = inspect(archive, withdrawal.passage)
+  name_untraced(public)
+  holds.add(archive, withdrawal, public.untraced)
+  public
 }
 
 // Once the gate has been empty, every job that gets in will see that the passage is closed. So

@@ -1,0 +1,23 @@
+// Remembers the untraced files that have held up a withdrawal. Its message says that to take one
+// out of the public folder is enough, so after that the file's transcript mustn't hold it up.
+import file_trees
+import io
+import json
+import ./archive { Archive, read_record }
+import ./inspection { Untraced }
+import ./ledger { Withdrawal }
+
+pub fn add(archive: Archive, withdrawal: Withdrawal, files: [Untraced]) {
+  if files.is_empty() { return }
+  folder = archive.untraced_folder(withdrawal)
+  io.make_folders(folder)
+  for file in files { io.save("{folder}/{file.file_name}.json", json.encode(file)) }
+}
+
+pub fn all(archive: Archive, withdrawal: Withdrawal) -> List<Untraced> {
+  folder = archive.untraced_folder(withdrawal)
+  names = io.list_names(folder) catch io.Error { reason: :missing, .. } { return [] }
+  names
+    .filter(name => not file_trees.is_unfinished(name))
+    .map(name => read_record<Untraced>("{folder}/{name}"))
+}
