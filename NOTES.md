@@ -56,9 +56,11 @@
   withdrawal stops and pulls what it can, and issues no receipt until that's mended. A job that it
   can't trace goes on, but can't publish the passage. A damaged transcript is passed over only by a
   withdrawal that named its export as untraced, once that has been taken out.
-- That goes for the withdrawn interview too, and for one that's lost while an excerpt still has the
-  passage. The passage is closed unchecked. If it then turns out to be a likely mistake, `resume`
-  refuses it once, and `status` lists it as refused.
+- That goes for the withdrawn interview too, for one that's lost while an excerpt has the passage or
+  an untraced file has any of its words, and for one that was made again while its old export is
+  public. The passage is closed unchecked. If it then turns out to be a likely mistake, `resume`
+  refuses it once, and `status` lists it as refused. If the interview's own export is taken out
+  instead, the receipt is issued without that check.
 - If the closed list can't be read, no job or withdrawal runs. That goes for an old copy too, which
   lacks a withdrawal that has a folder in private/withdrawals/. If there's no newer copy, have the
   editors pause, move those folders elsewhere in private/, and withdraw their passages again.

@@ -10,11 +10,17 @@ import json { Json }
 import sha256 { Sha256 }
 import ./archive { Archive, read_record }
 import ./refusal { Refusal }
-import ./transcript { Cue }
+import ./transcript { Cue, Name }
 
-pub data Source { fingerprint: Text }
+// The cues of an export, and the interviews in which they were said.
+pub data Source { fingerprint: Text, interviews: List<Name> = [] }
 
 pub Source is Json { is_saved = true }
+
+fn Source.of(cues: [Cue]) -> Source {
+  interviews = Set.of(cues.map(cue => copy cue.origin.interview)).keys()
+  Source { fingerprint: fingerprint(cues), interviews }
+}
 
 pub fn Source.is_of(self, cues: [Cue]) -> Bool { @fingerprint == fingerprint(cues) }
 
@@ -25,13 +31,13 @@ fn fingerprint(cues: [Cue]) -> Text {
 
 // For a file that's about to be published.
 pub fn record(archive: Archive, file_name: Str, contents: Str, cues: [Cue]) {
-  save(archive, file_name, contents, Source { fingerprint: fingerprint(cues) })
+  save(archive, file_name, contents, Source.of(cues))
 }
 
 // For a file that was public already, with just these contents. It keeps the source that it had.
 pub fn record_repeat(archive: Archive, file_name: Str, contents: Str, cues: [Cue]) {
   known = read_source(version_file(archive, file_name, contents)) catch Refusal(_) { none }
-  save(archive, file_name, contents, known else Source { fingerprint: fingerprint(cues) })
+  save(archive, file_name, contents, known else Source.of(cues))
 }
 
 fn save(archive: Archive, file_name: Str, contents: Str, source: Source) {

@@ -6,12 +6,25 @@ import ./exports { Source }
 import ./formats
 import ./refusal { Refusal }
 import ./tracing
-import ./transcript { Name, Passage }
+import ./transcript { Cue, Name, Passage }
 
 // An export whose transcript is damaged, lost or made again. It may or may not have the passage.
 pub data Untraced { file_name: Text, transcript: Name, source: Source?, problem: Text }
 
 pub Untraced is Json { is_saved = true }
+
+// Without a source, there's only the file's name to go by.
+pub fn Untraced.quotes(self, interview: Name) -> Bool {
+  if @source is some(source) { source.interviews.has(interview) } else { @transcript == interview }
+}
+
+// Whether it was exported from this interview, when that had other cues than these.
+pub fn Untraced.is_older_version(self, interview: Name, cues: [Cue]) -> Bool {
+  @transcript == interview
+    and @quotes(interview)
+    and @source is some(source)
+    and not source.is_of(cues)
+}
 
 // The files that are in none of these lists are exact exports that don't have the passage.
 pub data Inspection {

@@ -320,3 +320,79 @@ test "taking out a damaged excerpt's files is enough, but only for that excerpt"
     expect run("withdraw bob@0:00-0:10").stderr.contains("middle.json is damaged")
   })
 }
+
+const ann_record = "private/transcripts/ann.json"
+
+type Mishap = damaged | lost | renamed | made_again
+
+fn spoil_ann(mishap: Mishap) {
+  if mishap is :damaged { return put(ann_record, "") }
+  delete(ann_record)
+  if mishap is :renamed { _ = succeed("add anne ann.vtt") }
+  if mishap is :made_again {
+    scenarios.write_file("other.vtt", "WEBVTT\n\n00:00.000 --> 00:05.000\nHello\n")
+    _ = succeed("add ann other.vtt")
+  }
+}
+
+test "the withdrawn interview's own export closes the passage, and has both ways out"
+    with scenarios {
+  with_archive(() => {
+    format = each("vtt", "txt")
+    _ = succeed("export ann --format {format}")
+    intact = contents_of(ann_record)
+    spoil_ann(each(Mishap.all))
+
+    for command in [trace_passage, withdraw_passage, "resume"] {
+      expect_untraced(command, ["ann.{format}"])
+    }
+
+    expect succeed("status").ends_with("(closed, but not finished: run resume)\n")
+    is_put_back = each(true, false)
+    if is_put_back { put(ann_record, intact) } else { delete("public/ann.{format}") }
+    expect listed(succeed("resume"), "Pulled").size == if is_put_back { 1 } else { 0 }
+    expect names_in("public").is_empty() and succeed("status").ends_with("(finished)\n")
+
+    put(ann_record, intact)
+    expect run("export ann").exit_code == 3
+  })
+}
+
+test "so does an excerpt's export, when the excerpt and the interview are both lost"
+    with scenarios {
+  with_archive(() => {
+    _ = publish_middle("txt")
+    intact = contents_of(ann_record)
+    for record in [ann_record, middle_record] { delete(record) }
+    expect_untraced(withdraw_passage, ["middle.txt"])
+
+    put(ann_record, intact)
+    expect run("export ann").exit_code == 3
+  })
+}
+
+test "an untraced file doesn't turn a mistake into a withdrawal" with scenarios {
+  with_archive(() => {
+    _ = publish_middle("txt")
+    delete(middle_record)
+    if each(false, true) { _ = succeed("cut middle bob@0:00-0:10") }
+    for mistake in ["anne@0:12-0:15", "ann@2:00-3:00", "middle@0:00-0:10"] {
+      expect run("withdraw {mistake}").exit_code == 1
+    }
+
+    expect succeed("status").ends_with("Withdrawals: none\n")
+  })
+}
+
+test "a mistake that an untraced interview hid is refused once that's put back" with scenarios {
+  with_archive(() => {
+    _ = succeed("export ann")
+    intact = contents_of(ann_record)
+    spoil_ann(each(Mishap.all))
+    expect_untraced("withdraw ann@2:00-3:00", ["ann.vtt"])
+
+    put(ann_record, intact)
+    expect run("resume").stderr.contains("there are no words in")
+    expect succeed("status").ends_with("(refused as a likely mistake)\n")
+  })
+}

@@ -7,7 +7,7 @@ import io
 import ./archive { Archive, Gate }
 import ./formats { Format }
 import ./holds
-import ./inspection { Inspection, inspect }
+import ./inspection { Inspection, Untraced, inspect }
 import ./jobs
 import ./ledger { Withdrawal }
 import ./refusal { Refusal }
@@ -72,25 +72,42 @@ fn check_passage(interview: Transcript, passage: Passage) {
   if tracing.positions(interview.cues, passage).is_empty() { fail Refusal.no_words("{passage}") }
 }
 
-// A passage whose interview can't be read gets the benefit of the doubt. If it was a mistake,
-// closing it does no harm, since no cue has it.
+// A passage whose interview can't be read gets the benefit of the doubt, and so does one that may
+// be in an untraced export. If it was a mistake, closing it does no harm, since no cue has it.
 fn refuse_mistake(archive: Archive, passage: Passage) {
-  interview = archive.transcript(passage.interview) catch e {
-    is_missing = e is Refusal(:no_transcript(_))
-    if is_missing and survey.search(archive, passage).appearances.is_empty() { fail e }
+  name = passage.interview
+  interview = archive.transcript(name) catch e {
+    is_unknown = e is Refusal(:no_transcript(_))
+      and survey.search(archive, passage).appearances.is_empty()
+      and not ever_untraced(archive, passage).any(file => file.quotes(name))
+    if is_unknown { fail e }
     return
   }
 
   check_passage(interview, passage) catch e {
+    if ever_untraced(archive, passage).any(file => file.is_older_version(name, interview.cues)) {
+      return
+    }
+
     set_aside(archive, passage, e)
     fail e
   }
 }
 
+// Returns the public files that can't be traced, and those that held up this passage before.
+fn ever_untraced(archive: Archive, passage: Passage) -> List<Untraced> {
+  untraced = inspect(archive, passage).untraced
+  withdrawal = withdrawal_of(archive, passage) else return untraced
+  untraced + holds.all(archive, withdrawal)
+}
+
+fn withdrawal_of(archive: Archive, passage: Passage) -> Withdrawal? {
+  ledger.withdrawals(archive).first_where(known => known.passage == passage)
+}
+
 // A mistake that was closed while its interview couldn't be read can never be finished.
 fn set_aside(archive: Archive, passage: Passage, mistake: Refusal) {
-  withdrawal =
-    ledger.withdrawals(archive).first_where(known => known.passage == passage) else return
+  withdrawal = withdrawal_of(archive, passage) else return
   archive.make_withdrawal_folders(withdrawal)
   io.save(archive.refusal_file(withdrawal), "{mistake.message()}\n")
 }
@@ -160,7 +177,8 @@ fn finish(archive: Archive, withdrawal: Withdrawal) -> Text {
   excused = if public.untraced.is_empty() { held } else { List<Name>() }
   found.require_complete(excused)
   if job_problems.first() is some(problem) { fail Refusal.not_stopped(problem) }
-  if not found.appearances.any(appearance => appearance.name == withdrawal.passage.interview) {
+  interview = withdrawal.passage.interview
+  if not found.appearances.any(place => place.name == interview) and not excused.has(interview) {
     fail Refusal.not_in_interview(withdrawal.passage)
   }
 
