@@ -40,6 +40,9 @@
   transcript is sound. The receipt lists them as not checked.
 - A file under a name that was exported before counts as the earlier export that it equals, or else
   as a hand edit of the latest. Repeating an export doesn't change where its file came from.
+- In an archive from before exports were recorded, a file with no record counts as an export if it
+  has an export's name and either begins with the export's note or has a damaged transcript. If it
+  differs from its transcript's export, the transcript counts as made again if it's the newer file.
 - An affected file is pulled whole. The rest of a closed transcript can still be cut and exported.
 - A transcript or a public file is never replaced. A command that would make the very same one
   succeeds.

@@ -42,7 +42,8 @@ pub fn create(root: Path) {
 
   // Once an archive is in use, an empty ledger mustn't take the place of a lost one.
   archive = Archive { root }
-  if not io.exists(archive.transcripts_folder()) {
+  if not io.exists(archive.transcripts_folder()) and not io.exists(archive.ledger_file()) {
+    io.save(archive.all_recorded_file(), "")
     io.save_new(archive.ledger_file(), ledger.empty()) catch io.Error { reason: :exists, .. } {}
   }
 
@@ -69,6 +70,10 @@ pub fn Archive.transcript_file(self, name: Name) -> Path { "{@transcripts_folder
 pub fn Archive.fingerprint_file(self, hash: Str) -> Path { "{@root}/private/fingerprints/{hash}" }
 pub fn Archive.exports_folder(self) -> Path { "{@root}/private/exports" }
 pub fn Archive.export_record(self, key: Str) -> Path { "{@exports_folder()}/{key}.json" }
+
+// Only an archive that has recorded its exports from the start has this file.
+pub fn Archive.all_recorded_file(self) -> Path { "{@exports_folder()}/all-recorded" }
+
 pub fn Archive.ledger_file(self) -> Path { "{@root}/private/withdrawals.json" }
 pub fn Archive.jobs_folder(self) -> Path { "{@root}/private/jobs" }
 

@@ -1,4 +1,5 @@
 // Accounts for each file in the public folder, and changes nothing.
+import file_details
 import io
 import json { Json }
 import ./archive { Archive }
@@ -7,6 +8,7 @@ import ./formats
 import ./refusal { Refusal }
 import ./tracing
 import ./transcript { Cue, Name, Passage }
+import ./webvtt
 
 // An export whose transcript is damaged, lost or made again. It may or may not have the passage.
 pub data Untraced { file_name: Text, transcript: Name, source: Source?, problem: Text }
@@ -59,7 +61,8 @@ fn standing_of(archive: Archive, file_name: Str, passage: Passage) -> Standing {
       io.Error(failure) => failure.unquoted()
     }
 
-    return standing_without_transcript(archive, file_name, name, problem)
+    is_lost = e is Refusal(:no_transcript(_))
+    return standing_without_transcript(archive, file_name, name, is_lost, problem)
   }
 
   if transcript.cues.any(cue => tracing.carries(cue, passage)) { return :affected }
@@ -68,24 +71,38 @@ fn standing_of(archive: Archive, file_name: Str, passage: Passage) -> Standing {
     return untraced(file_name, name, none, damage.message())
   }
 
-  if source is some(known) and not known.is_of(transcript.cues) {
-    return untraced(file_name, name, known, "{name} has been made again with other cues")
+  is_exact = holds(archive, file_name, format.write(transcript.cues))
+  is_remade = if source is some(known) {
+    not known.is_of(transcript.cues)
+  } else {
+    not is_exact
+      and has_unrecorded(archive)
+      and has_export_header(archive, file_name)
+      and is_older_than_transcript(archive, file_name, name)
   }
 
-  if holds(archive, file_name, format.write(transcript.cues)) { :innocent } else { :unchecked }
+  if is_remade {
+    return untraced(file_name, name, source, "{name} has been made again with other cues")
+  }
+
+  if is_exact { :innocent } else { :unchecked }
 }
 
 fn standing_without_transcript(
   archive: Archive,
   file_name: Str,
   name: Name,
+  is_lost: Bool,
   problem: Str,
 ) -> Standing {
   source = exports.source_of(archive, file_name) catch Refusal(_) {
     return untraced(file_name, name, none, problem)
   }
 
-  if source is none { :unchecked } else { untraced(file_name, name, source, problem) }
+  // Damage holds up a receipt anyway, so to name a file that may be an export adds a way out.
+  was_exported = source is not none
+    or (has_unrecorded(archive) and (not is_lost or has_export_header(archive, file_name)))
+  if was_exported { untraced(file_name, name, source, problem) } else { :unchecked }
 }
 
 fn untraced(file_name: Str, transcript: Name, take source: Source?, problem: Str) -> Standing {
@@ -97,6 +114,22 @@ fn holds(archive: Archive, file_name: Str, exported: Str) -> Bool {
   file = archive.public_file(file_name)
   contents = io.read(file, max_bytes: exported.size) catch _ { return false }
   contents == exported.bytes
+}
+
+// Whether the archive is from before exports were recorded. In any other, a file with no record is
+// someone's copy, whatever it says.
+fn has_unrecorded(archive: Archive) -> Bool { not io.exists(archive.all_recorded_file()) }
+
+fn has_export_header(archive: Archive, file_name: Str) -> Bool {
+  file = file_details.open_regular_file(archive.public_file(file_name)) catch _ { return false }
+  file.read_exact(0, webvtt.export_header.size) == webvtt.export_header.bytes
+}
+
+// An export is no older than its transcript, and a hand edit only makes it newer.
+fn is_older_than_transcript(archive: Archive, file_name: Str, name: Name) -> Bool {
+  file = io.stat(archive.public_file(file_name)) else return false
+  transcript = io.stat(archive.transcript_file(name)) else return true
+  file.modified < transcript.modified
 }
 
 pub fn Inspection.require_traced(self) {

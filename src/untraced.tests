@@ -294,7 +294,8 @@ test "a record that's put back during a withdrawal lets no receipt past its file
 test "an export whose own record is damaged can't be traced until it's repeated" with scenarios {
   with_archive(() => {
     _ = succeed("export bob")
-    put("private/exports/{each(names_in("private/exports"))}", "")
+    records = names_in("private/exports").filter(name => name.ends_with(".json"))
+    put("private/exports/{each(records)}", "")
     expect_untraced(withdraw_passage, ["bob.vtt"])
     _ = succeed("export bob")
     expect not succeed("resume").contains("bob.vtt")
@@ -394,5 +395,55 @@ test "a mistake that an untraced interview hid is refused once that's put back" 
     put(ann_record, intact)
     expect run("resume").stderr.contains("there are no words in")
     expect succeed("status").ends_with("(refused as a likely mistake)\n")
+  })
+}
+
+// Leaves the archive as the program did before it recorded exports.
+fn forget_exports() {
+  delete("private/exports")
+  scenarios.wait(1m)
+  if each(false, true) { _ = succeed("init") }
+}
+
+test "an older archive's WebVTT export is known by its note, and its text export isn't"
+    with scenarios {
+  with_archive(() => {
+    _ = publish_middle("vtt")
+    _ = succeed("export middle --format txt")
+    forget_exports()
+    _ = succeed("export bob")
+    delete(middle_record)
+    if each(false, true) { _ = succeed("cut middle ann@0:20-0:30") }
+
+    expect_untraced(withdraw_passage, ["middle.vtt"])
+    delete("public/middle.vtt")
+    expect listed(succeed("resume"), "In the public folder") == ["middle.txt"]
+  })
+}
+
+test "an older export is named if its transcript is damaged, or once it's been repeated"
+    with scenarios {
+  with_archive(() => {
+    _ = publish_middle("txt")
+    forget_exports()
+    if each(false, true) {
+      put(middle_record, "")
+    } else {
+      _ = succeed("export middle --format txt")
+      delete(middle_record)
+    }
+
+    expect_untraced(withdraw_passage, ["middle.txt"])
+  })
+}
+
+test "an older export holds up nothing while its transcript is sound, even if it's edited"
+    with scenarios {
+  with_archive(() => {
+    _ = publish_middle("vtt")
+    _ = succeed("export bob")
+    forget_exports()
+    put("public/middle.vtt", contents_of("public/middle.vtt").replace("says", "said"))
+    expect listed(succeed("withdraw ann@0:50-1:00"), "In the public folder") == ["middle.vtt"]
   })
 }

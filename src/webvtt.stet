@@ -127,8 +127,10 @@ fn without_timestamps(line: Str) -> Text {
 // Marks a file as one of ours, so that it isn't taken for a new interview.
 pub const export_note = "NOTE Exported by narrator"
 
+pub const export_header = "WEBVTT\n\n{export_note}\n"
+
 pub fn write(cues: [Cue]) -> Text {
-  var text = "WEBVTT\n\n{export_note}\n"
+  var text = copy export_header
   for cue in cues {
     times = "{timing.format_time(cue.at.start)} --> {timing.format_time(cue.at.end)}"
     text.add("\n{times}\n{cue.words}\n")
