@@ -35,7 +35,8 @@
 - A file that `export` published is managed for as long as it's public. If its transcript is damaged
   or lost, or has been made again with other cues and without the passage, it can't be traced. It
   stays, and a withdrawal or `trace` names it and exits with 1. Once the record is put back, or the
-  file is taken out of public/, `resume` finishes.
+  file is taken out of public/, `resume` finishes. That goes for a repeat too, which `status`
+  lists as not finished until then.
 - Files that people put in public/ hold up nothing, and nor does a hand edit to an export whose
   transcript is sound. The receipt lists them as not checked.
 - A file under a name that was exported before counts as the earlier export that it equals, or else

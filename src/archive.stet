@@ -106,6 +106,11 @@ pub fn Archive.untraced_folder(self, withdrawal: Withdrawal) -> Path {
   "{@withdrawal_folder(withdrawal)}/untraced"
 }
 
+// This is there from when an untraced file holds up a withdrawal, first or repeated, until it ends.
+pub fn Archive.held_file(self, withdrawal: Withdrawal) -> Path {
+  "{@withdrawal_folder(withdrawal)}/held"
+}
+
 pub fn Archive.receipt_file(self, withdrawal: Withdrawal) -> Path {
   "{@withdrawal_folder(withdrawal)}/receipt.txt"
 }
@@ -117,7 +122,10 @@ pub fn Archive.refusal_file(self, withdrawal: Withdrawal) -> Path {
 pub type Progress = unfinished | finished | refused
 
 pub fn Archive.progress(self, withdrawal: Withdrawal) -> Progress {
-  if io.exists(@receipt_file(withdrawal)) { return :finished }
+  if io.exists(@receipt_file(withdrawal)) and not io.exists(@held_file(withdrawal)) {
+    return :finished
+  }
+
   if io.exists(@refusal_file(withdrawal)) { :refused } else { :unfinished }
 }
 

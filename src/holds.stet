@@ -12,7 +12,11 @@ pub fn add(archive: Archive, withdrawal: Withdrawal, files: [Untraced]) {
   folder = archive.untraced_folder(withdrawal)
   io.make_folders(folder)
   for file in files { io.save("{folder}/{file.file_name}.json", json.encode(file)) }
+  io.save(archive.held_file(withdrawal), "")
 }
+
+// The notes stay, so that a repeat isn't held up by the same transcripts.
+pub fn lift(archive: Archive, withdrawal: Withdrawal) { io.remove(archive.held_file(withdrawal)) }
 
 pub fn all(archive: Archive, withdrawal: Withdrawal) -> List<Untraced> {
   folder = archive.untraced_folder(withdrawal)

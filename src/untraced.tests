@@ -447,3 +447,19 @@ test "an older export holds up nothing while its transcript is sound, even if it
     expect listed(succeed("withdraw ann@0:50-1:00"), "In the public folder") == ["middle.vtt"]
   })
 }
+
+test "resume also finishes a repeat that an untraced file held up" with scenarios {
+  with_archive(() => {
+    intact = publish_middle("txt")
+    exported = contents_of("public/middle.txt")
+    receipt = succeed(withdraw_passage)
+    put("public/middle.txt", exported)
+    delete(middle_record)
+    expect_untraced(withdraw_passage, ["middle.txt"])
+    expect succeed("status").ends_with("(closed, but not finished: run resume)\n")
+
+    if each(true, false) { put(middle_record, intact) } else { delete("public/middle.txt") }
+    expect succeed("resume").starts_with(receipt) and names_in("public").is_empty()
+    expect succeed("status").ends_with("(finished)\n") and succeed("resume") == ""
+  })
+}

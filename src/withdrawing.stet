@@ -35,9 +35,13 @@ pub fn withdraw(archive: Archive, passage: Passage) -> Text {
   }
 }
 
-// A repeat always works, but `resume` passes over a withdrawal that has ended before.
+// A repeat always works, but `resume` may pass over a withdrawal that has ended before.
 fn way_to_finish(archive: Archive, withdrawal: Withdrawal) -> Text {
-  is_resumable = (archive.progress(withdrawal) is :unfinished) catch _ { false }
+  is_resumable = (archive.progress(withdrawal) is :unfinished
+      and not io.exists(archive.receipt_file(withdrawal))) catch _ {
+    false
+  }
+
   if is_resumable { "run resume" } else { "withdraw it again" }
 }
 
@@ -184,7 +188,9 @@ fn finish(archive: Archive, withdrawal: Withdrawal) -> Text {
 
   public.require_traced()
   if public.affected.first() is some(file_name) { fail Refusal.not_pulled(file_name) }
-  issue_receipt(archive, withdrawal, found, public.unchecked)
+  receipt = issue_receipt(archive, withdrawal, found, public.unchecked)
+  holds.lift(archive, withdrawal)
+  receipt
 }
 
 fn inspect_and_hold(archive: Archive, withdrawal: Withdrawal) -> Inspection {
