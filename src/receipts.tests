@@ -1,4 +1,5 @@
 // What a receipt and its addenda say was pulled.
+import sim
 import server/scenarios { power_loss }
 import ./helpers { contents_of, delete, entries, names_in, put, run, succeed, with_archive }
 
@@ -62,5 +63,117 @@ test "a file that was pulled is on the receipt, even if its transcript has gone 
     }
 
     expect entries(succeed("resume"), "Pulled") == [ann_entry, middle_entry]
+  })
+}
+
+// A u8 picks one of `files`, or a file operation.
+type Step =
+  | copy_back(u8)
+  | move_back(u8)  // out of the withdrawal's own folder
+  | lose_excerpt
+  | withdraw
+  | withdraw_past_damage
+  | withdraw_and_die(u8)
+  | withdraw_another
+
+type Steps = List<Step> where it.size <= 12
+
+const files: List<Text> = ["ann.vtt", "ann.txt", "middle.vtt", "middle.txt"]
+const middle_record = "private/transcripts/middle.json"
+
+// Watches the public folder as a visitor would. `owed` is what has left it since the last success.
+data Witness { originals: Map<Text, Text>, printed: Text = "", owed: Set<Text> = Set() }
+
+fn Witness.watch(edit self, action: fn()) {
+  before = names_in("public")
+  action()
+  after = names_in("public")
+  @owed.extend(before.filter(name => not after.has(name)))
+}
+
+fn Witness.withdraw(edit self, was_interrupted: Bool) {
+  var printed = ""
+  @watch(() => { printed = succeed(withdraw_passage) })
+  added = printed.strip_prefix(@printed) else panic("what was printed before has changed")
+  parts = added.split_text("\nAddendum ").filter(part => not part.is_empty())
+  found = parts.flat_map(part => entries(part, "Pulled"))
+  wanted = @owed.map(name => {
+    (if name.starts_with("ann") { ann_entry } else { middle_entry }).replace(
+      "vtt",
+      name.last_bytes(3),
+    )
+  })
+
+  expect Set.of(found) == Set.of(wanted)
+  if not was_interrupted { expect found.size == wanted.size and parts.size <= 1 }
+  for addendum in printed.split_text("\nAddendum ").list()[1..] {
+    expect not entries(addendum, "Pulled").is_empty()
+  }
+
+  @printed = printed
+  @owed = Set()
+}
+
+fn Witness.bring_back(self, file_name: Str) {
+  put(middle_record, @originals[middle_record])
+  put("public/{file_name}", @originals["public/{file_name}"])
+}
+
+fn withdraw_and_die(operation: Int) {
+  withdrawal = scenarios.start_command("a {withdraw_passage}")
+  _ = sim.pause_at_file_operation(
+    operation,
+    1m,
+    () => withdrawal.wait_for_exit(2m),
+    _ => withdrawal.signal(:kill),
+  )
+}
+
+test "whatever comes back or interrupts, what's newly listed is just what has left the public folder" (
+  steps: Steps,
+) with scenarios {
+  set_time_limit(120s)
+  with_archive(() => {
+    publish()
+    for name in ["ann", "middle", "bob"] { _ = succeed("export {name} --format txt") }
+    paths = files.map(name => "public/{name}") + ["{middle_record}"]
+    var witness = Witness { originals: Map.of(paths, path => (copy path, contents_of(path))) }
+    delete("public/middle.txt")
+
+    var was_interrupted = false
+    for step in steps + [Step.withdraw, Step.withdraw] {
+      match step {
+        :copy_back(choice) => witness.bring_back(files[Int(choice) % files.size])
+        :move_back(choice) => {
+          // Until a file has been listed, that folder is the only sign that it was pulled.
+          if was_interrupted { continue }
+          file_name = files[Int(choice) % files.size]
+          delete("{pulled_folder}/{file_name}")
+          witness.bring_back(file_name)
+        }
+        :lose_excerpt => {
+          if not names_in("public").any(name => name.starts_with("middle")) {
+            delete(middle_record)
+          }
+        }
+        :withdraw => {
+          witness.withdraw(was_interrupted)
+          was_interrupted = false
+        }
+        :withdraw_past_damage => {
+          put("private/transcripts/cy.json", "")
+          witness.watch(() => { expect run(withdraw_passage).exit_code == 1 })
+          delete("private/transcripts/cy.json")
+          was_interrupted = true
+        }
+        :withdraw_and_die(operation) => {
+          witness.watch(() => withdraw_and_die(Int(operation) + 1))
+          was_interrupted = true
+        }
+        :withdraw_another => if not witness.printed.is_empty() {
+          _ = succeed("withdraw ann@0:10-0:11")
+        }
+      }
+    }
   })
 }
