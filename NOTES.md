@@ -10,8 +10,6 @@
   with one word changed can be added after a receipt, and published with the withdrawn words.
 - **Should files be pulled before the wait at the gate?** Today they stay public while a job is
   suspended there. To pull them first would take a second search in every withdrawal.
-- **Should a repeat that pulls more files get a new receipt?** Today it prints the first one, so
-  those files are on none, against rule 5.
 
 ## Rules that must always hold
 1. Once I have my receipt, no managed public file has my withdrawn words, however many excerpts
@@ -19,7 +17,8 @@
 2. No job publishes my withdrawn words after that, even one that was already running.
 3. Excerpts that use only other parts of my interview stay available, and can still be made.
 4. If my withdrawal is interrupted, the passage stays closed, and the withdrawal can be finished.
-5. My receipt lists every file that was pulled and every job that was stopped, and no others.
+5. My receipt and its addenda together list every file that my withdrawal pulled, and no others. My
+   receipt lists every job that was stopped, and no others.
 6. Editors and exporters don't wait for each other's work, and never overwrite it.
 7. I get no receipt while a file that the program published, and can't trace, is still public.
 
@@ -47,8 +46,16 @@
 - An affected file is pulled whole. The rest of a closed transcript can still be cut and exported.
 - A transcript or a public file is never replaced. A command that would make the very same one
   succeeds.
-- Repeating a withdrawal searches again, and prints its first receipt. A file that it pulls a second
-  time is kept beside the first, as NAME.vtt.2 and so on.
+- Repeating a withdrawal searches again, and prints its receipt, which never changes, and then all
+  its addenda in order. A file that it pulls a second time is kept beside the first, as NAME.vtt.2
+  and so on.
+- A repeat adds an addendum if anything was pulled since the last receipt or addendum, even by a run
+  that was interrupted. It's issued on the same terms as a receipt. It lists each such file once,
+  under its public name, and then the files that weren't checked.
+- A pulled file is listed with the positions that it had then. If an older version of the program
+  pulled it and its transcript has gone, it's "at times that are no longer known".
+- In an older archive, the next repeat lists what earlier ones pulled. If that archive has been
+  copied, a file that was pulled twice before its receipt is listed once more.
 - Where two withdrawals want the same file, only the one that pulled it lists it.
 - A job that had died isn't listed as stopped. The next withdrawal removes its draft.
 - A job that's suspended in the gate, or just as it enters, holds up a withdrawal before it has

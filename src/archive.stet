@@ -7,7 +7,7 @@
 //     exports/               what each public file was exported from
 //     withdrawals.json       the passages that are closed
 //     withdrawals/N/         a withdrawal's pulled/ files, stopped/ jobs, notes of untraced/ files,
-//                            and receipt or refusal
+//                            and refusal, or receipt and addenda
 //     jobs/ID/               a job's registration and draft
 //     locks/NAME/            empty folders to lock
 import file_details
@@ -113,6 +113,27 @@ pub fn Archive.held_file(self, withdrawal: Withdrawal) -> Path {
 
 pub fn Archive.receipt_file(self, withdrawal: Withdrawal) -> Path {
   "{@withdrawal_folder(withdrawal)}/receipt.txt"
+}
+
+// Document 0 is the receipt, and the rest are its addenda.
+pub fn Archive.document_file(self, withdrawal: Withdrawal, number: Int) -> Path {
+  if number == 0 { return @receipt_file(withdrawal) }
+  "{@withdrawal_folder(withdrawal)}/addendum-{number}.txt"
+}
+
+pub fn Archive.document_count(self, withdrawal: Withdrawal) -> Size {
+  var count: Size = 0
+  while io.exists(@document_file(withdrawal, count)) { count += 1 }
+
+  count
+}
+
+pub fn Archive.tally_file(self, withdrawal: Withdrawal, document: Int) -> Path {
+  "{@withdrawal_folder(withdrawal)}/tally-{document}.json"
+}
+
+pub fn Archive.positions_file(self, withdrawal: Withdrawal) -> Path {
+  "{@withdrawal_folder(withdrawal)}/positions.json"
 }
 
 pub fn Archive.refusal_file(self, withdrawal: Withdrawal) -> Path {

@@ -43,10 +43,11 @@ claim never uses archives.Archive.ledger_file except [
   ledger.close,
 ]
 
-// The only way to a receipt is through all of a withdrawal's steps.
+// The only way to a receipt or an addendum is through all of a withdrawal's steps.
 claim never uses withdrawing.issue_receipt except [withdrawing.finish]
 claim never uses withdrawing.finish except [withdrawing.withdraw]
 claim never uses reports.receipt except [withdrawing.issue_receipt]
+claim never uses reports.addendum except [withdrawing.issue_receipt]
 
 // A job is only stopped by a withdrawal that has traced it, or by its own check.
 claim never uses registry.stop except [withdrawing.stop_if_affected, jobs.hand_in]

@@ -1,10 +1,12 @@
 // What a receipt and its addenda say was pulled.
 import sim
+import tasks
 import server/scenarios { power_loss }
 import ./helpers { contents_of, delete, entries, names_in, put, run, succeed, with_archive }
 
 const withdraw_passage = "withdraw ann@0:12-0:15"
 const pulled_folder = "private/withdrawals/1/pulled"
+const middle_record = "private/transcripts/middle.json"
 const ann_entry = "ann.vtt at 00:00:10.000-00:00:20.000"
 const middle_entry = "middle.vtt at 00:00:00.000-00:00:10.000"
 
@@ -54,15 +56,106 @@ test "a file that was pulled is on the receipt, even if its transcript has gone 
     with scenarios {
   with_archive(() => {
     publish()
+    _ = succeed("cut opening ann@0:00-0:20") + succeed("cut ending ann@0:40-1:00")
     put("private/transcripts/bob.json", "")
     expect run(withdraw_passage).exit_code == 1 and names_in("public").is_empty()
 
     for name in ["bob", "middle"] { delete("private/transcripts/{name}.json") }
     if each(false, true) {
-      _ = succeed("cut middle {each("ann@0:00-0:10", "ann@0:00-0:20")}")
+      put(middle_record, contents_of("private/transcripts/{each("opening", "ending")}.json"))
     }
 
     expect entries(succeed("resume"), "Pulled") == [ann_entry, middle_entry]
+  })
+}
+
+test "whatever interrupts a repeat, its files end up on one addendum that lasts" with scenarios {
+  set_time_limit(120s)
+  with_archive(() => {
+    publish()
+    receipt = succeed(withdraw_passage)
+    move("{pulled_folder}/middle.vtt", "public/middle.vtt")
+    outcome = simulate(() => run(withdraw_passage))
+    if outcome.exit_code == 0 {
+      power_loss()
+      expect outcome.stdout == "{receipt}\n" + contents_of("private/withdrawals/1/addendum-1.txt")
+    }
+
+    printed = succeed(withdraw_passage)
+    expect_addendum(printed, receipt, 1, "  {middle_entry}\n")
+    power_loss()
+    expect succeed(withdraw_passage) == printed and names_in("public").is_empty()
+  })
+}
+
+test "repeats that run at once share one addendum" with scenarios {
+  set_time_limit(120s)
+  with_archive(() => {
+    publish()
+    receipt = succeed(withdraw_passage)
+    put("public/middle.vtt", "from a backup")
+    printed = simulate(only: [], () => {
+      sim.set_max_delay(50ms)
+      tasks.map([1, 2, 3], _ => succeed(withdraw_passage))
+    })
+
+    for text in printed { expect_addendum(text, receipt, 1, "  {middle_entry}\n") }
+  })
+}
+
+test "a damaged tally holds up the addendum, but not the pull" with scenarios {
+  with_archive(() => {
+    publish()
+    receipt = succeed(withdraw_passage)
+    tally = "private/withdrawals/1/tally-0.json"
+    intact = contents_of(tally)
+    put(tally, "")
+    move("{pulled_folder}/middle.vtt", "public/middle.vtt")
+    expect run(withdraw_passage).stderr.contains("{tally} is damaged")
+    expect names_in("public").is_empty()
+
+    if each(true, false) { put(tally, intact) } else { delete(tally) }
+    expect_addendum(succeed(withdraw_passage), receipt, 1, "  {middle_entry}\n")
+  })
+}
+
+// Leaves the withdrawal's folder as the program did before there were addenda.
+fn forget_accounts() {
+  for name in names_in("private/withdrawals/1") {
+    if name is not "pulled" | "stopped" | "receipt.txt" { delete("private/withdrawals/1/{name}") }
+  }
+
+  scenarios.wait(1m)
+}
+
+test "an older archive gets an addendum only for what its receipt left out" with scenarios {
+  with_archive(() => {
+    publish()
+    delete("public/middle.vtt")
+    put("public/middle.txt", "")
+    if each(false, true) {
+      // The receipt lists it once, though it was pulled twice.
+      put("private/transcripts/cy.json", "")
+      expect run(withdraw_passage).exit_code == 1
+      delete("private/transcripts/cy.json")
+      put("public/middle.txt", "")
+    }
+
+    receipt = succeed(withdraw_passage)
+    forget_accounts()
+    expect succeed(withdraw_passage) == receipt
+
+    // These are what an older repeat would have pulled.
+    for name in ["middle.vtt", "middle.txt.3"] { put("{pulled_folder}/{name}", "") }
+    move("{pulled_folder}/ann.vtt", "public/ann.vtt")
+    is_lost = each(false, true)
+    if is_lost { delete(middle_record) }
+    place = if is_lost { "times that are no longer known" } else { "00:00:00.000-00:00:10.000" }
+
+    printed = succeed(withdraw_passage)
+    body = "  {ann_entry}\n  middle.vtt at {place}\n  middle.txt at {place}\n"
+    expect_addendum(printed, receipt, 1, body)
+    expect succeed(withdraw_passage) == printed
   })
 }
 
@@ -79,7 +172,6 @@ type Step =
 type Steps = List<Step> where it.size <= 12
 
 const files: List<Text> = ["ann.vtt", "ann.txt", "middle.vtt", "middle.txt"]
-const middle_record = "private/transcripts/middle.json"
 
 // Watches the public folder as a visitor would. `owed` is what has left it since the last success.
 data Witness { originals: Map<Text, Text>, printed: Text = "", owed: Set<Text> = Set() }

@@ -32,6 +32,8 @@ pub data Findings {
   unmanaged: List<Text>,
 }
 
+const pulled_title = "Pulled from the public folder"
+
 // A receipt may be handed to others, so it has none of the narrator's words.
 pub fn receipt(withdrawal: Withdrawal, findings: Findings, now: Moment) -> Text {
   heading = """
@@ -42,10 +44,30 @@ pub fn receipt(withdrawal: Withdrawal, findings: Findings, now: Moment) -> Text 
 
     """
   heading
-    + section("Pulled from the public folder", findings.files.map(describe_copy))
+    + section(pulled_title, findings.files.map(describe_copy))
     + section("Jobs stopped", findings.drafts.map(describe_draft))
     + section("Kept private from now on", findings.transcripts.map(describe_appearance))
     + unmanaged_section(findings.unmanaged)
+}
+
+// Returns when a receipt was finished, and the files that it lists as pulled.
+pub fn read_receipt(text: Str) -> (Moment, List<Text>)? {
+  finished =
+    try text.lines().filter_map(line => time.parse(try line.strip_prefix("Finished: "))).first()
+  pulled = try text.split_text("\n\n").first_where(part => part.starts_with(pulled_title))
+  (finished, pulled.lines()[1..].map(line => copy line.trim().cut(' ').0))
+}
+
+pub fn addendum(
+  withdrawal: Withdrawal,
+  number: Int,
+  files: [Copy],
+  unmanaged: [Text],
+  now: Moment,
+) -> Text {
+  "Addendum {number} to withdrawal {withdrawal.number}\nFinished: {time.format(now)}\n"
+    + section(pulled_title, files.map(describe_copy))
+    + unmanaged_section(unmanaged)
 }
 
 pub fn preview(passage: Passage, findings: Findings) -> Text {
@@ -118,4 +140,7 @@ fn describe_appearance(appearance: Appearance) -> Text {
 
 fn list_pieces(pieces: [Piece]) -> Text { pieces.map(piece => "{piece}").join(" ") }
 
-fn at(positions: [Span]) -> Text { "at " + positions.map(span => "{span}").join(", ") }
+fn at(positions: [Span]) -> Text {
+  if positions.is_empty() { return "at times that are no longer known" }
+  "at " + positions.map(span => "{span}").join(", ")
+}

@@ -4,20 +4,22 @@
 // read off that folder. So a second run can take up wherever the first one ended, and still account
 // for all that both did.
 import io
+import json
 import ./archive { Archive, Gate }
 import ./formats { Format }
 import ./holds
 import ./inspection { Inspection, Untraced, inspect }
 import ./jobs
 import ./ledger { Withdrawal }
+import ./pulls { Tally }
 import ./refusal { Refusal }
 import ./registry
 import ./reports { Findings }
-import ./survey { Survey }
+import ./survey { Copy, Survey }
 import ./tracing
 import ./transcript { Name, Passage, Transcript }
 
-// Returns the receipt. To finish a withdrawal that was interrupted, call it again.
+// Returns the receipt and its addenda. To finish a withdrawal that was interrupted, call it again.
 pub fn withdraw(archive: Archive, passage: Passage) -> Text {
   // Nothing is stopped or pulled until the passage is closed.
   claim before finish(_, closed) {
@@ -294,7 +296,7 @@ fn pull_files(archive: Archive, withdrawal: Withdrawal, found: Survey) {
     }
   }
 
-  claim never uses files except [files.read, io.rename_new, io.sync]
+  claim never uses files except [files.read, pulls.note_positions, io.rename_new, io.sync]
 
   // The moves are synced, even those of an earlier run.
   claim if succeeds {
@@ -302,15 +304,20 @@ fn pull_files(archive: Archive, withdrawal: Withdrawal, found: Survey) {
       and io.sync(archive.public_folder()) returned _
   }
 
+  // Trouble with the accounts keeps no file public. The receipt needs the tally, and will report
+  // it.
+  tally: Tally? = pulls.tally(archive, withdrawal) catch _ { none }
   copies = found.copies_in(archive.public_folder())
   var failures = List<io.Error>()
+  pulls.note_positions(archive, withdrawal, copies) catch e { failures.push(e) }
   for done, file in copies {
     invariant every earlier in copies[..done] {
       io.rename_new(from: archive.public_file(earlier.file_name)) called
         and (was_pulled(withdrawal, earlier.file_name) or not failures.is_empty())
     }
 
-    pull_file(archive, withdrawal, file.file_name) catch e { failures.push(e) }
+    version = unlisted_version(tally, file.file_name)
+    pull_file(archive, withdrawal, file.file_name, version) catch e { failures.push(e) }
   }
 
   if failures.first() is some(failure) { fail failure }
@@ -320,20 +327,28 @@ fn pull_files(archive: Archive, withdrawal: Withdrawal, found: Survey) {
   io.sync(archive.public_folder())
 }
 
+// A listed version may be free, if that copy was moved back, but a pull under it would never be
+// listed. Without the tally, the clock gives a version that's higher than any before.
+fn unlisted_version(tally: Tally?, file_name: Str) -> Int {
+  if tally is some(known) { known.version_of(file_name) + 1 } else { Clock.now().ms() }
+}
+
 // The name may be taken, by a file that came back or by a move that a power cut left with both
 // names. Later ones become NAME.vtt.2 and so on.
-fn pull_file(archive: Archive, withdrawal: Withdrawal, file_name: Str) {
+fn pull_file(archive: Archive, withdrawal: Withdrawal, file_name: Str, first_version: Int) {
   claim if succeeds { io.rename_new returned _ }
   claim io.rename_new(from: archive.public_file(file_name)) called
 
   claim before io.rename_new(from, to, durable) {
     from == archive.public_file(file_name)
-      and any version: Int { to == archive.pulled_file(withdrawal, file_name, version) }
+      and any version: Int {
+        version >= first_version and to == archive.pulled_file(withdrawal, file_name, version)
+      }
       and durable
   }
 
   public_file = archive.public_file(file_name)
-  var version = 1
+  var version = first_version
   loop {
     pulled_file = archive.pulled_file(withdrawal, file_name, version)
     io.rename_new(public_file, pulled_file) catch io.Error { reason: :exists, .. } {
@@ -349,17 +364,19 @@ spec fn was_pulled(withdrawal: Withdrawal, file_name: Str) -> Bool {
   pull_file(withdrawal: withdrawal, file_name: file_name) returned _
 }
 
-// A withdrawal has only one receipt, so if it was finished before, this returns that one.
+// Issues the receipt, or if there is one, an addendum for any files that aren't listed yet. Returns
+// the receipt and all its addenda.
 fn issue_receipt(
   archive: Archive,
   withdrawal: Withdrawal,
   found: Survey,
   unchecked: [Text],
 ) -> Text {
-  // It lists the files that are in this withdrawal's folder, and the jobs that are.
+  // Each lists the unlisted files in this withdrawal's folder, and a receipt has the jobs that are
+  // there.
   claim before reports.receipt(subject, findings, _) {
     subject == withdrawal
-      and Survey.copies_in(found, archive.pulled_folder(withdrawal)) returned findings.files
+      and are_unlisted(withdrawal, findings.files)
       and findings.transcripts == found.appearances
   }
 
@@ -369,24 +386,69 @@ fn issue_receipt(
     }
   }
 
-  // Nobody is given a receipt that a power cut could take back.
+  claim before reports.addendum(subject, _, files, _, _) {
+    subject == withdrawal and are_unlisted(withdrawal, files) and not files.is_empty()
+  }
+
+  // No file that's unlisted stays so.
+  claim if succeeds {
+    last pulls.copies returned files and (files.is_empty() or io.save_new returned _)
+  }
+
+  claim if succeeds { read_documents(withdrawal: withdrawal) returned result }
+
+  number = archive.document_count(withdrawal)
+  tally = pulls.tally(archive, withdrawal)
+  pulled = pulls.all(archive, withdrawal)
+  files = pulls.copies(archive, withdrawal, tally.unlisted(pulled), found)
+  if number == 0 or not files.is_empty() {
+    document = if number == 0 {
+      stopped = registry.stopped_by(archive, withdrawal)
+      drafts = survey.drafts_of(archive, stopped, withdrawal.passage)
+      findings = Findings { files, drafts, transcripts: found.appearances, unmanaged: unchecked }
+      reports.receipt(withdrawal, findings, Clock.now())
+    } else {
+      reports.addendum(withdrawal, number, files, unchecked, Clock.now())
+    }
+
+    io.save(archive.tally_file(withdrawal, number), json.encode(tally.including(pulled)))
+    io.save_new(archive.document_file(withdrawal, number), document)
+  }
+
+  read_documents(archive, withdrawal)
+}
+
+// Whether these are just the files in the withdrawal's folder that its tally doesn't have.
+spec fn are_unlisted(withdrawal: Withdrawal, files: [Copy]) -> Bool {
+  last pulls.tally(_, counted) returned tally
+    and last pulls.all(_, puller) returned pulled
+    and counted == withdrawal
+    and puller == withdrawal
+    and every pull in pulled {
+      if pull.version > tally.version_of(pull.file_name) {
+        any file in files { file.file_name == pull.file_name }
+      }
+    }
+    and every file in files {
+      any pull in pulled {
+        pull.file_name == file.file_name and pull.version > tally.version_of(pull.file_name)
+      }
+    }
+}
+
+fn read_documents(archive: Archive, withdrawal: Withdrawal) -> Text {
+  // Nobody is given a document that a power cut could take back.
   claim before io.read_text(file, _) {
-    file == archive.receipt_file(withdrawal)
-      and (io.save_new(file) returned _ or io.sync_parent(file) returned _)
+    io.sync_parent(archive.receipt_file(withdrawal)) returned _
+      and any number: Int { file == archive.document_file(withdrawal, number) }
   }
 
-  claim if succeeds { io.read_text returned result }
-
-  stopped = registry.stopped_by(archive, withdrawal)
-  findings = Findings {
-    files: found.copies_in(archive.pulled_folder(withdrawal)),
-    drafts: survey.drafts_of(archive, stopped, withdrawal.passage),
-    transcripts: found.appearances,
-    unmanaged: unchecked,
+  // An earlier run may have been killed before this.
+  io.sync_parent(archive.receipt_file(withdrawal))
+  var documents = List<Text>()
+  for number in 0..archive.document_count(withdrawal) {
+    documents.push(io.read_text(archive.document_file(withdrawal, number)))
   }
 
-  file = archive.receipt_file(withdrawal)
-  receipt = reports.receipt(withdrawal, findings, Clock.now())
-  io.save_new(file, receipt) catch io.Error { reason: :exists, .. } { io.sync_parent(file) }
-  io.read_text(file)
+  documents.join("\n")
 }

@@ -248,13 +248,15 @@ test "whatever was done by hand, a receipt warns of each file left that isn't a 
   })
 }
 
-test "a repeat gets the same receipt, and pulls a file that was put back by hand" with scenarios {
+test "a repeat keeps the same receipt, and pulls a file that was put back by hand" with scenarios {
   with_archive(() => {
     publish_excerpts()
     receipt = succeed(withdraw_passage)
     write_file("a/public/harbor.vtt", "from a backup")
     scenarios.wait(1h)
-    expect succeed(withdraw_passage) == receipt
+    addendum =
+      succeed(withdraw_passage).strip_prefix("{receipt}\n") else panic("the receipt changed")
+    expect listed(addendum, "Pulled") == ["harbor.vtt"]
     expect names_in("public") == ["bob.vtt", "ending.vtt"]
     expect succeed("resume") == ""
   })

@@ -1,0 +1,148 @@
+// Keeps account of the files that a withdrawal has pulled, and of which ones it has yet to list.
+//
+// Its documents are the receipt, which is number 0, and then the addenda. Each is saved after a
+// tally of what's listed up to it, and that tally only counts once the document is there.
+import file_details
+import io
+import json { Json }
+import ./archive { Archive, read_record }
+import ./formats
+import ./ledger { Withdrawal }
+import ./refusal { Refusal }
+import ./reports
+import ./survey { Copy, Survey }
+import ./timing { Span }
+
+// A file in pulled/. Those with one public name have rising versions.
+pub data Pull { file_name: Text, version: Int }
+
+// The highest version that has been listed, for each public name.
+pub data Tally { versions: Map<Text, Int> }
+
+pub Tally is Json { is_saved = true }
+
+// Where the passage was in each file as it was pulled. Its transcript may not last until it's
+// listed.
+data Positions { by_file: Map<Text, List<Span>> }
+
+Positions is Json { is_saved = true }
+
+pub fn Tally.version_of(self, file_name: Str) -> Int { @versions.get(file_name) else 0 }
+
+pub fn Tally.unlisted(self, pulls: [Pull]) -> List<Text> {
+  claim every pull in pulls {
+    if pull.version > @version_of(pull.file_name) { result.has(pull.file_name) }
+  }
+
+  claim every name in result {
+    any pull in pulls { pull.file_name == name and pull.version > @version_of(name) }
+  }
+
+  fresh = pulls.filter(pull => pull.version > @version_of(pull.file_name))
+  Set.of(fresh.map(pull => copy pull.file_name)).keys()
+}
+
+pub fn Tally.including(self, pulls: [Pull]) -> Tally {
+  // Nothing is listed twice.
+  claim every pull in pulls { pull.version <= result.version_of(pull.file_name) }
+  claim every name: Text { @version_of(name) <= result.version_of(name) }
+
+  var tally = copy self
+  for pull in pulls {
+    tally.versions[pull.file_name] = max(tally.version_of(pull.file_name), pull.version)
+  }
+
+  tally
+}
+
+pub fn all(archive: Archive, withdrawal: Withdrawal) -> List<Pull> {
+  claim if succeeds {
+    last io.list_names(folder) returned names
+      and folder == archive.pulled_folder(withdrawal)
+      and result == names.filter_map(name => parse_pull(name))
+  }
+
+  io.list_names(archive.pulled_folder(withdrawal)).filter_map(name => parse_pull(name))
+}
+
+// Reads a name that `Archive.pulled_file` made.
+fn parse_pull(name: Str) -> Pull? {
+  if formats.parse_file_name(name) is not none { return Pull { file_name: name, version: 1 } }
+  (file_name, version) = name.cut_last('.')
+  _ = try formats.parse_file_name(file_name)
+  Pull { file_name, version: try (try version).to_int() }
+}
+
+expect parse_pull("ann.vtt.12") == Pull { file_name: "ann.vtt", version: 12 }
+expect parse_pull("ann.vtt.bak") is none and parse_pull("notes.2") is none
+
+pub fn tally(archive: Archive, withdrawal: Withdrawal) -> Tally {
+  documents = archive.document_count(withdrawal)
+  if documents == 0 { return Tally { versions: Map() } }
+  read_record<Tally>(
+    archive.tally_file(withdrawal, documents - 1)
+  ) catch io.Error { reason: :missing, .. } {
+    tally_from_receipt(archive, withdrawal)
+  }
+}
+
+// An older archive has no tallies. Its receipt gives the names, and a second version of one of
+// those was listed only if it was moved before the receipt was finished.
+fn tally_from_receipt(archive: Archive, withdrawal: Withdrawal) -> Tally {
+  file = archive.receipt_file(withdrawal)
+  (finished, file_names) = reports.read_receipt(io.read_text(file))
+    else fail Refusal.damaged("{file}", "it isn't a receipt")
+  named = Tally { versions: Map.of(file_names, file_name => (copy file_name, 1)) }
+  if Clock.now() < finished { return named }  // The clock was set back, so file times say nothing.
+  named.including(all(archive, withdrawal).filter(pull => {
+    kept = archive.pulled_file(withdrawal, pull.file_name, pull.version)
+    moved = file_details.metadata(kept, follow: false)?.changed
+    named.versions.has(pull.file_name) and moved is some(time) and time.moment() < finished
+  }))
+}
+
+pub fn note_positions(archive: Archive, withdrawal: Withdrawal, files: [Copy]) {
+  if files.is_empty() { return }
+  var positions = noted_positions(archive, withdrawal)
+  for file in files { positions.by_file[file.file_name] = file.positions }
+  io.save(archive.positions_file(withdrawal), json.encode(positions))
+}
+
+// A file can be listed without its positions, so damage to them holds up nothing.
+fn noted_positions(archive: Archive, withdrawal: Withdrawal) -> Positions {
+  read_record<Positions>(archive.positions_file(withdrawal)) catch e {
+    if e is io.Error(failure) and failure.reason is not :missing { fail failure }
+    Positions { by_file: Map() }
+  }
+}
+
+// Returns these pulled files with their positions, which are empty if nothing says where they were.
+pub fn copies(
+  archive: Archive,
+  withdrawal: Withdrawal,
+  file_names: [Text],
+  found: Survey,
+) -> List<Copy> {
+  claim if succeeds {
+    every name in file_names {
+      any file in result { file.file_name == name }
+    }
+  }
+
+  claim if succeeds {
+    every file in result { file_names.has(file.file_name) }
+  }
+
+  noted = noted_positions(archive, withdrawal).by_file
+  traced = found.copies_in(archive.pulled_folder(withdrawal))
+  current = Map.of(traced, file => (copy file.file_name, copy file.positions))
+  file_names.sorted_by(file_name => listing_order(file_name)).map(file_name => {
+    Copy { file_name, positions: noted.get(file_name) else current.get(file_name) else [] }
+  })
+}
+
+// The order in which a search finds them: by the name of the transcript's file, and then by format.
+fn listing_order(file_name: Str) -> (Text, Int) {
+  (name, format) = formats.parse_file_name(file_name) else panic("only exports' names are pulled")
+  ("{name}.json", Int(format))
+}
