@@ -39,7 +39,9 @@
 - Files that people put in public/ hold up nothing, and nor does a hand edit to an export whose
   transcript is sound. The receipt lists them as not checked.
 - A file under a name that was exported before counts as the earlier export that it equals, or else
-  as a hand edit of the latest. Repeating an export doesn't change where its file came from.
+  as a hand edit of the latest. But once a withdrawal has finished that pulled it or had it taken
+  out, new contents under its name are someone's own, such as a notice.
+- Repeating an export doesn't change where its file came from.
 - In an archive from before exports were recorded, a file with no record counts as an export if it
   has an export's name and either begins with the export's note or has a damaged transcript. If it
   differs from its transcript's export, the transcript counts as made again if it's the newer file.

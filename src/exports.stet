@@ -2,7 +2,8 @@
 // delete transcripts and make them again.
 //
 // A source is saved twice. One record goes by the file's contents, and so outlasts later exports
-// under that name. The other is the name's latest, for a file that has been edited by hand.
+// under that name. The other is the name's latest, for a file that has been edited by hand, and is
+// removed once a withdrawal has seen that file leave.
 import codec
 import file_details
 import io
@@ -51,21 +52,53 @@ fn save(archive: Archive, file_name: Str, contents: Str, source: Source) {
   io.save(version_file(archive, file_name, contents), encoded)
 }
 
-// Returns none if nothing was ever exported under this name.
+// Returns none if the public file of this name isn't known to be an export.
 pub fn source_of(archive: Archive, file_name: Str) -> Source? {
   claim never uses files except [files.read]
 
-  latest = try read_source(archive.export_record(file_name))
-
-  // Whatever keeps the file from being read, it's in the place of the latest export.
-  key = key_of_public_file(archive, file_name) catch _ { return latest }
-  read_source(archive.export_record(key)) else latest
+  key = key_of(file_name, archive.public_file(file_name))
+  version = if key is some(known) { read_source(archive.export_record(known)) } else { none }
+  latest = read_source(archive.export_record(file_name))
+  version else latest
 }
 
-fn key_of_public_file(archive: Archive, file_name: Str) -> Text {
+// For an export that's leaving. If it was edited by hand, it will still be known should it come
+// back.
+pub fn keep_version(archive: Archive, file_name: Str, file: Path) {
+  latest = archive.export_record(file_name)
+  if not io.exists(latest) { return }
+  version = archive.export_record(key_of(file_name, file) else return)
+  if not io.exists(version) { io.save(version, io.read(latest)) }
+}
+
+pub fn keep_public_version(archive: Archive, file_name: Str) {
+  claim never uses files except [files.read, io.save]
+  claim before io.save(file, _, _) {
+    any key: Text { file == archive.export_record(key) }
+  }
+
+  keep_version(archive, file_name, archive.public_file(file_name))
+}
+
+// Once an export has left, a file with new contents under its name is someone's own. This isn't
+// synced, since a record that comes back can only hold up a receipt.
+pub fn release_name(archive: Archive, file_name: Str) {
+  claim never uses files except [files.read, io.remove]
+  claim before io.remove(file, _) {
+    file == archive.export_record(file_name)
+      and io.exists(archive.public_file(file_name)) returned false
+  }
+
+  if not io.exists(archive.public_file(file_name)) {
+    io.remove(archive.export_record(file_name), durable: false)
+  }
+}
+
+// Returns none for a link that leads nowhere, or whatever else can't be read as a file.
+fn key_of(file_name: Str, file: Path) -> Text? {
   var hash = start_hash(file_name)
-  file = file_details.open_regular_file(archive.public_file(file_name))
-  file.read_with(f: part => hash.add(part))
+  opened = file_details.open_regular_file(file) catch _ { return none }
+  opened.read_with(f: part => hash.add(part))
   codec.hex(hash.digest())
 }
 

@@ -4,6 +4,7 @@ import file_trees
 import io
 import json
 import ./archive { Archive, read_record }
+import ./exports
 import ./inspection { Untraced }
 import ./ledger { Withdrawal }
 
@@ -11,12 +12,20 @@ pub fn add(archive: Archive, withdrawal: Withdrawal, files: [Untraced]) {
   if files.is_empty() { return }
   folder = archive.untraced_folder(withdrawal)
   io.make_folders(folder)
-  for file in files { io.save("{folder}/{file.file_name}.json", json.encode(file)) }
+  for file in files {
+    exports.keep_public_version(archive, file.file_name)
+    io.save("{folder}/{file.file_name}.json", json.encode(file))
+  }
+
   io.save(archive.held_file(withdrawal), "")
 }
 
 // The notes stay, so that a repeat isn't held up by the same transcripts.
-pub fn lift(archive: Archive, withdrawal: Withdrawal) { io.remove(archive.held_file(withdrawal)) }
+pub fn lift(archive: Archive, withdrawal: Withdrawal) {
+  if not io.exists(archive.held_file(withdrawal)) { return }
+  for file in all(archive, withdrawal) { exports.release_name(archive, file.file_name) }
+  io.remove(archive.held_file(withdrawal))
+}
 
 pub fn all(archive: Archive, withdrawal: Withdrawal) -> List<Untraced> {
   folder = archive.untraced_folder(withdrawal)

@@ -3,6 +3,7 @@ import cli
 import io
 import system
 import ./archive as archives
+import ./exports
 import ./formats { Format }
 import ./inspection
 import ./interviews
@@ -20,6 +21,8 @@ claim never uses archives.Archive.public_file except [
   jobs.output_of,
   withdrawing.pull_files,
   inspection.inspect,
+  exports.release_name,
+  exports.keep_public_version,
 ]
 
 claim never uses archives.Archive.public_folder except [

@@ -6,6 +6,7 @@ import file_details
 import io
 import json { Json }
 import ./archive { Archive, read_record }
+import ./exports
 import ./formats
 import ./ledger { Withdrawal }
 import ./refusal { Refusal }
@@ -99,6 +100,18 @@ fn tally_from_receipt(archive: Archive, withdrawal: Withdrawal) -> Tally {
     moved = file_details.metadata(kept, follow: false)?.changed
     named.versions.has(pull.file_name) and moved is some(time) and time.moment() < finished
   }))
+}
+
+// Frees the names of the files that have been pulled since the last document, for people's own use.
+pub fn release_names(archive: Archive, withdrawal: Withdrawal) {
+  listed = tally(archive, withdrawal)
+  fresh = all(archive, withdrawal).filter(pull => pull.version > listed.version_of(pull.file_name))
+  for pull in fresh {
+    kept = archive.pulled_file(withdrawal, pull.file_name, pull.version)
+    exports.keep_version(archive, pull.file_name, kept)
+  }
+
+  for pull in fresh { exports.release_name(archive, pull.file_name) }
 }
 
 pub fn note_positions(archive: Archive, withdrawal: Withdrawal, files: [Copy]) {

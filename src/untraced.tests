@@ -463,3 +463,26 @@ test "resume also finishes a repeat that an untraced file held up" with scenario
     expect succeed("status").ends_with("(finished)\n") and succeed("resume") == ""
   })
 }
+
+test "once an export has left, it's known if it comes back, and a notice in its place isn't ours"
+    with scenarios {
+  with_archive(() => {
+    _ = publish_middle("txt")
+    if each(false, true) { put("public/middle.txt", "ann says 1, edited") }
+    export = contents_of("public/middle.txt")
+    if each(false, true) {
+      _ = succeed(withdraw_passage)
+      delete(middle_record)
+    } else {
+      delete(middle_record)
+      expect_untraced(withdraw_passage, ["middle.txt"])
+      delete("public/middle.txt")
+      _ = succeed("resume")
+    }
+
+    put("public/middle.txt", "This excerpt has been withdrawn.")
+    expect listed(succeed("withdraw bob@0:00-0:10"), "In the public folder") == ["middle.txt"]
+    put("public/middle.txt", export)
+    expect_untraced("withdraw bob@0:10-0:20", ["middle.txt"])
+  })
+}

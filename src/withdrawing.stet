@@ -190,6 +190,7 @@ fn finish(archive: Archive, withdrawal: Withdrawal) -> Text {
 
   public.require_traced()
   if public.affected.first() is some(file_name) { fail Refusal.not_pulled(file_name) }
+  pulls.release_names(archive, withdrawal)
   receipt = issue_receipt(archive, withdrawal, found, public.unchecked)
   holds.lift(archive, withdrawal)
   receipt
