@@ -32,6 +32,12 @@ fn fingerprint(cues: [Cue]) -> Text {
 
 // For a file that's about to be published.
 pub fn record(archive: Archive, file_name: Str, contents: Str, cues: [Cue]) {
+  claim if succeeds {
+    any save(_, saved_name, saved_contents, source) returned _ {
+      saved_name == file_name and saved_contents == contents and source.is_of(cues)
+    }
+  }
+
   save(archive, file_name, contents, Source.of(cues))
 }
 
@@ -42,8 +48,16 @@ pub fn record_repeat(archive: Archive, file_name: Str, contents: Str, cues: [Cue
 }
 
 fn save(archive: Archive, file_name: Str, contents: Str, source: Source) {
+  claim before io.save(_, saved, durable) {
+    durable
+      and last json.encode<Source>(encoded_source) returned text
+      and encoded_source == source
+      and saved == text.bytes
+  }
+
   claim if succeeds {
-    io.save(archive.export_record(file_name), _, true) returned _
+    io.save(archive.export_record(file_name)) returned _
+      and io.save(version_file(archive, file_name, contents)) returned _
   }
 
   io.make_folders(archive.exports_folder())  // An older archive has none.

@@ -40,8 +40,21 @@ type Standing = innocent | affected | untraced(Untraced) | unchecked
 pub fn inspect(archive: Archive, passage: Passage) -> Inspection {
   claim never uses files except [files.read]
 
+  // No file that has the passage, or can't be traced, is passed over in silence.
+  claim if succeeds and result.affected.is_empty() and result.untraced.is_empty() {
+    any io.list_names(folder) returned names {
+      folder == archive.public_folder()
+        and every name in names { has_passed(name, passage, result.unchecked) }
+    }
+  }
+
+  file_names = io.list_names(archive.public_folder())
   var inspection = Inspection {}
-  for file_name in io.list_names(archive.public_folder()) {
+  for done, file_name in file_names {
+    invariant if inspection.affected.is_empty() and inspection.untraced.is_empty() {
+      every earlier in file_names[..done] { has_passed(earlier, passage, inspection.unchecked) }
+    }
+
     match standing_of(archive, file_name, passage) {
       :innocent => {}
       :affected => inspection.affected.push(file_name)
@@ -53,7 +66,37 @@ pub fn inspect(archive: Archive, passage: Passage) -> Inspection {
   inspection
 }
 
+spec fn has_passed(file_name: Str, passage: Passage, unchecked: [Text]) -> Bool {
+  any standing_of(_, judged, sought) returned standing {
+    judged == file_name
+      and sought == passage
+      and (standing is :innocent
+        or (standing is :unchecked and any name in unchecked { name == file_name }))
+  }
+}
+
 fn standing_of(archive: Archive, file_name: Str, passage: Passage) -> Standing {
+  // A known export only passes if its transcript still has the same cues, and not the passage.
+  claim if succeeds
+      and result is :innocent | :unchecked
+      and formats.parse_file_name(file_name) is some((stem, _)) {
+    last exports.source_of(_, asked) returned recorded
+      and asked == file_name
+      and if recorded is some(known) {
+        last Archive.transcript(_, named) returned current
+          and named == stem
+          and known.is_of(current.cues)
+          and not tracing.has_passage(current.cues, passage)
+      }
+  }
+
+  // An export whose transcript is sound holds up nothing, whatever has been done to the file.
+  claim if succeeds and result is :untraced(_) {
+    not (last exports.source_of returned some(known)
+      and last Archive.transcript returned current
+      and known.is_of(current.cues))
+  }
+
   (name, format) = formats.parse_file_name(file_name) else return :unchecked
   transcript = archive.transcript(name) catch e {
     problem = match e {
