@@ -27,7 +27,16 @@ pub fn Source.is_of(self, cues: [Cue]) -> Bool { @fingerprint == fingerprint(cue
 
 // Two transcripts may have the same words from different places, so this covers the origins too.
 fn fingerprint(cues: [Cue]) -> Text {
-  codec.hex(sha256.sha256(json.encode(cues.map(cue => (cue.at, copy cue.origin, copy cue.words)))))
+  var hash = Sha256.new()
+  for cue in cues {
+    said = cue.origin.span
+    for time in [cue.at.start, cue.at.end, said.start, said.end] { hash.add(u64(time).le_bytes()) }
+    for size in [cue.origin.interview.size, cue.words.size] { hash.add(u64(size).le_bytes()) }
+    hash.add(cue.origin.interview)
+    hash.add(cue.words)
+  }
+
+  codec.hex(hash.digest())
 }
 
 // For a file that's about to be published.
