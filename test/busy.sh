@@ -71,3 +71,12 @@ grep -qF '  everything.vtt at 100:10:00.000-100:10:03.000' receipt || fail "ever
 sed -n '/^Pulled/,/^$/s/^  \(secret[^ ]*\) .*/\1/p' receipt | sort > pulled
 sort secret*.published | diff - pulled
 [ "$(ls -A archive/public | wc -l)" = 76 ] || fail "expected long.vtt and 75 other excerpts"
+
+# The longest export comes back while its record is lost, and is pulled once that's put back.
+cp archive/private/withdrawals/1/pulled/everything.vtt archive/public/
+mv archive/private/transcripts/everything.json .
+if narrator withdraw ann@10:00-10:03 2> err; then fail "an untraced export held up nothing"; fi
+grep -qF public/everything.vtt err || fail "the untraced export wasn't named"
+mv everything.json archive/private/transcripts/
+narrator resume | sed -n '/^Addendum 1/,$p' > addendum
+grep -qF '  everything.vtt at 100:10:00.000-100:10:03.000' addendum || fail "it's on no addendum"
