@@ -55,7 +55,8 @@
   that was interrupted. It's issued on the same terms as a receipt. It lists each such file once,
   under its public name, and then the files that weren't checked.
 - A pulled file is listed with the positions that it had then. If an older version of the program
-  pulled it and its transcript has gone, it's "at times that are no longer known".
+  pulled it and its transcript has gone, it's "at times that are no longer known". So is a stopped
+  job whose source has gone.
 - In an older archive, the next repeat lists what earlier ones pulled. If that archive has been
   copied, a file that was pulled twice before its receipt is listed once more.
 - Where two withdrawals want the same file, only the one that pulled it lists it.

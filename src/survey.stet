@@ -88,6 +88,18 @@ pub fn drafts_of(archive: Archive, wanted: [Job], passage: Passage) -> List<Draf
   drafts
 }
 
+// A job that has been stopped can be listed without its positions, if its sources have gone.
+pub fn stopped_drafts(archive: Archive, stopped: [Job], passage: Passage) -> List<Draft> {
+  claim if succeeds { result.map(draft => draft.job) == stopped }
+
+  var drafts = List<Draft>()
+  for job in stopped {
+    drafts.push(draft_of(archive, job, passage) catch Refusal(_) { Draft { job, positions: [] } })
+  }
+
+  drafts
+}
+
 pub fn Survey.require_complete(self, excused: [Name] = []) {
   claim succeeds == every skipped in @unreadable { excused.has(skipped.name) }
 

@@ -2,8 +2,8 @@
 import sim
 import server/scenarios { read_file }
 import ./helpers {
-  contents_of, delete, entries, interview, listed, names_in, put, run, start_review, succeed,
-  with_archive,
+  answer, contents_of, delete, entries, interview, listed, names_in, put, run, start_review,
+  succeed, with_archive,
 }
 
 const withdraw_passage = "withdraw ann@0:12-0:15"
@@ -484,5 +484,19 @@ test "once an export has left, it's known if it comes back, and a notice in its 
     expect listed(succeed("withdraw bob@0:00-0:10"), "In the public folder") == ["middle.txt"]
     put("public/middle.txt", export)
     expect_untraced("withdraw bob@0:10-0:20", ["middle.txt"])
+  })
+}
+
+test "a stopped job whose source is gone doesn't block the way out" with scenarios {
+  with_archive(() => {
+    _ = publish_middle("txt")
+    exporter = start_review("export middle")
+    if each(false, true) { delete(middle_record) } else { put(middle_record, "") }
+    expect_untraced(withdraw_passage, ["middle.txt"])
+    expect answer(exporter, "y") == 3
+
+    delete("public/middle.txt")
+    [stopped] = entries(succeed("resume"), "Jobs stopped") else panic("one job was stopped")
+    expect stopped.starts_with("export middle.vtt at times that are no longer known (process ")
   })
 }

@@ -405,7 +405,7 @@ fn issue_receipt(
   if number == 0 or not files.is_empty() {
     document = if number == 0 {
       stopped = registry.stopped_by(archive, withdrawal)
-      drafts = survey.drafts_of(archive, stopped, withdrawal.passage)
+      drafts = survey.stopped_drafts(archive, stopped, withdrawal.passage)
       findings = Findings { files, drafts, transcripts: found.appearances, unmanaged: unchecked }
       reports.receipt(withdrawal, findings, Clock.now())
     } else {
