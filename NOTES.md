@@ -1,15 +1,15 @@
 # Notes
 
 ## Open questions
-- **Should a withdrawal also destroy the private copies?** The spec says that files are moved out
-  of the public folder, so nothing is erased. The words stay in the private folder.
-- **Can a narrator take a withdrawal back?** The spec doesn't say so, so a passage stays closed for
-  good, even after its receipt.
-- **Is a corrected transcript the same interview?** It's added under a new name and counts as
-  another one, since its times may differ. A passage has to be withdrawn from each. Today a copy
-  with one word changed can be added after a receipt, and published with the withdrawn words.
-- **Should files be pulled before the wait at the gate?** Today they stay public while a job is
-  suspended there. To pull them first would take a second search in every withdrawal.
+- **Should an interview that's gone get a receipt?** Once its untraced export is taken out, `resume`
+  finishes, as asked. But nothing can then check the passage's times, so a mistyped one gets a
+  receipt too.
+- **Is an older WebVTT export that differs from its transcript a hand edit?** It has no record, so
+  today the files' times decide. A copy of the archive that doesn't keep times can get that wrong
+  either way. The alternative is to hold up the receipt for every such file.
+- **Should an addendum list jobs?** Today it lists only files. A job whose source is made again
+  during its review is stopped only when it's approved, and if that's after the receipt, it's on
+  none, against rule 5. It can't publish the passage.
 
 ## Rules that must always hold
 1. Once I have my receipt, no managed public file has my withdrawn words, however many excerpts
@@ -23,6 +23,7 @@
 7. I get no receipt while a file that the program published, and can't trace, is still public.
 
 ## Other rules
+- A withdrawal is for good. Transcripts and pulled files are kept in private/.
 - A cue is never split. A withdrawal takes every cue that it overlaps, however briefly.
 - A piece takes only the cues that are wholly inside it, and names those that cross its edges. It
   starts where the cues before it end, and one with no cues is refused.

@@ -45,6 +45,9 @@ history/public/ now has only winter.txt, and the last command prints a receipt l
       middle at 00:00:00.000-00:00:10.000 (made from ann@00:00:10.000-00:00:30.000)
       reel at 00:00:10.000-00:00:20.000 (made from middle@00:00:10.000-00:00:20.000 middle@00:00:00.000-00:00:10.000)
 
+A corrected transcript that's added under a new name is another interview. **A passage has to be
+withdrawn from each**, or the corrected one can still publish it.
+
 ## Commands
 
 Each follows `narrator ARCHIVE`. A time is MM:SS or HH:MM:SS, with up to three decimal places.
@@ -57,8 +60,8 @@ Each follows `narrator ARCHIVE`. A time is MM:SS or HH:MM:SS, with up to three d
 | `combine NAME PIECE...` | Joins pieces, each `SOURCE` or `SOURCE@FROM-TO` |
 | `export NAME` | Publishes public/NAME.vtt, or NAME.txt with `--format txt` |
 | `trace INTERVIEW@FROM-TO` | Shows where a passage is, and changes nothing |
-| `withdraw INTERVIEW@FROM-TO` | Closes it, stops its jobs, pulls its files and prints the receipt |
-| `resume` | Finishes any withdrawals that were interrupted |
+| `withdraw INTERVIEW@FROM-TO` | Closes it, stops its jobs, pulls its files and prints the receipt and any addenda |
+| `resume` | Finishes any withdrawals that were interrupted or held up |
 | `status` | Lists the transcripts, running jobs and withdrawals |
 | `show NAME` | Prints a transcript, with where each cue was said |
 
@@ -76,11 +79,38 @@ released, and takes it again to repeat the check and rename its draft into place
 2. Takes the gate alone for a moment, and stops the registered jobs that use the passage.
 3. Searches every transcript, while other jobs go on, and moves the affected files to
    private/withdrawals/N/pulled/.
-4. Saves private/withdrawals/N/receipt.txt.
+4. Checks that every export that's still public can be traced to its transcript.
+5. Saves private/withdrawals/N/receipt.txt.
 
 If it's interrupted after step 1, the passage stays closed, but its files may be public until you
 run `resume`. Keep the archive on one local file system, and don't make public/ a link to somewhere
 else. Serve only public/, and leave private/ to the program.
+
+### Exports that can't be traced
+
+`export` records what each file was made from. If that transcript is later damaged, lost, or made
+again with other cues and without the passage, the file can't be traced. It stays public, since it
+may be innocent. A withdrawal does all else, names the file and exits with 1, and so does `trace`.
+Put the record back in private/transcripts/, or take the file out of public/, and run `resume`.
+
+Files that people put in public/ hold up nothing, and nor does a hand edit to an export whose
+transcript is sound. The receipt lists both as not checked.
+
+**Older exports have no record.** A WebVTT one is still known by its "Exported by narrator" note.
+But nothing shows that an older text file was exported, or a WebVTT one that has lost its note. If
+its transcript is lost or made again, the receipt is issued and lists it as not checked, though it
+may have the passage. To give an older export a record, run the same `export` again.
+
+### Repeats
+
+To pull a file that has come back, withdraw the passage again. The receipt never changes, so a
+repeat that pulls anything saves an addendum. Every repeat prints the receipt and all its addenda:
+
+    Addendum 1 to withdrawal 1
+    Finished: 2027-01-09T09:30:00.221594Z
+
+    Pulled from the public folder:
+      reel.vtt at 00:00:10.000-00:00:20.000
 
 ## What's proved, and what's tested
 
@@ -104,12 +134,19 @@ Proved, for every input:
 - **Pulling (1 and 3).** It then searches, and moves each file in the public folder that's named
   for a transcript with the passage, in either format. It moves no other. Once it has found them it
   tries every one, even if another move, or the stopping of jobs, has failed.
-- **The receipt (1 and 5).** There's none until every listed job and transcript has been read, and
-  those stops and moves have succeeded and been synced. It's made from the affected files and the
-  jobs that are in that withdrawal's own folder.
+- **Exports' records (7).** A job moves a file into the public folder only after it has saved and
+  synced the fingerprint of its cues.
+- **The receipt (1, 5 and 7).** There's no receipt or addendum until those stops and moves have
+  succeeded and been synced, and every listed job and transcript has been read. The one exception is
+  a transcript whose export this withdrawal has noted as untraced. Nor is there one unless each
+  public file for which a record was found has a transcript with that fingerprint, and without the
+  passage. Finding the record is only tested.
+- **What's listed (5).** A receipt or an addendum is made from just those files in the withdrawal's
+  pulled folder that its tally doesn't have, and a receipt from the jobs in its folder. If there are
+  such files, a withdrawal that succeeds has saved one. No addendum is made without them.
 
 The compiler also checks that no other code registers or stops a job, hands in a draft, takes the
-gate alone or issues a receipt, and that no move replaces a file.
+gate alone or issues a receipt or an addendum, and that no move replaces a file.
 
 Only tested:
 - That the locks keep processes apart, and that the moves and saves survive failures. These are
@@ -120,6 +157,11 @@ Only tested:
 - Telling a running job from a dead one, and a job's putting itself on a receipt at the gate.
 - That a withdrawal finds and stops what it can when a transcript or a job is damaged or out of
   reach, and that its advice after a failure works.
+- Finding a public file's record, even after edits, backups and later exports, knowing older
+  exports, naming the untraced files, and both ways out. Random histories of one excerpt compare
+  which files are named with a simple model.
+- That the tally is just what the receipt and its addenda list, through repeats, kills and power
+  cuts, and in older archives.
 - That a receipt lists each public file that isn't exactly an export, that an old copy of the closed
   list is refused, and that `init` closes private/.
 - The wording of receipts, `trace` and `show`, the exact positions, and the exact times that cues
@@ -132,4 +174,5 @@ Only tested:
 
 Checked at run time: a name, a span or a saved record that isn't valid is refused as it's read.
 Other damage that leaves a valid record isn't noticed. Nor is an old copy of all of private/, so
-after you restore one, repeat every later withdrawal.
+after you restore one, repeat every later withdrawal. Nor is a record that's deleted from
+private/exports/, or a file that's taken from pulled/ before it's been listed.
