@@ -114,7 +114,7 @@ fn standing_of(archive: Archive, file_name: Str, passage: Passage) -> Standing {
     return untraced(file_name, name, none, damage.message())
   }
 
-  is_exact = holds(archive, file_name, format.write(transcript.cues))
+  is_exact = has_contents(archive, file_name, format.write(transcript.cues))
   is_remade = if source is some(known) {
     not known.is_of(transcript.cues)
   } else {
@@ -153,7 +153,7 @@ fn untraced(file_name: Str, transcript: Name, take source: Source?, problem: Str
 }
 
 // Whatever keeps a file from being read, it's true that it wasn't checked.
-fn holds(archive: Archive, file_name: Str, exported: Str) -> Bool {
+fn has_contents(archive: Archive, file_name: Str, exported: Str) -> Bool {
   file = archive.public_file(file_name)
   contents = io.read(file, max_bytes: exported.size) catch _ { return false }
   contents == exported.bytes

@@ -39,12 +39,9 @@ pub fn withdraw(archive: Archive, passage: Passage) -> Text {
 
 // A repeat always works, but `resume` may pass over a withdrawal that has ended before.
 fn way_to_finish(archive: Archive, withdrawal: Withdrawal) -> Text {
-  is_resumable = (archive.progress(withdrawal) is :unfinished
-      and not io.exists(archive.receipt_file(withdrawal))) catch _ {
-    false
-  }
-
-  if is_resumable { "run resume" } else { "withdraw it again" }
+  has_receipt = io.exists(archive.receipt_file(withdrawal)) catch _ { true }
+  is_resumable = (archive.progress(withdrawal) is :unfinished) catch _ { false }
+  if is_resumable and not has_receipt { "run resume" } else { "withdraw it again" }
 }
 
 // Says what a withdrawal would find, and changes nothing.
@@ -393,7 +390,9 @@ fn issue_receipt(
 
   // No file that's unlisted stays so.
   claim if succeeds {
-    last pulls.copies returned files and (files.is_empty() or io.save_new returned _)
+    last pulls.copies returned files
+      and are_unlisted(withdrawal, files)
+      and (files.is_empty() or io.save_new returned _)
   }
 
   claim if succeeds { read_documents(withdrawal: withdrawal) returned result }
