@@ -1,15 +1,10 @@
 # Notes
 
 ## Open questions
-- **Should an interview that's gone get a receipt?** Once its untraced export is taken out, `resume`
-  finishes, as asked. But nothing can then check the passage's times, so a mistyped one gets a
-  receipt too.
-- **Is an older WebVTT export that differs from its transcript a hand edit?** It has no record, so
-  today the files' times decide. A copy of the archive that doesn't keep times can get that wrong
-  either way. The alternative is to hold up the receipt for every such file.
-- **Should an addendum list jobs?** Today it lists only files. A job whose source is made again
-  during its review is stopped only when it's approved, and if that's after the receipt, it's on
-  none, against rule 5. It can't publish the passage.
+- **Should a correction reach the excerpts of an earlier interview of the same name?** If an
+  interview's record is deleted and another is added in its place, the old excerpts still give that
+  name as their origin. Today a correction goes by the name and times, as a withdrawal does. That's
+  right for a retyped transcript, and wrong for another recording whose cues have the same times.
 
 ## Rules that must always hold
 1. Once I have my receipt, no managed public file has my withdrawn words, however many excerpts
@@ -21,6 +16,10 @@
    receipt lists every job that was stopped, and no others.
 6. Editors and exporters don't wait for each other's work, and never overwrite it.
 7. I get no receipt while a file that the program published, and can't trace, is still public.
+8. Once my correction succeeds, every excerpt, and every public export that it didn't list as left
+   alone, has the new words. No running job brings back the old ones.
+9. No correction, even one that's running or interrupted, publishes a withdrawn passage, or keeps a
+   withdrawal from finding it in any wording.
 
 ## Other rules
 - A withdrawal is for good. Transcripts and pulled files are kept in private/.
@@ -46,15 +45,17 @@
 - In an archive from before exports were recorded, a file with no record counts as an export if it
   has an export's name and either begins with the export's note or has a damaged transcript. If it
   differs from its transcript's export, the transcript counts as made again if it's the newer file.
+  A correction doesn't make it newer.
 - An affected file is pulled whole. The rest of a closed transcript can still be cut and exported.
-- A transcript or a public file is never replaced. A command that would make the very same one
-  succeeds.
+- Only a correction replaces a transcript or a public file. Any other command that would make the
+  very same one, in its present wording, succeeds.
 - Repeating a withdrawal searches again, and prints its receipt, which never changes, and then all
   its addenda in order. A file that it pulls a second time is kept beside the first, as NAME.vtt.2
   and so on.
 - A repeat adds an addendum if anything was pulled since the last receipt or addendum, even by a run
   that was interrupted. It's issued on the same terms as a receipt. It lists each such file once,
-  under its public name, and then the files that weren't checked.
+  under its public name, and then the files that weren't checked. It lists no jobs, so one whose
+  source was made again during its review, and that's only stopped after the receipt, is on none.
 - A pulled file is listed with the positions that it had then. If an older version of the program
   pulled it and its transcript has gone, it's "at times that are no longer known". So is a stopped
   job whose source has gone.
@@ -62,9 +63,9 @@
   copied, a file that was pulled twice before its receipt is listed once more.
 - Where two withdrawals want the same file, only the one that pulled it lists it.
 - A job that had died isn't listed as stopped. The next withdrawal removes its draft.
-- A job that's suspended in the gate, or just as it enters, holds up a withdrawal before it has
-  pulled anything. Other jobs may wait behind that withdrawal. A job that's suspended anywhere else
-  holds up nobody.
+- A job that's suspended in the gate, or just as it enters, holds up a correction, or a withdrawal
+  before it has pulled anything. Other jobs may wait behind those. The same goes for a correction
+  that's suspended in the gate. A job that's suspended anywhere else holds up nobody.
 - Withdrawals close their passages at once, but take turns at the rest, so one that's suspended
   holds up the others.
 - If a transcript or a job's folder or record can't be read, or a public file can't be moved, a
@@ -81,10 +82,37 @@
   editors pause, move those folders elsewhere in private/, and withdraw their passages again.
 - `show` hides withdrawn words, and a receipt has none of the narrator's words.
 - `add` keeps only cues' times and words, sorted by start. It refuses a file that an archive
-  exported as WebVTT, and one with the same cues as another interview.
+  exported as WebVTT, and one in which more than half the cues have the times and words, present or
+  earlier, of cues in one other interview. It names any transcript that it can't read to compare,
+  and goes on. An `add` that has succeeded can always be repeated.
 - In WebVTT, a line of spaces doesn't end a cue, unless another cue follows with no empty line. If
   only a note follows it, the file is refused, since that could be the narrator's words.
 - A text export turns <v Ann> into "Ann: ", and drops whatever else looks like a tag, even <laughs>.
 - A name is up to 200 ASCII letters, digits, - and _.
 - private/ is closed to all but its owner and group. To share an archive between accounts, give
   them one group and a umask of 002.
+
+### Corrections
+- `correct` reads its file as `add` does. Each cue replaces the words of the one with exactly its
+  times, and cues that share their times all have to be given, in order.
+- A cue with no match, or a name that isn't an interview's, exits with 1. Otherwise, to change a
+  withdrawn cue exits with 3. A refusal changes nothing.
+- A cue in a wording that it had earlier is skipped and named, unless there's `--revert`. A
+  withdrawn cue that's skipped, or given as it is, is no change.
+- Every run brings excerpts and public exports up to date with all the interview's corrections. So
+  it also finishes one that was interrupted, and updates an export that has come back.
+- An export is left alone if it was edited by hand, can't be traced or has a closed passage. It's
+  listed if it was exported in an older wording of this interview, or shows one. If it's both edited
+  and untraced, it's listed whenever it quotes the interview. People's own files aren't listed.
+- An export in an older wording is traced like any other, and if it isn't edited, a receipt doesn't
+  list it as not checked. The same words from another place aren't another wording.
+- A public file keeps its permissions, and isn't touched if only tags that it drops have changed.
+- A transcript that can't be read, or a file that can't be replaced, is named. The rest is done,
+  and the run exits with 1 and prints no lists.
+- A job starts with the present words, even from an excerpt that a correction has yet to reach. If
+  they're no longer the present words when it would finish, it exits with 1, or with 3 if it also has
+  a closed passage.
+- Corrections and adds take turns, so one that's suspended holds up the others.
+- If an interview's list of corrections can't be read, it can't be corrected, and no job can quote
+  it. Without that list, only each cue's first and present wordings are known. An interview that's
+  added in place of a lost one starts with no corrections.
