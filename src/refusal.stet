@@ -10,6 +10,8 @@ pub type Refusal =
   | was_exported
   | already_added(Name)
   | no_words(Text)
+  | no_cue(Passage)
+  | miscounted(Passage)
   | too_long
   | closed(Withdrawal)
   | stopped
@@ -31,6 +33,9 @@ pub fn Refusal.message(self) -> Text {
       "that file was exported from an archive, so a withdrawal couldn't follow it here"
     :already_added(name) => "that interview is here already, as {name}"
     :no_words(place) => "there are no words in {place}"
+    :no_cue(place) => "{place.interview} has no cue at exactly {place.span}, and times never change"
+    :miscounted(place) =>
+      "give as many cues at {place.span} as {place.interview} has there, in their order"
     :too_long => "that excerpt would last over two million years"
     :closed(withdrawal) => "this uses {withdrawal.passage}, which the narrator has withdrawn"
     :stopped => "a withdrawal has stopped this job"

@@ -34,6 +34,20 @@ pub data Cue is Json {
   at: Span,  // its place in this transcript
   origin: Passage,
   words: Text,
+  first_words: Text? = none,  // what it said when it was added, if that's different
+}
+
+pub fn Cue.first_wording(self) -> Str {
+  if @first_words is some(first) { first } else { @words }
+}
+
+pub fn Cue.reword(edit self, words: Str) {
+  claim @words == words and @first_wording() == (old self).first_wording()
+  claim @at == old @at and @origin == old @origin
+
+  first: Text = @first_wording()
+  @first_words = if first == words { none } else { first }
+  @words = words
 }
 
 // Part of any transcript, by that transcript's clock. With no span, it's the whole of it.

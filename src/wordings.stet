@@ -1,0 +1,93 @@
+// The wordings that interviews' cues have had, and what a corrected file does to them.
+import json { Json }
+import ./refusal { Refusal }
+import ./timing { Span }
+import ./transcript { Cue, Passage }
+
+// Picks out one cue of an interview. `rank` counts the cues before it that have the same times.
+pub data Place { origin: Passage, rank: Size }
+
+pub data History { words: Text, earlier: List<Text> }
+
+// The cues that have ever been corrected.
+pub data Corrections { by_place: Map<Place, History> }
+
+pub Corrections is Json { is_saved = true }
+
+pub fn Corrections.new() -> Corrections { Corrections { by_place: Map() } }
+
+// A piece takes all the cues that share their times or none of them, and pieces don't overlap. So
+// a cue has the same rank in every excerpt, however often that uses it.
+pub fn places(cues: [Cue]) -> List<Place> {
+  var counts = Map<(Span, Passage), Size>()
+  var found = List<Place>()
+  for cue in cues {
+    edit count = counts.get_or_insert((cue.at, copy cue.origin), 0)
+    found.push(Place { origin: cue.origin, rank: count })
+    count += 1
+  }
+
+  found
+}
+
+// Returns these cues, of any transcript, in their present wording.
+pub fn Corrections.apply(self, take cues: List<Cue>) -> List<Cue> {
+  if @by_place.is_empty() { return cues }
+  for position, place in places(cues) {
+    if @by_place.get(place) is some(history) { cues[position].reword(history.words) }
+  }
+
+  cues
+}
+
+// A cue knows its own first wording, even if the list of corrections has been lost.
+pub fn Corrections.history_of(self, place: Place, cue: Cue) -> History {
+  if @by_place.get(place) is some(history) { return history }
+  History { words: cue.words, earlier: if cue.first_words is some(first) { [first] } else { [] } }
+}
+
+// What a corrected file comes to. `changed` and `stale` have cues of the interview, as they were.
+pub data Revision { corrections: Corrections, changed: List<Cue>, stale: List<Cue> }
+
+pub fn Corrections.revise(self, interview: [Cue], given: [Cue], may_revert: Bool) -> Revision {
+  known = places(interview)
+  new_words = match_up(known, given)
+  var revision = Revision { corrections: self, changed: [], stale: [] }
+  for position, cue in interview {
+    place = known[position]
+    var history = @history_of(place, cue)
+    if new_words.get(place) is some(words) and words != history.words {
+      if history.earlier.has(words) and not may_revert {
+        revision.stale.push(cue)
+      } else {
+        history.earlier.push_unique(replace(edit history.words, copy words))
+        revision.changed.push(cue)
+      }
+    }
+
+    if not history.earlier.is_empty() { revision.corrections.by_place[place] = history }
+  }
+
+  revision
+}
+
+// Returns the words that are given for each place.
+fn match_up(known: [Place], given: [Cue]) -> Map<Place, Text> {
+  known_places = Set.of(known)
+  var new_words = Map<Place, Text>()
+  for position, place in places(given) {
+    if not known_places.has(place) {
+      fail if place.rank == 0 { Refusal.no_cue(place.origin) } else { :miscounted(place.origin) }
+    }
+
+    new_words[place] = given[position].words
+  }
+
+  for place in known {
+    if not new_words.has(place) and new_words.has(Place { ..place, rank: 0 }) {
+      fail Refusal.miscounted(place.origin)
+    }
+  }
+
+  new_words
+}
