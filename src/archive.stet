@@ -2,7 +2,8 @@
 //
 //   public/NAME.vtt, .txt    what readers may see
 //   private/
-//     transcripts/NAME.json  interviews and excerpts, which never change
+//     transcripts/NAME.json  interviews and excerpts, in which only words ever change
+//     corrections/NAME.json  the present and earlier words of an interview's corrected cues
 //     fingerprints/HASH      the name of the interview that has these cues
 //     exports/               what each public file was exported from
 //     withdrawals.json       the passages that are closed
@@ -24,7 +25,7 @@ pub type LockName =
   | gate  // Jobs share it while they register, and again while they hand in their work.
   | queue  // A withdrawal holds it while it waits for the gate, so that jobs can't keep that busy.
   | finishing  // Withdrawals take turns, since two may want the same file.
-  | adding  // Interviews are added in turn, since two may be the same.
+  | adding  // Interviews are added and corrected in turn, since each goes by what's there.
 
 // The group may get in, so that editors with accounts of their own can share an archive.
 const private_mode = 0o770
@@ -66,6 +67,9 @@ pub fn Archive.public_folder(self) -> Path { "{@root}/public" }
 pub fn Archive.public_file(self, file_name: Str) -> Path { "{@public_folder()}/{file_name}" }
 pub fn Archive.transcripts_folder(self) -> Path { "{@root}/private/transcripts" }
 pub fn Archive.transcript_file(self, name: Name) -> Path { "{@transcripts_folder()}/{name}.json" }
+
+pub fn Archive.corrections_folder(self) -> Path { "{@root}/private/corrections" }
+pub fn Archive.corrections_file(self, name: Name) -> Path { "{@corrections_folder()}/{name}.json" }
 
 pub fn Archive.fingerprint_file(self, hash: Str) -> Path { "{@root}/private/fingerprints/{hash}" }
 pub fn Archive.exports_folder(self) -> Path { "{@root}/private/exports" }

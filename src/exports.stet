@@ -26,14 +26,15 @@ fn Source.of(cues: [Cue]) -> Source {
 pub fn Source.is_of(self, cues: [Cue]) -> Bool { @fingerprint == fingerprint(cues) }
 
 // Two transcripts may have the same words from different places, so this covers the origins too.
+// It goes by each cue's first wording, so no correction changes it.
 fn fingerprint(cues: [Cue]) -> Text {
   var hash = Sha256.new()
   for cue in cues {
-    said = cue.origin.span
+    (said, words) = (cue.origin.span, cue.first_wording())
     for time in [cue.at.start, cue.at.end, said.start, said.end] { hash.add(u64(time).le_bytes()) }
-    for size in [cue.origin.interview.size, cue.words.size] { hash.add(u64(size).le_bytes()) }
+    for size in [cue.origin.interview.size, words.size] { hash.add(u64(size).le_bytes()) }
     hash.add(cue.origin.interview)
-    hash.add(cue.words)
+    hash.add(words)
   }
 
   codec.hex(hash.digest())

@@ -8,11 +8,14 @@ import ./main as program
 pub fn interview(narrator: Str) -> Text {
   var text = "WEBVTT\n"
   for cue in 0..6 {
-    end = if cue == 5 { "01:00" } else { "00:{cue + 1}0" }
-    text.add("\n00:{cue}0.000 --> {end}.000\n{narrator} says {cue}\n")
+    text.add("\n00:{cue}0.000 --> {end_of(cue)}.000\n{narrator} says {cue}\n")
   }
 
   text
+}
+
+fn end_of(cue: Int) -> Text {
+  if cue == 5 { "01:00" } else { "00:{cue + 1}0" }
 }
 
 pub fn run(arguments: Str) -> CommandResult { run_command("a {arguments}") }
@@ -42,6 +45,36 @@ fn set_up() {
     scenarios.write_file("{narrator}.vtt", interview(narrator))
     _ = succeed("add {narrator} {narrator}.vtt")
   }
+}
+
+// Writes fix.vtt, with new words for some of those six cues.
+pub fn write_fix(cues: [(Int, Str)], file: Str = "fix.vtt") {
+  blocks = cues.map(((cue, words)) => "\n00:{cue}0.000 --> {end_of(cue)}.000\n{words}\n")
+  scenarios.write_file(file, "WEBVTT\n{blocks.join("")}")
+}
+
+// Gives one cue new words, and returns what that printed.
+pub fn fix(cue: Int, words: Str, arguments: Str = "ann") -> Text {
+  write_fix([(cue, words)])
+  succeed("correct {arguments} fix.vtt")
+}
+
+pub fn words_in(name: Str) -> List<Text> {
+  succeed("show {name}").lines().filter_map(line => copy try line.strip_prefix("  "))
+}
+
+// Every file and folder in the archive, with its contents.
+pub fn everything() -> List<(Text, Text?)> {
+  paths = scenarios.main_host().run_function(() => {
+    io.walk("a", _ => true).map(entry => (copy entry.name, entry.stat.kind is :file))
+  })
+
+  paths.map(((path, is_file)) => (copy path, if is_file { contents_of(path) } else { none }))
+}
+
+// Keeps every command from these files and folders, and from no others.
+pub fn deny(paths: [Text]) {
+  scenarios.main_host().edit_disk(disk => { disk.denied = copy paths })
 }
 
 // Lists a folder of the archive, hidden files and all.

@@ -9,11 +9,16 @@ import ./refusal { Refusal }
 import ./transcript { Cue, Name, Transcript }
 import ./webvtt
 
-pub fn add(archive: Archive, name: Name, text: Str) {
+// Reads a file that someone has given for this interview.
+pub fn parse(name: Name, text: Str) -> List<Cue> {
   if text.contains(webvtt.export_note) { fail Refusal.was_exported }
   cues = webvtt.parse(name, text)
   if cues.is_empty() { fail Refusal.no_words("that file") }
+  cues
+}
 
+pub fn add(archive: Archive, name: Name, text: Str) {
+  cues = parse(name, text)
   _turn = archive.lock(:adding)
   index_file = archive.fingerprint_file(fingerprint(cues))
   if original_of(archive, index_file, cues) is some(original) and original != name {

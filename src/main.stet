@@ -3,6 +3,7 @@ import cli
 import io
 import system
 import ./archive as archives
+import ./correcting
 import ./exports
 import ./formats { Format }
 import ./inspection
@@ -64,6 +65,7 @@ data Options { archive: cli.File, command: Command }
 type Command =
   | init  // make the archive
   | add(name: Name, file: cli.File)  // add an interview from a WebVTT file
+  | correct(interview: Name, file: cli.File, Correct)  // fix its words wherever they're quoted
   | cut(name: Name, piece: Stretch, Edit)  // make an excerpt of SOURCE@FROM-TO
   | combine(name: Name, pieces: Pieces, Edit)  // make one of several, each SOURCE or SOURCE@FROM-TO
   | export(name: Name, Export)  // put a transcript in the public folder
@@ -72,6 +74,10 @@ type Command =
   | resume  // finish any withdrawals that were interrupted
   | status  // list the transcripts, running jobs and withdrawals
   | show(name: Name)  // print a transcript, with each cue's origin
+
+data Correct {
+  revert: Bool,  // take a wording that a cue had earlier
+}
 
 data Edit {
   review: Bool,  // show the draft, and ask before saving it
@@ -105,6 +111,10 @@ fn dispatch(root: Path, command: Command) -> u8 {
   match command {
     :init => {}
     :add(name, file) => interviews.add(archive, name, io.read_text(file.path()))
+    :correct(name, file, options) => {
+      changes = correcting.correct(archive, name, io.read_text(file.path()), options.revert)
+      io.write_stdout(reports.correction(changes))
+    }
     :cut(name, piece, options) => jobs.run(archive, Task.cut, name, [piece], options.review)
     :combine(name, pieces, options) => jobs.run(archive, Task.combine, name, pieces, options.review)
     :export(name, options) => {

@@ -21,6 +21,7 @@ pub type Refusal =
   | not_pulled(Text)
   | not_stopped(Text)
   | not_in_interview(Passage)
+  | not_corrected
   | damaged(file: Text, reason: Text)
 
 pub fn Refusal.message(self) -> Text {
@@ -45,6 +46,7 @@ pub fn Refusal.message(self) -> Text {
     :not_pulled(file_name) => "public/{file_name} or its transcript came back after the search"
     :not_stopped(problem) => "a running job couldn't be traced or stopped: {problem}"
     :not_in_interview(passage) => "{passage} wasn't found in its own interview, which may be lost"
+    :not_corrected => "the correction isn't finished. Mend that, and run the same command again"
     :damaged(file, reason) => "{file} is damaged: {reason}"
   }
 }

@@ -78,6 +78,15 @@ pub fn preview(passage: Passage, findings: Findings) -> Text {
     + unmanaged_section(findings.unmanaged)
 }
 
+// What one run of a correction changed.
+pub data Changes { cues: List<Passage> = [], excerpts: List<Text> = [] }
+
+pub fn correction(changes: Changes) -> Text {
+  sections = section("Cues corrected", changes.cues.map(cue => "{cue}"))
+    + section("Excerpts updated", changes.excerpts)
+  sections.trim_start()
+}
+
 pub fn untraced(file: Untraced) -> Text {
   "can't trace public/{file.file_name}: {printf.replace_control_chars(file.problem)}. "
     + "Put the record back, or take the file out of public/"

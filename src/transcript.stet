@@ -70,7 +70,7 @@ pub Piece is FromText {
   }
 }
 
-// An excerpt, or an interview, which has no pieces. Once it's saved it never changes.
+// An excerpt, or an interview, which has no pieces. Once it's saved, only its words change.
 pub data Transcript { pieces: List<Piece> = [], cues: List<Cue> }
 
 pub Transcript is Json { is_saved = true }

@@ -1,7 +1,9 @@
 import file_details
 import io
 import server/scenarios { CommandResult, main_host, read_file, write_file }
-import ./helpers { answer, listed, names_in, refused, run, start_review, succeed, with_archive }
+import ./helpers {
+  answer, deny, listed, names_in, refused, run, start_review, succeed, with_archive,
+}
 
 const withdraw_passage = "withdraw ann@0:25-0:35"  // This touches Ann's cues 2 and 3.
 const closed = "this uses ann@00:00:25.000-00:00:35.000, which the narrator has withdrawn"
@@ -292,11 +294,6 @@ fn damage(file: Str) -> Text {
   intact = read_file(file) else panic("there's no {file}")
   write_file(file, "")
   intact
-}
-
-// Keeps every command from these files and folders, and from no others.
-fn deny(paths: [Text]) {
-  main_host().edit_disk(disk => { disk.denied = copy paths })
 }
 
 // Runs a command that has to leave the first withdrawal unfinished, and name the cause.

@@ -1,8 +1,10 @@
 // The wordings that interviews' cues have had, and what a corrected file does to them.
+import io
 import json { Json }
+import ./archive { Archive, read_record }
 import ./refusal { Refusal }
 import ./timing { Span }
-import ./transcript { Cue, Passage }
+import ./transcript { Cue, Name, Passage }
 
 // Picks out one cue of an interview. `rank` counts the cues before it that have the same times.
 pub data Place { origin: Passage, rank: Size }
@@ -15,6 +17,19 @@ pub data Corrections { by_place: Map<Place, History> }
 pub Corrections is Json { is_saved = true }
 
 pub fn Corrections.new() -> Corrections { Corrections { by_place: Map() } }
+
+pub fn load(archive: Archive, interview: Name) -> Corrections {
+  read_record<Corrections>(
+    archive.corrections_file(interview)
+  ) catch io.Error { reason: :missing, .. } {
+    Corrections()
+  }
+}
+
+pub fn save(archive: Archive, interview: Name, corrections: Corrections) {
+  io.make_folders(archive.corrections_folder())
+  io.save(archive.corrections_file(interview), json.encode(corrections))
+}
 
 // A piece takes all the cues that share their times or none of them, and pieces don't overlap. So
 // a cue has the same rank in every excerpt, however often that uses it.

@@ -1,0 +1,114 @@
+// What a correction does to transcripts, and when it's refused.
+import server/scenarios { write_file }
+import ./helpers {
+  contents_of, delete, deny, entries, everything, fix, interview, listed, names_in, put, refused,
+  run, succeed, with_archive, words_in, write_fix,
+}
+
+fn make_excerpts() {
+  for command in [
+    "cut harbor ann@0:20-0:40",
+    "combine harbor-2 bob@0:20-0:30 harbor harbor@0:00-0:10",
+    "cut opening ann@0:00-0:10",
+  ] {
+    _ = succeed(command)
+  }
+}
+
+test "a correction reaches excerpts of excerpts, and says what it changed" with scenarios {
+  with_archive(() => {
+    make_excerpts()
+    write_fix([(5, "five"), (0, "ann says 0"), (2, "two")])
+    report = succeed("correct ann fix.vtt")
+    expect entries(report, "Cues corrected")
+      == ["ann@00:00:20.000-00:00:30.000", "ann@00:00:50.000-00:01:00.000"]
+    expect entries(report, "Excerpts updated") == ["harbor", "harbor-2"]
+    expect words_in("harbor-2") == ["bob says 2", "two", "ann says 3", "two"]
+    expect words_in("ann")[2] == "two"
+    expect succeed("correct ann fix.vtt")
+      .starts_with("Cues corrected: none\n\nExcerpts updated: none\n")
+  })
+}
+
+test "a stale cue is skipped and named, unless it's a revert" with scenarios {
+  with_archive(() => {
+    make_excerpts()
+    _ = fix(2, "two")
+    write_file("stale.vtt", interview("ann").replace("ann says 3", "three"))
+    outcome = run("correct ann stale.vtt")
+    expect outcome.exit_code == 0 and outcome.stderr.lines().size == 1
+    expect outcome.stderr.contains("skipped ann@00:00:20.000-00:00:30.000")
+    expect words_in("harbor") == ["two", "three"]
+
+    _ = succeed("correct ann ann.vtt --revert")
+    expect words_in("harbor") == ["ann says 2", "ann says 3"]
+  })
+}
+
+test "a refusal changes nothing" with scenarios {
+  with_archive(() => {
+    make_excerpts()
+    _ = succeed("export opening")
+    _ = succeed("withdraw ann@0:12-0:15")
+    write_fix([(0, "zero")])
+    write_fix([(0, "zero"), (0, "again")], "twice.vtt")
+    write_fix([(0, "zero"), (1, "one")], "closed.vtt")
+    write_file("extra.vtt", interview("cy") + "\n01:00.000 --> 01:10.000\nmore\n")
+    write_file("empty.vtt", "WEBVTT\n")
+    before = everything()
+
+    (arguments, exit_code, message) = each(
+      ("ann closed.vtt", 3, "this uses ann@00:00:12.000-00:00:15.000, which the narrator has"),
+      ("ann extra.vtt", 1, "ann has no cue at exactly 00:01:00.000-00:01:10.000"),
+      ("ann twice.vtt", 1, "give as many cues at 00:00:00.000-00:00:10.000 as ann has"),
+      ("ann empty.vtt", 1, "there are no words in that file"),
+      ("ann a/public/opening.vtt", 1, "that file was exported"),
+      ("opening fix.vtt", 1, "opening is an excerpt"),
+      ("cy fix.vtt", 1, "there's no transcript named cy"),
+    )
+
+    outcome = run("correct {arguments}")
+    expect (outcome.exit_code, outcome.stdout) == (exit_code, "")
+    expect outcome.stderr.contains(message) and everything() == before
+  })
+}
+
+test "a withdrawn cue may be given as it is, or stale, but can't be reverted" with scenarios {
+  with_archive(() => {
+    _ = fix(1, "one")
+    _ = succeed("withdraw ann@0:12-0:15")
+    write_fix([(0, "zero"), (1, each("one", "ann says 1"))])
+    expect entries(run("correct ann fix.vtt").stdout, "Cues") == ["ann@00:00:00.000-00:00:10.000"]
+    expect run("correct ann ann.vtt --revert").exit_code == 3
+  })
+}
+
+test "a transcript that's damaged or out of reach is named, and the same command finishes"
+    with scenarios {
+  with_archive(() => {
+    make_excerpts()
+    record = "private/transcripts/harbor.json"
+    intact = contents_of(record)
+    if each(false, true) { put(record, "") } else { deny(["a/{record}"]) }
+    write_fix([(2, "two")])
+    outcome = run("correct ann fix.vtt")
+    expect (outcome.exit_code, outcome.stdout) == (1, "")
+    expect outcome.stderr.starts_with("narrator: can't correct harbor: a/{record}")
+    expect words_in("harbor-2")[1] == "two"
+
+    deny([])
+    put(record, intact)
+    expect succeed("correct ann fix.vtt")
+      .starts_with("Cues corrected: none\n\nExcerpts updated:\n  harbor\n")
+    expect words_in("harbor")[0] == "two"
+  })
+}
+
+test "an interview that's put back from before a correction gets it again" with scenarios {
+  with_archive(() => {
+    backup = contents_of("private/transcripts/ann.json")
+    _ = fix(2, "two")
+    put("private/transcripts/ann.json", backup)
+    expect entries(fix(3, "three"), "Cues").size == 2 and words_in("ann")[2] == "two"
+  })
+}
