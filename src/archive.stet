@@ -223,7 +223,16 @@ pub fn decode_record<T: Json + Owned>(file: Path, contents: [u8]) -> T {
 
 // For a file whose name turned out to be taken. If it has these very contents, an earlier run did
 // the work, though it may have been killed before its last sync.
-pub fn accept_repeat(file: Path, contents: Str, name: Str) {
-  if io.read(file) != contents.bytes { fail Refusal.name_taken(name) }
+pub fn accept_repeat(file: Path, contents: Str, name: Str, is_transcript: Bool = false) {
+  existing = io.read(file)
+  is_same = existing == contents.bytes or (is_transcript and read_alike(existing, contents))
+  if not is_same { fail Refusal.name_taken(name) }
   io.sync_parent(file)
+}
+
+// A corrected transcript also records what it was at first, which a repeat needn't match.
+fn read_alike(one: [u8], other: [u8]) -> Bool {
+  first = json.decode_saved<Transcript>(one) catch _ { return false }
+  second = json.decode_saved<Transcript>(other) catch _ { return false }
+  first.without_past() == second.without_past()
 }

@@ -28,7 +28,15 @@ pub fn correct(archive: Archive, name: Name, text: Str, may_revert: Bool) -> Cha
   }
 
   if revision.corrections.by_place.is_empty() { return Changes {} }
+  wait_for_jobs(archive)
   spread(archive, name, revision.corrections)
+}
+
+// Once the gate has been empty, every job that gets in will see the new words. So after this no
+// more files can come to have the old ones. A job that's under review isn't in the gate.
+fn wait_for_jobs(archive: Archive) {
+  gate = archive.clear_gate()
+  _ = take gate
 }
 
 // It borrows the gate, so no withdrawal can clear that between the check and the save.
@@ -78,13 +86,9 @@ fn attempt(label: Str, edit failures: Size, work: fn() fails Refusal | io.Error)
 // Returns the origins of the cues that it changed.
 fn update_transcript(archive: Archive, name: Name, corrections: Corrections) -> List<Passage> {
   transcript = archive.transcript(name)
-  cues = corrections.apply(transcript.cues)
-  var changed = List<Passage>()
-  for position, cue in cues {
-    if cue.words != transcript.cues[position].words { changed.push(cue.origin) }
-  }
-
+  changed = corrections.outdated(transcript.cues)
   if not changed.is_empty() {
+    cues = corrections.apply(transcript.cues)
     io.save(archive.transcript_file(name), json.encode(Transcript { ..transcript, cues }))
   }
 

@@ -1,8 +1,8 @@
-// What a correction does to transcripts, and when it's refused.
+// What a correction does to transcripts and jobs, and when it's refused.
 import server/scenarios { write_file }
 import ./helpers {
-  contents_of, delete, deny, entries, everything, fix, interview, listed, names_in, put, refused,
-  run, succeed, with_archive, words_in, write_fix,
+  answer, start_review, contents_of, delete, deny, entries, everything, fix, interview, listed,
+  names_in, put, refused, run, succeed, with_archive, words_in, write_fix,
 }
 
 fn make_excerpts() {
@@ -110,5 +110,72 @@ test "an interview that's put back from before a correction gets it again" with 
     _ = fix(2, "two")
     put("private/transcripts/ann.json", backup)
     expect entries(fix(3, "three"), "Cues").size == 2 and words_in("ann")[2] == "two"
+  })
+}
+
+test "a job whose draft has a corrected cue has to be run again, and the others go on"
+    with scenarios {
+  with_archive(() => {
+    make_excerpts()
+    command = each("export harbor", "cut x harbor-2@0:10-0:20", "combine x bob ann")
+    outdated = start_review(command)
+    bystander = start_review("export opening")
+    _ = fix(2, "two")
+    if each(false, true) { delete("private/transcripts/ann.json") }
+
+    expect answer(outdated, "y") == 1 and answer(bystander, "y") == 0
+    expect outdated.stderr().ends_with(
+      "ann@00:00:20.000-00:00:30.000 has been corrected since this job began, so run it again\n"
+    )
+    expect names_in("public") == ["opening.vtt"] and run("show x").exit_code == 1
+    expect names_in("private/jobs").is_empty()
+  })
+}
+
+test "a job that's both outdated and withdrawn is on the receipt, and exits with 3" with scenarios {
+  with_archive(() => {
+    exporter = start_review("export ann")
+    _ = fix(2, "two")
+    expect listed(succeed("withdraw ann@0:22-0:25"), "Jobs stopped") == ["export ann.vtt"]
+    expect answer(exporter, "y") == 3
+  })
+}
+
+test "a job has the new words, even from an excerpt that doesn't yet" with scenarios {
+  with_archive(() => {
+    make_excerpts()
+    backup = contents_of("private/transcripts/harbor.json")
+    _ = fix(2, "two")
+    put("private/transcripts/harbor.json", backup)
+    _ = succeed("cut x harbor@0:00-0:10")
+    _ = succeed("export harbor --format txt")
+    expect words_in("x") == ["two"] and contents_of("public/harbor.txt") == "two\n\nann says 3\n"
+  })
+}
+
+test "a damaged list of corrections holds up just the work that quotes its interview"
+    with scenarios {
+  with_archive(() => {
+    _ = fix(2, "two")
+    put("private/corrections/ann.json", "")
+    for command in ["export ann", "correct ann fix.vtt"] {
+      expect run(command).stderr.contains("corrections/ann.json is damaged")
+    }
+
+    _ = succeed("export bob")
+    _ = succeed("withdraw ann@0:00-0:10")
+    delete("private/corrections/ann.json")
+    expect run("correct ann ann.vtt").stderr.contains("skipped ann@00:00:20.000")
+  })
+}
+
+test "a cut or an add may be repeated in the present wording" with scenarios {
+  with_archive(() => {
+    make_excerpts()
+    _ = fix(2, "two")
+    make_excerpts()
+    write_file("whole.vtt", interview("ann").replace("ann says 2", "two"))
+    _ = succeed("add ann whole.vtt")
+    expect run("add ann ann.vtt") == refused("ann already exists, with other contents")
   })
 }

@@ -11,7 +11,7 @@ import json { Json }
 import sha256 { Sha256 }
 import ./archive { Archive, read_record }
 import ./refusal { Refusal }
-import ./transcript { Cue, Name }
+import ./transcript { Cue, Name, interviews_in }
 
 // The cues of an export, and the interviews in which they were said.
 pub data Source { fingerprint: Text, interviews: List<Name> = [] }
@@ -19,8 +19,7 @@ pub data Source { fingerprint: Text, interviews: List<Name> = [] }
 pub Source is Json { is_saved = true }
 
 fn Source.of(cues: [Cue]) -> Source {
-  interviews = Set.of(cues.map(cue => copy cue.origin.interview)).keys()
-  Source { fingerprint: fingerprint(cues), interviews }
+  Source { fingerprint: fingerprint(cues), interviews: interviews_in(cues) }
 }
 
 pub fn Source.is_of(self, cues: [Cue]) -> Bool { @fingerprint == fingerprint(cues) }

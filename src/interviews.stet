@@ -29,7 +29,7 @@ pub fn add(archive: Archive, name: Name, text: Str) {
   file = archive.transcript_file(name)
   contents = json.encode(Transcript { cues })
   io.save_new(file, contents) catch io.Error { reason: :exists, .. } {
-    accept_repeat(file, contents, name)
+    accept_repeat(file, contents, name, is_transcript: true)
   }
 }
 

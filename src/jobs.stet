@@ -11,6 +11,7 @@ import ./reports
 import ./review
 import ./splicing { lies_in, said }
 import ./transcript { Cue, Name, Piece, Transcript }
+import ./wordings
 
 // The file that a job makes. `label` is what messages call it, and only an export has a public
 // name.
@@ -20,12 +21,16 @@ pub fn run(archive: Archive, task: Task, name: Name, pieces: [Piece], wants_revi
   // A withdrawal goes by a public file's name, so an export has to be the transcript of that name.
   proved require if task is :export(_) { pieces == [Piece { source: name, span: none }] }
 
-  // A job registers as what it is, with the cues that its pieces make.
+  // A job registers as what it is, with the cues that its pieces make, in their present wording.
   claim before admit(_, _, registered, checked) {
     registered.task == task
       and registered.name == name
       and registered.pieces == pieces
-      and assemble(pieces: pieces) returned checked
+      and last assemble(_, used, _) returned assembled
+      and used == pieces
+      and last wordings.load_for(_, quoted) returned corrections
+      and quoted == assembled
+      and checked == corrections.apply(assembled)
   }
 
   // The cues that are checked are the ones that are written, and no draft precedes registration.
@@ -50,10 +55,12 @@ pub fn run(archive: Archive, task: Task, name: Name, pieces: [Piece], wants_revi
   claim if succeeds { hand_in returned _ }
 
   job = registry.new_job(task, name, pieces)
-  cues = assemble(archive, pieces, (piece, cue) => {
+  found = assemble(archive, pieces, (piece, cue) => {
     io.print_error("narrator: {piece} leaves out the cue at {cue.at}, which crosses its edge")
   })
 
+  // A correction may have yet to reach the sources.
+  cues = wordings.load_for(archive, found).apply(found)
   registration = start(archive, job, cues)
   output = output_of(archive, job, cues)
   prepare(registration, cues, output, wants_review) catch e {
@@ -64,7 +71,7 @@ pub fn run(archive: Archive, task: Task, name: Name, pieces: [Piece], wants_revi
   commit(archive, registration, cues, output)
 }
 
-// Works out the cues that these pieces make. Sources never change, so neither does the answer.
+// Works out the cues that these pieces make. A correction changes nothing in them but words.
 pub fn assemble(archive: Archive, pieces: [Piece], on_left_out: fn(Piece, Cue)) -> List<Cue> {
   // It has every cue that any piece asks for, with its words and origin, and no other.
   claim if succeeds {
@@ -194,7 +201,7 @@ fn commit(archive: Archive, take registration: Registration, cues: [Cue], output
   registration.end(gate)
 }
 
-// It borrows the gate, so no withdrawal can clear that between the check and the rename.
+// It borrows the gate, so nobody can clear that between the checks and the rename.
 fn hand_in(archive: Archive, gate: Gate, registration: Registration, cues: [Cue], output: Output) {
   claim before io.rename_new(from, to, durable) {
     was_found_open(cues) and from == registration.draft_file() and to == output.file and durable
@@ -227,6 +234,10 @@ fn hand_in(archive: Archive, gate: Gate, registration: Registration, cues: [Cue]
     fail Refusal.closed(withdrawal)
   }
 
+  if wordings.load_for(archive, cues).outdated(cues).first() is some(place) {
+    fail Refusal.outdated(place)
+  }
+
   if output.public_name is some(file_name) {
     // A file that's there already mustn't be given this job's source, unless it's the same.
     if io.exists(output.file) {
@@ -239,6 +250,6 @@ fn hand_in(archive: Archive, gate: Gate, registration: Registration, cues: [Cue]
 
   // It's a rename and not a save, whose temporary file a kill could leave in the public folder.
   io.rename_new(registration.draft_file(), output.file) catch io.Error { reason: :exists, .. } {
-    accept_repeat(output.file, output.contents, output.label)
+    accept_repeat(output.file, output.contents, output.label, output.public_name is none)
   }
 }

@@ -57,7 +57,10 @@ claim never uses reports.addendum except [withdrawing.issue_receipt]
 claim never uses registry.stop except [withdrawing.stop_if_affected, jobs.hand_in]
 
 // Jobs only ever share the gate, so they don't wait for each other.
-claim never uses archives.Archive.clear_gate except [withdrawing.stop_jobs]
+claim never uses archives.Archive.clear_gate except [
+  withdrawing.stop_jobs,
+  correcting.wait_for_jobs,
+]
 
 // Cuts, combines and publishes oral histories, and takes back what a narrator withdraws.
 data Options { archive: cli.File, command: Command }

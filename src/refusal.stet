@@ -15,6 +15,7 @@ pub type Refusal =
   | too_long
   | closed(Withdrawal)
   | stopped
+  | outdated(Passage)
   | declined
   | not_traced(Text)
   | untraced_files
@@ -40,6 +41,7 @@ pub fn Refusal.message(self) -> Text {
     :too_long => "that excerpt would last over two million years"
     :closed(withdrawal) => "this uses {withdrawal.passage}, which the narrator has withdrawn"
     :stopped => "a withdrawal has stopped this job"
+    :outdated(place) => "{place} has been corrected since this job began, so run it again"
     :declined => "the draft wasn't approved, and is discarded"
     :not_traced(problem) => "can't tell whether a transcript has the passage: {problem}"
     :untraced_files => "a public file that can't be traced may have the passage"

@@ -50,6 +50,15 @@ pub fn Cue.reword(edit self, words: Str) {
   @words = words
 }
 
+pub fn interviews_in(cues: [Cue]) -> List<Name> {
+  var names = Set<Name>()
+  for cue in cues {
+    if not names.has(cue.origin.interview) { names.add(cue.origin.interview) }
+  }
+
+  names.keys()
+}
+
 // Part of any transcript, by that transcript's clock. With no span, it's the whole of it.
 pub data Piece { source: Name, span: Span? }
 
@@ -74,3 +83,7 @@ pub Piece is FromText {
 pub data Transcript { pieces: List<Piece> = [], cues: List<Cue> }
 
 pub Transcript is Json { is_saved = true }
+
+pub fn Transcript.without_past(self) -> Transcript {
+  Transcript { pieces: @pieces, cues: @cues.map(cue => Cue { ..cue, first_words: none }) }
+}

@@ -4,7 +4,7 @@ import json { Json }
 import ./archive { Archive, read_record }
 import ./refusal { Refusal }
 import ./timing { Span }
-import ./transcript { Cue, Name, Passage }
+import ./transcript { Cue, Name, Passage, interviews_in }
 
 // Picks out one cue of an interview. `rank` counts the cues before it that have the same times.
 pub data Place { origin: Passage, rank: Size }
@@ -24,6 +24,16 @@ pub fn load(archive: Archive, interview: Name) -> Corrections {
   ) catch io.Error { reason: :missing, .. } {
     Corrections()
   }
+}
+
+// Returns the corrections of every interview that these cues quote.
+pub fn load_for(archive: Archive, cues: [Cue]) -> Corrections {
+  var all = Corrections()
+  for interview in interviews_in(cues) {
+    for place, history in load(archive, interview).by_place { all.by_place[place] = history }
+  }
+
+  all
 }
 
 pub fn save(archive: Archive, interview: Name, corrections: Corrections) {
@@ -53,6 +63,19 @@ pub fn Corrections.apply(self, take cues: List<Cue>) -> List<Cue> {
   }
 
   cues
+}
+
+// Returns the origins of the cues that `apply` would change.
+pub fn Corrections.outdated(self, cues: [Cue]) -> List<Passage> {
+  var found = List<Passage>()
+  if @by_place.is_empty() { return found }
+  for position, place in places(cues) {
+    if @by_place.get(place) is some(history) and history.words != cues[position].words {
+      found.push(place.origin)
+    }
+  }
+
+  found
 }
 
 // A cue knows its own first wording, even if the list of corrections has been lost.
