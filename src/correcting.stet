@@ -88,8 +88,11 @@ fn update_transcript(archive: Archive, name: Name, corrections: Corrections) -> 
   transcript = archive.transcript(name)
   changed = corrections.outdated(transcript.cues)
   if not changed.is_empty() {
+    file = archive.transcript_file(name)
+    stat = io.stat(file) else fail Refusal.no_transcript(name)
+    first_saved = transcript.first_saved else stat.modified.moment()
     cues = corrections.apply(transcript.cues)
-    io.save(archive.transcript_file(name), json.encode(Transcript { ..transcript, cues }))
+    io.save(file, json.encode(Transcript { pieces: transcript.pieces, cues, first_saved }))
   }
 
   changed

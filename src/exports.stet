@@ -10,16 +10,40 @@ import io
 import json { Json }
 import sha256 { Sha256 }
 import ./archive { Archive, read_record }
+import ./formats { Format }
 import ./refusal { Refusal }
 import ./transcript { Cue, Name, interviews_in }
 
 // The cues of an export, and the interviews in which they were said.
-pub data Source { fingerprint: Text, interviews: List<Name> = [] }
+pub data Source {
+  fingerprint: Text,
+  interviews: List<Name> = [],
+  corrected: Map<Int, Text> = Map(),  // by position, the words that weren't a cue's first wording
+}
 
 pub Source is Json { is_saved = true }
 
 fn Source.of(cues: [Cue]) -> Source {
-  Source { fingerprint: fingerprint(cues), interviews: interviews_in(cues) }
+  var corrected = Map<Int, Text>()
+  for position, cue in cues {
+    if cue.first_words is not none { corrected[position] = cue.words }
+  }
+
+  Source { fingerprint: fingerprint(cues), interviews: interviews_in(cues), corrected }
+}
+
+// Returns a transcript's cues in the wording in which they were exported. An export with no record
+// is from before there were corrections.
+pub fn as_exported(source: Source?, take cues: List<Cue>) -> List<Cue> {
+  for position, edit cue in cues {
+    if source is some(known) and known.corrected.get(position) is some(words) {
+      cue.reword(words)
+    } else if cue.first_words is some(first) {
+      cue.reword(copy first)
+    }
+  }
+
+  cues
 }
 
 pub fn Source.is_of(self, cues: [Cue]) -> Bool { @fingerprint == fingerprint(cues) }
@@ -85,6 +109,16 @@ pub fn source_of(archive: Archive, file_name: Str) -> Source? {
   version else latest
 }
 
+// Whether the public file is an export of these cues, in whichever wording it was given. This reads
+// the file just once, since a correction may be replacing it.
+pub fn is_unedited(archive: Archive, file_name: Str, format: Format, cues: [Cue]) -> Bool {
+  claim never uses files except [files.read]
+
+  key = key_of(file_name, archive.public_file(file_name)) else return false
+  source = read_source(archive.export_record(key))
+  key == key_for(file_name, format.write(as_exported(source, cues)))
+}
+
 // For an export that's leaving. If it was edited by hand, it will still be known should it come
 // back.
 pub fn keep_version(archive: Archive, file_name: Str, file: Path) {
@@ -130,7 +164,11 @@ fn read_source(file: Path) -> Source? {
 }
 
 fn version_file(archive: Archive, file_name: Str, contents: Str) -> Path {
-  archive.export_record(codec.hex(start_hash(file_name).digest_with(contents)))
+  archive.export_record(key_for(file_name, contents))
+}
+
+fn key_for(file_name: Str, contents: Str) -> Text {
+  codec.hex(start_hash(file_name).digest_with(contents))
 }
 
 fn start_hash(file_name: Str) -> Sha256 {

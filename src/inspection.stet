@@ -28,7 +28,8 @@ pub fn Untraced.is_older_version(self, interview: Name, cues: [Cue]) -> Bool {
     and not source.is_of(cues)
 }
 
-// The files that are in none of these lists are exact exports that don't have the passage.
+// The files that are in none of these lists are exact exports, in some wording, that don't have the
+// passage.
 pub data Inspection {
   affected: List<Text> = [],
   untraced: List<Untraced> = [],
@@ -115,6 +116,7 @@ fn standing_of(archive: Archive, file_name: Str, passage: Passage) -> Standing {
   }
 
   is_exact = has_contents(archive, file_name, format.write(transcript.cues))
+    or exports.is_unedited(archive, file_name, format, transcript.cues)
   is_remade = if source is some(known) {
     not known.is_of(transcript.cues)
   } else {
@@ -172,6 +174,9 @@ fn has_export_header(archive: Archive, file_name: Str) -> Bool {
 fn is_older_than_transcript(archive: Archive, file_name: Str, name: Name) -> Bool {
   file = io.stat(archive.public_file(file_name)) else return false
   transcript = io.stat(archive.transcript_file(name)) else return true
+
+  // This is read second, since a correction may just have saved the transcript again.
+  if archive.transcript(name).first_saved is some(time) { return file.modified.moment() < time }
   file.modified < transcript.modified
 }
 

@@ -80,10 +80,15 @@ pub Piece is FromText {
 }
 
 // An excerpt, or an interview, which has no pieces. Once it's saved, only its words change.
-pub data Transcript { pieces: List<Piece> = [], cues: List<Cue> }
+pub data Transcript {
+  pieces: List<Piece> = [],
+  cues: List<Cue>,
+  first_saved: Moment? = none,  // the time that its file had before any correction
+}
 
 pub Transcript is Json { is_saved = true }
 
 pub fn Transcript.without_past(self) -> Transcript {
-  Transcript { pieces: @pieces, cues: @cues.map(cue => Cue { ..cue, first_words: none }) }
+  cues = @cues.map(cue => Cue { ..cue, first_words: none })
+  Transcript { pieces: @pieces, cues, first_saved: none }
 }

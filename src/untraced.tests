@@ -2,7 +2,7 @@
 import sim
 import server/scenarios { read_file }
 import ./helpers {
-  answer, contents_of, delete, entries, interview, listed, names_in, put, run, start_review,
+  answer, contents_of, delete, entries, fix, interview, listed, names_in, put, run, start_review,
   succeed, with_archive,
 }
 
@@ -498,5 +498,70 @@ test "a stopped job whose source is gone doesn't block the way out" with scenari
     delete("public/middle.txt")
     [stopped] = entries(succeed("resume"), "Jobs stopped") else panic("one job was stopped")
     expect stopped.starts_with("export middle.vtt at times that are no longer known (process ")
+  })
+}
+
+test "an export in an older wording is still traced, even to an excerpt that's cut again"
+    with scenarios {
+  with_archive(() => {
+    file_name = file_named(each(false, true))
+    if each(false, true) { _ = fix(1, "won") }
+    backup = publish_middle(file_name.cut('.').1 else panic("it has an extension"))
+    is_edited = each(false, true)
+    older = contents_of("public/{file_name}") + if is_edited { "edited" } else { "" }
+    _ = fix(1, "one")
+    match each("kept", "cut again", "put back", "interview lost") {
+      "cut again" => {
+        delete(middle_record)
+        _ = succeed("cut middle ann@0:10-0:30")
+      }
+      "put back" => put(middle_record, backup)
+      "interview lost" => delete(ann_record)
+      else => {}
+    }
+
+    put("public/{file_name}", older)
+    expect succeed("withdraw bob@0:00-0:10").contains(file_name) == is_edited
+    _ = run(withdraw_passage)
+    expect contents_of("private/withdrawals/2/pulled/{file_name}") == older
+  })
+}
+
+test "other words from the same place aren't a correction, if no correction gave them"
+    with scenarios {
+  with_archive(() => {
+    _ = succeed("export ann")
+    delete(ann_record)
+    scenarios.write_file("retyped.vtt", interview("ann").replace("says 5", "says five"))
+    _ = succeed("add ann retyped.vtt")
+    expect_untraced("withdraw bob@0:00-0:10", ["ann.vtt"])
+  })
+}
+
+test "a correction doesn't change what file times say of an older export" with scenarios {
+  with_archive(() => {
+    _ = publish_middle("vtt")
+    is_edited = each(false, true)
+    if is_edited {
+      put("public/middle.vtt", contents_of("public/middle.vtt") + "edited")
+    }
+
+    forget_exports()
+    is_remade = each(false, true)
+    if is_remade {
+      delete(middle_record)
+      _ = succeed("cut middle ann@0:10-0:20")
+    }
+
+    for words in ["won", "one"] {
+      scenarios.wait(1m)
+      _ = fix(1, words)
+    }
+
+    if is_remade {
+      return expect_untraced("withdraw ann@0:50-1:00", ["middle.vtt"])
+    }
+
+    expect succeed("withdraw ann@0:50-1:00").contains("middle.vtt") == is_edited
   })
 }
