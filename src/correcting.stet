@@ -9,6 +9,7 @@ import ./archive { Archive, Gate }
 import ./interviews
 import ./ledger
 import ./refusal { Refusal }
+import ./reissuing
 import ./reports { Changes }
 import ./transcript { Name, Passage, Transcript }
 import ./wordings { Corrections, Revision }
@@ -66,7 +67,19 @@ fn spread(archive: Archive, name: Name, corrections: Corrections) -> Changes {
     })
   }
 
-  io.sync(archive.transcripts_folder())  // An earlier run may have been killed before this.
+  for file_name in io.list_names(archive.public_folder()) {
+    attempt("public/{file_name}", edit failures, () => {
+      match reissuing.reissue(archive, file_name, name, corrections) {
+        :unaffected => {}
+        :updated => changes.files.push(file_name)
+        :left_alone => changes.left_alone.push(file_name)
+      }
+    })
+  }
+
+  // An earlier run may have replaced a file, and been killed before its sync.
+  io.sync(archive.transcripts_folder())
+  io.sync(archive.public_folder())
   if failures > 0 { fail Refusal.not_corrected }
   changes
 }

@@ -9,7 +9,7 @@ import file_details
 import io
 import json { Json }
 import sha256 { Sha256 }
-import ./archive { Archive, read_record }
+import ./archive { Archive, decode_record, read_record }
 import ./formats { Format }
 import ./refusal { Refusal }
 import ./transcript { Cue, Name, interviews_in }
@@ -19,6 +19,7 @@ pub data Source {
   fingerprint: Text,
   interviews: List<Name> = [],
   corrected: Map<Int, Text> = Map(),  // by position, the words that weren't a cue's first wording
+  is_edited: Bool = false,  // whether the file's contents are other than any that were published
 }
 
 pub Source is Json { is_saved = true }
@@ -106,7 +107,7 @@ pub fn source_of(archive: Archive, file_name: Str) -> Source? {
   key = key_of(file_name, archive.public_file(file_name))
   version = if key is some(known) { read_source(archive.export_record(known)) } else { none }
   latest = read_source(archive.export_record(file_name))
-  version else latest
+  version else latest.map(source => Source { ..source, is_edited: true })
 }
 
 // Whether the public file is an export of these cues, in whichever wording it was given. This reads
@@ -125,7 +126,10 @@ pub fn keep_version(archive: Archive, file_name: Str, file: Path) {
   latest = archive.export_record(file_name)
   if not io.exists(latest) { return }
   version = archive.export_record(key_of(file_name, file) else return)
-  if not io.exists(version) { io.save(version, io.read(latest)) }
+  if io.exists(version) { return }
+  saved = io.read(latest)
+  source = decode_record<Source>(latest, saved) catch _ { return io.save(version, saved) }
+  io.save(version, json.encode(Source { ..source, is_edited: true }))
 }
 
 pub fn keep_public_version(archive: Archive, file_name: Str) {

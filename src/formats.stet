@@ -21,6 +21,11 @@ pub fn Format.write(self, cues: [Cue]) -> Text {
   }
 }
 
+// Returns a cue's words as they're written in this format.
+pub fn Format.words(self, words: Str) -> Text {
+  if self is :txt { plain_words(words) } else { words }
+}
+
 // Turns <v Ann> into "Ann: ", and drops WebVTT's other tags.
 fn plain_words(words: Str) -> Text {
   var plain = ""

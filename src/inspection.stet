@@ -4,7 +4,7 @@ import io
 import json { Json }
 import ./archive { Archive }
 import ./exports { Source }
-import ./formats
+import ./formats { Format }
 import ./refusal { Refusal }
 import ./tracing
 import ./transcript { Cue, Name, Passage }
@@ -110,15 +110,36 @@ fn standing_of(archive: Archive, file_name: Str, passage: Passage) -> Standing {
   }
 
   if transcript.cues.any(cue => tracing.carries(cue, passage)) { return :affected }
+  standing_by_cues(archive, file_name, name, format, transcript.cues)
+}
 
+// Returns the cues of the file's transcript, or none if it's lost, damaged or made again.
+pub fn traced_cues(archive: Archive, file_name: Str, name: Name, format: Format) -> List<Cue>? {
+  claim never uses files except [files.read]
+
+  transcript = archive.transcript(name) catch Refusal(_) { return none }
+  if standing_by_cues(archive, file_name, name, format, transcript.cues) is :untraced(_) {
+    return none
+  }
+
+  transcript.cues
+}
+
+fn standing_by_cues(
+  archive: Archive,
+  file_name: Str,
+  name: Name,
+  format: Format,
+  cues: [Cue],
+) -> Standing {
   source = exports.source_of(archive, file_name) catch Refusal(damage) {
     return untraced(file_name, name, none, damage.message())
   }
 
-  is_exact = has_contents(archive, file_name, format.write(transcript.cues))
-    or exports.is_unedited(archive, file_name, format, transcript.cues)
+  is_exact = has_contents(archive, file_name, format.write(cues))
+    or exports.is_unedited(archive, file_name, format, cues)
   is_remade = if source is some(known) {
-    not known.is_of(transcript.cues)
+    not known.is_of(cues)
   } else {
     not is_exact
       and has_unrecorded(archive)
@@ -163,7 +184,7 @@ fn has_contents(archive: Archive, file_name: Str, exported: Str) -> Bool {
 
 // Whether the archive is from before exports were recorded. In any other, a file with no record is
 // someone's copy, whatever it says.
-fn has_unrecorded(archive: Archive) -> Bool { not io.exists(archive.all_recorded_file()) }
+pub fn has_unrecorded(archive: Archive) -> Bool { not io.exists(archive.all_recorded_file()) }
 
 fn has_export_header(archive: Archive, file_name: Str) -> Bool {
   file = file_details.open_regular_file(archive.public_file(file_name)) catch _ { return false }

@@ -12,15 +12,18 @@ import ./jobs
 import ./ledger
 import ./refusal { Refusal }
 import ./registry { Task }
+import ./reissuing
 import ./reports
 import ./transcript { Name, Passage, Piece }
 import ./webvtt
 import ./withdrawing
 
-// Only a job's output and a withdrawal's moves change a public file. The rest just read.
+// Only a job's output, a correction and a withdrawal's moves change a public file. The rest just
+// read.
 claim never uses archives.Archive.public_file except [
   jobs.output_of,
   withdrawing.pull_files,
+  reissuing.reissue,
   inspection.inspect,
   exports.release_name,
   exports.keep_public_version,
@@ -30,6 +33,7 @@ claim never uses archives.Archive.public_folder except [
   archives.Archive.public_file,
   withdrawing.pull_files,
   withdrawing.preview,
+  correcting.spread,
   inspection.inspect,
 ]
 
@@ -37,8 +41,8 @@ claim never uses archives.Archive.public_folder except [
 claim never uses registry.register except [jobs.admit]
 claim never uses io.rename_new except [jobs.hand_in, withdrawing.pull_file]
 
-// No move replaces a file, so none can erase anyone's work.
-claim never uses io.rename
+// No other move replaces a file, so none can erase anyone's work.
+claim never uses io.rename except [reissuing.hand_in]
 
 // Nothing else names the closed list, which has to keep every passage.
 claim never uses archives.Archive.ledger_file except [

@@ -78,12 +78,19 @@ pub fn preview(passage: Passage, findings: Findings) -> Text {
     + unmanaged_section(findings.unmanaged)
 }
 
-// What one run of a correction changed.
-pub data Changes { cues: List<Passage> = [], excerpts: List<Text> = [] }
+// What one run of a correction changed, and the exports that it left in an older wording.
+pub data Changes {
+  cues: List<Passage> = [],
+  excerpts: List<Text> = [],
+  files: List<Text> = [],
+  left_alone: List<Text> = [],
+}
 
 pub fn correction(changes: Changes) -> Text {
   sections = section("Cues corrected", changes.cues.map(cue => "{cue}"))
     + section("Excerpts updated", changes.excerpts)
+    + section("Public files updated", changes.files)
+    + section("Public files left alone", changes.left_alone)
   sections.trim_start()
 }
 

@@ -78,6 +78,11 @@ pub fn Corrections.outdated(self, cues: [Cue]) -> List<Passage> {
   found
 }
 
+// Whether any of these cues has ever been corrected.
+pub fn Corrections.concern(self, cues: [Cue]) -> Bool {
+  places(cues).any(place => @by_place.has(place))
+}
+
 // A cue knows its own first wording, even if the list of corrections has been lost.
 pub fn Corrections.history_of(self, place: Place, cue: Cue) -> History {
   if @by_place.get(place) is some(history) { return history }

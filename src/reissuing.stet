@@ -1,0 +1,146 @@
+// Brings one public export up to date with an interview's corrections, unless it has to be left
+// alone.
+import file_details
+import io
+import ./archive { Archive, Gate }
+import ./exports { Source }
+import ./formats { Format }
+import ./inspection
+import ./ledger
+import ./refusal { Refusal }
+import ./transcript { Cue, Name }
+import ./wordings { Corrections }
+
+// A file is unaffected if it's someone's own, or isn't in an older wording of the interview.
+pub type Outcome = unaffected | updated | left_alone
+
+// What a public file has, or is to have.
+data Edition { cues: List<Cue>, contents: Text }
+
+fn Edition.of(format: Format, take cues: List<Cue>) -> Edition {
+  contents = format.write(cues)
+  Edition { cues, contents }
+}
+
+pub fn reissue(
+  archive: Archive,
+  file_name: Str,
+  interview: Name,
+  corrections: Corrections,
+) -> Outcome {
+  (name, format) = formats.parse_file_name(file_name) else return :unaffected
+  source = exports.source_of(archive, file_name) catch Refusal(_) {
+    return judge_untraced(archive, file_name, format, none, corrections)
+  }
+
+  if source is some(known) and not known.interviews.has(interview) { return :unaffected }
+  may_be_export = source is not none or inspection.has_unrecorded(archive)
+  cues = inspection.traced_cues(archive, file_name, name, format) else {
+    if not may_be_export { return :unaffected }
+    return judge_untraced(archive, file_name, format, source, corrections)
+  }
+
+  if not corrections.concern(cues) { return :unaffected }
+  contents = read_public(archive, file_name) else return :unaffected
+  present = Edition.of(format, wordings.load_for(archive, cues).apply(cues))
+  if contents == present.contents.bytes { return :unaffected }
+
+  exported = Edition.of(format, exports.as_exported(source, cues))
+  is_outdated = format.write(corrections.apply(exported.cues)) != exported.contents
+  if contents == exported.contents.bytes {
+    if not is_outdated { return :unaffected }
+    has_record = source is some(known) and not known.is_edited
+    return republish(archive, file_name, exported, present, has_record)
+  }
+
+  // An edited file counts as the latest export, though it may have been made from an earlier one.
+  has_older_words = older_wordings_in(contents, format, corrections)
+    > older_wordings_in(present.contents, format, corrections)
+  if may_be_export and (is_outdated or has_older_words) { :left_alone } else { :unaffected }
+}
+
+// Without its cues there are only the file's words to go by, and an edit may have changed those.
+fn judge_untraced(
+  archive: Archive,
+  file_name: Str,
+  format: Format,
+  source: Source?,
+  corrections: Corrections,
+) -> Outcome {
+  contents = read_public(archive, file_name) else return :unaffected
+  is_edited = source is some(known) and known.is_edited
+  if is_edited or older_wordings_in(contents, format, corrections) > 0 {
+    :left_alone
+  } else {
+    :unaffected
+  }
+}
+
+// Counts the cues' earlier wordings whose lines are all in this file.
+fn older_wordings_in(contents: [u8], format: Format, corrections: Corrections) -> Int {
+  lines = Set.of(lines_of(contents.utf8_lossy()))
+  var count = 0
+  for _, history in corrections.by_place {
+    present = format.words(history.words)
+    count += history.earlier.count(words => {
+      earlier = format.words(words)
+      earlier != present and lines_of(earlier).all(line => lines.has(line))
+    })
+  }
+
+  count
+}
+
+fn lines_of(text: Str) -> List<Text> { text.lines().map(line => copy line.trim()) }
+
+// Returns none if the file has gone, as it may have to a withdrawal.
+fn read_public(archive: Archive, file_name: Str) -> List<u8>? {
+  file = file_details.open_regular_file(archive.public_file(file_name)) catch e {
+    if e.reason is :missing { return none }
+    fail e
+  }
+
+  file.read_all()
+}
+
+// The draft is private, so no interruption leaves part of a file where visitors could see it.
+fn republish(
+  archive: Archive,
+  file_name: Str,
+  exported: Edition,
+  present: Edition,
+  has_record: Bool,
+) -> Outcome {
+  draft = archive.correction_draft()
+  io.remove(draft, durable: false)  // An earlier run may have left one.
+  io.stage(archive.public_file(file_name), present.contents, at: draft, durable: false)
+  outcome = hand_in(archive, archive.share_gate(), file_name, exported, present, has_record)
+  io.remove(draft, durable: false)
+  outcome
+}
+
+// It borrows the gate, so a withdrawal that this check misses can't pull the file until the rename
+// is over.
+fn hand_in(
+  archive: Archive,
+  _gate: Gate,
+  file_name: Str,
+  exported: Edition,
+  present: Edition,
+  has_record: Bool,
+) -> Outcome {
+  if ledger.forbidding(present.cues, ledger.withdrawals(archive)) is not none { return :left_alone }
+
+  // Without a record of its own, the old file would look like a hand edit of the new one.
+  if not has_record {
+    exports.record(archive, file_name, exported.contents, exported.cues)
+  }
+
+  exports.record(archive, file_name, present.contents, present.cues)
+
+  // People take no lock to edit a file or take it out, so this comes as late as it can.
+  contents = read_public(archive, file_name) else return :unaffected
+  if contents != exported.contents.bytes { return :left_alone }
+  io.rename(archive.correction_draft(), archive.public_file(file_name))
+  :updated
+}
