@@ -232,7 +232,7 @@ pub fn accept_repeat(file: Path, contents: Str, name: Str, is_transcript: Bool =
 }
 
 // A corrected transcript also records what it was at first, which a repeat needn't match.
-fn read_alike(one: [u8], other: [u8]) -> Bool {
+pub fn read_alike(one: [u8], other: [u8]) -> Bool {
   first = json.decode_saved<Transcript>(one) catch _ { return false }
   second = json.decode_saved<Transcript>(other) catch _ { return false }
   first.without_past() == second.without_past()

@@ -1,13 +1,15 @@
 // Brings interviews into an archive. Words that came in a second time would have a new origin,
-// which a withdrawal of the first wouldn't reach, so the two easy ways to do that are refused.
+// which a withdrawal of the first wouldn't reach, so the easy ways to do that are refused.
 import codec
 import io
 import json
+import printf
 import sha256
-import ./archive { Archive, accept_repeat }
+import ./archive { Archive, accept_repeat, read_alike }
 import ./refusal { Refusal }
 import ./transcript { Cue, Name, Transcript }
 import ./webvtt
+import ./wordings
 
 // Reads a file that someone has given for this interview.
 pub fn parse(name: Name, text: Str) -> List<Cue> {
@@ -25,9 +27,17 @@ pub fn add(archive: Archive, name: Name, text: Str) {
     fail Refusal.already_added(original)
   }
 
-  io.save(index_file, name)  // This comes first, so that no interview is ever without one.
+  // A repeat brings no words in, so it doesn't matter what has come to resemble it.
   file = archive.transcript_file(name)
   contents = json.encode(Transcript { cues })
+  is_new = not io.exists(file)
+  is_repeat = not is_new and read_alike(io.read(file), contents)
+  if not is_repeat and resembled_by(archive, name, cues) is some(original) {
+    fail Refusal.already_added(original)
+  }
+
+  if is_new { wordings.forget(archive, name) }  // They'd be a lost interview's.
+  io.save(index_file, name)  // This comes first, so that no interview is ever without one.
   io.save_new(file, contents) catch io.Error { reason: :exists, .. } {
     accept_repeat(file, contents, name, is_transcript: true)
   }
@@ -45,4 +55,37 @@ fn original_of(archive: Archive, index_file: Path, cues: [Cue]) -> Name? {
     Name.of(io.read_text(index_file)) else fail Refusal.damaged("{index_file}", "it isn't a name")
   if not io.exists(archive.transcript_file(name)) { return none }
   if fingerprint(archive.transcript(name).cues) == fingerprint(cues) { name } else { none }
+}
+
+// Returns another interview that has most of these cues, in any wording.
+fn resembled_by(archive: Archive, name: Name, cues: [Cue]) -> Name? {
+  for other in archive.transcript_names() {
+    if other == name { continue }
+    is_alike = has_most_of(archive, other, cues) catch e {
+      problem = printf.replace_control_chars(match e {
+        Refusal(refusal) => refusal.message()
+        io.Error(failure) => failure.unquoted()
+      })
+
+      io.print_error("narrator: can't compare that file with {other}: {problem}")
+      continue
+    }
+
+    if is_alike { return other }
+  }
+
+  none
+}
+
+fn has_most_of(archive: Archive, name: Name, cues: [Cue]) -> Bool {
+  if begins_as_excerpt(archive, name) { return false }
+  transcript = archive.transcript(name)
+  transcript.pieces.is_empty()
+    and 2 * wordings.load(archive, name).count_known(transcript.cues, cues) > cues.size
+}
+
+// This spares `add` from reading all of every excerpt.
+fn begins_as_excerpt(archive: Archive, name: Name) -> Bool {
+  start = `{"pieces":["`
+  io.open(archive.transcript_file(name)).read_exact(0, start.size) == start.bytes
 }

@@ -4,7 +4,10 @@ import io
 import server/scenarios {
   CommandResult, check_all_or_nothing, check_concurrent, read_file, write_file,
 }
-import ./helpers { answer, interview, names_in, refused, run, start_review, succeed, with_archive }
+import ./helpers {
+  answer, delete, fix, interview, names_in, put, refused, run, start_review, succeed, with_archive,
+  words_in, write_fix,
+}
 
 test "only init works outside an archive" with scenarios {
   scenarios.run(main, autostart: false, () => {
@@ -194,10 +197,12 @@ test "a review holds up nobody else, and only a yes lets it go ahead" with scena
   })
 }
 
+const here_as_ann = "that interview is here already, as ann. To change its words, use correct"
+
 test "the same words can't come in again under another name" with scenarios {
   with_archive(() => {
     write_file("again.vtt", interview("ann").replace("\n", "\r\n") + "\r\nNOTE a second copy")
-    expect run("add again again.vtt") == refused("that interview is here already, as ann")
+    expect run("add again again.vtt") == refused(here_as_ann)
 
     _ = succeed("cut harbor ann@0:20-0:50")
     _ = succeed("export harbor")
@@ -206,5 +211,58 @@ test "the same words can't come in again under another name" with scenarios {
 
     write_file("cy.vtt", interview("cy"))
     check_concurrent("a add one cy.vtt", "a add two cy.vtt", reads: ["a show one", "a show two"])
+  })
+}
+
+test "nor can a file in which over half the cues are one interview's, in any wording"
+    with scenarios {
+  with_archive(() => {
+    for words in ["won", "one"] { _ = fix(1, words) }
+    write_fix([(0, "ann says 0"), (1, each("ann says 1", "won", "one")), (2, "new")])
+    expect run("add again fix.vtt") == refused(here_as_ann)
+    expect run("add bob fix.vtt") == refused(here_as_ann)
+  })
+}
+
+test "half isn't enough, and nor are two interviews together, other times or an excerpt"
+    with scenarios {
+  with_archive(() => {
+    _ = succeed("cut late ann@0:10-0:40")
+    cues: List<(Int, Str)> = each(
+      [(0, "ann says 0"), (1, "ann says 1"), (2, "new"), (3, "newer")],
+      [(0, "ann says 0"), (1, "bob says 1"), (2, "new")],
+      [(0, "ann says 1"), (1, "ann says 2"), (2, "ann says 3")],
+    )
+
+    write_fix(cues)
+    _ = succeed("add another fix.vtt")
+  })
+}
+
+test "a transcript that can't be compared is named, and holds up no add" with scenarios {
+  with_archive(() => {
+    put("private/transcripts/bob.json", "")
+    write_file("cy.vtt", interview("cy"))
+    outcome = run("add cy cy.vtt")
+    expect outcome.exit_code == 0 and outcome.stderr.contains("can't compare that file with bob")
+  })
+}
+
+test "an add may be repeated after another interview has come to resemble it" with scenarios {
+  with_archive(() => {
+    write_file("fix.vtt", interview("ann").replace("says 5", "says five"))
+    _ = succeed("correct bob fix.vtt")
+    _ = succeed("add ann ann.vtt")
+  })
+}
+
+test "an interview that takes a lost one's name doesn't get its corrections" with scenarios {
+  with_archive(() => {
+    _ = fix(0, "zero")
+    delete("private/transcripts/ann.json")
+    write_file("cy.vtt", interview("cy"))
+    _ = succeed("add ann cy.vtt")
+    _ = succeed("cut opening ann@0:00-0:10")
+    expect words_in("opening") == ["cy says 0"]
   })
 }

@@ -33,7 +33,8 @@ pub fn Refusal.message(self) -> Text {
     :name_taken(name) => "{name} already exists, with other contents"
     :was_exported =>
       "that file was exported from an archive, so a withdrawal couldn't follow it here"
-    :already_added(name) => "that interview is here already, as {name}"
+    :already_added(name) =>
+      "that interview is here already, as {name}. To change its words, use correct"
     :no_words(place) => "there are no words in {place}"
     :no_cue(place) => "{place.interview} has no cue at exactly {place.span}, and times never change"
     :miscounted(place) =>

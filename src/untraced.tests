@@ -195,7 +195,8 @@ test "the same words from another place don't trace an export, even if it's repe
     with scenarios {
   with_archive(() => {
     _ = publish_middle("txt")
-    scenarios.write_file("fixed.vtt", interview("ann").replace("says 5", "says five"))
+    another = interview("cy").replace("cy says 1", "ann says 1").replace("cy says 2", "ann says 2")
+    scenarios.write_file("fixed.vtt", another)
     _ = succeed("add fixed fixed.vtt")
     delete(middle_record)
     _ = succeed("cut middle fixed@0:10-0:30")

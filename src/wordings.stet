@@ -41,6 +41,11 @@ pub fn save(archive: Archive, interview: Name, corrections: Corrections) {
   io.save(archive.corrections_file(interview), json.encode(corrections))
 }
 
+pub fn forget(archive: Archive, interview: Name) {
+  file = archive.corrections_file(interview)
+  if io.exists(file) { io.remove(file) }
+}
+
 // A piece takes all the cues that share their times or none of them, and pieces don't overlap. So
 // a cue has the same rank in every excerpt, however often that uses it.
 pub fn places(cues: [Cue]) -> List<Place> {
@@ -87,6 +92,18 @@ pub fn Corrections.concern(self, cues: [Cue]) -> Bool {
 pub fn Corrections.history_of(self, place: Place, cue: Cue) -> History {
   if @by_place.get(place) is some(history) { return history }
   History { words: cue.words, earlier: if cue.first_words is some(first) { [first] } else { [] } }
+}
+
+// Counts the given cues that have the times and words, present or earlier, of the interview's.
+pub fn Corrections.count_known(self, interview: [Cue], given: [Cue]) -> Size {
+  var known = Set<(Span, Text)>()
+  for position, place in places(interview) {
+    cue = interview[position]
+    history = @history_of(place, cue)
+    for words in history.earlier + [history.words] { known.add((cue.at, words)) }
+  }
+
+  given.count(cue => known.has((cue.at, copy cue.words)))
 }
 
 // What a corrected file comes to. `changed` and `stale` have cues of the interview, as they were.
