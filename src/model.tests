@@ -1,5 +1,5 @@
-// Runs random histories through the real main, beside a model that knows cues only by their words.
-// The model calls none of the program's code.
+// Runs random histories through the real main, beside a model that knows cues only by their first
+// words. The model calls none of the program's code.
 import server/scenarios { HostProcess, read_file, write_file }
 import ./helpers { answer, entries, names_in, run, start_review, succeed, with_archive }
 
@@ -30,6 +30,7 @@ type Step =
   | export(source: u8, is_text: Bool, waits: Bool)
   | end_review(job: u8, ending: Ending)
   | withdraw(interview: u8, range: Range)
+  | correct(interview: u8, range: Range, wording: u8, reverts: Bool)
 
 type Steps = List<Step> where it.size <= 16
 
@@ -37,8 +38,8 @@ type Steps = List<Step> where it.size <= 16
 type Tick = Int where 0 <= it <= 11
 type Timings = List<(Tick, Tick)> where it.size <= 4
 
-// Cy's cues always have a late start, a pause, a tie, an overlap, one inside another and one of a
-// millisecond, and aren't in order.
+// Cy's cues always have a late start, a pause, a tie, an overlap, one inside another, one of a
+// millisecond and two with the same times, and aren't in order.
 const awkward_times: List<(Int, Int)> = [
   (30_000, 50_000),
   (2000, 8000),
@@ -46,6 +47,7 @@ const awkward_times: List<(Int, Int)> = [
   (15_000, 15_001),
   (20_000, 31_000),
   (35_000, 40_000),
+  (15_000, 25_000),
 ]
 
 // A combine stops taking parts at this size, or each step could multiply it.
@@ -55,13 +57,14 @@ data Line { at: Stretch, said: Text, words: Text }
 data Script { lines: List<Line>, made_from: Text = "" }
 
 // What a job makes: a public file if `is_export`, and otherwise a transcript.
-data Work { verb: Text, name: Text, is_export: Bool, script: Script }
+data Work { verb: Text, name: Text, is_export: Bool, script: Script, draft: List<Text> = [] }
 
 data Model {
   transcripts: Map<Text, Script> = Map(),
   public: Map<Text, Script> = Map(),
   waiting: List<(Work, HostProcess)> = [],
-  withdrawn: Map<Text, Int> = Map(),  // The first withdrawal to take each cue's words.
+  withdrawn: Map<Text, Int> = Map(),        // The first withdrawal to take each cue's words.
+  wordings: Map<Text, List<Text>> = Map(),  // What each cue has been changed to, in order.
   receipts: Map<Text, Text> = Map(),
   names_used: Int = 0,
 }
@@ -80,6 +83,10 @@ fn Range.within(self, lines: [Line]) -> Stretch {
 }
 
 fn Model.pick(self, choice: u8) -> Text { @transcripts.keys()[Int(choice) % @transcripts.size] }
+
+fn Model.says(self, line: Line) -> Text { @wordings.get(line.words)?.last() else line.words }
+
+fn Model.draft_of(self, script: Script) -> List<Text> { script.lines.map(line => @says(line)) }
 
 // `add` has been run already.
 fn Model.note_interview(edit self, name: Text, times: [(Int, Int)]) {
@@ -145,7 +152,8 @@ fn Model.run_job(edit self, command: Str, take work: Work, waits: Bool) {
   if work.script.lines.any(line => @withdrawn.has(line.words)) {
     expect run(if waits { "{command} --review" } else { "{command}" }).exit_code == 3
   } else if waits {
-    @waiting.push((work, start_review(command)))
+    draft = @draft_of(work.script)
+    @waiting.push((Work { ..work, draft }, start_review(command)))
   } else {
     outcome = run(command)
     expect outcome.exit_code == 0 and (outcome.stderr.is_empty() or not work.is_export)
@@ -162,6 +170,7 @@ fn Model.end_review(edit self, choice: u8, ending: Ending) {
   if @waiting.is_empty() { return }
   (work, job) = @waiting.remove(Int(choice) % @waiting.size)
   match ending {
+    :approve if work.draft != @draft_of(work.script) => expect answer(job, "y") == 1
     :approve => {
       expect answer(job, "y") == 0
       @keep(work)
@@ -241,14 +250,52 @@ fn Model.withdraw(edit self, choice: u8, range: Range) {
   @waiting.retain(((work, _)) => not work.script.has_any(words))
 }
 
+// Each cue in the range is given in one of three wordings, of which the first is its original.
+fn Model.correct(edit self, choice: u8, range: Range, wording: u8, reverts: Bool) {
+  interview = @pick(choice % 3)
+  lines = copy @transcripts[interview].lines
+  given = range.within(lines)
+  var text = "WEBVTT\n", changes = List<(Line, Text)>(), stale = List<Line>()
+  for number, line in lines.filter(
+    line => given.start <= line.at.start and line.at.end <= given.end
+  ) {
+    version = (Int(wording) + number) % 3
+    words: Text = if version == 0 { line.words } else { "{line.words}, take {version}" }
+    text.add("\n{line.at.text(" --> ")}\n{words}\n")
+    if words == @says(line) { continue }
+    was_said = version == 0 or (@wordings.get(line.words) is some(had) and had.has(words))
+    if was_said and not reverts { stale.push(line) } else { changes.push((line, words)) }
+  }
+
+  write_file("fix.vtt", text)
+  outcome = run("correct {interview} fix.vtt{if reverts { " --revert" } else { "" }}")
+  changed = Set.of(changes.map(((line, _)) => copy line.words))
+  is_closed = changed.any(words => @withdrawn.has(words))
+  expect outcome.exit_code == if text == "WEBVTT\n" { 1 } else if is_closed { 3 } else { 0 }
+  if outcome.exit_code != 0 { return }
+
+  for (line, words) in changes { @wordings.get_or_insert(line.words, []).push(words) }
+  expect outcome.stderr.lines().size == stale.size
+  expect stale.all(line => outcome.stderr.contains(line.said))
+  expect entries(outcome.stdout, "Cues") == changes.map(((line, _)) => copy line.said)
+  expect entries(outcome.stdout, "Excerpts")
+    == names_with(@transcripts, changed).filter(name => name != interview)
+  expect entries(outcome.stdout, "Public files updated") == names_with(@public, changed)
+  expect outcome.stdout.ends_with("\nPublic files left alone: none\n")
+}
+
+fn names_with(scripts: Map<Text, Script>, words: Set<Text>) -> List<Text> {
+  scripts.keys().filter(name => scripts[name].has_any(words)).sorted()
+}
+
 fn Model.check_public_folder(self) {
   expect names_in("public") == @public.keys().sorted()
   for name, script in @public {
     expect not script.lines.any(line => @withdrawn.has(line.words))
-    cues = script.lines.map(line => "\n{line.at.text(" --> ")}\n{line.words}\n")
+    cues = script.lines.map(line => "\n{line.at.text(" --> ")}\n{@says(line)}\n")
     expect read_file("a/public/{name}")
       == if name.ends_with(".txt") {
-        script.lines.map(line => "{line.words}\n").join("\n")
+        script.lines.map(line => "{@says(line)}\n").join("\n")
       } else {
         "WEBVTT\n\nNOTE Exported by narrator\n" + cues.join("")
       }
@@ -260,7 +307,7 @@ fn Model.check_transcripts(self) {
   for name, script in @transcripts {
     shown = script.lines.map(line => {
       closed = @withdrawn.get(line.words).map(number => "[closed by withdrawal {number}]")
-      "{line.at.text()} from {line.said}\n  {closed else copy line.words}\n"
+      "{line.at.text()} from {line.said}\n  {closed else @says(line)}\n"
     })
 
     expect succeed("show {name}") == shown.join("")
@@ -274,6 +321,7 @@ fn Model.take_step(edit self, step: Step) {
     :export(source, is_text, waits) => @export(source, is_text, waits)
     :end_review(job, ending) => @end_review(job, ending)
     :withdraw(interview, range) => @withdraw(interview, range)
+    :correct(interview, range, wording, reverts) => @correct(interview, range, wording, reverts)
   }
 
   @check_public_folder()
