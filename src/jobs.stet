@@ -168,6 +168,13 @@ spec fn was_found_open(cues: [Cue]) -> Bool {
   last ledger.withdrawals returned withdrawals and ledger.is_open(cues, withdrawals)
 }
 
+// Whether this call has read the corrections to these cues, and they have all of them.
+spec fn was_found_current(cues: [Cue]) -> Bool {
+  last wordings.load_for(_, quoted) returned corrections
+    and quoted == cues
+    and corrections.outdated(cues).is_empty()
+}
+
 fn prepare(registration: Registration, cues: [Cue], output: Output, wants_review: Bool) {
   save_draft(registration, output)
   if wants_review {
@@ -206,6 +213,10 @@ fn hand_in(archive: Archive, gate: Gate, registration: Registration, cues: [Cue]
   claim before io.rename_new(from, to, durable) {
     was_found_open(cues) and from == registration.draft_file() and to == output.file and durable
   }
+
+  // No draft goes ahead with words that have been corrected, and no other is refused for that.
+  claim before io.rename_new(_, _, _) { was_found_current(cues) }
+  claim if fails Refusal.outdated(_) { not was_found_current(cues) }
 
   // Nothing is published until its source is on disk.
   claim before io.rename_new(_, _, _) {

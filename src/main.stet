@@ -17,6 +17,7 @@ import ./reports
 import ./transcript { Name, Passage, Piece }
 import ./webvtt
 import ./withdrawing
+import ./wordings
 
 // Only a job's output, a correction and a withdrawal's moves change a public file. The rest just
 // read.
@@ -43,6 +44,9 @@ claim never uses io.rename_new except [jobs.hand_in, withdrawing.pull_file]
 
 // No other move replaces a file, so none can erase anyone's work.
 claim never uses io.rename except [reissuing.hand_in]
+
+// The only way to new words is past the check for withdrawn cues.
+claim never uses wordings.save except [correcting.commit]
 
 // Nothing else names the closed list, which has to keep every passage.
 claim never uses archives.Archive.ledger_file except [

@@ -28,6 +28,20 @@ pub fn reissue(
   interview: Name,
   corrections: Corrections,
 ) -> Outcome {
+  // What takes a file's place is the export of the cues that it was traced to, in their present
+  // wording. So those are the cues that are checked against the closed list.
+  claim before republish(_, replaced, _, present, _) {
+    replaced == file_name
+      and formats.parse_file_name(file_name) is some((_, written_as))
+      and present.contents == written_as.write(present.cues)
+      and last inspection.traced_cues(_, traced, _, _) returned some(found)
+      and traced == file_name
+      and last wordings.load_for returned all
+      and present.cues == all.apply(found)
+  }
+
+  claim never uses files except [files.read, republish]
+
   (name, format) = formats.parse_file_name(file_name) else return :unaffected
   source = exports.source_of(archive, file_name) catch Refusal(_) {
     return judge_untraced(archive, file_name, format, none, corrections)
@@ -111,6 +125,14 @@ fn republish(
   present: Edition,
   has_record: Bool,
 ) -> Outcome {
+  claim before hand_in(_, _, replaced, _, checked, _) {
+    replaced == file_name
+      and checked == present
+      and last io.stage(_, staged, at, _) returned _
+      and staged == present.contents.bytes
+      and at == archive.correction_draft()
+  }
+
   draft = archive.correction_draft()
   io.remove(draft, durable: false)  // An earlier run may have left one.
   io.stage(archive.public_file(file_name), present.contents, at: draft, durable: false)
@@ -129,6 +151,26 @@ fn hand_in(
   present: Edition,
   has_record: Bool,
 ) -> Outcome {
+  // No withdrawn passage is published, and nothing is until its source is on disk.
+  claim before io.rename(from, to, durable) {
+    from == archive.correction_draft()
+      and to == archive.public_file(file_name)
+      and durable
+      and last ledger.withdrawals returned withdrawals
+      and ledger.is_open(present.cues, withdrawals)
+      and exports.record(archive, file_name, present.contents, present.cues) returned _
+  }
+
+  // A file is only replaced if it has just been seen as it was exported.
+  claim before io.rename(_, _, _) {
+    last read_public(_, seen) returned some(contents)
+      and seen == file_name
+      and contents == exported.contents.bytes
+  }
+
+  claim if succeeds { (result is :updated) == (io.rename returned _) }
+  claim never uses files except [files.read, io.sync_parent, exports.record, io.rename]
+
   if ledger.forbidding(present.cues, ledger.withdrawals(archive)) is not none { return :left_alone }
 
   // Without a record of its own, the old file would look like a hand edit of the new one.

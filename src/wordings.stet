@@ -4,6 +4,7 @@ import json { Json }
 import ./archive { Archive, read_record }
 import ./refusal { Refusal }
 import ./timing { Span }
+import ./tracing
 import ./transcript { Cue, Name, Passage, interviews_in }
 
 // Picks out one cue of an interview. `rank` counts the cues before it that have the same times.
@@ -49,6 +50,9 @@ pub fn forget(archive: Archive, interview: Name) {
 // A piece takes all the cues that share their times or none of them, and pieces don't overlap. So
 // a cue has the same rank in every excerpt, however often that uses it.
 pub fn places(cues: [Cue]) -> List<Place> {
+  claim result.size == cues.size
+  claim every position in 0..cues.size { result[position].origin == cues[position].origin }
+
   var counts = Map<(Span, Passage), Size>()
   var found = List<Place>()
   for cue in cues {
@@ -62,6 +66,28 @@ pub fn places(cues: [Cue]) -> List<Place> {
 
 // Returns these cues, of any transcript, in their present wording.
 pub fn Corrections.apply(self, take cues: List<Cue>) -> List<Cue> {
+  // Nothing changes but words.
+  claim result.size == (old cues).size
+  claim every position in 0..result.size { is_same_cue(result[position], (old cues)[position]) }
+
+  // Each cue gets its corrected words if it has any, and otherwise keeps its own.
+  claim if @by_place.is_empty() {
+    result == old cues
+  } else {
+    every position in 0..result.size {
+      if @by_place.get(places(old cues)[position]) is some(history) {
+        result[position].words == history.words
+      } else {
+        result[position] == (old cues)[position]
+      }
+    }
+  }
+
+  // So no correction can hide a passage from a withdrawal, or add one.
+  claim every passage: Passage {
+    tracing.has_passage(result, passage) == tracing.has_passage(old cues, passage)
+  }
+
   if @by_place.is_empty() { return cues }
   for position, place in places(cues) {
     if @by_place.get(place) is some(history) { cues[position].reword(history.words) }
@@ -70,8 +96,18 @@ pub fn Corrections.apply(self, take cues: List<Cue>) -> List<Cue> {
   cues
 }
 
+spec fn is_same_cue(one: Cue, other: Cue) -> Bool {
+  one.at == other.at and one.origin == other.origin and one.first_wording() == other.first_wording()
+}
+
 // Returns the origins of the cues that `apply` would change.
 pub fn Corrections.outdated(self, cues: [Cue]) -> List<Passage> {
+  claim result.is_empty() == every position in 0..cues.size {
+    if @by_place.get(places(cues)[position]) is some(history) {
+      cues[position].words == history.words
+    }
+  }
+
   var found = List<Passage>()
   if @by_place.is_empty() { return found }
   for position, place in places(cues) {
@@ -110,6 +146,15 @@ pub fn Corrections.count_known(self, interview: [Cue], given: [Cue]) -> Size {
 pub data Revision { corrections: Corrections, changed: List<Cue>, stale: List<Cue> }
 
 pub fn Corrections.revise(self, interview: [Cue], given: [Cue], may_revert: Bool) -> Revision {
+  // No cue gets new words without being counted as changed.
+  claim if succeeds {
+    every place, history in result.corrections.by_place {
+      @by_place.get(place) == history
+        or any cue in interview { cue.origin == place.origin and cue.words == history.words }
+        or any cue in result.changed { cue.origin == place.origin }
+    }
+  }
+
   known = places(interview)
   new_words = match_up(known, given)
   var revision = Revision { corrections: self, changed: [], stale: [] }
