@@ -54,7 +54,9 @@ pub fn reissue(
     return judge_untraced(archive, file_name, format, source, corrections)
   }
 
-  if not corrections.concern(cues) { return :unaffected }
+  // An older text export may have had other cues than its transcript now has.
+  is_unrecorded = may_be_export and source is none
+  if not corrections.concern(cues) and not is_unrecorded { return :unaffected }
   contents = read_public(archive, file_name) else return :unaffected
   present = Edition.of(format, wordings.load_for(archive, cues).apply(cues))
   if contents == present.contents.bytes { return :unaffected }

@@ -86,6 +86,7 @@ test "an untraced export is left alone, and listed if it has the old words" with
     if each(false, true) { delete("private/exports") }
     before = contents_of("public/reel.txt")
     delete("private/transcripts/reel.json")
+    if each(false, true) { _ = succeed("cut reel bob@0:00-0:10") }
     expect left_alone(fix(1, "one")).is_empty()
     expect left_alone(fix(2, "two")) == ["reel.txt"] and contents_of("public/reel.txt") == before
   })
