@@ -28,8 +28,9 @@ pub fn run(archive: Archive, task: Task, name: Name, pieces: [Piece], wants_revi
       and registered.pieces == pieces
       and last assemble(_, used, _) returned assembled
       and used == pieces
-      and last wordings.load_for(_, quoted) returned corrections
+      and last wordings.load_for(_, quoted, left_out) returned corrections
       and quoted == assembled
+      and left_out is none
       and checked == corrections.apply(assembled)
   }
 
@@ -170,8 +171,9 @@ spec fn was_found_open(cues: [Cue]) -> Bool {
 
 // Whether this call has read the corrections to these cues, and they have all of them.
 spec fn was_found_current(cues: [Cue]) -> Bool {
-  last wordings.load_for(_, quoted) returned corrections
+  last wordings.load_for(_, quoted, left_out) returned corrections
     and quoted == cues
+    and left_out is none
     and corrections.outdated(cues).is_empty()
 }
 

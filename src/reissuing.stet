@@ -36,8 +36,8 @@ pub fn reissue(
       and present.contents == written_as.write(present.cues)
       and last inspection.traced_cues(_, traced, _, _) returned some(found)
       and traced == file_name
-      and last wordings.load_for returned all
-      and present.cues == all.apply(found)
+      and last wordings.load_for returned rest
+      and present.cues == rest.apply(corrections.apply(found))
   }
 
   claim never uses files except [files.read, republish]
@@ -58,7 +58,8 @@ pub fn reissue(
   is_unrecorded = may_be_export and source is none
   if not corrections.concern(cues) and not is_unrecorded { return :unaffected }
   contents = read_public(archive, file_name) else return :unaffected
-  present = Edition.of(format, wordings.load_for(archive, cues).apply(cues))
+  others = wordings.load_for(archive, cues, other_than: interview)
+  present = Edition.of(format, others.apply(corrections.apply(cues)))
   if contents == present.contents.bytes { return :unaffected }
 
   exported = Edition.of(format, exports.as_exported(source, cues))

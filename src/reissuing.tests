@@ -80,6 +80,18 @@ test "an export that comes back is updated by any correction, or listed if it's 
   })
 }
 
+test "an export that's replaced gets other interviews' present words too" with scenarios {
+  with_archive(() => {
+    publish_reel()
+    (record, file) = (contents_of("private/transcripts/reel.json"), contents_of("public/reel.txt"))
+    _ = fix(2, "Bob's two", "bob")
+    put("private/transcripts/reel.json", record)
+    if each(false, true) { put("public/reel.txt", file) }
+    _ = fix(2, "two")
+    expect contents_of("public/reel.txt") == "two\n\nBob's two\n\nann says 0\n"
+  })
+}
+
 test "an untraced export is left alone, and listed if it has the old words" with scenarios {
   with_archive(() => {
     publish_reel()

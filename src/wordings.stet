@@ -28,9 +28,10 @@ pub fn load(archive: Archive, interview: Name) -> Corrections {
 }
 
 // Returns the corrections of every interview that these cues quote.
-pub fn load_for(archive: Archive, cues: [Cue]) -> Corrections {
+pub fn load_for(archive: Archive, cues: [Cue], other_than: Name? = none) -> Corrections {
   var all = Corrections()
   for interview in interviews_in(cues) {
+    if other_than == interview { continue }
     for place, history in load(archive, interview).by_place { all.by_place[place] = history }
   }
 
