@@ -1,5 +1,6 @@
 #!/bin/sh
-# Withdraws a passage from a large archive, while editors and exporters keep its gate busy.
+# Withdraws a passage from a large archive, while editors and exporters keep its gate busy, and then
+# corrects its longest interview.
 set -eu
 
 narrator() { "$PROGRAM" archive "$@"; }
@@ -80,3 +81,34 @@ grep -qF public/everything.vtt err || fail "the untraced export wasn't named"
 mv everything.json archive/private/transcripts/
 narrator resume | sed -n '/^Addendum 1/,$p' > addendum
 grep -qF '  everything.vtt at 100:10:00.000-100:10:03.000' addendum || fail "it's on no addendum"
+
+# Every cue of the longest interview is corrected, while a visitor keeps reading its export.
+sed 's/ says / said /' long.vtt > corrected.vtt
+cksum < archive/public/long.vtt > whole
+( for _ in $(seq 2000); do
+    cksum < archive/public/long.vtt
+    if [ -e done ]; then break; fi
+  done > seen ) &
+visitor=$!
+code=0
+narrator correct long corrected.vtt > report || code=$?
+touch done
+wait "$visitor"
+[ "$code" = 0 ] || fail "the correction failed"
+cksum < archive/public/long.vtt >> whole
+if grep -qvxFf whole seen; then fail "a visitor saw part of a file"; fi
+[ "$(grep -c '^long said ' archive/public/long.vtt)" = 120000 ] || fail "long.vtt has old words"
+[ ! -e archive/public/everything.vtt ] || fail "a pulled file is public again"
+tail -n 7 report > lists
+diff - lists <<'END'
+Excerpts updated:
+  everything
+
+Public files updated:
+  long.vtt
+
+Public files left alone: none
+END
+
+if narrator add again long.vtt 2> err; then fail "the first wording came in again"; fi
+grep -qF 'as long' err || fail "the interview wasn't named"
