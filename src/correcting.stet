@@ -73,6 +73,11 @@ fn commit(archive: Archive, _gate: Gate, name: Name, revision: Revision) {
 
 // One file's trouble doesn't keep the new words from the others.
 fn spread(archive: Archive, interview: Name, corrections: Corrections) -> Changes {
+  claim before update_transcript(_, _, applied) { identical(applied, corrections) }
+  claim before reissuing.reissue(_, _, corrected, applied) {
+    corrected == interview and identical(applied, corrections)
+  }
+
   claim if succeeds {
     update_transcripts returned true
       and update_exports returned true
