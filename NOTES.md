@@ -110,8 +110,8 @@
 - A transcript that can't be read, or a file that can't be replaced, is named. The rest is done,
   and the run exits with 1 and prints no lists.
 - A job starts with the present words, even from an excerpt that a correction has yet to reach. If
-  they're no longer the present words when it would finish, it exits with 1, or with 3 if it also has
-  a closed passage.
+  they're no longer the present words when it would finish, it exits with 1, or with 3 if it also
+  has a closed passage.
 - Corrections and adds take turns, so one that's suspended holds up the others.
 - If an interview's list of corrections can't be read, it can't be corrected, and no job can quote
   it. Without that list, only each cue's first and present wordings are known. An interview that's

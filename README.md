@@ -45,8 +45,31 @@ history/public/ now has only winter.txt, and the last command prints a receipt l
       middle at 00:00:00.000-00:00:10.000 (made from ann@00:00:10.000-00:00:30.000)
       reel at 00:00:10.000-00:00:20.000 (made from middle@00:00:10.000-00:00:20.000 middle@00:00:00.000-00:00:10.000)
 
-A corrected transcript that's added under a new name is another interview. **A passage has to be
-withdrawn from each**, or the corrected one can still publish it.
+To fix a word, give `correct` the whole transcript, or just the cues that change:
+
+    cat > fix.vtt <<END
+    WEBVTT
+
+    00:20.000 --> 00:30.000
+    <v Ann>The harbour froze that year.
+    END
+
+    narrator history correct ann fix.vtt
+
+That prints:
+
+    Cues corrected:
+      ann@00:00:20.000-00:00:30.000
+
+    Excerpts updated:
+      middle
+      reel
+      winter
+
+    Public files updated:
+      winter.txt
+
+    Public files left alone: none
 
 ## Commands
 
@@ -56,6 +79,7 @@ Each follows `narrator ARCHIVE`. A time is MM:SS or HH:MM:SS, with up to three d
 |-|-|
 | `init` | Makes the archive, with its public/ and private/ folders |
 | `add NAME FILE` | Adds an interview from a WebVTT file |
+| `correct INTERVIEW FILE` | Changes its cues' words wherever they're quoted. `--revert` allows an earlier wording |
 | `cut NAME SOURCE@FROM-TO` | Makes a private excerpt of an interview or of another excerpt |
 | `combine NAME PIECE...` | Joins pieces, each `SOURCE` or `SOURCE@FROM-TO` |
 | `export NAME` | Publishes public/NAME.vtt, or NAME.txt with `--format txt` |
@@ -65,9 +89,9 @@ Each follows `narrator ARCHIVE`. A time is MM:SS or HH:MM:SS, with up to three d
 | `status` | Lists the transcripts, running jobs and withdrawals |
 | `show NAME` | Prints a transcript, with where each cue was said |
 
-`cut`, `combine` and `export` are *jobs*. With `--review`, a job shows its draft and waits for a yes.
-The exit code is 3 if a withdrawal refused or stopped the job, 2 for a wrong command line, and 1 for
-any other failure.
+`cut`, `combine` and `export` are *jobs*. With `--review`, a job shows its draft and waits for a
+yes. The exit code is 3 if a withdrawal refused or stopped the job or correction, 2 for a wrong
+command line, and 1 for any other failure.
 
 ## How a withdrawal works
 
@@ -112,6 +136,34 @@ repeat that pulls anything saves an addendum. Every repeat prints the receipt an
     Pulled from the public folder:
       reel.vtt at 00:00:10.000-00:00:20.000
 
+## How a correction works
+
+Each cue in the file replaces the words of the one with exactly its times, and cues that share their
+times all have to be given, in order. Times never change, and nor does a withdrawn cue. A cue in a
+wording that it had earlier is skipped and named, unless you give `--revert`. A correction:
+
+1. Saves the new words in private/corrections/. From then on a new job starts with them, and a
+   running job whose draft has the old ones exits with 1.
+2. Takes the gate alone for a moment, so that no job is left handing in the old words.
+3. Updates the interview and its excerpts.
+4. Replaces each public export that has the old words, by one rename. It leaves alone, and lists,
+   any that was edited by hand, can't be traced or has a closed passage.
+
+If it's interrupted, or names something that it couldn't update, run the same command again.
+Withdrawals work meanwhile, and trace an export in any wording.
+
+### Limits
+
+- `add` refuses a file if more than half its cues have the times and words, present or earlier, of
+  cues in one other interview. **A transcript that differs more is another interview**, and a
+  passage has to be withdrawn from each. So is one whose original couldn't be read, which `add` then
+  says.
+- **Words typed into a cue count as said there.** If a correction copies withdrawn words into
+  another cue, they can be published, until that cue is withdrawn too.
+- Don't edit or take out a public file during a correction. It looks at the file just before the
+  rename, but a change in that last moment would be undone.
+- Once an archive has been corrected, older versions of the program can't read all of it.
+
 ## What's proved, and what's tested
 
 The proofs are about what one command does, given what its reads returned. They don't say what
@@ -119,14 +171,16 @@ another process does meanwhile, or what a disk keeps. The rules' numbers are tho
 
 Proved, for every input:
 - **Excerpts (rules 1 and 3).** An excerpt has every cue that's inside any of its pieces, and no
-  other, each with its words and origin. A piece that's added keeps its cues' order and lengths, and
-  starts no earlier than the cues before it end.
+  other, each with its words and origin, before any corrections are applied. A piece that's added
+  keeps its cues' order and lengths, and starts no earlier than the cues before it end.
 - **Tracing (1 and 3).** A passage is found in a transcript exactly when one of its cues shares an
   instant with it. The positions cover every such cue, and start and end at such cues' edges.
 - **Jobs (2 and 3).** A job registers, and later moves its draft into place, only if its cues have
   none of the passages in the closed list. It holds the gate from reading that list until it has
   done each, and those checks refuse no other cues. The draft is made from the cues that were
-  checked, and an export is named for the transcript that it's made from.
+  checked, and an export is named for the transcript that it's made from. Those cues have the
+  corrections that the job read as it began, and it hands in its draft only if they have all those
+  that it reads in the gate (8).
 - **Closing (4).** A withdrawal stops and pulls nothing until its passage is in the closed list.
   The list that it saves has every withdrawal that it read there.
 - **Stopping (2 and 5).** A withdrawal then takes the gate alone. It stops each job that it finds
@@ -135,7 +189,7 @@ Proved, for every input:
   for a transcript with the passage, in either format. It moves no other. Once it has found them it
   tries every one, even if another move, or the stopping of jobs, has failed.
 - **Exports' records (7).** A job moves a file into the public folder only after it has saved and
-  synced the fingerprint of its cues.
+  synced the fingerprint of its cues, which goes by their first wordings.
 - **The receipt (1, 5 and 7).** There's no receipt or addendum until those stops and moves have
   succeeded and been synced, and every listed job and transcript has been read. The one exception is
   a transcript whose export this withdrawal has noted as untraced. Nor is there one unless each
@@ -144,9 +198,23 @@ Proved, for every input:
 - **What's listed (5).** A receipt or an addendum is made from just those files in the withdrawal's
   pulled folder that its tally doesn't have, and a receipt from the jobs in its folder. If there are
   such files, a withdrawal that succeeds has saved one. No addendum is made without them.
+- **Rewording (8 and 9).** Applying corrections to a transcript changes nothing but words. Its cues
+  keep their order, times, origins and first wordings, so it has just the passages that it had.
+- **Accepting a correction (9).** Its list of corrections is saved, in the gate, only if the cues
+  that it counts as changed have none of the passages in the closed list. It writes nothing else
+  before that. Which words each cue should get is only tested.
+- **Its reach (8).** It then takes the gate alone, and only afterward lists the files. It succeeds
+  only if each listed transcript has had the corrections applied and saved where it lacked any, and
+  each public file has been looked at, and listed if it was left alone. Deciding whether a public
+  file is in an older wording is only tested.
+- **Replacing an export (7 and 9).** What replaces a file is the export of the cues that it was
+  traced to, with corrections applied. That happens in the gate, and only if those cues have none of
+  the passages in the closed list, their record has been saved, and the file has just been read and
+  found as expected. Working out what to expect, which tells a hand edit, is only tested.
 
-The compiler also checks that no other code registers or stops a job, hands in a draft, takes the
-gate alone or issues a receipt or an addendum, and that no move replaces a file.
+The compiler also checks that no other code registers or stops a job, hands in a draft, saves
+corrections, takes the gate alone or issues a receipt or an addendum, and that only a correction's
+move replaces a file.
 
 Only tested:
 - That the locks keep processes apart, and that the moves and saves survive failures. These are
@@ -167,12 +235,16 @@ Only tested:
 - The wording of receipts, `trace` and `show`, the exact positions, and the exact times that cues
   get in an excerpt. Random histories compare these, and each public file, with a simple model.
   They have overlapping cues, pauses, both formats, and waiting jobs of every kind.
+- That corrections survive failures and races with jobs, withdrawals and each other, and that
+  visitors see only whole files. Matching cues, stale wordings, the printed lists, and tracing an
+  export in an older wording. The random histories have corrections too.
 - Reading and writing WebVTT, text and times, giving a new interview's cues their origins, and
-  refusing the same words a second time.
+  refusing the same words, or most of them, a second time.
 - The names of the archive's files, and reading the right one. The claims use the same names as the
   code.
 
 Checked at run time: a name, a span or a saved record that isn't valid is refused as it's read.
 Other damage that leaves a valid record isn't noticed. Nor is an old copy of all of private/, so
 after you restore one, repeat every later withdrawal. Nor is a record that's deleted from
-private/exports/, or a file that's taken from pulled/ before it's been listed.
+private/exports/ or private/corrections/, or a file that's taken from pulled/ before it's been
+listed.
