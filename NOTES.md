@@ -1,10 +1,9 @@
 # Notes
 
 ## Open questions
-- **Should a correction reach the excerpts of an earlier interview of the same name?** If an
-  interview's record is deleted and another is added in its place, the old excerpts still give that
-  name as their origin. Today a correction goes by the name and times, as a withdrawal does. That's
-  right for a retyped transcript, and wrong for another recording whose cues have the same times.
+- **Whose file is it, if two transcripts would make the very same one?** The second export succeeds
+  as a repeat, and today the file stays the first transcript's. So if the two have the same words
+  from different places, only a withdrawal or a correction of the first place reaches it.
 
 ## Rules that must always hold
 1. Once I have my receipt, no managed public file has my withdrawn words, however many excerpts
@@ -20,6 +19,9 @@
    alone, has the new words. No running job brings back the old ones.
 9. No correction, even one that's running or interrupted, publishes a withdrawn passage, or keeps a
    withdrawal from finding it in any wording.
+10. A file that I publish with `--as` has exactly what it would have had without it, and puts its
+    working name nowhere in the public folder.
+11. No export replaces a public file, even when two ask for the same name at once.
 
 ## Other rules
 - A withdrawal is for good. Transcripts and pulled files are kept in private/.
@@ -29,8 +31,9 @@
 - A span includes its start and not its end, and may run past the end of its transcript.
 - A passage is named by its interview's times. One that names an excerpt, or has no words, is
   refused as a likely mistake.
-- A withdrawal pulls NAME.vtt and NAME.txt for each transcript NAME that has the passage, whatever
-  is in them.
+- A withdrawal pulls every export of each transcript that has the passage, under any name and
+  whatever is in it. A file that isn't known as an export is pulled if it has such a transcript's
+  name.
 - A file that `export` published is managed for as long as it's public. If its transcript is damaged
   or lost, or has been made again with other cues and without the passage, it can't be traced. It
   stays, and a withdrawal or `trace` names it and exits with 1. Once the record is put back, or the
@@ -41,7 +44,7 @@
 - A file under a name that was exported before counts as the earlier export that it equals, or else
   as a hand edit of the latest. But once a withdrawal has finished that pulled it or had it taken
   out, new contents under its name are someone's own, such as a notice.
-- Repeating an export doesn't change where its file came from.
+- Repeating an export doesn't change where its file came from, even from another transcript.
 - In an archive from before exports were recorded, a file with no record counts as an export if it
   has an export's name and either begins with the export's note or has a damaged transcript. If it
   differs from its transcript's export, the transcript counts as made again if it's the newer file.
@@ -92,7 +95,17 @@
 - private/ is closed to all but its owner and group. To share an archive between accounts, give
   them one group and a umask of 002.
 
+### Public names
+- An export belongs to the transcript that it was made from, and not to one that has its name.
+  Reports list files in the order of their public names.
+- A file that's exactly the export of the transcript of its name is that transcript's, unless it's
+  recorded as another's. Any other whose record can't be read can't be traced, and isn't pulled.
+- If an export is killed as it publishes, under a name that another transcript had or also wanted,
+  a hand-edited file of that name can't be traced.
+
 ### Corrections
+- A correction goes by the interview's name and times, as a withdrawal does, so it also reaches the
+  excerpts of a lost interview of the same name.
 - `correct` reads its file as `add` does. Each cue replaces the words of the one with exactly its
   times, and cues that share their times all have to be given, in order.
 - A cue with no match, or a name that isn't an interview's, exits with 1. Otherwise, to change a

@@ -160,6 +160,8 @@ Withdrawals work meanwhile, and trace an export in any wording.
   says.
 - **Words typed into a cue count as said there.** If a correction copies withdrawn words into
   another cue, they can be published, until that cue is withdrawn too.
+- **Don't give a lost interview's name to another recording.** Corrections and withdrawals go by
+  the name and times, so the new recording's would reach the lost one's excerpts too.
 - Don't edit or take out a public file during a correction. It looks at the file just before the
   rename, but a change in that last moment would be undone.
 - Once an archive has been corrected, older versions of the program can't read all of it.
