@@ -1,5 +1,5 @@
 // Remembers what each public file was exported from. Its name isn't enough to go by, since people
-// delete transcripts and make them again.
+// choose that, and delete transcripts and make them again.
 //
 // A source is saved twice. One record goes by the file's contents, and so outlasts later exports
 // under that name. The other is the name's latest, for a file that has been edited by hand, and is
@@ -14,24 +14,34 @@ import ./formats { Format }
 import ./refusal { Refusal }
 import ./transcript { Cue, Name, interviews_in }
 
+// A public file, and the transcript that it's made from.
+pub data Export { file_name: Text, transcript: Name }
+
 // The cues of an export, and the interviews in which they were said.
 pub data Source {
   fingerprint: Text,
   interviews: List<Name> = [],
   corrected: Map<Int, Text> = Map(),  // by position, the words that weren't a cue's first wording
   is_edited: Bool = false,  // whether the file's contents are other than any that were published
+  transcript: Name? = none,  // none if the file is named for it
 }
 
 pub Source is Json { is_saved = true }
 
-fn Source.of(cues: [Cue]) -> Source {
+fn Source.of(export: Export, cues: [Cue]) -> Source {
   var corrected = Map<Int, Text>()
   for position, cue in cues {
     if cue.first_words is not none { corrected[position] = cue.words }
   }
 
-  Source { fingerprint: fingerprint(cues), interviews: interviews_in(cues), corrected }
+  is_named_for_it =
+    formats.parse_file_name(export.file_name) is some((stem, _)) and stem == export.transcript
+  transcript: Name? = if is_named_for_it { none } else { export.transcript }
+  Source { fingerprint: fingerprint(cues), interviews: interviews_in(cues), corrected, transcript }
 }
+
+// Returns the transcript to which a file belongs. `stem` is its name without the extension.
+pub fn owner(source: Source?, stem: Name) -> Name { source?.transcript else stem }
 
 // Returns a transcript's cues in the wording in which they were exported. An export with no record
 // is from before there were corrections.
@@ -65,20 +75,21 @@ fn fingerprint(cues: [Cue]) -> Text {
 }
 
 // For a file that's about to be published.
-pub fn record(archive: Archive, file_name: Str, contents: Str, cues: [Cue]) {
+pub fn record(archive: Archive, export: Export, contents: Str, cues: [Cue]) {
   claim if succeeds {
     any save(_, saved_name, saved_contents, source) returned _ {
-      saved_name == file_name and saved_contents == contents and source.is_of(cues)
+      saved_name == export.file_name and saved_contents == contents and source.is_of(cues)
     }
   }
 
-  save(archive, file_name, contents, Source.of(cues))
+  save(archive, export.file_name, contents, Source.of(export, cues))
 }
 
 // For a file that was public already, with just these contents. It keeps the source that it had.
-pub fn record_repeat(archive: Archive, file_name: Str, contents: Str, cues: [Cue]) {
+pub fn record_repeat(archive: Archive, export: Export, contents: Str, cues: [Cue]) {
+  file_name = export.file_name
   known = read_source(version_file(archive, file_name, contents)) catch Refusal(_) { none }
-  save(archive, file_name, contents, known else Source.of(cues))
+  save(archive, file_name, contents, known else Source.of(export, cues))
 }
 
 fn save(archive: Archive, file_name: Str, contents: Str, source: Source) {
@@ -104,10 +115,23 @@ fn save(archive: Archive, file_name: Str, contents: Str, source: Source) {
 pub fn source_of(archive: Archive, file_name: Str) -> Source? {
   claim never uses files except [files.read]
 
-  key = key_of(file_name, archive.public_file(file_name))
+  find_source(archive, file_name, archive.public_file(file_name))
+}
+
+fn find_source(archive: Archive, file_name: Str, file: Path) -> Source? {
+  key = key_of(file_name, file)
   version = if key is some(known) { read_source(archive.export_record(known)) } else { none }
   latest = read_source(archive.export_record(file_name))
   version else latest.map(source => Source { ..source, is_edited: true })
+}
+
+// Returns the transcript to which this file belongs, whether it's public or has been pulled, or
+// none if it can't be an export.
+pub fn transcript_of(archive: Archive, file_name: Str, file: Path) -> Name? {
+  claim never uses files except [files.read]
+
+  (stem, _) = try formats.parse_file_name(file_name)
+  owner(find_source(archive, file_name, file) catch _ { none }, stem)
 }
 
 // Whether the public file is an export of these cues, in whichever wording it was given. This reads

@@ -8,7 +8,7 @@ pub type Format = vtt | txt
 
 pub fn Format.file_name(self, name: Name) -> Text { "{name}.{@name}" }
 
-// Returns the transcript and the format whose export would have this name.
+// Returns the public name and the format of an export that would have this file name.
 pub fn parse_file_name(file_name: Str) -> (Name, Format)? {
   (name, extension) = file_name.cut('.')
   (try Name.of(name), try Format.from_name(try extension))

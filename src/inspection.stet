@@ -3,7 +3,7 @@ import file_details
 import io
 import json { Json }
 import ./archive { Archive }
-import ./exports { Source }
+import ./exports { Export, Source }
 import ./formats { Format }
 import ./refusal { Refusal }
 import ./tracing
@@ -85,7 +85,7 @@ fn standing_of(archive: Archive, file_name: Str, passage: Passage) -> Standing {
       and asked == file_name
       and if recorded is some(known) {
         last Archive.transcript(_, named) returned current
-          and named == stem
+          and named == exports.owner(recorded, stem)
           and known.is_of(current.cues)
           and not tracing.has_passage(current.cues, passage)
       }
@@ -98,7 +98,12 @@ fn standing_of(archive: Archive, file_name: Str, passage: Passage) -> Standing {
       and known.is_of(current.cues))
   }
 
-  (name, format) = formats.parse_file_name(file_name) else return :unchecked
+  (stem, format) = formats.parse_file_name(file_name) else return :unchecked
+  source = exports.source_of(archive, file_name) catch Refusal(refusal) {
+    return standing_without_source(archive, file_name, stem, passage, refusal.message())
+  }
+
+  name = exports.owner(source, stem)
   transcript = archive.transcript(name) catch e {
     problem = match e {
       Refusal(refusal) => refusal.message()
@@ -106,19 +111,40 @@ fn standing_of(archive: Archive, file_name: Str, passage: Passage) -> Standing {
     }
 
     is_lost = e is Refusal(:no_transcript(_))
-    return standing_without_transcript(archive, file_name, name, is_lost, problem)
+    return standing_without_transcript(archive, file_name, name, source, is_lost, problem)
   }
 
   if transcript.cues.any(cue => tracing.carries(cue, passage)) { return :affected }
-  standing_by_cues(archive, file_name, name, format, transcript.cues)
+  standing_by_cues(archive, file_name, name, format, source, transcript.cues)
+}
+
+// Such a file can't be shown to be innocent, but a withdrawal may know enough to pull it.
+fn standing_without_source(
+  archive: Archive,
+  file_name: Str,
+  stem: Name,
+  passage: Passage,
+  problem: Str,
+) -> Standing {
+  name = exports.transcript_of(archive, file_name, archive.public_file(file_name))
+    else return untraced(file_name, stem, none, problem)
+  transcript = archive.transcript(name) catch _ { return untraced(file_name, name, none, problem) }
+  if transcript.cues.any(cue => tracing.carries(cue, passage)) { return :affected }
+  untraced(file_name, name, none, problem)
 }
 
 // Returns the cues of the file's transcript, or none if it's lost, damaged or made again.
-pub fn traced_cues(archive: Archive, file_name: Str, name: Name, format: Format) -> List<Cue>? {
+pub fn traced_cues(
+  archive: Archive,
+  export: Export,
+  format: Format,
+  source: Source?,
+) -> List<Cue>? {
   claim never uses files except [files.read]
 
+  Export { file_name, transcript: name } = export
   transcript = archive.transcript(name) catch Refusal(_) { return none }
-  if standing_by_cues(archive, file_name, name, format, transcript.cues) is :untraced(_) {
+  if standing_by_cues(archive, file_name, name, format, source, transcript.cues) is :untraced(_) {
     return none
   }
 
@@ -130,12 +156,9 @@ fn standing_by_cues(
   file_name: Str,
   name: Name,
   format: Format,
+  source: Source?,
   cues: [Cue],
 ) -> Standing {
-  source = exports.source_of(archive, file_name) catch Refusal(damage) {
-    return untraced(file_name, name, none, damage.message())
-  }
-
   is_exact = has_contents(archive, file_name, format.write(cues))
     or exports.is_unedited(archive, file_name, format, cues)
   is_remade = if source is some(known) {
@@ -158,13 +181,10 @@ fn standing_without_transcript(
   archive: Archive,
   file_name: Str,
   name: Name,
+  source: Source?,
   is_lost: Bool,
   problem: Str,
 ) -> Standing {
-  source = exports.source_of(archive, file_name) catch Refusal(_) {
-    return untraced(file_name, name, none, problem)
-  }
-
   // Damage holds up a receipt anyway, so to name a file that may be an export adds a way out.
   was_exported = source is not none
     or (has_unrecorded(archive) and (not is_lost or has_export_header(archive, file_name)))

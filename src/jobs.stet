@@ -3,7 +3,7 @@
 import io
 import json
 import ./archive { Archive, Gate, accept_repeat }
-import ./exports
+import ./exports { Export }
 import ./ledger
 import ./refusal { Refusal }
 import ./registry { Job, Registration, Task }
@@ -13,13 +13,12 @@ import ./splicing { lies_in, said }
 import ./transcript { Cue, Name, Piece, Transcript }
 import ./wordings
 
-// The file that a job makes. `label` is what messages call it, and only an export has a public
-// name.
-data Output { file: Path, label: Text, contents: Text, public_name: Text? = none }
+// The file that a job makes. `label` is what messages call it.
+data Output { file: Path, label: Text, contents: Text, export: Export? = none }
 
 pub fn run(archive: Archive, task: Task, name: Name, pieces: [Piece], wants_review: Bool) {
-  // A withdrawal goes by a public file's name, so an export has to be the transcript of that name.
-  proved require if task is :export(_) { pieces == [Piece { source: name, span: none }] }
+  // A public file is traced to one transcript, so an export has to be the whole of that.
+  proved require if task is :export(_) { pieces.size == 1 and pieces[0].span is none }
 
   // A job registers as what it is, with the cues that its pieces make, in their present wording.
   claim before admit(_, _, registered, checked) {
@@ -119,12 +118,14 @@ spec fn has_piece(cues: [Cue], piece: Piece) -> Bool {
 }
 
 fn output_of(archive: Archive, job: Job, cues: [Cue]) -> Output {
+  // An export's name has no part in its contents.
   claim match job.task {
     :cut | :combine => result.file == archive.transcript_file(job.name)
       and json.spells(result.contents, Transcript { pieces: job.pieces, cues })
     :export(format) => result.file == archive.public_file(format.file_name(job.name))
       and result.contents == format.write(cues)
-      and result.public_name == format.file_name(job.name)
+      and result.export
+        == Export { file_name: format.file_name(job.name), transcript: job.pieces[0].source }
   }
 
   match job.task {
@@ -136,7 +137,8 @@ fn output_of(archive: Archive, job: Job, cues: [Cue]) -> Output {
       file_name = format.file_name(job.name)
       contents = format.write(cues)
       file = archive.public_file(file_name)
-      Output { file, label: "public/{file_name}", contents, public_name: file_name }
+      export = Export { file_name, transcript: job.pieces[0].source }
+      Output { file, label: "public/{file_name}", contents, export }
     }
   }
 }
@@ -222,8 +224,8 @@ fn hand_in(archive: Archive, gate: Gate, registration: Registration, cues: [Cue]
 
   // Nothing is published until its source is on disk.
   claim before io.rename_new(_, _, _) {
-    if output.public_name is some(file_name) {
-      exports.record(archive, file_name, output.contents, cues) returned _
+    if output.export is some(export) {
+      exports.record(archive, export, output.contents, cues) returned _
     }
   }
 
@@ -251,18 +253,18 @@ fn hand_in(archive: Archive, gate: Gate, registration: Registration, cues: [Cue]
     fail Refusal.outdated(place)
   }
 
-  if output.public_name is some(file_name) {
+  if output.export is some(export) {
     // A file that's there already mustn't be given this job's source, unless it's the same.
     if io.exists(output.file) {
       accept_repeat(output.file, output.contents, output.label)
-      return exports.record_repeat(archive, file_name, output.contents, cues)
+      return exports.record_repeat(archive, export, output.contents, cues)
     }
 
-    exports.record(archive, file_name, output.contents, cues)
+    exports.record(archive, export, output.contents, cues)
   }
 
   // It's a rename and not a save, whose temporary file a kill could leave in the public folder.
   io.rename_new(registration.draft_file(), output.file) catch io.Error { reason: :exists, .. } {
-    accept_repeat(output.file, output.contents, output.label, output.public_name is none)
+    accept_repeat(output.file, output.contents, output.label, output.export is none)
   }
 }

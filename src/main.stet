@@ -14,6 +14,7 @@ import ./refusal { Refusal }
 import ./registry { Task }
 import ./reissuing
 import ./reports
+import ./survey
 import ./transcript { Name, Passage, Piece }
 import ./webvtt
 import ./withdrawing
@@ -26,6 +27,7 @@ claim never uses archives.Archive.public_file except [
   withdrawing.pull_files,
   reissuing.reissue,
   inspection.inspect,
+  survey.Survey.public_copies,
   exports.release_name,
   exports.keep_public_version,
 ]
@@ -33,7 +35,7 @@ claim never uses archives.Archive.public_file except [
 claim never uses archives.Archive.public_folder except [
   archives.Archive.public_file,
   withdrawing.pull_files,
-  withdrawing.preview,
+  survey.Survey.public_copies,
   correcting.spread,
   inspection.inspect,
 ]
@@ -96,14 +98,15 @@ data Edit {
 
 data Export {
   format: Format = :vtt,
-  review: Bool,  // show the draft, and ask before publishing it
+  public_name: Name?,  // name the file PUBLIC, and not after the transcript
+  review: Bool,        // show the draft, and ask before publishing it
 }
 
 type Stretch = Piece where it.span is not none, "needs times, as in ann@12:00-15:30"
 type Pieces = List<Piece> where it.size > 0
 
 Options is cli.Cli { archive as "ARCHIVE", command as "COMMAND" }
-Export is cli.Cli { format as "--format" }
+Export is cli.Cli { format as "--format", public_name as "--as PUBLIC" }
 
 // Runs a command, reports any failure, and returns the exit code.
 fn run_in(root: Path, command: Command) -> u8 {
@@ -130,7 +133,8 @@ fn dispatch(root: Path, command: Command) -> u8 {
     :combine(name, pieces, options) => jobs.run(archive, Task.combine, name, pieces, options.review)
     :export(name, options) => {
       whole = Piece { source: name, span: none }
-      jobs.run(archive, Task.export(options.format), name, [whole], options.review)
+      public_name = options.public_name else name
+      jobs.run(archive, Task.export(options.format), public_name, [whole], options.review)
     }
     :trace(passage) =>
       io.write_stdout(reports.preview(passage, withdrawing.preview(archive, passage)))

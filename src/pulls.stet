@@ -134,6 +134,7 @@ pub fn copies(
   archive: Archive,
   withdrawal: Withdrawal,
   file_names: [Text],
+  pulled: [Pull],
   found: Survey,
 ) -> List<Copy> {
   claim if succeeds {
@@ -147,15 +148,24 @@ pub fn copies(
   }
 
   noted = noted_positions(archive, withdrawal).by_file
-  traced = found.copies_in(archive.pulled_folder(withdrawal))
-  current = Map.of(traced, file => (copy file.file_name, copy file.positions))
-  file_names.sorted_by(file_name => listing_order(file_name)).map(file_name => {
-    Copy { file_name, positions: noted.get(file_name) else current.get(file_name) else [] }
-  })
+  survey.in_listing_order(file_names.map(file_name => {
+    positions =
+      noted.get(file_name) else traced_positions(archive, withdrawal, file_name, pulled, found)
+    Copy { file_name, positions }
+  }))
 }
 
-// The order in which a search finds them: by the name of the transcript's file, and then by format.
-fn listing_order(file_name: Str) -> (Text, Int) {
-  (name, format) = formats.parse_file_name(file_name) else panic("only exports' names are pulled")
-  ("{name}.json", Int(format))
+// Returns where the passage is now, in the transcript of the last file to be pulled by this name.
+fn traced_positions(
+  archive: Archive,
+  withdrawal: Withdrawal,
+  file_name: Str,
+  pulled: [Pull],
+  found: Survey,
+) -> List<Span> {
+  versions = pulled.filter(pull => pull.file_name == file_name).map(pull => pull.version)
+  version = versions.max() else return []
+  kept = archive.pulled_file(withdrawal, file_name, version)
+  name = exports.transcript_of(archive, file_name, kept) else return []
+  found.appearance_of(name)?.positions else []
 }

@@ -13,6 +13,7 @@ import ./transcript { Name, Piece }
 
 pub type Task = cut | combine | export(Format)
 
+// `name` is what it makes: a transcript, or a public file without its extension.
 pub data Job { task: Task, name: Name, pieces: List<Piece>, process: Int }
 
 pub Job is Json { is_saved = true }

@@ -3,7 +3,7 @@
 import file_details
 import io
 import ./archive { Archive, Gate }
-import ./exports { Source }
+import ./exports { Export, Source }
 import ./formats { Format }
 import ./inspection
 import ./ledger
@@ -31,25 +31,26 @@ pub fn reissue(
   // What takes a file's place is the export of the cues that it was traced to, in their present
   // wording. So those are the cues that are checked against the closed list.
   claim before republish(_, replaced, _, present, _) {
-    replaced == file_name
+    replaced.file_name == file_name
       and formats.parse_file_name(file_name) is some((_, written_as))
       and present.contents == written_as.write(present.cues)
       and last inspection.traced_cues(_, traced, _, _) returned some(found)
-      and traced == file_name
+      and traced == replaced
       and last wordings.load_for returned rest
       and present.cues == rest.apply(corrections.apply(found))
   }
 
   claim never uses files except [files.read, republish]
 
-  (name, format) = formats.parse_file_name(file_name) else return :unaffected
+  (stem, format) = formats.parse_file_name(file_name) else return :unaffected
   source = exports.source_of(archive, file_name) catch Refusal(_) {
     return judge_untraced(archive, file_name, format, none, corrections)
   }
 
   if source is some(known) and not known.interviews.has(interview) { return :unaffected }
   may_be_export = source is not none or inspection.has_unrecorded(archive)
-  cues = inspection.traced_cues(archive, file_name, name, format) else {
+  export = Export { file_name, transcript: exports.owner(source, stem) }
+  cues = inspection.traced_cues(archive, export, format, source) else {
     if not may_be_export { return :unaffected }
     return judge_untraced(archive, file_name, format, source, corrections)
   }
@@ -67,7 +68,7 @@ pub fn reissue(
   if contents == exported.contents.bytes {
     if not is_outdated { return :unaffected }
     has_record = source is some(known) and not known.is_edited
-    return republish(archive, file_name, exported, present, has_record)
+    return republish(archive, export, exported, present, has_record)
   }
 
   // An edited file counts as the latest export, though it may have been made from an earlier one.
@@ -123,13 +124,13 @@ fn read_public(archive: Archive, file_name: Str) -> List<u8>? {
 // The draft is private, so no interruption leaves part of a file where visitors could see it.
 fn republish(
   archive: Archive,
-  file_name: Str,
+  export: Export,
   exported: Edition,
   present: Edition,
   has_record: Bool,
 ) -> Outcome {
   claim before hand_in(_, _, replaced, _, checked, _) {
-    replaced == file_name
+    replaced == export
       and checked == present
       and last io.stage(_, staged, at, _) returned _
       and staged == present.contents.bytes
@@ -138,8 +139,8 @@ fn republish(
 
   draft = archive.correction_draft()
   io.remove(draft, durable: false)  // An earlier run may have left one.
-  io.stage(archive.public_file(file_name), present.contents, at: draft, durable: false)
-  outcome = hand_in(archive, archive.share_gate(), file_name, exported, present, has_record)
+  io.stage(archive.public_file(export.file_name), present.contents, at: draft, durable: false)
+  outcome = hand_in(archive, archive.share_gate(), export, exported, present, has_record)
   io.remove(draft, durable: false)
   outcome
 }
@@ -149,7 +150,7 @@ fn republish(
 fn hand_in(
   archive: Archive,
   _gate: Gate,
-  file_name: Str,
+  export: Export,
   exported: Edition,
   present: Edition,
   has_record: Bool,
@@ -157,17 +158,17 @@ fn hand_in(
   // No withdrawn passage is published, and nothing is until its source is on disk.
   claim before io.rename(from, to, durable) {
     from == archive.correction_draft()
-      and to == archive.public_file(file_name)
+      and to == archive.public_file(export.file_name)
       and durable
       and last ledger.withdrawals returned withdrawals
       and ledger.is_open(present.cues, withdrawals)
-      and exports.record(archive, file_name, present.contents, present.cues) returned _
+      and exports.record(archive, export, present.contents, present.cues) returned _
   }
 
   // A file is only replaced if it has just been seen as it was exported.
   claim before io.rename(_, _, _) {
     last read_public(_, seen) returned some(contents)
-      and seen == file_name
+      and seen == export.file_name
       and contents == exported.contents.bytes
   }
 
@@ -178,14 +179,14 @@ fn hand_in(
 
   // Without a record of its own, the old file would look like a hand edit of the new one.
   if not has_record {
-    exports.record(archive, file_name, exported.contents, exported.cues)
+    exports.record(archive, export, exported.contents, exported.cues)
   }
 
-  exports.record(archive, file_name, present.contents, present.cues)
+  exports.record(archive, export, present.contents, present.cues)
 
   // People take no lock to edit a file or take it out, so this comes as late as it can.
-  contents = read_public(archive, file_name) else return :unaffected
+  contents = read_public(archive, export.file_name) else return :unaffected
   if contents != exported.contents.bytes { return :left_alone }
-  io.rename(archive.correction_draft(), archive.public_file(file_name))
+  io.rename(archive.correction_draft(), archive.public_file(export.file_name))
   :updated
 }

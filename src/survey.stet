@@ -1,7 +1,8 @@
 // Looks for a passage in an archive's files, and changes nothing.
 import io
 import ./archive { Archive }
-import ./formats { Format }
+import ./exports
+import ./formats
 import ./jobs
 import ./refusal { Refusal }
 import ./registry { Job }
@@ -108,39 +109,58 @@ pub fn Survey.require_complete(self, excused: [Name] = []) {
   }
 }
 
-// Returns the files in `folder` that have the passage.
-pub fn Survey.copies_in(self, folder: Path) -> List<Copy> {
+// Returns the public files that belong to the transcripts that were found.
+pub fn Survey.public_copies(self, archive: Archive) -> List<Copy> {
+  claim never uses files except [files.read]
+
+  // Each public file is looked up, and is returned if its transcript was found.
   claim if succeeds {
-    last io.list_names(listed) returned names
-      and listed == folder
-      and every appearance in @appearances {
-        every format: Format {
-          if names.has(format.file_name(appearance.name)) {
-            any file in result { file.file_name == format.file_name(appearance.name) }
+    any io.list_names(folder) returned names {
+      folder == archive.public_folder() and every name in names {
+        any exports.transcript_of(_, asked, path) returned owner {
+          asked == name and path == archive.public_file(name) and every appearance in @appearances {
+            if owner == appearance.name {
+              any file in result { file.file_name == name }
+            }
           }
         }
-      }
-  }
-
-  claim if succeeds {
-    last io.list_names returned names and every file in result {
-      names.has(file.file_name) and any appearance in @appearances {
-        file.positions == appearance.positions
-          and any format in Format.all { file.file_name == format.file_name(appearance.name) }
       }
     }
   }
 
-  present = Set.of(io.list_names(folder))
-  var copies = List<Copy>()
-  for appearance in @appearances {
-    for format in Format.all {
-      file_name = format.file_name(appearance.name)
-      if present.has(file_name) {
-        copies.push(Copy { file_name, positions: appearance.positions })
+  // No other is returned, and each has its own transcript's positions.
+  claim if succeeds {
+    every file in result {
+      any exports.transcript_of(_, asked, path) returned owner {
+        asked == file.file_name
+          and path == archive.public_file(asked)
+          and any appearance in @appearances {
+            owner == appearance.name and file.positions == appearance.positions
+          }
       }
+    }
+  }
+
+  var copies = List<Copy>()
+  for file_name in io.list_names(archive.public_folder()) {
+    name = exports.transcript_of(archive, file_name, archive.public_file(file_name)) else continue
+    if @appearance_of(name) is some(appearance) {
+      copies.push(Copy { file_name, positions: appearance.positions })
     }
   }
 
   copies
+}
+
+pub fn Survey.appearance_of(self, name: Name) -> read Appearance? {
+  @appearances.first_where(appearance => appearance.name == name)
+}
+
+// Sorts files as a search would find transcripts of their names, and then by format.
+pub fn in_listing_order(copies: [Copy]) -> List<Copy> {
+  copies.sorted_by(file => {
+    (stem, format) =
+      formats.parse_file_name(file.file_name) else panic("only exports' names are listed")
+    ("{stem}.json", Int(format))
+  })
 }

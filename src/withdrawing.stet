@@ -6,7 +6,6 @@
 import io
 import json
 import ./archive { Archive, Gate }
-import ./formats { Format }
 import ./holds
 import ./inspection { Inspection, Untraced, inspect }
 import ./jobs
@@ -54,7 +53,7 @@ pub fn preview(archive: Archive, passage: Passage) -> Findings {
   found.require_complete()
   public.require_traced()
   Findings {
-    files: found.copies_in(archive.public_folder()),
+    files: survey.in_listing_order(found.public_copies(archive)),
     drafts: drafts.filter(draft => not draft.positions.is_empty()),
     transcripts: found.appearances,
     unmanaged: public.unchecked,
@@ -268,27 +267,19 @@ fn stop_if_affected(archive: Archive, gate: Gate, id: Str, withdrawal: Withdrawa
 fn pull_files(archive: Archive, withdrawal: Withdrawal, found: Survey) {
   // Each public file of each transcript that was found is moved, and no other is touched.
   claim if succeeds {
-    any io.list_names(folder) returned names {
-      folder == archive.public_folder() and every appearance in found.appearances {
-        every format: Format {
-          if names.has(format.file_name(appearance.name)) {
-            was_pulled(withdrawal, format.file_name(appearance.name))
-          }
-        }
-      }
-    }
+    last Survey.public_copies(searched, _) returned wanted
+      and searched == found
+      and every file in wanted { was_pulled(withdrawal, file.file_name) }
   }
 
   claim before io.rename_new(from, _, _) {
-    any appearance in found.appearances {
-      any format in Format.all {
-        from == archive.public_file(format.file_name(appearance.name))
-      }
-    }
+    last Survey.public_copies(searched, _) returned wanted
+      and searched == found
+      and any file in wanted { from == archive.public_file(file.file_name) }
   }
 
   // One file that won't move doesn't keep the others public.
-  claim after Survey.copies_in returned wanted {
+  claim after Survey.public_copies returned wanted {
     every file in wanted {
       io.rename_new(from: archive.public_file(file.file_name)) called
     }
@@ -305,7 +296,7 @@ fn pull_files(archive: Archive, withdrawal: Withdrawal, found: Survey) {
   // Trouble with the accounts keeps no file public. The receipt needs the tally, and will report
   // it.
   tally: Tally? = pulls.tally(archive, withdrawal) catch _ { none }
-  copies = found.copies_in(archive.public_folder())
+  copies = found.public_copies(archive)
   var failures = List<io.Error>()
   pulls.note_positions(archive, withdrawal, copies) catch e { failures.push(e) }
   for done, file in copies {
@@ -400,7 +391,7 @@ fn issue_receipt(
   number = archive.document_count(withdrawal)
   tally = pulls.tally(archive, withdrawal)
   pulled = pulls.all(archive, withdrawal)
-  files = pulls.copies(archive, withdrawal, tally.unlisted(pulled), found)
+  files = pulls.copies(archive, withdrawal, tally.unlisted(pulled), pulled, found)
   if number == 0 or not files.is_empty() {
     document = if number == 0 {
       stopped = registry.stopped_by(archive, withdrawal)

@@ -1,0 +1,195 @@
+// Exports under names of people's own choosing.
+import server/scenarios { write_file }
+import ./helpers {
+  answer, contents_of, delete, entries, everything, fix, listed, names_in, put, refused, run,
+  start_review, succeed, with_archive,
+}
+import ./main as program
+
+const withdraw_passage = "withdraw ann@0:22-0:23"
+const trace_passage = "trace ann@0:22-0:23"
+const take2_record = "private/transcripts/take2.json"
+const winter_entry = "winter.txt at 00:00:00.000-00:00:10.000"
+
+// Publishes an excerpt that has the passage.
+fn publish_winter() {
+  _ = succeed("cut take2 ann@0:20-0:30")
+  _ = succeed("export take2 --as winter --format txt")
+}
+
+fn edit_by_hand(file_name: Str) {
+  put("public/{file_name}", contents_of("public/{file_name}") + "a footnote\n")
+}
+
+test "the ticket's cases" with scenarios {
+  scenarios.run(program.main, autostart: false, () => {
+    write_file(
+      "ann.vtt",
+      "WEBVTT\n\n00:00.000 --> 00:10.000\n<v Ann>We sailed at dawn.\n\n"
+        + "00:10.000 --> 00:20.000\n<v Ann>My brother hid the money.\n\n"
+        + "00:20.000 --> 00:30.000\n<v Ann>The harbor froze that year.\n",
+    )
+
+    for command in ["init", "add ann ann.vtt", "cut smith-take2 ann@0:20-0:30"] {
+      expect succeed(command) == ""
+    }
+
+    reviewed = start_review("export smith-take2 --as winter --format txt")
+    [job] = entries(succeed("status"), "Running jobs") else panic("one job is running")
+    expect job.starts_with("export winter.txt (process ") and job.ends_with(", from smith-take2)")
+    expect reviewed.stderr().contains("Go ahead with public/winter.txt?")
+    expect answer(reviewed, "n") == 1
+
+    expect succeed("export smith-take2 --as winter --format txt") == ""
+    expect succeed("export smith-take2 --format txt --as winter") == ""
+    before = everything()
+    expect run("export ann --as winter --format txt")
+      == refused("public/winter.txt already exists, with other contents")
+    expect run("export ann --as ../winter").exit_code == 2
+    expect succeed("status")
+      == "Archive: a\n\nTranscripts:\n  ann\n  smith-take2\n\nRunning jobs: none\n\nWithdrawals: none\n"
+    expect everything() == before and names_in("public") == ["winter.txt"]
+    expect contents_of("public/winter.txt") == "Ann: The harbor froze that year.\n"
+
+    _ = succeed("export ann --as winter")
+    expect contents_of("public/winter.vtt").count("<v Ann>") == 3
+    expect run("show winter") == refused("there's no transcript named winter")
+
+    delete("public/winter.txt")
+    _ = succeed("cut take3 ann@0:00-0:10")
+    _ = succeed("export take3 --as winter --format txt")
+    expect contents_of("public/winter.txt") == "Ann: We sailed at dawn.\n"
+
+    first = start_review("export ann --as voices")
+    second = start_review("export take3 --as voices")
+    expect answer(first, "y") == 0 and answer(second, "y") == 1
+    expect contents_of("public/voices.vtt").count("<v Ann>") == 3
+  })
+}
+
+test "a public name follows the rules for a transcript's" with scenarios {
+  with_archive(() => {
+    longest = "n".repeat(200)
+    for name in ["winter.vtt", "a/b", "..", "hiver-glacé", "{longest}n", ""] {
+      expect run("export ann --as={name}").exit_code == 2
+    }
+
+    expect run("export ann --as").exit_code == 2 and names_in("public").is_empty()
+    _ = succeed("combine {longest.upper_ascii()} ann")
+    _ = succeed("export {longest.upper_ascii()} --as {longest}")
+    expect listed(succeed(withdraw_passage), "Pulled") == ["{longest}.vtt"]
+  })
+}
+
+test "a file is the same under any name, and its own name is the same as none" with scenarios {
+  with_archive(() => {
+    format = each("vtt", "txt")
+    _ = succeed("cut take2 ann@0:20-0:40")
+    _ = succeed("export take2 --as winter --format {format}")
+    expect names_in("public") == ["winter.{format}"]
+    expect not contents_of("public/winter.{format}").contains("take2")
+
+    _ = succeed("export take2 --format {format}")
+    expect contents_of("public/winter.{format}") == contents_of("public/take2.{format}")
+    before = everything()
+    _ = succeed("export take2 --as take2 --format {format}")
+    expect everything() == before
+  })
+}
+
+test "a withdrawal goes by a file's transcript, and lists files and jobs by their public names"
+    with scenarios {
+  with_archive(() => {
+    publish_winter()
+    for arguments in ["take2 --as bob", "take2 --as winter", "bob --as ann", "bob --as take2"] {
+      _ = succeed("export {arguments}")
+    }
+
+    if each(false, true) { _ = succeed("cut winter bob@0:00-0:10") }
+    is_edited = each(false, true)
+    if is_edited {
+      for name in names_in("public") { edit_by_hand(name) }
+    }
+
+    stopped = start_review("export take2 --as spring")
+    bystander = start_review("export bob --as ann --format txt")
+    preview = succeed(trace_passage)
+    receipt = succeed(withdraw_passage)
+    expect listed(receipt, "Pulled") == ["bob.vtt", "winter.vtt", "winter.txt"]
+    expect entries(receipt, "Pulled").has(winter_entry)
+    expect entries(preview, "Public files") == entries(receipt, "Pulled")
+    expect listed(receipt, "Jobs stopped") == ["export spring.vtt"]
+    expect receipt.contains("not checked:\n  ann.vtt\n  take2.vtt\n") == is_edited
+    expect stopped.wait_for_exit(1s) == 3 and answer(bystander, "y") == 0
+    expect names_in("public") == ["ann.txt", "ann.vtt", "take2.vtt"]
+    expect run("export take2 --as summer").exit_code == 3
+  })
+}
+
+test "a correction reaches a transcript under each of its names, and no other's file"
+    with scenarios {
+  with_archive(() => {
+    publish_winter()
+    for arguments in ["take2 --as bob", "take2 --as edited", "bob --as take2"] {
+      _ = succeed("export {arguments} --format txt")
+    }
+
+    edit_by_hand("edited.txt")
+    for words in ["too", "two"] {
+      report = fix(2, words)
+      expect entries(report, "Public files updated") == ["bob.txt", "winter.txt"]
+      expect entries(report, "Public files left alone") == ["edited.txt"]
+      expect contents_of("public/winter.txt") == "{words}\n"
+    }
+
+    if each(false, true) { edit_by_hand("winter.txt") }
+    expect listed(succeed(withdraw_passage), "Pulled") == ["bob.txt", "edited.txt", "winter.txt"]
+  })
+}
+
+test "a file whose transcript is lost can't be traced to one of its own name" with scenarios {
+  with_archive(() => {
+    publish_winter()
+    _ = succeed("cut winter ann@0:20-0:30")
+    intact = contents_of(take2_record)
+    if each(false, true) { put(take2_record, "") } else { delete(take2_record) }
+    for command in [trace_passage, withdraw_passage] {
+      outcome = run(command)
+      expect outcome.exit_code == 1 and outcome.stderr.contains("can't trace public/winter.txt")
+    }
+
+    is_put_back = each(false, true)
+    if is_put_back { put(take2_record, intact) } else { delete("public/winter.txt") }
+    expect entries(succeed("resume"), "Pulled").has(winter_entry) == is_put_back
+  })
+}
+
+test "a name that's used again belongs to its new transcript, until the old file comes back"
+    with scenarios {
+  with_archive(() => {
+    publish_winter()
+    backup = contents_of("public/winter.txt")
+    delete("public/winter.txt")
+    _ = succeed("export bob --as winter --format txt")
+    if each(false, true) { edit_by_hand("winter.txt") }
+    expect entries(succeed(withdraw_passage), "Pulled").is_empty()
+
+    put("public/winter.txt", backup)
+    expect entries(succeed("withdraw bob@0:00-0:10"), "Pulled").is_empty()
+    expect succeed(withdraw_passage).ends_with("Pulled from the public folder:\n  {winter_entry}\n")
+  })
+}
+
+test "a pulled file whose positions weren't kept gets those of its own transcript" with scenarios {
+  with_archive(() => {
+    _ = succeed("cut take2 ann@0:20-0:30")
+    _ = succeed("export take2 --as ann")
+    put("private/transcripts/bob.json", "")
+    expect run(withdraw_passage).exit_code == 1
+    for file in ["transcripts/bob.json", "withdrawals/1/positions.json"] {
+      delete("private/{file}")
+    }
+
+    expect entries(succeed("resume"), "Pulled") == ["ann.vtt at 00:00:00.000-00:00:10.000"]
+  })
+}
