@@ -17,6 +17,10 @@ import ./transcript { Cue, Name, interviews_in }
 // A public file, and the transcript that it's made from.
 pub data Export { file_name: Text, transcript: Name }
 
+fn Export.is_renamed(self) -> Bool {
+  not (formats.parse_file_name(@file_name) is some((stem, _)) and stem == @transcript)
+}
+
 // The cues of an export, and the interviews in which they were said.
 pub data Source {
   fingerprint: Text,
@@ -34,9 +38,7 @@ fn Source.of(export: Export, cues: [Cue]) -> Source {
     if cue.first_words is not none { corrected[position] = cue.words }
   }
 
-  is_named_for_it =
-    formats.parse_file_name(export.file_name) is some((stem, _)) and stem == export.transcript
-  transcript: Name? = if is_named_for_it { none } else { export.transcript }
+  transcript: Name? = if export.is_renamed() { export.transcript } else { none }
   Source { fingerprint: fingerprint(cues), interviews: interviews_in(cues), corrected, transcript }
 }
 
@@ -88,7 +90,10 @@ pub fn record(archive: Archive, export: Export, contents: Str, cues: [Cue]) {
 // For a file that was public already, with just these contents. It keeps the source that it had.
 pub fn record_repeat(archive: Archive, export: Export, contents: Str, cues: [Cue]) {
   file_name = export.file_name
-  known = read_source(version_file(archive, file_name, contents)) catch Refusal(_) { none }
+  key = key_for(file_name, contents)
+  is_unrecorded = not io.exists(archive.export_record(key))
+  if is_unrecorded and export.is_renamed() and is_own_export(archive, file_name, key) { return }
+  known = read_source(archive.export_record(key)) catch Refusal(_) { none }
   save(archive, file_name, contents, known else Source.of(export, cues))
 }
 
@@ -115,23 +120,43 @@ fn save(archive: Archive, file_name: Str, contents: Str, source: Source) {
 pub fn source_of(archive: Archive, file_name: Str) -> Source? {
   claim never uses files except [files.read]
 
-  find_source(archive, file_name, archive.public_file(file_name))
+  source = find_source(archive, file_name, key_of(file_name, archive.public_file(file_name)))
+  _ = read_source(archive.export_record(file_name))  // Damage to either record is reported.
+  source
 }
 
-fn find_source(archive: Archive, file_name: Str, file: Path) -> Source? {
-  key = key_of(file_name, file)
-  version = if key is some(known) { read_source(archive.export_record(known)) } else { none }
-  latest = read_source(archive.export_record(file_name))
-  version else latest.map(source => Source { ..source, is_edited: true })
+// `key` stands for the file's contents, if they could be read.
+fn find_source(archive: Archive, file_name: Str, key: Text?) -> Source? {
+  if key is some(known) and read_source(archive.export_record(known)) is some(version) {
+    return version
+  }
+
+  latest = try read_source(archive.export_record(file_name))
+  if latest.transcript is not none and is_own_export(archive, file_name, key) { return none }
+  Source { ..latest, is_edited: true }
 }
 
 // Returns the transcript to which this file belongs, whether it's public or has been pulled, or
-// none if it can't be an export.
+// none if there's no telling.
 pub fn transcript_of(archive: Archive, file_name: Str, file: Path) -> Name? {
   claim never uses files except [files.read]
 
   (stem, _) = try formats.parse_file_name(file_name)
-  owner(find_source(archive, file_name, file) catch _ { none }, stem)
+  key = key_of(file_name, file) catch _ { none }
+  source = find_source(archive, file_name, key) catch _ {
+    return if is_own_export(archive, file_name, key) { stem } else { none }
+  }
+
+  owner(source, stem)
+}
+
+// Whether these contents are exactly what the transcript of the file's name makes, or made before
+// any correction. That's all there is to know an export by if it has no record.
+fn is_own_export(archive: Archive, file_name: Str, key: Text?) -> Bool {
+  (stem, format) = formats.parse_file_name(file_name) else return false
+  transcript = archive.transcript(stem) catch _ { return false }
+  key == key_for(file_name, format.write(transcript.cues))
+    or key == key_for(file_name, format.write(as_exported(none, transcript.cues)))
 }
 
 // Whether the public file is an export of these cues, in whichever wording it was given. This reads

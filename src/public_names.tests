@@ -1,8 +1,8 @@
 // Exports under names of people's own choosing.
 import server/scenarios { write_file }
 import ./helpers {
-  answer, contents_of, delete, entries, everything, fix, listed, names_in, put, refused, run,
-  start_review, succeed, with_archive,
+  answer, contents_of, delete, deny, entries, everything, fix, interview, listed, names_in, put,
+  refused, run, start_review, succeed, with_archive,
 }
 import ./main as program
 
@@ -191,5 +191,75 @@ test "a pulled file whose positions weren't kept gets those of its own transcrip
     }
 
     expect entries(succeed("resume"), "Pulled") == ["ann.vtt at 00:00:00.000-00:00:10.000"]
+  })
+}
+
+test "without their records, files aren't pulled for their names alone, and hold up the receipt"
+    with scenarios {
+  with_archive(() => {
+    publish_winter()
+    for arguments in ["bob --as ann", "take2"] { _ = succeed("export {arguments}") }
+    is_damaged = each(false, true)
+    records = names_in("private/exports").map(name => "private/exports/{name}")
+    intact = records.map(record => (copy record, contents_of(record)))
+    if is_damaged {
+      for record in records { put(record, "") }
+    } else {
+      deny(["a/private/exports"])
+    }
+
+    outcome = run(withdraw_passage)
+    expect (outcome.exit_code, outcome.stdout) == (1, "")
+    expect outcome.stderr.contains("can't trace public/winter.txt") == is_damaged
+    expect names_in("public") == ["ann.vtt", "winter.txt"]
+
+    deny([])
+    for (record, contents) in intact { put(record, contents) }
+    expect listed(succeed("resume"), "Pulled") == ["take2.vtt", "winter.txt"]
+  })
+}
+
+test "an unedited file is pulled though the record of its name is damaged" with scenarios {
+  with_archive(() => {
+    publish_winter()
+    put("private/exports/winter.txt.json", "")
+    expect entries(succeed(trace_passage), "Public files") == [winter_entry]
+    expect entries(succeed(withdraw_passage), "Pulled") == [winter_entry]
+  })
+}
+
+// Makes an excerpt with the passage's words, from another interview.
+fn cut_twin() {
+  write_file("cy.vtt", interview("cy").replace("cy says 2", "ann says 2"))
+  _ = succeed("add cy cy.vtt")
+  _ = succeed("cut twin cy@0:20-0:30")
+}
+
+test "another transcript that makes the same file doesn't take it over, even in an older archive"
+    with scenarios {
+  with_archive(() => {
+    cut_twin()
+    _ = succeed("cut take2 ann@0:20-0:30")
+    name = each("take2", "winter")
+    _ = succeed("export take2 --as {name} --format txt")
+    if name == "take2" and each(false, true) { delete("private/exports") }
+    _ = succeed("export twin --as {name} --format txt")
+    if each(false, true) { edit_by_hand("{name}.txt") }
+    expect listed(succeed(withdraw_passage), "Pulled") == ["{name}.txt"]
+  })
+}
+
+test "an older export that comes back isn't taken for an edit of its name's next file"
+    with scenarios {
+  with_archive(() => {
+    _ = succeed("export ann")
+    backup = contents_of("public/ann.vtt")
+    for path in ["private/exports", "public/ann.vtt"] { delete(path) }
+    _ = succeed("export bob --as ann")
+    if each(false, true) { _ = fix(0, "zero") }
+
+    put("public/ann.vtt", backup)
+    expect listed(succeed("withdraw bob@0:00-0:10"), "Pulled").is_empty()
+    expect listed(succeed(withdraw_passage), "Pulled") == ["ann.vtt"]
   })
 }
