@@ -9,7 +9,7 @@ import file_details
 import io
 import json { Json }
 import sha256 { Sha256 }
-import ./archive { Archive, decode_record, read_record }
+import ./archive { Archive, read_record }
 import ./formats { Format }
 import ./refusal { Refusal }
 import ./transcript { Cue, Name, interviews_in }
@@ -169,25 +169,22 @@ pub fn is_unedited(archive: Archive, file_name: Str, format: Format, cues: [Cue]
   key == key_for(file_name, format.write(as_exported(source, cues)))
 }
 
-// For an export that's leaving. If it was edited by hand, it will still be known should it come
-// back.
-pub fn keep_version(archive: Archive, file_name: Str, file: Path) {
-  latest = archive.export_record(file_name)
-  if not io.exists(latest) { return }
-  version = archive.export_record(key_of(file_name, file) else return)
-  if io.exists(version) { return }
-  saved = io.read(latest)
-  source = decode_record<Source>(latest, saved) catch _ { return io.save(version, saved) }
-  io.save(version, json.encode(Source { ..source, is_edited: true }))
-}
-
+// For an export that's about to leave, after which its name may go to another. If it was edited by
+// hand, it will still be known should it come back.
 pub fn keep_public_version(archive: Archive, file_name: Str) {
   claim never uses files except [files.read, io.save]
   claim before io.save(file, _, _) {
     any key: Text { file == archive.export_record(key) }
   }
 
-  keep_version(archive, file_name, archive.public_file(file_name))
+  key = key_of(file_name, archive.public_file(file_name)) else return
+  version = archive.export_record(key)
+  if io.exists(version) { return }
+  source = find_source(archive, file_name, key) catch Refusal(_) {
+    return io.save(version, "")  // What can't be traced now can't be traced then.
+  }
+
+  if source is some(known) { io.save(version, json.encode(known)) }
 }
 
 // Once an export has left, a file with new contents under its name is someone's own. This isn't

@@ -1,8 +1,10 @@
 // Remembers the untraced files that have held up a withdrawal. Its message says that to take one
 // out of the public folder is enough, so after that the file's transcript mustn't hold it up.
+import codec
 import file_trees
 import io
 import json
+import sha256
 import ./archive { Archive, read_record }
 import ./exports
 import ./inspection { Untraced }
@@ -14,10 +16,16 @@ pub fn add(archive: Archive, withdrawal: Withdrawal, files: [Untraced]) {
   io.make_folders(folder)
   for file in files {
     exports.keep_public_version(archive, file.file_name)
-    io.save("{folder}/{file.file_name}.json", json.encode(file))
+    io.save("{folder}/{note_name(file)}", json.encode(file))
   }
 
   io.save(archive.held_file(withdrawal), "")
+}
+
+// A public name may go to another transcript, and the two names together can be too long for a
+// file.
+fn note_name(file: Untraced) -> Text {
+  "{codec.hex(sha256.sha256("{file.file_name} {file.transcript}"))}.json"
 }
 
 // The notes stay, so that a repeat isn't held up by the same transcripts.

@@ -263,3 +263,36 @@ test "an older export that comes back isn't taken for an edit of its name's next
     expect listed(succeed(withdraw_passage), "Pulled") == ["ann.vtt"]
   })
 }
+
+test "an edited file that was pulled is known if it comes back, whoever has had its name since"
+    with scenarios {
+  with_archive(() => {
+    publish_winter()
+    edit_by_hand("winter.txt")
+    pulled = contents_of("public/winter.txt")
+    put("private/transcripts/cy.json", "")
+    expect run(withdraw_passage).exit_code == 1 and names_in("public").is_empty()
+
+    _ = succeed("export bob --as winter --format txt")
+    delete("private/transcripts/cy.json")
+    expect entries(succeed("resume"), "Pulled") == [winter_entry]
+    expect contents_of("public/winter.txt").starts_with("bob says 0")
+
+    put("public/winter.txt", pulled)
+    expect succeed(withdraw_passage).contains("Addendum 1") and names_in("public").is_empty()
+  })
+}
+
+test "taking out is enough for each damaged transcript that had one public name" with scenarios {
+  with_archive(() => {
+    for name in ["take2", "take3"] {
+      _ = succeed("cut {name} bob@0:00-0:10")
+      _ = succeed("export {name} --as winter")
+      put("private/transcripts/{name}.json", "")
+      expect run(withdraw_passage).stderr.contains("can't trace public/winter.vtt")
+      delete("public/winter.vtt")
+    }
+
+    expect entries(succeed("resume"), "Pulled").is_empty()
+  })
+}

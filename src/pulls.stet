@@ -106,11 +106,6 @@ fn tally_from_receipt(archive: Archive, withdrawal: Withdrawal) -> Tally {
 pub fn release_names(archive: Archive, withdrawal: Withdrawal) {
   listed = tally(archive, withdrawal)
   fresh = all(archive, withdrawal).filter(pull => pull.version > listed.version_of(pull.file_name))
-  for pull in fresh {
-    kept = archive.pulled_file(withdrawal, pull.file_name, pull.version)
-    exports.keep_version(archive, pull.file_name, kept)
-  }
-
   for pull in fresh { exports.release_name(archive, pull.file_name) }
 }
 

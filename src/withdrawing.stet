@@ -6,6 +6,7 @@
 import io
 import json
 import ./archive { Archive, Gate }
+import ./exports
 import ./holds
 import ./inspection { Inspection, Untraced, inspect }
 import ./jobs
@@ -285,7 +286,13 @@ fn pull_files(archive: Archive, withdrawal: Withdrawal, found: Survey) {
     }
   }
 
-  claim never uses files except [files.read, pulls.note_positions, io.rename_new, io.sync]
+  claim never uses files except [
+    files.read,
+    pulls.note_positions,
+    exports.keep_public_version,
+    io.rename_new,
+    io.sync,
+  ]
 
   // The moves are synced, even those of an earlier run.
   claim if succeeds {
@@ -305,6 +312,7 @@ fn pull_files(archive: Archive, withdrawal: Withdrawal, found: Survey) {
         and (was_pulled(withdrawal, earlier.file_name) or not failures.is_empty())
     }
 
+    exports.keep_public_version(archive, file.file_name) catch e { failures.push(e) }
     version = unlisted_version(tally, file.file_name)
     pull_file(archive, withdrawal, file.file_name, version) catch e { failures.push(e) }
   }
