@@ -6,6 +6,7 @@
 //     corrections/NAME.json  the present and earlier words of an interview's corrected cues
 //     fingerprints/HASH      the name of the interview that has these cues
 //     exports/               what each public file was exported from
+//     pending/FILE.ID        the same, for job ID's FILE, until it's known who got that name
 //     withdrawals.json       the passages that are closed
 //     withdrawals/N/         a withdrawal's pulled/ files, stopped/ jobs, notes of untraced/ files,
 //                            and refusal, or receipt and addenda
@@ -75,6 +76,9 @@ pub fn Archive.correction_draft(self) -> Path { "{@corrections_folder()}/draft" 
 pub fn Archive.fingerprint_file(self, hash: Str) -> Path { "{@root}/private/fingerprints/{hash}" }
 pub fn Archive.exports_folder(self) -> Path { "{@root}/private/exports" }
 pub fn Archive.export_record(self, key: Str) -> Path { "{@exports_folder()}/{key}.json" }
+
+pub fn Archive.pending_folder(self) -> Path { "{@root}/private/pending" }
+pub fn Archive.pending_record(self, name: Str) -> Path { "{@pending_folder()}/{name}" }
 
 // Only an archive that has recorded its exports from the start has this file.
 pub fn Archive.all_recorded_file(self) -> Path { "{@exports_folder()}/all-recorded" }

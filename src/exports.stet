@@ -4,6 +4,9 @@
 // A source is saved twice. One record goes by the file's contents, and so outlasts later exports
 // under that name. The other is the name's latest, for a file that has been edited by hand, and is
 // removed once a withdrawal has seen that file leave.
+//
+// Jobs take no lock on a name, and only a rename decides who gets it. So until a job has won, it
+// doesn't replace the latest record, but saves a pending one beside it.
 import codec
 import file_details
 import io
@@ -76,7 +79,51 @@ fn fingerprint(cues: [Cue]) -> Text {
   codec.hex(hash.digest())
 }
 
-// For a file that's about to be published.
+// For a file that a job is about to publish, unless another gets its name first.
+pub fn propose(
+  archive: Archive,
+  export: Export,
+  contents: Str,
+  cues: [Cue],
+  job_id: Str,
+) -> Source {
+  claim if succeeds {
+    result.is_of(cues)
+      and io.save(pending_file(archive, export.file_name, job_id)) returned _
+      and io.save(version_file(archive, export.file_name, contents)) returned _
+  }
+
+  // Both records have that source, and the name's latest isn't touched, since the job may yet lose.
+  claim before io.save(file, saved, durable) {
+    durable
+      and last json.encode<Source>(source) returned text
+      and saved == text.bytes
+      and source.is_of(cues)
+      and (file == pending_file(archive, export.file_name, job_id)
+        or file == version_file(archive, export.file_name, contents))
+  }
+
+  io.make_folders(archive.exports_folder())  // An older archive has neither.
+  io.make_folders(archive.pending_folder())
+  source = Source.of(export, cues)
+  encoded = json.encode(source)
+  io.save(pending_file(archive, export.file_name, job_id), encoded)
+  io.save(version_file(archive, export.file_name, contents), encoded)
+  source
+}
+
+// For a file that has got its name.
+pub fn confirm(archive: Archive, file_name: Str, source: Source) {
+  io.save(archive.export_record(file_name), json.encode(source))
+  clear_pending(archive, file_name)
+}
+
+// For a job that has lost the name to another.
+pub fn retract(archive: Archive, file_name: Str, job_id: Str) {
+  io.remove(pending_file(archive, file_name, job_id))
+}
+
+// For a file that's public already, or is about to replace another of the same transcript.
 pub fn record(archive: Archive, export: Export, contents: Str, cues: [Cue]) {
   claim if succeeds {
     any save(_, saved_name, saved_contents, source) returned _ {
@@ -95,6 +142,7 @@ pub fn record_repeat(archive: Archive, export: Export, contents: Str, cues: [Cue
   if is_unrecorded and export.is_renamed() and is_own_export(archive, file_name, key) { return }
   known = read_source(archive.export_record(key)) catch Refusal(_) { none }
   save(archive, file_name, contents, known else Source.of(export, cues))
+  clear_pending(archive, file_name)
 }
 
 fn save(archive: Archive, file_name: Str, contents: Str, source: Source) {
@@ -131,9 +179,19 @@ fn find_source(archive: Archive, file_name: Str, key: Text?) -> Source? {
     return version
   }
 
-  latest = try read_source(archive.export_record(file_name))
+  latest = try latest_source(archive, file_name)
   if latest.transcript is not none and is_own_export(archive, file_name, key) { return none }
   Source { ..latest, is_edited: true }
+}
+
+// A job that was killed may or may not have got the name, so its pending record has to agree.
+fn latest_source(archive: Archive, file_name: Str) -> Source? {
+  // A job confirms its record before it clears the pending ones, so these are read first.
+  records = pending_files(archive, file_name) + [archive.export_record(file_name)]
+  sources = records.filter_map(file => read_source(file))
+  first = try sources.first()
+  if sources.any(source => source.transcript != first.transcript) { fail Refusal.contested }
+  first
 }
 
 // Returns the transcript to which this file belongs, whether it's public or has been pulled, or
@@ -190,15 +248,42 @@ pub fn keep_public_version(archive: Archive, file_name: Str) {
 // Once an export has left, a file with new contents under its name is someone's own. This isn't
 // synced, since a record that comes back can only hold up a receipt.
 pub fn release_name(archive: Archive, file_name: Str) {
-  claim never uses files except [files.read, io.remove]
+  claim never uses files except [files.read, io.remove, confirm]
+  claim before io.remove(_, _) { io.exists(archive.public_file(file_name)) returned false }
   claim before io.remove(file, _) {
-    file == archive.export_record(file_name)
-      and io.exists(archive.public_file(file_name)) returned false
+    file == archive.export_record(file_name) or any name: Text {
+      name.starts_with(pending_prefix(file_name)) and file == archive.pending_record(name)
+    }
   }
 
-  if not io.exists(archive.public_file(file_name)) {
-    io.remove(archive.export_record(file_name), durable: false)
+  file = archive.public_file(file_name)
+  if io.exists(file) { return }
+  io.remove(archive.export_record(file_name), durable: false)
+  clear_pending(archive, file_name)
+
+  // A job may have taken the name in the meantime.
+  key = key_of(file_name, file) else return
+  if read_source(archive.export_record(key)) is some(source) { confirm(archive, file_name, source) }
+}
+
+fn pending_prefix(file_name: Str) -> Text { "{file_name}." }
+
+fn pending_file(archive: Archive, file_name: Str, job_id: Str) -> Path {
+  archive.pending_record(pending_prefix(file_name) + job_id)
+}
+
+fn pending_files(archive: Archive, file_name: Str) -> List<Path> {
+  names = io.list_names(archive.pending_folder()) catch io.Error { reason: :missing, .. } {
+    return []
   }
+
+  names
+    .filter(name => name.starts_with(pending_prefix(file_name)))
+    .map(name => archive.pending_record(name))
+}
+
+fn clear_pending(archive: Archive, file_name: Str) {
+  for file in pending_files(archive, file_name) { io.remove(file) }
 }
 
 // Returns none for a link that leads nowhere, or whatever else can't be read as a file.

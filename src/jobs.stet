@@ -225,9 +225,12 @@ fn hand_in(archive: Archive, gate: Gate, registration: Registration, cues: [Cue]
   // Nothing is published until its source is on disk.
   claim before io.rename_new(_, _, _) {
     if output.export is some(export) {
-      exports.record(archive, export, output.contents, cues) returned _
+      exports.propose(archive, export, output.contents, cues, registration.id) returned _
     }
   }
+
+  // An export that doesn't get its name never takes over that name's record.
+  claim before exports.confirm(_, _, _) { io.rename_new returned _ }
 
   claim if succeeds { io.rename_new returned _ or accept_repeat returned _ }
 
@@ -237,7 +240,9 @@ fn hand_in(archive: Archive, gate: Gate, registration: Registration, cues: [Cue]
     files.read,
     io.sync_parent,
     registry.stop,
-    exports.record,
+    exports.propose,
+    exports.confirm,
+    exports.retract,
     exports.record_repeat,
     io.rename_new,
   ]
@@ -253,18 +258,32 @@ fn hand_in(archive: Archive, gate: Gate, registration: Registration, cues: [Cue]
     fail Refusal.outdated(place)
   }
 
-  if output.export is some(export) {
-    // A file that's there already mustn't be given this job's source, unless it's the same.
-    if io.exists(output.file) {
-      accept_repeat(output.file, output.contents, output.label)
-      return exports.record_repeat(archive, export, output.contents, cues)
-    }
-
-    exports.record(archive, export, output.contents, cues)
-  }
-
-  // It's a rename and not a save, whose temporary file a kill could leave in the public folder.
+  if output.export is some(export) { return publish(archive, registration, export, cues, output) }
   io.rename_new(registration.draft_file(), output.file) catch io.Error { reason: :exists, .. } {
-    accept_repeat(output.file, output.contents, output.label, output.export is none)
+    accept_repeat(output.file, output.contents, output.label, is_transcript: true)
   }
+}
+
+// It's a rename and not a save, whose temporary file a kill could leave in the public folder.
+fn publish(
+  archive: Archive,
+  registration: Registration,
+  export: Export,
+  cues: [Cue],
+  output: Output,
+) {
+  // A file that's there already mustn't be given this job's source, unless it's the same.
+  if io.exists(output.file) { return repeat_export(archive, export, cues, output) }
+  source = exports.propose(archive, export, output.contents, cues, registration.id)
+  io.rename_new(registration.draft_file(), output.file) catch io.Error { reason: :exists, .. } {
+    exports.retract(archive, export.file_name, registration.id)
+    return repeat_export(archive, export, cues, output)
+  }
+
+  exports.confirm(archive, export.file_name, source)
+}
+
+fn repeat_export(archive: Archive, export: Export, cues: [Cue], output: Output) {
+  accept_repeat(output.file, output.contents, output.label)
+  exports.record_repeat(archive, export, output.contents, cues)
 }

@@ -19,6 +19,7 @@ pub type Refusal =
   | declined
   | not_traced(Text)
   | untraced_files
+  | contested
   | not_pulled(Text)
   | not_stopped(Text)
   | not_in_interview(Passage)
@@ -46,6 +47,7 @@ pub fn Refusal.message(self) -> Text {
     :declined => "the draft wasn't approved, and is discarded"
     :not_traced(problem) => "can't tell whether a transcript has the passage: {problem}"
     :untraced_files => "a public file that can't be traced may have the passage"
+    :contested => "it's been edited, and an interrupted export left two records for its name"
     :not_pulled(file_name) => "public/{file_name} or its transcript came back after the search"
     :not_stopped(problem) => "a running job couldn't be traced or stopped: {problem}"
     :not_in_interview(passage) => "{passage} wasn't found in its own interview, which may be lost"
