@@ -1,7 +1,7 @@
 // Runs random histories through the real main, beside a model that knows cues only by their first
 // words. The model calls none of the program's code.
 import server/scenarios { HostProcess, read_file, write_file }
-import ./helpers { answer, entries, names_in, run, start_review, succeed, with_archive }
+import ./helpers { answer, delete, entries, names_in, run, start_review, succeed, with_archive }
 
 // Times are in milliseconds.
 data Stretch { start: Int, end: Int }
@@ -27,7 +27,8 @@ type Ending = approve | decline | kill
 type Step =
   | cut(source: u8, range: Range, waits: Bool)
   | combine(parts: Parts, waits: Bool)
-  | export(source: u8, is_text: Bool, waits: Bool)
+  | export(source: u8, is_text: Bool, waits: Bool, public_name: u8?)
+  | take_out(file: u8)
   | end_review(job: u8, ending: Ending)
   | withdraw(interview: u8, range: Range)
   | correct(interview: u8, range: Range, wording: u8, reverts: Bool)
@@ -49,6 +50,10 @@ const awkward_times: List<(Int, Int)> = [
   (35_000, 40_000),
   (15_000, 25_000),
 ]
+
+// There are few, so that exports often want the same one. All but the first are transcripts' names,
+// or soon will be.
+const public_names: List<Text> = ["winter", "ann", "excerpt2", "excerpt6"]
 
 // A combine stops taking parts at this size, or each step could multiply it.
 const enough_lines = 40
@@ -140,12 +145,37 @@ fn Model.splice(edit self, verb: Text, parts: [Part], waits: Bool) {
   }
 }
 
-fn Model.export(edit self, source: u8, is_text: Bool, waits: Bool) {
+fn Model.export(edit self, source: u8, is_text: Bool, waits: Bool, public_name: u8?) {
   name = @pick(source)
+  chosen = public_name.map(choice => copy public_names[Int(choice) % public_names.size])
+  option: Text = if chosen is some(stem) { " --as {stem}" } else { "" }
   format = if is_text { "txt" } else { "vtt" }
   script = Script { lines: @transcripts[name].lines }
-  work = Work { verb: "export", name: "{name}.{format}", is_export: true, script }
-  @run_job("export {name} --format {format}", work, waits)
+  work = Work { verb: "export", name: "{chosen else name}.{format}", is_export: true, script }
+  @run_job("export {name} --format {format}{option}", work, waits)
+}
+
+fn Model.take_out(edit self, choice: u8) {
+  if @public.is_empty() { return }
+  name = @public.keys()[Int(choice) % @public.size]
+  delete("public/{name}")
+  _ = @public.swap_remove(name)
+}
+
+fn Model.contents(self, file_name: Str, script: Script) -> Text {
+  if file_name.ends_with(".txt") {
+    return script.lines.map(line => "{@says(line)}\n").join("\n")
+  }
+
+  cues = script.lines.map(line => "\n{line.at.text(" --> ")}\n{@says(line)}\n")
+  "WEBVTT\n\nNOTE Exported by narrator\n" + cues.join("")
+}
+
+// Whether a public file has this export's name, and other contents.
+fn Model.is_taken(self, work: Work) -> Bool {
+  work.is_export
+    and @public.get(work.name) is some(there)
+    and @contents(work.name, there) != @contents(work.name, work.script)
 }
 
 fn Model.run_job(edit self, command: Str, take work: Work, waits: Bool) {
@@ -154,6 +184,9 @@ fn Model.run_job(edit self, command: Str, take work: Work, waits: Bool) {
   } else if waits {
     draft = @draft_of(work.script)
     @waiting.push((Work { ..work, draft }, start_review(command)))
+  } else if @is_taken(work) {
+    outcome = run(command)
+    expect outcome.exit_code == 1 and outcome.stderr.contains(work.name)
   } else {
     outcome = run(command)
     expect outcome.exit_code == 0 and (outcome.stderr.is_empty() or not work.is_export)
@@ -163,7 +196,7 @@ fn Model.run_job(edit self, command: Str, take work: Work, waits: Bool) {
 
 fn Model.keep(edit self, work: Work) {
   edit made = if work.is_export { @public } else { @transcripts }
-  made[work.name] = work.script
+  _ = made.get_or_insert(work.name, work.script)
 }
 
 fn Model.end_review(edit self, choice: u8, ending: Ending) {
@@ -171,6 +204,7 @@ fn Model.end_review(edit self, choice: u8, ending: Ending) {
   (work, job) = @waiting.remove(Int(choice) % @waiting.size)
   match ending {
     :approve if work.draft != @draft_of(work.script) => expect answer(job, "y") == 1
+    :approve if @is_taken(work) => expect answer(job, "y") == 1
     :approve => {
       expect answer(job, "y") == 0
       @keep(work)
@@ -292,13 +326,7 @@ fn Model.check_public_folder(self) {
   expect names_in("public") == @public.keys().sorted()
   for name, script in @public {
     expect not script.lines.any(line => @withdrawn.has(line.words))
-    cues = script.lines.map(line => "\n{line.at.text(" --> ")}\n{@says(line)}\n")
-    expect read_file("a/public/{name}")
-      == if name.ends_with(".txt") {
-        script.lines.map(line => "{@says(line)}\n").join("\n")
-      } else {
-        "WEBVTT\n\nNOTE Exported by narrator\n" + cues.join("")
-      }
+    expect read_file("a/public/{name}") == @contents(name, script)
   }
 }
 
@@ -318,7 +346,8 @@ fn Model.take_step(edit self, step: Step) {
   match step {
     :cut(source, range, waits) => @splice("cut", [Part { source, range }], waits)
     :combine(parts, waits) => @splice("combine", parts, waits)
-    :export(source, is_text, waits) => @export(source, is_text, waits)
+    :export(source, is_text, waits, public_name) => @export(source, is_text, waits, public_name)
+    :take_out(file) => @take_out(file)
     :end_review(job, ending) => @end_review(job, ending)
     :withdraw(interview, range) => @withdraw(interview, range)
     :correct(interview, range, wording, reverts) => @correct(interview, range, wording, reverts)
@@ -328,8 +357,8 @@ fn Model.take_step(edit self, step: Step) {
 }
 
 // Short histories seldom get far, so each starts with an excerpt of an excerpt, one that uses the
-// same words many times, public files in both formats, and a waiting job of each kind. Transcripts
-// 0, 1 and 2 are Cy, Ann and Bob.
+// same words many times, public files in both formats and under other names, and a waiting job of
+// each kind. Transcripts 0, 1 and 2 are Cy, Ann and Bob.
 fn opening() -> List<Step> {
   part = Part { source: 0, range: Range { first: 0, last: 3 } }
   of_ann = Part { source: 1, range: Range { first: 2, last: 4 } }
@@ -338,11 +367,14 @@ fn opening() -> List<Step> {
     :combine([of_ann, of_bob, part], false),
     :cut(3, Range { first: 1, last: 7 }, false),
     :combine([part, of_ann, Part { source: 0, range: none }, of_bob, part, of_ann], false),
-    :export(4, false, false),
-    :export(5, true, false),
+    :export(4, false, false, none),
+    :export(5, true, false, none),
+    :export(2, false, false, 1),
+    :export(4, true, false, 0),
     :cut(4, Range { first: 0, last: 4 }, true),
     :combine([of_bob, Part { source: 4, range: none }], true),
-    :export(3, true, true),
+    :export(3, true, true, none),
+    :export(0, true, true, 0),
   ]
 }
 
