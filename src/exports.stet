@@ -36,6 +36,8 @@ pub data Source {
 pub Source is Json { is_saved = true }
 
 fn Source.of(export: Export, cues: [Cue]) -> Source {
+  claim is_source_of(result, export, cues)
+
   var corrected = Map<Int, Text>()
   for position, cue in cues {
     if cue.first_words is not none { corrected[position] = cue.words }
@@ -79,6 +81,14 @@ fn fingerprint(cues: [Cue]) -> Text {
   codec.hex(hash.digest())
 }
 
+// Whether a file with this source would be traced to these cues of the export's transcript.
+spec fn is_source_of(source: Source, export: Export, cues: [Cue]) -> Bool {
+  source.is_of(cues)
+    and if formats.parse_file_name(export.file_name) is some((stem, _)) {
+      owner(source, stem) == export.transcript
+    }
+}
+
 // For a file that a job is about to publish, unless another gets its name first.
 pub fn propose(
   archive: Archive,
@@ -88,7 +98,7 @@ pub fn propose(
   job_id: Str,
 ) -> Source {
   claim if succeeds {
-    result.is_of(cues)
+    is_source_of(result, export, cues)
       and io.save(pending_file(archive, export.file_name, job_id)) returned _
       and io.save(version_file(archive, export.file_name, contents)) returned _
   }
@@ -98,7 +108,7 @@ pub fn propose(
     durable
       and last json.encode<Source>(source) returned text
       and saved == text.bytes
-      and source.is_of(cues)
+      and is_source_of(source, export, cues)
       and (file == pending_file(archive, export.file_name, job_id)
         or file == version_file(archive, export.file_name, contents))
   }
@@ -127,7 +137,9 @@ pub fn retract(archive: Archive, file_name: Str, job_id: Str) {
 pub fn record(archive: Archive, export: Export, contents: Str, cues: [Cue]) {
   claim if succeeds {
     any save(_, saved_name, saved_contents, source) returned _ {
-      saved_name == export.file_name and saved_contents == contents and source.is_of(cues)
+      saved_name == export.file_name
+        and saved_contents == contents
+        and is_source_of(source, export, cues)
     }
   }
 
@@ -198,6 +210,11 @@ fn latest_source(archive: Archive, file_name: Str) -> Source? {
 // none if there's no telling.
 pub fn transcript_of(archive: Archive, file_name: Str, file: Path) -> Name? {
   claim never uses files except [files.read]
+
+  // A file whose record names a transcript is that one's, whatever the file is called.
+  claim if last find_source(_, _, _) returned some(source) and source.transcript is some(name) {
+    result == name
+  }
 
   (stem, _) = try formats.parse_file_name(file_name)
   key = key_of(file_name, file) catch _ { none }

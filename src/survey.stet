@@ -116,15 +116,8 @@ pub fn Survey.public_copies(self, archive: Archive) -> List<Copy> {
   // Each public file is looked up, and is returned if its transcript was found.
   claim if succeeds {
     any io.list_names(folder) returned names {
-      folder == archive.public_folder() and every name in names {
-        any exports.transcript_of(_, asked, path) returned owner {
-          asked == name and path == archive.public_file(name) and every appearance in @appearances {
-            if owner == appearance.name {
-              any file in result { file.file_name == name }
-            }
-          }
-        }
-      }
+      folder == archive.public_folder()
+        and every name in names { was_looked_up(archive, name, @appearances, result) }
     }
   }
 
@@ -141,8 +134,13 @@ pub fn Survey.public_copies(self, archive: Archive) -> List<Copy> {
     }
   }
 
+  file_names = io.list_names(archive.public_folder())
   var copies = List<Copy>()
-  for file_name in io.list_names(archive.public_folder()) {
+  for done, file_name in file_names {
+    invariant every earlier in file_names[..done] {
+      was_looked_up(archive, earlier, @appearances, copies)
+    }
+
     name = exports.transcript_of(archive, file_name, archive.public_file(file_name)) else continue
     if @appearance_of(name) is some(appearance) {
       copies.push(Copy { file_name, positions: appearance.positions })
@@ -150,6 +148,16 @@ pub fn Survey.public_copies(self, archive: Archive) -> List<Copy> {
   }
 
   copies
+}
+
+spec fn was_looked_up(archive: Archive, name: Str, found: [Appearance], copies: [Copy]) -> Bool {
+  any exports.transcript_of(_, asked, path) returned owner {
+    asked == name and path == archive.public_file(name) and every appearance in found {
+      if owner == appearance.name {
+        any file in copies { file.file_name == name }
+      }
+    }
+  }
 }
 
 pub fn Survey.appearance_of(self, name: Name) -> read Appearance? {
