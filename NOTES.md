@@ -100,8 +100,9 @@
   Reports list files in the order of their public names.
 - A file that's exactly the export of the transcript of its name is that transcript's, unless it's
   recorded as another's. Any other whose record can't be read can't be traced, and isn't pulled.
-- If an export is killed as it publishes, under a name that another transcript had or also wanted,
-  a hand-edited file of that name can't be traced.
+- If an export is interrupted as it publishes, under a name that another transcript had or also
+  wanted, a hand-edited file of that name can't be traced. The next export to succeed under that
+  name settles it.
 
 ### Corrections
 - A correction goes by the interview's name and times, as a withdrawal does, so it also reaches the

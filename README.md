@@ -82,7 +82,7 @@ Each follows `narrator ARCHIVE`. A time is MM:SS or HH:MM:SS, with up to three d
 | `correct INTERVIEW FILE` | Changes its cues' words wherever they're quoted. `--revert` allows an earlier wording |
 | `cut NAME SOURCE@FROM-TO` | Makes a private excerpt of an interview or of another excerpt |
 | `combine NAME PIECE...` | Joins pieces, each `SOURCE` or `SOURCE@FROM-TO` |
-| `export NAME` | Publishes public/NAME.vtt, or NAME.txt with `--format txt` |
+| `export NAME` | Publishes public/NAME.vtt, or NAME.txt with `--format txt`. `--as PUBLIC` gives the file another name |
 | `trace INTERVIEW@FROM-TO` | Shows where a passage is, and changes nothing |
 | `withdraw INTERVIEW@FROM-TO` | Closes it, stops its jobs, pulls its files and prints the receipt and any addenda |
 | `resume` | Finishes any withdrawals that were interrupted or held up |
@@ -92,6 +92,22 @@ Each follows `narrator ARCHIVE`. A time is MM:SS or HH:MM:SS, with up to three d
 `cut`, `combine` and `export` are *jobs*. With `--review`, a job shows its draft and waits for a
 yes. The exit code is 3 if a withdrawal refused or stopped the job or correction, 2 for a wrong
 command line, and 1 for any other failure.
+
+## Public names
+
+`export smith-take2 --as winter` publishes public/winter.vtt, with just what smith-take2.vtt would
+have had. It makes no transcript, and one transcript may have several public names. Withdrawals and
+corrections follow the file by its record, even if another transcript is called winter. No export
+replaces a file, so to give an address to a recut, take the old file out of public/ first.
+
+- If a second transcript would make the very same file, its export succeeds, and the file stays the
+  first one's. If the two run at once, it may be either's.
+- A hand-edited file counts as the latest export under its name. So if you take one out, give its
+  name to another transcript and then put it back, a receipt only lists it as not checked. Don't
+  take a file out while its export is still running, either.
+- **Once you've used `--as`, don't run an older version of the program on the archive.** It goes by
+  files' names, so it would pull the wrong ones.
+- Receipts and `status` show working names, so keep them out of public/.
 
 ## How a withdrawal works
 
@@ -116,6 +132,8 @@ else. Serve only public/, and leave private/ to the program.
 again with other cues and without the passage, the file can't be traced. It stays public, since it
 may be innocent. A withdrawal does all else, names the file and exits with 1, and so does `trace`.
 Put the record back in private/transcripts/, or take the file out of public/, and run `resume`.
+The same can happen if the file's own record in private/exports/ is damaged, or if the file has been
+edited and an interrupted export left it unclear which transcript got its name.
 
 Files that people put in public/ hold up nothing, and nor does a hand edit to an export whose
 transcript is sound. The receipt lists both as not checked.
@@ -180,18 +198,20 @@ Proved, for every input:
 - **Jobs (2 and 3).** A job registers, and later moves its draft into place, only if its cues have
   none of the passages in the closed list. It holds the gate from reading that list until it has
   done each, and those checks refuse no other cues. The draft is made from the cues that were
-  checked, and an export is named for the transcript that it's made from. Those cues have the
-  corrections that the job read as it began, and it hands in its draft only if they have all those
-  that it reads in the gate (8).
+  checked, and an export's name has no part in its contents (10). Those cues have the corrections
+  that the job read as it began, and it hands in its draft only if they have all those that it reads
+  in the gate (8).
 - **Closing (4).** A withdrawal stops and pulls nothing until its passage is in the closed list.
   The list that it saves has every withdrawal that it read there.
 - **Stopping (2 and 5).** A withdrawal then takes the gate alone. It stops each job that it finds
   running with the passage in its work, and no other.
-- **Pulling (1 and 3).** It then searches, and moves each file in the public folder that's named
-  for a transcript with the passage, in either format. It moves no other. Once it has found them it
-  tries every one, even if another move, or the stopping of jobs, has failed.
+- **Pulling (1 and 3).** It then searches, looks up each public file's transcript, and moves each
+  file whose transcript has the passage. It moves no other. Once it has found them it tries every
+  one, even if another move, or the stopping of jobs, has failed. A record that names a transcript
+  outranks the file's name. Finding the record, and what's done without one, are only tested.
 - **Exports' records (7).** A job moves a file into the public folder only after it has saved and
-  synced the fingerprint of its cues, which goes by their first wordings.
+  synced which transcript it's from, and the fingerprint of its cues, which goes by their first
+  wordings.
 - **The receipt (1, 5 and 7).** There's no receipt or addendum until those stops and moves have
   succeeded and been synced, and every listed job and transcript has been read. The one exception is
   a transcript whose export this withdrawal has noted as untraced. Nor is there one unless each
@@ -216,7 +236,7 @@ Proved, for every input:
 
 The compiler also checks that no other code registers or stops a job, hands in a draft, saves
 corrections, takes the gate alone or issues a receipt or an addendum, and that only a correction's
-move replaces a file.
+move replaces a file (rule 11).
 
 Only tested:
 - That the locks keep processes apart, and that the moves and saves survive failures. These are
@@ -230,6 +250,9 @@ Only tested:
 - Finding a public file's record, even after edits, backups and later exports, knowing older
   exports, naming the untraced files, and both ways out. Random histories of one excerpt compare
   which files are named with a simple model.
+- That a file gets the name that was asked for, and that it's traced to the export that got that
+  name, through races, kills, hand edits and later uses of the name. The random histories have
+  public names too.
 - That the tally is just what the receipt and its addenda list, through repeats, kills and power
   cuts, and in older archives.
 - That a receipt lists each public file that isn't exactly an export, that an old copy of the closed
@@ -249,4 +272,4 @@ Checked at run time: a name, a span or a saved record that isn't valid is refuse
 Other damage that leaves a valid record isn't noticed. Nor is an old copy of all of private/, so
 after you restore one, repeat every later withdrawal. Nor is a record that's deleted from
 private/exports/ or private/corrections/, or a file that's taken from pulled/ before it's been
-listed.
+listed. A file that has lost its records goes by its name.
