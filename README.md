@@ -207,8 +207,9 @@ Proved, for every input:
   running with the passage in its work, and no other.
 - **Pulling (1 and 3).** It then searches, looks up each public file's transcript, and moves each
   file whose transcript has the passage. It moves no other. Once it has found them it tries every
-  one, even if another move, or the stopping of jobs, has failed. A record that names a transcript
-  outranks the file's name. Finding the record, and what's done without one, are only tested.
+  one, even if another move, or the stopping of jobs, has failed. A file's transcript is the one that
+  its record names, or else the one of its own name. Finding the record, and what's done if it can't
+  be read, are only tested.
 - **Exports' records (7).** A job moves a file into the public folder only after it has saved and
   synced which transcript it's from, and the fingerprint of its cues, which goes by their first
   wordings.

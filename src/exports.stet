@@ -216,6 +216,14 @@ pub fn transcript_of(archive: Archive, file_name: Str, file: Path) -> Name? {
     result == name
   }
 
+  // Any other goes by its name, unless its record couldn't be read.
+  claim if formats.parse_file_name(file_name) is some((named, _)) {
+    find_source failed
+      or (last find_source(_, asked, _) returned found
+        and asked == file_name
+        and result == owner(found, named))
+  }
+
   (stem, _) = try formats.parse_file_name(file_name)
   key = key_of(file_name, file) catch _ { none }
   source = find_source(archive, file_name, key) catch _ {
