@@ -191,79 +191,83 @@ another process does meanwhile, or what a disk keeps. The rules' numbers are tho
 
 Proved, for every input:
 - **Excerpts (rules 1 and 3).** An excerpt has every cue that's inside any of its pieces, and no
-  other, each with its words and origin, before any corrections are applied. A piece that's added
-  keeps its cues' order and lengths, and starts no earlier than the cues before it end.
-- **Tracing (1 and 3).** A passage is found in a transcript exactly when one of its cues shares an
-  instant with it. The positions cover every such cue, and start and end at such cues' edges.
-- **Jobs (2 and 3).** A job registers, and later moves its draft into place, only if its cues have
-  none of the passages in the closed list. It holds the gate from reading that list until it has
-  done each, and those checks refuse no other cues. The draft is made from the cues that were
-  checked, and an export's name has no part in its contents (10). Those cues have the corrections
-  that the job read as it began, and it hands in its draft only if they have all those that it reads
-  in the gate (8).
+  other, each with its words and origin, before any corrections are applied. Each piece keeps its
+  cues' order and lengths, and starts no earlier than the cues before it end.
+- **Tracing (1 and 3).** A passage is found in a transcript exactly when one of its cues overlaps
+  it. The positions that are found cover every such cue, and start and end at such cues' edges.
+- **Jobs (2, 3 and 10).** A job registers, and later moves its draft into place, only if it has no
+  closed passage. It holds the gate from each of those checks until it has acted, and they refuse
+  nothing else. The draft is made from the cues that were checked, and an export's name has no part
+  in its contents.
+- **Jobs and corrections (8).** A job starts with the corrections that it reads then. It moves its
+  draft into place only if that has all those that it reads in the gate.
 - **Closing (4).** A withdrawal stops and pulls nothing until its passage is in the closed list.
   The list that it saves has every withdrawal that it read there.
-- **Stopping (2 and 5).** A withdrawal then takes the gate alone. It stops each job that it finds
-  running with the passage in its work, and no other.
-- **Pulling (1 and 3).** It then searches, looks up each public file's transcript, and moves each
-  file whose transcript has the passage. It moves no other. Once it has found them it tries every
-  one, even if another move, or the stopping of jobs, has failed. A file's transcript is the one that
-  its record names, or else the one of its own name. Finding the record, and what's done if it can't
-  be read, are only tested.
-- **Exports' records (7).** A job moves a file into the public folder only after it has saved and
-  synced which transcript it's from, and the fingerprint of its cues, which goes by their first
-  wordings.
-- **The receipt (1, 5 and 7).** There's no receipt or addendum until those stops and moves have
-  succeeded and been synced, and every listed job and transcript has been read. The one exception is
-  a transcript whose export this withdrawal has noted as untraced. Nor is there one unless each
-  public file for which a record was found has a transcript with that fingerprint, and without the
-  passage. Finding the record is only tested.
+- **Stopping (2 and 5).** A withdrawal then takes the gate alone. It stops each running job that it
+  finds whose pieces have the passage, and no other. That goes by the job's sources as they are now,
+  and not by its draft.
+- **Pulling (1 and 3).** It then moves each public file whose transcript it finds to have the
+  passage, and no other. It tries every one, even if another move, or the stopping of jobs, has
+  failed. A file's transcript is the one that its record names, or else the one of its own name.
+- **Exports' records (7).** Before a job publishes a file, it has saved and synced a record of which
+  transcript that's from, with a fingerprint of the cues.
+- **The receipt (1, 5 and 7).** There's no receipt or addendum until:
+  - those stops and moves have succeeded and been synced;
+  - every job and transcript that it found has been read, except a transcript whose export this
+    withdrawal has named as untraced;
+  - each public file for which it found a record has a transcript with that record's fingerprint,
+    and without the passage.
 - **What's listed (5).** A receipt or an addendum is made from just those files in the withdrawal's
-  pulled folder that its tally doesn't have, and a receipt from the jobs in its folder. If there are
-  such files, a withdrawal that succeeds has saved one. No addendum is made without them.
+  pulled/ folder that aren't yet counted as listed. If there are any, a withdrawal that succeeds has
+  saved one, and if there are none, it makes no addendum. A receipt's jobs are those in its stopped/
+  folder.
 - **Rewording (8 and 9).** Applying corrections to a transcript changes nothing but words. Its cues
   keep their order, times, origins and first wordings, so it has just the passages that it had.
-- **Accepting a correction (9).** Its list of corrections is saved, in the gate, only if the cues
-  that it counts as changed have none of the passages in the closed list. It writes nothing else
-  before that. Which words each cue should get is only tested.
-- **Its reach (8).** It then takes the gate alone, and only afterward lists the files. It succeeds
-  only if each listed transcript has had the corrections applied and saved where it lacked any, and
-  each public file has been looked at, and listed if it was left alone. Deciding whether a public
-  file is in an older wording is only tested.
+- **Accepting a correction (9).** The new words are saved, in the gate, only if the cues that it
+  counts as changed have no closed passage. It writes nothing else before that.
+- **Updating the files (8).** Once a correction starts on the files, that step succeeds only if it
+  has updated each transcript that it found, looked at each public file, and listed those that it
+  left alone. That a correction always gets to this step, and first waits for the jobs in the gate,
+  is only tested.
 - **Replacing an export (7 and 9).** What replaces a file is the export of the cues that it was
-  traced to, with corrections applied. That happens in the gate, and only if those cues have none of
-  the passages in the closed list, their record has been saved, and the file has just been read and
-  found as expected. Working out what to expect, which tells a hand edit, is only tested.
+  traced to, with corrections applied. That happens in the gate, and only if those cues have no
+  closed passage, their record has been saved, and the file has just been read and found as
+  expected.
 
-The compiler also checks that no other code registers or stops a job, hands in a draft, saves
-corrections, takes the gate alone or issues a receipt or an addendum, and that only a correction's
-move replaces a file (rule 11).
+The compiler also checks that no other code registers or stops a job, moves a draft into place,
+saves corrections, takes the gate alone or issues a receipt or an addendum, and that only a
+correction can move one file over another (rule 11).
 
 Only tested:
 - That the locks keep processes apart, and that the moves and saves survive failures. These are
   what join the proved parts into "nothing is public after the receipt". Simulations try kills,
   power cuts, failing disks and races at each file operation, and scripts use real processes.
-- That jobs don't wait for each other or overwrite each other's work (rule 6), and that a job or a
-  withdrawal that ought to succeed does.
+- Finding a public file's record, even after edits, backups and later exports, and what's done if it
+  can't be read. Also that a fingerprint tells different cues apart, and that no correction changes
+  it. The proofs about pulling, records and the receipt rely on these.
+- That jobs don't wait for each other or overwrite each other's work (rule 6), and that a job, a
+  withdrawal or a correction that ought to succeed does.
+- Which withdrawals `resume` finishes, and `status` lists as not finished.
 - Telling a running job from a dead one, and a job's putting itself on a receipt at the gate.
 - That a withdrawal finds and stops what it can when a transcript or a job is damaged or out of
   reach, and that its advice after a failure works.
-- Finding a public file's record, even after edits, backups and later exports, knowing older
-  exports, naming the untraced files, and both ways out. Random histories of one excerpt compare
-  which files are named with a simple model.
+- Knowing older exports, naming the untraced files, and finishing once a transcript is put back or
+  its file is taken out. Random histories of one excerpt compare which files are named with a simple
+  model.
 - That a file gets the name that was asked for, and that it's traced to the export that got that
   name, through races, kills, hand edits and later uses of the name. The random histories have
   public names too.
-- That the tally is just what the receipt and its addenda list, through repeats, kills and power
-  cuts, and in older archives.
+- That the files counted as listed are just those on the receipt and its addenda, through repeats,
+  kills and power cuts, and in older archives.
 - That a receipt lists each public file that isn't exactly an export, that an old copy of the closed
   list is refused, and that `init` closes private/.
 - The wording of receipts, `trace` and `show`, the exact positions, and the exact times that cues
   get in an excerpt. Random histories compare these, and each public file, with a simple model.
   They have overlapping cues, pauses, both formats, and waiting jobs of every kind.
+- Which words a correction gives each cue, which cues it skips, which public files it replaces, how
+  it tells a hand edit, and the lists that it prints. Tracing an export in an older wording.
 - That corrections survive failures and races with jobs, withdrawals and each other, and that
-  visitors see only whole files. Matching cues, stale wordings, the printed lists, and tracing an
-  export in an older wording. The random histories have corrections too.
+  visitors see only whole files. The random histories have corrections too.
 - Reading and writing WebVTT, text and times, giving a new interview's cues their origins, and
   refusing the same words, or most of them, a second time.
 - The names of the archive's files, and reading the right one. The claims use the same names as the
