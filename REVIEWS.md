@@ -49,14 +49,14 @@ named it.**
   does NOTES.md: "Once the record is put back, or the file is taken out of public/, `resume`
   finishes." That's what happens if the record is put back before the withdrawal is first run.
 - Seen: `resume` exits 1, and so does a repeat. The withdrawn words stay public. It now says that
-  private/exports/1659d5….json "must be JSON, but is empty. Put the record back". That file wasn't
+  private/exports/c679fb….json "must be JSON, but is empty. Put the record back". That file wasn't
   there before the withdrawal, so no backup has it. Taking middle.vtt out does work.
 - It's the same for an innocent file, such as an edited export of another interview. That then holds
   up this withdrawal and later ones, though its transcript and its records are all as they were.
 
-**3. Minor: an `add` that has succeeded can't always be repeated,** though NOTES.md says that it can.
-After README.md's `correct ann fix.vtt`, `add ann ann.vtt` exits 1 with "ann already exists, with
-other contents". A test expects that, so it may be the sentence that's wrong.
+**3. Minor: an `add` that has succeeded can't always be repeated,** though NOTES.md says that it
+can. After README.md's `correct ann fix.vtt`, `add ann ann.vtt` exits 1 with "ann already exists,
+with other contents". A test expects that, so it may be the sentence that's wrong.
 
 ### Gaps that could hurt, for the owner to decide
 
