@@ -100,3 +100,128 @@ Others:
   no message, and its words stay public.
 - **A text export can lose words or run them together.** `a<b and c>d` becomes "ad", and
   `<v Cy>Hello</v><v Di>Hi</v>` becomes "Cy: HelloDi: Hi".
+
+## 2027-01-09, at 60ad8fd, a second look
+
+The code is as it was for the review above, so its bugs and gaps stand. I tried what it didn't:
+- 3,435 runs of `add`, `cut`, `export`, `correct`, `trace` and `withdraw`, each with one system call
+  failed or killed by strace. Each that failed was finished by running it again. A few exited 0 with
+  a file left out, which is among the gaps below.
+- 4,000 random histories with hand edits, files that come back, lost transcripts and failed
+  corrections. Most began under one of three older builds, and were upgraded part way. They found
+  bug 5 and the first gap below.
+- 892 archives in which several withdrawals and corrections raced with each other and with the other
+  commands. None left withdrawn or old words public, or pulled an innocent file.
+- Reviews at a terminal, closed and full outputs, odd archive paths, 200-letter names, 200 waiting
+  jobs and 100 withdrawals. The slowest command was a correction of 2,000 exports that each quote
+  two wholly corrected ten-hour interviews: 18 s, or 30 s if all were edited by hand.
+
+I didn't try power cuts, or several accounts, though with a umask of 002 every file that I looked at
+was writable by the group. Each case starts as above, and uses README.md's fix.vtt.
+
+### Bugs, worst first
+
+**4. Once a withdrawal has been refused, `resume` never finishes it, even after a repeat has been
+accepted and held up.** The withdrawn words stay public.
+
+    narrator a cut middle ann@0:10-0:30
+    narrator a export middle
+    cp -a a/private/transcripts backup; rm a/private/transcripts/*
+    narrator a withdraw ann@0:12-0:15                       # Closed, and held up.
+    head -4 ann.vtt > part.vtt; narrator a add ann part.vtt # A file that's cut short.
+    narrator a resume                                       # Refuses it.
+    cp backup/ann.json a/private/transcripts/
+    narrator a withdraw ann@0:12-0:15                       # Accepted, and names middle.vtt.
+    cp backup/middle.json a/private/transcripts/
+    narrator a status; narrator a resume
+
+- Right: `status` lists it as not finished, and `resume` pulls middle.vtt and prints the receipt.
+  NOTES.md: "Once the record is put back, … `resume` finishes. That goes for a repeat too, which
+  `status` lists as not finished until then." README.md also says to run `resume`.
+- Seen: `status` says "refused as a likely mistake", and `resume` prints nothing and exits 0.
+  middle.vtt still has "My brother hid the money." The repeat's message did say to withdraw it
+  again, and that works.
+
+**5. A correction that failed and is run again can succeed with the old words public and unlisted.**
+
+    narrator a cut winter ann@0:20-0:30
+    narrator a export winter --format txt
+    chattr +i a/public                            # As root, so that no file can be replaced.
+    narrator a correct ann fix.vtt                # Exits 1: "run the same command again"
+    chattr -i a/public
+    sed -i 's/Ann:/Mary:/' a/public/winter.txt    # A pseudonym.
+    narrator a correct ann fix.vtt
+
+- Right: it lists winter.txt as left alone, by rule 8. It does so if there was no failed run, or if
+  the edit is on another line.
+- Seen: it exits 0 with "Public files left alone: none", and so does a further run. winter.txt reads
+  "Mary: The harbor froze that year."
+- Also, the failure's message says that access is denied to private/corrections/draft, though it's
+  public/ that needs mending.
+
+**6. A running withdrawal pulls an innocent recut that has just taken the old file's name.**
+
+    narrator a cut middle ann@0:10-0:30
+    narrator a cut safe ann@0:20-0:30
+    narrator a export middle --as winter
+    strace -o /dev/null -e inject=renameat2:delay_enter=2s:when=1 \
+      narrator a withdraw ann@0:12-0:15 &         # strace only slows it.
+    sleep 1; rm a/public/winter.vtt; narrator a export safe --as winter; wait
+
+- Right: the new winter.vtt stays public, by rule 3, since it has only "The harbor froze that year."
+  This is README.md's way to give an address to a recut, and it warns against taking a file out only
+  during its export or a correction.
+- Seen: both commands exit 0, and public/ is empty. The receipt lists the recut as pulled, with the
+  passage "at 00:00:00.000-00:00:10.000". It also happened without strace, with 100 other files to
+  pull and a script that replaced winter.vtt once the first had gone.
+
+**7. A lost interview that's added again from its corrected file counts as having "other cues",**
+and its export then holds up other narrators' receipts.
+
+    sed 's/Ann>/Bob>Bob: /' ann.vtt > bob.vtt; narrator a add bob bob.vtt
+    sed s/harbor/harbour/ ann.vtt > latest.vtt; narrator a correct ann latest.vtt
+    narrator a export ann
+    rm a/private/transcripts/ann.json; narrator a add ann latest.vtt
+    narrator a export ann                         # Exits 0, as the very same file.
+    narrator a withdraw bob@0:02-0:03
+
+- Right: Bob gets his receipt. NOTES.md has a file untraced only if its transcript is damaged, lost
+  or "made again with other cues", and `show ann` prints just what it did before the loss. If ann
+  was never corrected, adding it again does work.
+- Seen: it exits 1, with "can't trace public/ann.vtt: ann has been made again with other cues". A
+  later correction of ann leaves ann.vtt alone, in the old words.
+
+**8. Minor: a job that a receipt lists as stopped goes on to publish.**
+
+    narrator a cut x ann@0:00-0:10
+    { sleep 2; echo y; } | narrator a export x --review &
+    sleep 1; kill -STOP $!                        # Ctrl-Z.
+    rm a/private/transcripts/x.json; narrator a cut x ann@0:10-0:20
+    narrator a withdraw ann@0:12-0:15
+    sleep 2; kill -CONT $!; wait $!
+
+- Right: the job exits 3, or else it isn't on the receipt, by rule 5. README.md allows it to be
+  stopped for its source's new cues, but not to be listed and go on.
+- Seen, five times in five: the receipt has "export x.vtt" under "Jobs stopped", and then the job
+  exits 0 and x.vtt is public. It has no withdrawn words.
+
+### More gaps that could hurt, for the owner to decide
+
+README.md or NOTES.md names or allows each of these. I saw them all.
+
+- **A repeat says nothing of a file that has come back slightly changed,** if it was made with
+  `--as`. Withdraw winter.vtt's passage, put the file back with CRLF line ends, and withdraw again,
+  as README.md says to. It exits 0 and prints the first receipt, which has winter.vtt as pulled. The
+  file stays public, with no warning. Only `trace` or another withdrawal lists it as not checked.
+- **A correction under the wrong name publishes withdrawn words.** If bob's cues have ann's times,
+  as with fixed-length cues, `correct bob ann.vtt` exits 0 and puts all her words in bob.vtt. `add`
+  refuses that file.
+- **An older copy of private/corrections/NAME.json undoes later corrections.** A new export then has
+  the older words, with no warning, while `show` has the newer. The next correction of any cue puts
+  the older words into the interview and its public files.
+- **An export that can't be opened is taken for the latest of its name.** If an earlier export has
+  come back under a name that went to another transcript, the receipt is issued while it has the
+  passage, and only lists it as not checked. After one such error, a correction skips it unlisted.
+  One read error can also make `trace` exit 0 and leave out an `--as` file that has the passage.
+- **A file that's renamed by hand to its own transcript's name** gets a correction only if it's in
+  the first wording. Otherwise it keeps its old words, and isn't listed.
