@@ -47,6 +47,19 @@ fn set_up() {
   }
 }
 
+pub const dawn = "\n00:00.000 --> 00:10.000\n<v Ann>We sailed at dawn.\n"
+pub const brother = "\n00:10.000 --> 00:20.000\n<v Ann>My brother hid the money.\n"
+pub const harbor = "\n00:20.000 --> 00:30.000\n<v Ann>The harbor froze that year.\n"
+
+// Runs a scene on an archive that has just README.md's interview, as the owner's examples do.
+pub fn with_readme_archive(scene: fn()) {
+  scenarios.run(program.main, autostart: false, () => {
+    scenarios.write_file("ann.vtt", "WEBVTT\n{dawn}{brother}{harbor}")
+    _ = succeed("init") + succeed("add ann ann.vtt")
+    scene()
+  })
+}
+
 // Writes fix.vtt, with new words for some of those six cues.
 pub fn write_fix(cues: [(Int, Str)], file: Str = "fix.vtt") {
   blocks = cues.map(((cue, words)) => "\n00:{cue}0.000 --> {end_of(cue)}.000\n{words}\n")
