@@ -1,6 +1,8 @@
 // Files that come back changed, after their export was pulled or taken out.
 import server/scenarios { CommandResult }
-import ./helpers { contents_of, entries, names_in, put, run, succeed, with_readme_archive }
+import ./helpers {
+  contents_of, delete, entries, names_in, put, run, succeed, with_archive, with_readme_archive,
+}
 
 const withdraw_passage = "withdraw ann@0:12-0:15"
 
@@ -42,5 +44,131 @@ test "the name's next export ends that, and a repeat names the file that it didn
     warning = "narrator: public/winter.vtt isn't exactly an export, and wasn't checked\n"
     expect run(withdraw_passage) == CommandResult { stdout: receipt, stderr: warning }
     expect names_in("public") == ["winter.vtt"]
+  })
+}
+
+// Each of these excerpts is the one of Ann's cues that has its position. The last has the very name
+// that they're all published under.
+const takes: List<Text> = ["take0", "take1", "take2", "winter"]
+
+type Take = Int where 0 <= it <= 3
+
+// What happens to winter.txt. A u8 picks one of its exports so far.
+type Event =
+  | publish(Take)  // in place of whatever is there
+  | take_out
+  | take_out_as_untraced
+  | bring_back(u8)
+  | bring_back_changed
+  | empty_pulled_folders
+  | forget_newer_records
+  | withdraw(Take)
+
+type Events = List<Event> where it.size <= 12
+type Public = nothing | exact(Take) | changed
+
+// `is_free` is whether a withdrawal has seen the name's file leave since its last export.
+data Address {
+  public: Public = :nothing,
+  exported: List<Take> = [],
+  withdrawn: Set<Take> = Set(),
+  is_free: Bool = false,
+  changes: Int = 0,
+}
+
+fn passage_of(cue: Int) -> Text { "ann@0:{cue}2-0:{cue}3" }
+
+// Leaves just the records that the program kept before it pulled changed files.
+fn forget_newer_records() {
+  for name in names_in("private/exports") {
+    is_older = name is "all-recorded" | "winter.txt.json" or name.trim_suffix(".json").size == 64
+    if not is_older { delete("private/exports/{name}") }
+  }
+}
+
+fn Address.take_out(edit self) {
+  delete("public/winter.txt")
+  @public = :nothing
+}
+
+fn Address.withdraw(edit self, cue: Take) {
+  is_due = match @public {
+    :nothing => false
+    :exact(source) => source == cue
+    :changed => @exported.last() == cue or (@is_free and takes[cue] == "winter")
+  }
+
+  preview = succeed("trace {passage_of(cue)}")
+  expect entries(preview, "Public files").size == if is_due { 1 } else { 0 }
+  outcome = run("withdraw {passage_of(cue)}")
+  if is_due {
+    @public = :nothing
+    @is_free = true
+  }
+
+  expect outcome.exit_code == 0 and names_in("public").is_empty() == (@public is :nothing)
+  expect preview.contains("not checked") == (@public is :changed)
+  expect outcome.stderr.contains("winter.txt") == (@public is :changed and @withdrawn.has(cue))
+  @withdrawn.add(cue)
+}
+
+fn Address.undergo(edit self, event: Event) {
+  match event {
+    :publish(cue) => {
+      if @withdrawn.has(cue) { return }
+      @take_out()
+      _ = succeed("export {takes[cue]} --as winter --format txt")
+      @exported.push(cue)
+      @public = :exact(cue)
+      @is_free = false
+    }
+    :take_out => @take_out()
+    :take_out_as_untraced => {
+      :exact(cue) = copy @public else return
+      record = "private/transcripts/{takes[cue]}.json"
+      intact = contents_of(record)
+      delete(record)
+      expect run("withdraw bob@0:00-0:10").exit_code == 1
+      @take_out()
+      _ = succeed("resume")
+      put(record, intact)
+      @is_free = true
+    }
+    :bring_back(choice) => {
+      cue = @exported[Int(choice) % @exported.size]
+      put("public/winter.txt", "ann says {cue}\n")
+      @public = :exact(cue)
+    }
+    :bring_back_changed => {
+      @changes += 1
+      put("public/winter.txt", "change {@changes}\n")
+      @public = :changed
+    }
+    :empty_pulled_folders => for number in names_in("private/withdrawals") {
+      folder = "private/withdrawals/{number}/pulled"
+      for name in names_in(folder) { delete("{folder}/{name}") }
+    }
+    :forget_newer_records => forget_newer_records()
+    :withdraw(cue) => @withdraw(cue)
+  }
+}
+
+test "whatever became of a name, a changed file under it goes with the last export's passage" (
+  first: Take,
+  events: Events,
+  is_older: Bool,
+) with scenarios {
+  set_time_limit(120s)
+  with_archive(() => {
+    for cue, name in takes { _ = succeed("cut {name} ann@0:{cue}0-0:{cue + 1}0") }
+    var address = Address {}
+    opening: List<Event> = [:publish(first), :withdraw(first)]
+    for event in opening + events { address.undergo(event) }
+
+    if is_older { forget_newer_records() }
+    for cue in 0..4 {
+      address.undergo(:bring_back_changed)
+      address.withdraw(cue)
+    }
   })
 }
