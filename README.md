@@ -154,6 +154,8 @@ repeat that pulls anything saves an addendum. Every repeat prints the receipt an
     Pulled from the public folder:
       reel.vtt at 00:00:10.000-00:00:20.000
 
+A repeat that pulls nothing names, on standard error, each public file that it didn't check.
+
 ## How a correction works
 
 Each cue in the file replaces the words of the one with exactly its times, and cues that share their

@@ -1,7 +1,7 @@
 // What a receipt and its addenda say was pulled.
 import sim
 import tasks
-import server/scenarios { power_loss }
+import server/scenarios { CommandResult, power_loss }
 import ./helpers { contents_of, delete, entries, names_in, put, run, succeed, with_archive }
 
 const withdraw_passage = "withdraw ann@0:12-0:15"
@@ -47,7 +47,8 @@ test "a repeat that pulls a file lists it in an addendum, and one that doesn't a
     expect_addendum(fourth, second, 2, "  {ann_entry}\n\n{unchecked}")
 
     power_loss()
-    expect succeed(withdraw_passage) == fourth
+    warning = "narrator: public/robots.txt isn't exactly an export, and wasn't checked\n"
+    expect run(withdraw_passage) == CommandResult { stdout: fourth, stderr: warning }
     expect contents_of("private/withdrawals/1/receipt.txt") == receipt
   })
 }

@@ -99,6 +99,10 @@ pub fn untraced(file: Untraced) -> Text {
     + "Put the record back, or take the file out of public/"
 }
 
+pub fn unchecked(file_name: Str) -> Text {
+  "public/{printf.replace_control_chars(file_name)} isn't exactly an export, and wasn't checked"
+}
+
 pub fn status(archive: Archive) -> Text {
   transcripts = archive.transcript_names()
   jobs = registry.running(archive).map(job => {

@@ -168,12 +168,17 @@ fn finish(archive: Archive, withdrawal: Withdrawal) -> Text {
   found = survey.search(archive, withdrawal.passage)
 
   // One damaged file mustn't keep the rest public, so this comes before the checks.
-  pull_files(archive, withdrawal, found) catch e {
+  pulled_count = pull_files(archive, withdrawal, found) catch e {
     _ = inspect_and_hold(archive, withdrawal)
     fail e
   }
 
   public = inspect_and_hold(archive, withdrawal)
+
+  // The receipt that a repeat prints says nothing of the files that have come since.
+  if pulled_count == 0 and io.exists(archive.receipt_file(withdrawal)) {
+    for file_name in public.unchecked { io.print_error("narrator: {reports.unchecked(file_name)}") }
+  }
 
   // Once the untraced files have been taken out, their transcripts no longer matter.
   held = holds.all(archive, withdrawal).map(file => copy file.transcript)
@@ -265,7 +270,8 @@ fn stop_if_affected(archive: Archive, gate: Gate, id: Str, withdrawal: Withdrawa
   }
 }
 
-fn pull_files(archive: Archive, withdrawal: Withdrawal, found: Survey) {
+// Returns how many it pulled.
+fn pull_files(archive: Archive, withdrawal: Withdrawal, found: Survey) -> Size {
   // Each public file of each transcript that was found is moved, and no other is touched.
   claim if succeeds {
     last Survey.public_copies(searched, _) returned wanted
@@ -322,6 +328,7 @@ fn pull_files(archive: Archive, withdrawal: Withdrawal, found: Survey) {
   // An earlier run may have moved a file, and been killed before its syncs.
   io.sync(archive.pulled_folder(withdrawal))
   io.sync(archive.public_folder())
+  copies.size
 }
 
 // A listed version may be free, if that copy was moved back, but a pull under it would never be
