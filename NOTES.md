@@ -1,9 +1,7 @@
 # Notes
 
 ## Open questions
-- **Whose file is it, if two transcripts would make the very same one?** The second export succeeds
-  as a repeat, and today the file stays the first transcript's. So if the two have the same words
-  from different places, only a withdrawal or a correction of the first place reaches it.
+None.
 
 ## Rules that must always hold
 1. Once I have my receipt, no managed public file has my withdrawn words, however many excerpts
@@ -22,6 +20,8 @@
 10. A file that I publish with `--as` has exactly what it would have had without it, and puts its
     working name nowhere in the public folder.
 11. No export replaces a public file, even when two ask for the same name at once.
+12. A changed file that comes back is pulled, whether or not I published it with `--as`, unless its
+    name has gone to another export.
 
 ## Other rules
 - A withdrawal is for good. Transcripts and pulled files are kept in private/.
@@ -32,8 +32,9 @@
 - A passage is named by its interview's times. One that names an excerpt, or has no words, is
   refused as a likely mistake.
 - A withdrawal pulls every export of each transcript that has the passage, under any name and
-  whatever is in it. A file that isn't known as an export is pulled if it has such a transcript's
-  name.
+  whatever is in it. A file that isn't exactly an export is pulled if such a transcript was the last
+  to be exported under its name, and is listed with that one's positions. A file that isn't known as
+  an export is also pulled if it has such a transcript's name.
 - A file that `export` published is managed for as long as it's public. If its transcript is damaged
   or lost, or has been made again with other cues and without the passage, it can't be traced. It
   stays, and a withdrawal or `trace` names it and exits with 1. Once the record is put back, or the
@@ -43,8 +44,11 @@
   transcript is sound. The receipt lists them as not checked.
 - A file under a name that was exported before counts as the earlier export that it equals, or else
   as a hand edit of the latest. But once a withdrawal has finished that pulled it or had it taken
-  out, new contents under its name are someone's own, such as a notice.
-- Repeating an export doesn't change where its file came from, even from another transcript.
+  out, new contents under its name are someone's own, such as a notice. They hold up nothing, and
+  corrections ignore them, but they're still pulled for the last export's passages.
+- Repeating an export doesn't change where its file came from, even from another transcript. So if
+  two have the same words from different places, only the first place's withdrawals and corrections
+  reach the file.
 - In an archive from before exports were recorded, a file with no record counts as an export if it
   has an export's name and either begins with the export's note or has a damaged transcript. If it
   differs from its transcript's export, the transcript counts as made again if it's the newer file.
@@ -102,7 +106,8 @@
   recorded as another's. Any other whose record can't be read can't be traced, and isn't pulled.
 - If an export is interrupted as it publishes, under a name that another transcript had or also
   wanted, a hand-edited file of that name can't be traced. The next export to succeed under that
-  name settles it.
+  name settles it. If a withdrawal had freed the name, or frees it later, a changed file is pulled
+  for either transcript's passages.
 
 ### Corrections
 - A correction goes by the interview's name and times, as a withdrawal does, so it also reaches the

@@ -156,6 +156,15 @@ repeat that pulls anything saves an addendum. Every repeat prints the receipt an
 
 A repeat that pulls nothing names, on standard error, each public file that it didn't check.
 
+A file may come back changed, say with other line ends. One that isn't exactly an export is pulled if
+the transcript that was last exported under its name has the passage, even after that export was
+pulled or taken out. Otherwise it's someone's own: it holds up nothing, and corrections ignore it.
+That goes by the name alone, so:
+
+- **A notice under that name is pulled too,** by a repeat or by a withdrawal of any other part of
+  that transcript.
+- **The name's next export ends this.** From then on, a changed file goes with the new transcript.
+
 ## How a correction works
 
 Each cue in the file replaces the words of the one with exactly its times, and cues that share their

@@ -77,6 +77,10 @@ pub fn Archive.fingerprint_file(self, hash: Str) -> Path { "{@root}/private/fing
 pub fn Archive.exports_folder(self) -> Path { "{@root}/private/exports" }
 pub fn Archive.export_record(self, key: Str) -> Path { "{@exports_folder()}/{key}.json" }
 
+pub fn Archive.former_record(self, file_name: Str) -> Path {
+  "{@exports_folder()}/{file_name}.former"
+}
+
 pub fn Archive.pending_folder(self) -> Path { "{@root}/private/pending" }
 pub fn Archive.pending_record(self, name: Str) -> Path { "{@pending_folder()}/{name}" }
 

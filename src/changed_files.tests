@@ -1,7 +1,8 @@
 // Files that come back changed, after their export was pulled or taken out.
 import server/scenarios { CommandResult }
 import ./helpers {
-  contents_of, delete, entries, names_in, put, run, succeed, with_archive, with_readme_archive,
+  contents_of, delete, entries, fix, listed, names_in, put, run, succeed, with_archive,
+  with_readme_archive,
 }
 
 const withdraw_passage = "withdraw ann@0:12-0:15"
@@ -44,6 +45,52 @@ test "the name's next export ends that, and a repeat names the file that it didn
     warning = "narrator: public/winter.vtt isn't exactly an export, and wasn't checked\n"
     expect run(withdraw_passage) == CommandResult { stdout: receipt, stderr: warning }
     expect names_in("public") == ["winter.vtt"]
+  })
+}
+
+test "whatever interrupts the name's next export, a changed file still goes with the one that got it"
+    with scenarios {
+  set_time_limit(120s)
+  with_archive(() => {
+    _ = succeed("export ann --as winter") + succeed(withdraw_passage)
+    _ = simulate(() => run("export bob --as winter"))
+    was_published = not names_in("public").is_empty()
+    is_withdrawn = was_published and each(false, true)
+    if is_withdrawn { _ = succeed("withdraw bob@0:00-0:10") }
+
+    put("public/winter.vtt", "changed")
+    _ = succeed(if was_published { "withdraw bob@0:00-0:10" } else { withdraw_passage })
+    expect names_in("public").is_empty()
+  })
+}
+
+test "a changed file holds up nothing, and corrections ignore it" with scenarios {
+  with_archive(() => {
+    _ = succeed("cut middle ann@0:10-0:30") + succeed("export middle --as winter")
+    changed = contents_of("public/winter.vtt") + "a footnote\n"
+    _ = succeed(withdraw_passage)
+    put("public/winter.vtt", changed)
+    if each(false, true) {
+      _ = succeed(withdraw_passage)
+      put("public/winter.vtt", changed)
+    }
+
+    expect fix(2, "two").ends_with("updated: none\n\nPublic files left alone: none\n")
+    delete("private/transcripts/middle.json")
+    if each(false, true) { put("private/exports/winter.vtt.former", "") }
+    expect listed(succeed("withdraw ann@0:20-0:30"), "In the public folder") == ["winter.vtt"]
+    expect contents_of("public/winter.vtt") == changed
+  })
+}
+
+test "a changed file is listed with its last export's positions, and not its namesake's"
+    with scenarios {
+  with_archive(() => {
+    _ = succeed("cut middle ann@0:10-0:30") + succeed("export middle --as ann")
+    _ = succeed(withdraw_passage)
+    put("public/ann.vtt", "changed")
+    expect entries(succeed("withdraw ann@0:22-0:23"), "Pulled")
+      == ["ann.vtt at 00:00:10.000-00:00:20.000"]
   })
 }
 

@@ -3,7 +3,8 @@
 //
 // A source is saved twice. One record goes by the file's contents, and so outlasts later exports
 // under that name. The other is the name's latest, for a file that has been edited by hand, and is
-// removed once a withdrawal has seen that file leave.
+// removed once a withdrawal has seen that file leave. Its transcript's name is then kept in a
+// former record, in case the file comes back changed.
 //
 // Jobs take no lock on a name, and only a rename decides who gets it. So until a job has won, it
 // doesn't replace the latest record, but saves a pending one beside it.
@@ -34,6 +35,11 @@ pub data Source {
 }
 
 pub Source is Json { is_saved = true }
+
+// What was last exported under a free name. It has more than one if an export was interrupted.
+data Former { transcripts: List<Name> }
+
+Former is Json { is_saved = true }
 
 fn Source.of(export: Export, cues: [Cue]) -> Source {
   claim is_source_of(result, export, cues)
@@ -252,6 +258,30 @@ pub fn is_unedited(archive: Archive, file_name: Str, format: Format, cues: [Cue]
   key == key_for(file_name, format.write(as_exported(source, cues)))
 }
 
+// Whether the public file is other than exactly an export. If the record of its contents or its
+// name is there and can't be read, there's no telling, and this returns false.
+pub fn is_changed(archive: Archive, file_name: Str) -> Bool {
+  claim never uses files except [files.read]
+
+  key = key_of(file_name, archive.public_file(file_name)) catch _ { none }
+  source = find_source(archive, file_name, key) catch _ { return false }
+  source?.is_edited else (not is_own_export(archive, file_name, key))
+}
+
+// Returns the transcript that was last exported under this name, even if its file has left.
+pub fn last_exported(archive: Archive, file_name: Str) -> List<Name> {
+  claim never uses files except [files.read]
+
+  (stem, _) = formats.parse_file_name(file_name) else return []
+  if read_source(archive.export_record(file_name)) is some(latest) { return [owner(latest, stem)] }
+  former = read_record<Former>(archive.former_record(file_name)) catch e {
+    if e is io.Error(failure) and failure.reason is not :missing { fail failure }
+    return []
+  }
+
+  former.transcripts
+}
+
 // For an export that's about to leave, after which its name may go to another. If it was edited by
 // hand, it will still be known should it come back.
 pub fn keep_public_version(archive: Archive, file_name: Str) {
@@ -273,7 +303,7 @@ pub fn keep_public_version(archive: Archive, file_name: Str) {
 // Once an export has left, a file with new contents under its name is someone's own. This isn't
 // synced, since a record that comes back can only hold up a receipt.
 pub fn release_name(archive: Archive, file_name: Str) {
-  claim never uses files except [files.read, io.remove, confirm]
+  claim never uses files except [files.read, save_former, io.remove, confirm]
   claim before io.remove(_, _) { io.exists(archive.public_file(file_name)) returned false }
   claim before io.remove(file, _) {
     file == archive.export_record(file_name) or any name: Text {
@@ -283,12 +313,33 @@ pub fn release_name(archive: Archive, file_name: Str) {
 
   file = archive.public_file(file_name)
   if io.exists(file) { return }
+  save_former(archive, file_name)
   io.remove(archive.export_record(file_name), durable: false)
   clear_pending(archive, file_name)
 
   // A job may have taken the name in the meantime.
   key = key_of(file_name, file) else return
   if read_source(archive.export_record(key)) is some(source) { confirm(archive, file_name, source) }
+}
+
+fn save_former(archive: Archive, file_name: Str) {
+  claim never uses files except [files.read, io.save, io.remove]
+  claim before io.save(file, _, durable) { file == archive.former_record(file_name) and durable }
+  claim before io.remove(file, _) { file == archive.former_record(file_name) }
+
+  (stem, _) = formats.parse_file_name(file_name) else return
+  pending = pending_files(archive, file_name)
+  if pending.is_empty() and not io.exists(archive.export_record(file_name)) { return }
+
+  // A job that was killed may or may not have got the name.
+  transcripts = {
+    last_exported(archive, file_name)
+      + pending.filter_map(file => owner(try read_source(file), stem))
+  } catch Refusal(_) {
+    return io.remove(archive.former_record(file_name))  // It may be out of date.
+  }
+
+  io.save(archive.former_record(file_name), json.encode(Former { transcripts }))
 }
 
 fn pending_prefix(file_name: Str) -> Text { "{file_name}." }

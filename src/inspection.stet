@@ -221,6 +221,15 @@ fn is_older_than_transcript(archive: Archive, file_name: Str, name: Name) -> Boo
   file.modified < transcript.modified
 }
 
+// Returns what would be found once these files had been pulled.
+pub fn Inspection.without(self, pulled: Set<Text>) -> Inspection {
+  Inspection {
+    affected: @affected.filter(file_name => not pulled.has(file_name)),
+    untraced: @untraced.filter(file => not pulled.has(file.file_name)),
+    unchecked: @unchecked.filter(file_name => not pulled.has(file_name)),
+  }
+}
+
 pub fn Inspection.require_traced(self) {
   claim succeeds == @untraced.is_empty()
 

@@ -4,6 +4,7 @@ import ./archive { Archive }
 import ./exports
 import ./formats
 import ./jobs
+import ./last_exports
 import ./refusal { Refusal }
 import ./registry { Job }
 import ./timing { Span }
@@ -109,7 +110,8 @@ pub fn Survey.require_complete(self, excused: [Name] = []) {
   }
 }
 
-// Returns the public files that belong to the transcripts that were found.
+// Returns the public files that belong to the transcripts that were found, and the changed files
+// under names to which those were the last to be exported.
 pub fn Survey.public_copies(self, archive: Archive) -> List<Copy> {
   claim never uses files except [files.read]
 
@@ -135,14 +137,20 @@ pub fn Survey.public_copies(self, archive: Archive) -> List<Copy> {
   }
 
   file_names = io.list_names(archive.public_folder())
+  last_found =
+    last_exports.among(archive, file_names, Set.of(@appearances.map(found => copy found.name)))
   var copies = List<Copy>()
   for done, file_name in file_names {
     invariant every earlier in file_names[..done] {
       was_looked_up(archive, earlier, @appearances, copies)
     }
 
-    name = exports.transcript_of(archive, file_name, archive.public_file(file_name)) else continue
-    if @appearance_of(name) is some(appearance) {
+    var owner = exports.transcript_of(archive, file_name, archive.public_file(file_name))
+    if last_found.get(file_name) is some(name) and exports.is_changed(archive, file_name) {
+      owner = name
+    }
+
+    if owner is some(name) and @appearance_of(name) is some(appearance) {
       copies.push(Copy { file_name, positions: appearance.positions })
     }
   }

@@ -46,15 +46,16 @@ fn way_to_finish(archive: Archive, withdrawal: Withdrawal) -> Text {
 
 // Says what a withdrawal would find, and changes nothing.
 pub fn preview(archive: Archive, passage: Passage) -> Findings {
-  public = inspect(archive, passage)
+  found = survey.search(archive, passage)
+  files = survey.in_listing_order(found.public_copies(archive))
+  public = inspect(archive, passage).without(Set.of(files.map(file => copy file.file_name)))
   name_untraced(public)
   check_passage(archive.transcript(passage.interview), passage)
   drafts = survey.drafts_of(archive, registry.running(archive), passage)
-  found = survey.search(archive, passage)
   found.require_complete()
   public.require_traced()
   Findings {
-    files: survey.in_listing_order(found.public_copies(archive)),
+    files,
     drafts: drafts.filter(draft => not draft.positions.is_empty()),
     transcripts: found.appearances,
     unmanaged: public.unchecked,
