@@ -164,6 +164,8 @@ That goes by the name alone, so:
 - **A notice under that name is pulled too,** by a repeat or by a withdrawal of any other part of
   that transcript.
 - **The name's next export ends this.** From then on, a changed file goes with the new transcript.
+- If an older version of the program freed the name, its last export is told by the times of the
+  records in private/exports/. If the archive was copied without those, all the name's exports count.
 
 ## How a correction works
 

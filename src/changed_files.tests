@@ -200,6 +200,63 @@ fn Address.undergo(edit self, event: Event) {
   }
 }
 
+test "in an older archive, a name has still gone to an export whose transcript is lost"
+    with scenarios {
+  with_archive(() => {
+    _ = succeed("export ann --as winter --format txt") + succeed(withdraw_passage)
+    _ = succeed("cut bees bob@0:00-0:10") + succeed("export bees --as winter --format txt")
+    if each(false, true) {
+      _ = succeed("withdraw bob@0:00-0:10")
+      delete("private/transcripts/bees.json")
+    } else {
+      delete("private/transcripts/bees.json")
+      expect run(withdraw_passage).exit_code == 1
+      delete("public/winter.txt")
+      _ = succeed("resume")
+    }
+
+    forget_newer_records()
+    put("public/winter.txt", "changed")
+    expect run(withdraw_passage).exit_code == 0 and names_in("public") == ["winter.txt"]
+
+    _ = succeed("cut bees bob@0:10-0:20")
+    expect listed(succeed("withdraw bob@0:10-0:20"), "Pulled") == ["winter.txt"]
+  })
+}
+
+test "an older export is found in any wording, even if the pulled file was moved back"
+    with scenarios {
+  with_archive(() => {
+    _ = fix(0, "nought") + succeed("export ann --as winter --format txt")
+    _ = succeed(withdraw_passage) + fix(0, "zero")
+    delete("private/withdrawals/1/pulled/winter.txt")
+    forget_newer_records()
+    put("public/winter.txt", "changed")
+    expect succeed(withdraw_passage).contains("Addendum 1") and names_in("public").is_empty()
+  })
+}
+
+test "if an older archive has lost its files' times, each of a name's exports counts"
+    with scenarios {
+  with_archive(() => {
+    for narrator in ["bob", "ann"] {
+      delete("public/winter.txt")
+      _ = succeed("export {narrator} --as winter --format txt")
+    }
+
+    _ = succeed(withdraw_passage)
+    forget_newer_records()
+    scenarios.wait(1m)
+    for name in names_in("private/exports") {
+      put("private/exports/{name}", contents_of("private/exports/{name}"))
+    }
+
+    put("public/winter.txt", "changed")
+    _ = succeed(each(withdraw_passage, "withdraw bob@0:00-0:10"))
+    expect names_in("public").is_empty()
+  })
+}
+
 test "whatever became of a name, a changed file under it goes with the last export's passage" (
   first: Take,
   events: Events,

@@ -74,7 +74,7 @@ pub fn Source.is_of(self, cues: [Cue]) -> Bool { @fingerprint == fingerprint(cue
 
 // Two transcripts may have the same words from different places, so this covers the origins too.
 // It goes by each cue's first wording, so no correction changes it.
-fn fingerprint(cues: [Cue]) -> Text {
+pub fn fingerprint(cues: [Cue]) -> Text {
   var hash = Sha256.new()
   for cue in cues {
     (said, words) = (cue.origin.span, cue.first_wording())
@@ -268,7 +268,8 @@ pub fn is_changed(archive: Archive, file_name: Str) -> Bool {
   source?.is_edited else (not is_own_export(archive, file_name, key))
 }
 
-// Returns the transcript that was last exported under this name, even if its file has left.
+// Returns the transcript that was last exported under this name, even if its file has left. The
+// list is empty if no record says.
 pub fn last_exported(archive: Archive, file_name: Str) -> List<Name> {
   claim never uses files except [files.read]
 
@@ -300,8 +301,7 @@ pub fn keep_public_version(archive: Archive, file_name: Str) {
   if source is some(known) { io.save(version, json.encode(known)) }
 }
 
-// Once an export has left, a file with new contents under its name is someone's own. This isn't
-// synced, since a record that comes back can only hold up a receipt.
+// Once an export has left, a file with new contents under its name is someone's own.
 pub fn release_name(archive: Archive, file_name: Str) {
   claim never uses files except [files.read, save_former, io.remove, confirm]
   claim before io.remove(_, _) { io.exists(archive.public_file(file_name)) returned false }
@@ -314,7 +314,7 @@ pub fn release_name(archive: Archive, file_name: Str) {
   file = archive.public_file(file_name)
   if io.exists(file) { return }
   save_former(archive, file_name)
-  io.remove(archive.export_record(file_name), durable: false)
+  io.remove(archive.export_record(file_name))
   clear_pending(archive, file_name)
 
   // A job may have taken the name in the meantime.
@@ -363,14 +363,14 @@ fn clear_pending(archive: Archive, file_name: Str) {
 }
 
 // Returns none for a link that leads nowhere, or whatever else can't be read as a file.
-fn key_of(file_name: Str, file: Path) -> Text? {
+pub fn key_of(file_name: Str, file: Path) -> Text? {
   var hash = start_hash(file_name)
   opened = file_details.open_regular_file(file) catch _ { return none }
   opened.read_with(f: part => hash.add(part))
   codec.hex(hash.digest())
 }
 
-fn read_source(file: Path) -> Source? {
+pub fn read_source(file: Path) -> Source? {
   read_record<Source>(file) catch io.Error { reason: :missing, .. } { return none }
 }
 
@@ -378,7 +378,7 @@ fn version_file(archive: Archive, file_name: Str, contents: Str) -> Path {
   archive.export_record(key_for(file_name, contents))
 }
 
-fn key_for(file_name: Str, contents: Str) -> Text {
+pub fn key_for(file_name: Str, contents: Str) -> Text {
   codec.hex(start_hash(file_name).digest_with(contents))
 }
 

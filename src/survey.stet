@@ -5,6 +5,7 @@ import ./exports
 import ./formats
 import ./jobs
 import ./last_exports
+import ./ledger
 import ./refusal { Refusal }
 import ./registry { Job }
 import ./timing { Span }
@@ -113,7 +114,7 @@ pub fn Survey.require_complete(self, excused: [Name] = []) {
 // Returns the public files that belong to the transcripts that were found, and the changed files
 // under names to which those were the last to be exported.
 pub fn Survey.public_copies(self, archive: Archive) -> List<Copy> {
-  claim never uses files except [files.read]
+  claim never uses files except [files.read, ledger.withdrawals]
 
   // Each public file is looked up, and is returned if its transcript was found.
   claim if succeeds {

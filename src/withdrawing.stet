@@ -295,6 +295,7 @@ fn pull_files(archive: Archive, withdrawal: Withdrawal, found: Survey) -> Size {
 
   claim never uses files except [
     files.read,
+    ledger.withdrawals,
     pulls.note_positions,
     exports.keep_public_version,
     io.rename_new,
