@@ -1,7 +1,8 @@
 // Which withdrawals `resume` finishes, and `status` lists as not finished.
 import io
+import sim
 import tasks
-import server/scenarios { main_host, start_command, write_file }
+import server/scenarios { main_host, power_loss, start_command, write_file }
 import ./helpers {
   contents_of, dawn, delete, listed, names_in, put, run, succeed, with_readme_archive,
 }
@@ -83,5 +84,129 @@ test "resume finishes a withdrawal that was refused, and later accepted and held
     receipt = succeed("resume")
     expect receipt.starts_with("Receipt for") and listed(receipt, "Pulled") == ["middle.vtt"]
     expect names_in("public").is_empty() and state() == "finished"
+  })
+}
+
+// No withdrawal here makes this many file operations, as each test that uses it checks.
+const last_operation = 250
+
+type Ending = never_run | finished | refused | held_up
+
+// Leaves middle.vtt public and every record sound, after earlier runs that ended this way.
+fn come_from(ending: Ending) {
+  middle = publish_middle()
+  records = (contents_of(ann_record), contents_of(middle_record))
+  match ending {
+    :never_run => {}
+    :finished => _ = succeed(withdraw_passage)
+    :refused => _ = get_refused()
+    :held_up => {
+      delete(middle_record)
+      expect run(withdraw_passage).exit_code == 1
+    }
+  }
+
+  put(ann_record, records.0)
+  put(middle_record, records.1)
+  put("public/middle.vtt", middle)
+}
+
+// A withdrawal only takes its turn once it has accepted its passage.
+fn has_turn() -> Bool {
+  main_host().run_function(() => {
+    _probe = io.lock("a/private/locks/finishing/", wait: 0s) catch _ { return true }
+    false
+  })
+}
+
+// After this, the file has gone, and the last document lists it.
+fn expect_resume_to_finish() {
+  was_finished = state() == "finished"
+  expect succeed("resume").is_empty() == was_finished
+  expect state() == "finished" and names_in("public").is_empty()
+  documents = names_in("private/withdrawals/1").filter(name => name.ends_with(".txt"))
+  expect documents.count(name => contents_of("private/withdrawals/1/{name}").contains("middle.vtt"))
+    == names_in("private/withdrawals/1/pulled").size
+}
+
+test "however earlier runs ended, and wherever an accepted one is killed, resume finishes it"
+    with scenarios {
+  set_time_limit(120s)
+  with_readme_archive(() => {
+    come_from(each(Ending.all))
+    operation = each(1..=last_operation)
+    withdrawal = start_command("a {withdraw_passage}")
+    (_, was_accepted) = sim.pause_at_file_operation(
+      operation,
+      1m,
+      () => withdrawal.wait_for_exit(2m),
+      _ => {
+        is_accepted = has_turn()
+        withdrawal.signal(:kill)
+        is_accepted
+      },
+    )
+
+    if operation == last_operation { expect was_accepted is none }
+    if was_accepted == false { return }
+    expect_resume_to_finish()
+  })
+}
+
+test "a run that's about to finish doesn't count for a later one that's killed" with scenarios {
+  set_time_limit(120s)
+  with_readme_archive(() => {
+    middle = publish_middle()
+    if each(false, true) { _ = succeed(withdraw_passage) }
+    operation = each(1..=last_operation)
+    (_, raced) = sim.pause_at_file_operation(
+      operation,
+      1m,
+      () => run(withdraw_passage),
+      _ => {
+        if not has_turn() { return }
+        put("public/middle.vtt", middle)
+        later = start_command("a {withdraw_passage}")
+        expect later.wait_for_exit(5s) is none
+        later.signal(:kill)
+      },
+    )
+
+    if operation == last_operation { expect raced is none }
+    power_loss()
+    _ = succeed("resume")
+    expect state() == "finished" and names_in("public").is_empty()
+  })
+}
+
+test "nor does one that has finished, for a later one that waited and is then killed"
+    with scenarios {
+  with_readme_archive(() => {
+    come_from(:finished)
+    _ = tasks.all(
+      () => hold_lock("finishing", 5s),
+      () => {
+        scenarios.wait(1s)
+        waiting = start_command("a {withdraw_passage}")
+        expect waiting.wait_for_exit(1s) is none
+        waiting.signal(:stop)
+        scenarios.wait(5s)
+        _ = succeed("resume")
+        expect state() == "finished"
+
+        put("public/middle.vtt", "changed")
+        _ = tasks.all(
+          () => hold_lock("gate", 5s),
+          () => {
+            scenarios.wait(1s)
+            waiting.signal(:cont)
+            expect waiting.wait_for_exit(1s) is none
+            waiting.signal(:kill)
+          },
+        )
+      },
+    )
+
+    expect_resume_to_finish()
   })
 }
