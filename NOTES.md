@@ -22,6 +22,7 @@ None.
 11. No export replaces a public file, even when two ask for the same name at once.
 12. A changed file that comes back is pulled, whether or not I published it with `--as`, unless its
     name has gone to another export.
+13. When `resume` succeeds, every withdrawal that was accepted before it began is finished.
 
 ## Other rules
 - A withdrawal is for good. Transcripts and pulled files are kept in private/.
@@ -38,8 +39,10 @@ None.
 - A file that `export` published is managed for as long as it's public. If its transcript is damaged
   or lost, or has been made again with other cues and without the passage, it can't be traced. It
   stays, and a withdrawal or `trace` names it and exits with 1. Once the record is put back, or the
-  file is taken out of public/, `resume` finishes. That goes for a repeat too, which `status`
-  lists as not finished until then.
+  file is taken out of public/, `resume` finishes.
+- From when `withdraw` accepts a passage until a run has finished it, `status` lists it as not
+  finished and `resume` takes it up, however earlier runs ended. If a run can't write to the
+  withdrawal's folder to say so, it pulls what it can, and says to withdraw the passage again.
 - Files that people put in public/ hold up nothing, and nor does a hand edit to an export whose
   transcript is sound. The receipt lists them as not checked.
 - A file under a name that was exported before counts as the earlier export that it equals, or else

@@ -123,7 +123,7 @@ released, and takes it again to repeat the check and rename its draft into place
 5. Saves private/withdrawals/N/receipt.txt.
 
 If it's interrupted after step 1, the passage stays closed, but its files may be public until you
-run `resume`. Keep the archive on one local file system, and don't make public/ a link to somewhere
+run `resume`. That goes for a repeat too, unless an older version of the program ran it. Keep the archive on one local file system, and don't make public/ a link to somewhere
 else. Serve only public/, and leave private/ to the program.
 
 ### Exports that can't be traced

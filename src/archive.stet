@@ -9,7 +9,7 @@
 //     pending/FILE.ID        the same, for job ID's FILE, until it's known who got that name
 //     withdrawals.json       the passages that are closed
 //     withdrawals/N/         a withdrawal's pulled/ files, stopped/ jobs, notes of untraced/ files,
-//                            and refusal, or receipt and addenda
+//                            marks of unfinished runs, and refusal, or receipt and addenda
 //     jobs/ID/               a job's registration and draft
 //     locks/NAME/            empty folders to lock
 import file_details
@@ -92,7 +92,7 @@ pub fn Archive.jobs_folder(self) -> Path { "{@root}/private/jobs" }
 
 fn Archive.withdrawals_folder(self) -> Path { "{@root}/private/withdrawals" }
 
-fn Archive.withdrawal_folder(self, withdrawal: Withdrawal) -> Path {
+pub fn Archive.withdrawal_folder(self, withdrawal: Withdrawal) -> Path {
   "{@withdrawals_folder()}/{withdrawal.number}"
 }
 
@@ -151,16 +151,6 @@ pub fn Archive.positions_file(self, withdrawal: Withdrawal) -> Path {
 
 pub fn Archive.refusal_file(self, withdrawal: Withdrawal) -> Path {
   "{@withdrawal_folder(withdrawal)}/refused.txt"
-}
-
-pub type Progress = unfinished | finished | refused
-
-pub fn Archive.progress(self, withdrawal: Withdrawal) -> Progress {
-  if io.exists(@receipt_file(withdrawal)) and not io.exists(@held_file(withdrawal)) {
-    return :finished
-  }
-
-  if io.exists(@refusal_file(withdrawal)) { :refused } else { :unfinished }
 }
 
 pub fn Archive.make_withdrawal_folders(self, withdrawal: Withdrawal) {

@@ -5,7 +5,7 @@ import server/scenarios { CommandResult, power_loss, start_command }
 import ./helpers { contents_of, delete, deny, listed, names_in, put, run, succeed, with_archive }
 
 // No command here makes this many file operations, as `during` checks.
-const last_operation = 200
+const last_operation = 250
 
 fn export_of(narrator: Str) -> Text { "export {narrator} --as voices --format txt" }
 

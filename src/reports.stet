@@ -5,6 +5,7 @@ import ./archive { Archive }
 import ./inspection { Untraced }
 import ./ledger { Withdrawal }
 import ./registry { Job }
+import ./runs
 import ./survey { Appearance, Copy, Draft }
 import ./timing { Span }
 import ./transcript { Cue, Passage, Piece }
@@ -110,7 +111,7 @@ pub fn status(archive: Archive) -> Text {
   })
 
   withdrawals = ledger.withdrawals(archive).map(withdrawal => {
-    state = match archive.progress(withdrawal) {
+    state = match runs.progress(archive, withdrawal) {
       :unfinished => "closed, but not finished: run resume"
       :finished => "finished"
       :refused => "refused as a likely mistake"

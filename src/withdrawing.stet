@@ -15,6 +15,7 @@ import ./pulls { Tally }
 import ./refusal { Refusal }
 import ./registry
 import ./reports { Findings }
+import ./runs
 import ./survey { Copy, Survey }
 import ./tracing
 import ./transcript { Name, Passage, Transcript }
@@ -22,26 +23,30 @@ import ./transcript { Name, Passage, Transcript }
 // Returns the receipt and its addenda. To finish a withdrawal that was interrupted, call it again.
 pub fn withdraw(archive: Archive, passage: Passage) -> Text {
   // Nothing is stopped or pulled until the passage is closed.
-  claim before finish(_, closed) {
+  claim before finish(_, closed, _) {
     ledger.close(passage: passage) returned closed and closed.passage == passage
   }
+
+  // It doesn't wait for its turn until it has tried to mark the withdrawal as unfinished.
+  claim before finish(_, closed, own) { runs.leave(withdrawal: closed, mark: own) called }
 
   claim if succeeds { finish returned result }
 
   refuse_mistake(archive, passage)
   withdrawal = ledger.close(archive, passage)
-  finish(archive, withdrawal) catch e {
+  mark = runs.new_mark()
+  runs.leave(archive, withdrawal, mark) catch _ {}  // `finish` tries again, and pulls files anyway.
+  finish(archive, withdrawal, mark) catch e {
     advice = way_to_finish(archive, withdrawal)
     io.print_error("narrator: {passage} is closed, but may still be public until you {advice}")
     fail e
   }
 }
 
-// A repeat always works, but `resume` may pass over a withdrawal that has ended before.
+// A repeat always works, but `resume` may pass over a run that couldn't leave its mark.
 fn way_to_finish(archive: Archive, withdrawal: Withdrawal) -> Text {
-  has_receipt = io.exists(archive.receipt_file(withdrawal)) catch _ { true }
-  is_resumable = (archive.progress(withdrawal) is :unfinished) catch _ { false }
-  if is_resumable and not has_receipt { "run resume" } else { "withdraw it again" }
+  is_resumable = (runs.progress(archive, withdrawal) is :unfinished) catch _ { false }
+  if is_resumable { "run resume" } else { "withdraw it again" }
 }
 
 // Says what a withdrawal would find, and changes nothing.
@@ -67,7 +72,8 @@ fn name_untraced(public: Inspection) {
 }
 
 pub fn unfinished(archive: Archive) -> List<Withdrawal> {
-  ledger.withdrawals(archive).filter(withdrawal => archive.progress(withdrawal) is :unfinished)
+  ledger.withdrawals(archive)
+    .filter(withdrawal => runs.progress(archive, withdrawal) is :unfinished)
 }
 
 // A mistyped passage would get a receipt that says all is well, while the real one stayed public.
@@ -114,10 +120,19 @@ fn set_aside(archive: Archive, passage: Passage, mistake: Refusal) {
   withdrawal = withdrawal_of(archive, passage) else return
   archive.make_withdrawal_folders(withdrawal)
   io.save(archive.refusal_file(withdrawal), "{mistake.message()}\n")
+  runs.clear(archive, withdrawal, runs.marks(archive, withdrawal))
 }
 
-fn finish(archive: Archive, withdrawal: Withdrawal) -> Text {
-  claim if succeeds { issue_receipt returned result }
+fn finish(archive: Archive, withdrawal: Withdrawal, mark: Str) -> Text {
+  claim if succeeds { issue_receipt returned result and runs.clear returned _ }
+
+  // A run only counts as finished once there's a receipt, from a search that began after its mark.
+  claim before runs.take_on(_, _, _) { survey.search never called }
+  claim before runs.clear(_, finished, done) {
+    finished == withdrawal
+      and issue_receipt returned _
+      and runs.take_on(withdrawal: withdrawal) returned done
+  }
 
   // The search comes after the last job that could have added to it.
   claim before survey.search(_, sought) {
@@ -165,6 +180,12 @@ fn finish(archive: Archive, withdrawal: Withdrawal) -> Text {
 
   _turn = archive.lock(:finishing)
   archive.make_withdrawal_folders(withdrawal)
+  var mark_failure: io.Error? = none
+  marks = runs.take_on(archive, withdrawal, mark) catch e {
+    mark_failure = e
+    List<Text>()
+  }
+
   job_problems: List<Text> = stop_jobs(archive, withdrawal) catch e { [e.unquoted()] }
   found = survey.search(archive, withdrawal.passage)
 
@@ -181,6 +202,8 @@ fn finish(archive: Archive, withdrawal: Withdrawal) -> Text {
     for file_name in public.unchecked { io.print_error("narrator: {reports.unchecked(file_name)}") }
   }
 
+  if mark_failure is some(failure) { fail failure }
+
   // Once the untraced files have been taken out, their transcripts no longer matter.
   held = holds.all(archive, withdrawal).map(file => copy file.transcript)
   excused = if public.untraced.is_empty() { held } else { List<Name>() }
@@ -196,6 +219,7 @@ fn finish(archive: Archive, withdrawal: Withdrawal) -> Text {
   pulls.release_names(archive, withdrawal)
   receipt = issue_receipt(archive, withdrawal, found, public.unchecked)
   holds.lift(archive, withdrawal)
+  runs.clear(archive, withdrawal, marks)
   receipt
 }
 
