@@ -85,6 +85,11 @@ fn check_passage(interview: Transcript, passage: Passage) {
 // A passage whose interview can't be read gets the benefit of the doubt, and so does one that may
 // be in an untraced export. If it was a mistake, closing it does no harm, since no cue has it.
 fn refuse_mistake(archive: Archive, passage: Passage) {
+  // No passage is called a mistake until every transcript has been searched for it in vain.
+  claim if fails Refusal.no_words(_) or fails Refusal.not_an_interview(_) {
+    last survey.search(_, sought) returned found and sought == passage and found.appearances.is_empty()
+  }
+
   name = passage.interview
   interview = archive.transcript(name) catch e {
     is_unknown = e is Refusal(:no_transcript(_))
