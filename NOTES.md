@@ -23,6 +23,7 @@ None.
 12. A changed file that comes back is pulled, whether or not I published it with `--as`, unless its
     name has gone to another export.
 13. When `resume` succeeds, every withdrawal that was accepted before it began is finished.
+14. While any transcript has my words, I can withdraw them.
 
 ## Other rules
 - A withdrawal is for good. Transcripts and pulled files are kept in private/.
@@ -31,7 +32,8 @@ None.
   starts where the cues before it end, and one with no cues is refused.
 - A span includes its start and not its end, and may run past the end of its transcript.
 - A passage is named by its interview's times. One that names an excerpt, or has no words, is
-  refused as a likely mistake.
+  refused as a likely mistake, unless any transcript has it, as an excerpt may if its interview was
+  lost and added again. The refusal names each transcript that couldn't be read.
 - A withdrawal pulls every export of each transcript that has the passage, under any name and
   whatever is in it. A file that isn't exactly an export is pulled if such a transcript was the last
   to be exported under its name, and is listed with that one's positions. A file that isn't known as
@@ -85,7 +87,8 @@ None.
 - That goes for the withdrawn interview too, for one that's lost while an excerpt has the passage or
   an untraced file has any of its words, and for one that was made again while its old export is
   public. The passage is closed unchecked. If it then turns out to be a likely mistake, `resume`
-  refuses it once, and `status` lists it as refused. If the interview's own export is taken out
+  refuses it once, and `status` lists it as refused. It stays unfinished while a transcript can't be
+  read, and is unfinished again if one that has the passage is put back. If the interview's own export is taken out
   instead, the receipt is issued without that check.
 - If the closed list can't be read, no job or withdrawal runs. That goes for an old copy too, which
   lacks a withdrawal that has a folder in private/withdrawals/. If there's no newer copy, have the

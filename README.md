@@ -126,6 +126,9 @@ If it's interrupted after step 1, the passage stays closed, but its files may be
 run `resume`. That goes for a repeat too, unless an older version of the program ran it. Keep the archive on one local file system, and don't make public/ a link to somewhere
 else. Serve only public/, and leave private/ to the program.
 
+A passage with no words is refused as a likely mistake, but never one that any transcript has. So
+it can still be withdrawn if its interview was lost, and added again from a file that's cut short.
+
 ### Exports that can't be traced
 
 `export` records what each file was made from. If that transcript is later damaged, lost, or made

@@ -102,3 +102,37 @@ test "whatever has the interview's name, a passage is a mistake just if no trans
     expect run("export middle").exit_code == if files.is_empty() { 0 } else { 3 }
   })
 }
+
+test "a lost interview still holds up the receipt, and trace says the same" with scenarios {
+  with_readme_archive(() => {
+    publish_middle()
+    delete(ann_record)
+    for command in [trace_passage, withdraw_passage, "resume"] {
+      outcome = run(command)
+      expect outcome.exit_code == 1 and outcome.stderr.contains("wasn't found in its own interview")
+    }
+
+    cut_ann_short()
+    expect listed(succeed("resume"), "Pulled") == ["middle.vtt"]
+  })
+}
+
+test "a transcript that can't be read is named, and keeps a passage from being set aside"
+    with scenarios {
+  with_readme_archive(() => {
+    publish_middle()
+    record = "private/transcripts/middle.json"
+    intact = contents_of(record)
+    for lost in [record, ann_record] { delete(lost) }
+    expect run(withdraw_passage).exit_code == 1
+    cut_ann_short()
+    put(record, "")
+    for command in [trace_passage, "resume", "resume"] {
+      outcome = run(command)
+      expect outcome.exit_code == 1 and outcome.stderr.contains("can't tell whether a transcript")
+    }
+
+    put(record, intact)
+    expect listed(succeed("resume"), "Pulled") == ["middle.vtt"]
+  })
+}

@@ -6,6 +6,7 @@ import codec
 import io
 import ./archive { Archive }
 import ./ledger { Withdrawal }
+import ./survey
 
 const mark_prefix = "run-"
 
@@ -21,7 +22,10 @@ pub fn progress(archive: Archive, withdrawal: Withdrawal) -> Progress {
     return :finished
   }
 
-  if io.exists(archive.refusal_file(withdrawal)) { :refused } else { :unfinished }
+  // A transcript that has the passage may have been put back since it was refused.
+  is_refused = io.exists(archive.refusal_file(withdrawal))
+    and survey.search(archive, withdrawal.passage).appearances.is_empty()
+  if is_refused { :refused } else { :unfinished }
 }
 
 pub fn new_mark() -> Text { "{mark_prefix}{codec.hex(Random.bytes(8))}" }

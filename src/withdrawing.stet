@@ -5,6 +5,7 @@
 // for all that both did.
 import io
 import json
+import printf
 import ./archive { Archive, Gate }
 import ./exports
 import ./holds
@@ -55,7 +56,15 @@ pub fn preview(archive: Archive, passage: Passage) -> Findings {
   files = survey.in_listing_order(found.public_copies(archive))
   public = inspect(archive, passage).without(Set.of(files.map(file => copy file.file_name)))
   name_untraced(public)
-  check_passage(archive.transcript(passage.interview), passage)
+  if found.appearances.is_empty() {
+    check_passage(archive.transcript(passage.interview), passage) catch e {
+      name_unreadable(found)
+      fail e
+    }
+  } else if is_lost(archive, passage) {
+    fail Refusal.not_in_interview(passage)
+  }
+
   drafts = survey.drafts_of(archive, registry.running(archive), passage)
   found.require_complete()
   public.require_traced()
@@ -69,6 +78,18 @@ pub fn preview(archive: Archive, passage: Passage) -> Findings {
 
 fn name_untraced(public: Inspection) {
   for file in public.untraced { io.print_error("narrator: {reports.untraced(file)}") }
+}
+
+// For a passage that looks like a mistake, though one of these may have it.
+fn name_unreadable(found: Survey) {
+  for skipped in found.unreadable {
+    message = Refusal.not_traced(skipped.problem).message()
+    io.print_error("narrator: {printf.replace_control_chars(message)}")
+  }
+}
+
+fn is_lost(archive: Archive, passage: Passage) -> Bool {
+  not io.exists(archive.transcript_file(passage.interview))
 }
 
 pub fn unfinished(archive: Archive) -> List<Withdrawal> {
@@ -87,7 +108,9 @@ fn check_passage(interview: Transcript, passage: Passage) {
 fn refuse_mistake(archive: Archive, passage: Passage) {
   // No passage is called a mistake until every transcript has been searched for it in vain.
   claim if fails Refusal.no_words(_) or fails Refusal.not_an_interview(_) {
-    last survey.search(_, sought) returned found and sought == passage and found.appearances.is_empty()
+    last survey.search(_, sought) returned found
+      and sought == passage
+      and found.appearances.is_empty()
   }
 
   name = passage.interview
@@ -100,11 +123,15 @@ fn refuse_mistake(archive: Archive, passage: Passage) {
   }
 
   check_passage(interview, passage) catch e {
+    // The interview may have been added again without the passage, which its excerpts still have.
+    found = survey.search(archive, passage)
+    if not found.appearances.is_empty() { return }
     if ever_untraced(archive, passage).any(file => file.is_older_version(name, interview.cues)) {
       return
     }
 
-    set_aside(archive, passage, e)
+    name_unreadable(found)
+    if found.unreadable.is_empty() { set_aside(archive, passage, e) }
     fail e
   }
 }
@@ -214,8 +241,8 @@ fn finish(archive: Archive, withdrawal: Withdrawal, mark: Str) -> Text {
   excused = if public.untraced.is_empty() { held } else { List<Name>() }
   found.require_complete(excused)
   if job_problems.first() is some(problem) { fail Refusal.not_stopped(problem) }
-  interview = withdrawal.passage.interview
-  if not found.appearances.any(place => place.name == interview) and not excused.has(interview) {
+  is_unconfirmed = found.appearances.is_empty() or is_lost(archive, withdrawal.passage)
+  if is_unconfirmed and not excused.has(withdrawal.passage.interview) {
     fail Refusal.not_in_interview(withdrawal.passage)
   }
 
