@@ -87,6 +87,34 @@ test "resume finishes a withdrawal that was refused, and later accepted and held
   })
 }
 
+test "a passage that was seen in a transcript isn't set aside when its transcripts have gone"
+    with scenarios {
+  with_readme_archive(() => {
+    middle = publish_middle()
+    is_repeat = each(false, true)
+    if is_repeat {
+      _ = succeed(withdraw_passage)
+      put("public/middle.vtt", middle)
+      delete(ann_record)
+    }
+
+    delete(middle_record)
+    expect run(withdraw_passage).exit_code == 1
+    delete(ann_record)
+    write_file("part.vtt", "WEBVTT\n{dawn}")
+    _ = succeed("add ann part.vtt")
+    for _ in 0..2 {
+      expect run("resume").stderr.contains("can't trace public/middle.vtt")
+    }
+
+    expect state() == not_finished
+
+    delete("public/middle.vtt")
+    expect succeed("resume").starts_with("Receipt for") and state() == "finished"
+    expect run(withdraw_passage).stderr.contains("there are no words in") and state() == "finished"
+  })
+}
+
 // No withdrawal here makes this many file operations, as each test that uses it checks.
 const last_operation = 250
 

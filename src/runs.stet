@@ -9,6 +9,7 @@ import ./ledger { Withdrawal }
 import ./survey
 
 const mark_prefix = "run-"
+const checked_suffix = "-checked"
 
 pub type Progress = unfinished | finished | refused
 
@@ -28,7 +29,18 @@ pub fn progress(archive: Archive, withdrawal: Withdrawal) -> Progress {
   if is_refused { :refused } else { :unfinished }
 }
 
-pub fn new_mark() -> Text { "{mark_prefix}{codec.hex(Random.bytes(8))}" }
+// `is_checked` is whether the run has seen the passage in a transcript.
+pub fn new_mark(is_checked: Bool) -> Text {
+  "{mark_prefix}{codec.hex(Random.bytes(8))}{if is_checked { checked_suffix } else { "" }}"
+}
+
+// Whether the withdrawal is unfinished and known to be no mistake. Then it has to be finished,
+// whatever has become of its transcripts.
+pub fn is_owed(archive: Archive, withdrawal: Withdrawal) -> Bool {
+  unfinished = marks(archive, withdrawal)
+  unfinished.any(mark => mark.ends_with(checked_suffix))
+    or (not unfinished.is_empty() and io.exists(archive.receipt_file(withdrawal)))
+}
 
 pub fn leave(archive: Archive, withdrawal: Withdrawal, mark: Str) {
   folder = archive.withdrawal_folder(withdrawal)

@@ -33,9 +33,9 @@ pub fn withdraw(archive: Archive, passage: Passage) -> Text {
 
   claim if succeeds { finish returned result }
 
-  refuse_mistake(archive, passage)
+  is_checked = refuse_mistake(archive, passage)
   withdrawal = ledger.close(archive, passage)
-  mark = runs.new_mark()
+  mark = runs.new_mark(is_checked)
   runs.leave(archive, withdrawal, mark) catch _ {}  // `finish` tries again, and pulls files anyway.
   finish(archive, withdrawal, mark) catch e {
     advice = way_to_finish(archive, withdrawal)
@@ -105,7 +105,9 @@ fn check_passage(interview: Transcript, passage: Passage) {
 
 // A passage whose interview can't be read gets the benefit of the doubt, and so does one that may
 // be in an untraced export. If it was a mistake, closing it does no harm, since no cue has it.
-fn refuse_mistake(archive: Archive, passage: Passage) {
+//
+// Returns whether it has seen the passage in a transcript.
+fn refuse_mistake(archive: Archive, passage: Passage) -> Bool {
   // No passage is called a mistake until every transcript has been searched for it in vain.
   claim if fails Refusal.no_words(_) or fails Refusal.not_an_interview(_) {
     last survey.search(_, sought) returned found
@@ -115,25 +117,29 @@ fn refuse_mistake(archive: Archive, passage: Passage) {
 
   name = passage.interview
   interview = archive.transcript(name) catch e {
-    is_unknown = e is Refusal(:no_transcript(_))
-      and survey.search(archive, passage).appearances.is_empty()
-      and not ever_untraced(archive, passage).any(file => file.quotes(name))
-    if is_unknown { fail e }
-    return
+    if e is not Refusal(:no_transcript(_)) { return false }
+    if not survey.search(archive, passage).appearances.is_empty() { return true }
+    if ever_untraced(archive, passage).any(file => file.quotes(name)) { return false }
+    fail e
   }
 
   check_passage(interview, passage) catch e {
     // The interview may have been added again without the passage, which its excerpts still have.
     found = survey.search(archive, passage)
-    if not found.appearances.is_empty() { return }
-    if ever_untraced(archive, passage).any(file => file.is_older_version(name, interview.cues)) {
-      return
+    if not found.appearances.is_empty() { return true }
+    earlier = withdrawal_of(archive, passage)
+    has_benefit = (earlier is some(withdrawal) and runs.is_owed(archive, withdrawal))
+      or ever_untraced(archive, passage).any(file => file.is_older_version(name, interview.cues))
+    if has_benefit { return false }
+    name_unreadable(found)
+    if earlier is some(withdrawal) and found.unreadable.is_empty() {
+      set_aside(archive, withdrawal, e)
     }
 
-    name_unreadable(found)
-    if found.unreadable.is_empty() { set_aside(archive, passage, e) }
     fail e
   }
+
+  true
 }
 
 // Returns the public files that can't be traced, and those that held up this passage before.
@@ -148,8 +154,7 @@ fn withdrawal_of(archive: Archive, passage: Passage) -> Withdrawal? {
 }
 
 // A mistake that was closed while its interview couldn't be read can never be finished.
-fn set_aside(archive: Archive, passage: Passage, mistake: Refusal) {
-  withdrawal = withdrawal_of(archive, passage) else return
+fn set_aside(archive: Archive, withdrawal: Withdrawal, mistake: Refusal) {
   archive.make_withdrawal_folders(withdrawal)
   io.save(archive.refusal_file(withdrawal), "{mistake.message()}\n")
   runs.clear(archive, withdrawal, runs.marks(archive, withdrawal))
@@ -241,7 +246,8 @@ fn finish(archive: Archive, withdrawal: Withdrawal, mark: Str) -> Text {
   excused = if public.untraced.is_empty() { held } else { List<Name>() }
   found.require_complete(excused)
   if job_problems.first() is some(problem) { fail Refusal.not_stopped(problem) }
-  is_unconfirmed = found.appearances.is_empty() or is_lost(archive, withdrawal.passage)
+  is_unconfirmed = is_lost(archive, withdrawal.passage)
+    or (found.appearances.is_empty() and not runs.is_owed(archive, withdrawal))
   if is_unconfirmed and not excused.has(withdrawal.passage.interview) {
     fail Refusal.not_in_interview(withdrawal.passage)
   }
