@@ -1,16 +1,12 @@
-// The owner's own examples of corrections, which all start from the same first one.
+// The owner's own examples of corrections, most of which start from the same first one.
 import server/scenarios { CommandResult, write_file }
 import ./helpers {
-  answer, contents_of, delete, entries, everything, listed, names_in, put, run, start_review,
-  succeed,
+  answer, brother, contents_of, dawn, delete, entries, everything, harbor, listed, names_in, put,
+  run, start_review, succeed, with_readme_archive,
 }
-import ./main as program
 
-const dawn = "\n00:00.000 --> 00:10.000\n<v Ann>We sailed at dawn.\n"
 const dusk = "\n00:00.000 --> 00:10.000\n<v Ann>We sailed at dusk.\n"
-const brother = "\n00:10.000 --> 00:20.000\n<v Ann>My brother hid the money.\n"
 const mother = "\n00:10.000 --> 00:20.000\n<v Ann>My mother hid the money.\n"
-const harbor = "\n00:20.000 --> 00:30.000\n<v Ann>The harbor froze that year.\n"
 const harbour = "\n00:20.000 --> 00:30.000\n<v Ann>The harbour froze that year.\n"
 
 const corrected_reel = "Ann: The harbour froze that year.\n\nAnn: We sailed at dawn.\n"
@@ -27,9 +23,7 @@ fn reel_updated(times: Str) -> Text {
 }
 
 fn after_first_correction(scene: fn()) {
-  scenarios.run(program.main, autostart: false, () => {
-    _ = succeed("init")
-    expect run_with("add ann", [dawn, brother, harbor]) == CommandResult {}
+  with_readme_archive(() => {
     _ = succeed("combine reel ann@0:20-0:30 ann@0:00-0:10")
     _ = succeed("export reel --format txt")
     expect run_with("correct ann", [harbour])
@@ -119,5 +113,26 @@ test "the same words from another place aren't a correction" with scenarios {
     _ = succeed("cut yes bob@0:10-0:20")
     outcome = run("withdraw bob@0:02-0:03")
     expect outcome.exit_code == 1 and outcome.stderr.contains("can't trace public/yes.vtt")
+  })
+}
+
+const bees = "\n00:00.000 --> 00:10.000\n<v Bob>I kept bees.\n"
+const honey = "\n00:10.000 --> 00:20.000\n<v Bob>We sold the honey.\n"
+const hives = "\n00:20.000 --> 00:30.000\n<v Bob>The hives froze.\n"
+
+test "another interview's file is refused, withdrawal or not, and half of it isn't" with scenarios {
+  with_readme_archive(() => {
+    expect run_with("add bob", [bees, honey, hives]) == CommandResult {}
+    _ = succeed("export bob")
+    if each(false, true) { _ = succeed("withdraw {each("ann", "bob")}@0:12-0:15") }
+    before = everything()
+    outcome = run("correct bob ann.vtt{each("", " --revert")}")
+    expect (outcome.exit_code, outcome.stdout) == (1, "") and outcome.stderr.contains(" ann")
+    expect everything() == before
+
+    half = run_with("correct bob", [dawn, hives.replace("froze", "froze that year")])
+    expect half.exit_code == 0
+      and entries(half.stdout, "Cues corrected")
+        == ["bob@00:00:00.000-00:00:10.000", "bob@00:00:20.000-00:00:30.000"]
   })
 }
