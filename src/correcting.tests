@@ -179,3 +179,59 @@ test "a cut or an add may be repeated in the present wording" with scenarios {
     expect run("add ann ann.vtt") == refused("ann already exists, with other contents")
   })
 }
+
+// What a file gives for one of Bob's cues. He has had Ann's words for his last cue.
+type Given = left_out | own | fresh | anns_first | anns_middle | anns_present | anns_next | cys
+
+type Givens = List<Given> where it.size <= 6
+
+fn Given.words(self, cue: Int) -> Text? {
+  match self {
+    :left_out => none
+    :own => "bob says {cue}"
+    :fresh => "fresh {cue}"
+    :anns_first => "ann says {cue}"
+    :anns_middle => "ann said {cue}"
+    :anns_present => "ann has said {cue}"
+    :anns_next => "ann says {cue + 1}"
+    :cys => "cy says {cue}"
+  }
+}
+
+test "a file is refused just if over half its cues would change to one other interview's words" (
+  first: Given,
+  givens: Givens,
+  reverts: Bool,
+) with scenarios {
+  set_time_limit(120s)
+  with_archive(() => {
+    write_file("cy.vtt", interview("cy"))
+    _ = succeed("add cy cy.vtt") + succeed("export bob")
+    _ = succeed("cut late ann@0:10-1:00")  // This has `anns_next` at Bob's times.
+    for words in ["ann said 5", "ann has said 5"] { _ = fix(5, words, "bob") }
+    for verb in ["said", "has said"] {
+      write_file("fix.vtt", interview("ann").replace("says", verb))
+      _ = succeed("correct ann fix.vtt")
+    }
+
+    var cues = List<(Int, Text)>(), of_ann = 0, of_cy = 0
+    for position, given in ([first] + givens).first_items(6) {
+      cue = 5 - position
+      cues.push((cue, given.words(cue) else continue))
+      is_no_change =
+        cue == 5 and (given is :anns_present or (given is :anns_middle and not reverts))
+      if given is :anns_first | :anns_middle | :anns_present and not is_no_change { of_ann += 1 }
+      if given is :cys { of_cy += 1 }
+    }
+
+    if cues.is_empty() { return }
+    write_fix(cues.map(((cue, words)) => (cue, words[..])))
+    before = everything()
+    outcome = run("correct bob fix.vtt{if reverts { " --revert" } else { "" }}")
+    is_refused = 2 * max(of_ann, of_cy) > cues.size
+    expect outcome.exit_code == if is_refused { 1 } else { 0 }
+    if not is_refused { return }
+    expect everything() == before
+    expect outcome.stderr.contains("words of {if of_ann > of_cy { "ann" } else { "cy" }}")
+  })
+}
