@@ -123,6 +123,10 @@ None.
   times, and cues that share their times all have to be given, in order.
 - A cue with no match, or a name that isn't an interview's, exits with 1. Otherwise, to change a
   withdrawn cue exits with 3. A refusal changes nothing.
+- A file is refused with 1, before withdrawn cues are considered, if more than half its cues would
+  change to the words, present or earlier, of cues with the same times in one other interview. A cue
+  that's skipped, or given as it is, isn't one that would change. Like `add`, it names any
+  transcript that it can't read to compare, and goes on.
 - A cue in a wording that it had earlier is skipped and named, unless there's `--revert`. A
   withdrawn cue that's skipped, or given as it is, is no change.
 - Every run brings excerpts and public exports up to date with all the interview's corrections. So

@@ -192,6 +192,10 @@ Withdrawals work meanwhile, and trace an export in any wording.
   cues in one other interview. **A transcript that differs more is another interview**, and a
   passage has to be withdrawn from each. So is one whose original couldn't be read, which `add` then
   says.
+- `correct` refuses a file, even with `--revert`, if more than half its cues would change to words,
+  present or earlier, that cues with the same times have in one other interview. **Half or fewer go
+  through**, so a true fix that's refused can be given within the whole transcript. It can't compare
+  with an interview that's lost or cut short, or with one that can't be read, which it then says.
 - **Words typed into a cue count as said there.** If a correction copies withdrawn words into
   another cue, they can be published, until that cue is withdrawn too.
 - **Don't give a lost interview's name to another recording.** Corrections and withdrawals go by

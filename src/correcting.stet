@@ -31,6 +31,12 @@ pub fn correct(archive: Archive, name: Name, text: Str, may_revert: Bool) -> Cha
   interview = archive.transcript(name)
   if not interview.pieces.is_empty() { fail Refusal.not_an_interview(name) }
   revision = wordings.load(archive, name).revise(interview.cues, given, may_revert)
+
+  // Another narrator's words would get a new origin here, which her withdrawal wouldn't reach.
+  if interviews.resembled_by(archive, name, revision.changed, given.size) is some(other) {
+    fail Refusal.words_of(other)
+  }
+
   commit(archive, archive.share_gate(), name, revision)
   for cue in revision.stale {
     io.print_error(

@@ -93,7 +93,9 @@ test "a transcript that's damaged or out of reach is named, and the same command
     write_fix([(2, "two")])
     outcome = run("correct ann fix.vtt")
     expect (outcome.exit_code, outcome.stdout) == (1, "")
-    expect outcome.stderr.starts_with("narrator: can't correct harbor: a/{record}")
+    [first, second, ..] = outcome.stderr.lines() else panic("it's named twice")
+    expect first.starts_with("narrator: can't compare that file with harbor: a/{record}")
+    expect second.starts_with("narrator: can't correct harbor: a/{record}")
     expect words_in("harbor-2")[1] == "two"
 
     deny([])
@@ -177,6 +179,16 @@ test "a cut or an add may be repeated in the present wording" with scenarios {
     write_file("whole.vtt", interview("ann").replace("ann says 2", "two"))
     _ = succeed("add ann whole.vtt")
     expect run("add ann ann.vtt") == refused("ann already exists, with other contents")
+  })
+}
+
+test "another interview's file is refused even if its list of corrections is damaged"
+    with scenarios {
+  with_archive(() => {
+    _ = fix(2, "two")
+    put("private/corrections/ann.json", "")
+    expect run("correct bob ann.vtt").stderr.contains("words of ann")
+    expect words_in("bob")[0] == "bob says 0"
   })
 }
 

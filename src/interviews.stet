@@ -9,7 +9,7 @@ import ./archive { Archive, accept_repeat, read_alike }
 import ./refusal { Refusal }
 import ./transcript { Cue, Name, Transcript }
 import ./webvtt
-import ./wordings
+import ./wordings { Corrections }
 
 // Reads a file that someone has given for this interview.
 pub fn parse(name: Name, text: Str) -> List<Cue> {
@@ -32,7 +32,7 @@ pub fn add(archive: Archive, name: Name, text: Str) {
   contents = json.encode(Transcript { cues })
   is_new = not io.exists(file)
   is_repeat = not is_new and read_alike(io.read(file), contents)
-  if not is_repeat and resembled_by(archive, name, cues) is some(original) {
+  if not is_repeat and resembled_by(archive, name, cues, cues.size) is some(original) {
     fail Refusal.already_added(original)
   }
 
@@ -57,11 +57,13 @@ fn original_of(archive: Archive, index_file: Path, cues: [Cue]) -> Name? {
   if fingerprint(archive.transcript(name).cues) == fingerprint(cues) { name } else { none }
 }
 
-// Returns another interview that has most of these cues, in any wording.
-fn resembled_by(archive: Archive, name: Name, cues: [Cue]) -> Name? {
+// Returns another interview that has, in any wording, enough of these cues to be most of a file of
+// `file_size` cues.
+pub fn resembled_by(archive: Archive, name: Name, cues: [Cue], file_size: Size) -> Name? {
+  if 2 * cues.size <= file_size { return none }
   for other in archive.transcript_names() {
     if other == name { continue }
-    is_alike = has_most_of(archive, other, cues) catch e {
+    is_alike = has_most_of(archive, other, cues, file_size) catch e {
       problem = printf.replace_control_chars(match e {
         Refusal(refusal) => refusal.message()
         io.Error(failure) => failure.unquoted()
@@ -77,11 +79,17 @@ fn resembled_by(archive: Archive, name: Name, cues: [Cue]) -> Name? {
   none
 }
 
-fn has_most_of(archive: Archive, name: Name, cues: [Cue]) -> Bool {
+fn has_most_of(archive: Archive, name: Name, cues: [Cue], file_size: Size) -> Bool {
   if begins_as_excerpt(archive, name) { return false }
   transcript = archive.transcript(name)
-  transcript.pieces.is_empty()
-    and 2 * wordings.load(archive, name).count_known(transcript.cues, cues) > cues.size
+  if not transcript.pieces.is_empty() { return false }
+  corrections = wordings.load(archive, name) catch e {
+    // The cues' first and present wordings may be enough.
+    if 2 * Corrections().count_known(transcript.cues, cues) > file_size { return true }
+    fail e
+  }
+
+  2 * corrections.count_known(transcript.cues, cues) > file_size
 }
 
 // This spares `add` from reading all of every excerpt.

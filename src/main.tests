@@ -250,8 +250,11 @@ test "a transcript that can't be compared is named, and holds up no add" with sc
 
 test "an add may be repeated after another interview has come to resemble it" with scenarios {
   with_archive(() => {
-    write_file("fix.vtt", interview("ann").replace("says 5", "says five"))
-    _ = succeed("correct bob fix.vtt")
+    for cue in 0..5 {
+      write_fix([(cue, "ann says {cue}"), (5, "ann says five")])
+      _ = succeed("correct bob fix.vtt")
+    }
+
     _ = succeed("add ann ann.vtt")
   })
 }

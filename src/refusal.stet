@@ -9,6 +9,7 @@ pub type Refusal =
   | name_taken(Text)
   | was_exported
   | already_added(Name)
+  | words_of(Name)
   | no_words(Text)
   | no_cue(Passage)
   | miscounted(Passage)
@@ -36,6 +37,8 @@ pub fn Refusal.message(self) -> Text {
       "that file was exported from an archive, so a withdrawal couldn't follow it here"
     :already_added(name) =>
       "that interview is here already, as {name}. To change its words, use correct"
+    :words_of(name) => "most of that file's cues would change to the words of {name}, so it may be that interview's. "
+      + "If the fix is right, give it within the whole transcript"
     :no_words(place) => "there are no words in {place}"
     :no_cue(place) => "{place.interview} has no cue at exactly {place.span}, and times never change"
     :miscounted(place) =>

@@ -44,7 +44,7 @@ test "an edited export is listed for as long as it's in an older wording of this
     expect left_alone(fix(1, "one")).is_empty()
     expect left_alone(fix(2, "two")) == ["reel.txt"]
     expect left_alone(fix(3, "three")) == ["reel.txt"]
-    expect left_alone(fix(1, "one", "bob")).is_empty()
+    expect left_alone(fix(1, "Bob's one", "bob")).is_empty()
     expect left_alone(fix(2, "ann says 2", "--revert ann")).is_empty()
     expect contents_of("public/reel.txt") == edited
   })

@@ -143,7 +143,7 @@ pub fn Corrections.count_known(self, interview: [Cue], given: [Cue]) -> Size {
   given.count(cue => known.has((cue.at, copy cue.words)))
 }
 
-// What a corrected file comes to. `changed` and `stale` have cues of the interview, as they were.
+// What a corrected file comes to. `changed` and `stale` have cues of the interview, as they'll be.
 pub data Revision { corrections: Corrections, changed: List<Cue>, stale: List<Cue> }
 
 pub fn Corrections.revise(self, interview: [Cue], given: [Cue], may_revert: Bool) -> Revision {
@@ -167,7 +167,7 @@ pub fn Corrections.revise(self, interview: [Cue], given: [Cue], may_revert: Bool
         revision.stale.push(cue)
       } else {
         history.earlier.push_unique(replace(edit history.words, copy words))
-        revision.changed.push(cue)
+        revision.changed.push(Cue { at: cue.at, origin: cue.origin, words })
       }
     }
 

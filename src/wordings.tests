@@ -19,7 +19,7 @@ fn Corrections.after(self, given: [Str], may_revert: Bool = false) -> Revision {
 test "a cue replaces the words of the one with its times, and no others" {
   revision = Corrections().after(["5-9 harbour", "0-2 well"])
   expect words_of(revision.corrections.apply(cy())) == "yes well yes harbour"
-  expect words_of(revision.changed) == "harbor" and revision.stale.is_empty()
+  expect words_of(revision.changed) == "harbour" and revision.stale.is_empty()
 }
 
 test "a cue whose times differ at all has no match" {
@@ -47,7 +47,7 @@ test "any earlier wording of that very cue is stale, unless it's a revert" {
   earlier = each("harbor", "arbor")
   skipped = corrections.after(["0-2 {earlier}", "5-9 {earlier}"])
   expect words_of(skipped.corrections.apply(cy())) == "yes {earlier} yes harbour"
-  expect (words_of(skipped.changed), words_of(skipped.stale)) == ("well", "harbour")
+  expect (words_of(skipped.changed), words_of(skipped.stale)) == (earlier, "harbour")
 
   reverted = corrections.after(["5-9 {earlier}"], may_revert: true).corrections
   expect words_of(reverted.apply(cy())) == "yes well yes {earlier}"
