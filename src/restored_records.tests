@@ -1,6 +1,8 @@
 // Records in private/exports/ that are damaged, and put back from a backup.
 import server/scenarios
-import ./helpers { contents_of, entries, listed, names_in, put, run, succeed, with_archive }
+import ./helpers {
+  contents_of, delete, entries, fix, listed, names_in, put, run, succeed, with_archive,
+}
 
 const withdraw_passage = "withdraw ann@0:12-0:15"
 
@@ -35,4 +37,59 @@ test "an innocent one stays, and holds up neither that withdrawal nor a later on
       expect listed(succeed(command), "In the public folder") == ["bob.vtt"]
     }
   })
+}
+
+// Publishes a file with the passage and an innocent one, under their own names or others.
+fn publish(is_renamed: Bool, is_edited: Bool) {
+  _ = succeed("cut middle ann@0:10-0:30")
+  for (name, other) in [("middle", "winter"), ("bob", "ann")] {
+    public_name = if is_renamed { other } else { name }
+    _ = succeed("export {name} --as {public_name}")
+    if is_edited { edit_by_hand("{public_name}.vtt") }
+  }
+}
+
+// Returns what a report lists, and then what later commands do with the files, even one that comes
+// back after its name has gone to another.
+fn aftermath(report: Str, originals: [(Text, Text)]) -> List<Text> {
+  var seen = [report.cut_text("\n\n").1 else ""].map(text => "{text}")
+  seen.push(fix(1, "Bob's one", "bob"))
+  for round, command in ["withdraw ann@0:00-0:10", "withdraw ann@0:20-0:30"] {
+    seen.push("{succeed(command).cut_text("\n\n").1 else ""}{names_in("public")}")
+    if round > 0 { continue }
+    for (file_name, contents) in originals {
+      delete("public/{file_name}")
+      _ = succeed("export bob --as {file_name.trim_suffix(".vtt")}")
+      put("public/{file_name}", contents)
+    }
+  }
+
+  seen
+}
+
+test "whichever record was damaged, once it's back all goes as if it never had been"
+    with scenarios {
+  set_time_limit(120s)
+  (is_renamed, is_edited) = (each(false, true), each(false, true))
+  (record_number, damage) = (each(0..8), each("", "damaged\n"))
+  var outcomes = List<List<Text>>()
+  for is_damaged in [false, true] {
+    with_archive(() => {
+      publish(is_renamed, is_edited)
+      originals = names_in("public").map(name => (copy name, contents_of("public/{name}")))
+      records = ["exports", "transcripts"].flat_map(folder => {
+        names_in("private/{folder}").map(name => "private/{folder}/{name}")
+      })
+
+      expect records.size == 8
+      intact = contents_of(records[record_number])
+      if is_damaged { put(records[record_number], damage) }
+      first = run(withdraw_passage)
+      if first.exit_code != 0 { expect is_damaged and run("resume").exit_code == 1 }
+      put(records[record_number], intact)
+      outcomes.push(aftermath(first.stdout + succeed("resume"), originals))
+    })
+  }
+
+  expect outcomes[0] == outcomes[1]
 }
