@@ -111,6 +111,10 @@ None.
   Reports list files in the order of their public names.
 - A file that's exactly the export of the transcript of its name is that transcript's, unless it's
   recorded as another's. Any other whose record can't be read can't be traced, and isn't pulled.
+  Once the record is put back, all goes on as if it had been sound.
+- If an edited file is taken out instead, it still can't be traced should it come back, though it's
+  pulled for the last export's passages. Putting the record back settles that, until the name has
+  gone to another export.
 - If an export is interrupted as it publishes, under a name that another transcript had or also
   wanted, a hand-edited file of that name can't be traced. The next export to succeed under that
   name settles it. If a withdrawal had freed the name, or frees it later, a changed file is pulled

@@ -81,6 +81,10 @@ pub fn Archive.former_record(self, file_name: Str) -> Path {
   "{@exports_folder()}/{file_name}.former"
 }
 
+pub fn Archive.unknown_edits_file(self, file_name: Str) -> Path {
+  "{@exports_folder()}/{file_name}.unknown"
+}
+
 pub fn Archive.pending_folder(self) -> Path { "{@root}/private/pending" }
 pub fn Archive.pending_record(self, name: Str) -> Path { "{@pending_folder()}/{name}" }
 
@@ -117,6 +121,10 @@ pub fn Archive.stopped_folder(self, withdrawal: Withdrawal) -> Path {
 
 pub fn Archive.untraced_folder(self, withdrawal: Withdrawal) -> Path {
   "{@withdrawal_folder(withdrawal)}/untraced"
+}
+
+pub fn Archive.untraced_folders(self) -> List<Path> {
+  @withdrawal_numbers().map(number => "{@withdrawals_folder()}/{number}/untraced")
 }
 
 // This is there from when an untraced file holds up a withdrawal, first or repeated, until it ends.

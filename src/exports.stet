@@ -6,6 +6,9 @@
 // removed once a withdrawal has seen that file leave. Its transcript's name is then kept in a
 // former record, in case the file comes back changed.
 //
+// An edited file that holds up a withdrawal for want of its name's record is listed as unknown, so
+// that it stays untraced if it leaves and comes back. That ends as soon as the record is put back.
+//
 // Jobs take no lock on a name, and only a rename decides who gets it. So until a job has won, it
 // doesn't replace the latest record, but saves a pending one beside it.
 import codec
@@ -15,8 +18,12 @@ import json { Json }
 import sha256 { Sha256 }
 import ./archive { Archive, read_record }
 import ./formats { Format }
+import ./holds
 import ./refusal { Refusal }
 import ./transcript { Cue, Name, interviews_in }
+
+// What's in the record of an unknown edit, once its name has gone to another export.
+const unknown_for_good = "unknown\n"
 
 // A public file, and the transcript that it's made from.
 pub data Export { file_name: Text, transcript: Name }
@@ -193,13 +200,67 @@ pub fn source_of(archive: Archive, file_name: Str) -> Source? {
 
 // `key` stands for the file's contents, if they could be read.
 fn find_source(archive: Archive, file_name: Str, key: Text?) -> Source? {
-  if key is some(known) and read_source(archive.export_record(known)) is some(version) {
+  if key is some(known) and read_version(archive, file_name, known) is some(version) {
     return version
   }
 
+  if is_unknown_edit(archive, file_name, key) { fail Refusal.unknown_edit }
   latest = try latest_source(archive, file_name)
   if latest.transcript is not none and is_own_export(archive, file_name, key) { return none }
   Source { ..latest, is_edited: true }
+}
+
+// Reads the record that goes by a file's contents.
+fn read_version(archive: Archive, file_name: Str, key: Str) -> Source? {
+  record = archive.export_record(key)
+  read_source(record) catch Refusal(damage) {
+    contents = io.read(record)
+    if contents == unknown_for_good.bytes { fail Refusal.unknown_edit }
+
+    // That's how older versions of the program noted an unknown edit.
+    if contents.is_empty() and holds.had_no_record(archive, file_name) { return none }
+    fail damage
+  }
+}
+
+// A damaged record counts, since it may yet be put back.
+fn has_version(archive: Archive, file_name: Str, key: Str) -> Bool {
+  (read_version(archive, file_name, key) is not none) catch Refusal(_) { true }
+}
+
+// Whether these contents are still waiting for their name's record, which has been removed since.
+fn is_unknown_edit(archive: Archive, file_name: Str, key: Text?) -> Bool {
+  key is some(known)
+    and not io.exists(archive.export_record(file_name))
+    and unknown_edits(archive, file_name).has(known)
+}
+
+fn unknown_edits(archive: Archive, file_name: Str) -> List<Text> {
+  file = archive.unknown_edits_file(file_name)
+  keys = io.read_text(file) catch io.Error { reason: :missing, .. } { return [] }
+  keys.lines().map(key => copy key)
+}
+
+// For a name whose record is about to be removed, or replaced by a new export's.
+pub fn settle_unknown_edits(archive: Archive, file_name: Str, is_new_export: Bool) {
+  claim never uses files except [files.read, io.save, io.remove]
+  claim before io.remove(file, _) { file == archive.unknown_edits_file(file_name) }
+  claim before io.save(file, _, _) {
+    last has_version(_, _, key) returned false and file == archive.export_record(key)
+  }
+
+  keys = unknown_edits(archive, file_name)
+  if keys.is_empty() { return }
+  is_back = (latest_source(archive, file_name) is not none) catch Refusal(_) { false }
+  if not is_back {
+    if not is_new_export { return }
+    for key in keys {
+      if has_version(archive, file_name, key) { continue }
+      io.save(archive.export_record(key), unknown_for_good)
+    }
+  }
+
+  io.remove(archive.unknown_edits_file(file_name))
 }
 
 // A job that was killed may or may not have got the name, so its pending record has to agree.
@@ -254,7 +315,7 @@ pub fn is_unedited(archive: Archive, file_name: Str, format: Format, cues: [Cue]
   claim never uses files except [files.read]
 
   key = key_of(file_name, archive.public_file(file_name)) else return false
-  source = read_source(archive.export_record(key))
+  source = read_version(archive, file_name, key)
   key == key_for(file_name, format.write(as_exported(source, cues)))
 }
 
@@ -264,7 +325,10 @@ pub fn is_changed(archive: Archive, file_name: Str) -> Bool {
   claim never uses files except [files.read]
 
   key = key_of(file_name, archive.public_file(file_name)) catch _ { none }
-  source = find_source(archive, file_name, key) catch _ { return false }
+  source = find_source(archive, file_name, key) catch _ {
+    return is_unknown_edit(archive, file_name, key) catch _ { false }
+  }
+
   source?.is_edited else (not is_own_export(archive, file_name, key))
 }
 
@@ -288,22 +352,24 @@ pub fn last_exported(archive: Archive, file_name: Str) -> List<Name> {
 pub fn keep_public_version(archive: Archive, file_name: Str) {
   claim never uses files except [files.read, io.save]
   claim before io.save(file, _, _) {
-    any key: Text { file == archive.export_record(key) }
+    file == archive.unknown_edits_file(file_name)
+      or any key: Text { file == archive.export_record(key) }
   }
 
   key = key_of(file_name, archive.public_file(file_name)) else return
-  version = archive.export_record(key)
-  if io.exists(version) { return }
+  if has_version(archive, file_name, key) { return }
   source = find_source(archive, file_name, key) catch Refusal(_) {
-    return io.save(version, "")  // What can't be traced now can't be traced then.
+    var keys = unknown_edits(archive, file_name)
+    keys.push_unique(key)
+    return io.save(archive.unknown_edits_file(file_name), keys.join("\n"))
   }
 
-  if source is some(known) { io.save(version, json.encode(known)) }
+  if source is some(known) { io.save(archive.export_record(key), json.encode(known)) }
 }
 
 // Once an export has left, a file with new contents under its name is someone's own.
 pub fn release_name(archive: Archive, file_name: Str) {
-  claim never uses files except [files.read, save_former, io.remove, confirm]
+  claim never uses files except [files.read, save_former, settle_unknown_edits, io.remove, confirm]
   claim before io.remove(_, _) { io.exists(archive.public_file(file_name)) returned false }
   claim before io.remove(file, _) {
     file == archive.export_record(file_name) or any name: Text {
@@ -314,12 +380,13 @@ pub fn release_name(archive: Archive, file_name: Str) {
   file = archive.public_file(file_name)
   if io.exists(file) { return }
   save_former(archive, file_name)
+  settle_unknown_edits(archive, file_name, is_new_export: false)
   io.remove(archive.export_record(file_name))
   clear_pending(archive, file_name)
 
   // A job may have taken the name in the meantime.
   key = key_of(file_name, file) else return
-  if read_source(archive.export_record(key)) is some(source) { confirm(archive, file_name, source) }
+  if read_version(archive, file_name, key) is some(source) { confirm(archive, file_name, source) }
 }
 
 fn save_former(archive: Archive, file_name: Str) {

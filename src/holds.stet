@@ -25,7 +25,16 @@ pub fn add(archive: Archive, withdrawal: Withdrawal, files: [Untraced]) {
 // A public name may go to another transcript, and the two names together can be too long for a
 // file.
 fn note_name(file: Untraced) -> Text {
-  "{codec.hex(sha256.sha256("{file.file_name} {file.transcript}"))}.json"
+  "{codec.hex(sha256.sha256("{file.file_name}/{file.transcript}"))}.json"
+}
+
+// Whether an older version of the program, whose notes had other names, was held up by a file of
+// this name for want of its record.
+pub fn had_no_record(archive: Archive, file_name: Str) -> Bool {
+  name = "{codec.hex(sha256.sha256("{file_name} {file_name.cut('.').0}"))}.json"
+  archive.untraced_folders().any(folder => {
+    io.exists("{folder}/{name}") and read_record<Untraced>("{folder}/{name}").source is none
+  })
 }
 
 // The notes stay, so that a repeat isn't held up by the same transcripts.

@@ -240,6 +240,7 @@ fn hand_in(archive: Archive, gate: Gate, registration: Registration, cues: [Cue]
     files.read,
     io.sync_parent,
     registry.stop,
+    exports.settle_unknown_edits,
     exports.propose,
     exports.confirm,
     exports.retract,
@@ -274,6 +275,7 @@ fn publish(
 ) {
   // A file that's there already mustn't be given this job's source, unless it's the same.
   if io.exists(output.file) { return repeat_export(archive, export, cues, output) }
+  exports.settle_unknown_edits(archive, export.file_name, is_new_export: true)
   source = exports.propose(archive, export, output.contents, cues, registration.id)
   io.rename_new(registration.draft_file(), output.file) catch io.Error { reason: :exists, .. } {
     exports.retract(archive, export.file_name, registration.id)

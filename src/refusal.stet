@@ -21,6 +21,7 @@ pub type Refusal =
   | not_traced(Text)
   | untraced_files
   | contested
+  | unknown_edit
   | not_pulled(Text)
   | not_stopped(Text)
   | not_in_interview(Passage)
@@ -51,6 +52,7 @@ pub fn Refusal.message(self) -> Text {
     :not_traced(problem) => "can't tell whether a transcript has the passage: {problem}"
     :untraced_files => "a public file that can't be traced may have the passage"
     :contested => "it's been edited, and an interrupted export left two records for its name"
+    :unknown_edit => "it's been edited, and left while the record of its name couldn't be read"
     :not_pulled(file_name) => "public/{file_name} or its transcript came back after the search"
     :not_stopped(problem) => "a running job couldn't be traced or stopped: {problem}"
     :not_in_interview(passage) => "{passage} wasn't found in its own interview, which may be lost"

@@ -1,4 +1,6 @@
 // Records in private/exports/ that are damaged, and put back from a backup.
+import codec
+import sha256
 import server/scenarios
 import ./helpers {
   contents_of, delete, entries, fix, listed, names_in, put, run, succeed, with_archive,
@@ -92,4 +94,54 @@ test "whichever record was damaged, once it's back all goes as if it never had b
   }
 
   expect outcomes[0] == outcomes[1]
+}
+
+test "an edited file that was taken out instead still gets past no receipt" with scenarios {
+  with_archive(() => {
+    _ = succeed("cut middle ann@0:10-0:30") + succeed("export middle --as winter")
+    intact = get_held_up("winter.vtt")
+    edited = contents_of("public/winter.vtt")
+    delete("public/winter.vtt")
+    _ = succeed("resume")
+
+    is_used_again = each(false, true)
+    if is_used_again { _ = succeed("export bob --as winter") }
+    put("public/winter.vtt", edited)
+    expect run("withdraw ann@0:50-1:00").stderr.contains("can't trace public/winter.vtt")
+    if is_used_again {
+      expect run(withdraw_passage).exit_code == 1
+    } else if each(false, true) {
+      put("private/exports/winter.vtt.json", intact)
+      expect listed(succeed("resume"), "In the public folder") == ["winter.vtt"]
+    } else {
+      expect succeed(withdraw_passage).contains("Addendum 1") and names_in("public").is_empty()
+    }
+  })
+}
+
+fn hash(text: Str) -> Text { codec.hex(sha256.sha256(text)) }
+
+test "the record helps too if an older version of the program was held up" with scenarios {
+  with_archive(() => {
+    _ = succeed("cut middle ann@0:10-0:30")
+    name = each("middle", "bob")
+    _ = succeed("export {name} --as winter")
+    intact = get_held_up("winter.vtt")
+
+    // This is what that version saved.
+    notes = "private/withdrawals/1/untraced"
+    note = contents_of("{notes}/{names_in(notes)[0]}")
+    for path in [notes, "private/exports/winter.vtt.unknown"] { delete(path) }
+    put("{notes}/{hash("winter.vtt winter")}.json", note)
+    put("private/exports/{hash("winter.vtt\n{contents_of("public/winter.vtt")}")}.json", "")
+
+    if each(false, true) {
+      expect run("resume").stderr.contains("winter.vtt.json is damaged")
+    }
+
+    put("private/exports/winter.vtt.json", intact)
+    title = if name == "bob" { "In the public folder" } else { "Pulled" }
+    expect listed(succeed("resume"), title) == ["winter.vtt"]
+    _ = succeed("withdraw ann@0:00-0:10")
+  })
 }
