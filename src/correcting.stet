@@ -23,6 +23,13 @@ pub fn correct(archive: Archive, name: Name, text: Str, may_revert: Bool) -> Cha
       and wait_for_jobs returned _
   }
 
+  // They're only accepted once the cues that change have been compared with the other interviews.
+  claim before commit(_, _, _, revision) {
+    last interviews.resembled_by(_, corrected, compared, _) returned none
+      and corrected == name
+      and compared == revision.changed
+  }
+
   // The files are sought after the last job that could have had the old words.
   claim before wait_for_jobs(_) { commit returned _ }
 

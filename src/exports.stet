@@ -372,9 +372,12 @@ pub fn release_name(archive: Archive, file_name: Str) {
   claim never uses files except [files.read, save_former, settle_unknown_edits, io.remove, confirm]
   claim before io.remove(_, _) { io.exists(archive.public_file(file_name)) returned false }
   claim before io.remove(file, _) {
-    file == archive.export_record(file_name) or any name: Text {
-      name.starts_with(pending_prefix(file_name)) and file == archive.pending_record(name)
-    }
+    file == archive.export_record(file_name)
+      or file == archive.former_record(file_name)
+      or file == archive.unknown_edits_file(file_name)
+      or any name: Text {
+        name.starts_with(pending_prefix(file_name)) and file == archive.pending_record(name)
+      }
   }
 
   file = archive.public_file(file_name)

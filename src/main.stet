@@ -14,6 +14,7 @@ import ./refusal { Refusal }
 import ./registry { Task }
 import ./reissuing
 import ./reports
+import ./runs
 import ./survey
 import ./transcript { Name, Passage, Piece }
 import ./webvtt
@@ -62,6 +63,9 @@ claim never uses withdrawing.issue_receipt except [withdrawing.finish]
 claim never uses withdrawing.finish except [withdrawing.withdraw]
 claim never uses reports.receipt except [withdrawing.issue_receipt]
 claim never uses reports.addendum except [withdrawing.issue_receipt]
+
+// A run's mark only goes with a receipt or a refusal.
+claim never uses runs.clear except [withdrawing.finish, withdrawing.set_aside]
 
 // A job is only stopped by a withdrawal that has traced it, or by its own check.
 claim never uses registry.stop except [withdrawing.stop_if_affected, jobs.hand_in]

@@ -124,39 +124,74 @@ pub fn Survey.public_copies(self, archive: Archive) -> List<Copy> {
     }
   }
 
-  // No other is returned, and each has its own transcript's positions.
+  // So is each changed file whose name last had the export of one.
+  claim if succeeds {
+    any last_exports.among(_, names, _) returned last_found {
+      any io.list_names(folder) returned listed {
+        folder == archive.public_folder() and names == listed
+      } and every name in names { was_tested(name, last_found, @appearances, result) }
+    }
+  }
+
+  // No other is returned, and each has the positions of the transcript that it's returned for.
   claim if succeeds {
     every file in result {
-      any exports.transcript_of(_, asked, path) returned owner {
-        asked == file.file_name
-          and path == archive.public_file(asked)
-          and any appearance in @appearances {
-            owner == appearance.name and file.positions == appearance.positions
-          }
+      any appearance in @appearances {
+        file.positions == appearance.positions
+          and goes_with(archive, file.file_name, appearance.name)
       }
     }
   }
 
   file_names = io.list_names(archive.public_folder())
-  last_found =
-    last_exports.among(archive, file_names, Set.of(@appearances.map(found => copy found.name)))
+  wanted = Set.of(@appearances.map(found => copy found.name))
+  last_exported = last_exports.among(archive, file_names, wanted)
   var copies = List<Copy>()
   for done, file_name in file_names {
     invariant every earlier in file_names[..done] {
       was_looked_up(archive, earlier, @appearances, copies)
     }
 
-    var owner = exports.transcript_of(archive, file_name, archive.public_file(file_name))
-    if last_found.get(file_name) is some(name) and exports.is_changed(archive, file_name) {
-      owner = name
+    invariant every earlier in file_names[..done] {
+      was_tested(earlier, last_exported, @appearances, copies)
     }
 
-    if owner is some(name) and @appearance_of(name) is some(appearance) {
+    owner = exports.transcript_of(archive, file_name, archive.public_file(file_name))
+    if last_exported.get(file_name) is some(name)
+        and @appearance_of(name) is some(appearance)
+        and exports.is_changed(archive, file_name) {
+      copies.push(Copy { file_name, positions: appearance.positions })
+    } else if owner is some(name) and @appearance_of(name) is some(appearance) {
       copies.push(Copy { file_name, positions: appearance.positions })
     }
   }
 
   copies
+}
+
+spec fn was_tested(
+  name: Text,
+  last_found: Map<Text, Name>,
+  found: [Appearance],
+  copies: [Copy],
+) -> Bool {
+  every appearance in found {
+    if last_found.get(name) == appearance.name {
+      exports.is_changed(file_name: name) returned false
+        or any file in copies { file.file_name == name }
+    }
+  }
+}
+
+// Whether the public file is this transcript's, or is changed and has its last export's name.
+spec fn goes_with(archive: Archive, file_name: Text, transcript: Name) -> Bool {
+  any exports.transcript_of(_, asked, path) returned owner {
+    asked == file_name and path == archive.public_file(asked) and owner == transcript
+  }
+    or any last_exports.among(_, _, _) returned last_found {
+      last_found.get(file_name) == transcript
+        and exports.is_changed(file_name: file_name) returned true
+    }
 }
 
 spec fn was_looked_up(archive: Archive, name: Str, found: [Appearance], copies: [Copy]) -> Bool {
