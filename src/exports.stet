@@ -325,10 +325,7 @@ pub fn is_changed(archive: Archive, file_name: Str) -> Bool {
   claim never uses files except [files.read]
 
   key = key_of(file_name, archive.public_file(file_name)) catch _ { none }
-  source = find_source(archive, file_name, key) catch _ {
-    return is_unknown_edit(archive, file_name, key) catch _ { false }
-  }
-
+  source = find_source(archive, file_name, key) catch e { return e is Refusal(:unknown_edit) }
   source?.is_edited else (not is_own_export(archive, file_name, key))
 }
 

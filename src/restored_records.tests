@@ -110,6 +110,7 @@ test "an edited file that was taken out instead still gets past no receipt" with
     expect run("withdraw ann@0:50-1:00").stderr.contains("can't trace public/winter.vtt")
     if is_used_again {
       expect run(withdraw_passage).exit_code == 1
+      expect listed(succeed("withdraw bob@0:00-0:10"), "Pulled") == ["winter.vtt"]
     } else if each(false, true) {
       put("private/exports/winter.vtt.json", intact)
       expect listed(succeed("resume"), "In the public folder") == ["winter.vtt"]
