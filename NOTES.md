@@ -1,7 +1,12 @@
 # Notes
 
 ## Open questions
-None.
+- **Does rule 13 cover a passage that was closed unchecked, and that no transcript turns out to
+  have?** Today `resume` refuses it once, and later succeeds without it. It's taken up again if a
+  transcript that has it is put back. Until then, an untraced export may be public with its words.
+- **Should `correct` also compare a file with excerpts?** Today it reads only interviews. So if one
+  is lost or cut short, its whole file can still be given to another interview's correction, even
+  with words that have been withdrawn.
 
 ## Rules that must always hold
 1. Once I have my receipt, no managed public file has my withdrawn words, however many excerpts
@@ -89,8 +94,8 @@ None.
   public. The passage is closed unchecked. If it then turns out to be a likely mistake, `resume`
   refuses it once, and `status` lists it as refused. It stays unfinished while a transcript can't be
   read, and is unfinished again if one that has the passage is put back. An unfinished withdrawal is
-  never refused if it has a receipt, or a run has seen its passage in a transcript. If the interview's own export is taken out
-  instead, the receipt is issued without that check.
+  never refused if it has a receipt, or a run has seen its passage in a transcript. If the
+  interview's own export is taken out instead, the receipt is issued without that check.
 - If the closed list can't be read, no job or withdrawal runs. That goes for an old copy too, which
   lacks a withdrawal that has a folder in private/withdrawals/. If there's no newer copy, have the
   editors pause, move those folders elsewhere in private/, and withdraw their passages again.

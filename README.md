@@ -123,8 +123,9 @@ released, and takes it again to repeat the check and rename its draft into place
 5. Saves private/withdrawals/N/receipt.txt.
 
 If it's interrupted after step 1, the passage stays closed, but its files may be public until you
-run `resume`. That goes for a repeat too, unless an older version of the program ran it. Keep the archive on one local file system, and don't make public/ a link to somewhere
-else. Serve only public/, and leave private/ to the program.
+run `resume`. That goes for a repeat too, unless an older version of the program ran it. Keep the
+archive on one local file system, and don't make public/ a link to somewhere else. Serve only
+public/, and leave private/ to the program.
 
 A passage with no words is refused as a likely mistake, but never one that any transcript has. So
 it can still be withdrawn if its interview was lost, and added again from a file that's cut short.
@@ -159,8 +160,8 @@ repeat that pulls anything saves an addendum. Every repeat prints the receipt an
 
 A repeat that pulls nothing names, on standard error, each public file that it didn't check.
 
-A file may come back changed, say with other line ends. One that isn't exactly an export is pulled if
-the transcript that was last exported under its name has the passage, even after that export was
+A file may come back changed, say with other line ends. One that isn't exactly an export is pulled
+if the transcript that was last exported under its name has the passage, even after that export was
 pulled or taken out. Otherwise it's someone's own: it holds up nothing, and corrections ignore it.
 That goes by the name alone, so:
 
@@ -168,7 +169,8 @@ That goes by the name alone, so:
   that transcript.
 - **The name's next export ends this.** From then on, a changed file goes with the new transcript.
 - If an older version of the program freed the name, its last export is told by the times of the
-  records in private/exports/. If the archive was copied without those, all the name's exports count.
+  records in private/exports/. If the archive was copied without those, all the name's exports
+  count.
 
 ## How a correction works
 
@@ -221,14 +223,21 @@ Proved, for every input:
   in its contents.
 - **Jobs and corrections (8).** A job starts with the corrections that it reads then. It moves its
   draft into place only if that has all those that it reads in the gate.
+- **Mistakes (14).** `withdraw` only refuses a passage as a likely mistake after a search of the
+  transcripts has found it in none that could be read. That it then gives a receipt is only tested.
 - **Closing (4).** A withdrawal stops and pulls nothing until its passage is in the closed list.
   The list that it saves has every withdrawal that it read there.
+- **Unfinished runs (13).** A withdrawal tries to leave a mark before it waits for its turn. In its
+  turn it only clears marks that it read before its search, and only once there's a receipt. One
+  whose folder was found to have a mark counts as unfinished.
 - **Stopping (2 and 5).** A withdrawal then takes the gate alone. It stops each running job that it
   finds whose pieces have the passage, and no other. That goes by the job's sources as they are now,
   and not by its draft.
-- **Pulling (1 and 3).** It then moves each public file whose transcript it finds to have the
-  passage, and no other. It tries every one, even if another move, or the stopping of jobs, has
+- **Pulling (1, 3 and 12).** It then moves each public file whose transcript it finds to have the
+  passage, each that it finds changed under a name whose last export it finds to be of such a
+  transcript, and no other. It tries every one, even if another move, or the stopping of jobs, has
   failed. A file's transcript is the one that its record names, or else the one of its own name.
+  Finding a name's last export, and telling that a file is changed, are only tested.
 - **Exports' records (7).** Before a job publishes a file, it has saved and synced a record of which
   transcript that's from, with a fingerprint of the cues.
 - **The receipt (1, 5 and 7).** There's no receipt or addendum until:
@@ -244,7 +253,8 @@ Proved, for every input:
 - **Rewording (8 and 9).** Applying corrections to a transcript changes nothing but words. Its cues
   keep their order, times, origins and first wordings, so it has just the passages that it had.
 - **Accepting a correction (9).** The new words are saved, in the gate, only if the cues that it
-  counts as changed have no closed passage. It writes nothing else before that.
+  counts as changed have no closed passage. It writes nothing else before that, and first has those
+  cues compared with the other interviews. The comparison itself is only tested.
 - **Updating the files (8).** Once a correction starts on the files, that step succeeds only if it
   has updated each transcript that it found, looked at each public file, and listed those that it
   left alone. That a correction always gets to this step, and first waits for the jobs in the gate,
@@ -255,8 +265,8 @@ Proved, for every input:
   expected.
 
 The compiler also checks that no other code registers or stops a job, moves a draft into place,
-saves corrections, takes the gate alone or issues a receipt or an addendum, and that only a
-correction can move one file over another (rule 11).
+saves corrections, clears a run's mark, takes the gate alone or issues a receipt or an addendum, and
+that only a correction can move one file over another (rule 11).
 
 Only tested:
 - That the locks keep processes apart, and that the moves and saves survive failures. These are
@@ -267,7 +277,11 @@ Only tested:
   it. The proofs about pulling, records and the receipt rely on these.
 - That jobs don't wait for each other or overwrite each other's work (rule 6), and that a job, a
   withdrawal or a correction that ought to succeed does.
-- Which withdrawals `resume` finishes, and `status` lists as not finished.
+- Which withdrawals `resume` finishes, and `status` lists as not finished, after kills at each file
+  operation, overlapping runs and refusals. That `trace` agrees with `withdraw`.
+- That once a damaged record is put back, all goes as in an archive where it never was damaged.
+- Which withdrawal pulls a changed file, in new and older archives, and that a repeat names it
+  otherwise. Random histories of one public name compare these with a simple model.
 - Telling a running job from a dead one, and a job's putting itself on a receipt at the gate.
 - That a withdrawal finds and stops what it can when a transcript or a job is damaged or out of
   reach, and that its advice after a failure works.

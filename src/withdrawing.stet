@@ -109,7 +109,9 @@ fn check_passage(interview: Transcript, passage: Passage) {
 // Returns whether it has seen the passage in a transcript.
 fn refuse_mistake(archive: Archive, passage: Passage) -> Bool {
   // No passage is called a mistake until every transcript has been searched for it in vain.
-  claim if fails Refusal.no_words(_) or fails Refusal.not_an_interview(_) {
+  claim if fails Refusal.no_words(_)
+      or fails Refusal.not_an_interview(_)
+      or fails Refusal.no_transcript(_) {
     last survey.search(_, sought) returned found
       and sought == passage
       and found.appearances.is_empty()
