@@ -94,7 +94,7 @@
   public. The passage is closed unchecked. If it then turns out to be a likely mistake, `resume`
   refuses it once, and `status` lists it as refused. It stays unfinished while a transcript can't be
   read, and is unfinished again if one that has the passage is put back. An unfinished withdrawal is
-  never refused if it has a receipt, or a run has seen its passage in a transcript. If the
+  never set aside if it has a receipt, or a run has seen its passage in a transcript. If the
   interview's own export is taken out instead, the receipt is issued without that check.
 - If the closed list can't be read, no job or withdrawal runs. That goes for an old copy too, which
   lacks a withdrawal that has a folder in private/withdrawals/. If there's no newer copy, have the
