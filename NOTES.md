@@ -1,13 +1,5 @@
 # Notes
 
-## Open questions
-- **Does rule 13 cover a passage that was closed unchecked, and that no transcript turns out to
-  have?** Today `resume` refuses it once, and later succeeds without it. It's taken up again if a
-  transcript that has it is put back. Until then, an untraced export may be public with its words.
-- **Should `correct` also compare a file with excerpts?** Today it reads only interviews. So if one
-  is lost or cut short, its whole file can still be given to another interview's correction, even
-  with words that have been withdrawn.
-
 ## Rules that must always hold
 1. Once I have my receipt, no managed public file has my withdrawn words, however many excerpts
    they went through.
@@ -27,7 +19,8 @@
 11. No export replaces a public file, even when two ask for the same name at once.
 12. A changed file that comes back is pulled, whether or not I published it with `--as`, unless its
     name has gone to another export.
-13. When `resume` succeeds, every withdrawal that was accepted before it began is finished.
+13. When `resume` succeeds, every withdrawal that was accepted before it began is finished. That
+    leaves out a passage that was closed unchecked, and that no transcript turns out to have.
 14. While any transcript has my words, I can withdraw them.
 
 ## Other rules
@@ -103,7 +96,8 @@
 - `add` keeps only cues' times and words, sorted by start. It refuses a file that an archive
   exported as WebVTT, and one in which more than half the cues have the times and words, present or
   earlier, of cues in one other interview. It names any transcript that it can't read to compare,
-  and goes on. An `add` that has succeeded can always be repeated.
+  and goes on. An `add` that has succeeded can be repeated until a correction changes the
+  interview's words. After that, only a file in the present wording is a repeat.
 - In WebVTT, a line of spaces doesn't end a cue, unless another cue follows with no empty line. If
   only a note follows it, the file is refused, since that could be the narrator's words.
 - A text export turns <v Ann> into "Ann: ", and drops whatever else looks like a tag, even <laughs>.

@@ -198,6 +198,11 @@ Withdrawals work meanwhile, and trace an export in any wording.
   present or earlier, that cues with the same times have in one other interview. **Half or fewer go
   through**, so a true fix that's refused can be given within the whole transcript. It can't compare
   with an interview that's lost or cut short, or with one that can't be read, which it then says.
+- **`correct` compares a file with interviews only,** and not with excerpts. So the whole file of
+  an interview that's lost or cut short can go into another, even with words that were withdrawn.
+- **A passage that was closed unchecked, and that no transcript turns out to have, gets no
+  receipt.** `resume` refuses it once, and later succeeds without it, until a transcript that has it
+  is put back. Meanwhile an untraced export may be public with its words.
 - **Words typed into a cue count as said there.** If a correction copies withdrawn words into
   another cue, they can be published, until that cue is withdrawn too.
 - **Don't give a lost interview's name to another recording.** Corrections and withdrawals go by
