@@ -269,3 +269,47 @@ test "an interview that takes a lost one's name doesn't get its corrections" wit
     expect words_in("opening") == ["cy says 0"]
   })
 }
+
+test "an untidy file is cut, reviewed and withdrawn from, and stays closed with no receipt"
+    with scenarios {
+  scenarios.run(main, autostart: false, () => {
+    write_file(
+      "ann.vtt",
+      "WEBVTT - Ann, on the harbor\r\n\r\nNOTE She asked us to spell it harbor.\r\n\r\n"
+        + "last\r\n00:20.000 --> 00:30.000 align:start\r\n"
+        + "<v Ann>The harbor <00:25.000>froze\r\nthat year.\r\n\r\n"
+        + "00:00.000 --> 00:10.000\r\n<v Ann>We sailed at dawn.\r\n\r\n"
+        + "00:10.000 --> 00:20.000\r\n<v Ann>My brother hid the money.\r\n",
+    )
+
+    expect succeed("init") + succeed("add ann ann.vtt") == ""
+    expect_message("cut edge ann@0:05-0:25", exit_code: 0, message: "crosses")
+
+    draft = """
+      00:00:05.000-00:00:15.000 from ann@00:00:10.000-00:00:20.000
+        <v Ann>My brother hid the money.
+      00:00:15.000-00:00:25.000 from ann@00:00:20.000-00:00:30.000
+        <v Ann>The harbor froze
+        that year.
+
+      """
+    editor = start_review("combine reel edge ann@0:20-0:30")
+    expect answer(editor, "y") == 0 and editor.stdout() == draft
+    expect editor.stderr().contains("reel")
+
+    expect_message("withdraw reel@0:05-0:15", exit_code: 1, message: "excerpt")
+    put("private/transcripts/cy.json", "damaged\n")
+    expect_message("withdraw ann@0:12-0:15", exit_code: 1, message: "resume")
+    expect not names_in("private/withdrawals/1").has("receipt.txt")
+    expect succeed("show reel")
+      == draft.replace("<v Ann>My brother hid the money.", "[closed by withdrawal 1]")
+    expect_message("export reel --as winter", exit_code: 3, message: "withdrawn")
+  })
+}
+
+// Runs a command that has to print nothing but a message, and leave the public folder empty.
+fn expect_message(command: Str, exit_code: Int, message: Str) {
+  outcome = run(command)
+  expect (outcome.exit_code, outcome.stdout) == (exit_code, "") and outcome.stderr.contains(message)
+  expect names_in("public").is_empty()
+}
