@@ -16,6 +16,7 @@ import file_details
 import io
 import json { Json }
 import ./ledger { Withdrawal }
+import ./records/by_contents { Digest }
 import ./refusal { Refusal }
 import ./transcript { Name, Transcript }
 
@@ -75,7 +76,14 @@ pub fn Archive.correction_draft(self) -> Path { "{@corrections_folder()}/draft" 
 
 pub fn Archive.fingerprint_file(self, hash: Str) -> Path { "{@root}/private/fingerprints/{hash}" }
 pub fn Archive.exports_folder(self) -> Path { "{@root}/private/exports" }
-pub fn Archive.export_record(self, key: Str) -> Path { "{@exports_folder()}/{key}.json" }
+
+pub fn Archive.contents_record(self, digest: Digest) -> Path {
+  "{@exports_folder()}/{digest.hex}.json"
+}
+
+pub fn Archive.latest_record(self, file_name: Str) -> Path {
+  "{@exports_folder()}/{file_name}.json"
+}
 
 pub fn Archive.former_record(self, file_name: Str) -> Path {
   "{@exports_folder()}/{file_name}.former"

@@ -12,18 +12,14 @@
 // Jobs take no lock on a name, and only a rename decides who gets it. So until a job has won, it
 // doesn't replace the latest record, but saves a pending one beside it.
 import codec
-import file_details
 import io
 import json { Json }
 import sha256 { Sha256 }
 import ./archive { Archive, read_record }
 import ./formats { Format }
-import ./holds
+import ./records/by_contents { Digest, digest_of, read_digest }
 import ./refusal { Refusal }
 import ./transcript { Cue, Name, interviews_in }
-
-// What's in the record of an unknown edit, once its name has gone to another export.
-const unknown_for_good = "unknown\n"
 
 // A public file, and the transcript that it's made from.
 pub data Export { file_name: Text, transcript: Name }
@@ -113,7 +109,7 @@ pub fn propose(
   claim if succeeds {
     is_source_of(result, export, cues)
       and io.save(pending_file(archive, export.file_name, job_id)) returned _
-      and io.save(version_file(archive, export.file_name, contents)) returned _
+      and io.save(by_contents.record_for(archive, export.file_name, contents)) returned _
   }
 
   // Both records have that source, and the name's latest isn't touched, since the job may yet lose.
@@ -123,7 +119,7 @@ pub fn propose(
       and saved == text.bytes
       and is_source_of(source, export, cues)
       and (file == pending_file(archive, export.file_name, job_id)
-        or file == version_file(archive, export.file_name, contents))
+        or file == by_contents.record_for(archive, export.file_name, contents))
   }
 
   io.make_folders(archive.exports_folder())  // An older archive has neither.
@@ -131,13 +127,13 @@ pub fn propose(
   source = Source.of(export, cues)
   encoded = json.encode(source)
   io.save(pending_file(archive, export.file_name, job_id), encoded)
-  io.save(version_file(archive, export.file_name, contents), encoded)
+  io.save(by_contents.record_for(archive, export.file_name, contents), encoded)
   source
 }
 
 // For a file that has got its name.
 pub fn confirm(archive: Archive, file_name: Str, source: Source) {
-  io.save(archive.export_record(file_name), json.encode(source))
+  io.save(archive.latest_record(file_name), json.encode(source))
   clear_pending(archive, file_name)
 }
 
@@ -162,10 +158,10 @@ pub fn record(archive: Archive, export: Export, contents: Str, cues: [Cue]) {
 // For a file that was public already, with just these contents. It keeps the source that it had.
 pub fn record_repeat(archive: Archive, export: Export, contents: Str, cues: [Cue]) {
   file_name = export.file_name
-  key = key_for(file_name, contents)
-  is_unrecorded = not io.exists(archive.export_record(key))
-  if is_unrecorded and export.is_renamed() and is_own_export(archive, file_name, key) { return }
-  known = read_source(archive.export_record(key)) catch Refusal(_) { none }
+  digest = digest_of(file_name, contents)
+  is_unrecorded = not io.exists(archive.contents_record(digest))
+  if is_unrecorded and export.is_renamed() and is_own_export(archive, file_name, digest) { return }
+  known = read_source(archive.contents_record(digest)) catch Refusal(_) { none }
   save(archive, file_name, contents, known else Source.of(export, cues))
   clear_pending(archive, file_name)
 }
@@ -179,66 +175,48 @@ fn save(archive: Archive, file_name: Str, contents: Str, source: Source) {
   }
 
   claim if succeeds {
-    io.save(archive.export_record(file_name)) returned _
-      and io.save(version_file(archive, file_name, contents)) returned _
+    io.save(archive.latest_record(file_name)) returned _
+      and io.save(by_contents.record_for(archive, file_name, contents)) returned _
   }
 
   io.make_folders(archive.exports_folder())  // An older archive has none.
   encoded = json.encode(source)
-  io.save(archive.export_record(file_name), encoded)
-  io.save(version_file(archive, file_name, contents), encoded)
+  io.save(archive.latest_record(file_name), encoded)
+  io.save(by_contents.record_for(archive, file_name, contents), encoded)
 }
 
 // Returns none if the public file of this name isn't known to be an export.
 pub fn source_of(archive: Archive, file_name: Str) -> Source? {
   claim never uses files except [files.read]
 
-  source = find_source(archive, file_name, key_of(file_name, archive.public_file(file_name)))
-  _ = read_source(archive.export_record(file_name))  // Damage to either record is reported.
+  source = find_source(archive, file_name, read_digest(file_name, archive.public_file(file_name)))
+  _ = read_source(archive.latest_record(file_name))  // Damage to either record is reported.
   source
 }
 
-// `key` stands for the file's contents, if they could be read.
-fn find_source(archive: Archive, file_name: Str, key: Text?) -> Source? {
-  if key is some(known) and read_version(archive, file_name, known) is some(version) {
-    return version
+// `digest` is none if the file couldn't be read.
+fn find_source(archive: Archive, file_name: Str, digest: Digest?) -> Source? {
+  if digest is some(known) and by_contents.load(archive, file_name, known) is some(source) {
+    return source
   }
 
-  if is_unknown_edit(archive, file_name, key) { fail Refusal.unknown_edit }
+  if is_unknown_edit(archive, file_name, digest) { fail Refusal.unknown_edit }
   latest = try latest_source(archive, file_name)
-  if latest.transcript is not none and is_own_export(archive, file_name, key) { return none }
+  if latest.transcript is not none and is_own_export(archive, file_name, digest) { return none }
   Source { ..latest, is_edited: true }
 }
 
-// Reads the record that goes by a file's contents.
-fn read_version(archive: Archive, file_name: Str, key: Str) -> Source? {
-  record = archive.export_record(key)
-  read_source(record) catch Refusal(damage) {
-    contents = io.read(record)
-    if contents == unknown_for_good.bytes { fail Refusal.unknown_edit }
-
-    // That's how older versions of the program noted an unknown edit.
-    if contents.is_empty() and holds.had_no_record(archive, file_name) { return none }
-    fail damage
-  }
-}
-
-// A damaged record counts, since it may yet be put back.
-fn has_version(archive: Archive, file_name: Str, key: Str) -> Bool {
-  (read_version(archive, file_name, key) is not none) catch Refusal(_) { true }
-}
-
 // Whether these contents are still waiting for their name's record, which has been removed since.
-fn is_unknown_edit(archive: Archive, file_name: Str, key: Text?) -> Bool {
-  key is some(known)
-    and not io.exists(archive.export_record(file_name))
+fn is_unknown_edit(archive: Archive, file_name: Str, digest: Digest?) -> Bool {
+  digest is some(known)
+    and not io.exists(archive.latest_record(file_name))
     and unknown_edits(archive, file_name).has(known)
 }
 
-fn unknown_edits(archive: Archive, file_name: Str) -> List<Text> {
+fn unknown_edits(archive: Archive, file_name: Str) -> List<Digest> {
   file = archive.unknown_edits_file(file_name)
-  keys = io.read_text(file) catch io.Error { reason: :missing, .. } { return [] }
-  keys.lines().map(key => copy key)
+  text = io.read_text(file) catch io.Error { reason: :missing, .. } { return [] }
+  text.lines().map(line => Digest { hex: line })
 }
 
 // For a name whose record is about to be removed, or replaced by a new export's.
@@ -246,17 +224,18 @@ pub fn settle_unknown_edits(archive: Archive, file_name: Str, is_new_export: Boo
   claim never uses files except [files.read, io.save, io.remove]
   claim before io.remove(file, _) { file == archive.unknown_edits_file(file_name) }
   claim before io.save(file, _, _) {
-    last has_version(_, _, key) returned false and file == archive.export_record(key)
+    last by_contents.has_record(_, _, digest) returned false
+      and file == archive.contents_record(digest)
   }
 
-  keys = unknown_edits(archive, file_name)
-  if keys.is_empty() { return }
+  digests = unknown_edits(archive, file_name)
+  if digests.is_empty() { return }
   is_back = (latest_source(archive, file_name) is not none) catch Refusal(_) { false }
   if not is_back {
     if not is_new_export { return }
-    for key in keys {
-      if has_version(archive, file_name, key) { continue }
-      io.save(archive.export_record(key), unknown_for_good)
+    for digest in digests {
+      if by_contents.has_record(archive, file_name, digest) { continue }
+      by_contents.save_as_unknown(archive, digest)
     }
   }
 
@@ -266,7 +245,7 @@ pub fn settle_unknown_edits(archive: Archive, file_name: Str, is_new_export: Boo
 // A job that was killed may or may not have got the name, so its pending record has to agree.
 fn latest_source(archive: Archive, file_name: Str) -> Source? {
   // A job confirms its record before it clears the pending ones, so these are read first.
-  records = pending_files(archive, file_name) + [archive.export_record(file_name)]
+  records = pending_files(archive, file_name) + [archive.latest_record(file_name)]
   sources = records.filter_map(file => read_source(file))
   first = try sources.first()
   if sources.any(source => source.transcript != first.transcript) { fail Refusal.contested }
@@ -292,9 +271,9 @@ pub fn transcript_of(archive: Archive, file_name: Str, file: Path) -> Name? {
   }
 
   (stem, _) = try formats.parse_file_name(file_name)
-  key = key_of(file_name, file) catch _ { none }
-  source = find_source(archive, file_name, key) catch _ {
-    return if is_own_export(archive, file_name, key) { stem } else { none }
+  digest = read_digest(file_name, file) catch _ { none }
+  source = find_source(archive, file_name, digest) catch _ {
+    return if is_own_export(archive, file_name, digest) { stem } else { none }
   }
 
   owner(source, stem)
@@ -302,11 +281,11 @@ pub fn transcript_of(archive: Archive, file_name: Str, file: Path) -> Name? {
 
 // Whether these contents are exactly what the transcript of the file's name makes, or made before
 // any correction. That's all there is to know an export by if it has no record.
-fn is_own_export(archive: Archive, file_name: Str, key: Text?) -> Bool {
+fn is_own_export(archive: Archive, file_name: Str, digest: Digest?) -> Bool {
   (stem, format) = formats.parse_file_name(file_name) else return false
   transcript = archive.transcript(stem) catch _ { return false }
-  key == key_for(file_name, format.write(transcript.cues))
-    or key == key_for(file_name, format.write(as_exported(none, transcript.cues)))
+  digest == digest_of(file_name, format.write(transcript.cues))
+    or digest == digest_of(file_name, format.write(as_exported(none, transcript.cues)))
 }
 
 // Whether the public file is an export of these cues, in whichever wording it was given. This reads
@@ -314,9 +293,9 @@ fn is_own_export(archive: Archive, file_name: Str, key: Text?) -> Bool {
 pub fn is_unedited(archive: Archive, file_name: Str, format: Format, cues: [Cue]) -> Bool {
   claim never uses files except [files.read]
 
-  key = key_of(file_name, archive.public_file(file_name)) else return false
-  source = read_version(archive, file_name, key)
-  key == key_for(file_name, format.write(as_exported(source, cues)))
+  digest = read_digest(file_name, archive.public_file(file_name)) else return false
+  source = by_contents.load(archive, file_name, digest)
+  digest == digest_of(file_name, format.write(as_exported(source, cues)))
 }
 
 // Whether the public file is other than exactly an export. If the record of its contents or its
@@ -324,9 +303,9 @@ pub fn is_unedited(archive: Archive, file_name: Str, format: Format, cues: [Cue]
 pub fn is_changed(archive: Archive, file_name: Str) -> Bool {
   claim never uses files except [files.read]
 
-  key = key_of(file_name, archive.public_file(file_name)) catch _ { none }
-  source = find_source(archive, file_name, key) catch e { return e is Refusal(:unknown_edit) }
-  source?.is_edited else (not is_own_export(archive, file_name, key))
+  digest = read_digest(file_name, archive.public_file(file_name)) catch _ { none }
+  source = find_source(archive, file_name, digest) catch e { return e is Refusal(:unknown_edit) }
+  source?.is_edited else (not is_own_export(archive, file_name, digest))
 }
 
 // Returns the transcript that was last exported under this name, even if its file has left. The
@@ -335,7 +314,7 @@ pub fn last_exported(archive: Archive, file_name: Str) -> List<Name> {
   claim never uses files except [files.read]
 
   (stem, _) = formats.parse_file_name(file_name) else return []
-  if read_source(archive.export_record(file_name)) is some(latest) { return [owner(latest, stem)] }
+  if read_source(archive.latest_record(file_name)) is some(latest) { return [owner(latest, stem)] }
   former = read_record<Former>(archive.former_record(file_name)) catch e {
     if e is io.Error(failure) and failure.reason is not :missing { fail failure }
     return []
@@ -346,22 +325,25 @@ pub fn last_exported(archive: Archive, file_name: Str) -> List<Name> {
 
 // For an export that's about to leave, after which its name may go to another. If it was edited by
 // hand, it will still be known should it come back.
-pub fn keep_public_version(archive: Archive, file_name: Str) {
+pub fn remember_contents(archive: Archive, file_name: Str) {
   claim never uses files except [files.read, io.save]
   claim before io.save(file, _, _) {
     file == archive.unknown_edits_file(file_name)
-      or any key: Text { file == archive.export_record(key) }
+      or any digest: Digest { file == archive.contents_record(digest) }
   }
 
-  key = key_of(file_name, archive.public_file(file_name)) else return
-  if has_version(archive, file_name, key) { return }
-  source = find_source(archive, file_name, key) catch Refusal(_) {
-    var keys = unknown_edits(archive, file_name)
-    keys.push_unique(key)
-    return io.save(archive.unknown_edits_file(file_name), keys.join("\n"))
+  digest = read_digest(file_name, archive.public_file(file_name)) else return
+  if by_contents.has_record(archive, file_name, digest) { return }
+  source = find_source(archive, file_name, digest) catch Refusal(_) {
+    var digests = unknown_edits(archive, file_name)
+    digests.push_unique(digest)
+    return io.save(
+      archive.unknown_edits_file(file_name),
+      digests.map(listed => copy listed.hex).join("\n"),
+    )
   }
 
-  if source is some(known) { io.save(archive.export_record(key), json.encode(known)) }
+  if source is some(known) { io.save(archive.contents_record(digest), json.encode(known)) }
 }
 
 // Once an export has left, a file with new contents under its name is someone's own.
@@ -369,7 +351,7 @@ pub fn release_name(archive: Archive, file_name: Str) {
   claim never uses files except [files.read, save_former, settle_unknown_edits, io.remove, confirm]
   claim before io.remove(_, _) { io.exists(archive.public_file(file_name)) returned false }
   claim before io.remove(file, _) {
-    file == archive.export_record(file_name)
+    file == archive.latest_record(file_name)
       or file == archive.former_record(file_name)
       or file == archive.unknown_edits_file(file_name)
       or any name: Text {
@@ -381,12 +363,14 @@ pub fn release_name(archive: Archive, file_name: Str) {
   if io.exists(file) { return }
   save_former(archive, file_name)
   settle_unknown_edits(archive, file_name, is_new_export: false)
-  io.remove(archive.export_record(file_name))
+  io.remove(archive.latest_record(file_name))
   clear_pending(archive, file_name)
 
   // A job may have taken the name in the meantime.
-  key = key_of(file_name, file) else return
-  if read_version(archive, file_name, key) is some(source) { confirm(archive, file_name, source) }
+  digest = read_digest(file_name, file) else return
+  if by_contents.load(archive, file_name, digest) is some(source) {
+    confirm(archive, file_name, source)
+  }
 }
 
 fn save_former(archive: Archive, file_name: Str) {
@@ -396,7 +380,7 @@ fn save_former(archive: Archive, file_name: Str) {
 
   (stem, _) = formats.parse_file_name(file_name) else return
   pending = pending_files(archive, file_name)
-  if pending.is_empty() and not io.exists(archive.export_record(file_name)) { return }
+  if pending.is_empty() and not io.exists(archive.latest_record(file_name)) { return }
 
   // A job that was killed may or may not have got the name.
   transcripts = {
@@ -429,28 +413,6 @@ fn clear_pending(archive: Archive, file_name: Str) {
   for file in pending_files(archive, file_name) { io.remove(file) }
 }
 
-// Returns none for a link that leads nowhere, or whatever else can't be read as a file.
-pub fn key_of(file_name: Str, file: Path) -> Text? {
-  var hash = start_hash(file_name)
-  opened = file_details.open_regular_file(file) catch _ { return none }
-  opened.read_with(f: part => hash.add(part))
-  codec.hex(hash.digest())
-}
-
 pub fn read_source(file: Path) -> Source? {
   read_record<Source>(file) catch io.Error { reason: :missing, .. } { return none }
-}
-
-fn version_file(archive: Archive, file_name: Str, contents: Str) -> Path {
-  archive.export_record(key_for(file_name, contents))
-}
-
-pub fn key_for(file_name: Str, contents: Str) -> Text {
-  codec.hex(start_hash(file_name).digest_with(contents))
-}
-
-fn start_hash(file_name: Str) -> Sha256 {
-  var hash = Sha256.new()
-  hash.add("{file_name}\n")
-  hash
 }

@@ -15,7 +15,7 @@ pub fn add(archive: Archive, withdrawal: Withdrawal, files: [Untraced]) {
   folder = archive.untraced_folder(withdrawal)
   io.make_folders(folder)
   for file in files {
-    exports.keep_public_version(archive, file.file_name)
+    exports.remember_contents(archive, file.file_name)
     io.save("{folder}/{note_name(file)}", json.encode(file))
   }
 

@@ -13,6 +13,7 @@ import ./holds
 import ./inspection
 import ./ledger { Withdrawal }
 import ./pulls
+import ./records/by_contents { Digest, digest_of, read_digest }
 import ./transcript { Name }
 
 // A transcript that has been exported under this name, and when.
@@ -76,8 +77,8 @@ fn Departures.add(edit self, archive: Archive, withdrawal: Withdrawal, file_name
     if not file_names.has(pull.file_name) { continue }
     names.push(pull.file_name)
     kept = archive.pulled_file(withdrawal, pull.file_name, pull.version)
-    key = (exports.key_of(pull.file_name, kept) catch _ { none }) else continue
-    if recorded_use(archive, pull.file_name, key) is some(use) { @pulled.push(use) }
+    digest = (read_digest(pull.file_name, kept) catch _ { none }) else continue
+    if recorded_use(archive, pull.file_name, digest) is some(use) { @pulled.push(use) }
   }
 
   for file in holds.all(archive, withdrawal) catch _ { List<inspection.Untraced>() } {
@@ -96,7 +97,8 @@ fn Departures.add(edit self, archive: Archive, withdrawal: Withdrawal, file_name
 
 fn all_sources(archive: Archive) -> List<Source> {
   io.list_names(archive.exports_folder()).filter_map(name => {
-    exports.read_source(archive.export_record(try name.strip_suffix(".json"))) catch _ { none }
+    if not name.ends_with(".json") { return none }
+    exports.read_source("{archive.exports_folder()}/{name}") catch _ { none }
   })
 }
 
@@ -127,8 +129,8 @@ fn uses_by(
       exported = exports.as_exported(source, copy cues)
       for file_name in possible {
         (_, format) = formats.parse_file_name(file_name) else continue
-        key = exports.key_for(file_name, format.write(exported))
-        use = recorded_use(archive, file_name, key) else continue
+        digest = digest_of(file_name, format.write(exported))
+        use = recorded_use(archive, file_name, digest) else continue
         uses.push(Use { ..use, is_misdated: closed is some(time) and time < use.time })
       }
     }
@@ -137,9 +139,9 @@ fn uses_by(
   uses
 }
 
-fn recorded_use(archive: Archive, file_name: Str, key: Str) -> Use? {
+fn recorded_use(archive: Archive, file_name: Str, digest: Digest) -> Use? {
   (stem, _) = try formats.parse_file_name(file_name)
-  record = archive.export_record(key)
+  record = archive.contents_record(digest)
   (source, stat) = (exports.read_source(record), io.stat(record)) catch _ { return none }
   Use { file_name, transcript: exports.owner(try source, stem), time: (try stat).modified.moment() }
 }

@@ -30,7 +30,7 @@ claim never uses archives.Archive.public_file except [
   inspection.inspect,
   survey.Survey.public_copies,
   exports.release_name,
-  exports.keep_public_version,
+  exports.remember_contents,
 ]
 
 claim never uses archives.Archive.public_folder except [

@@ -361,7 +361,7 @@ fn pull_files(archive: Archive, withdrawal: Withdrawal, found: Survey) -> Size {
     files.read,
     ledger.withdrawals,
     pulls.note_positions,
-    exports.keep_public_version,
+    exports.remember_contents,
     io.rename_new,
     io.sync,
   ]
@@ -384,7 +384,7 @@ fn pull_files(archive: Archive, withdrawal: Withdrawal, found: Survey) -> Size {
         and (was_pulled(withdrawal, earlier.file_name) or not failures.is_empty())
     }
 
-    exports.keep_public_version(archive, file.file_name) catch e { failures.push(e) }
+    exports.remember_contents(archive, file.file_name) catch e { failures.push(e) }
     version = unlisted_version(tally, file.file_name)
     pull_file(archive, withdrawal, file.file_name, version) catch e { failures.push(e) }
   }
