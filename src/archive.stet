@@ -1,15 +1,29 @@
 // Where an archive keeps its files.
 //
-//   public/NAME.vtt, .txt    what readers may see
+//   public/FILE              what readers may see: NAME.vtt or NAME.txt
 //   private/
 //     transcripts/NAME.json  interviews and excerpts, in which only words ever change
-//     corrections/NAME.json  the present and earlier words of an interview's corrected cues
-//     fingerprints/HASH      the name of the interview that has these cues
-//     exports/               what each public file was exported from
-//     pending/FILE.ID        the same, for job ID's FILE, until it's known who got that name
+//     corrections/
+//       NAME.json            the present and earlier words of an interview's corrected cues
+//       draft                the file with which a correction is about to replace an export
+//     fingerprints/HASH      the name of the interview that has these times and words
+//     exports/
+//       DIGEST.json          the source of the FILE with these contents (records/by_contents.stet)
+//       FILE.json            the source of the latest export as FILE (records/latest.stet)
+//       FILE.former          its transcript, once that name has been freed (records/former.stet)
+//       FILE.unknown         the edits that wait for FILE.json (records/unknown_edits.stet)
+//       all-recorded         says that the archive has recorded its exports from the start
+//     pending/FILE.ID        the source of job ID's FILE, for now (records/pending.stet)
 //     withdrawals.json       the passages that are closed
-//     withdrawals/N/         a withdrawal's pulled/ files, stopped/ jobs, notes of untraced/ files,
-//                            marks of unfinished runs, and refusal, or receipt and addenda
+//     withdrawals/N/
+//       run-ID, held         signs that the withdrawal isn't finished
+//       refused.txt          why it was set aside as a likely mistake
+//       stopped/ID.json      the jobs that it has stopped
+//       pulled/FILE          the files that it has pulled, then FILE.2 and so on
+//       positions.json       where the passage was in each of those
+//       untraced/HASH.json   notes of the untraced files that have held it up
+//       receipt.txt          its receipt, and then addendum-1.txt and so on
+//       tally-0.json         the pulls that its receipt lists, and then one for each addendum
 //     jobs/ID/               a job's registration and draft
 //     locks/NAME/            empty folders to lock
 import file_details
@@ -96,7 +110,6 @@ pub fn Archive.unknown_edits_file(self, file_name: Str) -> Path {
 pub fn Archive.pending_folder(self) -> Path { "{@root}/private/pending" }
 pub fn Archive.pending_record(self, name: Str) -> Path { "{@pending_folder()}/{name}" }
 
-// Only an archive that has recorded its exports from the start has this file.
 pub fn Archive.all_recorded_file(self) -> Path { "{@exports_folder()}/all-recorded" }
 
 pub fn Archive.ledger_file(self) -> Path { "{@root}/private/withdrawals.json" }

@@ -1,16 +1,5 @@
 // Remembers what each public file was exported from. Its name isn't enough to go by, since people
 // choose that, and delete transcripts and make them again.
-//
-// A source is saved twice. One record goes by the file's contents, and so outlasts later exports
-// under that name. The other is the name's latest, for a file that has been edited by hand, and is
-// removed once a withdrawal has seen that file leave. Its transcript's name is then kept in a
-// former record, in case the file comes back changed.
-//
-// An edited file that holds up a withdrawal for want of its name's record is listed as unknown, so
-// that it stays untraced if it leaves and comes back. That ends as soon as the record is put back.
-//
-// Jobs take no lock on a name, and only a rename decides who gets it. So until a job has won, it
-// doesn't replace the latest record, but saves a pending one beside it.
 import codec
 import io
 import json { Json }
@@ -18,6 +7,10 @@ import sha256 { Sha256 }
 import ./archive { Archive, read_record }
 import ./formats { Format }
 import ./records/by_contents { Digest, digest_of, read_digest }
+import ./records/former
+import ./records/latest
+import ./records/pending
+import ./records/unknown_edits
 import ./refusal { Refusal }
 import ./transcript { Cue, Name, interviews_in }
 
@@ -38,11 +31,6 @@ pub data Source {
 }
 
 pub Source is Json { is_saved = true }
-
-// What was last exported under a free name. It has more than one if an export was interrupted.
-data Former { transcripts: List<Name> }
-
-Former is Json { is_saved = true }
 
 fn Source.of(export: Export, cues: [Cue]) -> Source {
   claim is_source_of(result, export, cues)
@@ -108,7 +96,7 @@ pub fn propose(
 ) -> Source {
   claim if succeeds {
     is_source_of(result, export, cues)
-      and io.save(pending_file(archive, export.file_name, job_id)) returned _
+      and io.save(pending.record_for(archive, export.file_name, job_id)) returned _
       and io.save(by_contents.record_for(archive, export.file_name, contents)) returned _
   }
 
@@ -118,7 +106,7 @@ pub fn propose(
       and last json.encode<Source>(source) returned text
       and saved == text.bytes
       and is_source_of(source, export, cues)
-      and (file == pending_file(archive, export.file_name, job_id)
+      and (file == pending.record_for(archive, export.file_name, job_id)
         or file == by_contents.record_for(archive, export.file_name, contents))
   }
 
@@ -126,20 +114,9 @@ pub fn propose(
   io.make_folders(archive.pending_folder())
   source = Source.of(export, cues)
   encoded = json.encode(source)
-  io.save(pending_file(archive, export.file_name, job_id), encoded)
+  io.save(pending.record_for(archive, export.file_name, job_id), encoded)
   io.save(by_contents.record_for(archive, export.file_name, contents), encoded)
   source
-}
-
-// For a file that has got its name.
-pub fn confirm(archive: Archive, file_name: Str, source: Source) {
-  io.save(archive.latest_record(file_name), json.encode(source))
-  clear_pending(archive, file_name)
-}
-
-// For a job that has lost the name to another.
-pub fn retract(archive: Archive, file_name: Str, job_id: Str) {
-  io.remove(pending_file(archive, file_name, job_id))
 }
 
 // For a file that's public already, or is about to replace another of the same transcript.
@@ -163,7 +140,7 @@ pub fn record_repeat(archive: Archive, export: Export, contents: Str, cues: [Cue
   if is_unrecorded and export.is_renamed() and is_own_export(archive, file_name, digest) { return }
   known = read_source(archive.contents_record(digest)) catch Refusal(_) { none }
   save(archive, file_name, contents, known else Source.of(export, cues))
-  clear_pending(archive, file_name)
+  pending.clear(archive, file_name)
 }
 
 fn save(archive: Archive, file_name: Str, contents: Str, source: Source) {
@@ -190,7 +167,7 @@ pub fn source_of(archive: Archive, file_name: Str) -> Source? {
   claim never uses files except [files.read]
 
   source = find_source(archive, file_name, read_digest(file_name, archive.public_file(file_name)))
-  _ = read_source(archive.latest_record(file_name))  // Damage to either record is reported.
+  _ = latest.load(archive, file_name)  // Damage to either record is reported.
   source
 }
 
@@ -200,56 +177,13 @@ fn find_source(archive: Archive, file_name: Str, digest: Digest?) -> Source? {
     return source
   }
 
-  if is_unknown_edit(archive, file_name, digest) { fail Refusal.unknown_edit }
-  latest = try latest_source(archive, file_name)
-  if latest.transcript is not none and is_own_export(archive, file_name, digest) { return none }
-  Source { ..latest, is_edited: true }
-}
-
-// Whether these contents are still waiting for their name's record, which has been removed since.
-fn is_unknown_edit(archive: Archive, file_name: Str, digest: Digest?) -> Bool {
-  digest is some(known)
-    and not io.exists(archive.latest_record(file_name))
-    and unknown_edits(archive, file_name).has(known)
-}
-
-fn unknown_edits(archive: Archive, file_name: Str) -> List<Digest> {
-  file = archive.unknown_edits_file(file_name)
-  text = io.read_text(file) catch io.Error { reason: :missing, .. } { return [] }
-  text.lines().map(line => Digest { hex: line })
-}
-
-// For a name whose record is about to be removed, or replaced by a new export's.
-pub fn settle_unknown_edits(archive: Archive, file_name: Str, is_new_export: Bool) {
-  claim never uses files except [files.read, io.save, io.remove]
-  claim before io.remove(file, _) { file == archive.unknown_edits_file(file_name) }
-  claim before io.save(file, _, _) {
-    last by_contents.has_record(_, _, digest) returned false
-      and file == archive.contents_record(digest)
+  if digest is some(known) and unknown_edits.is_waiting(archive, file_name, known) {
+    fail Refusal.unknown_edit
   }
 
-  digests = unknown_edits(archive, file_name)
-  if digests.is_empty() { return }
-  is_back = (latest_source(archive, file_name) is not none) catch Refusal(_) { false }
-  if not is_back {
-    if not is_new_export { return }
-    for digest in digests {
-      if by_contents.has_record(archive, file_name, digest) { continue }
-      by_contents.save_as_unknown(archive, digest)
-    }
-  }
-
-  io.remove(archive.unknown_edits_file(file_name))
-}
-
-// A job that was killed may or may not have got the name, so its pending record has to agree.
-fn latest_source(archive: Archive, file_name: Str) -> Source? {
-  // A job confirms its record before it clears the pending ones, so these are read first.
-  records = pending_files(archive, file_name) + [archive.latest_record(file_name)]
-  sources = records.filter_map(file => read_source(file))
-  first = try sources.first()
-  if sources.any(source => source.transcript != first.transcript) { fail Refusal.contested }
-  first
+  original = try latest.load_uncontested(archive, file_name)
+  if original.transcript is not none and is_own_export(archive, file_name, digest) { return none }
+  Source { ..original, is_edited: true }
 }
 
 // Returns the transcript to which this file belongs, whether it's public or has been pulled, or
@@ -308,21 +242,6 @@ pub fn is_changed(archive: Archive, file_name: Str) -> Bool {
   source?.is_edited else (not is_own_export(archive, file_name, digest))
 }
 
-// Returns the transcript that was last exported under this name, even if its file has left. The
-// list is empty if no record says.
-pub fn last_exported(archive: Archive, file_name: Str) -> List<Name> {
-  claim never uses files except [files.read]
-
-  (stem, _) = formats.parse_file_name(file_name) else return []
-  if read_source(archive.latest_record(file_name)) is some(latest) { return [owner(latest, stem)] }
-  former = read_record<Former>(archive.former_record(file_name)) catch e {
-    if e is io.Error(failure) and failure.reason is not :missing { fail failure }
-    return []
-  }
-
-  former.transcripts
-}
-
 // For an export that's about to leave, after which its name may go to another. If it was edited by
 // hand, it will still be known should it come back.
 pub fn remember_contents(archive: Archive, file_name: Str) {
@@ -335,12 +254,7 @@ pub fn remember_contents(archive: Archive, file_name: Str) {
   digest = read_digest(file_name, archive.public_file(file_name)) else return
   if by_contents.has_record(archive, file_name, digest) { return }
   source = find_source(archive, file_name, digest) catch Refusal(_) {
-    var digests = unknown_edits(archive, file_name)
-    digests.push_unique(digest)
-    return io.save(
-      archive.unknown_edits_file(file_name),
-      digests.map(listed => copy listed.hex).join("\n"),
-    )
+    return unknown_edits.add(archive, file_name, digest)
   }
 
   if source is some(known) { io.save(archive.contents_record(digest), json.encode(known)) }
@@ -348,69 +262,35 @@ pub fn remember_contents(archive: Archive, file_name: Str) {
 
 // Once an export has left, a file with new contents under its name is someone's own.
 pub fn release_name(archive: Archive, file_name: Str) {
-  claim never uses files except [files.read, save_former, settle_unknown_edits, io.remove, confirm]
+  claim never uses files except [
+    files.read,
+    former.save,
+    unknown_edits.clear_if_record_is_back,
+    io.remove,
+    latest.confirm,
+  ]
   claim before io.remove(_, _) { io.exists(archive.public_file(file_name)) returned false }
   claim before io.remove(file, _) {
     file == archive.latest_record(file_name)
       or file == archive.former_record(file_name)
       or file == archive.unknown_edits_file(file_name)
       or any name: Text {
-        name.starts_with(pending_prefix(file_name)) and file == archive.pending_record(name)
+        name.starts_with(pending.prefix(file_name)) and file == archive.pending_record(name)
       }
   }
 
   file = archive.public_file(file_name)
   if io.exists(file) { return }
-  save_former(archive, file_name)
-  settle_unknown_edits(archive, file_name, is_new_export: false)
+  former.save(archive, file_name)
+  unknown_edits.clear_if_record_is_back(archive, file_name)
   io.remove(archive.latest_record(file_name))
-  clear_pending(archive, file_name)
+  pending.clear(archive, file_name)
 
   // A job may have taken the name in the meantime.
   digest = read_digest(file_name, file) else return
   if by_contents.load(archive, file_name, digest) is some(source) {
-    confirm(archive, file_name, source)
+    latest.confirm(archive, file_name, source)
   }
-}
-
-fn save_former(archive: Archive, file_name: Str) {
-  claim never uses files except [files.read, io.save, io.remove]
-  claim before io.save(file, _, durable) { file == archive.former_record(file_name) and durable }
-  claim before io.remove(file, _) { file == archive.former_record(file_name) }
-
-  (stem, _) = formats.parse_file_name(file_name) else return
-  pending = pending_files(archive, file_name)
-  if pending.is_empty() and not io.exists(archive.latest_record(file_name)) { return }
-
-  // A job that was killed may or may not have got the name.
-  transcripts = {
-    last_exported(archive, file_name)
-      + pending.filter_map(file => owner(try read_source(file), stem))
-  } catch Refusal(_) {
-    return io.remove(archive.former_record(file_name))  // It may be out of date.
-  }
-
-  io.save(archive.former_record(file_name), json.encode(Former { transcripts }))
-}
-
-fn pending_prefix(file_name: Str) -> Text { "{file_name}." }
-
-fn pending_file(archive: Archive, file_name: Str, job_id: Str) -> Path {
-  archive.pending_record(pending_prefix(file_name) + job_id)
-}
-
-fn pending_files(archive: Archive, file_name: Str) -> List<Path> {
-  names = io.list_names(archive.pending_folder()) catch io.Error { reason: :missing, .. } {
-    return []
-  }
-
-  names
-    .filter(name => name.starts_with(pending_prefix(file_name)))
-    .map(name => archive.pending_record(name))
-}
-
-fn clear_pending(archive: Archive, file_name: Str) {
-  for file in pending_files(archive, file_name) { io.remove(file) }
 }
 
 pub fn read_source(file: Path) -> Source? {

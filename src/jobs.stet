@@ -5,6 +5,9 @@ import json
 import ./archive { Archive, Gate, accept_repeat }
 import ./exports { Export }
 import ./ledger
+import ./records/latest
+import ./records/pending
+import ./records/unknown_edits
 import ./refusal { Refusal }
 import ./registry { Job, Registration, Task }
 import ./reports
@@ -230,7 +233,7 @@ fn hand_in(archive: Archive, gate: Gate, registration: Registration, cues: [Cue]
   }
 
   // An export that doesn't get its name never takes over that name's record.
-  claim before exports.confirm(_, _, _) { io.rename_new returned _ }
+  claim before latest.confirm(_, _, _) { io.rename_new returned _ }
 
   claim if succeeds { io.rename_new returned _ or accept_repeat returned _ }
 
@@ -240,10 +243,10 @@ fn hand_in(archive: Archive, gate: Gate, registration: Registration, cues: [Cue]
     files.read,
     io.sync_parent,
     registry.stop,
-    exports.settle_unknown_edits,
+    unknown_edits.stop_waiting,
     exports.propose,
-    exports.confirm,
-    exports.retract,
+    latest.confirm,
+    pending.retract,
     exports.record_repeat,
     io.rename_new,
   ]
@@ -275,14 +278,14 @@ fn publish(
 ) {
   // A file that's there already mustn't be given this job's source, unless it's the same.
   if io.exists(output.file) { return repeat_export(archive, export, cues, output) }
-  exports.settle_unknown_edits(archive, export.file_name, is_new_export: true)
+  unknown_edits.stop_waiting(archive, export.file_name)
   source = exports.propose(archive, export, output.contents, cues, registration.id)
   io.rename_new(registration.draft_file(), output.file) catch io.Error { reason: :exists, .. } {
-    exports.retract(archive, export.file_name, registration.id)
+    pending.retract(archive, export.file_name, registration.id)
     return repeat_export(archive, export, cues, output)
   }
 
-  exports.confirm(archive, export.file_name, source)
+  latest.confirm(archive, export.file_name, source)
 }
 
 fn repeat_export(archive: Archive, export: Export, cues: [Cue], output: Output) {

@@ -14,6 +14,7 @@ import ./inspection
 import ./ledger { Withdrawal }
 import ./pulls
 import ./records/by_contents { Digest, digest_of, read_digest }
+import ./records/former
 import ./transcript { Name }
 
 // A transcript that has been exported under this name, and when.
@@ -32,7 +33,7 @@ pub fn among(archive: Archive, file_names: [Text], wanted: Set<Name>) -> Map<Tex
   var found = Map<Text, Name>(), unrecorded = Set<Text>()
   for file_name in file_names {
     if formats.parse_file_name(file_name) is none { continue }
-    transcripts = exports.last_exported(archive, file_name) catch _ { continue }
+    transcripts = former.last_exported(archive, file_name) catch _ { continue }
     if transcripts.is_empty() { unrecorded.add(file_name) }
     if transcripts.first_where(name => wanted.has(name)) is some(name) { found[file_name] = name }
   }
