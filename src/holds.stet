@@ -6,7 +6,7 @@ import io
 import json
 import sha256
 import ./archive { Archive, read_record }
-import ./exports
+import ./bookkeeping
 import ./inspection { Untraced }
 import ./ledger { Withdrawal }
 
@@ -15,7 +15,7 @@ pub fn add(archive: Archive, withdrawal: Withdrawal, files: [Untraced]) {
   folder = archive.untraced_folder(withdrawal)
   io.make_folders(folder)
   for file in files {
-    exports.remember_contents(archive, file.file_name)
+    bookkeeping.remember_contents(archive, file.file_name)
     io.save("{folder}/{note_name(file)}", json.encode(file))
   }
 
@@ -40,7 +40,7 @@ pub fn had_no_record(archive: Archive, file_name: Str) -> Bool {
 // The notes stay, so that a repeat isn't held up by the same transcripts.
 pub fn lift(archive: Archive, withdrawal: Withdrawal) {
   if not io.exists(archive.held_file(withdrawal)) { return }
-  for file in all(archive, withdrawal) { exports.release_name(archive, file.file_name) }
+  for file in all(archive, withdrawal) { bookkeeping.release_name(archive, file.file_name) }
   io.remove(archive.held_file(withdrawal))
 }
 

@@ -5,6 +5,8 @@ import json { Json }
 import ./archive { Archive }
 import ./exports { Export, Source }
 import ./formats { Format }
+import ./identifying
+import ./records/by_contents { digest_of, read_digest }
 import ./refusal { Refusal }
 import ./tracing
 import ./transcript { Cue, Name, Passage }
@@ -81,7 +83,7 @@ fn standing_of(archive: Archive, file_name: Str, passage: Passage) -> Standing {
   claim if succeeds
       and result is :innocent | :unchecked
       and formats.parse_file_name(file_name) is some((stem, _)) {
-    last exports.source_of(_, asked) returned recorded
+    last identifying.source_of(_, asked) returned recorded
       and asked == file_name
       and if recorded is some(known) {
         last Archive.transcript(_, named) returned current
@@ -93,13 +95,13 @@ fn standing_of(archive: Archive, file_name: Str, passage: Passage) -> Standing {
 
   // An export whose transcript is sound holds up nothing, whatever has been done to the file.
   claim if succeeds and result is :untraced(_) {
-    not (last exports.source_of returned some(known)
+    not (last identifying.source_of returned some(known)
       and last Archive.transcript returned current
       and known.is_of(current.cues))
   }
 
   (stem, format) = formats.parse_file_name(file_name) else return :unchecked
-  source = exports.source_of(archive, file_name) catch Refusal(refusal) {
+  source = identifying.source_of(archive, file_name) catch Refusal(refusal) {
     return standing_without_source(archive, file_name, stem, passage, refusal.message())
   }
 
@@ -126,7 +128,7 @@ fn standing_without_source(
   passage: Passage,
   problem: Str,
 ) -> Standing {
-  name = exports.transcript_of(archive, file_name, archive.public_file(file_name))
+  name = identifying.transcript_of(archive, file_name, archive.public_file(file_name))
     else return untraced(file_name, stem, none, problem)
   transcript = archive.transcript(name) catch _ { return untraced(file_name, name, none, problem) }
   if transcript.cues.any(cue => tracing.carries(cue, passage)) { return :affected }
@@ -159,8 +161,7 @@ fn standing_by_cues(
   source: Source?,
   cues: [Cue],
 ) -> Standing {
-  is_exact = has_contents(archive, file_name, format.write(cues))
-    or exports.is_unedited(archive, file_name, format, cues)
+  is_exact = is_export_of(archive, file_name, format, cues)
   is_remade = if source is some(known) {
     not known.is_of(cues)
   } else {
@@ -193,6 +194,18 @@ fn standing_without_transcript(
 
 fn untraced(file_name: Str, transcript: Name, take source: Source?, problem: Str) -> Standing {
   :untraced(Untraced { file_name, transcript, source, problem })
+}
+
+// Whether the public file is exactly these cues' export, in whichever wording it was given.
+fn is_export_of(archive: Archive, file_name: Str, format: Format, cues: [Cue]) -> Bool {
+  claim never uses files except [files.read]
+
+  if has_contents(archive, file_name, format.write(cues)) { return true }
+
+  // One read gives both the record and the contents, since a correction may be replacing the file.
+  digest = read_digest(file_name, archive.public_file(file_name)) else return false
+  source = by_contents.load(archive, file_name, digest)
+  digest == digest_of(file_name, format.write(exports.as_exported(source, cues)))
 }
 
 // Whatever keeps a file from being read, it's true that it wasn't checked.

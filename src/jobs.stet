@@ -3,6 +3,7 @@
 import io
 import json
 import ./archive { Archive, Gate, accept_repeat }
+import ./bookkeeping
 import ./exports { Export }
 import ./ledger
 import ./records/latest
@@ -228,7 +229,7 @@ fn hand_in(archive: Archive, gate: Gate, registration: Registration, cues: [Cue]
   // Nothing is published until its source is on disk.
   claim before io.rename_new(_, _, _) {
     if output.export is some(export) {
-      exports.propose(archive, export, output.contents, cues, registration.id) returned _
+      bookkeeping.propose(archive, export, output.contents, cues, registration.id) returned _
     }
   }
 
@@ -244,10 +245,10 @@ fn hand_in(archive: Archive, gate: Gate, registration: Registration, cues: [Cue]
     io.sync_parent,
     registry.stop,
     unknown_edits.stop_waiting,
-    exports.propose,
+    bookkeeping.propose,
     latest.confirm,
     pending.retract,
-    exports.record_repeat,
+    bookkeeping.record_repeat,
     io.rename_new,
   ]
 
@@ -279,7 +280,7 @@ fn publish(
   // A file that's there already mustn't be given this job's source, unless it's the same.
   if io.exists(output.file) { return repeat_export(archive, export, cues, output) }
   unknown_edits.stop_waiting(archive, export.file_name)
-  source = exports.propose(archive, export, output.contents, cues, registration.id)
+  source = bookkeeping.propose(archive, export, output.contents, cues, registration.id)
   io.rename_new(registration.draft_file(), output.file) catch io.Error { reason: :exists, .. } {
     pending.retract(archive, export.file_name, registration.id)
     return repeat_export(archive, export, cues, output)
@@ -290,5 +291,5 @@ fn publish(
 
 fn repeat_export(archive: Archive, export: Export, cues: [Cue], output: Output) {
   accept_repeat(output.file, output.contents, output.label)
-  exports.record_repeat(archive, export, output.contents, cues)
+  bookkeeping.record_repeat(archive, export, output.contents, cues)
 }

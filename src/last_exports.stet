@@ -15,7 +15,7 @@ import ./ledger { Withdrawal }
 import ./pulls
 import ./records/by_contents { Digest, digest_of, read_digest }
 import ./records/former
-import ./transcript { Name }
+import ./transcript { Name, fingerprint }
 
 // A transcript that has been exported under this name, and when.
 data Use { file_name: Text, transcript: Name, time: Moment, is_misdated: Bool = false }
@@ -118,10 +118,10 @@ fn uses_by(
     possible = file_names.filter(file => renamed.has(name) or file.starts_with("{name}."))
     if possible.is_empty() { continue }
     cues = archive.transcript(name).cues catch _ { continue }
-    fingerprint = exports.fingerprint(cues)
+    present = fingerprint(cues)
     var wordings = List<Source>()
     for source in sources {
-      if source.fingerprint == fingerprint { wordings.push_unique(source) }
+      if source.fingerprint == present { wordings.push_unique(source) }
     }
 
     // Nothing is exported once it's closed, so a record that's newer has been copied since.

@@ -3,8 +3,8 @@ import cli
 import io
 import system
 import ./archive as archives
+import ./bookkeeping
 import ./correcting
-import ./exports
 import ./formats { Format }
 import ./inspection
 import ./interviews
@@ -29,8 +29,8 @@ claim never uses archives.Archive.public_file except [
   reissuing.reissue,
   inspection.inspect,
   survey.Survey.public_copies,
-  exports.release_name,
-  exports.remember_contents,
+  bookkeeping.release_name,
+  bookkeeping.remember_contents,
 ]
 
 claim never uses archives.Archive.public_folder except [

@@ -6,8 +6,9 @@ import file_details
 import io
 import json { Json }
 import ./archive { Archive, read_record }
-import ./exports
+import ./bookkeeping
 import ./formats
+import ./identifying
 import ./ledger { Withdrawal }
 import ./refusal { Refusal }
 import ./reports
@@ -106,7 +107,7 @@ fn tally_from_receipt(archive: Archive, withdrawal: Withdrawal) -> Tally {
 pub fn release_names(archive: Archive, withdrawal: Withdrawal) {
   listed = tally(archive, withdrawal)
   fresh = all(archive, withdrawal).filter(pull => pull.version > listed.version_of(pull.file_name))
-  for pull in fresh { exports.release_name(archive, pull.file_name) }
+  for pull in fresh { bookkeeping.release_name(archive, pull.file_name) }
 }
 
 pub fn note_positions(archive: Archive, withdrawal: Withdrawal, files: [Copy]) {
@@ -161,6 +162,6 @@ fn traced_positions(
   versions = pulled.filter(pull => pull.file_name == file_name).map(pull => pull.version)
   version = versions.max() else return []
   kept = archive.pulled_file(withdrawal, file_name, version)
-  name = exports.transcript_of(archive, file_name, kept) else return []
+  name = identifying.transcript_of(archive, file_name, kept) else return []
   found.appearance_of(name)?.positions else []
 }

@@ -3,8 +3,10 @@
 import file_details
 import io
 import ./archive { Archive, Gate }
+import ./bookkeeping
 import ./exports { Export, Source }
 import ./formats { Format }
+import ./identifying
 import ./inspection
 import ./ledger
 import ./refusal { Refusal }
@@ -43,7 +45,7 @@ pub fn reissue(
   claim never uses files except [files.read, republish]
 
   (stem, format) = formats.parse_file_name(file_name) else return :unaffected
-  source = exports.source_of(archive, file_name) catch Refusal(_) {
+  source = identifying.source_of(archive, file_name) catch Refusal(_) {
     return judge_untraced(archive, file_name, format, none, corrections)
   }
 
@@ -162,7 +164,7 @@ fn hand_in(
       and durable
       and last ledger.withdrawals returned withdrawals
       and ledger.is_open(present.cues, withdrawals)
-      and exports.record(archive, export, present.contents, present.cues) returned _
+      and bookkeeping.record(archive, export, present.contents, present.cues) returned _
   }
 
   // A file is only replaced if it has just been seen as it was exported.
@@ -173,16 +175,16 @@ fn hand_in(
   }
 
   claim if succeeds { (result is :updated) == (io.rename returned _) }
-  claim never uses files except [files.read, io.sync_parent, exports.record, io.rename]
+  claim never uses files except [files.read, io.sync_parent, bookkeeping.record, io.rename]
 
   if ledger.forbidding(present.cues, ledger.withdrawals(archive)) is not none { return :left_alone }
 
   // Without a record of its own, the old file would look like a hand edit of the new one.
   if not has_record {
-    exports.record(archive, export, exported.contents, exported.cues)
+    bookkeeping.record(archive, export, exported.contents, exported.cues)
   }
 
-  exports.record(archive, export, present.contents, present.cues)
+  bookkeeping.record(archive, export, present.contents, present.cues)
 
   // People take no lock to edit a file or take it out, so this comes as late as it can.
   contents = read_public(archive, export.file_name) else return :unaffected

@@ -1,8 +1,8 @@
 // Looks for a passage in an archive's files, and changes nothing.
 import io
 import ./archive { Archive }
-import ./exports
 import ./formats
+import ./identifying
 import ./jobs
 import ./last_exports
 import ./ledger
@@ -156,10 +156,10 @@ pub fn Survey.public_copies(self, archive: Archive) -> List<Copy> {
       was_tested(earlier, last_exported, @appearances, copies)
     }
 
-    owner = exports.transcript_of(archive, file_name, archive.public_file(file_name))
+    owner = identifying.transcript_of(archive, file_name, archive.public_file(file_name))
     if last_exported.get(file_name) is some(name)
         and @appearance_of(name) is some(appearance)
-        and exports.is_changed(archive, file_name) {
+        and identifying.is_changed(archive, file_name) {
       copies.push(Copy { file_name, positions: appearance.positions })
     } else if owner is some(name) and @appearance_of(name) is some(appearance) {
       copies.push(Copy { file_name, positions: appearance.positions })
@@ -177,7 +177,7 @@ spec fn was_tested(
 ) -> Bool {
   every appearance in found {
     if last_found.get(name) == appearance.name {
-      exports.is_changed(file_name: name) returned false
+      identifying.is_changed(file_name: name) returned false
         or any file in copies { file.file_name == name }
     }
   }
@@ -185,17 +185,17 @@ spec fn was_tested(
 
 // Whether the public file is this transcript's, or is changed and has its last export's name.
 spec fn goes_with(archive: Archive, file_name: Text, transcript: Name) -> Bool {
-  any exports.transcript_of(_, asked, path) returned owner {
+  any identifying.transcript_of(_, asked, path) returned owner {
     asked == file_name and path == archive.public_file(asked) and owner == transcript
   }
     or any last_exports.among(_, _, _) returned last_found {
       last_found.get(file_name) == transcript
-        and exports.is_changed(file_name: file_name) returned true
+        and identifying.is_changed(file_name: file_name) returned true
     }
 }
 
 spec fn was_looked_up(archive: Archive, name: Str, found: [Appearance], copies: [Copy]) -> Bool {
-  any exports.transcript_of(_, asked, path) returned owner {
+  any identifying.transcript_of(_, asked, path) returned owner {
     asked == name and path == archive.public_file(name) and every appearance in found {
       if owner == appearance.name {
         any file in copies { file.file_name == name }

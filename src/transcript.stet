@@ -1,6 +1,8 @@
 // Timed transcripts. Every cue remembers where in an interview it was said, so its origin is one
 // step away however many excerpts it has been through.
+import codec
 import json { Json }
+import sha256 { Sha256 }
 import ./timing { Span }
 
 // A name becomes part of a file's name, and Linux gives that 255 bytes.
@@ -57,6 +59,21 @@ pub fn interviews_in(cues: [Cue]) -> List<Name> {
   }
 
   names.keys()
+}
+
+// Two transcripts may have the same words from different places, so this covers the origins too.
+// It goes by each cue's first wording, so no correction changes it.
+pub fn fingerprint(cues: [Cue]) -> Text {
+  var hash = Sha256.new()
+  for cue in cues {
+    (said, words) = (cue.origin.span, cue.first_wording())
+    for time in [cue.at.start, cue.at.end, said.start, said.end] { hash.add(u64(time).le_bytes()) }
+    for size in [cue.origin.interview.size, words.size] { hash.add(u64(size).le_bytes()) }
+    hash.add(cue.origin.interview)
+    hash.add(words)
+  }
+
+  codec.hex(hash.digest())
 }
 
 // Part of any transcript, by that transcript's clock. With no span, it's the whole of it.

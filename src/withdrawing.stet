@@ -7,7 +7,7 @@ import io
 import json
 import printf
 import ./archive { Archive, Gate }
-import ./exports
+import ./bookkeeping
 import ./holds
 import ./inspection { Inspection, Untraced, inspect }
 import ./jobs
@@ -361,7 +361,7 @@ fn pull_files(archive: Archive, withdrawal: Withdrawal, found: Survey) -> Size {
     files.read,
     ledger.withdrawals,
     pulls.note_positions,
-    exports.remember_contents,
+    bookkeeping.remember_contents,
     io.rename_new,
     io.sync,
   ]
@@ -384,7 +384,7 @@ fn pull_files(archive: Archive, withdrawal: Withdrawal, found: Survey) -> Size {
         and (was_pulled(withdrawal, earlier.file_name) or not failures.is_empty())
     }
 
-    exports.remember_contents(archive, file.file_name) catch e { failures.push(e) }
+    bookkeeping.remember_contents(archive, file.file_name) catch e { failures.push(e) }
     version = unlisted_version(tally, file.file_name)
     pull_file(archive, withdrawal, file.file_name, version) catch e { failures.push(e) }
   }
