@@ -16,7 +16,7 @@
 //     pending/FILE.ID        the source of job ID's FILE, for now (records/pending.stet)
 //     withdrawals.json       the passages that are closed
 //     withdrawals/N/
-//       run-ID, held         signs that the withdrawal isn't finished
+//       run-ID, held         signs that the withdrawal isn't finished (progress.stet)
 //       refused.txt          why it was set aside as a likely mistake
 //       stopped/ID.json      the jobs that it has stopped
 //       pulled/FILE          the files that it has pulled, then FILE.2 and so on
@@ -148,7 +148,6 @@ pub fn Archive.untraced_folders(self) -> List<Path> {
   @withdrawal_numbers().map(number => "{@withdrawals_folder()}/{number}/untraced")
 }
 
-// This is there from when an untraced file holds up a withdrawal, first or repeated, until it ends.
 pub fn Archive.held_file(self, withdrawal: Withdrawal) -> Path {
   "{@withdrawal_folder(withdrawal)}/held"
 }

@@ -9,6 +9,7 @@ import ./archive { Archive, read_record }
 import ./bookkeeping
 import ./inspection { Untraced }
 import ./ledger { Withdrawal }
+import ./progress
 
 pub fn add(archive: Archive, withdrawal: Withdrawal, files: [Untraced]) {
   if files.is_empty() { return }
@@ -19,7 +20,7 @@ pub fn add(archive: Archive, withdrawal: Withdrawal, files: [Untraced]) {
     io.save("{folder}/{note_name(file)}", json.encode(file))
   }
 
-  io.save(archive.held_file(withdrawal), "")
+  progress.set_held(archive, withdrawal)
 }
 
 // A public name may go to another transcript, and the two names together can be too long for a
@@ -39,9 +40,9 @@ pub fn had_no_record(archive: Archive, file_name: Str) -> Bool {
 
 // The notes stay, so that a repeat isn't held up by the same transcripts.
 pub fn lift(archive: Archive, withdrawal: Withdrawal) {
-  if not io.exists(archive.held_file(withdrawal)) { return }
+  if not progress.is_held(archive, withdrawal) { return }
   for file in all(archive, withdrawal) { bookkeeping.release_name(archive, file.file_name) }
-  io.remove(archive.held_file(withdrawal))
+  progress.clear_held(archive, withdrawal)
 }
 
 pub fn all(archive: Archive, withdrawal: Withdrawal) -> List<Untraced> {

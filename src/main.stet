@@ -10,11 +10,11 @@ import ./inspection
 import ./interviews
 import ./jobs
 import ./ledger
+import ./progress
 import ./refusal { Refusal }
 import ./registry { Task }
 import ./reissuing
 import ./reports
-import ./runs
 import ./survey
 import ./transcript { Name, Passage, Piece }
 import ./webvtt
@@ -65,7 +65,7 @@ claim never uses reports.receipt except [withdrawing.issue_receipt]
 claim never uses reports.addendum except [withdrawing.issue_receipt]
 
 // A run's mark only goes with a receipt or a refusal.
-claim never uses runs.clear except [withdrawing.finish, withdrawing.set_aside]
+claim never uses progress.clear_marks except [withdrawing.finish, progress.set_aside]
 
 // A job is only stopped by a withdrawal that has traced it, or by its own check.
 claim never uses registry.stop except [withdrawing.stop_if_affected, jobs.hand_in]
@@ -143,7 +143,7 @@ fn dispatch(root: Path, command: Command) -> u8 {
     :trace(passage) =>
       io.write_stdout(reports.preview(passage, withdrawing.preview(archive, passage)))
     :withdraw(passage) => io.write_stdout(withdrawing.withdraw(archive, passage))
-    :resume => return resume(root, withdrawing.unfinished(archive))
+    :resume => return resume(root, progress.unfinished(archive))
     :status => io.write_stdout(reports.status(archive))
     :show(name) => {
       io.write_stdout(reports.listing(archive.transcript(name).cues, ledger.withdrawals(archive)))

@@ -4,8 +4,8 @@ import time
 import ./archive { Archive }
 import ./inspection { Untraced }
 import ./ledger { Withdrawal }
+import ./progress
 import ./registry { Job }
-import ./runs
 import ./survey { Appearance, Copy, Draft }
 import ./timing { Span }
 import ./transcript { Cue, Passage, Piece }
@@ -111,7 +111,7 @@ pub fn status(archive: Archive) -> Text {
   })
 
   withdrawals = ledger.withdrawals(archive).map(withdrawal => {
-    state = match runs.progress(archive, withdrawal) {
+    state = match progress.state_of(archive, withdrawal) {
       :unfinished => "closed, but not finished: run resume"
       :finished => "finished"
       :refused => "refused as a likely mistake"

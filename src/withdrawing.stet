@@ -12,11 +12,11 @@ import ./holds
 import ./inspection { Inspection, Untraced, inspect }
 import ./jobs
 import ./ledger { Withdrawal }
+import ./progress
 import ./pulls { Tally }
 import ./refusal { Refusal }
 import ./registry
 import ./reports { Findings }
-import ./runs
 import ./survey { Copy, Survey }
 import ./tracing
 import ./transcript { Name, Passage, Transcript }
@@ -29,14 +29,16 @@ pub fn withdraw(archive: Archive, passage: Passage) -> Text {
   }
 
   // It doesn't wait for its turn until it has tried to mark the withdrawal as unfinished.
-  claim before finish(_, closed, own) { runs.leave(withdrawal: closed, mark: own) called }
+  claim before finish(_, closed, own) { progress.leave_mark(withdrawal: closed, mark: own) called }
 
   claim if succeeds { finish returned result }
 
   is_checked = refuse_mistake(archive, passage)
   withdrawal = ledger.close(archive, passage)
-  mark = runs.new_mark(is_checked)
-  runs.leave(archive, withdrawal, mark) catch _ {}  // `finish` tries again, and pulls files anyway.
+  mark = progress.new_mark(if is_checked { :seen } else { :presumed })
+
+  // `finish` tries again, and pulls files anyway.
+  progress.leave_mark(archive, withdrawal, mark) catch _ {}
   finish(archive, withdrawal, mark) catch e {
     advice = way_to_finish(archive, withdrawal)
     io.print_error("narrator: {passage} is closed, but may still be public until you {advice}")
@@ -46,7 +48,7 @@ pub fn withdraw(archive: Archive, passage: Passage) -> Text {
 
 // A repeat always works, but `resume` may pass over a run that couldn't leave its mark.
 fn way_to_finish(archive: Archive, withdrawal: Withdrawal) -> Text {
-  is_resumable = (runs.progress(archive, withdrawal) is :unfinished) catch _ { false }
+  is_resumable = (progress.state_of(archive, withdrawal) is :unfinished) catch _ { false }
   if is_resumable { "run resume" } else { "withdraw it again" }
 }
 
@@ -92,11 +94,6 @@ fn is_lost(archive: Archive, passage: Passage) -> Bool {
   not io.exists(archive.transcript_file(passage.interview))
 }
 
-pub fn unfinished(archive: Archive) -> List<Withdrawal> {
-  ledger.withdrawals(archive)
-    .filter(withdrawal => runs.progress(archive, withdrawal) is :unfinished)
-}
-
 // A mistyped passage would get a receipt that says all is well, while the real one stayed public.
 fn check_passage(interview: Transcript, passage: Passage) {
   if not interview.pieces.is_empty() { fail Refusal.not_an_interview(passage.interview) }
@@ -130,12 +127,12 @@ fn refuse_mistake(archive: Archive, passage: Passage) -> Bool {
     found = survey.search(archive, passage)
     if not found.appearances.is_empty() { return true }
     earlier = withdrawal_of(archive, passage)
-    has_benefit = (earlier is some(withdrawal) and runs.is_owed(archive, withdrawal))
+    has_benefit = (earlier is some(withdrawal) and progress.is_owed(archive, withdrawal))
       or ever_untraced(archive, passage).any(file => file.is_older_version(name, interview.cues))
     if has_benefit { return false }
     name_unreadable(found)
     if earlier is some(withdrawal) and found.unreadable.is_empty() {
-      set_aside(archive, withdrawal, e)
+      progress.set_aside(archive, withdrawal, e)
     }
 
     fail e
@@ -155,22 +152,17 @@ fn withdrawal_of(archive: Archive, passage: Passage) -> Withdrawal? {
   ledger.withdrawals(archive).first_where(known => known.passage == passage)
 }
 
-// A mistake that was closed while its interview couldn't be read can never be finished.
-fn set_aside(archive: Archive, withdrawal: Withdrawal, mistake: Refusal) {
-  archive.make_withdrawal_folders(withdrawal)
-  io.save(archive.refusal_file(withdrawal), "{mistake.message()}\n")
-  runs.clear(archive, withdrawal, runs.marks(archive, withdrawal))
-}
-
 fn finish(archive: Archive, withdrawal: Withdrawal, mark: Str) -> Text {
-  claim if succeeds { issue_receipt returned result and runs.clear returned _ }
+  claim if succeeds {
+    issue_receipt returned result and progress.clear_marks returned _
+  }
 
   // A run only counts as finished once there's a receipt, from a search that began after its mark.
-  claim before runs.take_on(_, _, _) { survey.search never called }
-  claim before runs.clear(_, finished, done) {
+  claim before progress.take_on(_, _, _) { survey.search never called }
+  claim before progress.clear_marks(_, finished, done) {
     finished == withdrawal
       and issue_receipt returned _
-      and runs.take_on(withdrawal: withdrawal) returned done
+      and progress.take_on(withdrawal: withdrawal) returned done
   }
 
   // The search comes after the last job that could have added to it.
@@ -220,7 +212,7 @@ fn finish(archive: Archive, withdrawal: Withdrawal, mark: Str) -> Text {
   _turn = archive.lock(:finishing)
   archive.make_withdrawal_folders(withdrawal)
   var mark_failure: io.Error? = none
-  marks = runs.take_on(archive, withdrawal, mark) catch e {
+  marks = progress.take_on(archive, withdrawal, mark) catch e {
     mark_failure = e
     List<Text>()
   }
@@ -237,7 +229,7 @@ fn finish(archive: Archive, withdrawal: Withdrawal, mark: Str) -> Text {
   public = inspect_and_hold(archive, withdrawal)
 
   // The receipt that a repeat prints says nothing of the files that have come since.
-  if pulled_count == 0 and io.exists(archive.receipt_file(withdrawal)) {
+  if pulled_count == 0 and progress.has_receipt(archive, withdrawal) {
     for file_name in public.unchecked { io.print_error("narrator: {reports.unchecked(file_name)}") }
   }
 
@@ -249,7 +241,7 @@ fn finish(archive: Archive, withdrawal: Withdrawal, mark: Str) -> Text {
   found.require_complete(excused)
   if job_problems.first() is some(problem) { fail Refusal.not_stopped(problem) }
   is_unconfirmed = is_lost(archive, withdrawal.passage)
-    or (found.appearances.is_empty() and not runs.is_owed(archive, withdrawal))
+    or (found.appearances.is_empty() and not progress.is_owed(archive, withdrawal))
   if is_unconfirmed and not excused.has(withdrawal.passage.interview) {
     fail Refusal.not_in_interview(withdrawal.passage)
   }
@@ -259,7 +251,7 @@ fn finish(archive: Archive, withdrawal: Withdrawal, mark: Str) -> Text {
   pulls.release_names(archive, withdrawal)
   receipt = issue_receipt(archive, withdrawal, found, public.unchecked)
   holds.lift(archive, withdrawal)
-  runs.clear(archive, withdrawal, marks)
+  progress.clear_marks(archive, withdrawal, marks)
   receipt
 }
 
