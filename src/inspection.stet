@@ -8,6 +8,7 @@ import ./formats { Format }
 import ./identifying
 import ./records/by_contents { digest_of, read_digest }
 import ./refusal { Refusal }
+import ./reports
 import ./tracing
 import ./transcript { Cue, Name, Passage }
 import ./webvtt
@@ -241,6 +242,10 @@ pub fn Inspection.without(self, pulled: Set<Text>) -> Inspection {
     untraced: @untraced.filter(file => not pulled.has(file.file_name)),
     unchecked: @unchecked.filter(file_name => not pulled.has(file_name)),
   }
+}
+
+pub fn Inspection.name_untraced(self) {
+  for file in @untraced { io.print_error("narrator: {reports.untraced(file)}") }
 }
 
 pub fn Inspection.require_traced(self) {

@@ -10,6 +10,7 @@ import ./inspection
 import ./interviews
 import ./jobs
 import ./ledger
+import ./previewing
 import ./progress
 import ./refusal { Refusal }
 import ./registry { Task }
@@ -141,7 +142,7 @@ fn dispatch(root: Path, command: Command) -> u8 {
       jobs.run(archive, Task.export(options.format), public_name, [whole], options.review)
     }
     :trace(passage) =>
-      io.write_stdout(reports.preview(passage, withdrawing.preview(archive, passage)))
+      io.write_stdout(reports.preview(passage, previewing.preview(archive, passage)))
     :withdraw(passage) => io.write_stdout(withdrawing.withdraw(archive, passage))
     :resume => return resume(root, progress.unfinished(archive))
     :status => io.write_stdout(reports.status(archive))

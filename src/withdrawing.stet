@@ -5,14 +5,14 @@
 // for all that both did.
 import io
 import json
-import printf
 import ./archive { Archive, Gate }
 import ./bookkeeping
 import ./holds
 import ./inspection { Inspection, Untraced, inspect }
 import ./jobs
 import ./ledger { Withdrawal }
-import ./progress
+import ./mistakes
+import ./progress { Grounds }
 import ./pulls { Tally }
 import ./refusal { Refusal }
 import ./registry
@@ -33,9 +33,9 @@ pub fn withdraw(archive: Archive, passage: Passage) -> Text {
 
   claim if succeeds { finish returned result }
 
-  is_checked = refuse_mistake(archive, passage)
+  grounds = accept(archive, passage)
   withdrawal = ledger.close(archive, passage)
-  mark = progress.new_mark(if is_checked { :seen } else { :presumed })
+  mark = progress.new_mark(grounds)
 
   // `finish` tries again, and pulls files anyway.
   progress.leave_mark(archive, withdrawal, mark) catch _ {}
@@ -46,65 +46,8 @@ pub fn withdraw(archive: Archive, passage: Passage) -> Text {
   }
 }
 
-// A repeat always works, but `resume` may pass over a run that couldn't leave its mark.
-fn way_to_finish(archive: Archive, withdrawal: Withdrawal) -> Text {
-  is_resumable = (progress.state_of(archive, withdrawal) is :unfinished) catch _ { false }
-  if is_resumable { "run resume" } else { "withdraw it again" }
-}
-
-// Says what a withdrawal would find, and changes nothing.
-pub fn preview(archive: Archive, passage: Passage) -> Findings {
-  found = survey.search(archive, passage)
-  files = survey.in_listing_order(found.public_copies(archive))
-  public = inspect(archive, passage).without(Set.of(files.map(file => copy file.file_name)))
-  name_untraced(public)
-  if found.appearances.is_empty() {
-    check_passage(archive.transcript(passage.interview), passage) catch e {
-      name_unreadable(found)
-      fail e
-    }
-  } else if is_lost(archive, passage) {
-    fail Refusal.not_in_interview(passage)
-  }
-
-  drafts = survey.drafts_of(archive, registry.running(archive), passage)
-  found.require_complete()
-  public.require_traced()
-  Findings {
-    files,
-    drafts: drafts.filter(draft => not draft.positions.is_empty()),
-    transcripts: found.appearances,
-    unmanaged: public.unchecked,
-  }
-}
-
-fn name_untraced(public: Inspection) {
-  for file in public.untraced { io.print_error("narrator: {reports.untraced(file)}") }
-}
-
-// For a passage that looks like a mistake, though one of these may have it.
-fn name_unreadable(found: Survey) {
-  for skipped in found.unreadable {
-    message = Refusal.not_traced(skipped.problem).message()
-    io.print_error("narrator: {printf.replace_control_chars(message)}")
-  }
-}
-
-fn is_lost(archive: Archive, passage: Passage) -> Bool {
-  not io.exists(archive.transcript_file(passage.interview))
-}
-
-// A mistyped passage would get a receipt that says all is well, while the real one stayed public.
-fn check_passage(interview: Transcript, passage: Passage) {
-  if not interview.pieces.is_empty() { fail Refusal.not_an_interview(passage.interview) }
-  if tracing.positions(interview.cues, passage).is_empty() { fail Refusal.no_words("{passage}") }
-}
-
-// A passage whose interview can't be read gets the benefit of the doubt, and so does one that may
-// be in an untraced export. If it was a mistake, closing it does no harm, since no cue has it.
-//
-// Returns whether it has seen the passage in a transcript.
-fn refuse_mistake(archive: Archive, passage: Passage) -> Bool {
+// Fails if the passage is a likely mistake.
+fn accept(archive: Archive, passage: Passage) -> Grounds {
   // No passage is called a mistake until every transcript has been searched for it in vain.
   claim if fails Refusal.no_words(_)
       or fails Refusal.not_an_interview(_)
@@ -114,42 +57,23 @@ fn refuse_mistake(archive: Archive, passage: Passage) -> Bool {
       and found.appearances.is_empty()
   }
 
-  name = passage.interview
-  interview = archive.transcript(name) catch e {
-    if e is not Refusal(:no_transcript(_)) { return false }
-    if not survey.search(archive, passage).appearances.is_empty() { return true }
-    if ever_untraced(archive, passage).any(file => file.quotes(name)) { return false }
-    fail e
-  }
+  match mistakes.judge(archive, passage) {
+    :accepted(grounds) => grounds
+    :refused(mistake) => {
+      mistakes.name_unreadable(mistake.unreadable)
+      if mistake.to_set_aside is some(withdrawal) {
+        progress.set_aside(archive, withdrawal, mistake.reason)
+      }
 
-  check_passage(interview, passage) catch e {
-    // The interview may have been added again without the passage, which its excerpts still have.
-    found = survey.search(archive, passage)
-    if not found.appearances.is_empty() { return true }
-    earlier = withdrawal_of(archive, passage)
-    has_benefit = (earlier is some(withdrawal) and progress.is_owed(archive, withdrawal))
-      or ever_untraced(archive, passage).any(file => file.is_older_version(name, interview.cues))
-    if has_benefit { return false }
-    name_unreadable(found)
-    if earlier is some(withdrawal) and found.unreadable.is_empty() {
-      progress.set_aside(archive, withdrawal, e)
+      fail mistake.reason
     }
-
-    fail e
   }
-
-  true
 }
 
-// Returns the public files that can't be traced, and those that held up this passage before.
-fn ever_untraced(archive: Archive, passage: Passage) -> List<Untraced> {
-  untraced = inspect(archive, passage).untraced
-  withdrawal = withdrawal_of(archive, passage) else return untraced
-  untraced + holds.all(archive, withdrawal)
-}
-
-fn withdrawal_of(archive: Archive, passage: Passage) -> Withdrawal? {
-  ledger.withdrawals(archive).first_where(known => known.passage == passage)
+// A repeat always works, but `resume` may pass over a run that couldn't leave its mark.
+fn way_to_finish(archive: Archive, withdrawal: Withdrawal) -> Text {
+  is_resumable = (progress.state_of(archive, withdrawal) is :unfinished) catch _ { false }
+  if is_resumable { "run resume" } else { "withdraw it again" }
 }
 
 fn finish(archive: Archive, withdrawal: Withdrawal, mark: Str) -> Text {
@@ -240,9 +164,8 @@ fn finish(archive: Archive, withdrawal: Withdrawal, mark: Str) -> Text {
   excused = if public.untraced.is_empty() { held } else { List<Name>() }
   found.require_complete(excused)
   if job_problems.first() is some(problem) { fail Refusal.not_stopped(problem) }
-  is_unconfirmed = is_lost(archive, withdrawal.passage)
-    or (found.appearances.is_empty() and not progress.is_owed(archive, withdrawal))
-  if is_unconfirmed and not excused.has(withdrawal.passage.interview) {
+  if mistakes.is_unconfirmed(archive, withdrawal, found)
+      and not excused.has(withdrawal.passage.interview) {
     fail Refusal.not_in_interview(withdrawal.passage)
   }
 
@@ -257,7 +180,7 @@ fn finish(archive: Archive, withdrawal: Withdrawal, mark: Str) -> Text {
 
 fn inspect_and_hold(archive: Archive, withdrawal: Withdrawal) -> Inspection {
   public = inspect(archive, withdrawal.passage)
-  name_untraced(public)
+  public.name_untraced()
   holds.add(archive, withdrawal, public.untraced)
   public
 }
