@@ -12,10 +12,13 @@ import ./jobs
 import ./ledger
 import ./previewing
 import ./progress
+import ./pulling
+import ./receipts
 import ./refusal { Refusal }
 import ./registry { Task }
 import ./reissuing
 import ./reports
+import ./stopping
 import ./survey
 import ./transcript { Name, Passage, Piece }
 import ./webvtt
@@ -26,7 +29,7 @@ import ./wordings
 // read.
 claim never uses archives.Archive.public_file except [
   jobs.output_of,
-  withdrawing.pull_files,
+  pulling.pull_files,
   reissuing.reissue,
   inspection.inspect,
   survey.Survey.public_copies,
@@ -36,7 +39,7 @@ claim never uses archives.Archive.public_file except [
 
 claim never uses archives.Archive.public_folder except [
   archives.Archive.public_file,
-  withdrawing.pull_files,
+  pulling.pull_files,
   survey.Survey.public_copies,
   correcting.spread,
   inspection.inspect,
@@ -44,7 +47,7 @@ claim never uses archives.Archive.public_folder except [
 
 // The only ways to register a job and to hand in its work are past the checks in the gate.
 claim never uses registry.register except [jobs.admit]
-claim never uses io.rename_new except [jobs.hand_in, withdrawing.pull_file]
+claim never uses io.rename_new except [jobs.hand_in, pulling.pull_file]
 
 // No other move replaces a file, so none can erase anyone's work.
 claim never uses io.rename except [reissuing.hand_in]
@@ -60,22 +63,19 @@ claim never uses archives.Archive.ledger_file except [
 ]
 
 // The only way to a receipt or an addendum is through all of a withdrawal's steps.
-claim never uses withdrawing.issue_receipt except [withdrawing.finish]
+claim never uses receipts.issue_receipt except [withdrawing.finish]
 claim never uses withdrawing.finish except [withdrawing.withdraw]
-claim never uses reports.receipt except [withdrawing.issue_receipt]
-claim never uses reports.addendum except [withdrawing.issue_receipt]
+claim never uses reports.receipt except [receipts.issue_receipt]
+claim never uses reports.addendum except [receipts.issue_receipt]
 
 // A run's mark only goes with a receipt or a refusal.
 claim never uses progress.clear_marks except [withdrawing.finish, progress.set_aside]
 
 // A job is only stopped by a withdrawal that has traced it, or by its own check.
-claim never uses registry.stop except [withdrawing.stop_if_affected, jobs.hand_in]
+claim never uses registry.stop except [stopping.stop_if_affected, jobs.hand_in]
 
 // Jobs only ever share the gate, so they don't wait for each other.
-claim never uses archives.Archive.clear_gate except [
-  withdrawing.stop_jobs,
-  correcting.wait_for_jobs,
-]
+claim never uses archives.Archive.clear_gate except [stopping.stop_jobs, correcting.wait_for_jobs]
 
 // Cuts, combines and publishes oral histories, and takes back what a narrator withdraws.
 data Options { archive: cli.File, command: Command }

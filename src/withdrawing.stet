@@ -4,22 +4,20 @@
 // read off that folder. So a second run can take up wherever the first one ended, and still account
 // for all that both did.
 import io
-import json
-import ./archive { Archive, Gate }
-import ./bookkeeping
+import ./archive { Archive }
 import ./holds
-import ./inspection { Inspection, Untraced, inspect }
-import ./jobs
+import ./inspection { Inspection, inspect }
 import ./ledger { Withdrawal }
 import ./mistakes
 import ./progress { Grounds }
-import ./pulls { Tally }
+import ./pulling { pull_files }
+import ./pulls
+import ./receipts { issue_receipt }
 import ./refusal { Refusal }
-import ./registry
-import ./reports { Findings }
-import ./survey { Copy, Survey }
-import ./tracing
-import ./transcript { Name, Passage, Transcript }
+import ./reports
+import ./stopping { stop_jobs }
+import ./survey
+import ./transcript { Name, Passage }
 
 // Returns the receipt and its addenda. To finish a withdrawal that was interrupted, call it again.
 pub fn withdraw(archive: Archive, passage: Passage) -> Text {
@@ -183,259 +181,4 @@ fn inspect_and_hold(archive: Archive, withdrawal: Withdrawal) -> Inspection {
   public.name_untraced()
   holds.add(archive, withdrawal, public.untraced)
   public
-}
-
-// Once the gate has been empty, every job that gets in will see that the passage is closed. So
-// after this no more files can come to have it, and the search for them can go on while other jobs
-// do.
-//
-// Returns what was wrong with each job that couldn't be traced or stopped. Such a job can't publish
-// the passage either, but a receipt might leave it out.
-fn stop_jobs(archive: Archive, withdrawal: Withdrawal) -> List<Text> {
-  claim before registry.ids(_) { Archive.clear_gate returned _ }
-  claim if succeeds {
-    Archive.clear_gate returned _ and io.sync(archive.stopped_folder(withdrawal)) returned _
-  }
-
-  // No job is passed over in silence.
-  claim if succeeds and result.is_empty() {
-    last registry.ids returned ids
-      and every id in ids { stop_if_affected(id: id, withdrawal: withdrawal) returned _ }
-  }
-
-  // One job's trouble doesn't keep the withdrawal from going on.
-  claim if fails {
-    Archive.clear_gate failed or registry.clear_dead failed or registry.ids failed or io.sync failed
-  }
-
-  gate = archive.clear_gate()
-  registry.clear_dead(archive, gate)
-  var problems = List<Text>()
-  for id in registry.ids(archive) {
-    stop_if_affected(archive, gate, id, withdrawal) catch e {
-      problems.push(match e {
-        Refusal(refusal) => refusal.message()
-        io.Error(failure) => failure.unquoted()
-      })
-    }
-  }
-
-  io.sync(archive.stopped_folder(withdrawal))  // An earlier run may have been killed before this.
-  problems
-}
-
-fn stop_if_affected(archive: Archive, gate: Gate, id: Str, withdrawal: Withdrawal) {
-  // A running job is stopped if its work has the passage, whatever kind it is, and only then.
-  claim if succeeds {
-    last registry.running_job(_, asked) returned found
-      and asked == id
-      and if found is some(job) {
-        last jobs.assemble(_, pieces, _) returned cues
-          and pieces == job.pieces
-          and (not tracing.has_passage(cues, withdrawal.passage)
-            or registry.stop(id: id, withdrawal: withdrawal) returned _)
-      }
-  }
-
-  claim before registry.stop(_, _, stopped, stopper) {
-    stopped == id
-      and stopper == withdrawal
-      and last jobs.assemble returned cues
-      and tracing.has_passage(cues, withdrawal.passage)
-  }
-
-  job = registry.running_job(archive, id) else return
-  if not survey.draft_of(archive, job, withdrawal.passage).positions.is_empty() {
-    registry.stop(archive, gate, id, withdrawal)
-  }
-}
-
-// Returns how many it pulled.
-fn pull_files(archive: Archive, withdrawal: Withdrawal, found: Survey) -> Size {
-  // Each public file of each transcript that was found is moved, and no other is touched.
-  claim if succeeds {
-    last Survey.public_copies(searched, _) returned wanted
-      and searched == found
-      and every file in wanted { was_pulled(withdrawal, file.file_name) }
-  }
-
-  claim before io.rename_new(from, _, _) {
-    last Survey.public_copies(searched, _) returned wanted
-      and searched == found
-      and any file in wanted { from == archive.public_file(file.file_name) }
-  }
-
-  // One file that won't move doesn't keep the others public.
-  claim after Survey.public_copies returned wanted {
-    every file in wanted {
-      io.rename_new(from: archive.public_file(file.file_name)) called
-    }
-  }
-
-  claim never uses files except [
-    files.read,
-    ledger.withdrawals,
-    pulls.note_positions,
-    bookkeeping.remember_contents,
-    io.rename_new,
-    io.sync,
-  ]
-
-  // The moves are synced, even those of an earlier run.
-  claim if succeeds {
-    io.sync(archive.pulled_folder(withdrawal)) returned _
-      and io.sync(archive.public_folder()) returned _
-  }
-
-  // Trouble with the accounts keeps no file public. The receipt needs the tally, and will report
-  // it.
-  tally: Tally? = pulls.tally(archive, withdrawal) catch _ { none }
-  copies = found.public_copies(archive)
-  var failures = List<io.Error>()
-  pulls.note_positions(archive, withdrawal, copies) catch e { failures.push(e) }
-  for done, file in copies {
-    invariant every earlier in copies[..done] {
-      io.rename_new(from: archive.public_file(earlier.file_name)) called
-        and (was_pulled(withdrawal, earlier.file_name) or not failures.is_empty())
-    }
-
-    bookkeeping.remember_contents(archive, file.file_name) catch e { failures.push(e) }
-    version = unlisted_version(tally, file.file_name)
-    pull_file(archive, withdrawal, file.file_name, version) catch e { failures.push(e) }
-  }
-
-  if failures.first() is some(failure) { fail failure }
-
-  // An earlier run may have moved a file, and been killed before its syncs.
-  io.sync(archive.pulled_folder(withdrawal))
-  io.sync(archive.public_folder())
-  copies.size
-}
-
-// A listed version may be free, if that copy was moved back, but a pull under it would never be
-// listed. Without the tally, the clock gives a version that's higher than any before.
-fn unlisted_version(tally: Tally?, file_name: Str) -> Int {
-  if tally is some(known) { known.version_of(file_name) + 1 } else { Clock.now().ms() }
-}
-
-// The name may be taken, by a file that came back or by a move that a power cut left with both
-// names. Later ones become NAME.vtt.2 and so on.
-fn pull_file(archive: Archive, withdrawal: Withdrawal, file_name: Str, first_version: Int) {
-  claim if succeeds { io.rename_new returned _ }
-  claim io.rename_new(from: archive.public_file(file_name)) called
-
-  claim before io.rename_new(from, to, durable) {
-    from == archive.public_file(file_name)
-      and any version: Int {
-        version >= first_version and to == archive.pulled_file(withdrawal, file_name, version)
-      }
-      and durable
-  }
-
-  public_file = archive.public_file(file_name)
-  var version = first_version
-  loop {
-    pulled_file = archive.pulled_file(withdrawal, file_name, version)
-    io.rename_new(public_file, pulled_file) catch io.Error { reason: :exists, .. } {
-      version += 1
-      continue
-    }
-
-    return
-  }
-}
-
-spec fn was_pulled(withdrawal: Withdrawal, file_name: Str) -> Bool {
-  pull_file(withdrawal: withdrawal, file_name: file_name) returned _
-}
-
-// Issues the receipt, or if there is one, an addendum for any files that aren't listed yet. Returns
-// the receipt and all its addenda.
-fn issue_receipt(
-  archive: Archive,
-  withdrawal: Withdrawal,
-  found: Survey,
-  unchecked: [Text],
-) -> Text {
-  // Each lists the unlisted files in this withdrawal's folder, and a receipt has the jobs that are
-  // there.
-  claim before reports.receipt(subject, findings, _) {
-    subject == withdrawal
-      and are_unlisted(withdrawal, findings.files)
-      and findings.transcripts == found.appearances
-  }
-
-  claim before reports.receipt(_, findings, _) {
-    any registry.stopped_by(_, stopper) returned stopped {
-      stopper == withdrawal and findings.drafts.map(draft => draft.job) == stopped
-    }
-  }
-
-  claim before reports.addendum(subject, _, files, _, _) {
-    subject == withdrawal and are_unlisted(withdrawal, files) and not files.is_empty()
-  }
-
-  // No file that's unlisted stays so.
-  claim if succeeds {
-    last pulls.copies returned files
-      and are_unlisted(withdrawal, files)
-      and (files.is_empty() or io.save_new returned _)
-  }
-
-  claim if succeeds { read_documents(withdrawal: withdrawal) returned result }
-
-  number = archive.document_count(withdrawal)
-  tally = pulls.tally(archive, withdrawal)
-  pulled = pulls.all(archive, withdrawal)
-  files = pulls.copies(archive, withdrawal, tally.unlisted(pulled), pulled, found)
-  if number == 0 or not files.is_empty() {
-    document = if number == 0 {
-      stopped = registry.stopped_by(archive, withdrawal)
-      drafts = survey.stopped_drafts(archive, stopped, withdrawal.passage)
-      findings = Findings { files, drafts, transcripts: found.appearances, unmanaged: unchecked }
-      reports.receipt(withdrawal, findings, Clock.now())
-    } else {
-      reports.addendum(withdrawal, number, files, unchecked, Clock.now())
-    }
-
-    io.save(archive.tally_file(withdrawal, number), json.encode(tally.including(pulled)))
-    io.save_new(archive.document_file(withdrawal, number), document)
-  }
-
-  read_documents(archive, withdrawal)
-}
-
-// Whether these are just the files in the withdrawal's folder that its tally doesn't have.
-spec fn are_unlisted(withdrawal: Withdrawal, files: [Copy]) -> Bool {
-  last pulls.tally(_, counted) returned tally
-    and last pulls.all(_, puller) returned pulled
-    and counted == withdrawal
-    and puller == withdrawal
-    and every pull in pulled {
-      if pull.version > tally.version_of(pull.file_name) {
-        any file in files { file.file_name == pull.file_name }
-      }
-    }
-    and every file in files {
-      any pull in pulled {
-        pull.file_name == file.file_name and pull.version > tally.version_of(pull.file_name)
-      }
-    }
-}
-
-fn read_documents(archive: Archive, withdrawal: Withdrawal) -> Text {
-  // Nobody is given a document that a power cut could take back.
-  claim before io.read_text(file, _) {
-    io.sync_parent(archive.receipt_file(withdrawal)) returned _
-      and any number: Int { file == archive.document_file(withdrawal, number) }
-  }
-
-  // An earlier run may have been killed before this.
-  io.sync_parent(archive.receipt_file(withdrawal))
-  var documents = List<Text>()
-  for number in 0..archive.document_count(withdrawal) {
-    documents.push(io.read_text(archive.document_file(withdrawal, number)))
-  }
-
-  documents.join("\n")
 }

@@ -5,10 +5,10 @@ import json { Json }
 import ../archive { Archive, read_record }
 import ../exports { owner, read_source }
 import ../formats
-import ./latest
-import ./pending
 import ../refusal { Refusal }
 import ../transcript { Name }
+import ./latest
+import ./pending
 
 // It has more than one transcript if an export was interrupted.
 data Former { transcripts: List<Name> }

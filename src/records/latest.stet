@@ -4,8 +4,8 @@ import io
 import json
 import ../archive { Archive }
 import ../exports { Source, read_source }
-import ./pending
 import ../refusal { Refusal }
+import ./pending
 
 pub fn load(archive: Archive, file_name: Str) -> Source? {
   read_source(archive.latest_record(file_name))

@@ -2,9 +2,9 @@
 // file stays untraced if it leaves and comes back, until that record is put back.
 import io
 import ../archive { Archive }
+import ../refusal { Refusal }
 import ./by_contents { Digest }
 import ./latest
-import ../refusal { Refusal }
 
 pub fn add(archive: Archive, file_name: Str, digest: Digest) {
   var digests = load(archive, file_name)
