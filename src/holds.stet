@@ -7,9 +7,10 @@ import json
 import sha256
 import ./archive { Archive, read_record }
 import ./bookkeeping
-import ./inspection { Untraced }
+import ./inspection { Inspection, Untraced }
 import ./ledger { Withdrawal }
 import ./progress
+import ./transcript { Name }
 
 pub fn add(archive: Archive, withdrawal: Withdrawal, files: [Untraced]) {
   if files.is_empty() { return }
@@ -36,6 +37,17 @@ pub fn had_no_record(archive: Archive, file_name: Str) -> Bool {
   archive.untraced_folders().any(folder => {
     io.exists("{folder}/{name}") and read_record<Untraced>("{folder}/{name}").source is none
   })
+}
+
+// Returns the transcripts that a receipt can do without, because their exports were named as
+// untraced. That's none of them while any untraced file is still public.
+pub fn excused_transcripts(
+  archive: Archive,
+  withdrawal: Withdrawal,
+  public: Inspection,
+) -> List<Name> {
+  held = all(archive, withdrawal).map(file => copy file.transcript)
+  if public.untraced.is_empty() { held } else { [] }
 }
 
 // The notes stay, so that a repeat isn't held up by the same transcripts.

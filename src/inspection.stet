@@ -248,6 +248,10 @@ pub fn Inspection.name_untraced(self) {
   for file in @untraced { io.print_error("narrator: {reports.untraced(file)}") }
 }
 
+pub fn Inspection.name_unchecked(self) {
+  for file_name in @unchecked { io.print_error("narrator: {reports.unchecked(file_name)}") }
+}
+
 pub fn Inspection.require_traced(self) {
   claim succeeds == @untraced.is_empty()
 

@@ -1,4 +1,5 @@
-// Carries out a withdrawal: it closes the passage, stops jobs, pulls files and issues the receipt.
+// Carries out a withdrawal, in README.md's five steps. `withdraw` closes the passage, and `finish`
+// stops the jobs, pulls the files, checks that nothing is left and issues the receipt.
 //
 // After the closing, each step moves something into the withdrawal's own folder, and the receipt is
 // read off that folder. So a second run can take up wherever the first one ended, and still account
@@ -14,10 +15,9 @@ import ./pulling { pull_files }
 import ./pulls
 import ./receipts { issue_receipt }
 import ./refusal { Refusal }
-import ./reports
 import ./stopping { stop_jobs }
-import ./survey
-import ./transcript { Name, Passage }
+import ./survey { Survey }
+import ./transcript { Passage }
 
 // Returns the receipt and its addenda. To finish a withdrawal that was interrupted, call it again.
 pub fn withdraw(archive: Archive, passage: Passage) -> Text {
@@ -32,7 +32,7 @@ pub fn withdraw(archive: Archive, passage: Passage) -> Text {
   claim if succeeds { finish returned result }
 
   grounds = accept(archive, passage)
-  withdrawal = ledger.close(archive, passage)
+  withdrawal = ledger.close(archive, passage)  // This is step 1.
   mark = progress.new_mark(grounds)
 
   // `finish` tries again, and pulls files anyway.
@@ -133,16 +133,44 @@ fn finish(archive: Archive, withdrawal: Withdrawal, mark: Str) -> Text {
 
   _turn = archive.lock(:finishing)
   archive.make_withdrawal_folders(withdrawal)
-  var mark_failure: io.Error? = none
-  marks = progress.take_on(archive, withdrawal, mark) catch e {
-    mark_failure = e
-    List<Text>()
-  }
+  marks = try_to_take_on(archive, withdrawal, mark)
 
+  // Steps 2 and 3 do all that they can. Trouble with a mark, a job or a transcript mustn't keep the
+  // files public, so it's saved for step 4.
   job_problems: List<Text> = stop_jobs(archive, withdrawal) catch e { [e.unquoted()] }
   found = survey.search(archive, withdrawal.passage)
+  public = pull_and_inspect(archive, withdrawal, found)
 
-  // One damaged file mustn't keep the rest public, so this comes before the checks.
+  // Step 4. A mark's failure comes first, since without one `resume` may pass over this run.
+  taken_on = marks.or_fail()
+  require_nothing_left(archive, withdrawal, found, job_problems, public)
+
+  // Step 5. The names to free are those that no document lists yet, so that has to come first. The
+  // marks go last, so that `resume` takes up a run that's killed before then.
+  pulls.release_names(archive, withdrawal)
+  receipt = issue_receipt(archive, withdrawal, found, public.unchecked)
+  holds.lift(archive, withdrawal)
+  progress.clear_marks(archive, withdrawal, taken_on)
+  receipt
+}
+
+// The marks of the runs whose work this one does, or why it couldn't take them on.
+type Marks = taken_on(List<Text>) | out_of_reach(io.Error)
+
+fn try_to_take_on(archive: Archive, withdrawal: Withdrawal, mark: Str) -> Marks {
+  :taken_on(progress.take_on(archive, withdrawal, mark) catch e { return :out_of_reach(e) })
+}
+
+fn Marks.or_fail(self) -> List<Text> {
+  match self {
+    :taken_on(marks) => marks
+    :out_of_reach(failure) => fail failure
+  }
+}
+
+// Returns what's public once the files have been pulled. It names the untraced ones even if a move
+// fails, so that all can be mended at once.
+fn pull_and_inspect(archive: Archive, withdrawal: Withdrawal, found: Survey) -> Inspection {
   pulled_count = pull_files(archive, withdrawal, found) catch e {
     _ = inspect_and_hold(archive, withdrawal)
     fail e
@@ -150,30 +178,9 @@ fn finish(archive: Archive, withdrawal: Withdrawal, mark: Str) -> Text {
 
   public = inspect_and_hold(archive, withdrawal)
 
-  // The receipt that a repeat prints says nothing of the files that have come since.
-  if pulled_count == 0 and progress.has_receipt(archive, withdrawal) {
-    for file_name in public.unchecked { io.print_error("narrator: {reports.unchecked(file_name)}") }
-  }
-
-  if mark_failure is some(failure) { fail failure }
-
-  // Once the untraced files have been taken out, their transcripts no longer matter.
-  held = holds.all(archive, withdrawal).map(file => copy file.transcript)
-  excused = if public.untraced.is_empty() { held } else { List<Name>() }
-  found.require_complete(excused)
-  if job_problems.first() is some(problem) { fail Refusal.not_stopped(problem) }
-  if mistakes.is_unconfirmed(archive, withdrawal, found)
-      and not excused.has(withdrawal.passage.interview) {
-    fail Refusal.not_in_interview(withdrawal.passage)
-  }
-
-  public.require_traced()
-  if public.affected.first() is some(file_name) { fail Refusal.not_pulled(file_name) }
-  pulls.release_names(archive, withdrawal)
-  receipt = issue_receipt(archive, withdrawal, found, public.unchecked)
-  holds.lift(archive, withdrawal)
-  progress.clear_marks(archive, withdrawal, marks)
-  receipt
+  // A repeat that pulls nothing only prints old documents, which don't list what has come since.
+  if pulled_count == 0 and progress.has_receipt(archive, withdrawal) { public.name_unchecked() }
+  public
 }
 
 fn inspect_and_hold(archive: Archive, withdrawal: Withdrawal) -> Inspection {
@@ -181,4 +188,28 @@ fn inspect_and_hold(archive: Archive, withdrawal: Withdrawal) -> Inspection {
   public.name_untraced()
   holds.add(archive, withdrawal, public.untraced)
   public
+}
+
+// Fails if anything stands in the way of a receipt. Only the first failure is reported, so a cause
+// comes before its effects: one damaged transcript can make each of the next three checks fail.
+fn require_nothing_left(
+  archive: Archive,
+  withdrawal: Withdrawal,
+  found: Survey,
+  job_problems: [Text],
+  public: Inspection,
+) {
+  passage = withdrawal.passage
+  excused = holds.excused_transcripts(archive, withdrawal, public)
+  found.require_complete(excused)
+  if job_problems.first() is some(problem) { fail Refusal.not_stopped(problem) }
+  if mistakes.is_unconfirmed(archive, withdrawal, found) and not excused.has(passage.interview) {
+    fail Refusal.not_in_interview(passage)
+  }
+
+  // Each untraced file has been named already, so this failure adds the least.
+  public.require_traced()
+
+  // A file that came back after the search needs no mending, only another run.
+  if public.affected.first() is some(file_name) { fail Refusal.not_pulled(file_name) }
 }
