@@ -42,8 +42,8 @@ pub fn Source.of(export: Export, cues: [Cue]) -> Source {
 // Returns the transcript to which a file belongs. `stem` is its name without the extension.
 pub fn owner(source: Source?, stem: Name) -> Name { source?.transcript else stem }
 
-// Returns a transcript's cues in the wording in which they were exported. An export with no record
-// is from before there were corrections.
+// Returns a transcript's cues in the wording in which they were exported. With no source, that's
+// taken to be their first.
 pub fn as_exported(source: Source?, take cues: List<Cue>) -> List<Cue> {
   for position, edit cue in cues {
     if source is some(known) and known.corrected.get(position) is some(words) {

@@ -1,17 +1,16 @@
 // Accounts for each file in the public folder, and changes nothing.
-import file_details
 import io
 import json { Json }
 import ./archive { Archive }
 import ./exports { Export, Source }
 import ./formats { Format }
 import ./identifying
+import ./legacy/before_records
 import ./records/by_contents { digest_of, read_digest }
 import ./refusal { Refusal }
 import ./reports
 import ./tracing
 import ./transcript { Cue, Name, Passage }
-import ./webvtt
 
 // An export whose transcript is damaged, lost or made again. It may or may not have the passage.
 pub data Untraced { file_name: Text, transcript: Name, source: Source?, problem: Text }
@@ -24,7 +23,7 @@ pub fn Untraced.quotes(self, interview: Name) -> Bool {
 }
 
 // Whether it was exported from this interview, when that had other cues than these.
-pub fn Untraced.is_older_version(self, interview: Name, cues: [Cue]) -> Bool {
+pub fn Untraced.is_from_replaced(self, interview: Name, cues: [Cue]) -> Bool {
   @transcript == interview
     and @quotes(interview)
     and @source is some(source)
@@ -166,10 +165,7 @@ fn standing_by_cues(
   is_remade = if source is some(known) {
     not known.is_of(cues)
   } else {
-    not is_exact
-      and has_unrecorded(archive)
-      and has_export_header(archive, file_name)
-      and is_older_than_transcript(archive, file_name, name)
+    not is_exact and before_records.was_made_again(archive, file_name, name)
   }
 
   if is_remade {
@@ -187,9 +183,7 @@ fn standing_without_transcript(
   is_lost: Bool,
   problem: Str,
 ) -> Standing {
-  // Damage holds up a receipt anyway, so to name a file that may be an export adds a way out.
-  was_exported = source is not none
-    or (has_unrecorded(archive) and (not is_lost or has_export_header(archive, file_name)))
+  was_exported = source is not none or before_records.may_be_export(archive, file_name, is_lost)
   if was_exported { untraced(file_name, name, source, problem) } else { :unchecked }
 }
 
@@ -214,25 +208,6 @@ fn has_contents(archive: Archive, file_name: Str, exported: Str) -> Bool {
   file = archive.public_file(file_name)
   contents = io.read(file, max_bytes: exported.size) catch _ { return false }
   contents == exported.bytes
-}
-
-// Whether the archive is from before exports were recorded. In any other, a file with no record is
-// someone's copy, whatever it says.
-pub fn has_unrecorded(archive: Archive) -> Bool { not io.exists(archive.all_recorded_file()) }
-
-fn has_export_header(archive: Archive, file_name: Str) -> Bool {
-  file = file_details.open_regular_file(archive.public_file(file_name)) catch _ { return false }
-  file.read_exact(0, webvtt.export_header.size) == webvtt.export_header.bytes
-}
-
-// An export is no older than its transcript, and a hand edit only makes it newer.
-fn is_older_than_transcript(archive: Archive, file_name: Str, name: Name) -> Bool {
-  file = io.stat(archive.public_file(file_name)) else return false
-  transcript = io.stat(archive.transcript_file(name)) else return true
-
-  // This is read second, since a correction may just have saved the transcript again.
-  if archive.transcript(name).first_saved is some(time) { return file.modified.moment() < time }
-  file.modified < transcript.modified
 }
 
 // Returns what would be found once these files had been pulled.

@@ -61,7 +61,7 @@ pub fn judge(archive: Archive, passage: Passage) -> Verdict {
 
   earlier = withdrawal_of(archive, passage)
   has_benefit = (earlier is some(withdrawal) and progress.is_owed(archive, withdrawal))
-    or ever_untraced(archive, passage).any(file => file.is_older_version(name, interview.cues))
+    or ever_untraced(archive, passage).any(file => file.is_from_replaced(name, interview.cues))
   if has_benefit { return :accepted(:presumed) }
   to_set_aside = if found.unreadable.is_empty() { earlier } else { none }
   :refused(Mistake { reason: objection.reason, unreadable: found.unreadable, to_set_aside })

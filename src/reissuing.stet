@@ -9,11 +9,12 @@ import ./formats { Format }
 import ./identifying
 import ./inspection
 import ./ledger
+import ./legacy/before_records
 import ./refusal { Refusal }
 import ./transcript { Cue, Name }
 import ./wordings { Corrections }
 
-// A file is unaffected if it's someone's own, or isn't in an older wording of the interview.
+// A file is unaffected if it's someone's own, or isn't in an earlier wording of the interview.
 pub type Outcome = unaffected | updated | left_alone
 
 // What a public file has, or is to have.
@@ -50,17 +51,39 @@ pub fn reissue(
   }
 
   if source is some(known) and not known.interviews.has(interview) { return :unaffected }
-  may_be_export = source is not none or inspection.has_unrecorded(archive)
   export = Export { file_name, transcript: exports.owner(source, stem) }
+  is_managed = source is not none
+  if not is_managed and before_records.applies_to(archive) {
+    return before_records.reissue(archive, export, format, interview, corrections)
+  }
+
   cues = inspection.traced_cues(archive, export, format, source) else {
-    if not may_be_export { return :unaffected }
+    if not is_managed { return :unaffected }
     return judge_untraced(archive, file_name, format, source, corrections)
   }
 
-  // An older text export may have had other cues than its transcript now has.
-  is_unrecorded = may_be_export and source is none
-  if not corrections.concern(cues) and not is_unrecorded { return :unaffected }
-  contents = read_public(archive, file_name) else return :unaffected
+  if not corrections.concern(cues) { return :unaffected }
+  update(archive, Traced { export, format, source, cues, is_managed }, interview, corrections)
+}
+
+// A public file, and the cues of its transcript. One that isn't managed is still replaced if it's
+// exactly their export, but is otherwise someone's own.
+pub data Traced {
+  export: Export,
+  format: Format,
+  source: Source?,
+  cues: List<Cue>,
+  is_managed: Bool,
+}
+
+pub fn update(
+  archive: Archive,
+  take file: Traced,
+  interview: Name,
+  corrections: Corrections,
+) -> Outcome {
+  Traced { export, format, source, cues, is_managed } = take file
+  contents = read_public(archive, export.file_name) else return :unaffected
   others = wordings.load_for(archive, cues, other_than: interview)
   present = Edition.of(format, others.apply(corrections.apply(cues)))
   if contents == present.contents.bytes { return :unaffected }
@@ -74,13 +97,13 @@ pub fn reissue(
   }
 
   // An edited file counts as the latest export, though it may have been made from an earlier one.
-  has_older_words = older_wordings_in(contents, format, corrections)
-    > older_wordings_in(present.contents, format, corrections)
-  if may_be_export and (is_outdated or has_older_words) { :left_alone } else { :unaffected }
+  has_earlier_words = earlier_wordings_in(contents, format, corrections)
+    > earlier_wordings_in(present.contents, format, corrections)
+  if is_managed and (is_outdated or has_earlier_words) { :left_alone } else { :unaffected }
 }
 
 // Without its cues there are only the file's words to go by, and an edit may have changed those.
-fn judge_untraced(
+pub fn judge_untraced(
   archive: Archive,
   file_name: Str,
   format: Format,
@@ -89,7 +112,7 @@ fn judge_untraced(
 ) -> Outcome {
   contents = read_public(archive, file_name) else return :unaffected
   is_edited = source is some(known) and known.is_edited
-  if is_edited or older_wordings_in(contents, format, corrections) > 0 {
+  if is_edited or earlier_wordings_in(contents, format, corrections) > 0 {
     :left_alone
   } else {
     :unaffected
@@ -97,7 +120,7 @@ fn judge_untraced(
 }
 
 // Counts the cues' earlier wordings whose lines are all in this file.
-fn older_wordings_in(contents: [u8], format: Format, corrections: Corrections) -> Int {
+fn earlier_wordings_in(contents: [u8], format: Format, corrections: Corrections) -> Int {
   lines = Set.of(lines_of(contents.utf8_lossy()))
   var count = 0
   for _, history in corrections.by_place {

@@ -79,7 +79,7 @@ pub fn preview(passage: Passage, findings: Findings) -> Text {
     + unmanaged_section(findings.unmanaged)
 }
 
-// What one run of a correction changed, and the exports that it left in an older wording.
+// What one run of a correction changed, and the exports that it left in an earlier wording.
 pub data Changes {
   cues: List<Passage> = [],
   excerpts: List<Text> = [],

@@ -100,7 +100,7 @@ pub Piece is FromText {
 pub data Transcript {
   pieces: List<Piece> = [],
   cues: List<Cue>,
-  first_saved: Moment? = none,  // the time that its file had before any correction
+  first_saved: Moment? = none,  // its file's time before any correction, for legacy/before_records
 }
 
 pub Transcript is Json { is_saved = true }
