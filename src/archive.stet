@@ -26,6 +26,17 @@
 //       tally-0.json         the pulls that its receipt lists, and then one for each addendum
 //     jobs/ID/               a job's registration and draft
 //     locks/NAME/            empty folders to lock
+//
+// An archive that an earlier version of the program has used may lack some of these. The care that
+// it needs is in legacy/, oldest first:
+//
+//   before_records           lacks all-recorded, and any record of its early exports
+//   before_tallies           lacks tally-0.json, for its early receipts
+//   before_former_records    lacks FILE.former, for the names that it freed early on
+//   before_edit_lists        lacks FILE.unknown, and has empty DIGEST.json files in its place
+//
+// It may also lack folders, positions.json and run-ID marks. Those need no care of their own, since
+// the folders are made when they're needed, and any archive can be without the files.
 import file_details
 import io
 import json { Json }

@@ -71,6 +71,8 @@ pub fn record(archive: Archive, export: Export, contents: Str, cues: [Cue]) {
 pub fn record_repeat(archive: Archive, export: Export, contents: Str, cues: [Cue]) {
   file_name = export.file_name
   digest = digest_of(file_name, contents)
+
+  // A file with no record that's exactly its namesake's export stays that transcript's.
   is_unrecorded = not io.exists(archive.contents_record(digest))
   if is_unrecorded
       and export.is_renamed()

@@ -30,15 +30,6 @@ fn note_name(file: Untraced) -> Text {
   "{codec.hex(sha256.sha256("{file.file_name}/{file.transcript}"))}.json"
 }
 
-// Whether an older version of the program, whose notes had other names, was held up by a file of
-// this name for want of its record.
-pub fn had_no_record(archive: Archive, file_name: Str) -> Bool {
-  name = "{codec.hex(sha256.sha256("{file_name} {file_name.cut('.').0}"))}.json"
-  archive.untraced_folders().any(folder => {
-    io.exists("{folder}/{name}") and read_record<Untraced>("{folder}/{name}").source is none
-  })
-}
-
 // Returns the transcripts that a receipt can do without, because their exports were named as
 // untraced. That's none of them while any untraced file is still public.
 pub fn excused_transcripts(

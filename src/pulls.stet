@@ -2,7 +2,6 @@
 //
 // Its documents are the receipt, which is number 0, and then the addenda. Each is saved after a
 // tally of what's listed up to it, and that tally only counts once the document is there.
-import file_details
 import io
 import json { Json }
 import ./archive { Archive, read_record }
@@ -10,8 +9,7 @@ import ./bookkeeping
 import ./formats
 import ./identifying
 import ./ledger { Withdrawal }
-import ./refusal { Refusal }
-import ./reports
+import ./legacy/before_tallies
 import ./survey { Copy, Survey }
 import ./timing { Span }
 
@@ -84,23 +82,8 @@ pub fn tally(archive: Archive, withdrawal: Withdrawal) -> Tally {
   read_record<Tally>(
     archive.tally_file(withdrawal, documents - 1)
   ) catch io.Error { reason: :missing, .. } {
-    tally_from_receipt(archive, withdrawal)
+    before_tallies.tally_from_receipt(archive, withdrawal)
   }
-}
-
-// An older archive has no tallies. Its receipt gives the names, and a second version of one of
-// those was listed only if it was moved before the receipt was finished.
-fn tally_from_receipt(archive: Archive, withdrawal: Withdrawal) -> Tally {
-  file = archive.receipt_file(withdrawal)
-  (finished, file_names) = reports.read_receipt(io.read_text(file))
-    else fail Refusal.damaged("{file}", "it isn't a receipt")
-  named = Tally { versions: Map.of(file_names, file_name => (copy file_name, 1)) }
-  if Clock.now() < finished { return named }  // The clock was set back, so file times say nothing.
-  named.including(all(archive, withdrawal).filter(pull => {
-    kept = archive.pulled_file(withdrawal, pull.file_name, pull.version)
-    moved = file_details.metadata(kept, follow: false)?.changed
-    named.versions.has(pull.file_name) and moved is some(time) and time.moment() < finished
-  }))
 }
 
 // Frees the names of the files that have been pulled since the last document, for people's own use.

@@ -33,7 +33,7 @@ pub data Findings {
   unmanaged: List<Text>,
 }
 
-const pulled_title = "Pulled from the public folder"
+pub const pulled_title = "Pulled from the public folder"
 
 // A receipt may be handed to others, so it has none of the narrator's words.
 pub fn receipt(withdrawal: Withdrawal, findings: Findings, now: Moment) -> Text {
@@ -49,14 +49,6 @@ pub fn receipt(withdrawal: Withdrawal, findings: Findings, now: Moment) -> Text 
     + section("Jobs stopped", findings.drafts.map(describe_draft))
     + section("Kept private from now on", findings.transcripts.map(describe_appearance))
     + unmanaged_section(findings.unmanaged)
-}
-
-// Returns when a receipt was finished, and the files that it lists as pulled.
-pub fn read_receipt(text: Str) -> (Moment, List<Text>)? {
-  finished =
-    try text.lines().filter_map(line => time.parse(try line.strip_prefix("Finished: "))).first()
-  pulled = try text.split_text("\n\n").first_where(part => part.starts_with(pulled_title))
-  (finished, pulled.lines()[1..].map(line => copy line.trim().cut(' ').0))
 }
 
 pub fn addendum(

@@ -6,7 +6,7 @@ import io
 import sha256 { Sha256 }
 import ../archive { Archive }
 import ../exports { Source, read_source }
-import ../holds
+import ../legacy/before_edit_lists
 import ../refusal { Refusal }
 
 // What a record has in place of a source, once there's no telling where an edited file came from.
@@ -42,9 +42,7 @@ pub fn load(archive: Archive, file_name: Str, digest: Digest) -> Source? {
   read_source(record) catch Refusal(damage) {
     contents = io.read(record)
     if contents == unknown_for_good.bytes { fail Refusal.unknown_edit }
-
-    // That's how older versions of the program noted an unknown edit.
-    if contents.is_empty() and holds.had_no_record(archive, file_name) { return none }
+    if before_edit_lists.is_placeholder(archive, file_name, contents) { return none }
     fail damage
   }
 }
