@@ -8,7 +8,7 @@ import printf
 import ./archive { Archive, Gate }
 import ./interviews
 import ./ledger
-import ./refusal { Refusal }
+import ./refusal { Refusal, message_of }
 import ./reissuing
 import ./reports { Changes }
 import ./transcript { Name, Passage, Transcript }
@@ -131,11 +131,7 @@ fn update_transcripts(
     }
 
     changed = update_transcript(archive, name, corrections) catch e {
-      report_failure(name, match e {
-        Refusal(refusal) => refusal.message()
-        io.Error(failure) => failure.unquoted()
-      })
-
+      report_failure(name, message_of(() => fail e))
       is_complete = false
       continue
     }
@@ -173,11 +169,7 @@ fn update_exports(
     }
 
     outcome = reissuing.reissue(archive, file_name, interview, corrections) catch e {
-      report_failure("public/{file_name}", match e {
-        Refusal(refusal) => refusal.message()
-        io.Error(failure) => failure.unquoted()
-      })
-
+      report_failure("public/{file_name}", message_of(() => fail e))
       is_complete = false
       continue
     }

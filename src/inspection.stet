@@ -7,7 +7,7 @@ import ./formats { Format }
 import ./identifying
 import ./legacy/before_records
 import ./records/by_contents { digest_of, read_digest }
-import ./refusal { Refusal }
+import ./refusal { Refusal, message_of }
 import ./reports
 import ./tracing
 import ./transcript { Cue, Name, Passage }
@@ -107,11 +107,7 @@ fn standing_of(archive: Archive, file_name: Str, passage: Passage) -> Standing {
 
   name = exports.owner(source, stem)
   transcript = archive.transcript(name) catch e {
-    problem = match e {
-      Refusal(refusal) => refusal.message()
-      io.Error(failure) => failure.unquoted()
-    }
-
+    problem = message_of(() => fail e)
     is_lost = e is Refusal(:no_transcript(_))
     return standing_without_transcript(archive, file_name, name, source, is_lost, problem)
   }

@@ -6,7 +6,7 @@ import json
 import printf
 import sha256
 import ./archive { Archive, accept_repeat, read_alike }
-import ./refusal { Refusal }
+import ./refusal { Refusal, message_of }
 import ./transcript { Cue, Name, Transcript }
 import ./webvtt
 import ./wordings { Corrections }
@@ -64,11 +64,7 @@ pub fn resembled_by(archive: Archive, name: Name, cues: [Cue], file_size: Size) 
   for other in archive.transcript_names() {
     if other == name { continue }
     is_alike = has_most_of(archive, other, cues, file_size) catch e {
-      problem = printf.replace_control_chars(match e {
-        Refusal(refusal) => refusal.message()
-        io.Error(failure) => failure.unquoted()
-      })
-
+      problem = printf.replace_control_chars(message_of(() => fail e))
       io.print_error("narrator: can't compare that file with {other}: {problem}")
       continue
     }

@@ -1,4 +1,5 @@
 // The reasons for which a command refuses to go on, in the user's words.
+import io
 import ./ledger { Withdrawal }
 import ./transcript { Name, Passage }
 
@@ -58,6 +59,17 @@ pub fn Refusal.message(self) -> Text {
     :not_in_interview(passage) => "{passage} wasn't found in its own interview, which may be lost"
     :not_corrected => "the correction isn't finished. Mend that, and run the same command again"
     :damaged(file, reason) => "{file} is damaged: {reason}"
+  }
+}
+
+// Returns the message of a failure that has been caught. No parameter can have either of two types,
+// so it's passed as `() => fail e`.
+pub fn message_of(failing: fn() -> Text fails Refusal | io.Error) -> Text {
+  failing() catch e {
+    match e {
+      Refusal(refusal) => refusal.message()
+      io.Error(failure) => failure.unquoted()
+    }
   }
 }
 

@@ -3,7 +3,7 @@ import io
 import ./archive { Archive, Gate }
 import ./jobs
 import ./ledger { Withdrawal }
-import ./refusal { Refusal }
+import ./refusal { message_of }
 import ./registry
 import ./survey
 import ./tracing
@@ -36,10 +36,7 @@ pub fn stop_jobs(archive: Archive, withdrawal: Withdrawal) -> List<Text> {
   var problems = List<Text>()
   for id in registry.ids(archive) {
     stop_if_affected(archive, gate, id, withdrawal) catch e {
-      problems.push(match e {
-        Refusal(refusal) => refusal.message()
-        io.Error(failure) => failure.unquoted()
-      })
+      problems.push(message_of(() => fail e))
     }
   }
 

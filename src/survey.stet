@@ -6,7 +6,7 @@ import ./identifying
 import ./jobs
 import ./last_exports
 import ./ledger
-import ./refusal { Refusal }
+import ./refusal { Refusal, message_of }
 import ./registry { Job }
 import ./timing { Span }
 import ./tracing
@@ -57,12 +57,7 @@ pub fn search(archive: Archive, passage: Passage) -> Survey {
   var survey = Survey { appearances: [], unreadable: [] }
   for name in archive.transcript_names() {
     transcript = archive.transcript(name) catch e {
-      problem = match e {
-        Refusal(refusal) => refusal.message()
-        io.Error(failure) => failure.unquoted()
-      }
-
-      survey.unreadable.push(Unreadable { name, problem })
+      survey.unreadable.push(Unreadable { name, problem: message_of(() => fail e) })
       continue
     }
 
