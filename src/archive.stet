@@ -99,7 +99,10 @@ pub fn Archive.corrections_folder(self) -> Path { "{@root}/private/corrections" 
 pub fn Archive.corrections_file(self, name: Name) -> Path { "{@corrections_folder()}/{name}.json" }
 pub fn Archive.correction_draft(self) -> Path { "{@corrections_folder()}/draft" }
 
-pub fn Archive.fingerprint_file(self, hash: Str) -> Path { "{@root}/private/fingerprints/{hash}" }
+pub fn Archive.interview_index_file(self, content_hash: Str) -> Path {
+  "{@root}/private/fingerprints/{content_hash}"
+}
+
 pub fn Archive.exports_folder(self) -> Path { "{@root}/private/exports" }
 
 pub fn Archive.contents_record(self, digest: Digest) -> Path {

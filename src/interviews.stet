@@ -22,7 +22,7 @@ pub fn parse(name: Name, text: Str) -> List<Cue> {
 pub fn add(archive: Archive, name: Name, text: Str) {
   cues = parse(name, text)
   _turn = archive.lock(:adding)
-  index_file = archive.fingerprint_file(fingerprint(cues))
+  index_file = archive.interview_index_file(content_hash(cues))
   if original_of(archive, index_file, cues) is some(original) and original != name {
     fail Refusal.already_added(original)
   }
@@ -43,7 +43,8 @@ pub fn add(archive: Archive, name: Name, text: Str) {
   }
 }
 
-fn fingerprint(cues: [Cue]) -> Text {
+// This covers just times and words, so that it's the same whatever the interview is called.
+fn content_hash(cues: [Cue]) -> Text {
   codec.hex(sha256.sha256(json.encode(cues.map(cue => (cue.at, copy cue.words)))))
 }
 
@@ -54,7 +55,7 @@ fn original_of(archive: Archive, index_file: Path, cues: [Cue]) -> Name? {
   name =
     Name.of(io.read_text(index_file)) else fail Refusal.damaged("{index_file}", "it isn't a name")
   if not io.exists(archive.transcript_file(name)) { return none }
-  if fingerprint(archive.transcript(name).cues) == fingerprint(cues) { name } else { none }
+  if content_hash(archive.transcript(name).cues) == content_hash(cues) { name } else { none }
 }
 
 // Returns another interview that has, in any wording, enough of these cues to be most of a file of

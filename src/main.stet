@@ -32,7 +32,7 @@ claim never uses archives.Archive.public_file except [
   pulling.pull_files,
   reissuing.reissue,
   inspection.inspect,
-  survey.Survey.public_copies,
+  survey.Survey.affected_files,
   bookkeeping.release_name,
   bookkeeping.remember_contents,
 ]
@@ -40,7 +40,7 @@ claim never uses archives.Archive.public_file except [
 claim never uses archives.Archive.public_folder except [
   archives.Archive.public_file,
   pulling.pull_files,
-  survey.Survey.public_copies,
+  survey.Survey.affected_files,
   correcting.spread,
   inspection.inspect,
 ]

@@ -10,7 +10,7 @@ import ./transcript { Passage }
 
 pub fn preview(archive: Archive, passage: Passage) -> Findings {
   found = survey.search(archive, passage)
-  files = survey.in_listing_order(found.public_copies(archive))
+  files = survey.in_listing_order(found.affected_files(archive))
   public = inspect(archive, passage).without(Set.of(files.map(file => copy file.file_name)))
   public.name_untraced()
   mistakes.require_plausible(archive, passage, found)
@@ -25,6 +25,6 @@ pub fn preview(archive: Archive, passage: Passage) -> Findings {
     files,
     drafts: drafts.filter(draft => not draft.positions.is_empty()),
     transcripts: found.appearances,
-    unmanaged: public.unchecked,
+    unchecked: public.unchecked,
   }
 }

@@ -11,19 +11,19 @@ import ./survey { Survey }
 pub fn pull_files(archive: Archive, withdrawal: Withdrawal, found: Survey) -> Size {
   // Each public file of each transcript that was found is moved, and no other is touched.
   claim if succeeds {
-    last Survey.public_copies(searched, _) returned wanted
+    last Survey.affected_files(searched, _) returned wanted
       and searched == found
       and every file in wanted { was_pulled(withdrawal, file.file_name) }
   }
 
   claim before io.rename_new(from, _, _) {
-    last Survey.public_copies(searched, _) returned wanted
+    last Survey.affected_files(searched, _) returned wanted
       and searched == found
       and any file in wanted { from == archive.public_file(file.file_name) }
   }
 
   // One file that won't move doesn't keep the others public.
-  claim after Survey.public_copies returned wanted {
+  claim after Survey.affected_files returned wanted {
     every file in wanted {
       io.rename_new(from: archive.public_file(file.file_name)) called
     }
@@ -47,11 +47,11 @@ pub fn pull_files(archive: Archive, withdrawal: Withdrawal, found: Survey) -> Si
   // Trouble with the accounts keeps no file public. The receipt needs the tally, and will report
   // it.
   tally: Tally? = pulls.tally(archive, withdrawal) catch _ { none }
-  copies = found.public_copies(archive)
+  affected = found.affected_files(archive)
   var failures = List<io.Error>()
-  pulls.note_positions(archive, withdrawal, copies) catch e { failures.push(e) }
-  for done, file in copies {
-    invariant every earlier in copies[..done] {
+  pulls.note_positions(archive, withdrawal, affected) catch e { failures.push(e) }
+  for done, file in affected {
+    invariant every earlier in affected[..done] {
       io.rename_new(from: archive.public_file(earlier.file_name)) called
         and (was_pulled(withdrawal, earlier.file_name) or not failures.is_empty())
     }
@@ -66,7 +66,7 @@ pub fn pull_files(archive: Archive, withdrawal: Withdrawal, found: Survey) -> Si
   // An earlier run may have moved a file, and been killed before its syncs.
   io.sync(archive.pulled_folder(withdrawal))
   io.sync(archive.public_folder())
-  copies.size
+  affected.size
 }
 
 // A listed version may be free, if that copy was moved back, but a pull under it would never be

@@ -10,7 +10,7 @@ import ./formats
 import ./identifying
 import ./ledger { Withdrawal }
 import ./legacy/before_tallies
-import ./survey { Copy, Survey }
+import ./survey { AffectedFile, Survey }
 import ./timing { Span }
 
 // A file in pulled/. Those with one public name have rising versions.
@@ -88,12 +88,12 @@ pub fn tally(archive: Archive, withdrawal: Withdrawal) -> Tally {
 
 // Frees the names of the files that have been pulled since the last document, for people's own use.
 pub fn release_names(archive: Archive, withdrawal: Withdrawal) {
-  listed = tally(archive, withdrawal)
-  fresh = all(archive, withdrawal).filter(pull => pull.version > listed.version_of(pull.file_name))
-  for pull in fresh { bookkeeping.release_name(archive, pull.file_name) }
+  for file_name in tally(archive, withdrawal).unlisted(all(archive, withdrawal)) {
+    bookkeeping.release_name(archive, file_name)
+  }
 }
 
-pub fn note_positions(archive: Archive, withdrawal: Withdrawal, files: [Copy]) {
+pub fn note_positions(archive: Archive, withdrawal: Withdrawal, files: [AffectedFile]) {
   if files.is_empty() { return }
   var positions = noted_positions(archive, withdrawal)
   for file in files { positions.by_file[file.file_name] = file.positions }
@@ -109,13 +109,13 @@ fn noted_positions(archive: Archive, withdrawal: Withdrawal) -> Positions {
 }
 
 // Returns these pulled files with their positions, which are empty if nothing says where they were.
-pub fn copies(
+pub fn with_positions(
   archive: Archive,
   withdrawal: Withdrawal,
   file_names: [Text],
   pulled: [Pull],
   found: Survey,
-) -> List<Copy> {
+) -> List<AffectedFile> {
   claim if succeeds {
     every name in file_names {
       any file in result { file.file_name == name }
@@ -130,7 +130,7 @@ pub fn copies(
   survey.in_listing_order(file_names.map(file_name => {
     positions =
       noted.get(file_name) else traced_positions(archive, withdrawal, file_name, pulled, found)
-    Copy { file_name, positions }
+    AffectedFile { file_name, positions }
   }))
 }
 

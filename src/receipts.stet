@@ -6,7 +6,7 @@ import ./ledger { Withdrawal }
 import ./pulls
 import ./registry
 import ./reports { Findings }
-import ./survey { Copy, Survey }
+import ./survey { AffectedFile, Survey }
 
 // Issues the receipt, or if there is one, an addendum for any files that aren't listed yet. Returns
 // the receipt and all its addenda.
@@ -36,7 +36,7 @@ pub fn issue_receipt(
 
   // No file that's unlisted stays so.
   claim if succeeds {
-    last pulls.copies returned files
+    last pulls.with_positions returned files
       and are_unlisted(withdrawal, files)
       and (files.is_empty() or io.save_new returned _)
   }
@@ -46,12 +46,12 @@ pub fn issue_receipt(
   number = archive.document_count(withdrawal)
   tally = pulls.tally(archive, withdrawal)
   pulled = pulls.all(archive, withdrawal)
-  files = pulls.copies(archive, withdrawal, tally.unlisted(pulled), pulled, found)
+  files = pulls.with_positions(archive, withdrawal, tally.unlisted(pulled), pulled, found)
   if number == 0 or not files.is_empty() {
     document = if number == 0 {
       stopped = registry.stopped_by(archive, withdrawal)
       drafts = survey.stopped_drafts(archive, stopped, withdrawal.passage)
-      findings = Findings { files, drafts, transcripts: found.appearances, unmanaged: unchecked }
+      findings = Findings { files, drafts, transcripts: found.appearances, unchecked }
       reports.receipt(withdrawal, findings, Clock.now())
     } else {
       reports.addendum(withdrawal, number, files, unchecked, Clock.now())
@@ -65,7 +65,7 @@ pub fn issue_receipt(
 }
 
 // Whether these are just the files in the withdrawal's folder that its tally doesn't have.
-spec fn are_unlisted(withdrawal: Withdrawal, files: [Copy]) -> Bool {
+spec fn are_unlisted(withdrawal: Withdrawal, files: [AffectedFile]) -> Bool {
   last pulls.tally(_, counted) returned tally
     and last pulls.all(_, puller) returned pulled
     and counted == withdrawal

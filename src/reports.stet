@@ -6,7 +6,7 @@ import ./inspection { Untraced }
 import ./ledger { Withdrawal }
 import ./progress
 import ./registry { Job }
-import ./survey { Appearance, Copy, Draft }
+import ./survey { Appearance, AffectedFile, Draft }
 import ./timing { Span }
 import ./transcript { Cue, Passage, Piece }
 
@@ -27,10 +27,10 @@ pub fn listing(cues: [Cue], withdrawals: [Withdrawal]) -> Text {
 
 // Where a passage was found.
 pub data Findings {
-  files: List<Copy>,
+  files: List<AffectedFile>,
   drafts: List<Draft>,
   transcripts: List<Appearance>,
-  unmanaged: List<Text>,
+  unchecked: List<Text>,
 }
 
 pub const pulled_title = "Pulled from the public folder"
@@ -45,30 +45,30 @@ pub fn receipt(withdrawal: Withdrawal, findings: Findings, now: Moment) -> Text 
 
     """
   heading
-    + section(pulled_title, findings.files.map(describe_copy))
+    + section(pulled_title, findings.files.map(describe_file))
     + section("Jobs stopped", findings.drafts.map(describe_draft))
     + section("Kept private from now on", findings.transcripts.map(describe_appearance))
-    + unmanaged_section(findings.unmanaged)
+    + unchecked_section(findings.unchecked)
 }
 
 pub fn addendum(
   withdrawal: Withdrawal,
   number: Int,
-  files: [Copy],
-  unmanaged: [Text],
+  files: [AffectedFile],
+  unchecked: [Text],
   now: Moment,
 ) -> Text {
   "Addendum {number} to withdrawal {withdrawal.number}\nFinished: {time.format(now)}\n"
-    + section(pulled_title, files.map(describe_copy))
-    + unmanaged_section(unmanaged)
+    + section(pulled_title, files.map(describe_file))
+    + unchecked_section(unchecked)
 }
 
 pub fn preview(passage: Passage, findings: Findings) -> Text {
   "Passage: {passage}\n"
-    + section("Public files that have it", findings.files.map(describe_copy))
+    + section("Public files that have it", findings.files.map(describe_file))
     + section("Jobs that use it", findings.drafts.map(describe_draft))
     + section("Transcripts that have it", findings.transcripts.map(describe_appearance))
-    + unmanaged_section(findings.unmanaged)
+    + unchecked_section(findings.unchecked)
 }
 
 // What one run of a correction changed, and the exports that it left in an earlier wording.
@@ -123,7 +123,7 @@ fn section(title: Str, lines: [Text]) -> Text {
   "\n{title}:\n" + lines.map(line => "  {line}\n").join("")
 }
 
-fn unmanaged_section(file_names: [Text]) -> Text {
+fn unchecked_section(file_names: [Text]) -> Text {
   if file_names.is_empty() { return "" }
   section(
     "In the public folder, but not managed and not checked",
@@ -131,7 +131,7 @@ fn unmanaged_section(file_names: [Text]) -> Text {
   )
 }
 
-fn describe_copy(file: Copy) -> Text { "{file.file_name} {at(file.positions)}" }
+fn describe_file(file: AffectedFile) -> Text { "{file.file_name} {at(file.positions)}" }
 
 fn describe_draft(draft: Draft) -> Text {
   "{command_of(draft.job)} {at(draft.positions)} (process {draft.job.process})"

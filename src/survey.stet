@@ -15,8 +15,8 @@ import ./transcript { Name, Passage, Piece }
 // A transcript that has the passage, and where.
 pub data Appearance { name: Name, pieces: List<Piece>, positions: List<Span> }
 
-// A file that was exported from one.
-pub data Copy { file_name: Text, positions: List<Span> }
+// A public file that's pulled for such a transcript, and where the passage is in it.
+pub data AffectedFile { file_name: Text, positions: List<Span> }
 
 // A job, and where the passage would have been in its work.
 pub data Draft { job: Job, positions: List<Span> }
@@ -108,14 +108,14 @@ pub fn Survey.require_complete(self, excused: [Name] = []) {
 
 // Returns the public files that belong to the transcripts that were found, and the changed files
 // under names to which those were the last to be exported.
-pub fn Survey.public_copies(self, archive: Archive) -> List<Copy> {
+pub fn Survey.affected_files(self, archive: Archive) -> List<AffectedFile> {
   claim never uses files except [files.read, ledger.withdrawals]
 
   // Each public file is looked up, and is returned if its transcript was found.
   claim if succeeds {
     any io.list_names(folder) returned names {
       folder == archive.public_folder()
-        and every name in names { was_looked_up(archive, name, @appearances, result) }
+        and every name in names { is_included_if_owned(archive, name, @appearances, result) }
     }
   }
 
@@ -124,7 +124,10 @@ pub fn Survey.public_copies(self, archive: Archive) -> List<Copy> {
     any last_exports.among(_, names, _) returned last_found {
       any io.list_names(folder) returned listed {
         folder == archive.public_folder() and names == listed
-      } and every name in names { was_tested(name, last_found, @appearances, result) }
+      }
+        and every name in names {
+          is_included_if_changed(name, last_found, @appearances, result)
+        }
     }
   }
 
@@ -141,39 +144,40 @@ pub fn Survey.public_copies(self, archive: Archive) -> List<Copy> {
   file_names = io.list_names(archive.public_folder())
   wanted = Set.of(@appearances.map(found => copy found.name))
   last_exported = last_exports.among(archive, file_names, wanted)
-  var copies = List<Copy>()
+  var affected = List<AffectedFile>()
   for done, file_name in file_names {
     invariant every earlier in file_names[..done] {
-      was_looked_up(archive, earlier, @appearances, copies)
+      is_included_if_owned(archive, earlier, @appearances, affected)
     }
 
     invariant every earlier in file_names[..done] {
-      was_tested(earlier, last_exported, @appearances, copies)
+      is_included_if_changed(earlier, last_exported, @appearances, affected)
     }
 
     owner = identifying.transcript_of(archive, file_name, archive.public_file(file_name))
     if last_exported.get(file_name) is some(name)
         and @appearance_of(name) is some(appearance)
         and identifying.is_changed(archive, file_name) {
-      copies.push(Copy { file_name, positions: appearance.positions })
+      affected.push(AffectedFile { file_name, positions: appearance.positions })
     } else if owner is some(name) and @appearance_of(name) is some(appearance) {
-      copies.push(Copy { file_name, positions: appearance.positions })
+      affected.push(AffectedFile { file_name, positions: appearance.positions })
     }
   }
 
-  copies
+  affected
 }
 
-spec fn was_tested(
+// Whether the file is among the affected, if it's changed and its name's last export was found.
+spec fn is_included_if_changed(
   name: Text,
   last_found: Map<Text, Name>,
   found: [Appearance],
-  copies: [Copy],
+  affected: [AffectedFile],
 ) -> Bool {
   every appearance in found {
     if last_found.get(name) == appearance.name {
       identifying.is_changed(file_name: name) returned false
-        or any file in copies { file.file_name == name }
+        or any file in affected { file.file_name == name }
     }
   }
 }
@@ -189,11 +193,17 @@ spec fn goes_with(archive: Archive, file_name: Text, transcript: Name) -> Bool {
     }
 }
 
-spec fn was_looked_up(archive: Archive, name: Str, found: [Appearance], copies: [Copy]) -> Bool {
+// Whether the file has been looked up, and is among the affected if its transcript was found.
+spec fn is_included_if_owned(
+  archive: Archive,
+  name: Str,
+  found: [Appearance],
+  affected: [AffectedFile],
+) -> Bool {
   any identifying.transcript_of(_, asked, path) returned owner {
     asked == name and path == archive.public_file(name) and every appearance in found {
       if owner == appearance.name {
-        any file in copies { file.file_name == name }
+        any file in affected { file.file_name == name }
       }
     }
   }
@@ -204,8 +214,8 @@ pub fn Survey.appearance_of(self, name: Name) -> read Appearance? {
 }
 
 // Sorts files as a search would find transcripts of their names, and then by format.
-pub fn in_listing_order(copies: [Copy]) -> List<Copy> {
-  copies.sorted_by(file => {
+pub fn in_listing_order(files: [AffectedFile]) -> List<AffectedFile> {
+  files.sorted_by(file => {
     (stem, format) =
       formats.parse_file_name(file.file_name) else panic("only exports' names are listed")
     ("{stem}.json", Int(format))
