@@ -18,6 +18,7 @@ import ./refusal { Refusal }
 import ./registry { Task }
 import ./reissuing
 import ./reports
+import ./status
 import ./stopping
 import ./survey
 import ./transcript { Name, Passage, Piece }
@@ -145,7 +146,7 @@ fn dispatch(root: Path, command: Command) -> u8 {
       io.write_stdout(reports.preview(passage, previewing.preview(archive, passage)))
     :withdraw(passage) => io.write_stdout(withdrawing.withdraw(archive, passage))
     :resume => return resume(root, progress.unfinished(archive))
-    :status => io.write_stdout(reports.status(archive))
+    :status => io.write_stdout(reports.status(root, status.of(archive)))
     :show(name) => {
       io.write_stdout(reports.listing(archive.transcript(name).cues, ledger.withdrawals(archive)))
     }

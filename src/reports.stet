@@ -1,11 +1,11 @@
 // The wording of what the commands print.
 import printf
 import time
-import ./archive { Archive }
 import ./inspection { Untraced }
 import ./ledger { Withdrawal }
-import ./progress
+import ./progress { State }
 import ./registry { Job }
+import ./status { Status }
 import ./survey { Appearance, AffectedFile, Draft }
 import ./timing { Span }
 import ./transcript { Cue, Passage, Piece }
@@ -96,26 +96,25 @@ pub fn unchecked(file_name: Str) -> Text {
   "public/{printf.replace_control_chars(file_name)} isn't exactly an export, and wasn't checked"
 }
 
-pub fn status(archive: Archive) -> Text {
-  transcripts = archive.transcript_names()
-  jobs = registry.running(archive).map(job => {
+pub fn status(root: Path, found: Status) -> Text {
+  jobs = found.jobs.map(job => {
     "{command_of(job)} (process {job.process}, from {list_pieces(job.pieces)})"
   })
 
-  withdrawals = ledger.withdrawals(archive).map(withdrawal => {
-    state = match progress.state_of(archive, withdrawal) {
-      :unfinished => "closed, but not finished: run resume"
-      :finished => "finished"
-      :refused => "refused as a likely mistake"
-    }
-
-    "{withdrawal.number} {withdrawal.passage} ({state})"
+  withdrawals = found.withdrawals.map(((withdrawal, state)) => {
+    "{withdrawal.number} {withdrawal.passage} ({describe_state(state)})"
   })
 
-  "Archive: {archive.root}\n"
-    + section("Transcripts", transcripts.map(name => "{name}"))
+  "Archive: {root}\n"
+    + section("Transcripts", found.transcripts.map(name => "{name}"))
     + section("Running jobs", jobs)
     + section("Withdrawals", withdrawals)
+}
+
+table describe_state(state: State) -> Str {
+  :unfinished => "closed, but not finished: run resume"
+  :finished   => "finished"
+  :refused    => "refused as a likely mistake"
 }
 
 fn section(title: Str, lines: [Text]) -> Text {
