@@ -1,9 +1,10 @@
 // A correction under kills, power cuts and failing disks, and in races with other commands.
 import sim
 import tasks
-import server/scenarios { CommandResult, power_loss, read_file }
+import server/scenarios { power_loss, read_file }
 import ./helpers {
-  contents_of, delete, entries, listed, names_in, run, succeed, with_archive, words_in, write_fix,
+  contents_of, delete, during, entries, listed, names_in, run, succeed, with_archive, words_in,
+  write_fix,
 }
 
 const correct_ann = "correct ann fix.vtt"
@@ -17,14 +18,6 @@ fn publish_harbor() {
   _ = succeed("cut harbor ann@0:20-0:40")
   _ = succeed("export harbor --format txt")
   write_fix([(2, "two")])
-}
-
-// Runs `meanwhile` at each file operation of a command, which waits for it for up to two seconds.
-fn during<T: Owned>(command: Str, meanwhile: concurrent fn() -> T) -> (CommandResult, T?) {
-  operation = each(1..=last_operation)
-  outcomes = sim.pause_at_file_operation(operation, 2s, () => run(command), _ => meanwhile())
-  if operation == last_operation { expect outcomes.1 is none }
-  outcomes
 }
 
 // This reads the files as they are, and asks nothing of the program's own tracing.
@@ -81,7 +74,7 @@ test "a withdrawal may come at any point in a correction" with scenarios {
   set_time_limit(120s)
   with_archive(() => {
     publish_harbor()
-    (correction, receipt) = during(correct_ann, () => {
+    (correction, receipt) = during(correct_ann, last_operation, () => {
       printed = succeed("withdraw ann@0:32-0:33")
       expect names_in("public").is_empty()
       printed
@@ -97,7 +90,8 @@ test "a correction may come at any point in a withdrawal, and holds up no receip
   with_archive(() => {
     publish_harbor()
     _ = succeed("export ann")
-    (withdrawal, report) = during("withdraw ann@0:50-1:00", () => succeed(correct_ann))
+    (withdrawal, report) =
+      during("withdraw ann@0:50-1:00", last_operation, () => succeed(correct_ann))
     expect withdrawal.exit_code == 0 and not withdrawal.stdout.contains("harbor")
     expect names_in("public") == ["harbor.txt"]
     if report is not none { expect is_all_corrected() }
@@ -109,7 +103,7 @@ test "a correction may come at any point in a job" with scenarios {
   with_archive(() => {
     publish_harbor()
     command = each("export harbor", "cut short harbor@0:00-0:10")
-    (job, report) = during(command, () => succeed(correct_ann))
+    (job, report) = during(command, last_operation, () => succeed(correct_ann))
     if report is none { return }
     expect job.exit_code == 0 or (job.exit_code == 1 and job.stderr.contains("run it again"))
     expect is_all_corrected()
@@ -120,7 +114,7 @@ test "a job may come at any point in a correction" with scenarios {
   set_time_limit(120s)
   with_archive(() => {
     publish_harbor()
-    (correction, jobs) = during(correct_ann, () => {
+    (correction, jobs) = during(correct_ann, last_operation, () => {
       tasks.map(["export harbor", "cut short harbor@0:00-0:10"], command => run(command))
     })
 
@@ -140,7 +134,8 @@ test "two corrections at once both take effect" with scenarios {
     write_fix([(2, "two")])
     write_fix([(3, "three")], "other.vtt")
     other = each("ann", "bob")
-    (first, second) = during(correct_ann, () => succeed("correct {other} other.vtt"))
+    (first, second) =
+      during(correct_ann, last_operation, () => succeed("correct {other} other.vtt"))
     if second is none { return }
 
     expected: List<Text> = if other == "ann" {

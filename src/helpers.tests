@@ -1,6 +1,8 @@
 // An archive named a, on a simulated machine, for the tests that run the real main.
 import io
+import sim
 import system
+import tasks
 import server/scenarios { CommandResult, HostProcess, becomes_true, run_command, start_command }
 import ./main as program
 
@@ -131,4 +133,53 @@ pub fn start_review(arguments: Str) -> HostProcess {
 pub fn answer(job: HostProcess, line: Str) -> Int? {
   job.type_text("{line}\n")
   job.wait_for_exit(1m)
+}
+
+// Pauses a command at each of its file operations in turn, and runs `meanwhile` there. The command
+// waits for that for up to `patience`. The second result is none if it had ended by then.
+//
+// It has to make fewer than `last_operation`, so that none is left out.
+pub fn during<T: Owned>(
+  command: Str,
+  last_operation: Int,
+  meanwhile: concurrent fn() -> T,
+  patience: Duration = 2s,
+) -> (CommandResult, T?) {
+  operation = each(1..=last_operation)
+  outcomes = sim.pause_at_file_operation(operation, patience, () => run(command), _ => meanwhile())
+  if operation == last_operation { expect outcomes.1 is none }
+  outcomes
+}
+
+// Kills a command at each of its file operations in turn, as `during` pauses one.
+pub fn kill_during<T: Owned>(command: Str, last_operation: Int, look: concurrent fn() -> T) -> T? {
+  operation = each(1..=last_operation)
+  seen = kill_at(command, operation, look)
+  if operation == last_operation { expect seen is none }
+  seen
+}
+
+// Returns what `look` saw just before the kill, or none if the command had ended by then.
+pub fn kill_at<T: Owned>(command: Str, operation: Int, look: concurrent fn() -> T) -> T? {
+  process = start_command("a {command}")
+  (_, seen) = sim.pause_at_file_operation(
+    operation,
+    1m,
+    () => process.wait_for_exit(2m),
+    _ => {
+      found = look()
+      process.signal(:kill)
+      found
+    },
+  )
+
+  seen
+}
+
+// Plays a command that's suspended while it shares this lock.
+pub fn hold_lock(name: Str, duration: Duration) {
+  scenarios.main_host().run_function(() => {
+    _lock = io.lock("a/private/locks/{name}/", shared: true)
+    _ = tasks.sleep(duration)
+  })
 }

@@ -1,15 +1,17 @@
 // A withdrawal under kills, power cuts and failing disks, and in races with other commands.
-import io
 import sim
 import tasks
-import server/scenarios { main_host, power_loss, read_file, start_command, write_file }
-import ./helpers { answer, interview, listed, names_in, run, start_review, succeed, with_archive }
+import server/scenarios { power_loss, read_file, start_command, write_file }
+import ./helpers {
+  answer, during, hold_lock, interview, kill_during, listed, names_in, run, start_review, succeed,
+  with_archive,
+}
 
 const withdraw_passage = "withdraw ann@0:20-0:30"
 const withdrawn_words = "ann says 2"
 const receipt_file = "a/private/withdrawals/1/receipt.txt"
 
-// No command here makes this many file operations, as each test that uses it checks.
+// No command here makes this many file operations, as `during` and `kill_during` check.
 const last_operation = 200
 
 fn publish_excerpts() {
@@ -69,16 +71,7 @@ test "a job can't publish after an interrupted withdrawal, and is still on its r
   set_time_limit(120s)
   with_archive(() => {
     exporter = start_review("export ann")
-    operation = each(1..=last_operation)
-    withdrawal = start_command("a {withdraw_passage}")
-    (_, killed) = sim.pause_at_file_operation(
-      operation,
-      1m,
-      () => withdrawal.wait_for_exit(2m),
-      _ => withdrawal.signal(:kill),
-    )
-
-    if operation == last_operation { expect killed is none }  // So no operation was left out.
+    _ = kill_during(withdraw_passage, last_operation, () => {})
     was_closed = is_closed()
     expect answer(exporter, "y") == if was_closed { 3 } else { 0 }
     expect is_public(withdrawn_words) == not was_closed
@@ -105,19 +98,12 @@ fn expect_accounted_for(exit_code: Int, receipt: Str, file_name: Text) {
 test "a withdrawal may come at any point in an export" with scenarios {
   set_time_limit(120s)
   with_archive(() => {
-    operation = each(1..=last_operation)
-    (export, receipt) = sim.pause_at_file_operation(
-      operation,
-      2s,
-      () => run("export ann"),
-      _ => {
-        printed = succeed(withdraw_passage)
-        expect not is_public(withdrawn_words)
-        printed
-      },
-    )
+    (export, receipt) = during("export ann", last_operation, () => {
+      printed = succeed(withdraw_passage)
+      expect not is_public(withdrawn_words)
+      printed
+    })
 
-    if operation == last_operation { expect receipt is none }
     expect_accounted_for(export.exit_code, receipt else succeed(withdraw_passage), "ann.vtt")
     expect names_in("public").is_empty()
   })
@@ -126,15 +112,10 @@ test "a withdrawal may come at any point in an export" with scenarios {
 test "an export may come at any point in a withdrawal" with scenarios {
   set_time_limit(120s)
   with_archive(() => {
-    operation = each(1..=last_operation)
-    (withdrawal, exports) = sim.pause_at_file_operation(
-      operation,
-      2s,
-      () => run(withdraw_passage),
-      _ => { (run("export ann").exit_code, run("export bob").exit_code) },
-    )
+    (withdrawal, exports) = during(withdraw_passage, last_operation, () => {
+      (run("export ann").exit_code, run("export bob").exit_code)
+    })
 
-    if operation == last_operation { expect exports is none }
     (ann_code, bob_code) = exports else return
     expect_accounted_for(ann_code, withdrawal.stdout, "ann.vtt")
     expect bob_code == 0 and names_in("public") == ["bob.vtt"]
@@ -145,15 +126,12 @@ test "an excerpt that's made and published during a withdrawal isn't called unma
     with scenarios {
   set_time_limit(120s)
   with_archive(() => {
-    operation = each(1..=last_operation)
-    (withdrawal, published) = sim.pause_at_file_operation(
-      operation,
-      2s,
-      () => run(withdraw_passage),
-      _ => succeed("cut opening ann@0:00-0:20") + succeed("export opening"),
+    (withdrawal, _) = during(
+      withdraw_passage,
+      last_operation,
+      () => succeed("cut opening ann@0:00-0:20") + succeed("export opening"),
     )
 
-    if operation == last_operation { expect published is none }
     expect withdrawal.exit_code == 0 and not withdrawal.stdout.contains("opening")
   })
 }
@@ -162,16 +140,7 @@ test "wherever an add is killed, its words can't come in twice" with scenarios {
   set_time_limit(120s)
   with_archive(() => {
     write_file("cy.vtt", interview("cy"))
-    operation = each(1..=last_operation)
-    adder = start_command("a add one cy.vtt")
-    (_, killed) = sim.pause_at_file_operation(
-      operation,
-      1m,
-      () => adder.wait_for_exit(2m),
-      _ => adder.signal(:kill),
-    )
-
-    if operation == last_operation { expect killed is none }
+    _ = kill_during("add one cy.vtt", last_operation, () => {})
     was_added = run("show one").exit_code == 0
     expect run("add two cy.vtt").exit_code == if was_added { 1 } else { 0 }
   })
@@ -181,30 +150,15 @@ test "a job that's suspended at any point holds up no other job" with scenarios 
   set_time_limit(120s)
   with_archive(() => {
     suspended = each("export ann", "cut harbor ann@0:20-0:50")
-    operation = each(1..=last_operation)
-    (outcome, time_taken) = sim.pause_at_file_operation(
-      operation,
-      1h,
-      () => run(suspended),
-      _ => {
-        began = Clock.monotonic()
-        _ = succeed("combine reel ann bob")
-        _ = succeed("export ann --format txt")
-        Clock.monotonic() - began
-      },
-    )
+    (outcome, time_taken) = during(suspended, last_operation, () => {
+      began = Clock.monotonic()
+      _ = succeed("combine reel ann bob")
+      _ = succeed("export ann --format txt")
+      Clock.monotonic() - began
+    }, patience: 1h)
 
-    if operation == last_operation { expect time_taken is none }
     if time_taken is some(duration) { expect duration < 1s }
     expect outcome.exit_code == 0
-  })
-}
-
-// Plays a job that's suspended in the gate.
-fn sit_in_gate(duration: Duration) {
-  main_host().run_function(() => {
-    _gate = io.lock("a/private/locks/gate/", shared: true)
-    _ = tasks.sleep(duration)
   })
 }
 
@@ -212,7 +166,7 @@ test "a withdrawal waits for a job in the gate, and later jobs can't get ahead o
     with scenarios {
   with_archive(() => {
     _ = tasks.all(
-      () => sit_in_gate(5s),
+      () => hold_lock("gate", 5s),
       () => {
         scenarios.wait(1s)
         withdrawal = start_command("a {withdraw_passage}")

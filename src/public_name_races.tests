@@ -1,8 +1,10 @@
 // Exports that want one public name, in races and under kills, power cuts and failing disks.
 import sim
 import tasks
-import server/scenarios { CommandResult, power_loss, start_command }
-import ./helpers { contents_of, delete, deny, listed, names_in, put, run, succeed, with_archive }
+import server/scenarios { power_loss }
+import ./helpers {
+  contents_of, delete, deny, during, listed, names_in, put, run, succeed, with_archive,
+}
 
 // No command here makes this many file operations, as `during` checks.
 const last_operation = 250
@@ -13,14 +15,6 @@ fn export_of(narrator: Str) -> Text { "export {narrator} --as voices --format tx
 fn use_name() {
   _ = succeed(export_of("bob"))
   delete("public/voices.txt")
-}
-
-// Runs `meanwhile` at each file operation of a command, which waits for it.
-fn during<T: Owned>(command: Str, meanwhile: concurrent fn() -> T) -> (CommandResult, T?) {
-  operation = each(1..=last_operation)
-  outcomes = sim.pause_at_file_operation(operation, 2s, () => run(command), _ => meanwhile())
-  if operation == last_operation { expect outcomes.1 is none }
-  outcomes
 }
 
 // Returns whose words the file has, as a visitor would tell.
@@ -56,7 +50,7 @@ test "of two exports that race to one name, neither waits, and one gets it and k
   set_time_limit(120s)
   with_archive(() => {
     if each(false, true) { use_name() }
-    (ann, rival) = during(export_of("ann"), () => {
+    (ann, rival) = during(export_of("ann"), last_operation, () => {
       began = Clock.monotonic()
       outcome = run(export_of("bob"))
       expect Clock.monotonic() - began < 1s
@@ -91,19 +85,11 @@ test "an export that breaks off after it lost a race does the winner's file no h
     with scenarios {
   set_time_limit(120s)
   with_archive(() => {
-    loser = start_command("a {export_of("ann")}")
-    operation = each(1..=last_operation)
-    (_, raced) = sim.pause_at_file_operation(
-      operation,
-      2s,
-      () => loser.wait_for_exit(1m),
-      _ => {
-        // Its rename fails without saying why, so it can no more tidy up than if it were killed.
-        if run(export_of("bob")).exit_code == 0 { deny(["a/public"]) }
-      },
-    )
+    _ = during(export_of("ann"), last_operation, () => {
+      // Its rename fails without saying why, so it can no more tidy up than if it were killed.
+      if run(export_of("bob")).exit_code == 0 { deny(["a/public"]) }
+    })
 
-    if operation == last_operation { expect raced is none }
     deny([])
     edit_by_hand()
     expect_no_harm()
@@ -133,7 +119,8 @@ test "a name may be taken again at any point in the withdrawal that frees it" wi
   set_time_limit(120s)
   with_archive(() => {
     _ = succeed(export_of("ann"))
-    (withdrawal, rival) = during("withdraw ann@0:50-1:00", () => run(export_of("bob")))
+    (withdrawal, rival) =
+      during("withdraw ann@0:50-1:00", last_operation, () => run(export_of("bob")))
     expect withdrawal.exit_code == 0 and listed(withdrawal.stdout, "Pulled") == ["voices.txt"]
     if rival?.exit_code != 0 { return }
     edit_by_hand()

@@ -2,7 +2,9 @@
 import sim
 import tasks
 import server/scenarios { CommandResult, power_loss }
-import ./helpers { contents_of, delete, entries, names_in, put, run, succeed, with_archive }
+import ./helpers {
+  contents_of, delete, entries, kill_at, names_in, put, run, succeed, with_archive,
+}
 
 const withdraw_passage = "withdraw ann@0:12-0:15"
 const pulled_folder = "private/withdrawals/1/pulled"
@@ -212,16 +214,6 @@ fn Witness.bring_back(self, file_name: Str) {
   put("public/{file_name}", @originals["public/{file_name}"])
 }
 
-fn withdraw_and_die(operation: Int) {
-  withdrawal = scenarios.start_command("a {withdraw_passage}")
-  _ = sim.pause_at_file_operation(
-    operation,
-    1m,
-    () => withdrawal.wait_for_exit(2m),
-    _ => withdrawal.signal(:kill),
-  )
-}
-
 test "whatever comes back or interrupts, what's newly listed is just what has left the public folder" (
   steps: Steps,
 ) with scenarios {
@@ -260,7 +252,10 @@ test "whatever comes back or interrupts, what's newly listed is just what has le
           was_interrupted = true
         }
         :withdraw_and_die(operation) => {
-          witness.watch(() => withdraw_and_die(Int(operation) + 1))
+          witness.watch(() => {
+            _ = kill_at(withdraw_passage, Int(operation) + 1, () => {})
+          })
+
           was_interrupted = true
         }
         :withdraw_another => if not witness.printed.is_empty() {

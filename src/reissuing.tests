@@ -1,9 +1,9 @@
 // What a correction does to public files.
 import file_details
-import server/scenarios { main_host, write_file }
+import server/scenarios { main_host }
 import ./helpers {
-  answer, contents_of, delete, deny, entries, everything, fix, listed, names_in, put, run,
-  start_review, succeed, with_archive, write_fix,
+  contents_of, delete, deny, entries, everything, fix, listed, put, run, succeed, with_archive,
+  write_fix,
 }
 
 fn publish_reel() {

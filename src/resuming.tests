@@ -1,10 +1,10 @@
 // Which withdrawals `resume` finishes, and `status` lists as not finished.
 import io
-import sim
 import tasks
 import server/scenarios { main_host, power_loss, start_command, write_file }
 import ./helpers {
-  contents_of, dawn, delete, listed, names_in, put, run, succeed, with_readme_archive,
+  contents_of, dawn, delete, during, hold_lock, kill_during, listed, names_in, put, run, succeed,
+  with_readme_archive,
 }
 
 const withdraw_passage = "withdraw ann@0:12-0:15"
@@ -21,13 +21,6 @@ fn publish_middle() -> Text {
 // Returns what `status` says of the withdrawal.
 fn state() -> Text {
   (succeed("status").cut_last('(').1 else "").trim_suffix(")\n")
-}
-
-fn hold_lock(name: Str, duration: Duration) {
-  main_host().run_function(() => {
-    _lock = io.lock("a/private/locks/{name}/", shared: true)
-    _ = tasks.sleep(duration)
-  })
 }
 
 // Starts the withdrawal, and interrupts it as it waits for this lock.
@@ -115,7 +108,7 @@ test "a passage that was seen in a transcript isn't set aside when its transcrip
   })
 }
 
-// No withdrawal here makes this many file operations, as each test that uses it checks.
+// No withdrawal here makes this many file operations, as `during` and `kill_during` check.
 const last_operation = 250
 
 type Ending = never_run | finished | refused | held_up
@@ -162,20 +155,7 @@ test "however earlier runs ended, and wherever an accepted one is killed, resume
   set_time_limit(120s)
   with_readme_archive(() => {
     come_from(each(Ending.all))
-    operation = each(1..=last_operation)
-    withdrawal = start_command("a {withdraw_passage}")
-    (_, was_accepted) = sim.pause_at_file_operation(
-      operation,
-      1m,
-      () => withdrawal.wait_for_exit(2m),
-      _ => {
-        is_accepted = has_turn()
-        withdrawal.signal(:kill)
-        is_accepted
-      },
-    )
-
-    if operation == last_operation { expect was_accepted is none }
+    was_accepted = kill_during(withdraw_passage, last_operation, has_turn)
     if was_accepted == false { return }
     expect_resume_to_finish()
   })
@@ -186,21 +166,14 @@ test "a run that's about to finish doesn't count for a later one that's killed" 
   with_readme_archive(() => {
     middle = publish_middle()
     if each(false, true) { _ = succeed(withdraw_passage) }
-    operation = each(1..=last_operation)
-    (_, raced) = sim.pause_at_file_operation(
-      operation,
-      1m,
-      () => run(withdraw_passage),
-      _ => {
-        if not has_turn() { return }
-        put("public/middle.vtt", middle)
-        later = start_command("a {withdraw_passage}")
-        expect later.wait_for_exit(5s) is none
-        later.signal(:kill)
-      },
-    )
+    _ = during(withdraw_passage, last_operation, () => {
+      if not has_turn() { return }
+      put("public/middle.vtt", middle)
+      later = start_command("a {withdraw_passage}")
+      expect later.wait_for_exit(5s) is none
+      later.signal(:kill)
+    }, patience: 1m)
 
-    if operation == last_operation { expect raced is none }
     power_loss()
     _ = succeed("resume")
     expect state() == "finished" and names_in("public").is_empty()

@@ -1,14 +1,16 @@
 // Exports whose transcripts have been damaged, lost or made again.
-import sim
 import server/scenarios { read_file }
 import ./helpers {
-  answer, contents_of, delete, entries, fix, interview, listed, names_in, put, run, start_review,
-  succeed, with_archive,
+  answer, contents_of, delete, during, entries, fix, interview, listed, names_in, put, run,
+  start_review, succeed, with_archive,
 }
 
 const withdraw_passage = "withdraw ann@0:12-0:15"
 const trace_passage = "trace ann@0:12-0:15"
 const middle_record = "private/transcripts/middle.json"
+
+// No command here makes this many file operations, as `during` checks.
+const last_operation = 200
 
 // Publishes an excerpt that has the passage, and returns its record.
 fn publish_middle(format: Str) -> Text {
@@ -246,21 +248,14 @@ test "of two cuts that race to one public name, the file is traced to the winner
   set_time_limit(120s)
   with_archive(() => {
     _ = succeed("cut middle ann@0:10-0:30")
-    operation = each(1..=200)
-    (_, rival) = sim.pause_at_file_operation(
-      operation,
-      1h,
-      () => run("export middle --format txt"),
-      _ => {
-        delete(middle_record)
-        _ = succeed("cut middle bob@0:10-0:30")
-        began = Clock.monotonic()
-        _ = run("export middle --format txt")
-        Clock.monotonic() - began
-      },
-    )
+    (_, rival) = during("export middle --format txt", last_operation, () => {
+      delete(middle_record)
+      _ = succeed("cut middle bob@0:10-0:30")
+      began = Clock.monotonic()
+      _ = run("export middle --format txt")
+      Clock.monotonic() - began
+    }, patience: 1h)
 
-    if operation == 200 { expect rival is none }
     time_taken = rival else return
     expect time_taken < 1s
     if contents_of("public/middle.txt").contains("ann says") {
@@ -276,18 +271,9 @@ test "a record that's put back during a withdrawal lets no receipt past its file
   with_archive(() => {
     intact = publish_middle("txt")
     delete(middle_record)
-    operation = each(1..=200)
-    (outcome, restored) = sim.pause_at_file_operation(
-      operation,
-      1m,
-      () => run(withdraw_passage),
-      _ => {
-        put(middle_record, intact)
-        true
-      },
-    )
+    (outcome, _) =
+      during(withdraw_passage, last_operation, () => put(middle_record, intact), patience: 1m)
 
-    if operation == 200 { expect restored is none }
     expect (outcome.exit_code == 0) == names_in("public").is_empty()
   })
 }
