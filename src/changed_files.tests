@@ -1,27 +1,25 @@
 // Files that come back changed, after their export was pulled or taken out.
 import server/scenarios { CommandResult }
 import ./helpers {
-  contents_of, delete, entries, fix, listed, names_in, put, run, succeed, with_archive,
-  with_readme_archive,
+  contents_of, delete, edit_by_hand, entries, fix, listed, names_in, put, run, succeed, trace_cue_1,
+  with_archive, with_readme_archive, withdraw_cue_1,
 }
-
-const withdraw_passage = "withdraw ann@0:12-0:15"
 
 // Publishes the interview as winter.vtt and withdraws from it. Returns the file and the receipt.
 fn pull_winter() -> (Text, Text) {
   _ = succeed("export ann --as winter")
-  (contents_of("public/winter.vtt"), succeed(withdraw_passage))
+  (contents_of("public/winter.vtt"), succeed(withdraw_cue_1))
 }
 
 test "a repeat pulls a file that has come back with other line ends" with scenarios {
   with_readme_archive(() => {
     (winter, receipt) = pull_winter()
     put("public/winter.vtt", winter.replace("\n", "\r\n"))
-    preview = succeed("trace ann@0:12-0:15")
+    preview = succeed(trace_cue_1)
     expect entries(preview, "Public files") == ["winter.vtt at 00:00:10.000-00:00:20.000"]
     expect not preview.contains("not checked")
 
-    addendum = succeed(withdraw_passage).strip_prefix("{receipt}\nAddendum 1 ") else ""
+    addendum = succeed(withdraw_cue_1).strip_prefix("{receipt}\nAddendum 1 ") else ""
     expect entries(addendum, "Pulled") == entries(preview, "Public files")
     expect names_in("public").is_empty()
   })
@@ -41,9 +39,9 @@ test "the name's next export ends that, and a repeat names the file that it didn
   with_readme_archive(() => {
     (_, receipt) = pull_winter()
     _ = succeed("cut safe ann@0:20-0:30") + succeed("export safe --as winter")
-    put("public/winter.vtt", contents_of("public/winter.vtt") + "a footnote\n")
+    edit_by_hand("winter.vtt")
     warning = "narrator: public/winter.vtt isn't exactly an export, and wasn't checked\n"
-    expect run(withdraw_passage) == CommandResult { stdout: receipt, stderr: warning }
+    expect run(withdraw_cue_1) == CommandResult { stdout: receipt, stderr: warning }
     expect names_in("public") == ["winter.vtt"]
   })
 }
@@ -52,14 +50,14 @@ test "whatever interrupts the name's next export, a changed file still goes with
     with scenarios {
   set_time_limit(120s)
   with_archive(() => {
-    _ = succeed("export ann --as winter") + succeed(withdraw_passage)
+    _ = succeed("export ann --as winter") + succeed(withdraw_cue_1)
     _ = simulate(() => run("export bob --as winter"))
     was_published = not names_in("public").is_empty()
     is_withdrawn = was_published and each(false, true)
     if is_withdrawn { _ = succeed("withdraw bob@0:00-0:10") }
 
     put("public/winter.vtt", "changed")
-    _ = succeed(if was_published { "withdraw bob@0:00-0:10" } else { withdraw_passage })
+    _ = succeed(if was_published { "withdraw bob@0:00-0:10" } else { withdraw_cue_1 })
     expect names_in("public").is_empty()
   })
 }
@@ -68,10 +66,10 @@ test "a changed file holds up nothing, and corrections ignore it" with scenarios
   with_archive(() => {
     _ = succeed("cut middle ann@0:10-0:30") + succeed("export middle --as winter")
     changed = contents_of("public/winter.vtt") + "a footnote\n"
-    _ = succeed(withdraw_passage)
+    _ = succeed(withdraw_cue_1)
     put("public/winter.vtt", changed)
     if each(false, true) {
-      _ = succeed(withdraw_passage)
+      _ = succeed(withdraw_cue_1)
       put("public/winter.vtt", changed)
     }
 
@@ -87,7 +85,7 @@ test "a changed file is listed with its last export's positions, and not its nam
     with scenarios {
   with_archive(() => {
     _ = succeed("cut middle ann@0:10-0:30") + succeed("export middle --as ann")
-    _ = succeed(withdraw_passage)
+    _ = succeed(withdraw_cue_1)
     put("public/ann.vtt", "changed")
     expect entries(succeed("withdraw ann@0:22-0:23"), "Pulled")
       == ["ann.vtt at 00:00:10.000-00:00:20.000"]
@@ -203,21 +201,21 @@ fn Address.undergo(edit self, event: Event) {
 test "in an older archive, a name has still gone to an export whose transcript is lost"
     with scenarios {
   with_archive(() => {
-    _ = succeed("export ann --as winter --format txt") + succeed(withdraw_passage)
+    _ = succeed("export ann --as winter --format txt") + succeed(withdraw_cue_1)
     _ = succeed("cut bees bob@0:00-0:10") + succeed("export bees --as winter --format txt")
     if each(false, true) {
       _ = succeed("withdraw bob@0:00-0:10")
       delete("private/transcripts/bees.json")
     } else {
       delete("private/transcripts/bees.json")
-      expect run(withdraw_passage).exit_code == 1
+      expect run(withdraw_cue_1).exit_code == 1
       delete("public/winter.txt")
       _ = succeed("resume")
     }
 
     forget_newer_records()
     put("public/winter.txt", "changed")
-    expect run(withdraw_passage).exit_code == 0 and names_in("public") == ["winter.txt"]
+    expect run(withdraw_cue_1).exit_code == 0 and names_in("public") == ["winter.txt"]
 
     _ = succeed("cut bees bob@0:10-0:20")
     expect listed(succeed("withdraw bob@0:10-0:20"), "Pulled") == ["winter.txt"]
@@ -228,11 +226,11 @@ test "an older export is found in any wording, even if the pulled file was moved
     with scenarios {
   with_archive(() => {
     _ = fix(0, "nought") + succeed("export ann --as winter --format txt")
-    _ = succeed(withdraw_passage) + fix(0, "zero")
+    _ = succeed(withdraw_cue_1) + fix(0, "zero")
     delete("private/withdrawals/1/pulled/winter.txt")
     forget_newer_records()
     put("public/winter.txt", "changed")
-    expect succeed(withdraw_passage).contains("Addendum 1") and names_in("public").is_empty()
+    expect succeed(withdraw_cue_1).contains("Addendum 1") and names_in("public").is_empty()
   })
 }
 
@@ -244,7 +242,7 @@ test "if an older archive has lost its files' times, each of a name's exports co
       _ = succeed("export {narrator} --as winter --format txt")
     }
 
-    _ = succeed(withdraw_passage)
+    _ = succeed(withdraw_cue_1)
     forget_newer_records()
     scenarios.wait(1m)
     for name in names_in("private/exports") {
@@ -252,7 +250,7 @@ test "if an older archive has lost its files' times, each of a name's exports co
     }
 
     put("public/winter.txt", "changed")
-    _ = succeed(each(withdraw_passage, "withdraw bob@0:00-0:10"))
+    _ = succeed(each(withdraw_cue_1, "withdraw bob@0:00-0:10"))
     expect names_in("public").is_empty()
   })
 }

@@ -49,6 +49,18 @@ fn set_up() {
   }
 }
 
+// Each command is named for the cues of Ann's that it touches, counted from 0.
+pub const withdraw_cue_1 = "withdraw ann@0:12-0:15"
+pub const trace_cue_1 = "trace ann@0:12-0:15"
+
+pub const ann_record = "private/transcripts/ann.json"
+pub const middle_record = "private/transcripts/middle.json"
+
+// Publishes an excerpt of Ann's cues 1 and 2.
+pub fn publish_middle(format: Str = "vtt") {
+  _ = succeed("cut middle ann@0:10-0:30") + succeed("export middle --format {format}")
+}
+
 pub const dawn = "\n00:00.000 --> 00:10.000\n<v Ann>We sailed at dawn.\n"
 pub const brother = "\n00:10.000 --> 00:20.000\n<v Ann>My brother hid the money.\n"
 pub const harbor = "\n00:20.000 --> 00:30.000\n<v Ann>The harbor froze that year.\n"
@@ -60,6 +72,13 @@ pub fn with_readme_archive(scene: fn()) {
     _ = succeed("init") + succeed("add ann ann.vtt")
     scene()
   })
+}
+
+// Loses that interview, and adds it again from a file that has only its first cue.
+pub fn cut_ann_short() {
+  delete(ann_record)
+  scenarios.write_file("part.vtt", "WEBVTT\n{dawn}")
+  _ = succeed("add ann part.vtt")
 }
 
 // Writes fix.vtt, with new words for some of those six cues.
@@ -108,6 +127,10 @@ pub fn put(file: Str, contents: Str) { scenarios.write_file("a/{file}", contents
 
 pub fn delete(file: Str) {
   scenarios.main_host().run_function(() => io.remove_tree(system.any_path("a/{file}")))
+}
+
+pub fn edit_by_hand(file_name: Str) {
+  put("public/{file_name}", contents_of("public/{file_name}") + "a footnote\n")
 }
 
 // Returns the lines of one section of a report.

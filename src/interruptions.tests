@@ -7,14 +7,14 @@ import ./helpers {
   with_archive,
 }
 
-const withdraw_passage = "withdraw ann@0:20-0:30"
+const withdraw_all_of_cue_2 = "withdraw ann@0:20-0:30"
 const withdrawn_words = "ann says 2"
 const receipt_file = "a/private/withdrawals/1/receipt.txt"
 
 // No command here makes this many file operations, as `during` and `kill_during` check.
 const last_operation = 200
 
-fn publish_excerpts() {
+fn publish_three_excerpts() {
   for command in [
     "cut harbor ann@0:20-0:50",
     "cut short harbor@0:00-0:10",
@@ -38,22 +38,22 @@ test "whatever interrupts a withdrawal, the passage stays closed and it can be f
     with scenarios {
   set_time_limit(120s)
   with_archive(() => {
-    publish_excerpts()
+    publish_three_excerpts()
     exporter = start_review("export ann")
-    outcome = simulate(() => run(withdraw_passage))
+    outcome = simulate(() => run(withdraw_all_of_cue_2))
     if outcome.exit_code == 0 { expect read_file(receipt_file) == outcome.stdout }
     if read_file(receipt_file) is not none { expect not is_public(withdrawn_words) }
 
     if not is_closed() {
       // It ended before it had done anything, so there's nothing to resume.
       expect outcome.exit_code != 0 and names_in("public").size == 3
-      _ = succeed(withdraw_passage)
+      _ = succeed(withdraw_all_of_cue_2)
     }
 
     expect run("export ann").exit_code == 3
     _ = succeed("resume")
 
-    receipt = succeed(withdraw_passage)
+    receipt = succeed(withdraw_all_of_cue_2)
     if exporter.wait_for_exit(1m) is not some(137 | 143) {  // The fault may have ended it too.
       expect exporter.exit_code() == 3 and listed(receipt, "Jobs stopped") == ["export ann.vtt"]
     }
@@ -71,12 +71,12 @@ test "a job can't publish after an interrupted withdrawal, and is still on its r
   set_time_limit(120s)
   with_archive(() => {
     exporter = start_review("export ann")
-    _ = kill_during(withdraw_passage, last_operation, () => {})
+    _ = kill_during(withdraw_all_of_cue_2, last_operation, () => {})
     was_closed = is_closed()
     expect answer(exporter, "y") == if was_closed { 3 } else { 0 }
     expect is_public(withdrawn_words) == not was_closed
 
-    receipt = succeed(withdraw_passage)
+    receipt = succeed(withdraw_all_of_cue_2)
     expect listed(receipt, if was_closed { "Jobs stopped" } else { "Pulled" }).size == 1
     expect listed(receipt, if was_closed { "Pulled" } else { "Jobs stopped" }).is_empty()
     expect not is_public(withdrawn_words)
@@ -99,12 +99,12 @@ test "a withdrawal may come at any point in an export" with scenarios {
   set_time_limit(120s)
   with_archive(() => {
     (export, receipt) = during("export ann", last_operation, () => {
-      printed = succeed(withdraw_passage)
+      printed = succeed(withdraw_all_of_cue_2)
       expect not is_public(withdrawn_words)
       printed
     })
 
-    expect_accounted_for(export.exit_code, receipt else succeed(withdraw_passage), "ann.vtt")
+    expect_accounted_for(export.exit_code, receipt else succeed(withdraw_all_of_cue_2), "ann.vtt")
     expect names_in("public").is_empty()
   })
 }
@@ -112,7 +112,7 @@ test "a withdrawal may come at any point in an export" with scenarios {
 test "an export may come at any point in a withdrawal" with scenarios {
   set_time_limit(120s)
   with_archive(() => {
-    (withdrawal, exports) = during(withdraw_passage, last_operation, () => {
+    (withdrawal, exports) = during(withdraw_all_of_cue_2, last_operation, () => {
       (run("export ann").exit_code, run("export bob").exit_code)
     })
 
@@ -127,7 +127,7 @@ test "an excerpt that's made and published during a withdrawal isn't called unma
   set_time_limit(120s)
   with_archive(() => {
     (withdrawal, _) = during(
-      withdraw_passage,
+      withdraw_all_of_cue_2,
       last_operation,
       () => succeed("cut opening ann@0:00-0:20") + succeed("export opening"),
     )
@@ -169,7 +169,7 @@ test "a withdrawal waits for a job in the gate, and later jobs can't get ahead o
       () => hold_lock("gate", 5s),
       () => {
         scenarios.wait(1s)
-        withdrawal = start_command("a {withdraw_passage}")
+        withdrawal = start_command("a {withdraw_all_of_cue_2}")
         expect withdrawal.wait_for_exit(1s) is none and is_closed()
         latecomer = start_command("a export bob")
         expect latecomer.wait_for_exit(1s) is none and read_file(receipt_file) is none
@@ -182,9 +182,9 @@ test "a withdrawal waits for a job in the gate, and later jobs can't get ahead o
 test "editors, exporters and two withdrawals all work at once" with scenarios {
   set_time_limit(120s)
   with_archive(() => {
-    publish_excerpts()
+    publish_three_excerpts()
     commands: List<Text> = [
-      withdraw_passage,
+      withdraw_all_of_cue_2,
       "withdraw ann@0:00-0:25",
       "export ann",
       "export short --format txt",

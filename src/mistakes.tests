@@ -1,22 +1,8 @@
 // Which passages are refused as likely mistakes, once an interview has been lost and added again.
 import server/scenarios { write_file }
 import ./helpers {
-  contents_of, dawn, delete, entries, listed, names_in, put, refused, run, start_review, succeed,
-  with_readme_archive,
-}
-
-const withdraw_passage = "withdraw ann@0:12-0:15"
-const trace_passage = "trace ann@0:12-0:15"
-const ann_record = "private/transcripts/ann.json"
-
-fn publish_middle() {
-  _ = succeed("cut middle ann@0:10-0:30") + succeed("export middle")
-}
-
-fn cut_ann_short() {
-  delete(ann_record)
-  write_file("part.vtt", "WEBVTT\n{dawn}")
-  _ = succeed("add ann part.vtt")
+  ann_record, contents_of, cut_ann_short, delete, entries, listed, names_in, publish_middle, put,
+  refused, run, start_review, succeed, trace_cue_1, with_readme_archive, withdraw_cue_1,
 }
 
 test "a passage that only an excerpt still has can be withdrawn" with scenarios {
@@ -24,7 +10,7 @@ test "a passage that only an excerpt still has can be withdrawn" with scenarios 
     publish_middle()
     exporter = start_review("export middle --format txt")
     cut_ann_short()
-    receipt = succeed(withdraw_passage)
+    receipt = succeed(withdraw_cue_1)
     expect entries(receipt, "Pulled") == ["middle.vtt at 00:00:00.000-00:00:10.000"]
     expect listed(receipt, "Jobs stopped") == ["export middle.txt"]
     expect exporter.wait_for_exit(1s) == 3 and run("export middle").exit_code == 3
@@ -37,7 +23,7 @@ test "trace finds it too" with scenarios {
   with_readme_archive(() => {
     publish_middle()
     cut_ann_short()
-    expect succeed(trace_passage) == """
+    expect succeed(trace_cue_1) == """
       Passage: ann@00:00:12.000-00:00:15.000
 
       Public files that have it:
@@ -107,7 +93,7 @@ test "a lost interview still holds up the receipt, and trace says the same" with
   with_readme_archive(() => {
     publish_middle()
     delete(ann_record)
-    for command in [trace_passage, withdraw_passage, "resume"] {
+    for command in [trace_cue_1, withdraw_cue_1, "resume"] {
       outcome = run(command)
       expect outcome.exit_code == 1 and outcome.stderr.contains("wasn't found in its own interview")
     }
@@ -124,10 +110,10 @@ test "a transcript that can't be read is named, and keeps a passage from being s
     record = "private/transcripts/middle.json"
     intact = contents_of(record)
     for lost in [record, ann_record] { delete(lost) }
-    expect run(withdraw_passage).exit_code == 1
+    expect run(withdraw_cue_1).exit_code == 1
     cut_ann_short()
     put(record, "")
-    for command in [trace_passage, "resume", "resume"] {
+    for command in [trace_cue_1, "resume", "resume"] {
       outcome = run(command)
       expect outcome.exit_code == 1 and outcome.stderr.contains("can't tell whether a transcript")
     }

@@ -3,7 +3,7 @@ import sim
 import tasks
 import server/scenarios { power_loss }
 import ./helpers {
-  contents_of, delete, deny, during, listed, names_in, put, run, succeed, with_archive,
+  contents_of, delete, deny, during, edit_by_hand, listed, names_in, run, succeed, with_archive,
 }
 
 // No command here makes this many file operations, as `during` checks.
@@ -19,10 +19,6 @@ fn use_name() {
 
 // Returns whose words the file has, as a visitor would tell.
 fn speaker() -> Text { contents_of("public/voices.txt").cut(' ').0 }
-
-fn edit_by_hand() {
-  put("public/voices.txt", contents_of("public/voices.txt") + "a footnote\n")
-}
 
 // Only the withdrawal of the one who speaks in the file pulls it.
 fn expect_traced() {
@@ -60,7 +56,7 @@ test "of two exports that race to one name, neither waits, and one gets it and k
     bob = rival else return
     (winner, loser) = if speaker() == "ann" { (ann, bob) } else { (bob, ann) }
     expect winner.exit_code == 0 and loser.exit_code == 1 and loser.stderr.contains("voices.txt")
-    edit_by_hand()
+    edit_by_hand("voices.txt")
     expect_traced()
   })
 }
@@ -76,7 +72,7 @@ test "many exports want one name at once" with scenarios {
 
     expect outcomes.map(outcome => outcome.exit_code)
       == narrators.map(narrator => if narrator == speaker() { 0 } else { 1 })
-    edit_by_hand()
+    edit_by_hand("voices.txt")
     expect_traced()
   })
 }
@@ -91,7 +87,7 @@ test "an export that breaks off after it lost a race does the winner's file no h
     })
 
     deny([])
-    edit_by_hand()
+    edit_by_hand("voices.txt")
     expect_no_harm()
   })
 }
@@ -106,7 +102,7 @@ test "whatever interrupts an export under a name that's used again, its file is 
     is_repeated = names_in("public").is_empty() or each(false, true)
     if is_repeated { _ = succeed(export_of("ann")) }
     is_edited = each(false, true)
-    if is_edited { edit_by_hand() }
+    if is_edited { edit_by_hand("voices.txt") }
     if outcome.exit_code == 0 or is_repeated or not is_edited {
       expect_traced()
     } else {
@@ -123,7 +119,7 @@ test "a name may be taken again at any point in the withdrawal that frees it" wi
       during("withdraw ann@0:50-1:00", last_operation, () => run(export_of("bob")))
     expect withdrawal.exit_code == 0 and listed(withdrawal.stdout, "Pulled") == ["voices.txt"]
     if rival?.exit_code != 0 { return }
-    edit_by_hand()
+    edit_by_hand("voices.txt")
     expect_traced()
   })
 }

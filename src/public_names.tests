@@ -1,13 +1,13 @@
 // Exports under names of people's own choosing.
 import server/scenarios { write_file }
 import ./helpers {
-  answer, contents_of, delete, deny, entries, everything, fix, interview, listed, names_in, put,
-  refused, run, start_review, succeed, with_archive,
+  answer, contents_of, delete, deny, edit_by_hand, entries, everything, fix, interview, listed,
+  names_in, put, refused, run, start_review, succeed, with_archive,
 }
 import ./main as program
 
-const withdraw_passage = "withdraw ann@0:22-0:23"
-const trace_passage = "trace ann@0:22-0:23"
+const withdraw_cue_2 = "withdraw ann@0:22-0:23"
+const trace_cue_2 = "trace ann@0:22-0:23"
 const take2_record = "private/transcripts/take2.json"
 const winter_entry = "winter.txt at 00:00:00.000-00:00:10.000"
 
@@ -15,10 +15,6 @@ const winter_entry = "winter.txt at 00:00:00.000-00:00:10.000"
 fn publish_winter() {
   _ = succeed("cut take2 ann@0:20-0:30")
   _ = succeed("export take2 --as winter --format txt")
-}
-
-fn edit_by_hand(file_name: Str) {
-  put("public/{file_name}", contents_of("public/{file_name}") + "a footnote\n")
 }
 
 test "the ticket's cases" with scenarios {
@@ -77,7 +73,7 @@ test "a public name follows the rules for a transcript's" with scenarios {
     expect run("export ann --as").exit_code == 2 and names_in("public").is_empty()
     _ = succeed("combine {longest.upper_ascii()} ann")
     _ = succeed("export {longest.upper_ascii()} --as {longest}")
-    expect listed(succeed(withdraw_passage), "Pulled") == ["{longest}.vtt"]
+    expect listed(succeed(withdraw_cue_2), "Pulled") == ["{longest}.vtt"]
   })
 }
 
@@ -113,8 +109,8 @@ test "a withdrawal goes by a file's transcript, and lists files and jobs by thei
 
     stopped = start_review("export take2 --as spring")
     bystander = start_review("export bob --as ann --format txt")
-    preview = succeed(trace_passage)
-    receipt = succeed(withdraw_passage)
+    preview = succeed(trace_cue_2)
+    receipt = succeed(withdraw_cue_2)
     expect listed(receipt, "Pulled") == ["bob.vtt", "winter.vtt", "winter.txt"]
     expect entries(receipt, "Pulled").has(winter_entry)
     expect entries(preview, "Public files") == entries(receipt, "Pulled")
@@ -143,7 +139,7 @@ test "a correction reaches a transcript under each of its names, and no other's 
     }
 
     if each(false, true) { edit_by_hand("winter.txt") }
-    expect listed(succeed(withdraw_passage), "Pulled") == ["bob.txt", "edited.txt", "winter.txt"]
+    expect listed(succeed(withdraw_cue_2), "Pulled") == ["bob.txt", "edited.txt", "winter.txt"]
   })
 }
 
@@ -153,7 +149,7 @@ test "a file whose transcript is lost can't be traced to one of its own name" wi
     _ = succeed("cut winter ann@0:20-0:30")
     intact = contents_of(take2_record)
     if each(false, true) { put(take2_record, "") } else { delete(take2_record) }
-    for command in [trace_passage, withdraw_passage] {
+    for command in [trace_cue_2, withdraw_cue_2] {
       outcome = run(command)
       expect outcome.exit_code == 1 and outcome.stderr.contains("can't trace public/winter.txt")
     }
@@ -172,11 +168,11 @@ test "a name that's used again belongs to its new transcript, until the old file
     delete("public/winter.txt")
     _ = succeed("export bob --as winter --format txt")
     if each(false, true) { edit_by_hand("winter.txt") }
-    expect entries(succeed(withdraw_passage), "Pulled").is_empty()
+    expect entries(succeed(withdraw_cue_2), "Pulled").is_empty()
 
     put("public/winter.txt", backup)
     expect entries(succeed("withdraw bob@0:00-0:10"), "Pulled").is_empty()
-    expect succeed(withdraw_passage).ends_with("Pulled from the public folder:\n  {winter_entry}\n")
+    expect succeed(withdraw_cue_2).ends_with("Pulled from the public folder:\n  {winter_entry}\n")
   })
 }
 
@@ -185,7 +181,7 @@ test "a pulled file whose positions weren't kept gets those of its own transcrip
     _ = succeed("cut take2 ann@0:20-0:30")
     _ = succeed("export take2 --as ann")
     put("private/transcripts/bob.json", "")
-    expect run(withdraw_passage).exit_code == 1
+    expect run(withdraw_cue_2).exit_code == 1
     for file in ["transcripts/bob.json", "withdrawals/1/positions.json"] {
       delete("private/{file}")
     }
@@ -208,7 +204,7 @@ test "without their records, files aren't pulled for their names alone, and hold
       deny(["a/private/exports"])
     }
 
-    outcome = run(withdraw_passage)
+    outcome = run(withdraw_cue_2)
     expect (outcome.exit_code, outcome.stdout) == (1, "")
     expect outcome.stderr.contains("can't trace public/winter.txt") == is_damaged
     expect names_in("public") == ["ann.vtt", "winter.txt"]
@@ -223,8 +219,8 @@ test "an unedited file is pulled though the record of its name is damaged" with 
   with_archive(() => {
     publish_winter()
     put("private/exports/winter.txt.json", "")
-    expect entries(succeed(trace_passage), "Public files") == [winter_entry]
-    expect entries(succeed(withdraw_passage), "Pulled") == [winter_entry]
+    expect entries(succeed(trace_cue_2), "Public files") == [winter_entry]
+    expect entries(succeed(withdraw_cue_2), "Pulled") == [winter_entry]
   })
 }
 
@@ -245,7 +241,7 @@ test "another transcript that makes the same file doesn't take it over, even in 
     if name == "take2" and each(false, true) { delete("private/exports") }
     _ = succeed("export twin --as {name} --format txt")
     if each(false, true) { edit_by_hand("{name}.txt") }
-    expect listed(succeed(withdraw_passage), "Pulled") == ["{name}.txt"]
+    expect listed(succeed(withdraw_cue_2), "Pulled") == ["{name}.txt"]
   })
 }
 
@@ -260,7 +256,7 @@ test "an older export that comes back isn't taken for an edit of its name's next
 
     put("public/ann.vtt", backup)
     expect listed(succeed("withdraw bob@0:00-0:10"), "Pulled").is_empty()
-    expect listed(succeed(withdraw_passage), "Pulled") == ["ann.vtt"]
+    expect listed(succeed(withdraw_cue_2), "Pulled") == ["ann.vtt"]
   })
 }
 
@@ -271,7 +267,7 @@ test "an edited file that was pulled is known if it comes back, whoever has had 
     edit_by_hand("winter.txt")
     pulled = contents_of("public/winter.txt")
     put("private/transcripts/cy.json", "")
-    expect run(withdraw_passage).exit_code == 1 and names_in("public").is_empty()
+    expect run(withdraw_cue_2).exit_code == 1 and names_in("public").is_empty()
 
     _ = succeed("export bob --as winter --format txt")
     delete("private/transcripts/cy.json")
@@ -279,7 +275,7 @@ test "an edited file that was pulled is known if it comes back, whoever has had 
     expect contents_of("public/winter.txt").starts_with("bob says 0")
 
     put("public/winter.txt", pulled)
-    expect succeed(withdraw_passage).contains("Addendum 1") and names_in("public").is_empty()
+    expect succeed(withdraw_cue_2).contains("Addendum 1") and names_in("public").is_empty()
   })
 }
 
@@ -289,7 +285,7 @@ test "taking out is enough for each damaged transcript that had one public name"
       _ = succeed("cut {name} bob@0:00-0:10")
       _ = succeed("export {name} --as winter")
       put("private/transcripts/{name}.json", "")
-      expect run(withdraw_passage).stderr.contains("can't trace public/winter.vtt")
+      expect run(withdraw_cue_2).stderr.contains("can't trace public/winter.vtt")
       delete("public/winter.vtt")
     }
 

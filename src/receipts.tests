@@ -3,12 +3,11 @@ import sim
 import tasks
 import server/scenarios { CommandResult, power_loss }
 import ./helpers {
-  contents_of, delete, entries, kill_at, names_in, put, run, succeed, with_archive,
+  contents_of, delete, entries, kill_at, middle_record, names_in, put, run, succeed, with_archive,
+  withdraw_cue_1,
 }
 
-const withdraw_passage = "withdraw ann@0:12-0:15"
 const pulled_folder = "private/withdrawals/1/pulled"
-const middle_record = "private/transcripts/middle.json"
 const ann_entry = "ann.vtt at 00:00:10.000-00:00:20.000"
 const middle_entry = "middle.vtt at 00:00:00.000-00:00:10.000"
 
@@ -34,23 +33,23 @@ test "a repeat that pulls a file lists it in an addendum, and one that doesn't a
   with_archive(() => {
     publish()
     move("public/middle.vtt", "middle.vtt")
-    receipt = succeed(withdraw_passage)
+    receipt = succeed(withdraw_cue_1)
     expect entries(receipt, "Pulled") == [ann_entry]
 
     move("middle.vtt", "public/middle.vtt")
-    second = succeed(withdraw_passage)
+    second = succeed(withdraw_cue_1)
     expect_addendum(second, receipt, 1, "  {middle_entry}\n")
-    expect succeed(withdraw_passage) == second
+    expect succeed(withdraw_cue_1) == second
 
     put("public/ann.vtt", contents_of("{pulled_folder}/ann.vtt"))
     put("public/robots.txt", "")
-    fourth = succeed(withdraw_passage)
+    fourth = succeed(withdraw_cue_1)
     unchecked = "In the public folder, but not managed and not checked:\n  robots.txt\n"
     expect_addendum(fourth, second, 2, "  {ann_entry}\n\n{unchecked}")
 
     power_loss()
     warning = "narrator: public/robots.txt isn't exactly an export, and wasn't checked\n"
-    expect run(withdraw_passage) == CommandResult { stdout: fourth, stderr: warning }
+    expect run(withdraw_cue_1) == CommandResult { stdout: fourth, stderr: warning }
     expect contents_of("private/withdrawals/1/receipt.txt") == receipt
   })
 }
@@ -61,7 +60,7 @@ test "a file that was pulled is on the receipt, even if its transcript has gone 
     publish()
     _ = succeed("cut opening ann@0:00-0:20") + succeed("cut ending ann@0:40-1:00")
     put("private/transcripts/bob.json", "")
-    expect run(withdraw_passage).exit_code == 1 and names_in("public").is_empty()
+    expect run(withdraw_cue_1).exit_code == 1 and names_in("public").is_empty()
 
     for name in ["bob", "middle"] { delete("private/transcripts/{name}.json") }
     if each(false, true) {
@@ -76,18 +75,18 @@ test "whatever interrupts a repeat, its files end up on one addendum that lasts"
   set_time_limit(120s)
   with_archive(() => {
     publish()
-    receipt = succeed(withdraw_passage)
+    receipt = succeed(withdraw_cue_1)
     move("{pulled_folder}/middle.vtt", "public/middle.vtt")
-    outcome = simulate(() => run(withdraw_passage))
+    outcome = simulate(() => run(withdraw_cue_1))
     if outcome.exit_code == 0 {
       power_loss()
       expect outcome.stdout == "{receipt}\n" + contents_of("private/withdrawals/1/addendum-1.txt")
     }
 
-    printed = succeed(withdraw_passage)
+    printed = succeed(withdraw_cue_1)
     expect_addendum(printed, receipt, 1, "  {middle_entry}\n")
     power_loss()
-    expect succeed(withdraw_passage) == printed and names_in("public").is_empty()
+    expect succeed(withdraw_cue_1) == printed and names_in("public").is_empty()
   })
 }
 
@@ -95,11 +94,11 @@ test "repeats that run at once share one addendum" with scenarios {
   set_time_limit(120s)
   with_archive(() => {
     publish()
-    receipt = succeed(withdraw_passage)
+    receipt = succeed(withdraw_cue_1)
     put("public/middle.vtt", "from a backup")
     printed = simulate(only: [], () => {
       sim.set_max_delay(50ms)
-      tasks.map([1, 2, 3], _ => succeed(withdraw_passage))
+      tasks.map([1, 2, 3], _ => succeed(withdraw_cue_1))
     })
 
     for text in printed { expect_addendum(text, receipt, 1, "  {middle_entry}\n") }
@@ -109,16 +108,16 @@ test "repeats that run at once share one addendum" with scenarios {
 test "a damaged tally holds up the addendum, but not the pull" with scenarios {
   with_archive(() => {
     publish()
-    receipt = succeed(withdraw_passage)
+    receipt = succeed(withdraw_cue_1)
     tally = "private/withdrawals/1/tally-0.json"
     intact = contents_of(tally)
     put(tally, "")
     move("{pulled_folder}/middle.vtt", "public/middle.vtt")
-    expect run(withdraw_passage).stderr.contains("{tally} is damaged")
+    expect run(withdraw_cue_1).stderr.contains("{tally} is damaged")
     expect names_in("public").is_empty()
 
     if each(true, false) { put(tally, intact) } else { delete(tally) }
-    expect_addendum(succeed(withdraw_passage), receipt, 1, "  {middle_entry}\n")
+    expect_addendum(succeed(withdraw_cue_1), receipt, 1, "  {middle_entry}\n")
   })
 }
 
@@ -139,14 +138,14 @@ test "an older archive gets an addendum only for what its receipt left out" with
     if each(false, true) {
       // The receipt lists it once, though it was pulled twice.
       put("private/transcripts/cy.json", "")
-      expect run(withdraw_passage).exit_code == 1
+      expect run(withdraw_cue_1).exit_code == 1
       delete("private/transcripts/cy.json")
       put("public/middle.txt", "")
     }
 
-    receipt = succeed(withdraw_passage)
+    receipt = succeed(withdraw_cue_1)
     forget_accounts()
-    expect succeed(withdraw_passage) == receipt
+    expect succeed(withdraw_cue_1) == receipt
 
     // These are what an older repeat would have pulled.
     for name in ["middle.vtt", "middle.txt.3"] { put("{pulled_folder}/{name}", "") }
@@ -155,10 +154,10 @@ test "an older archive gets an addendum only for what its receipt left out" with
     if is_lost { delete(middle_record) }
     place = if is_lost { "times that are no longer known" } else { "00:00:00.000-00:00:10.000" }
 
-    printed = succeed(withdraw_passage)
+    printed = succeed(withdraw_cue_1)
     body = "  {ann_entry}\n  middle.vtt at {place}\n  middle.txt at {place}\n"
     expect_addendum(printed, receipt, 1, body)
-    expect succeed(withdraw_passage) == printed
+    expect succeed(withdraw_cue_1) == printed
   })
 }
 
@@ -188,7 +187,7 @@ fn Witness.watch(edit self, action: fn()) {
 
 fn Witness.withdraw(edit self, was_interrupted: Bool) {
   var printed = ""
-  @watch(() => { printed = succeed(withdraw_passage) })
+  @watch(() => { printed = succeed(withdraw_cue_1) })
   added = printed.strip_prefix(@printed) else panic("what was printed before has changed")
   parts = added.split_text("\nAddendum ").filter(part => not part.is_empty())
   found = parts.flat_map(part => entries(part, "Pulled"))
@@ -247,13 +246,13 @@ test "whatever comes back or interrupts, what's newly listed is just what has le
         }
         :withdraw_past_damage => {
           put("private/transcripts/cy.json", "")
-          witness.watch(() => { expect run(withdraw_passage).exit_code == 1 })
+          witness.watch(() => { expect run(withdraw_cue_1).exit_code == 1 })
           delete("private/transcripts/cy.json")
           was_interrupted = true
         }
         :withdraw_and_die(operation) => {
           witness.watch(() => {
-            _ = kill_at(withdraw_passage, Int(operation) + 1, () => {})
+            _ = kill_at(withdraw_cue_1, Int(operation) + 1, () => {})
           })
 
           was_interrupted = true

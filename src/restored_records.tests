@@ -3,13 +3,8 @@ import codec
 import sha256
 import server/scenarios
 import ./helpers {
-  contents_of, delete, entries, fix, listed, names_in, put, run, succeed, with_archive,
-}
-
-const withdraw_passage = "withdraw ann@0:12-0:15"
-
-fn edit_by_hand(file_name: Str) {
-  put("public/{file_name}", contents_of("public/{file_name}") + "NOTE edited\n")
+  contents_of, delete, edit_by_hand, entries, fix, listed, names_in, publish_middle, put, run,
+  succeed, with_archive, withdraw_cue_1,
 }
 
 // Has a withdrawal held up by an edited file whose name's record is damaged. Returns that record.
@@ -17,14 +12,14 @@ fn get_held_up(file_name: Str) -> Text {
   edit_by_hand(file_name)
   intact = contents_of("private/exports/{file_name}.json")
   put("private/exports/{file_name}.json", "damaged\n")
-  outcome = run(withdraw_passage)
+  outcome = run(withdraw_cue_1)
   expect outcome.exit_code == 1 and outcome.stderr.contains("can't trace public/{file_name}")
   intact
 }
 
 test "once its record is back, resume pulls an edited file that has the passage" with scenarios {
   with_archive(() => {
-    _ = succeed("cut middle ann@0:10-0:30") + succeed("export middle")
+    publish_middle()
     put("private/exports/middle.vtt.json", get_held_up("middle.vtt"))
     expect entries(succeed("resume"), "Pulled") == ["middle.vtt at 00:00:00.000-00:00:10.000"]
     expect names_in("public").is_empty()
@@ -86,7 +81,7 @@ test "whichever record was damaged, once it's back all goes as if it never had b
       expect records.size == 8
       intact = contents_of(records[record_number])
       if is_damaged { put(records[record_number], damage) }
-      first = run(withdraw_passage)
+      first = run(withdraw_cue_1)
       if first.exit_code != 0 { expect is_damaged and run("resume").exit_code == 1 }
       put(records[record_number], intact)
       outcomes.push(aftermath(first.stdout + succeed("resume"), originals))
@@ -109,13 +104,13 @@ test "an edited file that was taken out instead still gets past no receipt" with
     put("public/winter.vtt", edited)
     expect run("withdraw ann@0:50-1:00").stderr.contains("can't trace public/winter.vtt")
     if is_used_again {
-      expect run(withdraw_passage).exit_code == 1
+      expect run(withdraw_cue_1).exit_code == 1
       expect listed(succeed("withdraw bob@0:00-0:10"), "Pulled") == ["winter.vtt"]
     } else if each(false, true) {
       put("private/exports/winter.vtt.json", intact)
       expect listed(succeed("resume"), "In the public folder") == ["winter.vtt"]
     } else {
-      expect succeed(withdraw_passage).contains("Addendum 1") and names_in("public").is_empty()
+      expect succeed(withdraw_cue_1).contains("Addendum 1") and names_in("public").is_empty()
     }
   })
 }

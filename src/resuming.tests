@@ -1,22 +1,13 @@
 // Which withdrawals `resume` finishes, and `status` lists as not finished.
 import io
 import tasks
-import server/scenarios { main_host, power_loss, start_command, write_file }
+import server/scenarios { main_host, power_loss, start_command }
 import ./helpers {
-  contents_of, dawn, delete, during, hold_lock, kill_during, listed, names_in, put, run, succeed,
-  with_readme_archive,
+  ann_record, contents_of, cut_ann_short, delete, during, hold_lock, kill_during, listed,
+  middle_record, names_in, publish_middle, put, run, succeed, with_readme_archive, withdraw_cue_1,
 }
 
-const withdraw_passage = "withdraw ann@0:12-0:15"
-const ann_record = "private/transcripts/ann.json"
-const middle_record = "private/transcripts/middle.json"
 const not_finished = "closed, but not finished: run resume"
-
-// Returns the public file.
-fn publish_middle() -> Text {
-  _ = succeed("cut middle ann@0:10-0:30") + succeed("export middle")
-  contents_of("public/middle.vtt")
-}
 
 // Returns what `status` says of the withdrawal.
 fn state() -> Text {
@@ -29,7 +20,7 @@ fn interrupt_at(lock: Str) {
     () => hold_lock(lock, 5s),
     () => {
       scenarios.wait(1s)
-      withdrawal = start_command("a {withdraw_passage}")
+      withdrawal = start_command("a {withdraw_cue_1}")
       expect withdrawal.wait_for_exit(1s) is none
       withdrawal.signal(:int)
       expect withdrawal.wait_for_exit(1s) == 130
@@ -39,8 +30,9 @@ fn interrupt_at(lock: Str) {
 
 test "resume finishes a repeat that was interrupted as it waited" with scenarios {
   with_readme_archive(() => {
-    middle = publish_middle()
-    receipt = succeed(withdraw_passage)
+    publish_middle()
+    middle = contents_of("public/middle.vtt")
+    receipt = succeed(withdraw_cue_1)
     put("public/middle.vtt", middle)
     interrupt_at(each("gate", "finishing"))
     expect state() == not_finished
@@ -55,9 +47,8 @@ test "resume finishes a repeat that was interrupted as it waited" with scenarios
 fn get_refused() -> (Text, Text) {
   records = (contents_of(ann_record), contents_of(middle_record))
   for record in [ann_record, middle_record] { delete(record) }
-  expect run(withdraw_passage).exit_code == 1
-  write_file("part.vtt", "WEBVTT\n{dawn}")
-  _ = succeed("add ann part.vtt")
+  expect run(withdraw_cue_1).exit_code == 1
+  cut_ann_short()
   expect run("resume").stderr.contains("there are no words in")
   expect state() == "refused as a likely mistake"
   records
@@ -66,10 +57,10 @@ fn get_refused() -> (Text, Text) {
 test "resume finishes a withdrawal that was refused, and later accepted and held up"
     with scenarios {
   with_readme_archive(() => {
-    _ = publish_middle()
+    publish_middle()
     (ann, middle) = get_refused()
     put(ann_record, ann)
-    expect run(withdraw_passage).stderr.contains("can't trace public/middle.vtt")
+    expect run(withdraw_cue_1).stderr.contains("can't trace public/middle.vtt")
     expect state() == not_finished
     put(middle_record, middle)
     expect state() == not_finished
@@ -83,19 +74,18 @@ test "resume finishes a withdrawal that was refused, and later accepted and held
 test "a passage that was seen in a transcript isn't set aside when its transcripts have gone"
     with scenarios {
   with_readme_archive(() => {
-    middle = publish_middle()
+    publish_middle()
+    middle = contents_of("public/middle.vtt")
     is_repeat = each(false, true)
     if is_repeat {
-      _ = succeed(withdraw_passage)
+      _ = succeed(withdraw_cue_1)
       put("public/middle.vtt", middle)
       delete(ann_record)
     }
 
     delete(middle_record)
-    expect run(withdraw_passage).exit_code == 1
-    delete(ann_record)
-    write_file("part.vtt", "WEBVTT\n{dawn}")
-    _ = succeed("add ann part.vtt")
+    expect run(withdraw_cue_1).exit_code == 1
+    cut_ann_short()
     for _ in 0..2 {
       expect run("resume").stderr.contains("can't trace public/middle.vtt")
     }
@@ -104,7 +94,7 @@ test "a passage that was seen in a transcript isn't set aside when its transcrip
 
     delete("public/middle.vtt")
     expect succeed("resume").starts_with("Receipt for") and state() == "finished"
-    expect run(withdraw_passage).stderr.contains("there are no words in") and state() == "finished"
+    expect run(withdraw_cue_1).stderr.contains("there are no words in") and state() == "finished"
   })
 }
 
@@ -115,15 +105,16 @@ type Ending = never_run | finished | refused | held_up
 
 // Leaves middle.vtt public and every record sound, after earlier runs that ended this way.
 fn come_from(ending: Ending) {
-  middle = publish_middle()
+  publish_middle()
+  middle = contents_of("public/middle.vtt")
   records = (contents_of(ann_record), contents_of(middle_record))
   match ending {
     :never_run => {}
-    :finished => _ = succeed(withdraw_passage)
+    :finished => _ = succeed(withdraw_cue_1)
     :refused => _ = get_refused()
     :held_up => {
       delete(middle_record)
-      expect run(withdraw_passage).exit_code == 1
+      expect run(withdraw_cue_1).exit_code == 1
     }
   }
 
@@ -155,7 +146,7 @@ test "however earlier runs ended, and wherever an accepted one is killed, resume
   set_time_limit(120s)
   with_readme_archive(() => {
     come_from(each(Ending.all))
-    was_accepted = kill_during(withdraw_passage, last_operation, has_turn)
+    was_accepted = kill_during(withdraw_cue_1, last_operation, has_turn)
     if was_accepted == false { return }
     expect_resume_to_finish()
   })
@@ -164,12 +155,13 @@ test "however earlier runs ended, and wherever an accepted one is killed, resume
 test "a run that's about to finish doesn't count for a later one that's killed" with scenarios {
   set_time_limit(120s)
   with_readme_archive(() => {
-    middle = publish_middle()
-    if each(false, true) { _ = succeed(withdraw_passage) }
-    _ = during(withdraw_passage, last_operation, () => {
+    publish_middle()
+    middle = contents_of("public/middle.vtt")
+    if each(false, true) { _ = succeed(withdraw_cue_1) }
+    _ = during(withdraw_cue_1, last_operation, () => {
       if not has_turn() { return }
       put("public/middle.vtt", middle)
-      later = start_command("a {withdraw_passage}")
+      later = start_command("a {withdraw_cue_1}")
       expect later.wait_for_exit(5s) is none
       later.signal(:kill)
     }, patience: 1m)
@@ -188,7 +180,7 @@ test "nor does one that has finished, for a later one that waited and is then ki
       () => hold_lock("finishing", 5s),
       () => {
         scenarios.wait(1s)
-        waiting = start_command("a {withdraw_passage}")
+        waiting = start_command("a {withdraw_cue_1}")
         expect waiting.wait_for_exit(1s) is none
         waiting.signal(:stop)
         scenarios.wait(5s)

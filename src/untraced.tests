@@ -1,23 +1,13 @@
 // Exports whose transcripts have been damaged, lost or made again.
 import server/scenarios { read_file }
 import ./helpers {
-  answer, contents_of, delete, during, entries, fix, interview, listed, names_in, put, run,
-  start_review, succeed, with_archive,
+  ann_record, answer, contents_of, delete, deny, during, entries, fix, interview, listed,
+  middle_record, names_in, publish_middle, put, run, start_review, succeed, trace_cue_1,
+  with_archive, withdraw_cue_1,
 }
-
-const withdraw_passage = "withdraw ann@0:12-0:15"
-const trace_passage = "trace ann@0:12-0:15"
-const middle_record = "private/transcripts/middle.json"
 
 // No command here makes this many file operations, as `during` checks.
 const last_operation = 200
-
-// Publishes an excerpt that has the passage, and returns its record.
-fn publish_middle(format: Str) -> Text {
-  _ = succeed("cut middle ann@0:10-0:30")
-  _ = succeed("export middle --format {format}")
-  contents_of(middle_record)
-}
 
 // Runs a command that has to name just these files, each with both ways out, and give no receipt.
 fn expect_untraced(command: Str, file_names: [Text]) {
@@ -35,13 +25,14 @@ test "an export whose excerpt was deleted holds up the receipt, and robots.txt d
     with scenarios {
   with_archive(() => {
     format = each("vtt", "txt")
-    intact = publish_middle(format)
+    publish_middle(format)
+    intact = contents_of(middle_record)
     _ = succeed("export ann")
     put("public/robots.txt", "")
     delete(middle_record)
 
-    expect_untraced(trace_passage, ["middle.{format}"])
-    expect_untraced(withdraw_passage, ["middle.{format}"])
+    expect_untraced(trace_cue_1, ["middle.{format}"])
+    expect_untraced(withdraw_cue_1, ["middle.{format}"])
     expect names_in("public") == ["middle.{format}", "robots.txt"]
     expect read_file("a/private/withdrawals/1/receipt.txt") is none
     expect run("export ann").exit_code == 3
@@ -56,13 +47,14 @@ test "an export whose excerpt was deleted holds up the receipt, and robots.txt d
 test "so does one whose excerpt is damaged, or has other cues, until it's put back or taken out"
     with scenarios {
   with_archive(() => {
-    intact = publish_middle("txt")
+    publish_middle("txt")
+    intact = contents_of(middle_record)
     put(middle_record, "damaged\n")
-    expect_untraced(withdraw_passage, ["middle.txt"])
+    expect_untraced(withdraw_cue_1, ["middle.txt"])
 
     delete(middle_record)
     _ = succeed("cut middle ann@0:00-0:10")
-    for command in ["resume", trace_passage] { expect_untraced(command, ["middle.txt"]) }
+    for command in ["resume", trace_cue_1] { expect_untraced(command, ["middle.txt"]) }
     expect succeed("status")
       .ends_with("  1 ann@00:00:12.000-00:00:15.000 (closed, but not finished: run resume)\n")
 
@@ -176,7 +168,7 @@ test "whatever became of an excerpt, a receipt waits for just the exports that l
     left = if has_passage { List<Text>() } else { excerpt.public.keys().sorted() }
     untraced = left.filter(name => excerpt.public[name].cut is some(cut) and excerpt.cut != cut)
     if not untraced.is_empty() or excerpt.is_damaged {
-      for command in [trace_passage, withdraw_passage] { expect_untraced(command, untraced) }
+      for command in [trace_cue_1, withdraw_cue_1] { expect_untraced(command, untraced) }
       expect names_in("public") == left
       for name in untraced { delete("public/{name}") }
       if untraced.is_empty() { delete(middle_record) }  // Damage alone still has to be mended.
@@ -188,7 +180,7 @@ test "whatever became of an excerpt, a receipt waits for just the exports that l
       not untraced.has(name) and (file.cut is none or file.is_edited)
     })
 
-    expect listed(succeed(withdraw_passage), "In the public folder") == unchecked + ["robots.txt"]
+    expect listed(succeed(withdraw_cue_1), "In the public folder") == unchecked + ["robots.txt"]
     expect names_in("public") == left.filter(name => not untraced.has(name)) + ["robots.txt"]
   })
 }
@@ -196,20 +188,20 @@ test "whatever became of an excerpt, a receipt waits for just the exports that l
 test "the same words from another place don't trace an export, even if it's repeated"
     with scenarios {
   with_archive(() => {
-    _ = publish_middle("txt")
+    publish_middle("txt")
     another = interview("cy").replace("cy says 1", "ann says 1").replace("cy says 2", "ann says 2")
     scenarios.write_file("fixed.vtt", another)
     _ = succeed("add fixed fixed.vtt")
     delete(middle_record)
     _ = succeed("cut middle fixed@0:10-0:30")
     if each(false, true) { _ = succeed("export middle --format txt") }
-    expect_untraced(withdraw_passage, ["middle.txt"])
+    expect_untraced(withdraw_cue_1, ["middle.txt"])
   })
 }
 
 test "every such file is named, and all else is stopped and pulled" with scenarios {
   with_archive(() => {
-    _ = publish_middle("vtt")
+    publish_middle("vtt")
     for arguments in ["middle --format txt", "bob", "ann", "ann --format txt"] {
       _ = succeed("export {arguments}")
     }
@@ -218,12 +210,10 @@ test "every such file is named, and all else is stopped and pulled" with scenari
     delete(middle_record)
     put("private/transcripts/bob.json", "")
     is_stuck = each(false, true)
-    if is_stuck {
-      scenarios.main_host().edit_disk(disk => { disk.denied = ["a/public/ann.txt"] })
-    }
+    if is_stuck { deny(["a/public/ann.txt"]) }
 
     untraced: List<Text> = ["bob.vtt", "middle.txt", "middle.vtt"]
-    expect_untraced(withdraw_passage, untraced)
+    expect_untraced(withdraw_cue_1, untraced)
     expect names_in("public").filter(name => not is_stuck or name != "ann.txt") == untraced
     expect exporter.wait_for_exit(1s) == 3
   })
@@ -237,9 +227,9 @@ test "whatever interrupts an export, a file that it published is known" with sce
     scenarios.power_loss()
     delete(middle_record)
     if names_in("public").is_empty() {
-      _ = succeed(withdraw_passage)
+      _ = succeed(withdraw_cue_1)
     } else {
-      expect_untraced(withdraw_passage, ["middle.txt"])
+      expect_untraced(withdraw_cue_1, ["middle.txt"])
     }
   })
 }
@@ -259,9 +249,9 @@ test "of two cuts that race to one public name, the file is traced to the winner
     time_taken = rival else return
     expect time_taken < 1s
     if contents_of("public/middle.txt").contains("ann says") {
-      expect_untraced(withdraw_passage, ["middle.txt"])
+      expect_untraced(withdraw_cue_1, ["middle.txt"])
     } else {
-      expect not succeed(withdraw_passage).contains("middle.txt")
+      expect not succeed(withdraw_cue_1).contains("middle.txt")
     }
   })
 }
@@ -269,10 +259,11 @@ test "of two cuts that race to one public name, the file is traced to the winner
 test "a record that's put back during a withdrawal lets no receipt past its file" with scenarios {
   set_time_limit(120s)
   with_archive(() => {
-    intact = publish_middle("txt")
+    publish_middle("txt")
+    intact = contents_of(middle_record)
     delete(middle_record)
     (outcome, _) =
-      during(withdraw_passage, last_operation, () => put(middle_record, intact), patience: 1m)
+      during(withdraw_cue_1, last_operation, () => put(middle_record, intact), patience: 1m)
 
     expect (outcome.exit_code == 0) == names_in("public").is_empty()
   })
@@ -283,7 +274,7 @@ test "an export whose own record is damaged can't be traced until it's repeated"
     _ = succeed("export bob")
     records = names_in("private/exports").filter(name => name.ends_with(".json"))
     put("private/exports/{each(records)}", "")
-    expect_untraced(withdraw_passage, ["bob.vtt"])
+    expect_untraced(withdraw_cue_1, ["bob.vtt"])
     _ = succeed("export bob")
     expect not succeed("resume").contains("bob.vtt")
   })
@@ -291,11 +282,11 @@ test "an export whose own record is damaged can't be traced until it's repeated"
 
 test "taking out a damaged excerpt's files is enough, but only for that excerpt" with scenarios {
   with_archive(() => {
-    _ = publish_middle("txt")
+    publish_middle("txt")
     _ = succeed("export middle")
     bob = contents_of("private/transcripts/bob.json")
     for record in [middle_record, "private/transcripts/bob.json"] { put(record, "") }
-    expect_untraced(withdraw_passage, ["middle.txt", "middle.vtt"])
+    expect_untraced(withdraw_cue_1, ["middle.txt", "middle.vtt"])
 
     delete("public/middle.txt")
     expect_untraced("resume", ["middle.vtt"])
@@ -304,12 +295,10 @@ test "taking out a damaged excerpt's files is enough, but only for that excerpt"
 
     put("private/transcripts/bob.json", bob)
     receipt = succeed("resume")
-    expect listed(receipt, "Pulled").is_empty() and succeed(withdraw_passage) == receipt
+    expect listed(receipt, "Pulled").is_empty() and succeed(withdraw_cue_1) == receipt
     expect run("withdraw bob@0:00-0:10").stderr.contains("middle.json is damaged")
   })
 }
-
-const ann_record = "private/transcripts/ann.json"
 
 type Mishap = damaged | lost | renamed | made_again
 
@@ -331,7 +320,7 @@ test "the withdrawn interview's own export closes the passage, and has both ways
     intact = contents_of(ann_record)
     spoil_ann(each(Mishap.all))
 
-    for command in [trace_passage, withdraw_passage, "resume"] {
+    for command in [trace_cue_1, withdraw_cue_1, "resume"] {
       expect_untraced(command, ["ann.{format}"])
     }
 
@@ -349,10 +338,10 @@ test "the withdrawn interview's own export closes the passage, and has both ways
 test "so does an excerpt's export, when the excerpt and the interview are both lost"
     with scenarios {
   with_archive(() => {
-    _ = publish_middle("txt")
+    publish_middle("txt")
     intact = contents_of(ann_record)
     for record in [ann_record, middle_record] { delete(record) }
-    expect_untraced(withdraw_passage, ["middle.txt"])
+    expect_untraced(withdraw_cue_1, ["middle.txt"])
 
     put(ann_record, intact)
     expect run("export ann").exit_code == 3
@@ -361,7 +350,7 @@ test "so does an excerpt's export, when the excerpt and the interview are both l
 
 test "an untraced file doesn't turn a mistake into a withdrawal" with scenarios {
   with_archive(() => {
-    _ = publish_middle("txt")
+    publish_middle("txt")
     delete(middle_record)
     if each(false, true) { _ = succeed("cut middle bob@0:00-0:10") }
     for mistake in ["anne@0:12-0:15", "ann@2:00-3:00", "middle@0:00-0:10"] {
@@ -395,14 +384,14 @@ fn forget_exports() {
 test "an older archive's WebVTT export is known by its note, and its text export isn't"
     with scenarios {
   with_archive(() => {
-    _ = publish_middle("vtt")
+    publish_middle("vtt")
     _ = succeed("export middle --format txt")
     forget_exports()
     _ = succeed("export bob")
     delete(middle_record)
     if each(false, true) { _ = succeed("cut middle ann@0:20-0:30") }
 
-    expect_untraced(withdraw_passage, ["middle.vtt"])
+    expect_untraced(withdraw_cue_1, ["middle.vtt"])
     delete("public/middle.vtt")
     expect listed(succeed("resume"), "In the public folder") == ["middle.txt"]
   })
@@ -411,7 +400,7 @@ test "an older archive's WebVTT export is known by its note, and its text export
 test "an older export is named if its transcript is damaged, or once it's been repeated"
     with scenarios {
   with_archive(() => {
-    _ = publish_middle("txt")
+    publish_middle("txt")
     forget_exports()
     if each(false, true) {
       put(middle_record, "")
@@ -420,14 +409,14 @@ test "an older export is named if its transcript is damaged, or once it's been r
       delete(middle_record)
     }
 
-    expect_untraced(withdraw_passage, ["middle.txt"])
+    expect_untraced(withdraw_cue_1, ["middle.txt"])
   })
 }
 
 test "an older export holds up nothing while its transcript is sound, even if it's edited"
     with scenarios {
   with_archive(() => {
-    _ = publish_middle("vtt")
+    publish_middle("vtt")
     _ = succeed("export bob")
     forget_exports()
     put("public/middle.vtt", contents_of("public/middle.vtt").replace("says", "said"))
@@ -437,12 +426,13 @@ test "an older export holds up nothing while its transcript is sound, even if it
 
 test "resume also finishes a repeat that an untraced file held up" with scenarios {
   with_archive(() => {
-    intact = publish_middle("txt")
+    publish_middle("txt")
+    intact = contents_of(middle_record)
     exported = contents_of("public/middle.txt")
-    receipt = succeed(withdraw_passage)
+    receipt = succeed(withdraw_cue_1)
     put("public/middle.txt", exported)
     delete(middle_record)
-    expect_untraced(withdraw_passage, ["middle.txt"])
+    expect_untraced(withdraw_cue_1, ["middle.txt"])
     expect succeed("status").ends_with("(closed, but not finished: run resume)\n")
 
     if each(true, false) { put(middle_record, intact) } else { delete("public/middle.txt") }
@@ -454,15 +444,15 @@ test "resume also finishes a repeat that an untraced file held up" with scenario
 test "once an export has left, it's known if it comes back, and a notice in its place isn't ours"
     with scenarios {
   with_archive(() => {
-    _ = publish_middle("txt")
+    publish_middle("txt")
     if each(false, true) { put("public/middle.txt", "ann says 1, edited") }
     export = contents_of("public/middle.txt")
     if each(false, true) {
-      _ = succeed(withdraw_passage)
+      _ = succeed(withdraw_cue_1)
       delete(middle_record)
     } else {
       delete(middle_record)
-      expect_untraced(withdraw_passage, ["middle.txt"])
+      expect_untraced(withdraw_cue_1, ["middle.txt"])
       delete("public/middle.txt")
       _ = succeed("resume")
     }
@@ -476,10 +466,10 @@ test "once an export has left, it's known if it comes back, and a notice in its 
 
 test "a stopped job whose source is gone doesn't block the way out" with scenarios {
   with_archive(() => {
-    _ = publish_middle("txt")
+    publish_middle("txt")
     exporter = start_review("export middle")
     if each(false, true) { delete(middle_record) } else { put(middle_record, "") }
-    expect_untraced(withdraw_passage, ["middle.txt"])
+    expect_untraced(withdraw_cue_1, ["middle.txt"])
     expect answer(exporter, "y") == 3
 
     delete("public/middle.txt")
@@ -493,7 +483,8 @@ test "an export in an older wording is still traced, even to an excerpt that's c
   with_archive(() => {
     file_name = file_named(each(false, true))
     if each(false, true) { _ = fix(1, "won") }
-    backup = publish_middle(file_name.cut('.').1 else panic("it has an extension"))
+    publish_middle(file_name.cut('.').1 else panic("it has an extension"))
+    backup = contents_of(middle_record)
     is_edited = each(false, true)
     older = contents_of("public/{file_name}") + if is_edited { "edited" } else { "" }
     _ = fix(1, "one")
@@ -509,7 +500,7 @@ test "an export in an older wording is still traced, even to an excerpt that's c
 
     put("public/{file_name}", older)
     expect succeed("withdraw bob@0:00-0:10").contains(file_name) == is_edited
-    _ = run(withdraw_passage)
+    _ = run(withdraw_cue_1)
     expect contents_of("private/withdrawals/2/pulled/{file_name}") == older
   })
 }
@@ -527,7 +518,7 @@ test "other words from the same place aren't a correction, if no correction gave
 
 test "a correction doesn't change what file times say of an older export" with scenarios {
   with_archive(() => {
-    _ = publish_middle("vtt")
+    publish_middle("vtt")
     is_edited = each(false, true)
     if is_edited {
       put("public/middle.vtt", contents_of("public/middle.vtt") + "edited")

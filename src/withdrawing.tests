@@ -5,14 +5,14 @@ import ./helpers {
   answer, deny, listed, names_in, refused, run, start_review, succeed, with_archive,
 }
 
-const withdraw_passage = "withdraw ann@0:25-0:35"  // This touches Ann's cues 2 and 3.
+const withdraw_cues_2_and_3 = "withdraw ann@0:25-0:35"
 const closed = "this uses ann@00:00:25.000-00:00:35.000, which the narrator has withdrawn"
 
 test "a withdrawn passage is closed to new work, by any route" with scenarios {
   with_archive(() => {
     _ = succeed("cut harbor ann@0:20-0:50")
     _ = succeed("combine voices bob harbor")
-    _ = succeed(withdraw_passage)
+    _ = succeed(withdraw_cues_2_and_3)
     for command in [
       "export ann",
       "export voices --format txt",
@@ -30,7 +30,7 @@ test "a withdrawn passage is closed to new work, by any route" with scenarios {
 test "the rest of the interview stays open, even through a closed excerpt" with scenarios {
   with_archive(() => {
     _ = succeed("cut harbor ann@0:20-0:50")
-    _ = succeed(withdraw_passage)
+    _ = succeed(withdraw_cues_2_and_3)
     _ = succeed("combine rest ann@0:00-0:20 harbor@0:20-0:30 bob@0:20-0:40")
     _ = succeed("export rest")
   })
@@ -38,7 +38,7 @@ test "the rest of the interview stays open, even through a closed excerpt" with 
 
 test "show leaves out withdrawn words" with scenarios {
   with_archive(() => {
-    _ = succeed(withdraw_passage)
+    _ = succeed(withdraw_cues_2_and_3)
     hidden = "  [closed by withdrawal 1]"
     expect succeed("show ann").lines().filter(line => line.starts_with(" "))
       == ["  ann says 0", "  ann says 1", hidden, hidden, "  ann says 4", "  ann says 5"]
@@ -61,7 +61,7 @@ test "a passage that must be a mistake isn't withdrawn" with scenarios {
 
 test "nothing is published while the ledger is lost or damaged" with scenarios {
   with_archive(() => {
-    _ = succeed(withdraw_passage)
+    _ = succeed(withdraw_cues_2_and_3)
     exporter = start_review("export bob")
     if each(true, false) {
       write_file("a/private/withdrawals.json", "\{}")
@@ -82,7 +82,7 @@ test "an old copy of the ledger opens no passage, and hands nobody another's rec
   with_archive(() => {
     ledger_file = "a/private/withdrawals.json"
     backup = read_file(ledger_file) else panic("init made it")
-    _ = succeed(withdraw_passage)
+    _ = succeed(withdraw_cues_2_and_3)
     write_file(ledger_file, backup)
 
     expect run(each("export ann", "withdraw bob@0:00-0:10"))
@@ -141,7 +141,7 @@ test "the receipt lists what was pulled, and where the passage was in it" with s
     publish_excerpts()
     write_file("a/public/index.html", "")
     was_public = read_file("a/public/short.txt")
-    receipt = succeed(withdraw_passage)
+    receipt = succeed(withdraw_cues_2_and_3)
 
     expect receipt.starts_with(
       "Receipt for withdrawal 1\nPassage:  ann@00:00:25.000-00:00:35.000\nClosed:   20"
@@ -173,7 +173,7 @@ test "the receipt lists what was pulled, and where the passage was in it" with s
 test "the name of a file that isn't managed can't add a line to a receipt" with scenarios {
   with_archive(() => {
     write_file("a/public/notes\n  ann.vtt", "")
-    expect listed(succeed(withdraw_passage), "In the public folder").size == 1
+    expect listed(succeed(withdraw_cues_2_and_3), "In the public folder").size == 1
   })
 }
 
@@ -183,7 +183,7 @@ test "a copy made by hand is listed as not checked, even once a transcript has i
     publish_excerpts()
     write_file("a/public/clip.vtt", read_file("a/public/harbor.vtt") else panic("it was exported"))
     _ = succeed("cut clip bob@0:00-0:10")
-    expect listed(succeed(withdraw_passage), "In the public folder") == ["clip.vtt"]
+    expect listed(succeed(withdraw_cues_2_and_3), "In the public folder") == ["clip.vtt"]
   })
 }
 
@@ -191,7 +191,7 @@ test "what can't be read under an export's name is listed, and holds up no recei
   with_archive(() => {
     target: Path = each("bob.vtt", "nowhere", ".", "/tmp")
     main_host().run_function(() => file_details.make_symlink(target, "a/public/bob.vtt"))
-    outcome = run(withdraw_passage)
+    outcome = run(withdraw_cues_2_and_3)
     expect outcome.exit_code == 0 and listed(outcome.stdout, "In the public folder") == ["bob.vtt"]
   })
 }
@@ -233,12 +233,12 @@ test "whatever was done by hand, a receipt warns of each file left that isn't a 
     for meddling in meddlings { meddle(meddling) }
 
     if meddlings.any(meddling => meddling is :redo_excerpt(_)) {
-      expect_held_up(withdraw_passage, "public/harbor.vtt")
+      expect_held_up(withdraw_cues_2_and_3, "public/harbor.vtt")
       main_host().run_function(() => io.remove("a/public/harbor.vtt"))
     }
 
     preview = succeed("trace ann@0:25-0:35")
-    receipt = succeed(withdraw_passage)
+    receipt = succeed(withdraw_cues_2_and_3)
     doubtful = names_in("public").filter(name => {
       not clean.any(((exported, contents)) => {
         name == exported and read_file("a/public/{name}") == contents
@@ -253,11 +253,11 @@ test "whatever was done by hand, a receipt warns of each file left that isn't a 
 test "a repeat keeps the same receipt, and pulls a file that was put back by hand" with scenarios {
   with_archive(() => {
     publish_excerpts()
-    receipt = succeed(withdraw_passage)
+    receipt = succeed(withdraw_cues_2_and_3)
     write_file("a/public/harbor.vtt", "from a backup")
     scenarios.wait(1h)
     addendum =
-      succeed(withdraw_passage).strip_prefix("{receipt}\n") else panic("the receipt changed")
+      succeed(withdraw_cues_2_and_3).strip_prefix("{receipt}\n") else panic("the receipt changed")
     expect listed(addendum, "Pulled") == ["harbor.vtt"]
     expect names_in("public") == ["bob.vtt", "ending.vtt"]
     expect succeed("resume") == ""
@@ -270,7 +270,7 @@ test "a file that's pulled again doesn't erase the one that was pulled before" w
     versions = ["corrected by hand", "shortened by hand", "from a backup"]
     for version in versions {
       write_file("a/public/harbor.vtt", version)
-      _ = succeed(withdraw_passage)
+      _ = succeed(withdraw_cues_2_and_3)
     }
 
     kept = ["harbor.vtt", "harbor.vtt.2", "harbor.vtt.3"].map(name => {
@@ -284,7 +284,7 @@ test "a file that's pulled again doesn't erase the one that was pulled before" w
 test "a second withdrawal lists only the files that it pulled itself" with scenarios {
   with_archive(() => {
     publish_excerpts()
-    _ = succeed(withdraw_passage)
+    _ = succeed(withdraw_cues_2_and_3)
     expect listed(succeed("withdraw ann@0:30-9:00"), "Pulled") == ["ending.vtt"]
   })
 }
@@ -310,7 +310,7 @@ test "a damaged transcript holds up the receipt, but not the other files" with s
     record = "a/private/transcripts/harbor.json"
     intact = damage(record)
 
-    expect_held_up(withdraw_passage, record)
+    expect_held_up(withdraw_cues_2_and_3, record)
     expect names_in("public") == ["bob.vtt", "ending.vtt", "harbor.vtt"]
     expect run("export short") == refused(closed, exit_code: 3)
     expect succeed("status").ends_with("(closed, but not finished: run resume)\n")
@@ -330,7 +330,7 @@ test "a job whose source is damaged holds up the receipt, and nothing else" with
     record = "a/private/transcripts/voices.json"
     intact = damage(record)
 
-    expect_held_up(withdraw_passage, record)
+    expect_held_up(withdraw_cues_2_and_3, record)
     expect names_in("public") == ["bob.vtt", "ending.vtt"]
     expect traceable.wait_for_exit(1s) == 3
     expect answer(approved, "y") == 3
@@ -353,7 +353,7 @@ test "a job whose own record is damaged holds up the receipt, and nothing else" 
     record = "a/private/jobs/{names_in("private/jobs")[0]}/job.json"
     intact = damage(record)
 
-    expect_held_up(withdraw_passage, record)
+    expect_held_up(withdraw_cues_2_and_3, record)
     expect names_in("public") == ["bob.vtt", "ending.vtt"]
 
     write_file(record, intact)
@@ -370,7 +370,7 @@ test "a job whose folder can't be opened holds up the receipt, and nothing else"
     traceable = start_review("export ann")
     deny([folder])  // So it is to other accounts, if its editor's umask is 077.
 
-    expect_held_up(withdraw_passage, folder)
+    expect_held_up(withdraw_cues_2_and_3, folder)
     expect names_in("public") == ["bob.vtt", "ending.vtt"]
     expect traceable.wait_for_exit(1s) == 3
 
@@ -386,7 +386,7 @@ test "a file that can't be moved holds up the receipt, but not the other files" 
     publish_excerpts()
     deny(["a/public/harbor.vtt"])
 
-    expect_held_up(withdraw_passage, "a/public/harbor.vtt")
+    expect_held_up(withdraw_cues_2_and_3, "a/public/harbor.vtt")
     expect names_in("public") == ["bob.vtt", "ending.vtt", "harbor.vtt"]
 
     deny([])
@@ -414,7 +414,7 @@ test "whatever else is out of reach, each file that can be traced and moved is p
     paths = main_host().run_function(() => io.walk("a", _ => true).map(entry => copy entry.name))
     path = each(paths.filter(path => not essentials.has(path)))
     deny(["a/{path}"])
-    outcome = run(withdraw_passage)
+    outcome = run(withdraw_cues_2_and_3)
 
     stuck = ["harbor.vtt", "short.txt", "short.vtt"].filter(file => {
       path == "public/{file}" or path == "private/transcripts/{file.cut('.').0}.json"
@@ -430,7 +430,7 @@ fn follow_advice(failed: CommandResult) {
   advice = failed.stderr.cut_text("may still be public until you ").1.map(rest => rest.cut('\n').0)
   _ = succeed(match advice {
     some("run resume") => "resume"
-    some("withdraw it again") => withdraw_passage
+    some("withdraw it again") => withdraw_cues_2_and_3
     else => panic("there's no advice in {failed.stderr}")
   })
 }
@@ -438,10 +438,10 @@ fn follow_advice(failed: CommandResult) {
 test "the advice of a repeat that failed gets its file pulled" with scenarios {
   with_archive(() => {
     publish_excerpts()
-    _ = succeed(withdraw_passage)
+    _ = succeed(withdraw_cues_2_and_3)
     write_file("a/public/harbor.vtt", "from a backup")
     deny(["a/public/harbor.vtt"])
-    failed = run(withdraw_passage)
+    failed = run(withdraw_cues_2_and_3)
 
     deny([])
     follow_advice(failed)
@@ -453,7 +453,7 @@ test "whatever holds up a withdrawal, first or repeated, its advice finishes it"
   with_archive(() => {
     publish_excerpts()
     if each(false, true) {
-      _ = succeed(withdraw_passage)
+      _ = succeed(withdraw_cues_2_and_3)
       write_file("a/public/harbor.vtt", "from a backup")
     }
 
@@ -466,7 +466,7 @@ test "whatever holds up a withdrawal, first or repeated, its advice finishes it"
     )
 
     deny(["a/{obstacle}"])
-    failed = run(withdraw_passage)
+    failed = run(withdraw_cues_2_and_3)
     deny([])
     follow_advice(failed)
     expect names_in("public") == ["bob.vtt", "ending.vtt"]
@@ -486,7 +486,7 @@ test "a damaged or lost interview holds up the receipt, but not its excerpts" wi
       main_host().run_function(() => io.remove("a/private/transcripts/ann.json"))
     }
 
-    for command in [withdraw_passage, "resume"] {
+    for command in [withdraw_cues_2_and_3, "resume"] {
       expect_held_up(command, if is_lost { "wasn't found in its own interview" } else { record })
       expect names_in("public") == ["ann.vtt", "bob.vtt", "ending.vtt"]
     }
@@ -505,7 +505,7 @@ test "a passage is closed even if only its damaged interview has it" with scenar
   with_archive(() => {
     exporter = start_review("export ann")
     _ = damage("a/private/transcripts/ann.json")
-    expect_held_up(withdraw_passage, "ann.json")
+    expect_held_up(withdraw_cues_2_and_3, "ann.json")
     expect answer(exporter, "y") == 3
     expect names_in("public").is_empty()
   })
@@ -538,7 +538,7 @@ test "jobs that use the passage are stopped, and the others go on" with scenario
     editor = start_review("combine reel bob@0:00-0:10 short")
     bystander = start_review("cut late voices@0:30-0:40")
 
-    receipt = succeed(withdraw_passage)
+    receipt = succeed(withdraw_cues_2_and_3)
     expect listed(receipt, "Jobs stopped").sorted() == ["combine reel", "export voices.vtt"]
     expect receipt.contains("  combine reel at 00:00:10.000-00:00:20.000 (process ")
     for job in [exporter, editor] {
@@ -556,7 +556,7 @@ test "jobs that use the passage are stopped, and the others go on" with scenario
 test "a job that's approved just after the receipt doesn't publish" with scenarios {
   with_archive(() => {
     exporter = start_review("export ann")
-    expect listed(succeed(withdraw_passage), "Jobs stopped") == ["export ann.vtt"]
+    expect listed(succeed(withdraw_cues_2_and_3), "Jobs stopped") == ["export ann.vtt"]
     expect answer(exporter, "y") == 3
     expect names_in("public").is_empty()
   })
@@ -567,7 +567,7 @@ test "a job that died earlier is cleared away, and isn't said to have been stopp
     exporter = start_review("export ann")
     exporter.signal(:kill)
     expect exporter.wait_for_exit(1s) == 137
-    expect listed(succeed(withdraw_passage), "Jobs stopped").is_empty()
+    expect listed(succeed(withdraw_cues_2_and_3), "Jobs stopped").is_empty()
     expect names_in("private/jobs").is_empty()
   })
 }
@@ -577,7 +577,10 @@ test "a withdrawal that can't be finished doesn't keep resume from the next" wit
     publish_excerpts()
     record = "a/private/transcripts/ending.json"
     intact = damage(record)
-    for command in [withdraw_passage, "withdraw bob@0:00-0:10"] { expect_held_up(command, record) }
+    for command in [withdraw_cues_2_and_3, "withdraw bob@0:00-0:10"] {
+      expect_held_up(command, record)
+    }
+
     write_file(record, intact)
     main_host().run_function(() => io.remove("a/private/transcripts/ann.json"))
 
@@ -593,7 +596,7 @@ test "the longest name can be published and pulled" with scenarios {
     expect run("cut {name}n ann@0:20-0:50").exit_code == 2
     _ = succeed("cut {name} ann@0:20-0:50")
     _ = succeed("export {name}")
-    expect listed(succeed(withdraw_passage), "Pulled") == ["{name}.vtt"]
+    expect listed(succeed(withdraw_cues_2_and_3), "Pulled") == ["{name}.vtt"]
   })
 }
 
@@ -614,7 +617,7 @@ test "trace finds what a withdrawal would, and closes nothing" with scenarios {
 
 test "status lists the transcripts, running jobs and withdrawals" with scenarios {
   with_archive(() => {
-    _ = succeed(withdraw_passage)
+    _ = succeed(withdraw_cues_2_and_3)
     _ = start_review("combine reel bob ann@0:00-0:10")
 
     status = succeed("status")
@@ -631,7 +634,7 @@ test "a dead job's folder that can't be removed doesn't hold up a withdrawal" wi
     write_file("a/private/jobs/dead/draft", "")
     main_host().run_function(() => file_details.chmod("a/private/jobs/dead", 0o555))
 
-    outcome = run(withdraw_passage)
+    outcome = run(withdraw_cues_2_and_3)
     expect outcome.exit_code == 0 and outcome.stderr.contains("a job's folder is left")
     expect names_in("public") == ["bob.vtt", "ending.vtt"]
   })
