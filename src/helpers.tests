@@ -69,7 +69,7 @@ pub const harbor = "\n00:20.000 --> 00:30.000\n<v Ann>The harbor froze that year
 pub fn with_readme_archive(scene: fn()) {
   scenarios.run(program.main, autostart: false, () => {
     scenarios.write_file("ann.vtt", "WEBVTT\n{dawn}{brother}{harbor}")
-    _ = succeed("init") + succeed("add ann ann.vtt")
+    expect succeed("init") + succeed("add ann ann.vtt") == ""
     scene()
   })
 }

@@ -2,9 +2,8 @@
 import server/scenarios { write_file }
 import ./helpers {
   answer, contents_of, delete, deny, edit_by_hand, entries, everything, fix, interview, listed,
-  names_in, put, refused, run, start_review, succeed, with_archive,
+  names_in, put, refused, run, start_review, succeed, with_archive, with_readme_archive,
 }
-import ./main as program
 
 const withdraw_cue_2 = "withdraw ann@0:22-0:23"
 const trace_cue_2 = "trace ann@0:22-0:23"
@@ -17,19 +16,9 @@ fn publish_winter() {
   _ = succeed("export take2 --as winter --format txt")
 }
 
-test "the ticket's cases" with scenarios {
-  scenarios.run(program.main, autostart: false, () => {
-    write_file(
-      "ann.vtt",
-      "WEBVTT\n\n00:00.000 --> 00:10.000\n<v Ann>We sailed at dawn.\n\n"
-        + "00:10.000 --> 00:20.000\n<v Ann>My brother hid the money.\n\n"
-        + "00:20.000 --> 00:30.000\n<v Ann>The harbor froze that year.\n",
-    )
-
-    for command in ["init", "add ann ann.vtt", "cut smith-take2 ann@0:20-0:30"] {
-      expect succeed(command) == ""
-    }
-
+test "a public name is reviewed, repeated, refused to another and given to a recut" with scenarios {
+  with_readme_archive(() => {
+    expect succeed("cut smith-take2 ann@0:20-0:30") == ""
     reviewed = start_review("export smith-take2 --as winter --format txt")
     [job] = entries(succeed("status"), "Running jobs") else panic("one job is running")
     expect job.starts_with("export winter.txt (process ") and job.ends_with(", from smith-take2)")

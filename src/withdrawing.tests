@@ -1,8 +1,9 @@
 import file_details
 import io
-import server/scenarios { CommandResult, main_host, read_file, write_file }
+import server/scenarios { CommandResult, main_host, read_file }
 import ./helpers {
-  answer, deny, listed, names_in, refused, run, start_review, succeed, with_archive,
+  ann_record, answer, contents_of, delete, deny, listed, names_in, put, refused, run, start_review,
+  succeed, with_archive,
 }
 
 const withdraw_cues_2_and_3 = "withdraw ann@0:25-0:35"
@@ -64,9 +65,9 @@ test "nothing is published while the ledger is lost or damaged" with scenarios {
     _ = succeed(withdraw_cues_2_and_3)
     exporter = start_review("export bob")
     if each(true, false) {
-      write_file("a/private/withdrawals.json", "\{}")
+      put("private/withdrawals.json", "\{}")
     } else {
-      main_host().run_function(() => io.remove("a/private/withdrawals.json"))
+      delete("private/withdrawals.json")
     }
 
     _ = succeed("init")
@@ -80,30 +81,30 @@ test "nothing is published while the ledger is lost or damaged" with scenarios {
 test "an old copy of the ledger opens no passage, and hands nobody another's receipt"
     with scenarios {
   with_archive(() => {
-    ledger_file = "a/private/withdrawals.json"
-    backup = read_file(ledger_file) else panic("init made it")
+    ledger_file = "private/withdrawals.json"
+    backup = contents_of(ledger_file)
     _ = succeed(withdraw_cues_2_and_3)
-    write_file(ledger_file, backup)
+    put(ledger_file, backup)
 
     expect run(each("export ann", "withdraw bob@0:00-0:10"))
-      == refused("{ledger_file} is damaged: it lacks withdrawal 1, so it may be an old copy")
-    expect names_in("public").is_empty() and read_file(ledger_file) == backup
+      == refused("a/{ledger_file} is damaged: it lacks withdrawal 1, so it may be an old copy")
+    expect names_in("public").is_empty() and contents_of(ledger_file) == backup
   })
 }
 
 test "whichever ledger is put back, receipts stay true and each goes to its own passage"
     with scenarios {
   with_archive(() => {
-    ledger_file = "a/private/withdrawals.json"
+    ledger_file = "private/withdrawals.json"
     passages = ["ann@00:00:00.000-00:00:10.000", "bob@00:00:00.000-00:00:10.000"]
-    var versions = List<Text?>()
+    var versions = List<Text>()
     for passage in passages {
-      versions.push(read_file(ledger_file))
+      versions.push(contents_of(ledger_file))
       _ = succeed("withdraw {passage}")
     }
 
-    latest = read_file(ledger_file) else panic("init made it")
-    write_file(ledger_file, each(versions) else panic("init made it"))
+    latest = contents_of(ledger_file)
+    put(ledger_file, each(versions))
     for name in ["ann", "bob"] {
       expect not run("show {name}").stdout.contains("says 0")
       expect run("export {name}").exit_code != 0 and names_in("public").is_empty()
@@ -114,7 +115,7 @@ test "whichever ledger is put back, receipts stay true and each goes to its own 
       expect outcome.exit_code != 0 or outcome.stdout.contains("Passage:  {passage}\n")
     }
 
-    write_file(ledger_file, latest)
+    put(ledger_file, latest)
     expect succeed("withdraw bob@0:50-1:00").starts_with("Receipt for withdrawal 3\nPassage:  bob@")
   })
 }
@@ -139,8 +140,8 @@ fn publish_excerpts() {
 test "the receipt lists what was pulled, and where the passage was in it" with scenarios {
   with_archive(() => {
     publish_excerpts()
-    write_file("a/public/index.html", "")
-    was_public = read_file("a/public/short.txt")
+    put("public/index.html", "")
+    was_public = contents_of("public/short.txt")
     receipt = succeed(withdraw_cues_2_and_3)
 
     expect receipt.starts_with(
@@ -165,14 +166,14 @@ test "the receipt lists what was pulled, and where the passage was in it" with s
 
       """
     expect names_in("public") == ["bob.vtt", "ending.vtt", "index.html"]
-    expect read_file("a/private/withdrawals/1/pulled/short.txt") == was_public
-    expect read_file("a/private/withdrawals/1/receipt.txt") == receipt
+    expect contents_of("private/withdrawals/1/pulled/short.txt") == was_public
+    expect contents_of("private/withdrawals/1/receipt.txt") == receipt
   })
 }
 
 test "the name of a file that isn't managed can't add a line to a receipt" with scenarios {
   with_archive(() => {
-    write_file("a/public/notes\n  ann.vtt", "")
+    put("public/notes\n  ann.vtt", "")
     expect listed(succeed(withdraw_cues_2_and_3), "In the public folder").size == 1
   })
 }
@@ -181,7 +182,7 @@ test "a copy made by hand is listed as not checked, even once a transcript has i
     with scenarios {
   with_archive(() => {
     publish_excerpts()
-    write_file("a/public/clip.vtt", read_file("a/public/harbor.vtt") else panic("it was exported"))
+    put("public/clip.vtt", contents_of("public/harbor.vtt"))
     _ = succeed("cut clip bob@0:00-0:10")
     expect listed(succeed(withdraw_cues_2_and_3), "In the public folder") == ["clip.vtt"]
   })
@@ -208,15 +209,15 @@ const file_names: List<Text> = [
   "harbor.vtt", "short.txt", "ending.vtt", "ending.txt", "bob.vtt", "voices.vtt", "other.vtt",
 ]
 
-fn pick_file(choice: u8) -> Text { "a/public/{file_names[Int(choice) % file_names.size]}" }
-fn text_of(choice: u8) -> Text { read_file(pick_file(choice)) else "" }
+fn pick_file(choice: u8) -> Text { "public/{file_names[Int(choice) % file_names.size]}" }
+fn text_of(choice: u8) -> Text { read_file("a/{pick_file(choice)}") else "" }
 
 fn meddle(meddling: Meddling) {
   match meddling {
-    :copy_file(from, to) => write_file(pick_file(to), text_of(from))
-    :quote_passage(to) => write_file(pick_file(to), "{text_of(to)}ann says 2")
+    :copy_file(from, to) => put(pick_file(to), text_of(from))
+    :quote_passage(to) => put(pick_file(to), "{text_of(to)}ann says 2")
     :redo_excerpt(is_replaced) => {
-      main_host().run_function(() => io.remove("a/private/transcripts/harbor.json"))
+      delete("private/transcripts/harbor.json")
       if is_replaced { _ = succeed("cut harbor bob@0:00-0:10") }
     }
   }
@@ -228,20 +229,20 @@ test "whatever was done by hand, a receipt warns of each file left that isn't a 
   set_time_limit(120s)
   with_archive(() => {
     publish_excerpts()
-    write_file("a/public/index.html", "")
-    clean = ["bob.vtt", "ending.vtt"].map(name => (name, read_file("a/public/{name}")))
+    put("public/index.html", "")
+    clean = ["bob.vtt", "ending.vtt"].map(name => (name, contents_of("public/{name}")))
     for meddling in meddlings { meddle(meddling) }
 
     if meddlings.any(meddling => meddling is :redo_excerpt(_)) {
       expect_held_up(withdraw_cues_2_and_3, "public/harbor.vtt")
-      main_host().run_function(() => io.remove("a/public/harbor.vtt"))
+      delete("public/harbor.vtt")
     }
 
     preview = succeed("trace ann@0:25-0:35")
     receipt = succeed(withdraw_cues_2_and_3)
     doubtful = names_in("public").filter(name => {
       not clean.any(((exported, contents)) => {
-        name == exported and read_file("a/public/{name}") == contents
+        name == exported and contents_of("public/{name}") == contents
       })
     })
 
@@ -254,7 +255,7 @@ test "a repeat keeps the same receipt, and pulls a file that was put back by han
   with_archive(() => {
     publish_excerpts()
     receipt = succeed(withdraw_cues_2_and_3)
-    write_file("a/public/harbor.vtt", "from a backup")
+    put("public/harbor.vtt", "from a backup")
     scenarios.wait(1h)
     addendum =
       succeed(withdraw_cues_2_and_3).strip_prefix("{receipt}\n") else panic("the receipt changed")
@@ -269,12 +270,12 @@ test "a file that's pulled again doesn't erase the one that was pulled before" w
     publish_excerpts()
     versions = ["corrected by hand", "shortened by hand", "from a backup"]
     for version in versions {
-      write_file("a/public/harbor.vtt", version)
+      put("public/harbor.vtt", version)
       _ = succeed(withdraw_cues_2_and_3)
     }
 
     kept = ["harbor.vtt", "harbor.vtt.2", "harbor.vtt.3"].map(name => {
-      read_file("a/private/withdrawals/1/pulled/{name}") else "nothing"
+      contents_of("private/withdrawals/1/pulled/{name}")
     })
 
     expect kept == versions.map(version => "{version}")
@@ -291,8 +292,8 @@ test "a second withdrawal lists only the files that it pulled itself" with scena
 
 // Empties a file, and returns what it held.
 fn damage(file: Str) -> Text {
-  intact = read_file(file) else panic("there's no {file}")
-  write_file(file, "")
+  intact = contents_of(file)
+  put(file, "")
   intact
 }
 
@@ -307,15 +308,15 @@ fn expect_held_up(command: Str, cause: Str) {
 test "a damaged transcript holds up the receipt, but not the other files" with scenarios {
   with_archive(() => {
     publish_excerpts()
-    record = "a/private/transcripts/harbor.json"
+    record = "private/transcripts/harbor.json"
     intact = damage(record)
 
-    expect_held_up(withdraw_cues_2_and_3, record)
+    expect_held_up(withdraw_cues_2_and_3, "a/{record}")
     expect names_in("public") == ["bob.vtt", "ending.vtt", "harbor.vtt"]
     expect run("export short") == refused(closed, exit_code: 3)
     expect succeed("status").ends_with("(closed, but not finished: run resume)\n")
 
-    write_file(record, intact)
+    put(record, intact)
     expect listed(succeed("resume"), "Pulled") == ["harbor.vtt", "short.vtt", "short.txt"]
   })
 }
@@ -327,15 +328,15 @@ test "a job whose source is damaged holds up the receipt, and nothing else" with
     unanswered = start_review("cut reel voices@0:10-0:20")
     bystander = start_review("cut late voices@0:30-0:40")
     traceable = start_review("export ann")
-    record = "a/private/transcripts/voices.json"
+    record = "private/transcripts/voices.json"
     intact = damage(record)
 
-    expect_held_up(withdraw_cues_2_and_3, record)
+    expect_held_up(withdraw_cues_2_and_3, "a/{record}")
     expect names_in("public") == ["bob.vtt", "ending.vtt"]
     expect traceable.wait_for_exit(1s) == 3
     expect answer(approved, "y") == 3
 
-    write_file(record, intact)
+    put(record, intact)
     receipt = succeed("resume")
     expect listed(receipt, "Pulled") == ["harbor.vtt", "short.vtt", "short.txt"]
     expect listed(receipt, "Jobs stopped").sorted()
@@ -350,13 +351,13 @@ test "a job whose own record is damaged holds up the receipt, and nothing else" 
   with_archive(() => {
     publish_excerpts()
     exporter = start_review("export voices")
-    record = "a/private/jobs/{names_in("private/jobs")[0]}/job.json"
+    record = "private/jobs/{names_in("private/jobs")[0]}/job.json"
     intact = damage(record)
 
-    expect_held_up(withdraw_cues_2_and_3, record)
+    expect_held_up(withdraw_cues_2_and_3, "a/{record}")
     expect names_in("public") == ["bob.vtt", "ending.vtt"]
 
-    write_file(record, intact)
+    put(record, intact)
     expect listed(succeed("resume"), "Jobs stopped") == ["export voices.vtt"]
     expect exporter.wait_for_exit(1s) == 3
   })
@@ -439,7 +440,7 @@ test "the advice of a repeat that failed gets its file pulled" with scenarios {
   with_archive(() => {
     publish_excerpts()
     _ = succeed(withdraw_cues_2_and_3)
-    write_file("a/public/harbor.vtt", "from a backup")
+    put("public/harbor.vtt", "from a backup")
     deny(["a/public/harbor.vtt"])
     failed = run(withdraw_cues_2_and_3)
 
@@ -454,7 +455,7 @@ test "whatever holds up a withdrawal, first or repeated, its advice finishes it"
     publish_excerpts()
     if each(false, true) {
       _ = succeed(withdraw_cues_2_and_3)
-      write_file("a/public/harbor.vtt", "from a backup")
+      put("public/harbor.vtt", "from a backup")
     }
 
     obstacle = each(
@@ -479,22 +480,22 @@ test "a damaged or lost interview holds up the receipt, but not its excerpts" wi
     publish_excerpts()
     _ = succeed("export ann")
     exporter = start_review("export voices")
-    record = "a/private/transcripts/ann.json"
-    intact = damage(record)
+    intact = damage(ann_record)
     is_lost = each(false, true)
-    if is_lost {
-      main_host().run_function(() => io.remove("a/private/transcripts/ann.json"))
-    }
+    if is_lost { delete(ann_record) }
 
     for command in [withdraw_cues_2_and_3, "resume"] {
-      expect_held_up(command, if is_lost { "wasn't found in its own interview" } else { record })
+      expect_held_up(
+        command,
+        if is_lost { "wasn't found in its own interview" } else { "a/{ann_record}" },
+      )
       expect names_in("public") == ["ann.vtt", "bob.vtt", "ending.vtt"]
     }
 
     expect exporter.wait_for_exit(1s) == 3
     expect run("export short") == refused(closed, exit_code: 3)
 
-    write_file(record, intact)
+    put(ann_record, intact)
     receipt = succeed("resume")
     expect listed(receipt, "Pulled") == ["ann.vtt", "harbor.vtt", "short.vtt", "short.txt"]
     expect listed(receipt, "Jobs stopped") == ["export voices.vtt"]
@@ -504,7 +505,7 @@ test "a damaged or lost interview holds up the receipt, but not its excerpts" wi
 test "a passage is closed even if only its damaged interview has it" with scenarios {
   with_archive(() => {
     exporter = start_review("export ann")
-    _ = damage("a/private/transcripts/ann.json")
+    _ = damage(ann_record)
     expect_held_up(withdraw_cues_2_and_3, "ann.json")
     expect answer(exporter, "y") == 3
     expect names_in("public").is_empty()
@@ -518,11 +519,11 @@ test "a mistake that damage hid is refused once that's mended, and set aside" wi
       ("ann", "there are no words in ann@00:02:00.000-00:03:00.000"),
       ("harbor", "harbor is an excerpt. Use show to see where its words were said"),
     )
-    record = "a/private/transcripts/{name}.json"
+    record = "private/transcripts/{name}.json"
     intact = damage(record)
-    expect_held_up("withdraw {name}@2:00-3:00", record)
+    expect_held_up("withdraw {name}@2:00-3:00", "a/{record}")
 
-    write_file(record, intact)
+    put(record, intact)
     expect run("resume") == refused(mistake)
     expect succeed("resume") == ""
     expect succeed("status").ends_with("(refused as a likely mistake)\n")
@@ -575,14 +576,14 @@ test "a job that died earlier is cleared away, and isn't said to have been stopp
 test "a withdrawal that can't be finished doesn't keep resume from the next" with scenarios {
   with_archive(() => {
     publish_excerpts()
-    record = "a/private/transcripts/ending.json"
+    record = "private/transcripts/ending.json"
     intact = damage(record)
     for command in [withdraw_cues_2_and_3, "withdraw bob@0:00-0:10"] {
-      expect_held_up(command, record)
+      expect_held_up(command, "a/{record}")
     }
 
-    write_file(record, intact)
-    main_host().run_function(() => io.remove("a/private/transcripts/ann.json"))
+    put(record, intact)
+    delete(ann_record)
 
     outcome = run("resume")
     expect outcome.exit_code == 1 and outcome.stdout.starts_with("Receipt for withdrawal 2\n")
@@ -631,7 +632,7 @@ test "status lists the transcripts, running jobs and withdrawals" with scenarios
 test "a dead job's folder that can't be removed doesn't hold up a withdrawal" with scenarios {
   with_archive(() => {
     publish_excerpts()
-    write_file("a/private/jobs/dead/draft", "")
+    put("private/jobs/dead/draft", "")
     main_host().run_function(() => file_details.chmod("a/private/jobs/dead", 0o555))
 
     outcome = run(withdraw_cues_2_and_3)
