@@ -2,21 +2,7 @@
 # Withdraws a passage from a large archive, while editors and exporters keep its gate busy, and then
 # corrects its longest interview.
 set -eu
-
-narrator() { "$PROGRAM" archive "$@"; }
-fail() { echo "$*"; exit 1; }
-
-# Writes an interview of this many three-second cues, which each have words of their own.
-interview() {
-  awk -v who="$1" -v cues="$2" 'BEGIN {
-    print "WEBVTT"
-    for (cue = 0; cue < cues; cue++) {
-      start = cue * 3; end = start + 3
-      printf "\n%d:%02d.000 --> %d:%02d.000\n", start / 60, start % 60, end / 60, end % 60
-      printf "%s says %d, and then goes on for about as long as a line of speech does.\n", who, cue
-    }
-  }'
-}
+. "$(dirname "$0")/helpers.sh"
 
 narrator init
 interview ann 2400 > ann.vtt  # two hours
@@ -63,30 +49,30 @@ for _ in $(seq 600); do
 done
 
 narrator withdraw ann@10:00-10:03 > receipt
-if grep -qF 'ann says 200,' archive/public/*; then fail "the passage is public at the receipt"; fi
+if grep -qF 'ann says 200,' a/public/*; then fail "the passage is public at the receipt"; fi
 for worker in $workers; do wait "$worker"; done
-if grep -qF 'ann says 200,' archive/public/*; then fail "the passage was published afterward"; fi
+if grep -qF 'ann says 200,' a/public/*; then fail "the passage was published afterward"; fi
 
 grep -qF '  deep50.vtt at 00:07:30.000-00:07:33.000' receipt || fail "deep50 wasn't traced"
 grep -qF '  everything.vtt at 100:10:00.000-100:10:03.000' receipt || fail "everything wasn't traced"
 sed -n '/^Pulled/,/^$/s/^  \(secret[^ ]*\) .*/\1/p' receipt | sort > pulled
 sort secret*.published | diff - pulled
-[ "$(ls -A archive/public | wc -l)" = 76 ] || fail "expected long.vtt and 75 other excerpts"
+[ "$(ls -A a/public | wc -l)" = 76 ] || fail "expected long.vtt and 75 other excerpts"
 
 # The longest export comes back while its record is lost, and is pulled once that's put back.
-cp archive/private/withdrawals/1/pulled/everything.vtt archive/public/
-mv archive/private/transcripts/everything.json .
+cp a/private/withdrawals/1/pulled/everything.vtt a/public/
+mv a/private/transcripts/everything.json .
 if narrator withdraw ann@10:00-10:03 2> err; then fail "an untraced export held up nothing"; fi
 grep -qF public/everything.vtt err || fail "the untraced export wasn't named"
-mv everything.json archive/private/transcripts/
+mv everything.json a/private/transcripts/
 narrator resume | sed -n '/^Addendum 1/,$p' > addendum
 grep -qF '  everything.vtt at 100:10:00.000-100:10:03.000' addendum || fail "it's on no addendum"
 
 # Every cue of the longest interview is corrected, while a visitor keeps reading its export.
 sed 's/ says / said /' long.vtt > corrected.vtt
-cksum < archive/public/long.vtt > whole
+cksum < a/public/long.vtt > whole
 ( for _ in $(seq 2000); do
-    cksum < archive/public/long.vtt
+    cksum < a/public/long.vtt
     if [ -e done ]; then break; fi
   done > seen ) &
 visitor=$!
@@ -95,10 +81,10 @@ narrator correct long corrected.vtt > report || code=$?
 touch done
 wait "$visitor"
 [ "$code" = 0 ] || fail "the correction failed"
-cksum < archive/public/long.vtt >> whole
+cksum < a/public/long.vtt >> whole
 if grep -qvxFf whole seen; then fail "a visitor saw part of a file"; fi
-[ "$(grep -c '^long said ' archive/public/long.vtt)" = 120000 ] || fail "long.vtt has old words"
-[ ! -e archive/public/everything.vtt ] || fail "a pulled file is public again"
+[ "$(grep -c '^long said ' a/public/long.vtt)" = 120000 ] || fail "long.vtt has old words"
+[ ! -e a/public/everything.vtt ] || fail "a pulled file is public again"
 tail -n 7 report > lists
 diff - lists <<'END'
 Excerpts updated:

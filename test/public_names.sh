@@ -1,21 +1,7 @@
 #!/bin/sh
 # Races real exports for one public name, and follows the longest interview under another name.
 set -eu
-
-narrator() { "$PROGRAM" a "$@"; }
-fail() { echo "$*"; exit 1; }
-
-# Writes an interview of this many three-second cues, which each have words of their own.
-interview() {
-  awk -v who="$1" -v cues="$2" 'BEGIN {
-    print "WEBVTT"
-    for (cue = 0; cue < cues; cue++) {
-      start = cue * 3; end = start + 3
-      printf "\n%d:%02d.000 --> %d:%02d.000\n", start / 60, start % 60, end / 60, end % 60
-      printf "%s says %d, and then goes on for about as long as a line of speech does.\n", who, cue
-    }
-  }'
-}
+. "$(dirname "$0")/helpers.sh"
 
 narrator init
 for who in ann bob cy; do

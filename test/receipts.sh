@@ -1,10 +1,7 @@
 #!/bin/sh
 # Takes the built program through an export that can't be traced, and a repeat with an addendum.
 set -eu
-
-narrator() { "$PROGRAM" a "$@"; }
-fail() { echo "$*"; exit 1; }
-expect_text() { grep -qF -- "$2" "$1" || fail "expected '$2' in $1, but got: $(cat "$1")"; }
+. "$(dirname "$0")/helpers.sh"
 
 expect_held_up() {
   code=0

@@ -2,22 +2,7 @@
 # Brings the longest export back changed, interrupts its repeat with a real signal, and gives the
 # longest interview's file to another's correction.
 set -eu
-
-narrator() { "$PROGRAM" a "$@"; }
-fail() { echo "$*"; exit 1; }
-expect_text() { grep -qF -- "$2" "$1" || fail "expected '$2' in $1, but got: $(cat "$1")"; }
-
-# Writes a hundred hours of three-second cues, which each have words of their own.
-interview() {
-  awk -v who="$1" 'BEGIN {
-    print "WEBVTT"
-    for (cue = 0; cue < 120000; cue++) {
-      start = cue * 3; end = start + 3
-      printf "\n%d:%02d.000 --> %d:%02d.000\n", start / 60, start % 60, end / 60, end % 60
-      printf "%s says %d, and then goes on for about as long as a line of speech does.\n", who, cue
-    }
-  }'
-}
+. "$(dirname "$0")/helpers.sh"
 
 bring_back() { sed 's/$/\r/' a/private/withdrawals/1/pulled/winter.vtt > a/public/winter.vtt; }
 
@@ -29,7 +14,7 @@ expect_addendum() {
 
 narrator init
 for who in ann bob; do
-  interview "$who" > "$who.vtt"
+  interview "$who" 120000 > "$who.vtt"  # a hundred hours
   narrator add "$who" "$who.vtt"
 done
 

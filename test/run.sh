@@ -2,15 +2,13 @@
 # Takes the built program, $PROGRAM, through an archive's life, with real processes, locks and
 # signals. It runs in an empty folder.
 set -eu
+. "$(dirname "$0")/helpers.sh"
 umask 022
 
 started=""
 trap 'kill -KILL $started 2> /dev/null || true' EXIT
 
-narrator() { "$PROGRAM" archive "$@"; }
-fail() { echo "$*"; exit 1; }
-expect_text() { grep -qF -- "$2" "$1" || fail "expected '$2' in $1, but got: $(cat "$1")"; }
-expect_public() { [ "$(ls -A archive/public | paste -s -d ' ')" = "$1" ] || fail "public isn't $1"; }
+expect_public() { [ "$(ls -A a/public | paste -s -d ' ')" = "$1" ] || fail "public isn't $1"; }
 
 expect_exit() {
   expected=$1
@@ -50,13 +48,13 @@ narrator cut money middle@0:00-0:10
 narrator cut winter middle@0:10-0:20
 narrator export money
 narrator export winter --format txt
-[ "$(stat -c %a archive/private)" = 750 ] || fail "others can get into the private folder"
-[ "$(stat -c %a archive/public/money.vtt)" = 644 ] || fail "others can't read an export"
+[ "$(stat -c %a a/private)" = 750 ] || fail "others can get into the private folder"
+[ "$(stat -c %a a/public/money.vtt)" = 644 ] || fail "others can't read an export"
 
 # An exporter is suspended during its review, with its approval already on the way.
 mkfifo answers
 exec 3<> answers
-"$PROGRAM" archive export middle --review < answers > /dev/null 2> exporter.err &
+"$PROGRAM" a export middle --review < answers > /dev/null 2> exporter.err &
 exporter=$!
 started="$exporter"
 wait_until grep -qsF '[y/N]' exporter.err
@@ -64,9 +62,9 @@ kill -STOP "$exporter"
 echo y >&3
 
 # This shell plays a job that's in the gate. The withdrawal has to wait for it, and is killed there.
-exec 4< archive/private/locks/gate
+exec 4< a/private/locks/gate
 flock --shared 4
-"$PROGRAM" archive withdraw ann@0:12-0:15 > early-receipt 4<&- &
+"$PROGRAM" a withdraw ann@0:12-0:15 > early-receipt 4<&- &
 withdrawal=$!
 started="$exporter $withdrawal"
 wait_until is_unfinished
@@ -80,7 +78,7 @@ expect_exit 3 narrator export ann 2> err
 expect_text err 'which the narrator has withdrawn'
 
 # A power cut may leave a file that was being pulled with both of its names.
-ln archive/public/money.vtt archive/private/withdrawals/1/pulled/money.vtt
+ln a/public/money.vtt a/private/withdrawals/1/pulled/money.vtt
 
 narrator resume > receipt
 expect_text receipt '  money.vtt at 00:00:00.000-00:00:10.000'
@@ -91,5 +89,5 @@ kill -CONT "$exporter"
 expect_exit 3 wait "$exporter"
 started=""
 expect_public winter.txt
-expect_text archive/public/winter.txt 'The harbor froze that year.'
-[ -z "$(ls -A archive/private/jobs)" ] || fail "a job left its folder"
+expect_text a/public/winter.txt 'The harbor froze that year.'
+[ -z "$(ls -A a/private/jobs)" ] || fail "a job left its folder"
