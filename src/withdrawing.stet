@@ -141,11 +141,11 @@ fn finish(archive: Archive, withdrawal: Withdrawal, mark: Str) -> Text {
   found = survey.search(archive, withdrawal.passage)
   public = pull_and_inspect(archive, withdrawal, found)
 
-  // Step 4. A mark's failure comes first, since without one `resume` may pass over this run.
+  // Step 4. Trouble with the mark comes first, since `resume` may pass over a run that has none.
   taken_on = marks.or_fail()
   require_nothing_left(archive, withdrawal, found, job_problems, public)
 
-  // Step 5. The names to free are those that no document lists yet, so that has to come first. The
+  // Step 5. The names to free are those that no document lists yet, so they're freed first. The
   // marks go last, so that `resume` takes up a run that's killed before then.
   pulls.release_names(archive, withdrawal)
   receipt = issue_receipt(archive, withdrawal, found, public.unchecked)
@@ -191,7 +191,8 @@ fn inspect_and_hold(archive: Archive, withdrawal: Withdrawal) -> Inspection {
 }
 
 // Fails if anything stands in the way of a receipt. Only the first failure is reported, so a cause
-// comes before its effects: one damaged transcript can make each of the next three checks fail.
+// comes before its effects: a damaged transcript can also leave a job or a file untraced, or the
+// passage unconfirmed.
 fn require_nothing_left(
   archive: Archive,
   withdrawal: Withdrawal,
